@@ -1,0 +1,113 @@
+// Finds the billable peak of some parallel links, the way that a contract directs.
+import json { Json }
+
+// Bits a second. It's wide because a carrier's sample can be absurd, and still has to be added up.
+pub type Rate = i128
+
+// The average traffic in one interval. Download is toward the provider.
+pub data Sample { download: Rate, upload: Rate }
+
+// The ways that a contract can count the two directions.
+pub type Directions =
+  | download
+  | upload
+  | sum              // both, added in each interval
+  | busier_interval  // whichever is busier in each interval
+  | busier_peak      // each has its own peak, and the higher is billed
+
+pub Directions is Json
+
+// Each link has one sample for each of the intervals.
+pub fn add_links(links: [List<Sample>], intervals: Size) -> List<Sample> {
+  require every link in links { link.size == intervals }
+
+  claim result.size == intervals
+  claim every i in 0..intervals {
+    result[i].download == links.sum(link => link[i].download)
+      and result[i].upload == links.sum(link => link[i].upload)
+  }
+
+  List.filled_by(intervals, i => Sample {
+    download: links.sum(link => link[i].download),
+    upload: links.sum(link => link[i].upload),
+  })
+}
+
+// Whether `peak` is the busiest rate that's left when exactly `discarded` of the busiest are gone.
+spec fn is_busiest_left(rates: [Rate], discarded: Int, peak: Int) -> Bool {
+  rates.count(rate => rate > peak) <= discarded and rates.count(rate => rate >= peak) > discarded
+}
+
+fn busiest_left(rates: [Rate], discarded: Size) -> Rate {
+  require discarded < rates.size
+
+  claim is_busiest_left(rates, discarded, result)
+
+  rates.sorted()[rates.size - 1 - discarded]
+}
+
+spec fn is_at_most(lower: [Rate], higher: [Rate]) -> Bool {
+  lower.size == higher.size and every i in 0..lower.size { lower[i] <= higher[i] }
+}
+
+proof fn higher_rates_have_more_above(lower: [Rate], higher: [Rate], low: Int, high: Int) {
+  require is_at_most(lower, higher), low > high
+
+  claim lower.count(rate => rate >= low) <= higher.count(rate => rate > high)
+
+  if lower.size > 0 {
+    higher_rates_have_more_above(lower[..lower.size - 1], higher[..higher.size - 1], low, high)
+  }
+}
+
+proof fn higher_rates_leave_more(lower: [Rate], higher: [Rate], discarded: Size) {
+  require is_at_most(lower, higher), discarded < lower.size
+
+  claim busiest_left(lower, discarded) <= busiest_left(higher, discarded)
+
+  low = busiest_left(lower, discarded)
+  high = busiest_left(higher, discarded)
+  if low > high { higher_rates_have_more_above(lower, higher, low, high) }
+}
+
+fn downloads(totals: [Sample]) -> List<Rate> { totals.map(total => total.download) }
+fn uploads(totals: [Sample]) -> List<Rate> { totals.map(total => total.upload) }
+fn sums(totals: [Sample]) -> List<Rate> { totals.map(total => total.download + total.upload) }
+fn busier(totals: [Sample]) -> List<Rate> { totals.map(total => max(total.download, total.upload)) }
+
+// `totals` has all of the links added up, as `add_links` returns them.
+pub fn billable(totals: [Sample], directions: Directions, discarded: Size) -> Rate {
+  require discarded < totals.size
+
+  match directions {
+    :download => busiest_left(downloads(totals), discarded)
+    :upload => busiest_left(uploads(totals), discarded)
+    :sum => busiest_left(sums(totals), discarded)
+    :busier_interval => busiest_left(busier(totals), discarded)
+    :busier_peak =>
+      max(busiest_left(downloads(totals), discarded), busiest_left(uploads(totals), discarded))
+  }
+}
+
+pub spec fn is_no_busier(quiet: [Sample], busy: [Sample]) -> Bool {
+  quiet.size == busy.size and every i in 0..quiet.size {
+    quiet[i].download <= busy[i].download and quiet[i].upload <= busy[i].upload
+  }
+}
+
+// This is why the peaks of the least and the most traffic enclose the true peak.
+pub proof fn more_traffic_never_lowers_the_peak(
+  quiet: [Sample],
+  busy: [Sample],
+  directions: Directions,
+  discarded: Size,
+) {
+  require is_no_busier(quiet, busy), discarded < quiet.size
+
+  claim billable(quiet, directions, discarded) <= billable(busy, directions, discarded)
+
+  higher_rates_leave_more(downloads(quiet), downloads(busy), discarded)
+  higher_rates_leave_more(uploads(quiet), uploads(busy), discarded)
+  if directions is :sum { higher_rates_leave_more(sums(quiet), sums(busy), discarded) }
+  higher_rates_leave_more(busier(quiet), busier(busy), discarded)
+}

@@ -1,0 +1,25 @@
+fn download_only(rates: [Int]) -> List<Sample> {
+  rates.map(rate => Sample { download: rate, upload: 0 })
+}
+
+test "links that peak at different times are added before the discard" {
+  totals = add_links([download_only([90, 80, 10, 10]), download_only([10, 10, 70, 60])], 4)
+  expect totals == download_only([100, 90, 80, 70])
+  expect billable(totals, :download, 1) == 90  // The links' own peaks would add up to 140.
+}
+
+test "exactly the given number of samples is discarded, even among ties" {
+  totals = download_only([7, 9, 1, 9, 9])
+  expect [0, 1, 2, 3, 4].map(discarded => billable(totals, :download, discarded)) == [9, 9, 9, 7, 1]
+}
+
+test "each way of counting the directions has its own peak" {
+  totals =
+    [(90, 5), (50, 10), (20, 70), (30, 40)].map(((download, upload)) => Sample { download, upload })
+  expect billable(totals, :download, 1) == 50
+  expect billable(totals, :upload, 1) == 40
+  expect billable(totals, :sum, 1) == 90
+  expect billable(totals, :busier_interval, 1) == 70
+  expect billable(totals, :busier_peak, 1) == 50
+  expect billable(totals, :busier_peak, 3) == 20
+}
