@@ -1,0 +1,108 @@
+// Works out what a link carried between two readings of its router's byte counters.
+
+pub type Bits = i128
+
+// The least and the most that something can be.
+pub data Bounds { low: i128, high: i128 }
+
+// A link's speed in each direction, in Mbps.
+pub type Capacity = Int where 1 <= it <= 1_000_000_000
+
+pub type CounterBits = Int where it == 32 or it == 64
+
+// What's needed to make sense of one link's counters.
+pub data Meter { capacity: Capacity, counter_bits: CounterBits }
+
+// `uptime` is how long the counters have run since they last restarted.
+pub data Reading { at_ms: Int, uptime_seconds: Size, in_octets: u64, out_octets: u64 }
+
+// The reasons why two readings may say nothing of the traffic between them.
+pub table Doubt | text: Str {
+  no_readings   | "no readings"
+  restart       | "the router restarted"
+  too_fast      | "a counter moved faster than the link can carry"
+}
+
+pub type Traffic = measured(download: Bounds, upload: Bounds) | unknown(Doubt)
+
+pub fn most_bits(capacity: Capacity, ms: Int) -> Bits { i128(capacity) * 1000 * ms }
+
+fn modulus(bits: CounterBits) -> i128 {
+  if bits == 32 { 0x1_0000_0000 } else { 0x1_0000_0000_0000_0000 }
+}
+
+// Whether a counter that showed `earlier` shows `later` after counting this many bytes.
+spec fn counts_to(bits: Int, earlier: Int, bytes: Int, later: Int) -> Bool {
+  bytes >= 0
+    and (if bits == 32 {
+      (earlier + bytes - later) % 0x1_0000_0000 == 0
+    } else {
+      (earlier + bytes - later) % 0x1_0000_0000_0000_0000 == 0
+    })
+}
+
+// Returns the bits that can have moved a counter from `earlier` to `later`, or none if the link is
+// too slow for that. There's more than one answer if the link is fast enough to wrap the counter
+// again between two readings, as a gigabit link does to 32 bits in 35 seconds.
+fn counted(counter_bits: CounterBits, earlier: u64, later: u64, limit: Bits) -> Bounds? {
+  claim every bytes: Int {
+    if counts_to(counter_bits, earlier, bytes, later) and bytes * 8 <= limit {
+      result is some(bits) and bits.low <= bytes * 8 <= bits.high
+    }
+  }
+
+  // Both bounds can really happen, so they're no wider than they have to be.
+  claim if result is some(bits) {
+    0 <= bits.low <= bits.high <= limit
+      and counts_to(counter_bits, earlier, bits.low / 8, later)
+      and counts_to(counter_bits, earlier, bits.high / 8, later)
+  }
+
+  low = (i128(later) - earlier).floor_mod(modulus(counter_bits)) * 8
+  if low > limit { return none }
+  lap = modulus(counter_bits) * 8
+  Bounds { low, high: low + (limit - low) / lap * lap }
+}
+
+// The counters themselves can't show a restart. It can look like a wrap, and a busy counter can be
+// back above its old value by the next reading.
+fn has_restarted(earlier: Reading, later: Reading) -> Bool {
+  later.uptime_seconds < earlier.uptime_seconds
+    or i128(later.uptime_seconds) * 1000 < later.at_ms - earlier.at_ms
+}
+
+// Readings that are more than `max_gap_ms` apart have missing ones between them.
+pub fn between(meter: Meter, earlier: Reading, later: Reading, max_gap_ms: Int) -> Traffic {
+  // Nothing is measured across a restart, whatever the counters show.
+  claim if later.at_ms - later.uptime_seconds * 1000 > earlier.at_ms {
+    result is :unknown(:restart)
+  }
+
+  claim if later.at_ms - earlier.at_ms > max_gap_ms { result is :unknown(_) }
+
+  // What's measured encloses what was carried, and is never more than the link can carry.
+  claim if result is :measured(download, upload) {
+    encloses(download, meter, later.at_ms - earlier.at_ms, earlier.in_octets, later.in_octets)
+      and encloses(upload, meter, later.at_ms - earlier.at_ms, earlier.out_octets, later.out_octets)
+  }
+
+  elapsed_ms = later.at_ms - earlier.at_ms
+  if has_restarted(earlier, later) { return :unknown(:restart) }
+  if elapsed_ms > max_gap_ms { return :unknown(:no_readings) }
+
+  limit = most_bits(meter.capacity, elapsed_ms)
+  download = counted(meter.counter_bits, earlier.in_octets, later.in_octets, limit)
+    else return :unknown(:too_fast)
+  upload = counted(meter.counter_bits, earlier.out_octets, later.out_octets, limit)
+    else return :unknown(:too_fast)
+  :measured(download, upload)
+}
+
+spec fn encloses(bits: Bounds, meter: Meter, ms: Int, earlier: Int, later: Int) -> Bool {
+  0 <= bits.low <= bits.high <= meter.capacity * 1000 * ms and every bytes: Int {
+    if counts_to(meter.counter_bits, earlier, bytes, later)
+        and bytes * 8 <= meter.capacity * 1000 * ms {
+      bits.low <= bytes * 8 <= bits.high
+    }
+  }
+}

@@ -1,0 +1,60 @@
+const slow32 = Meter { capacity: 100, counter_bits: 32 }
+const fast32 = Meter { capacity: 1000, counter_bits: 32 }
+const fast64 = Meter { capacity: 1000, counter_bits: 64 }
+
+// Two readings of the download counter, from a router that had been up for a day at the first.
+fn step(
+  meter: Meter,
+  earlier: u64,
+  later: u64,
+  seconds: Int = 300,
+  uptime: Size = 86_700,
+) -> Traffic {
+  between(
+    meter,
+    Reading { at_ms: 0, uptime_seconds: 86_400, in_octets: earlier, out_octets: 0 },
+    Reading { at_ms: seconds * 1000, uptime_seconds: uptime, in_octets: later, out_octets: 0 },
+    450_000,
+  )
+}
+
+fn download_bytes(traffic: Traffic) -> (i128, i128)? {
+  :measured(download, _) = traffic else return none
+  (download.low / 8, download.high / 8)
+}
+
+test "a counter that wraps loses nothing" {
+  expect download_bytes(step(fast64, 1000, 4000)) == (3000, 3000)
+  expect download_bytes(step(slow32, 4_294_967_000, 704)) == (1000, 1000)
+  expect download_bytes(step(fast64, u64.max_value(), 9)) == (10, 10)
+}
+
+test "a fast link may have wrapped a 32-bit counter several times" {
+  expect download_bytes(step(fast32, 0, 1000)) == (1000, 1000 + 8 * 4_294_967_296)
+}
+
+test "a restart isn't taken for a wrap" {
+  expect step(slow32, 2_000_000_000, 5000, uptime: 40) == :unknown(:restart)
+}
+
+test "a restart is noticed when the counter has passed its old value" {
+  expect step(fast64, 1000, 5000, uptime: 299) == :unknown(:restart)
+}
+
+test "a restart is noticed in a long gap" {
+  expect step(fast64, 1000, 5000, seconds: 200_000, uptime: 100_000) == :unknown(:restart)
+}
+
+test "a 64-bit counter that's cleared with no restart isn't a spike" {
+  expect step(fast64, 9_000_000_000_000, 5000) == :unknown(:too_fast)
+}
+
+test "a full link is measured, and a byte more is not" {
+  expect download_bytes(step(fast64, 0, 37_500_000_000)) == (37_500_000_000, 37_500_000_000)
+  expect step(fast64, 0, 37_500_000_001) == :unknown(:too_fast)
+}
+
+test "readings that are too far apart measure nothing" {
+  expect download_bytes(step(fast64, 0, 5, seconds: 450)) == (5, 5)
+  expect step(fast64, 0, 5, seconds: 451) == :unknown(:no_readings)
+}
