@@ -1,0 +1,153 @@
+// Fits what was measured between readings into the carrier's intervals. It assumes nothing about
+// when the traffic flowed, except that a link can't carry more than its capacity.
+import ./counters { Bits, Bounds, Capacity, most_bits }
+
+// The bits that went one way between two readings.
+pub data Span { from_ms: Int, to_ms: Int, bits: Bounds }
+
+fn overlap_ms(span: Span, from_ms: Int, to_ms: Int) -> Int {
+  max(min(span.to_ms, to_ms) - max(span.from_ms, from_ms), 0)
+}
+
+// The span's bits that must be in this interval, since the rest of the span has no room for them.
+fn surely_carried(span: Span, capacity: Capacity, from_ms: Int, to_ms: Int) -> Bits {
+  outside_ms = span.to_ms - span.from_ms - overlap_ms(span, from_ms, to_ms)
+  max(span.bits.low - most_bits(capacity, outside_ms), 0)
+}
+
+// The room in this interval that's unused even if all of the span's bits are in it.
+fn surely_idle(span: Span, capacity: Capacity, from_ms: Int, to_ms: Int) -> Bits {
+  max(most_bits(capacity, overlap_ms(span, from_ms, to_ms)) - span.bits.high, 0)
+}
+
+// Returns the least and the most bits that an interval can have had. The most is the link's
+// capacity, less only what the spans show to be idle.
+fn bits_in(spans: [Span], capacity: Capacity, from_ms: Int, to_ms: Int) -> Bounds {
+  claim result.low == spans.sum(span => carried_share(span, capacity, from_ms, to_ms))
+  claim result.high
+    == capacity * 1000 * (to_ms - from_ms)
+      - spans.sum(span => idle_share(span, capacity, from_ms, to_ms))
+
+  Bounds {
+    low: spans.sum(span => surely_carried(span, capacity, from_ms, to_ms)),
+    high: most_bits(capacity, to_ms - from_ms)
+      - spans.sum(span => surely_idle(span, capacity, from_ms, to_ms)),
+  }
+}
+
+fn overlapping(spans: [Span], from_ms: Int, to_ms: Int) -> [Span] {
+  rest = spans[spans.partition_point(span => span.to_ms <= from_ms)..]
+  rest[..rest.find_where(span => span.from_ms >= to_ms) else rest.size]
+}
+
+// Returns bounds on an interval's average rate, in bits a second. The spans are in order of time.
+pub fn rate_bounds(spans: [Span], capacity: Capacity, from_ms: Int, seconds: Int) -> Bounds {
+  require seconds > 0
+
+  // An interval that no span touches may have been anything from idle to full.
+  claim if every span in spans {
+    span.to_ms <= from_ms or span.from_ms >= from_ms + seconds * 1000
+  } {
+    result.low == 0 and result.high == capacity * 1_000_000
+  }
+
+  to_ms = from_ms + seconds * 1000
+  bits = bits_in(overlapping(spans, from_ms, to_ms), capacity, from_ms, to_ms)
+  Bounds { low: bits.low.floor_div(seconds), high: (bits.high + seconds - 1).floor_div(seconds) }
+}
+
+// Whether the link could have had this history, where `total(t)` is all the bits that it had
+// carried by the time t.
+spec fn is_possible(total: fn(Int) -> Int, capacity: Int) -> Bool {
+  every a: Int, b: Int {
+    if a <= b { 0 <= total(b) - total(a) <= capacity * 1000 * (b - a) }
+  }
+}
+
+// Whether the spans are in order, and each is true to the history.
+spec fn fits(total: fn(Int) -> Int, spans: [Span]) -> Bool {
+  (every span in spans {
+    span.from_ms <= span.to_ms
+      and span.bits.low <= total(span.to_ms) - total(span.from_ms) <= span.bits.high
+  }) and every i in 1..spans.size { spans[i - 1].to_ms <= spans[i].from_ms }
+}
+
+// However the traffic was spread between the readings, its real rate is within the bounds.
+pub proof fn true_rate_is_within_bounds(
+  total: fn(Int) -> Int,
+  spans: [Span],
+  capacity: Capacity,
+  from_ms: Int,
+  seconds: Int,
+) {
+  require seconds > 0, is_possible(total, capacity), fits(total, spans)
+
+  claim rate_bounds(spans, capacity, from_ms, seconds).low * seconds
+    <= total(from_ms + seconds * 1000) - total(from_ms)
+    <= rate_bounds(spans, capacity, from_ms, seconds).high * seconds
+
+  to_ms = from_ms + seconds * 1000
+  if to_ms <= Int.max_value() {
+    near = overlapping(spans, from_ms, to_ms)
+    shares_add_up(total, near, capacity, from_ms, to_ms, max(to_ms, near.last()?.to_ms else to_ms))
+  }
+}
+
+spec fn inside(ms: Int, from_ms: Int, to_ms: Int) -> Int { min(max(ms, from_ms), to_ms) }
+
+spec fn carried_share(span: Span, capacity: Int, from_ms: Int, to_ms: Int) -> Int {
+  max(
+    span.bits.low - capacity * 1000 * (
+      span.to_ms - span.from_ms - max(min(span.to_ms, to_ms) - max(span.from_ms, from_ms), 0)
+    ),
+    0,
+  )
+}
+
+spec fn idle_share(span: Span, capacity: Int, from_ms: Int, to_ms: Int) -> Int {
+  max(
+    capacity * 1000 * max(min(span.to_ms, to_ms) - max(span.from_ms, from_ms), 0) - span.bits.high,
+    0,
+  )
+}
+
+proof fn share_is_true(
+  total: fn(Int) -> Int,
+  span: Span,
+  capacity: Capacity,
+  from_ms: Int,
+  to_ms: Int,
+) {
+  require is_possible(total, capacity), from_ms <= to_ms, span.from_ms <= span.to_ms
+  require span.bits.low <= total(span.to_ms) - total(span.from_ms) <= span.bits.high
+
+  spec start = inside(span.from_ms, from_ms, to_ms)
+  spec end = inside(span.to_ms, from_ms, to_ms)
+  claim carried_share(span, capacity, from_ms, to_ms) <= total(end) - total(start)
+  claim idle_share(span, capacity, from_ms, to_ms)
+    <= capacity * 1000 * (end - start) - (total(end) - total(start))
+}
+
+// Spans that are over by `until_ms` claim no more of the interval than it had by then.
+proof fn shares_add_up(
+  total: fn(Int) -> Int,
+  spans: [Span],
+  capacity: Capacity,
+  from_ms: Int,
+  to_ms: Int,
+  until_ms: Int,
+) {
+  require is_possible(total, capacity), fits(total, spans), from_ms <= to_ms
+  require if spans.last() is some(last) { last.to_ms <= until_ms }
+
+  spec end = inside(until_ms, from_ms, to_ms)
+  claim spans.sum(span => carried_share(span, capacity, from_ms, to_ms))
+    <= total(end) - total(from_ms)
+  claim spans.sum(span => idle_share(span, capacity, from_ms, to_ms))
+    <= capacity * 1000 * (end - from_ms) - (total(end) - total(from_ms))
+
+  if spans.last() is some(last) {
+    shares_add_up(total, spans[..spans.size - 1], capacity, from_ms, to_ms, last.from_ms)
+    share_is_true(total, last, capacity, from_ms, to_ms)
+  }
+}

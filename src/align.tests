@@ -1,0 +1,34 @@
+// A span of a 100 Mbps link, with its times in seconds and its average rate in Mbps.
+fn span(from: Int, to: Int, mbps: Int) -> Span {
+  bits: i128 = (to - from) * mbps * 1_000_000
+  Span { from_ms: from * 1000, to_ms: to * 1000, bits: Bounds { low: bits, high: bits } }
+}
+
+// The bounds on the interval from 300 s to 600 s.
+fn middle(spans: [Span]) -> Bounds { rate_bounds(spans, 100, 300_000, 300) }
+
+fn mbps(low: Int, high: Int) -> Bounds { Bounds { low: low * 1_000_000, high: high * 1_000_000 } }
+
+test "readings on the boundaries give the exact rate" {
+  expect middle([span(0, 300, 90), span(300, 600, 40), span(600, 900, 90)]) == mbps(40, 40)
+  expect middle([span(300, 400, 10), span(400, 500, 20), span(500, 600, 60)]) == mbps(30, 30)
+}
+
+test "late readings leave open which side of the boundary their traffic was on" {
+  expect middle([span(3, 303, 40), span(303, 603, 40)]) == mbps(39, 41)
+}
+
+test "quiet neighbors narrow the bounds" {
+  expect middle([span(150, 450, 10), span(450, 750, 0)]) == mbps(0, 10)
+}
+
+test "time that isn't measured may have been idle or full" {
+  expect middle([]) == mbps(0, 100)
+  expect middle([span(0, 300, 5), span(600, 900, 5)]) == mbps(0, 100)
+  expect middle([span(300, 540, 50)]) == mbps(40, 60)
+}
+
+test "a rate that isn't whole is rounded outward" {
+  bits = Bounds { low: 1000, high: 1000 }
+  expect middle([Span { from_ms: 300_000, to_ms: 600_000, bits }]) == Bounds { low: 3, high: 4 }
+}
