@@ -1,0 +1,97 @@
+// The terms of the contract with the carrier, as the operator writes them in a JSON file.
+import json { Json }
+import time
+import tzdata
+import zone
+import ./counters { Capacity, CounterBits, Meter }
+import ./peak { Directions }
+import ./tariff { Tariff }
+
+pub type Name = Text where not it.is_empty(), "can't be blank"
+
+// One of the parallel links. The monitor knows it by its port, and the carrier by its circuit.
+pub data Link { port: Name, circuit: Name, capacity_mbps: Capacity, counter_bits: CounterBits }
+
+pub fn Link.meter(self) -> Meter {
+  Meter { capacity: @capacity_mbps, counter_bits: @counter_bits }
+}
+
+fn has_repeats(links: [Link]) -> Bool {
+  Set.of(links.map(link => link.port)).size < links.size
+    or Set.of(links.map(link => link.circuit)).size < links.size
+}
+
+pub type Links = List<Link>
+  where not it.is_empty() and not has_repeats(it),
+    "must have at least one link, and no port or circuit twice"
+
+pub type Percent = Decimal(2) where 0 <= it <= 100
+
+// How many of the month's busiest samples aren't billed.
+pub type Discard = percent_rounded_down(Percent) | percent_rounded_up(Percent) | samples(Size)
+
+// The percentage is of all the month's intervals, whether or not anyone has a sample for them.
+pub fn Discard.count(self, intervals: Size) -> Size {
+  claim match self {
+    :percent_rounded_down(percent) =>
+      result * 10_000 <= intervals * percent.units < (result + 1) * 10_000
+    :percent_rounded_up(percent) =>
+      (result - 1) * 10_000 < intervals * percent.units <= result * 10_000
+    :samples(count) => result == count
+  }
+
+  match self {
+    :percent_rounded_down(percent) => Int(i128(intervals) * percent.units / 10_000)
+    :percent_rounded_up(percent) => Int((i128(intervals) * percent.units + 9_999) / 10_000)
+    :samples(count) => count
+  }
+}
+
+pub type IntervalSeconds = Int where 1 <= it <= 86_400
+
+pub data Contract {
+  account: Name,
+  time_zone: Text = "America/Sao_Paulo",
+  interval_seconds: IntervalSeconds = 300,
+  directions: Directions,
+  discard: Discard,
+  price: Tariff,
+  links: Links,
+}
+
+pub Contract is Json
+
+// A month as the contract divides it. `discarded` is how many of its intervals aren't billed.
+pub data Period {
+  start: Moment,
+  interval_seconds: IntervalSeconds,
+  intervals: Size,
+  discarded: Size,
+} where discarded < intervals
+
+pub fn Period.interval(self) -> Duration { 1s * @interval_seconds }
+pub fn Period.start_of(self, interval: Int) -> Moment { @start + @interval() * interval }
+pub fn Period.end(self) -> Moment { @start_of(@intervals) }
+
+pub table Problem  | message: Str {
+  unknown_zone     | "time_zone isn't the name of a time zone"
+  last_month       | "the month ends after the year 9999"
+  uneven_intervals | "interval_seconds doesn't divide the month evenly"
+  nothing_left     | "discard leaves no sample to bill"
+}
+
+pub fn Contract.zone(self) -> zone.Zone { tzdata.load(@time_zone) else fail Problem.unknown_zone }
+
+// The month runs from midnight to midnight in the contract's time zone.
+pub fn Contract.period(self, month: time.YearMonth) -> Period {
+  clocks = @zone()
+  next_month = month.plus_months(1) else fail Problem.last_month
+  start = clocks.start_of_day(month.first_day())
+  seconds = (clocks.start_of_day(next_month.first_day()) - start).seconds()
+  if seconds % @interval_seconds != 0 { fail Problem.uneven_intervals }
+
+  intervals = seconds / @interval_seconds
+  discarded = @discard.count(intervals)
+  if discarded >= intervals { fail Problem.nothing_left }
+  Period { start, interval_seconds: @interval_seconds, intervals, discarded }
+}
