@@ -1,0 +1,80 @@
+// Rebuilds a month of one link's traffic from the monitor's readings.
+import ./align { Span }
+import ./contract { Period }
+import ./counters { Doubt, Meter, Reading }
+import ./peak { Sample }
+
+// The least and the most that can have been carried in each interval.
+pub data Estimate { low: List<Sample>, high: List<Sample> }
+
+// A part of the month that the readings say nothing about.
+pub data BlindSpot { from: Moment, to: Moment, doubt: Doubt }
+
+pub data Measurement { estimate: Estimate, blind_spots: List<BlindSpot> }
+
+// Half an interval of slack lets a poll be late, but not skipped.
+pub fn max_gap(period: Period) -> Duration { period.interval() * 3 / 2 }
+
+// Keeps one reading for each time, in order. If two for the same time differ, neither is trusted.
+fn in_order(readings: [Reading]) -> List<Reading> {
+  sorted = readings.sorted_by(reading => reading.at_ms)
+  sorted.chunks_by(reading => reading.at_ms).filter_map(same_time => {
+    if same_time.all(reading => reading == same_time[0]) { same_time[0] } else { none }
+  })
+}
+
+// Adds the part of a blind spot that's within the period, and joins it to one that it continues.
+fn add_blind_spot(
+  edit spots: List<BlindSpot>,
+  period: Period,
+  from_ms: Int,
+  to_ms: Int,
+  doubt: Doubt,
+) {
+  from = max(Moment.from_ms(from_ms), period.start)
+  to = min(Moment.from_ms(to_ms), period.end())
+  if from >= to { return }
+
+  if edit spots.last() is some(last) and last.to == from and last.doubt == doubt {
+    last.to = to
+  } else {
+    spots.push(BlindSpot { from, to, doubt })
+  }
+}
+
+fn estimate(downloads: [Span], uploads: [Span], meter: Meter, period: Period) -> Estimate {
+  var low = List<Sample>(), high = List<Sample>()
+  for interval in 0..period.intervals {
+    from_ms = period.start_of(interval).ms()
+    download = align.rate_bounds(downloads, meter.capacity, from_ms, period.interval_seconds)
+    upload = align.rate_bounds(uploads, meter.capacity, from_ms, period.interval_seconds)
+    low.push(Sample { download: download.low, upload: upload.low })
+    high.push(Sample { download: download.high, upload: upload.high })
+  }
+
+  Estimate { low, high }
+}
+
+// The readings may be in any order, and may repeat.
+pub fn from_readings(readings: [Reading], meter: Meter, period: Period) -> Measurement {
+  var downloads = List<Span>(), uploads = List<Span>(), blind_spots = List<BlindSpot>()
+  ordered = in_order(readings)
+  first_ms = ordered.first()?.at_ms else period.end().ms()
+  last_ms = ordered.last()?.at_ms else period.end().ms()
+
+  add_blind_spot(edit blind_spots, period, period.start.ms(), first_ms, :no_readings)
+  for at in 1..ordered.size {
+    from_ms = ordered[at - 1].at_ms
+    to_ms = ordered[at].at_ms
+    match counters.between(meter, ordered[at - 1], ordered[at], max_gap(period).ms()) {
+      :measured(download, upload) => {
+        downloads.push(Span { from_ms, to_ms, bits: download })
+        uploads.push(Span { from_ms, to_ms, bits: upload })
+      }
+      :unknown(doubt) => add_blind_spot(edit blind_spots, period, from_ms, to_ms, doubt)
+    }
+  }
+
+  add_blind_spot(edit blind_spots, period, last_ms, period.end().ms(), :no_readings)
+  Measurement { estimate: estimate(downloads, uploads, meter, period), blind_spots }
+}

@@ -1,0 +1,112 @@
+const meter = Meter { capacity: 100, counter_bits: 32 }
+
+fn four_intervals() -> Period {
+  Period { start: Moment.epoch(), interval_seconds: 300, intervals: 4, discarded: 0 }
+}
+
+// A reading from a link that has always downloaded at 40 Mbps. Its counter wraps at 859 s.
+fn steady(second: Size) -> Reading {
+  Reading {
+    at_ms: second * 1000,
+    uptime_seconds: 5000 + second,
+    in_octets: u32.wrap(second * 5_000_000),
+    out_octets: 0,
+  }
+}
+
+// Shows each interval's download in Mbps, and then the blind spots in seconds.
+fn summary(readings: [Reading]) -> Text {
+  found = from_readings(readings, meter, four_intervals())
+  var parts = List.filled_by(
+    4,
+    i => "{found.estimate.low[i].download / 1_000_000}-{found.estimate.high[i].download / 1_000_000}",
+  )
+  for spot in found.blind_spots {
+    parts.push("{spot.doubt.name}:{spot.from.seconds()}-{spot.to.seconds()}")
+  }
+
+  parts.join(" ")
+}
+
+fn polled_at(seconds: [Size]) -> List<Reading> { seconds.map(second => steady(second)) }
+
+test "readings may be out of order and repeated" {
+  expect summary(polled_at([600, 0, 1200, 300, 600, 900])) == "40-40 40-40 40-40 40-40"
+}
+
+test "a missing reading leaves two intervals missing" {
+  expect summary(polled_at([0, 300, 900, 1200])) == "40-40 0-100 0-100 40-40 no_readings:300-900"
+}
+
+test "two different readings for one time count as a missing one" {
+  readings = polled_at([0, 300, 600, 900, 1200]) + [Reading { ..steady(600), in_octets: 7 }]
+  expect summary(readings) == "40-40 0-100 0-100 40-40 no_readings:300-900"
+}
+
+test "the time before the first reading and after the last is missing" {
+  expect summary([]) == "0-100 0-100 0-100 0-100 no_readings:0-1200"
+  expect summary(polled_at([600])) == "0-100 0-100 0-100 0-100 no_readings:0-1200"
+  expect summary(polled_at([300, 600]))
+    == "0-100 40-40 0-100 0-100 no_readings:0-300 no_readings:600-1200"
+}
+
+test "measuring goes on after a restart" {
+  readings = polled_at([0, 300]) + [
+    Reading { at_ms: 600_000, uptime_seconds: 20, in_octets: 500, out_octets: 0 },
+    Reading { at_ms: 900_000, uptime_seconds: 320, in_octets: 375_000_500, out_octets: 0 },
+  ]
+  expect summary(readings) == "40-40 0-100 10-10 0-100 restart:300-600 no_readings:900-1200"
+}
+
+// What a router and its monitor do in one minute.
+type Load = Int where 0 <= it <= 100
+type Event = polled | not_polled | restarted(u32)
+data Minute { download: Load, upload: Load, event: Event }
+
+// The router is played forward, so the true traffic is known without reading any counter.
+test "the true traffic is always within the estimate" (
+  pattern: List<Minute>,
+  is_wide: Bool,
+  is_gigabit: Bool,
+) {
+  if pattern.is_empty() { return }
+  capacity: counters.Capacity = if is_gigabit { 1000 } else { 100 }
+  mask = if is_wide { u64.max_value() } else { u64(u32.max_value()) }
+  var now = Reading { at_ms: -120_000, uptime_seconds: 0, in_octets: mask - 9, out_octets: 0 }
+  var readings: List<Reading> = [now]
+  var truth = List.filled(4, Sample { download: 0, upload: 0 })
+  for at in -2..22 {
+    minute = pattern[(at + 2) % pattern.size]
+    download = minute.download * capacity * 10_000
+    upload = minute.upload * capacity * 10_000
+    if 0 <= at < 20 {
+      truth[at / 5].download += download / 5
+      truth[at / 5].upload += upload / 5
+    }
+
+    now.at_ms += 60_000
+    now.uptime_seconds += 60
+    now.in_octets = (now.in_octets +% u64(download * 60 / 8)) & mask
+    now.out_octets = (now.out_octets +% u64(upload * 60 / 8)) & mask
+    if minute.event is :restarted(octets) {
+      now = Reading { ..now, uptime_seconds: 1, in_octets: octets, out_octets: 0 }
+    }
+
+    if minute.event is not :not_polled { readings.push(now) }
+  }
+
+  link = Meter { capacity, counter_bits: if is_wide { 64 } else { 32 } }
+  found = from_readings(readings, link, four_intervals()).estimate
+  for i, sample in truth {
+    expect 0
+      <= found.low[i].download
+      <= sample.download
+      <= found.high[i].download
+      <= capacity * 1_000_000
+    expect 0 <= found.low[i].upload <= sample.upload <= found.high[i].upload <= capacity * 1_000_000
+  }
+
+  if pattern.all(minute => minute.event is :polled) and (is_wide or not is_gigabit) {
+    expect found.low == truth and found.high == truth
+  }
+}
