@@ -111,3 +111,35 @@ pub proof fn more_traffic_never_lowers_the_peak(
   if directions is :sum { higher_rates_leave_more(sums(quiet), sums(busy), discarded) }
   higher_rates_leave_more(busier(quiet), busier(busy), discarded)
 }
+
+pub proof fn busier_links_add_up_to_more(
+  quiet: [List<Sample>],
+  busy: [List<Sample>],
+  intervals: Size,
+) {
+  require quiet.size == busy.size
+  require every i in 0..quiet.size {
+    quiet[i].size == intervals and is_no_busier(quiet[i], busy[i])
+  }
+
+  claim is_no_busier(add_links(quiet, intervals), add_links(busy, intervals))
+
+  prove every at in 0..intervals {
+    quiet.sum(link => link[at].download) <= busy.sum(link => link[at].download)
+      and quiet.sum(link => link[at].upload) <= busy.sum(link => link[at].upload)
+  } by {
+    sums_keep_order(quiet, busy, at)
+  }
+}
+
+proof fn sums_keep_order(quiet: [List<Sample>], busy: [List<Sample>], at: Size) {
+  require quiet.size == busy.size
+  require every i in 0..quiet.size { at < quiet[i].size and is_no_busier(quiet[i], busy[i]) }
+
+  claim quiet.sum(link => link[at].download) <= busy.sum(link => link[at].download)
+  claim quiet.sum(link => link[at].upload) <= busy.sum(link => link[at].upload)
+
+  if quiet.size > 0 {
+    sums_keep_order(quiet[..quiet.size - 1], busy[..busy.size - 1], at)
+  }
+}
