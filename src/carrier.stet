@@ -1,0 +1,53 @@
+// The carrier's billing portal, which has its invoices and each circuit's samples.
+import error
+import json { Json }
+import time
+import web
+import ./contract { Period }
+import ./days
+import ./peak { Sample }
+import ./tariff { Centavos }
+
+pub data Carrier { api: web.Client }
+
+type Reais = Decimal(2) where it >= 0
+data Invoice { traffic_charge: Reais }
+Invoice is Json
+
+pub fn Carrier.invoiced(self, account: Str, month: time.YearMonth) -> Centavos {
+  @api.get_json<Invoice>("/invoices?account={account}&month={month}").traffic_charge.units
+}
+
+// A rate above the link's capacity is accepted, since it's just what we want to dispute.
+data Billed { start: Moment, download_bps: u64, upload_bps: u64 }
+
+data Page { samples: List<Billed> }
+Page is Json
+
+// Puts a sample in its interval. One that's outside the period is no part of this bill.
+fn place(edit samples: [Sample?], billed: Billed, period: Period) {
+  if not (period.start <= billed.start < period.end()) { return }
+
+  interval = (billed.start - period.start).ms() / period.interval().ms()
+  if period.start_of(interval) != billed.start {
+    fail error.other("the sample at {billed.start} doesn't start one of the contract's intervals")
+  }
+
+  sample = Sample { download: billed.download_bps, upload: billed.upload_bps }
+  if samples[interval] is some(other) and other != sample {
+    fail error.other("there are two different samples for {billed.start}")
+  }
+
+  samples[interval] = sample
+}
+
+// Returns the sample for each of the period's intervals, or none where the carrier has none.
+pub fn Carrier.samples(self, circuit: Str, period: Period) -> List<Sample?> {
+  var samples = List<Sample?>.filled(period.intervals, none)
+  for (from, to) in days.split(period.start, period.end()) {
+    page = @api.get_json<Page>("/samples?circuit={circuit}&from={from}&to={to}")
+    for billed in page.samples { place(edit samples, billed, period) }
+  }
+
+  samples
+}

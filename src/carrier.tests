@@ -1,0 +1,33 @@
+fn portal() -> Carrier {
+  Carrier { api: web.Client { site: web.site("https://carrier.example") } }
+}
+
+// Fetches the first ten minutes of 1970, from a carrier that has these times and downloads.
+fn fetched(sent: [(Str, u64)]) -> List<Sample?> {
+  samples = sent.map(
+    ((at, bps)) => "\{\"start\": \"1970-01-01T{at}Z\", \"download_bps\": {bps}, \"upload_bps\": 1\}"
+  )
+  period = Period { start: Moment.epoch(), interval_seconds: 300, intervals: 2, discarded: 0 }
+  with Http = web.FakeHttp { replies: [web.reply(200, "\{\"samples\": [{samples.join(",")}]\}")] } {
+    portal().samples("A", period)
+  }
+}
+
+test "a sample goes in its own interval, once" {
+  expect fetched([("00:10:00", 9), ("00:05:00", 7), ("00:05:00", 7)])
+    == [none, Sample { download: 7, upload: 1 }]
+}
+
+test "a sample that's off the intervals, or contradicts another, is refused" {
+  expect fetched([("00:02:00", 7)]) fails error.Error { .. }
+  expect fetched([("00:05:00", 7), ("00:05:00", 8)]) fails error.Error { .. }
+}
+
+test "an invoice is read to the centavo" {
+  var http = web.FakeHttp { replies: [web.reply(200, `{"traffic_charge": 1234.5, "due": "soon"}`)] }
+  with Http = edit http {
+    expect portal().invoiced("vila", time.YearMonth { year: 2026, month: 12 }) == 123_450
+  }
+
+  expect http.sent[0].url == "https://carrier.example/invoices?account=vila&month=2026-12"
+}
