@@ -1,0 +1,145 @@
+// Writes what was found, for a person to read and to send to the carrier.
+import printf
+import time
+import unicode
+import zone
+import ./billing { Bill, Judgment, Verdict }
+import ./compare { Disagreement }
+import ./contract { Contract, Link, Period }
+import ./measure { BlindSpot }
+import ./peak { Rate }
+import ./tariff { Centavos }
+
+// `unsampled` counts the intervals that the carrier has no sample for.
+pub data LinkFindings {
+  link: Link,
+  blind_spots: List<BlindSpot>,
+  unsampled: Size,
+  disagreements: List<Disagreement>,
+}
+
+// `by_carrier` is what the contract charges for the carrier's own samples.
+pub data Findings {
+  invoiced: Centavos,
+  judgment: Judgment,
+  by_carrier: Bill,
+  links: List<LinkFindings>,
+}
+
+fn mbps(rate: Rate) -> Text { "{rate / 1_000_000}.{Int(rate % 1_000_000).zero_pad(6)}" }
+fn reais(amount: Centavos) -> Text { "R$ {amount / 100}.{Int(amount % 100).zero_pad(2)}" }
+
+fn local(clocks: zone.Zone, moment: Moment) -> Text { clocks.format("%F %T", moment) }
+
+fn heading(terms: Contract, month: time.YearMonth, period: Period) -> Text {
+  "Account {printf.replace_control_chars(terms.account)}, {month}, with times in {terms.time_zone}\n"
+    + "{period.intervals} intervals of {period.interval_seconds} s, less the busiest {period.discarded}\n"
+}
+
+fn bill_row(title: Str, bill: Bill) -> List<Text> { [title, mbps(bill.peak), reais(bill.charge)] }
+
+fn bills(findings: Findings) -> Text {
+  rows: List<List<Text>> = [
+    ["", "Peak Mbps", "Bill"],
+    bill_row("Lowest defensible", findings.judgment.lowest),
+    bill_row("Highest defensible", findings.judgment.highest),
+    bill_row("By the carrier's samples", findings.by_carrier),
+    ["Invoiced", "", reais(findings.invoiced)],
+  ]
+  unicode.format_table(rows, [:left, :right, :right])
+}
+
+fn verdict_line(verdict: Verdict) -> Text {
+  match verdict {
+    :overcharged(amount) => "Overcharged by at least {reais(amount)}, even with every missing interval at full capacity.\n"
+    :defensible => "No overcharge can be claimed: the invoice is within the defensible range.\n"
+    :undercharged(amount) =>
+      "No overcharge: the invoice is {reais(amount)} below the lowest defensible bill.\n"
+  }
+}
+
+fn warnings(found: LinkFindings) -> Text {
+  var lines = ""
+
+  // The highest bill rests on the capacity, so anything that contradicts it goes by the verdict.
+  if found.blind_spots.any(spot => spot.doubt is :too_fast) {
+    port = printf.replace_control_chars(found.link.port)
+    lines.add(
+      "Warning: the counters of {port} moved faster than {found.link.capacity_mbps} Mbps. If that isn't its capacity, these bills are wrong.\n"
+    )
+  }
+
+  if found.unsampled > 0 {
+    circuit = printf.replace_control_chars(found.link.circuit)
+    lines.add(
+      "The carrier lacks {found.unsampled.with_noun("sample", "samples")} for {circuit}. Its row counts that time as idle.\n"
+    )
+  }
+
+  lines
+}
+
+fn section(
+  title: Str,
+  columns: List<Text>,
+  alignments: [unicode.Align],
+  rows: List<List<Text>>,
+) -> Text {
+  if rows.is_empty() { return "{title}: none\n" }
+  "{title}: {rows.size}\n" + unicode.format_table([columns] + rows, alignments)
+}
+
+fn blind_spots(links: [LinkFindings], clocks: zone.Zone) -> Text {
+  var rows = List<List<Text>>()
+  for found in links {
+    for spot in found.blind_spots {
+      rows.push([
+        found.link.port,
+        local(clocks, spot.from),
+        local(clocks, spot.to),
+        spot.doubt.text,
+      ])
+    }
+  }
+
+  section("Stretches missing from our counters", ["Port", "From", "To", "Why"], [], rows)
+}
+
+fn disagreements(links: [LinkFindings], period: Period, clocks: zone.Zone) -> Text {
+  var rows = List<List<Text>>()
+  for found in links {
+    for each_one in found.disagreements {
+      rows.push([
+        found.link.circuit,
+        local(clocks, period.start_of(each_one.interval)),
+        each_one.direction.name,
+        mbps(each_one.carrier),
+        mbps(each_one.ours.low),
+        mbps(each_one.ours.high),
+      ])
+    }
+  }
+
+  section(
+    "Disagreements",
+    ["Circuit", "Interval", "Direction", "Carrier Mbps", "Ours at least", "Ours at most"],
+    [:left, :left, :left, :right, :right, :right],
+    rows,
+  )
+}
+
+pub fn text(
+  terms: Contract,
+  month: time.YearMonth,
+  period: Period,
+  clocks: zone.Zone,
+  findings: Findings,
+) -> Text {
+  [
+    heading(terms, month, period),
+    bills(findings),
+    verdict_line(findings.judgment.verdict) + findings.links.map(found => warnings(found)).join(""),
+    blind_spots(findings.links, clocks),
+    disagreements(findings.links, period, clocks),
+  ].join("\n")
+}
