@@ -8,7 +8,7 @@ pub data Bounds { low: i128, high: i128 }
 // A link's speed in each direction, in Mbps.
 pub type Capacity = Int where 1 <= it <= 1_000_000_000
 
-pub type CounterBits = Int where it == 32 or it == 64
+pub type CounterBits = Int where it == 32 or it == 64, "must be 32 or 64"
 
 // What's needed to make sense of one link's counters.
 pub data Meter { capacity: Capacity, counter_bits: CounterBits }

@@ -172,3 +172,60 @@ test "a sixth missing interval may have been the peak, so nothing is claimed"
     expect run.stdout.contains("Highest defensible        110.000000  R$ 1100.00")
   })
 }
+
+// ## Failures
+
+test "a download that fails gives no verdict" {
+  (peer, path, message) = each(
+    ("monitor", "/readings", "can't get the monitor's readings"),
+    ("carrier", "/samples", "can't get the carrier's samples"),
+    ("carrier", "/invoices", "can't get the invoice"),
+  )
+  failure = each(
+    Behavior { path, response: :status(404) },
+    Behavior { path, response: :status(503) },
+    Behavior { path, body: "<html>" },
+    Behavior { path, delay: 2m },
+  )
+  with_servers(() => {
+    set_peer_behavior(peer, failure)
+    run = check()
+    expect run.exit_code == 3 and run.stdout == "" and run.stderr.contains(message)
+    expect not run.stderr.contains("placeholder")
+  })
+}
+
+test "whatever fails, the report is right or there's none" {
+  with_servers(() => {
+    run = simulate(() => check())
+    if run.exit_code == 0 {
+      expect run.stdout == honest_report
+    } else {
+      expect run.exit_code >= 2 and run.stdout == ""
+    }
+  })
+}
+
+test "a mistake in the contract is reported before any call is made" {
+  (from, to, message) = each(
+    (`"per_mbps"`, `"per_mbs"`, "per_mbs"),
+    (`"port": "b"`, `"port": "a"`, "no port or circuit twice"),
+    (`"counter_bits": 64`, `"counter_bits": 48`, "must be 32 or 64"),
+    (`"percent_rounded_down": 5`, `"samples": 112`, "leaves no sample to bill"),
+  )
+  with_servers(() => {
+    write_file("terms.json", terms.replace(from, to))
+    since = checkpoint()
+    run = check()
+    expect run.exit_code == 2 and run.stderr.contains(message)
+    expect since.outgoing_calls("GET").is_empty()
+  })
+}
+
+test "a wrong command line or a missing setting exits with 2" {
+  scenarios.run(main, autostart: false, files: [("terms.json", terms)], () => {
+    expect run_command("terms.json 2027-13").exit_code == 2
+    expect run_command("other.json 2027-02").exit_code == 2
+    expect check() == CommandResult { exit_code: 2, stderr: "billcheck: MONITOR_URL isn't set\n" }
+  })
+}
