@@ -1,0 +1,72 @@
+#!/usr/bin/env python3
+# Runs the built program on whole months over a real socket. Its bills are compared with ones that
+# are worked out here from the true traffic, without reading any counter.
+import json
+import math
+import os
+import pathlib
+import re
+import sys
+from fractions import Fraction
+
+sys.dont_write_bytecode = True
+sys.path.insert(0, str(pathlib.Path(__file__).resolve().parent.parent / "demo"))
+import demo
+
+TERMS = json.loads(demo.CONTRACT.read_text())
+
+
+def true_bill(links, directions, interval):
+    """Returns the centavos that the demo's contract charges."""
+    starts = range(0, demo.MONTH, interval)
+    down, up = (
+        [sum(link.octets(d, start + interval) - link.octets(d, start) for link in links) for start in starts]
+        for d in (0, 1)
+    )
+
+    def peak(octets):
+        return sorted(octets, reverse=True)[len(starts) * 5 // 100]
+
+    octets = {
+        "download": peak(down),
+        "upload": peak(up),
+        "sum": peak(map(sum, zip(down, up))),
+        "busier_interval": peak(map(max, down, up)),
+        "busier_peak": max(peak(down), peak(up)),
+    }[directions]
+    mbps = Fraction(octets * 8, interval * 10**6)
+    return math.floor(500 * 250 + max(mbps - 500, 0) * 400 + Fraction(1, 2))
+
+
+def check(links, centavos, **terms):
+    """Returns the exit code, and the lowest and highest bill. The carrier's samples are all true."""
+    pathlib.Path("contract.json").write_text(json.dumps({**TERMS, "links": [link.terms for link in links], **terms}))
+    result = demo.run(os.environ["PROGRAM"], "contract.json", links, centavos / 100, int(os.environ["PORT"]))
+    assert "Disagreements: none" in result.stdout, result
+    low, high = (int(reais + cents) for reais, cents in re.findall(r"est defensible .* R\$ (\d+)\.(\d\d)\n", result.stdout))
+    return result.returncode, low, high
+
+
+def make_links(count, interval, **polling):
+    links = []
+    for i in range(count):
+        terms = {**TERMS["links"][i % 2], "port": f"port {i}", "circuit": f"circuit/{i}"}
+        links.append(demo.Link(terms, busiest_hour=21 - 5 * i, seed=i))
+        links[-1].poll(**polling)
+        links[-1].sample(interval)
+    return links
+
+
+# With every reading on a boundary, the bill is known to the centavo.
+links = make_links(3, 300, every=300)
+for directions in "download", "upload", "sum", "busier_interval", "busier_peak":
+    owed = true_bill(links, directions, 300)
+    assert check(links, owed, directions=directions) == (0, owed, owed), (directions, owed)
+assert check(links, owed + 1) == (1, owed, owed)
+
+# With late polls, restarts and an outage, an honest carrier is cleared, and the range is still narrow.
+for count, interval in (2, 300), (8, 60):
+    links = make_links(count, interval, every=60, lateness=1, restarts=[70_000, 900_031], outage=range(500_000, 510_000))
+    owed = true_bill(links, "busier_peak", interval)
+    code, low, high = check(links, owed, interval_seconds=interval)
+    assert code == 0 and owed * 0.95 < low <= owed <= high < owed * 1.05, (code, low, owed, high)
