@@ -86,6 +86,21 @@ pub fn between(meter: Meter, earlier: Reading, later: Reading, max_gap_ms: Int) 
       and encloses(upload, meter, later.at_ms - earlier.at_ms, earlier.out_octets, later.out_octets)
   }
 
+  // Nothing is given up on without cause, so a wrap is always measured.
+  claim if result is :unknown(doubt) {
+    match doubt {
+      :restart => later.uptime_seconds < earlier.uptime_seconds
+        or later.at_ms - later.uptime_seconds * 1000 > earlier.at_ms
+      :no_readings => later.at_ms - earlier.at_ms > max_gap_ms
+      :too_fast => is_out_of_reach(
+        meter,
+        later.at_ms - earlier.at_ms,
+        earlier.in_octets,
+        later.in_octets,
+      ) or is_out_of_reach(meter, later.at_ms - earlier.at_ms, earlier.out_octets, later.out_octets)
+    }
+  }
+
   elapsed_ms = later.at_ms - earlier.at_ms
   if has_restarted(earlier, later) { return :unknown(:restart) }
   if elapsed_ms > max_gap_ms { return :unknown(:no_readings) }
@@ -103,6 +118,14 @@ spec fn encloses(bits: Bounds, meter: Meter, ms: Int, earlier: Int, later: Int) 
     if counts_to(meter.counter_bits, earlier, bytes, later)
         and bytes * 8 <= meter.capacity * 1000 * ms {
       bits.low <= bytes * 8 <= bits.high
+    }
+  }
+}
+
+spec fn is_out_of_reach(meter: Meter, ms: Int, earlier: Int, later: Int) -> Bool {
+  every bytes: Int {
+    if counts_to(meter.counter_bits, earlier, bytes, later) {
+      bytes * 8 > meter.capacity * 1000 * ms
     }
   }
 }

@@ -79,6 +79,15 @@ fn busier(totals: [Sample]) -> List<Rate> { totals.map(total => max(total.downlo
 pub fn billable(totals: [Sample], directions: Directions, discarded: Size) -> Rate {
   require discarded < totals.size
 
+  claim match directions {
+    :download => is_busiest_left(downloads(totals), discarded, result)
+    :upload => is_busiest_left(uploads(totals), discarded, result)
+    :sum => is_busiest_left(sums(totals), discarded, result)
+    :busier_interval => is_busiest_left(busier(totals), discarded, result)
+    :busier_peak => is_busiest_left(downloads(totals), discarded, result)
+      or is_busiest_left(uploads(totals), discarded, result)
+  }
+
   match directions {
     :download => busiest_left(downloads(totals), discarded)
     :upload => busiest_left(uploads(totals), discarded)
