@@ -61,7 +61,7 @@ fn connect() -> (Monitor, Carrier) {
   )
 }
 
-fn download(ours: Monitor, theirs: Carrier, link: Link, period: Period) -> audit.Evidence {
+fn gather(ours: Monitor, theirs: Carrier, link: Link, period: Period) -> audit.Evidence {
   // The first and last intervals need the readings just outside the month.
   margin = measure.max_gap(period)
   readings = ours.readings(link.port, period.start - margin, period.end() + margin) catch e {
@@ -78,11 +78,15 @@ fn download(ours: Monitor, theirs: Carrier, link: Link, period: Period) -> audit
     }
   }
 
-  audit.Evidence {
-    link,
-    ours: measure.from_readings(readings, link.meter(), period),
-    theirs: samples,
+  measurement = measure.from_readings(readings, link.meter(), period)
+  if measurement.lasting_excess(period) is some(spot) {
+    fail Failure {
+      exit_code: bad_input,
+      message: "the counters of {link.port} outran {link.capacity_mbps} Mbps from {spot.from} to {spot.to}, so check its capacity_mbps and counter_bits",
+    }
   }
+
+  audit.Evidence { link, ours: measurement, theirs: samples }
 }
 
 // Returns the exit code.
@@ -109,11 +113,8 @@ fn run(options: Options) -> u8 {
     }
   }
 
-  evidence = tasks.map(
-    terms.links,
-    max_tasks: max_links_at_once,
-    link => download(ours, theirs, link, period),
-  )
+  evidence =
+    tasks.map(terms.links, max_tasks: max_links_at_once, link => gather(ours, theirs, link, period))
 
   findings = audit.examine(terms, period, evidence, invoiced, options.tolerance)
   io.write_stdout(report.text(terms, options.month, period, clocks, findings)) catch e {

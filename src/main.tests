@@ -229,3 +229,11 @@ test "a wrong command line or a missing setting exits with 2" {
     expect check() == CommandResult { exit_code: 2, stderr: "billcheck: MONITOR_URL isn't set\n" }
   })
 }
+
+test "a capacity that's too low doesn't get an honest carrier accused" {
+  with_servers(() => {
+    write_file("terms.json", terms.replace(`"capacity_mbps": 100`, `"capacity_mbps": 5`))
+    run = check()
+    expect run.exit_code == 2 and run.stdout == "" and run.stderr.contains("outran 5 Mbps")
+  })
+}

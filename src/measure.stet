@@ -15,6 +15,15 @@ pub data Measurement { estimate: Estimate, blind_spots: List<BlindSpot> }
 // Half an interval of slack lets a poll be late, but not skipped.
 pub fn max_gap(period: Period) -> Duration { period.interval() * 3 / 2 }
 
+// Returns a stretch in which the counters outran the link for too long to be a glitch. One bad
+// reading only spoils the gap on each side of it. More than that means that the link isn't as the
+// contract describes it, and then its capacity is no bound on the bill.
+pub fn Measurement.lasting_excess(self, period: Period) -> BlindSpot? {
+  @blind_spots.first_where(
+    spot => spot.doubt is :too_fast and spot.to - spot.from > max_gap(period) * 2
+  )
+}
+
 // Keeps one reading for each time, in order. If two for the same time differ, neither is trusted.
 fn in_order(readings: [Reading]) -> List<Reading> {
   sorted = readings.sorted_by(reading => reading.at_ms)

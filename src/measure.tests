@@ -58,6 +58,20 @@ test "measuring goes on after a restart" {
   expect summary(readings) == "40-40 0-100 10-10 0-100 restart:300-600 no_readings:900-1200"
 }
 
+test "one bad reading is a glitch, but counters that keep outrunning the link are not" {
+  period = four_intervals()
+  glitch = polled_at([0, 300, 900, 1200]) + [Reading { ..steady(600), out_octets: 1 << 60 }]
+  found = from_readings(glitch, Meter { capacity: 100, counter_bits: 64 }, period)
+  expect found.blind_spots
+    == [BlindSpot { from: period.start_of(1), to: period.start_of(3), doubt: :too_fast }]
+  expect found.lasting_excess(period) is none
+
+  too_slow =
+    from_readings(polled_at([0, 300, 600, 900, 1200]), Meter { ..meter, capacity: 10 }, period)
+  expect too_slow.lasting_excess(period)
+    == BlindSpot { from: period.start, to: period.end(), doubt: :too_fast }
+}
+
 // What a router and its monitor do in one minute.
 type Load = Int where 0 <= it <= 100
 type Event = polled | not_polled | restarted(u32)
