@@ -18,3 +18,22 @@
 5. The bill for what we really carried is never below the lowest bill or above the highest.
 6. An interval is listed as a disagreement exactly when our counters rule out the carrier's figure.
 7. A download that fails gives no verdict. It never passes for missing readings.
+
+## Other rules
+- Two readings that are more than one and a half intervals apart have missing ones between them. That
+  time counts as anything from idle to full, even though the counters give its total.
+- If the monitor has two different readings for one time, neither is used. Exact repeats are ignored.
+- An uptime that falls counts as a restart, so SNMP's rollover after 497 days costs one gap.
+- If either of a link's counters moves faster than its capacity, that gap is missing in both directions,
+  and the report warns of it. If that lasts more than three intervals on end, the contract is taken to
+  be wrong, and the command exits with 2.
+- Disagreements are found for each link and each direction, even a direction that isn't billed.
+- A sample that the carrier lacks isn't a disagreement. It's counted, and is idle in the carrier's row.
+- A carrier's sample that doesn't start on an interval, or that contradicts another, exits with 3. One
+  that's outside the month is ignored.
+- The verdict is about the invoice, and the carrier's samples play no part in it. A month with no
+  invoice yet exits with 3.
+- A percentage to discard is of all the month's intervals, whether or not they have samples.
+- Our rates are rounded outward to whole bits a second. A bill is rounded once, to the nearest centavo,
+  and a half goes up.
+- A call is tried up to three times, for up to a minute each.
