@@ -89,6 +89,8 @@ proof fn more_traffic_never_costs_less(
     terms.directions,
     period.discarded,
   )
+
+  // Busier links have a higher total, and so a higher peak, which in turn costs no less.
   tariff.higher_peak_never_costs_less(
     terms.price,
     bill(terms, period, quiet).peak,

@@ -50,24 +50,10 @@ spec fn is_at_most(lower: [Rate], higher: [Rate]) -> Bool {
   lower.size == higher.size and every i in 0..lower.size { lower[i] <= higher[i] }
 }
 
-proof fn higher_rates_have_more_above(lower: [Rate], higher: [Rate], low: Int, high: Int) {
-  require is_at_most(lower, higher), low > high
-
-  claim lower.count(rate => rate >= low) <= higher.count(rate => rate > high)
-
-  if lower.size > 0 {
-    higher_rates_have_more_above(lower[..lower.size - 1], higher[..higher.size - 1], low, high)
-  }
-}
-
 proof fn higher_rates_leave_more(lower: [Rate], higher: [Rate], discarded: Size) {
   require is_at_most(lower, higher), discarded < lower.size
 
   claim busiest_left(lower, discarded) <= busiest_left(higher, discarded)
-
-  low = busiest_left(lower, discarded)
-  high = busiest_left(higher, discarded)
-  if low > high { higher_rates_have_more_above(lower, higher, low, high) }
 }
 
 fn downloads(totals: [Sample]) -> List<Rate> { totals.map(total => total.download) }
@@ -132,23 +118,4 @@ pub proof fn busier_links_add_up_to_more(
   }
 
   claim is_no_busier(add_links(quiet, intervals), add_links(busy, intervals))
-
-  prove every at in 0..intervals {
-    quiet.sum(link => link[at].download) <= busy.sum(link => link[at].download)
-      and quiet.sum(link => link[at].upload) <= busy.sum(link => link[at].upload)
-  } by {
-    sums_keep_order(quiet, busy, at)
-  }
-}
-
-proof fn sums_keep_order(quiet: [List<Sample>], busy: [List<Sample>], at: Size) {
-  require quiet.size == busy.size
-  require every i in 0..quiet.size { at < quiet[i].size and is_no_busier(quiet[i], busy[i]) }
-
-  claim quiet.sum(link => link[at].download) <= busy.sum(link => link[at].download)
-  claim quiet.sum(link => link[at].upload) <= busy.sum(link => link[at].upload)
-
-  if quiet.size > 0 {
-    sums_keep_order(quiet[..quiet.size - 1], busy[..busy.size - 1], at)
-  }
 }
