@@ -91,11 +91,12 @@ Proved, for any input on which the code returns:
   disputes every other.
 - No report is printed after a download has failed.
 
-Only tested: reading the contract and the servers' answers, the month's boundaries, sorting the readings
-and passing them from one of those steps to the next, which figures each choice of `directions` takes,
-the price's arithmetic (apart from its step, and that more traffic never costs less), collecting the
-disagreements, and the report's text. One test plays a router forward with wraps, restarts and lost polls.
-Another runs the built program on whole months, and compares its bills with those of the true traffic.
+Only tested: that each of those steps is given the right output of the one before, reading the contract
+and the servers' answers, the month's boundaries, sorting the readings, which figures each choice of
+`directions` takes, the price's arithmetic (apart from its step, and that more traffic never costs less),
+collecting the disagreements, and the report's text. One test plays a router forward with wraps, restarts
+and lost polls. Another runs the built program on whole months, and compares its bills with those of the
+true traffic.
 
 Taken on trust: that the monitor's times, uptimes and counters are true, and that no link carries more
 than its `capacity_mbps`.

@@ -23,3 +23,8 @@ test "each way of counting the directions has its own peak" {
   expect billable(totals, :busier_peak, 1) == 50
   expect billable(totals, :busier_peak, 3) == 20
 }
+
+test "the upload's peak is billed when it's the busier one" {
+  totals = [Sample { download: 90, upload: 30 }, Sample { download: 10, upload: 40 }]
+  expect billable(totals, :busier_peak, 1) == 30
+}
