@@ -54,6 +54,8 @@ fn counted(counter_bits: CounterBits, earlier: u64, later: u64, limit: Bits) -> 
   // Both bounds can really happen, so they're no wider than they have to be.
   claim if result is some(bits) {
     0 <= bits.low <= bits.high <= limit
+      and bits.low % 8 == 0
+      and bits.high % 8 == 0
       and counts_to(counter_bits, earlier, bits.low / 8, later)
       and counts_to(counter_bits, earlier, bits.high / 8, later)
   }
@@ -74,13 +76,11 @@ fn has_restarted(earlier: Reading, later: Reading) -> Bool {
 // Readings that are more than `max_gap_ms` apart have missing ones between them.
 pub fn between(meter: Meter, earlier: Reading, later: Reading, max_gap_ms: Int) -> Traffic {
   // Nothing is measured across a restart, whatever the counters show.
-  claim if later.at_ms - later.uptime_seconds * 1000 > earlier.at_ms {
-    result is :unknown(:restart)
-  }
+  claim (result is :unknown(:restart)) == shows_restart(earlier, later)
 
   claim if later.at_ms - earlier.at_ms > max_gap_ms { result is :unknown(_) }
 
-  // What's measured encloses what was carried, and is never more than the link can carry.
+  // What's measured encloses what was carried, and is no wider than the counters leave it.
   claim if result is :measured(download, upload) {
     encloses(download, meter, later.at_ms - earlier.at_ms, earlier.in_octets, later.in_octets)
       and encloses(upload, meter, later.at_ms - earlier.at_ms, earlier.out_octets, later.out_octets)
@@ -89,8 +89,7 @@ pub fn between(meter: Meter, earlier: Reading, later: Reading, max_gap_ms: Int) 
   // Nothing is given up on without cause, so a wrap is always measured.
   claim if result is :unknown(doubt) {
     match doubt {
-      :restart => later.uptime_seconds < earlier.uptime_seconds
-        or later.at_ms - later.uptime_seconds * 1000 > earlier.at_ms
+      :restart => shows_restart(earlier, later)
       :no_readings => later.at_ms - earlier.at_ms > max_gap_ms
       :too_fast => is_out_of_reach(
         meter,
@@ -113,13 +112,25 @@ pub fn between(meter: Meter, earlier: Reading, later: Reading, max_gap_ms: Int) 
   :measured(download, upload)
 }
 
+// Whether the uptime fell, or says that the counters started after the earlier reading.
+pub spec fn shows_restart(earlier: Reading, later: Reading) -> Bool {
+  later.uptime_seconds < earlier.uptime_seconds
+    or later.at_ms - later.uptime_seconds * 1000 > earlier.at_ms
+}
+
+// Whether these are the least and the most bits that can have moved the counter in this time.
 spec fn encloses(bits: Bounds, meter: Meter, ms: Int, earlier: Int, later: Int) -> Bool {
-  0 <= bits.low <= bits.high <= meter.capacity * 1000 * ms and every bytes: Int {
-    if counts_to(meter.counter_bits, earlier, bytes, later)
-        and bytes * 8 <= meter.capacity * 1000 * ms {
-      bits.low <= bytes * 8 <= bits.high
+  0 <= bits.low <= bits.high <= meter.capacity * 1000 * ms
+    and bits.low % 8 == 0
+    and counts_to(meter.counter_bits, earlier, bits.low / 8, later)
+    and bits.high % 8 == 0
+    and counts_to(meter.counter_bits, earlier, bits.high / 8, later)
+    and every bytes: Int {
+      if counts_to(meter.counter_bits, earlier, bytes, later)
+          and bytes * 8 <= meter.capacity * 1000 * ms {
+        bits.low <= bytes * 8 <= bits.high
+      }
     }
-  }
 }
 
 spec fn is_out_of_reach(meter: Meter, ms: Int, earlier: Int, later: Int) -> Bool {

@@ -41,6 +41,11 @@ test "a restart is noticed when the counter has passed its old value" {
   expect step(fast64, 1000, 5000, uptime: 299) == :unknown(:restart)
 }
 
+test "an uptime that falls is a restart, even if it's longer than the gap" {
+  expect step(slow32, 2_000_000_000, 5000, uptime: each(300, 86_399)) == :unknown(:restart)
+  expect step(fast64, 1000, 5000, uptime: 86_400) is :measured(_, _)
+}
+
 test "a restart is noticed in a long gap" {
   expect step(fast64, 1000, 5000, seconds: 200_000, uptime: 100_000) == :unknown(:restart)
 }
