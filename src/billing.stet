@@ -13,6 +13,15 @@ pub data Judgment { lowest: Bill, highest: Bill, verdict: Verdict }
 
 // Returns what the contract charges for links that carried exactly this traffic.
 pub fn bill(terms: Contract, period: Period, links: [List<Sample>]) -> Bill {
+  // The links are added first, and then exactly the contract's number of samples is discarded.
+  claim any added: List<Sample> {
+    added.size == period.intervals
+      and peak.adds_up(links, added)
+      and peak.is_billable(added, terms.directions, period.discarded, result.peak)
+  }
+
+  claim result.charge == terms.price.charge(result.peak)
+
   totals = peak.add_links(links, period.intervals)
   billable = peak.billable(totals, terms.directions, period.discarded)
   Bill { peak: billable, charge: terms.price.charge(billable) }
@@ -22,6 +31,9 @@ fn least(links: [Estimate]) -> List<List<Sample>> { links.map(link => link.low) 
 fn most(links: [Estimate]) -> List<List<Sample>> { links.map(link => link.high) }
 
 pub fn judge(terms: Contract, period: Period, links: [Estimate], invoiced: Centavos) -> Judgment {
+  // The two ends of the range are the bills for the least and the most traffic, and no wider.
+  claim result.lowest == bill(terms, period, links.map(link => link.low))
+  claim result.highest == bill(terms, period, links.map(link => link.high))
   claim match result.verdict {
     :overcharged(amount) => amount > 0 and invoiced == result.highest.charge + amount
     :defensible => result.lowest.charge <= invoiced <= result.highest.charge

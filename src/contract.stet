@@ -70,7 +70,16 @@ pub data Period {
 } where discarded < intervals
 
 pub fn Period.interval(self) -> Duration { 1s * @interval_seconds }
-pub fn Period.start_of(self, interval: Int) -> Moment { @start + @interval() * interval }
+
+pub fn Period.start_of(self, interval: Int) -> Moment {
+  // The condition only leaves out times that are thousands of years away.
+  claim if 0 <= interval * @interval_seconds < 1 << 38 and @start.seconds().abs() < 1 << 38 {
+    result.ms() == @start.ms() + interval * @interval_seconds * 1000
+  }
+
+  @start + @interval() * interval
+}
+
 pub fn Period.end(self) -> Moment { @start_of(@intervals) }
 
 pub table Problem  | message: Str {
@@ -84,6 +93,11 @@ pub fn Contract.zone(self) -> zone.Zone { tzdata.load(@time_zone) else fail Prob
 
 // The month runs from midnight to midnight in the contract's time zone.
 pub fn Contract.period(self, month: time.YearMonth) -> Period {
+  claim if succeeds {
+    result.interval_seconds == @interval_seconds
+      and result.discarded == @discard.count(result.intervals)
+  }
+
   clocks = @zone()
   next_month = month.plus_months(1) else fail Problem.last_month
   start = clocks.start_of_day(month.first_day())

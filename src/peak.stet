@@ -17,15 +17,19 @@ pub type Directions =
 
 pub Directions is Json
 
+// Whether each of the totals is the sum of the links' samples for that same interval.
+pub spec fn adds_up(links: [List<Sample>], totals: [Sample]) -> Bool {
+  (every link in links { link.size == totals.size }) and every i in 0..totals.size {
+    totals[i].download == links.sum(link => link[i].download)
+      and totals[i].upload == links.sum(link => link[i].upload)
+  }
+}
+
 // Each link has one sample for each of the intervals.
 pub fn add_links(links: [List<Sample>], intervals: Size) -> List<Sample> {
   require every link in links { link.size == intervals }
 
-  claim result.size == intervals
-  claim every i in 0..intervals {
-    result[i].download == links.sum(link => link[i].download)
-      and result[i].upload == links.sum(link => link[i].upload)
-  }
+  claim result.size == intervals and adds_up(links, result)
 
   List.filled_by(intervals, i => Sample {
     download: links.sum(link => link[i].download),
@@ -35,8 +39,10 @@ pub fn add_links(links: [List<Sample>], intervals: Size) -> List<Sample> {
 
 // Whether `peak` is the busiest rate that's left when exactly `discarded` of the busiest are gone.
 spec fn is_busiest_left(rates: [Rate], discarded: Int, peak: Int) -> Bool {
-  rates.count(rate => rate > peak) <= discarded and rates.count(rate => rate >= peak) > discarded
+  at_least(rates, peak + 1) <= discarded < at_least(rates, peak)
 }
+
+spec fn at_least(rates: [Rate], least: Int) -> Int { rates.count(rate => rate >= least) }
 
 fn busiest_left(rates: [Rate], discarded: Size) -> Rate {
   require discarded < rates.size
@@ -61,17 +67,41 @@ fn uploads(totals: [Sample]) -> List<Rate> { totals.map(total => total.upload) }
 fn sums(totals: [Sample]) -> List<Rate> { totals.map(total => total.download + total.upload) }
 fn busier(totals: [Sample]) -> List<Rate> { totals.map(total => max(total.download, total.upload)) }
 
+// How many intervals reach this rate. With `busier_peak` each direction is counted by itself, so
+// the one that reaches it more often decides.
+spec fn times_reached(totals: [Sample], directions: Directions, rate: Int) -> Int {
+  match directions {
+    :download => totals.count(total => total.download >= rate)
+    :upload => totals.count(total => total.upload >= rate)
+    :sum => totals.count(total => total.download + total.upload >= rate)
+    :busier_interval => totals.count(total => total.download >= rate or total.upload >= rate)
+    :busier_peak => max(
+      totals.count(total => total.download >= rate),
+      totals.count(total => total.upload >= rate),
+    )
+  }
+}
+
+// Whether `peak` is the highest rate that's reached too often to be discarded. Only one rate is.
+pub spec fn is_billable(
+  totals: [Sample],
+  directions: Directions,
+  discarded: Int,
+  peak: Int,
+) -> Bool {
+  times_reached(totals, directions, peak + 1) <= discarded < times_reached(totals, directions, peak)
+}
+
 // `totals` has all of the links added up, as `add_links` returns them.
 pub fn billable(totals: [Sample], directions: Directions, discarded: Size) -> Rate {
   require discarded < totals.size
 
-  claim match directions {
-    :download => is_busiest_left(downloads(totals), discarded, result)
-    :upload => is_busiest_left(uploads(totals), discarded, result)
-    :sum => is_busiest_left(sums(totals), discarded, result)
-    :busier_interval => is_busiest_left(busier(totals), discarded, result)
-    :busier_peak => is_busiest_left(downloads(totals), discarded, result)
-      or is_busiest_left(uploads(totals), discarded, result)
+  claim is_billable(totals, directions, discarded, result) by {
+    counts_agree(totals, result)
+    counts_agree(totals, result + 1)
+    fewer_reach_more(downloads(totals), busiest_left(downloads(totals), discarded) + 1, result + 1)
+    fewer_reach_more(uploads(totals), busiest_left(uploads(totals), discarded) + 1, result + 1)
+    cases directions
   }
 
   match directions {
@@ -82,6 +112,17 @@ pub fn billable(totals: [Sample], directions: Directions, discarded: Size) -> Ra
     :busier_peak =>
       max(busiest_left(downloads(totals), discarded), busiest_left(uploads(totals), discarded))
   }
+}
+
+proof fn fewer_reach_more(rates: [Rate], lower: Int, higher: Int) {
+  claim if lower <= higher { at_least(rates, higher) <= at_least(rates, lower) }
+}
+
+proof fn counts_agree(totals: [Sample], rate: Int) {
+  claim at_least(downloads(totals), rate) == times_reached(totals, :download, rate)
+  claim at_least(uploads(totals), rate) == times_reached(totals, :upload, rate)
+  claim if sums(totals) returns rates { at_least(rates, rate) == times_reached(totals, :sum, rate) }
+  claim at_least(busier(totals), rate) == times_reached(totals, :busier_interval, rate)
 }
 
 pub spec fn is_no_busier(quiet: [Sample], busy: [Sample]) -> Bool {

@@ -37,8 +37,18 @@ fn Tariff.rounded(self, peak: Rate) -> Rate {
   (peak + step - 1).floor_div(step) * step
 }
 
+// What a rate costs, in hundred millionths of a centavo.
+spec fn exact_cost(tariff: Tariff, rate: Int) -> Int {
+  committed = tariff.commit_mbps * 1_000_000
+  if rate <= committed { return committed * tariff.per_mbps.units }
+  burst_price = tariff.burst_per_mbps else return rate * tariff.per_mbps.units
+  committed * tariff.per_mbps.units + (rate - committed) * burst_price.units
+}
+
 // The amount is rounded once, to the nearest centavo, and a half goes up.
 pub fn Tariff.charge(self, peak: Rate) -> Centavos {
+  claim -50_000_000 <= exact_cost(self, @rounded(peak)) - result * 100_000_000 < 50_000_000
+
   committed = i128(@commit_mbps) * bits_per_megabit
   burst = max(@rounded(peak) - committed, 0)
   exact = committed * @per_mbps.units + burst * (@burst_per_mbps else @per_mbps).units
