@@ -32,3 +32,45 @@ test "a rate that isn't whole is rounded outward" {
   bits = Bounds { low: 1000, high: 1000 }
   expect middle([Span { from_ms: 300_000, to_ms: 600_000, bits }]) == Bounds { low: 3, high: 4 }
 }
+
+// Five seconds on a link of 3 Mbps, each of which is idle or full, and an interval of the middle
+// three. A reading may or may not be taken at each second, and the stretch after it may be lost.
+type Boundary = no_reading | measured | lost
+
+// `traffic` has a bit for each second, which is set if that second was full.
+fn bits_between(traffic: Int, from: Int, to: Int) -> i128 {
+  var bits: i128 = 0
+  for second in from..to { bits += ((traffic >> second) & 1) * 3_000_000 }
+  bits
+}
+
+test "each bound is the rate of some traffic that the spans allow" {
+  boundaries =
+    [each(Boundary.measured, :lost)] + List.filled_by(4, _ => each(Boundary.all)) + [:lost]
+  for truth in 0..32 {
+    var spans = List<Span>(), from = 0
+    for to in 1..=5 {
+      if boundaries[to] is :no_reading { continue }
+      bits = bits_between(truth, from, to)
+      if boundaries[from] is :measured {
+        spans.push(Span {
+          from_ms: from * 1000,
+          to_ms: to * 1000,
+          bits: Bounds { low: bits, high: bits },
+        })
+      }
+
+      from = to
+    }
+
+    var allowed = List<i128>()
+    for traffic in 0..32 {
+      if spans.all(it => bits_between(traffic, it.from_ms / 1000, it.to_ms / 1000) == it.bits.low) {
+        allowed.push(bits_between(traffic, 1, 4) / 3)
+      }
+    }
+
+    found = rate_bounds(spans, 3, 1000, 3)
+    expect found.low == allowed.min() and found.high == allowed.max()
+  }
+}
