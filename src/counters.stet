@@ -32,7 +32,7 @@ fn modulus(bits: CounterBits) -> i128 {
 }
 
 // Whether a counter that showed `earlier` shows `later` after counting this many bytes.
-spec fn counts_to(bits: Int, earlier: Int, bytes: Int, later: Int) -> Bool {
+pub spec fn counts_to(bits: Int, earlier: Int, bytes: Int, later: Int) -> Bool {
   bytes >= 0
     and (if bits == 32 {
       (earlier + bytes - later) % 0x1_0000_0000 == 0
@@ -45,7 +45,7 @@ spec fn counts_to(bits: Int, earlier: Int, bytes: Int, later: Int) -> Bool {
 // too slow for that. There's more than one answer if the link is fast enough to wrap the counter
 // again between two readings, as a gigabit link does to 32 bits in 35 seconds.
 fn counted(counter_bits: CounterBits, earlier: u64, later: u64, limit: Bits) -> Bounds? {
-  claim every bytes: Int {
+  claim every bytes: i128 {
     if counts_to(counter_bits, earlier, bytes, later) and bytes * 8 <= limit {
       result is some(bits) and bits.low <= bytes * 8 <= bits.high
     }
@@ -79,6 +79,8 @@ pub fn between(meter: Meter, earlier: Reading, later: Reading, max_gap_ms: Int) 
   claim (result is :unknown(:restart)) == shows_restart(earlier, later)
 
   claim if later.at_ms - earlier.at_ms > max_gap_ms { result is :unknown(_) }
+
+  claim (result is :measured(_, _)) == is_measurable(meter, earlier, later, max_gap_ms)
 
   // What's measured encloses what was carried, and is no wider than the counters leave it.
   claim if result is :measured(download, upload) {
@@ -118,14 +120,23 @@ pub spec fn shows_restart(earlier: Reading, later: Reading) -> Bool {
     or later.at_ms - later.uptime_seconds * 1000 > earlier.at_ms
 }
 
+// Whether two readings are close enough, show no restart, and fit some traffic within capacity.
+pub spec fn is_measurable(meter: Meter, earlier: Reading, later: Reading, max_gap_ms: Int) -> Bool {
+  ms = later.at_ms - earlier.at_ms
+  ms <= max_gap_ms
+    and not shows_restart(earlier, later)
+    and not is_out_of_reach(meter, ms, earlier.in_octets, later.in_octets)
+    and not is_out_of_reach(meter, ms, earlier.out_octets, later.out_octets)
+}
+
 // Whether these are the least and the most bits that can have moved the counter in this time.
-spec fn encloses(bits: Bounds, meter: Meter, ms: Int, earlier: Int, later: Int) -> Bool {
+pub spec fn encloses(bits: Bounds, meter: Meter, ms: Int, earlier: Int, later: Int) -> Bool {
   0 <= bits.low <= bits.high <= meter.capacity * 1000 * ms
     and bits.low % 8 == 0
     and counts_to(meter.counter_bits, earlier, bits.low / 8, later)
     and bits.high % 8 == 0
     and counts_to(meter.counter_bits, earlier, bits.high / 8, later)
-    and every bytes: Int {
+    and every bytes: i128 {
       if counts_to(meter.counter_bits, earlier, bytes, later)
           and bytes * 8 <= meter.capacity * 1000 * ms {
         bits.low <= bytes * 8 <= bits.high
@@ -134,7 +145,7 @@ spec fn encloses(bits: Bounds, meter: Meter, ms: Int, earlier: Int, later: Int) 
 }
 
 spec fn is_out_of_reach(meter: Meter, ms: Int, earlier: Int, later: Int) -> Bool {
-  every bytes: Int {
+  every bytes: i128 {
     if counts_to(meter.counter_bits, earlier, bytes, later) {
       bytes * 8 > meter.capacity * 1000 * ms
     }

@@ -1,4 +1,6 @@
 // Rebuilds a month of one link's traffic from the monitor's readings.
+part proofs/measure
+
 import ./align { Span }
 import ./contract { Period }
 import ./counters { Doubt, Meter, Reading }
@@ -13,7 +15,11 @@ pub data BlindSpot { from: Moment, to: Moment, doubt: Doubt }
 pub data Measurement { estimate: Estimate, blind_spots: List<BlindSpot> }
 
 // Half an interval of slack lets a poll be late, but not skipped.
-pub fn max_gap(period: Period) -> Duration { period.interval() * 3 / 2 }
+pub fn max_gap(period: Period) -> Duration {
+  claim result == 1500ms * period.interval_seconds
+
+  period.interval() * 3 / 2
+}
 
 // Returns a stretch in which the counters outran the link for too long to be a glitch. One bad
 // reading only spoils the gap on each side of it. More than that means that the link isn't as the
@@ -24,12 +30,47 @@ pub fn Measurement.lasting_excess(self, period: Period) -> BlindSpot? {
   )
 }
 
-// Keeps one reading for each time, in order. If two for the same time differ, neither is trusted.
+// If two readings for the same time differ, neither is trusted.
+spec fn is_trusted(readings: [Reading], reading: Reading) -> Bool {
+  readings.has(reading)
+    and every other in readings { other.at_ms != reading.at_ms or other == reading }
+}
+
+spec fn is_rising(readings: [Reading]) -> Bool {
+  every j in 0..readings.size {
+    every i in 0..j { readings[i].at_ms < readings[j].at_ms }
+  }
+}
+
+// Keeps each trusted reading once, in order.
 fn in_order(readings: [Reading]) -> List<Reading> {
+  claim is_rising(result)
+  claim every reading in result { is_trusted(readings, reading) }
+  claim every reading in readings {
+    if is_trusted(readings, reading) { result.has(reading) }
+  }
+
   sorted = readings.sorted_by(reading => reading.at_ms)
-  sorted.chunks_by(reading => reading.at_ms).filter_map(same_time => {
-    if same_time.all(reading => reading == same_time[0]) { same_time[0] } else { none }
-  })
+  runs = sorted.chunks_by(reading => reading.at_ms)
+  proof runs_part_the_times(sorted)
+  proof agreed_readings_rise(runs)
+  prove every run in runs {
+    every reading in run { readings.has(reading) }
+  }
+
+  prove every reading in readings { sorted.has(reading) }
+  prove every run in runs {
+    every other in readings {
+      if other.at_ms == run[0].at_ms { run.has(other) }
+    }
+  }
+
+  runs.filter_map(same_time => agreed(same_time))
+}
+
+fn agreed(same_time: [Reading]) -> Reading? {
+  first = try same_time.first()
+  if same_time.all(reading => reading == first) { first } else { none }
 }
 
 // Adds the part of a blind spot that's within the period, and joins it to one that it continues.
