@@ -1,10 +1,8 @@
 // Finds the intervals in which our counters rule out the carrier's sample for a link.
 import ./counters { Bounds }
 import ./measure { Estimate }
-import ./peak { Rate, Sample }
+import ./peak { Direction, Rate, Sample }
 import ./contract { Percent }
-
-pub type Direction = download | upload
 
 pub data Disagreement { interval: Size, direction: Direction, carrier: Rate, ours: Bounds }
 

@@ -4,7 +4,7 @@ part proofs/measure
 import ./align { Span }
 import ./contract { Period }
 import ./counters { Doubt, Meter, Reading }
-import ./peak { Sample }
+import ./peak { Direction, Sample, flow }
 
 // The least and the most that can have been carried in each interval.
 pub data Estimate { low: List<Sample>, high: List<Sample> }
@@ -92,28 +92,26 @@ fn add_blind_spot(
   }
 }
 
-fn estimate(downloads: [Span], uploads: [Span], meter: Meter, period: Period) -> Estimate {
-  var low = List<Sample>(), high = List<Sample>()
-  for interval in 0..period.intervals {
-    from_ms = period.start_of(interval).ms()
-    download = align.rate_bounds(downloads, meter.capacity, from_ms, period.interval_seconds)
-    upload = align.rate_bounds(uploads, meter.capacity, from_ms, period.interval_seconds)
-    low.push(Sample { download: download.low, upload: upload.low })
-    high.push(Sample { download: download.high, upload: upload.high })
-  }
+// What was measured in each direction, and the time that wasn't.
+data Coverage { downloads: List<Span>, uploads: List<Span>, blind_spots: List<BlindSpot> }
 
-  Estimate { low, high }
-}
+fn cover(ordered: [Reading], meter: Meter, period: Period) -> Coverage {
+  proved require is_rising(ordered)
 
-// The readings may be in any order, and may repeat.
-pub fn from_readings(readings: [Reading], meter: Meter, period: Period) -> Measurement {
+  claim are_spans(result.downloads, :download, ordered, meter, period, ordered.size)
+  claim are_spans(result.uploads, :upload, ordered, meter, period, ordered.size)
+
   var downloads = List<Span>(), uploads = List<Span>(), blind_spots = List<BlindSpot>()
-  ordered = in_order(readings)
   first_ms = ordered.first()?.at_ms else period.end().ms()
   last_ms = ordered.last()?.at_ms else period.end().ms()
 
   add_blind_spot(edit blind_spots, period, period.start.ms(), first_ms, :no_readings)
   for at in 1..ordered.size {
+    invariant are_spans(downloads, :download, ordered, meter, period, at)
+    invariant are_spans(uploads, :upload, ordered, meter, period, at)
+    invariant every span in downloads { span.to_ms <= ordered[at - 1].at_ms }
+    invariant every span in uploads { span.to_ms <= ordered[at - 1].at_ms }
+
     from_ms = ordered[at - 1].at_ms
     to_ms = ordered[at].at_ms
     match counters.between(meter, ordered[at - 1], ordered[at], max_gap(period).ms()) {
@@ -126,5 +124,210 @@ pub fn from_readings(readings: [Reading], meter: Meter, period: Period) -> Measu
   }
 
   add_blind_spot(edit blind_spots, period, last_ms, period.end().ms(), :no_readings)
+  Coverage { downloads, uploads, blind_spots }
+}
+
+fn estimate(downloads: [Span], uploads: [Span], meter: Meter, period: Period) -> Estimate {
+  claim result.low.size == period.intervals and result.high.size == period.intervals
+  claim every i in 0..period.intervals {
+    has_bounds(result.low[i], result.high[i], :download, downloads, meter, period, i)
+      and has_bounds(result.low[i], result.high[i], :upload, uploads, meter, period, i)
+  }
+
+  var low = List<Sample>(), high = List<Sample>()
+  for interval in 0..period.intervals {
+    invariant low.size == interval and high.size == interval
+    invariant every i in 0..interval {
+      has_bounds(low[i], high[i], :download, downloads, meter, period, i)
+        and has_bounds(low[i], high[i], :upload, uploads, meter, period, i)
+    }
+
+    from_ms = period.start_of(interval).ms()
+    download = align.rate_bounds(downloads, meter.capacity, from_ms, period.interval_seconds)
+    upload = align.rate_bounds(uploads, meter.capacity, from_ms, period.interval_seconds)
+    low.push(Sample { download: download.low, upload: upload.low })
+    high.push(Sample { download: download.high, upload: upload.high })
+  }
+
+  Estimate { low, high }
+}
+
+// The readings may be in any order, and may repeat.
+pub fn from_readings(readings: [Reading], meter: Meter, period: Period) -> Measurement {
+  claim result.estimate.low.size == period.intervals
+    and result.estimate.high.size == period.intervals
+
+  Coverage { downloads, uploads, blind_spots } = cover(in_order(readings), meter, period)
   Measurement { estimate: estimate(downloads, uploads, meter, period), blind_spots }
+}
+
+// ## What the estimate guarantees
+
+spec fn octets(reading: Reading, direction: Direction) -> Int {
+  match direction {
+    :download => reading.in_octets
+    :upload => reading.out_octets
+  }
+}
+
+spec fn are_neighbors(readings: [Reading], earlier: Reading, later: Reading) -> Bool {
+  is_trusted(readings, earlier)
+    and is_trusted(readings, later)
+    and earlier.at_ms < later.at_ms
+    and every other in readings {
+      if is_trusted(readings, other) { not (earlier.at_ms < other.at_ms < later.at_ms) }
+    }
+}
+
+// Whether these two of the readings measure the traffic between them.
+spec fn measures(
+  readings: [Reading],
+  earlier: Reading,
+  later: Reading,
+  meter: Meter,
+  period: Period,
+) -> Bool {
+  opaque
+  are_neighbors(readings, earlier, later)
+    and counters.is_measurable(meter, earlier, later, period.interval_seconds * 1500)
+}
+
+// Whether the link could have had this history in one direction, and its counters would then have
+// shown these readings. `total(t)` is all the bits that it had carried by the time t. Within the
+// link's capacity, it's free to do anything during a restart or an outage.
+pub spec fn explains(
+  total: fn(Int) -> Int,
+  direction: Direction,
+  readings: [Reading],
+  meter: Meter,
+  period: Period,
+) -> Bool {
+  align.is_possible(total, meter.capacity) and every earlier in readings, later in readings {
+    if measures(readings, earlier, later, meter, period) {
+      (total(later.at_ms) - total(earlier.at_ms)) % 8 == 0
+        and counters.counts_to(
+          meter.counter_bits,
+          octets(earlier, direction),
+          (total(later.at_ms) - total(earlier.at_ms)) / 8,
+          octets(later, direction),
+        )
+    }
+  }
+}
+
+// Whether this is the history's average rate in the interval, rounded either way.
+pub spec fn is_true_rate(rate: Int, total: fn(Int) -> Int, period: Period, interval: Size) -> Bool {
+  from_ms = period.start_of(interval).ms()
+  seconds = period.interval_seconds
+  (rate - 1) * seconds < total(from_ms + seconds * 1000) - total(from_ms) < (rate + 1) * seconds
+}
+
+// Whether nothing was measured at any time in the interval.
+pub spec fn is_missing(readings: [Reading], meter: Meter, period: Period, interval: Size) -> Bool {
+  from_ms = period.start_of(interval).ms()
+  every earlier in readings, later in readings {
+    if measures(readings, earlier, later, meter, period) {
+      later.at_ms <= from_ms or earlier.at_ms >= from_ms + period.interval_seconds * 1000
+    }
+  }
+}
+
+// Whether the interval is measured from end to end by readings within it, which are too close
+// together for a counter to go all the way round.
+pub spec fn is_measured_exactly(
+  readings: [Reading],
+  meter: Meter,
+  period: Period,
+  interval: Size,
+) -> Bool {
+  from_ms = period.start_of(interval).ms()
+  to_ms = from_ms + period.interval_seconds * 1000
+  every ms in from_ms..to_ms {
+    any earlier in readings, later in readings {
+      from_ms <= earlier.at_ms <= ms < later.at_ms <= to_ms
+        and measures(readings, earlier, later, meter, period)
+        and meter.capacity * 125 * (later.at_ms - earlier.at_ms) < 1 << meter.counter_bits
+    }
+  }
+}
+
+pub proof fn estimate_holds_the_true_rate(
+  total: fn(Int) -> Int,
+  rate: Int,
+  direction: Direction,
+  readings: [Reading],
+  meter: Meter,
+  period: Period,
+  interval: Size,
+) {
+  require interval < period.intervals
+  require explains(total, direction, readings, meter, period),
+    is_true_rate(rate, total, period, interval)
+
+  claim if from_readings(readings, meter, period) returns found {
+    flow(found.estimate.low[interval], direction)
+      <= rate
+      <= flow(found.estimate.high[interval], direction)
+  }
+
+  if from_readings(readings, meter, period) returns _ {
+    spans = spans_of(direction, readings, meter, period)
+    estimate_is_of_all_spans(direction, readings, meter, period, interval)
+    spans_fit(total, spans, direction, readings, meter, period)
+    align.true_rate_is_within_bounds(
+      total,
+      spans,
+      meter.capacity,
+      period.start_of(interval).ms(),
+      period.interval_seconds,
+    )
+  }
+}
+
+// An interval that's lost to a restart or an outage goes from idle to full, in both directions.
+pub proof fn missing_interval_is_idle_to_full(
+  direction: Direction,
+  readings: [Reading],
+  meter: Meter,
+  period: Period,
+  interval: Size,
+) {
+  require interval < period.intervals, is_missing(readings, meter, period, interval)
+
+  claim if from_readings(readings, meter, period) returns found {
+    flow(found.estimate.low[interval], direction) == 0
+      and flow(found.estimate.high[interval], direction) == meter.capacity * 1_000_000
+  }
+
+  if from_readings(readings, meter, period) returns _ {
+    estimate_is_of_all_spans(direction, readings, meter, period, interval)
+  }
+}
+
+// Only rounding separates the bounds of an interval that was measured exactly.
+pub proof fn exact_interval_has_one_rate(
+  direction: Direction,
+  readings: [Reading],
+  meter: Meter,
+  period: Period,
+  interval: Size,
+) {
+  require interval < period.intervals, is_measured_exactly(readings, meter, period, interval)
+
+  claim if from_readings(readings, meter, period) returns found {
+    flow(found.estimate.high[interval], direction) - flow(found.estimate.low[interval], direction)
+      <= 1
+  }
+
+  if from_readings(readings, meter, period) returns _ {
+    spans = spans_of(direction, readings, meter, period)
+    estimate_is_of_all_spans(direction, readings, meter, period, interval)
+    spans_fill(spans, direction, readings, meter, period, interval)
+    align.exact_spans_give_the_exact_rate(
+      spans,
+      meter.capacity,
+      period.start_of(interval).ms(),
+      period.interval_seconds,
+    )
+  }
 }

@@ -7,6 +7,15 @@ pub type Rate = i128
 // The average traffic in one interval. Download is toward the provider.
 pub data Sample { download: Rate, upload: Rate }
 
+pub type Direction = download | upload
+
+pub spec fn flow(sample: Sample, direction: Direction) -> Int {
+  match direction {
+    :download => sample.download
+    :upload => sample.upload
+  }
+}
+
 // The ways that a contract can count the two directions.
 pub type Directions =
   | download

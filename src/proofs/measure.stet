@@ -55,3 +55,229 @@ proof fn agreed_readings_rise(runs: [List<Reading>]) {
     }
   }
 }
+
+spec fn is_span_of(
+  span: Span,
+  earlier: Reading,
+  later: Reading,
+  meter: Meter,
+  direction: Direction,
+) -> Bool {
+  span.from_ms == earlier.at_ms
+    and span.to_ms == later.at_ms
+    and counters.encloses(
+      span.bits,
+      meter,
+      later.at_ms - earlier.at_ms,
+      octets(earlier, direction),
+      octets(later, direction),
+    )
+}
+
+spec fn is_measured(ordered: [Reading], at: Int, meter: Meter, period: Period) -> Bool {
+  opaque
+  0 < at < ordered.size
+    and counters.is_measurable(meter, ordered[at - 1], ordered[at], period.interval_seconds * 1500)
+}
+
+// Whether there's a span for each measurable gap between the first `done` readings, and no other.
+spec fn are_spans(
+  spans: [Span],
+  direction: Direction,
+  ordered: [Reading],
+  meter: Meter,
+  period: Period,
+  done: Int,
+) -> Bool {
+  align.are_sound(spans, meter.capacity)
+    and (every span in spans {
+      any at in 1..ordered.size {
+        is_measured(ordered, at, meter, period)
+          and is_span_of(span, ordered[at - 1], ordered[at], meter, direction)
+      }
+    })
+    and every at in 1..min(done, ordered.size) {
+      if is_measured(ordered, at, meter, period) {
+        any span in spans {
+          is_span_of(span, ordered[at - 1], ordered[at], meter, direction)
+        }
+      }
+    }
+}
+
+spec fn has_bounds(
+  low: Sample,
+  high: Sample,
+  direction: Direction,
+  spans: [Span],
+  meter: Meter,
+  period: Period,
+  interval: Size,
+) -> Bool {
+  from_ms = period.start_of(interval).ms()
+  align.rate_bounds(spans, meter.capacity, from_ms, period.interval_seconds) returns _
+    and flow(low, direction)
+      == align.rate_bounds(spans, meter.capacity, from_ms, period.interval_seconds).low
+    and flow(high, direction)
+      == align.rate_bounds(spans, meter.capacity, from_ms, period.interval_seconds).high
+}
+
+// Whether there's a span for each two readings that measure something, and no other.
+spec fn are_all_spans(
+  spans: [Span],
+  direction: Direction,
+  readings: [Reading],
+  meter: Meter,
+  period: Period,
+) -> Bool {
+  align.are_sound(spans, meter.capacity)
+    and (every span in spans {
+      any earlier in readings {
+        any later in readings {
+          measures(readings, earlier, later, meter, period)
+            and is_span_of(span, earlier, later, meter, direction)
+        }
+      }
+    })
+    and every earlier in readings {
+      every later in readings {
+        if measures(readings, earlier, later, meter, period) {
+          any span in spans { is_span_of(span, earlier, later, meter, direction) }
+        }
+      }
+    }
+}
+
+proof fn neighbors_are_consecutive(
+  spans: [Span],
+  direction: Direction,
+  readings: [Reading],
+  ordered: [Reading],
+  meter: Meter,
+  period: Period,
+) {
+  require is_rising(ordered)
+  require every reading in ordered { is_trusted(readings, reading) }
+  require every reading in readings {
+    if is_trusted(readings, reading) { ordered.has(reading) }
+  }
+
+  require are_spans(spans, direction, ordered, meter, period, ordered.size)
+
+  claim are_all_spans(spans, direction, readings, meter, period)
+
+  prove every at in 1..ordered.size { are_neighbors(readings, ordered[at - 1], ordered[at]) }
+  prove every at in 1..ordered.size {
+    is_measured(ordered, at, meter, period)
+      == measures(readings, ordered[at - 1], ordered[at], meter, period)
+  }
+
+  prove every earlier in readings {
+    every later in readings {
+      if measures(readings, earlier, later, meter, period) {
+        any span in spans { is_span_of(span, earlier, later, meter, direction) }
+      }
+    }
+  } by {
+    if ordered.find(earlier) is some(i) and ordered.find(later) is some(j) {
+      prove i < j
+      prove is_trusted(readings, ordered[i + 1])
+      prove j == i + 1
+      prove is_measured(ordered, j, meter, period)
+    }
+  }
+}
+
+spec fn spans_of(
+  direction: Direction,
+  readings: [Reading],
+  meter: Meter,
+  period: Period,
+) -> [Span] {
+  match direction {
+    :download => cover(in_order(readings), meter, period).downloads
+    :upload => cover(in_order(readings), meter, period).uploads
+  }
+}
+
+proof fn estimate_is_of_all_spans(
+  direction: Direction,
+  readings: [Reading],
+  meter: Meter,
+  period: Period,
+  interval: Size,
+) {
+  require interval < period.intervals, from_readings(readings, meter, period) returns _
+
+  spec spans = spans_of(direction, readings, meter, period)
+  spec found = from_readings(readings, meter, period).estimate
+  claim are_all_spans(spans, direction, readings, meter, period)
+  claim has_bounds(
+    found.low[interval],
+    found.high[interval],
+    direction,
+    spans,
+    meter,
+    period,
+    interval,
+  )
+
+  neighbors_are_consecutive(spans, direction, readings, in_order(readings), meter, period)
+}
+
+proof fn spans_fit(
+  total: fn(Int) -> Int,
+  spans: [Span],
+  direction: Direction,
+  readings: [Reading],
+  meter: Meter,
+  period: Period,
+) {
+  require are_all_spans(spans, direction, readings, meter, period),
+    explains(total, direction, readings, meter, period)
+
+  claim align.fits(total, spans)
+
+  prove every earlier in readings, later in readings, span in spans {
+    if measures(readings, earlier, later, meter, period)
+        and is_span_of(span, earlier, later, meter, direction) {
+      span.bits.low <= total(span.to_ms) - total(span.from_ms) <= span.bits.high
+    }
+  } by {
+    bits = total(later.at_ms) - total(earlier.at_ms)
+    prove 0 < later.at_ms - earlier.at_ms <= period.interval_seconds * 1500
+    prove 0 <= bits <= meter.capacity * 1000 * (later.at_ms - earlier.at_ms)
+    prove bits < 1 << 100
+    prove counters.counts_to(
+      meter.counter_bits,
+      octets(earlier, direction),
+      bits / 8,
+      octets(later, direction),
+    )
+  }
+}
+
+proof fn spans_fill(
+  spans: [Span],
+  direction: Direction,
+  readings: [Reading],
+  meter: Meter,
+  period: Period,
+  interval: Size,
+) {
+  require are_all_spans(spans, direction, readings, meter, period),
+    is_measured_exactly(readings, meter, period, interval)
+
+  spec from_ms = period.start_of(interval).ms()
+  spec to_ms = from_ms + period.interval_seconds * 1000
+  claim every ms in from_ms..to_ms { align.is_known_at(spans, ms, from_ms, to_ms) }
+
+  prove every earlier in readings, later in readings, span in spans {
+    if is_span_of(span, earlier, later, meter, direction)
+        and meter.capacity * 125 * (later.at_ms - earlier.at_ms) < 1 << meter.counter_bits {
+      span.bits.low == span.bits.high
+    }
+  } by {
+    cases meter.counter_bits == 32
+  }
+}
