@@ -1,16 +1,21 @@
 // Finds the intervals in which our counters rule out the carrier's sample for a link.
 import ./counters { Bounds }
 import ./measure { Estimate }
-import ./peak { Direction, Rate, Sample }
+import ./peak { Direction, Rate, Sample, flow }
 import ./contract { Percent }
 
 pub data Disagreement { interval: Size, direction: Direction, carrier: Rate, ours: Bounds }
 
 // `tolerance` is a percentage of the nearer of our bounds.
+pub spec fn is_within(rate: Int, low: Int, high: Int, tolerance: Percent) -> Bool {
+  low * (10_000 - tolerance.units) <= rate * 10_000 <= high * (10_000 + tolerance.units)
+}
+
 fn is_ruled_out(carrier: Rate, ours: Bounds, tolerance: Percent) -> Bool {
   // A figure that may be true is never disputed.
   claim if 0 <= ours.low <= carrier <= ours.high { not result }
   claim if tolerance == 0 { result == not (ours.low <= carrier <= ours.high) }
+  claim result == not is_within(carrier, ours.low, ours.high, tolerance)
 
   (carrier - ours.high) * 10_000 > ours.high * tolerance.units
     or (ours.low - carrier) * 10_000 > ours.low * tolerance.units
@@ -23,16 +28,79 @@ fn rate(sample: Sample, direction: Direction) -> Rate {
   }
 }
 
+// Whether the carrier has a figure for this interval and direction that's outside our bounds.
+pub spec fn is_disputed(
+  estimate: Estimate,
+  theirs: [Sample?],
+  tolerance: Percent,
+  interval: Int,
+  direction: Direction,
+) -> Bool {
+  theirs.get(interval) is some(some(sample))
+    and estimate.low.get(interval) is some(low)
+    and estimate.high.get(interval) is some(high)
+    and not is_within(
+      flow(sample, direction),
+      flow(low, direction),
+      flow(high, direction),
+      tolerance,
+    )
+}
+
+// Whether an entry has the two sides' own figures.
+spec fn is_faithful(entry: Disagreement, estimate: Estimate, theirs: [Sample?]) -> Bool {
+  theirs.get(entry.interval) is some(some(sample))
+    and estimate.low.get(entry.interval) is some(low)
+    and estimate.high.get(entry.interval) is some(high)
+    and entry.carrier == flow(sample, entry.direction)
+    and entry.ours.low == flow(low, entry.direction)
+    and entry.ours.high == flow(high, entry.direction)
+}
+
+// Whether each disputed figure is listed just once, and nothing else is.
+pub spec fn lists_exactly(
+  found: [Disagreement],
+  estimate: Estimate,
+  theirs: [Sample?],
+  tolerance: Percent,
+) -> Bool {
+  (every entry in found { is_faithful(entry, estimate, theirs) })
+    and every interval in 0..theirs.size, direction: Direction {
+      times_listed(found, interval, direction)
+        == Int(is_disputed(estimate, theirs, tolerance, interval, direction))
+    }
+}
+
+pub spec fn times_listed(found: [Disagreement], interval: Int, direction: Direction) -> Int {
+  found.count(entry => entry.interval == interval and entry.direction == direction)
+}
+
 // `theirs` has the carrier's sample for each interval, or none where it sent none.
 pub fn disagreements(
   estimate: Estimate,
   theirs: [Sample?],
   tolerance: Percent,
 ) -> List<Disagreement> {
+  claim lists_exactly(result, estimate, theirs, tolerance)
+
   var found = List<Disagreement>()
   for interval, sent in theirs {
+    invariant every entry in found { is_faithful(entry, estimate, theirs) }
+    invariant every i in 0..theirs.size, way: Direction {
+      times_listed(found, i, way)
+        == Int(i < interval and is_disputed(estimate, theirs, tolerance, i, way))
+    }
+
     sample = sent else continue
-    for direction in Direction.all {
+    for done, direction in Direction.all {
+      invariant every entry in found { is_faithful(entry, estimate, theirs) }
+      invariant every i in 0..theirs.size, way: Direction {
+        times_listed(found, i, way) == Int(
+          (i < interval or (i == interval and Int(way) < done))
+            and is_disputed(estimate, theirs, tolerance, i, way)
+        )
+      }
+
       carrier = rate(sample, direction)
       ours = Bounds {
         low: rate(estimate.low[interval], direction),
