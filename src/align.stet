@@ -42,6 +42,8 @@ fn overlapping(spans: [Span], from_ms: Int, to_ms: Int) -> [Span] {
 pub fn rate_bounds(spans: [Span], capacity: Capacity, from_ms: Int, seconds: Int) -> Bounds {
   require seconds > 0
 
+  claim result.low >= 0
+
   // An interval that no span touches may have been anything from idle to full.
   claim if every span in spans {
     span.to_ms <= from_ms or span.from_ms >= from_ms + seconds * 1000

@@ -2,16 +2,43 @@
 import ./billing
 import ./compare
 import ./contract { Contract, Link, Percent, Period }
+import ./counters { Reading }
 import ./measure { Measurement }
-import ./peak { Sample }
+import ./peak { Direction, Sample, flow }
 import ./report { Findings, LinkFindings }
 import ./tariff { Centavos }
 
 // What each side has for one link. The carrier's sample is none where it sent none.
-pub data Evidence { link: Link, ours: Measurement, theirs: List<Sample?> }
+pub data Evidence {
+  link: Link,
+  readings: ProofOnly<List<Reading>>,
+  ours: Measurement,
+  theirs: List<Sample?>,
+}
+
+pub spec fn is_from_its_readings(evidence: Evidence, period: Period) -> Bool {
+  evidence.readings.size <= Size.max_items()
+    and measure.from_readings(evidence.readings, evidence.link.meter(), period) returns _
+    and identical(
+      evidence.ours,
+      measure.from_readings(evidence.readings, evidence.link.meter(), period),
+    )
+}
+
+// Whether there's evidence for each of the contract's links, and no other.
+pub spec fn covers(links: [Evidence], terms: Contract, period: Period) -> Bool {
+  links.size == terms.links.size and every i in 0..links.size {
+    links[i].link == terms.links[i] and is_from_its_readings(links[i], period)
+  }
+}
 
 // The carrier can't bill for an interval that it has no sample for.
 fn billed_traffic(evidence: Evidence) -> List<Sample> {
+  claim result.size == evidence.theirs.size
+  claim every i, sent in evidence.theirs {
+    result[i].download == (sent?.download else 0) and result[i].upload == (sent?.upload else 0)
+  }
+
   evidence.theirs.map(sample => sample else Sample { download: 0, upload: 0 })
 }
 
@@ -22,6 +49,29 @@ pub fn examine(
   invoiced: Centavos,
   tolerance: Percent,
 ) -> Findings {
+  proved require covers(links, terms, period)
+
+  claim result.invoiced == invoiced and billing.is_right_verdict(result.judgment, invoiced)
+  claim result.judgment
+    == billing.judge(terms, period, links.map(evidence => evidence.ours.estimate), invoiced)
+
+  // The carrier's row is the contract's bill for the carrier's own samples, in both directions.
+  claim result.by_carrier
+    == billing.bill(terms, period, links.map(evidence => billed_traffic(evidence)))
+
+  claim result.links.size == links.size
+  claim every i, found in result.links {
+    found.link == links[i].link
+      and found.blind_spots == links[i].ours.blind_spots
+      and found.unsampled == links[i].theirs.count(sample => sample is none)
+      and compare.lists_exactly(
+        found.disagreements,
+        links[i].ours.estimate,
+        links[i].theirs,
+        tolerance,
+      )
+  }
+
   Findings {
     invoiced,
     judgment: billing.judge(terms, period, links.map(evidence => evidence.ours.estimate), invoiced),
@@ -32,5 +82,137 @@ pub fn examine(
       unsampled: evidence.theirs.count(sample => sample is none),
       disagreements: compare.disagreements(evidence.ours.estimate, evidence.theirs, tolerance),
     }),
+  }
+}
+
+// ## From the readings to the verdict
+
+// Whether a link may have carried this rate in an interval. Either it's the true rate of a history
+// that explains the readings, or the interval is missing and it's anything from idle to full.
+spec fn may_have_carried(
+  rate: Int,
+  total: fn(Int) -> Int,
+  direction: Direction,
+  evidence: Evidence,
+  period: Period,
+  interval: Size,
+) -> Bool {
+  meter = evidence.link.meter()
+  (measure.explains(total, direction, evidence.readings, meter, period)
+      and measure.is_true_rate(rate, total, period, interval))
+    or (measure.is_missing(evidence.readings, meter, period, interval)
+      and 0 <= rate <= evidence.link.capacity_mbps * 1_000_000)
+}
+
+// Take any traffic that the links may have carried, such as what they really did, or that with
+// every missing interval at full capacity. Its bill is within the range, and any overcharge that's
+// claimed holds for it. `total(link, direction, t)` is all the bits that a link had carried by the
+// time t.
+pub proof fn verdict_holds_whatever_was_carried(
+  terms: Contract,
+  period: Period,
+  links: [Evidence],
+  invoiced: Centavos,
+  tolerance: Percent,
+  traffic: [List<Sample>],
+  total: fn(Int, Direction, Int) -> Int,
+) {
+  require covers(links, terms, period), traffic.size == links.size
+  require every link in 0..links.size {
+    traffic[link].size == period.intervals
+      and every i in 0..period.intervals, direction: Direction {
+        may_have_carried(
+          flow(traffic[link][i], direction),
+          t => total(link, direction, t),
+          direction,
+          links[link],
+          period,
+          i,
+        )
+      }
+  }
+
+  claim if examine(terms, period, links, invoiced, tolerance) returns findings
+      and billing.bill(terms, period, traffic) returns owed {
+    findings.judgment.lowest.charge <= owed.charge <= findings.judgment.highest.charge
+      and if findings.judgment.verdict is :overcharged(amount) {
+        invoiced - owed.charge >= amount > 0
+      }
+  }
+
+  estimates = links.map(evidence => evidence.ours.estimate)
+  prove every link in 0..links.size, i in 0..period.intervals {
+    estimates[link].low[i].download <= traffic[link][i].download <= estimates[link].high[i].download
+      and estimates[link].low[i].upload <= traffic[link][i].upload <= estimates[link].high[i].upload
+  } by {
+    within_estimate(
+      flow(traffic[link][i], :download),
+      t => total(link, :download, t),
+      :download,
+      links[link],
+      period,
+      i,
+    )
+    within_estimate(
+      flow(traffic[link][i], :upload),
+      t => total(link, :upload, t),
+      :upload,
+      links[link],
+      period,
+      i,
+    )
+  }
+
+  billing.carrier_is_never_wrongly_accused(terms, period, estimates, traffic, invoiced)
+}
+
+// With or without a tolerance, a carrier's figure that may be true is never listed.
+pub proof fn possible_sample_is_never_disputed(
+  evidence: Evidence,
+  period: Period,
+  tolerance: Percent,
+  interval: Size,
+  direction: Direction,
+  total: fn(Int) -> Int,
+) {
+  require is_from_its_readings(evidence, period), interval < period.intervals
+  require evidence.theirs.get(interval) is some(some(sample))
+    and may_have_carried(flow(sample, direction), total, direction, evidence, period, interval)
+
+  claim not compare.is_disputed(
+    evidence.ours.estimate, evidence.theirs, tolerance, interval, direction,
+  )
+
+  if evidence.theirs.get(interval) is some(some(sample)) {
+    within_estimate(flow(sample, direction), total, direction, evidence, period, interval)
+  }
+}
+
+proof fn within_estimate(
+  rate: Int,
+  total: fn(Int) -> Int,
+  direction: Direction,
+  evidence: Evidence,
+  period: Period,
+  interval: Size,
+) {
+  require is_from_its_readings(evidence, period), interval < period.intervals
+  require may_have_carried(rate, total, direction, evidence, period, interval)
+
+  claim evidence.ours.estimate.low.size == period.intervals
+    and evidence.ours.estimate.high.size == period.intervals
+  claim 0
+    <= flow(evidence.ours.estimate.low[interval], direction)
+    <= rate
+    <= flow(evidence.ours.estimate.high[interval], direction)
+
+  meter = evidence.link.meter()
+  if measure.explains(total, direction, evidence.readings, meter, period)
+      and measure.is_true_rate(rate, total, period, interval) {
+    measure.estimate_holds_the_true_rate(
+      total, rate, direction, evidence.readings, meter, period, interval,
+    )
+  } else {
+    measure.missing_interval_is_idle_to_full(direction, evidence.readings, meter, period, interval)
   }
 }

@@ -30,15 +30,21 @@ pub fn bill(terms: Contract, period: Period, links: [List<Sample>]) -> Bill {
 fn least(links: [Estimate]) -> List<List<Sample>> { links.map(link => link.low) }
 fn most(links: [Estimate]) -> List<List<Sample>> { links.map(link => link.high) }
 
+// Whether the verdict says where the invoice is in the range, and how far outside it.
+pub spec fn is_right_verdict(judgment: Judgment, invoiced: Int) -> Bool {
+  (judgment.verdict is :overcharged(_)) == (invoiced > judgment.highest.charge)
+    and match judgment.verdict {
+      :overcharged(amount) => amount > 0 and invoiced == judgment.highest.charge + amount
+      :defensible => judgment.lowest.charge <= invoiced <= judgment.highest.charge
+      :undercharged(amount) => amount > 0 and invoiced == judgment.lowest.charge - amount
+    }
+}
+
 pub fn judge(terms: Contract, period: Period, links: [Estimate], invoiced: Centavos) -> Judgment {
   // The two ends of the range are the bills for the least and the most traffic, and no wider.
   claim result.lowest == bill(terms, period, links.map(link => link.low))
   claim result.highest == bill(terms, period, links.map(link => link.high))
-  claim match result.verdict {
-    :overcharged(amount) => amount > 0 and invoiced == result.highest.charge + amount
-    :defensible => result.lowest.charge <= invoiced <= result.highest.charge
-    :undercharged(amount) => amount > 0 and invoiced == result.lowest.charge - amount
-  }
+  claim is_right_verdict(result, invoiced)
 
   lowest = bill(terms, period, least(links))
   highest = bill(terms, period, most(links))

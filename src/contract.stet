@@ -13,6 +13,8 @@ pub type Name = Text where not it.is_empty(), "can't be blank"
 pub data Link { port: Name, circuit: Name, capacity_mbps: Capacity, counter_bits: CounterBits }
 
 pub fn Link.meter(self) -> Meter {
+  claim result.capacity == @capacity_mbps and result.counter_bits == @counter_bits
+
   Meter { capacity: @capacity_mbps, counter_bits: @counter_bits }
 }
 

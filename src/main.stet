@@ -62,6 +62,10 @@ fn connect() -> (Monitor, Carrier) {
 }
 
 fn gather(ours: Monitor, theirs: Carrier, link: Link, period: Period) -> audit.Evidence {
+  claim if succeeds {
+    result.link == link and audit.is_from_its_readings(result, period)
+  }
+
   // The first and last intervals need the readings just outside the month.
   margin = measure.max_gap(period)
   readings = ours.readings(link.port, period.start - margin, period.end() + margin) catch e {
@@ -86,7 +90,21 @@ fn gather(ours: Monitor, theirs: Carrier, link: Link, period: Period) -> audit.E
     }
   }
 
-  audit.Evidence { link, ours: measurement, theirs: samples }
+  audit.Evidence { link, readings: proof_only(readings), ours: measurement, theirs: samples }
+}
+
+fn gather_all(
+  ours: Monitor,
+  theirs: Carrier,
+  terms: Contract,
+  period: Period,
+) -> List<audit.Evidence> {
+  claim if succeeds { audit.covers(result, terms, period) }
+  claim if succeeds {
+    Carrier.samples never failed and Monitor.readings never failed
+  }
+
+  tasks.map(terms.links, max_tasks: max_links_at_once, link => gather(ours, theirs, link, period))
 }
 
 // Returns the exit code.
@@ -113,9 +131,7 @@ fn run(options: Options) -> u8 {
     }
   }
 
-  evidence =
-    tasks.map(terms.links, max_tasks: max_links_at_once, link => gather(ours, theirs, link, period))
-
+  evidence = gather_all(ours, theirs, terms, period)
   findings = audit.examine(terms, period, evidence, invoiced, options.tolerance)
   io.write_stdout(report.text(terms, options.month, period, clocks, findings)) catch e {
     fail Failure { exit_code: unfinished, message: "the report is incomplete: {e}" }

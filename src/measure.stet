@@ -265,7 +265,8 @@ pub proof fn estimate_holds_the_true_rate(
     is_true_rate(rate, total, period, interval)
 
   claim if from_readings(readings, meter, period) returns found {
-    flow(found.estimate.low[interval], direction)
+    0
+      <= flow(found.estimate.low[interval], direction)
       <= rate
       <= flow(found.estimate.high[interval], direction)
   }
