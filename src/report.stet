@@ -26,8 +26,30 @@ pub data Findings {
   links: List<LinkFindings>,
 }
 
-fn mbps(rate: Rate) -> Text { "{rate / 1_000_000}.{Int(rate % 1_000_000).zero_pad(6)}" }
-fn reais(amount: Centavos) -> Text { "R$ {amount / 100}.{Int(amount % 100).zero_pad(2)}" }
+// Whether the text reads as this many units, with exactly so many digits after its point.
+spec fn is_written(text: [u8], units: Int, places: Size) -> Bool {
+  point = text.size - places - 1
+  point > 0
+    and text[point] == '.'
+    and (every i in 0..text.size { i == point or '0' <= text[i] <= '9' })
+    and value_of_digits(text[..point], 10) * 10.power(places)
+        + value_of_digits(text[point + 1..], 10)
+      == units
+}
+
+fn mbps(rate: Rate) -> Text {
+  claim if rate >= 0 { is_written(result, rate, 6) }
+
+  "{rate / 1_000_000}.{Int(rate % 1_000_000).zero_pad(6)}"
+}
+
+fn reais(amount: Centavos) -> Text {
+  claim if amount >= 0 {
+    result.starts_with("R$ ") and is_written(result.bytes[3..], amount, 2)
+  }
+
+  "R$ {amount / 100}.{Int(amount % 100).zero_pad(2)}"
+}
 
 fn local(clocks: zone.Zone, moment: Moment) -> Text { clocks.format("%F %T", moment) }
 
@@ -39,6 +61,30 @@ fn heading(terms: Contract, month: time.YearMonth, period: Period) -> Text {
 fn bill_row(title: Str, bill: Bill) -> List<Text> { [title, mbps(bill.peak), reais(bill.charge)] }
 
 fn bills(findings: Findings) -> Text {
+  // Each figure is in its own row and column.
+  claim result == unicode.format_table(
+    [
+      ["", "Peak Mbps", "Bill"],
+      [
+        "Lowest defensible",
+        mbps(findings.judgment.lowest.peak),
+        reais(findings.judgment.lowest.charge),
+      ],
+      [
+        "Highest defensible",
+        mbps(findings.judgment.highest.peak),
+        reais(findings.judgment.highest.charge),
+      ],
+      [
+        "By the carrier's samples",
+        mbps(findings.by_carrier.peak),
+        reais(findings.by_carrier.charge),
+      ],
+      ["Invoiced", "", reais(findings.invoiced)],
+    ],
+    [:left, :right, :right],
+  )
+
   rows: List<List<Text>> = [
     ["", "Peak Mbps", "Bill"],
     bill_row("Lowest defensible", findings.judgment.lowest),
@@ -50,6 +96,13 @@ fn bills(findings: Findings) -> Text {
 }
 
 fn verdict_line(verdict: Verdict) -> Text {
+  claim match verdict {
+    :overcharged(amount) => result.starts_with("Overcharged by at least {reais(amount)},")
+    :defensible => result.starts_with("No overcharge can be claimed")
+    :undercharged(amount) =>
+      result.starts_with("No overcharge: the invoice is {reais(amount)} below")
+  }
+
   match verdict {
     :overcharged(amount) => "Overcharged by at least {reais(amount)}, even with every missing interval at full capacity.\n"
     :defensible => "No overcharge can be claimed: the invoice is within the defensible range.\n"
@@ -135,6 +188,15 @@ pub fn text(
   clocks: zone.Zone,
   findings: Findings,
 ) -> Text {
+  // The bills and the verdict come straight after the heading.
+  claim result.starts_with(
+    heading(terms, month, period)
+      + "\n"
+      + bills(findings)
+      + "\n"
+      + verdict_line(findings.judgment.verdict)
+  )
+
   [
     heading(terms, month, period),
     bills(findings),
