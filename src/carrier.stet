@@ -15,6 +15,12 @@ data Invoice { traffic_charge: Reais }
 Invoice is Json
 
 pub fn Carrier.invoiced(self, account: Str, month: time.YearMonth) -> Centavos {
+  claim if succeeds {
+    any web.Client.get_json<Invoice>(_, _) returned invoice {
+      result == invoice.traffic_charge.units
+    }
+  }
+
   @api.get_json<Invoice>("/invoices?account={account}&month={month}").traffic_charge.units
 }
 
@@ -43,6 +49,10 @@ fn place(edit samples: [Sample?], billed: Billed, period: Period) {
 
 // Returns the sample for each of the period's intervals, or none where the carrier has none.
 pub fn Carrier.samples(self, circuit: Str, period: Period) -> List<Sample?> {
+  claim if succeeds {
+    result.size == period.intervals and web.Client.get_json never failed
+  }
+
   var samples = List<Sample?>.filled(period.intervals, none)
   for (from, to) in days.split(period.start, period.end()) {
     page = @api.get_json<Page>("/samples?circuit={circuit}&from={from}&to={to}")

@@ -29,10 +29,13 @@ Options is cli.Cli {
 }
 
 const overcharged: u8 = 1
-const bad_input: u8 = 2
-const unfinished: u8 = 3
+const bad_input: FailureCode = 2
+const unfinished: FailureCode = 3
 
-data Failure { exit_code: u8, message: LogLine }
+// A failure's exit code never passes for a verdict.
+type FailureCode = u8 where it == 2 or it == 3
+
+data Failure { exit_code: FailureCode, message: LogLine }
 
 const max_links_at_once = 4
 
@@ -64,6 +67,22 @@ fn connect() -> (Monitor, Carrier) {
 fn gather(ours: Monitor, theirs: Carrier, link: Link, period: Period) -> audit.Evidence {
   claim if succeeds {
     result.link == link and audit.is_from_its_readings(result, period)
+  }
+
+  // The readings are this port's, and reach a whole gap beyond each end of the month.
+  claim if succeeds {
+    any Monitor.readings(_, port, from, to) returned fetched {
+      port == link.port
+        and identical(fetched, result.readings)
+        and from <= period.start - 1500ms * period.interval_seconds
+        and to >= period.end() + 1500ms * period.interval_seconds
+    }
+  }
+
+  claim if succeeds {
+    any Carrier.samples(_, circuit, sampled) returned fetched {
+      circuit == link.circuit and sampled == period and identical(fetched, result.theirs)
+    }
   }
 
   // The first and last intervals need the readings just outside the month.
@@ -114,6 +133,31 @@ fn run(options: Options) -> u8 {
     Carrier.invoiced never failed and Carrier.samples never failed and Monitor.readings never failed
   }
 
+  claim never uses Stdout except [io.write_stdout]
+
+  // What's examined is the contract and the invoice for the month that was asked for.
+  claim before audit.examine(judged, judged_period, _, charge, tolerance) {
+    not audit.examine called
+      and tolerance == options.tolerance
+      and (any Contract.period(divided, month) returned days {
+        identical(divided, judged) and month == options.month and days == judged_period
+      })
+      and any Carrier.invoiced(_, account, month) returned amount {
+        account == judged.account and month == options.month and amount == charge
+      }
+  }
+
+  // The exit code is 1 just when the invoice is above the highest bill, and all that's printed is
+  // the report of those same findings.
+  claim if succeeds {
+    any audit.examine(_, _, _, charge, _) returned found {
+      result == (if charge > found.judgment.highest.charge { 1 } else { 0 })
+        and any report.text(_, _, _, _, shown) returned text {
+          identical(shown, found) and io.printed() == text.bytes
+        }
+    }
+  }
+
   terms = settings.json_file<Contract>(options.contract.path()) catch e {
     fail Failure { exit_code: bad_input, message: "{e}" }
   }
@@ -141,6 +185,10 @@ fn run(options: Options) -> u8 {
 }
 
 fn main() -> u8 {
+  claim every run(_) returned code { result == code }
+  claim if run failed _ { result is 2 | 3 }
+  claim if result == 1 { run returned 1 }
+
   options = cli.read<Options>("billcheck") catch e { return cli.report(e) }
   run(options) catch failure { io.report(failure.exit_code, "billcheck: {failure.message}") }
 }

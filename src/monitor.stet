@@ -13,6 +13,14 @@ data Page { readings: List<Poll> }
 Page is Json
 
 fn Poll.reading(self) -> Reading? {
+  claim (result is none) == (@uptime_seconds is none or @in_octets is none or @out_octets is none)
+  claim if result is some(reading) {
+    reading.at_ms == @time.ms()
+      and reading.uptime_seconds == @uptime_seconds
+      and reading.in_octets == @in_octets
+      and reading.out_octets == @out_octets
+  }
+
   Reading {
     at_ms: @time.ms(),
     uptime_seconds: try @uptime_seconds,
@@ -24,6 +32,8 @@ fn Poll.reading(self) -> Reading? {
 // Returns the readings from `from` up to `to`. Any failure is passed on, even a 404, since a day
 // that wasn't downloaded mustn't pass for a day without readings.
 pub fn Monitor.readings(self, port: Str, from: Moment, to: Moment) -> List<Reading> {
+  claim if succeeds { web.Client.get_json never failed }
+
   var readings = List<Reading>()
   for (start, end) in days.split(from, to) {
     page = @api.get_json<Page>("/readings?port={port}&from={start}&to={end}")
