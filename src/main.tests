@@ -20,12 +20,17 @@ fn start_of(interval: Int) -> Moment {
 
 // Link a peaks every evening, and link b every morning. Together they peak at 70 Mbps.
 fn mbps(link: Str, interval: Int) -> Int {
-  if link == "a" { [10, 10, 10, 60][interval % 4] } else { [10, 50, 10, 10][interval % 4] }
+  if link == "a" {
+    [10, 10, 10, 60][interval.floor_mod(4)]
+  } else {
+    [10, 50, 10, 10][interval.floor_mod(4)]
+  }
 }
 
 // `lost` and `restarted` have link a's polls, by interval. `inflated` has the carrier's samples
-// of it that show 95 Mbps, and `unsampled` those that it lacks.
+// of it that show 95 Mbps, and `unsampled` those that it lacks. Every poll is late by `lateness`.
 shared type Servers {
+  lateness: Duration = 0s,
   charge: Text = "700.00",
   lost: List<Int> = [],
   restarted: List<Int> = [],
@@ -33,24 +38,26 @@ shared type Servers {
   unsampled: List<Int> = [],
 }
 
-fn asked_for(request: PeerRequest, interval: Int) -> Bool {
+fn asked_for(request: PeerRequest, moment: Moment) -> Bool {
   from = time.parse(request.query.get("from") else "") else panic("from is a time")
   to = time.parse(request.query.get("to") else "") else panic("to is a time")
-  from <= start_of(interval) < to
+  from <= moment < to
 }
 
-fn readings(request: PeerRequest, lost: [Int], restarted: [Int]) -> Text {
+fn readings(request: PeerRequest, lost: [Int], restarted: [Int], lateness: Duration) -> Text {
   port = request.query.get("port") else panic("there's a port")
   var polls = List<Text>(), octets = 5000, uptime = 1_000_000
-  for i in 0..=112 {
+  for i in -1..=112 {
     if port == "a" and restarted.has(i) {
       octets = 0
       uptime = 60
     }
 
-    if asked_for(request, i) and not (port == "a" and lost.has(i)) {
+    at = start_of(i) + lateness
+    counted = octets + mbps(port, i) * 125_000 * lateness.seconds()
+    if asked_for(request, at) and not (port == "a" and lost.has(i)) {
       polls.push(
-        "\{\"time\": \"{start_of(i)}\", \"uptime_seconds\": {uptime}, \"in_octets\": {octets}, \"out_octets\": 0\}"
+        "\{\"time\": \"{at}\", \"uptime_seconds\": {uptime}, \"in_octets\": {counted}, \"out_octets\": 0\}"
       )
     }
 
@@ -65,7 +72,7 @@ fn samples(request: PeerRequest, inflated: [Int], unsampled: [Int]) -> Text {
   link = (request.query.get("circuit") else panic("there's a circuit")).lower_ascii()
   var sent = List<Text>()
   for i in 0..112 {
-    if not asked_for(request, i) or (link == "a" and unsampled.has(i)) { continue }
+    if not asked_for(request, start_of(i)) or (link == "a" and unsampled.has(i)) { continue }
     rate = if link == "a" and inflated.has(i) { 95 } else { mbps(link, i) }
     sent.push(
       "\{\"start\": \"{start_of(i)}\", \"download_bps\": {rate * 1_000_000}, \"upload_bps\": 0\}"
@@ -82,7 +89,7 @@ Servers is Peers {
 
     FakeResponse {
       body: match request.route {
-        ["GET", "readings"] => readings(request, @lost, @restarted)
+        ["GET", "readings"] => readings(request, @lost, @restarted, @lateness)
         ["GET", "samples"] => samples(request, @inflated, @unsampled)
         ["GET", "invoices"] => "\{\"traffic_charge\": {@charge}\}"
         else => return FakeResponse { status: 404 }
@@ -170,6 +177,28 @@ test "a sixth missing interval may have been the peak, so nothing is claimed"
     expect run.exit_code == 0 and run.stdout.contains("No overcharge can be claimed")
     expect run.stdout.contains("Lowest defensible          70.000000   R$ 700.00")
     expect run.stdout.contains("Highest defensible        110.000000  R$ 1100.00")
+  })
+}
+
+test "polls that miss the boundaries need the readings just outside the month" {
+  with_servers(() => {
+    Peers.lateness = each(1s, 3h, 6h - 1s)
+    run = check()
+    expect run.exit_code == 0 and run.stdout.contains("Stretches missing from our counters: none")
+    expect run.stdout.contains("Disagreements: none")
+  })
+}
+
+test "the exit code changes at one centavo above the highest bill" {
+  (charge, exit_code, verdict) = each(
+    ("699.99", u8(0), "No overcharge: the invoice is R$ 0.01 below"),
+    ("700.00", 0, "No overcharge can be claimed"),
+    ("700.01", 1, "Overcharged by at least R$ 0.01,"),
+  )
+  with_servers(() => {
+    Peers.charge = charge
+    run = check()
+    expect run.exit_code == exit_code and run.stdout.contains(verdict)
   })
 }
 

@@ -16,6 +16,26 @@ import demo
 TERMS = json.loads(demo.CONTRACT.read_text())
 
 
+def billable(down, up, directions):
+    def peak(figures):
+        return sorted(figures, reverse=True)[len(down) * 5 // 100]
+
+    return {
+        "download": peak(down),
+        "upload": peak(up),
+        "sum": peak(map(sum, zip(down, up))),
+        "busier_interval": peak(map(max, down, up)),
+        "busier_peak": max(peak(down), peak(up)),
+    }[directions]
+
+
+def carriers_peak(links, directions):
+    """Returns the bits a second that the carrier's own samples come to."""
+    intervals = list(zip(*(link.samples for link in links)))
+    down, up = ([sum(fields[name] for _, fields in row) for row in intervals] for name in ("download_bps", "upload_bps"))
+    return billable(down, up, directions)
+
+
 def true_bill(links, directions, interval):
     """Returns the centavos that the demo's contract charges."""
     starts = range(0, demo.MONTH, interval)
@@ -23,18 +43,7 @@ def true_bill(links, directions, interval):
         [sum(link.octets(d, start + interval) - link.octets(d, start) for link in links) for start in starts]
         for d in (0, 1)
     )
-
-    def peak(octets):
-        return sorted(octets, reverse=True)[len(starts) * 5 // 100]
-
-    octets = {
-        "download": peak(down),
-        "upload": peak(up),
-        "sum": peak(map(sum, zip(down, up))),
-        "busier_interval": peak(map(max, down, up)),
-        "busier_peak": max(peak(down), peak(up)),
-    }[directions]
-    mbps = Fraction(octets * 8, interval * 10**6)
+    mbps = Fraction(billable(down, up, directions) * 8, interval * 10**6)
     return math.floor(500 * 250 + max(mbps - 500, 0) * 400 + Fraction(1, 2))
 
 
@@ -43,6 +52,8 @@ def check(links, centavos, **terms):
     pathlib.Path("contract.json").write_text(json.dumps({**TERMS, "links": [link.terms for link in links], **terms}))
     result = demo.run(os.environ["PROGRAM"], "contract.json", links, centavos / 100, int(os.environ["PORT"]))
     assert "Disagreements: none" in result.stdout, result
+    whole, millionths = re.search(r"By the carrier's samples +(\d+)\.(\d{6}) ", result.stdout).groups()
+    assert int(whole + millionths) == carriers_peak(links, {**TERMS, **terms}["directions"]), result
     low, high = (int(reais + cents) for reais, cents in re.findall(r"est defensible .* R\$ (\d+)\.(\d\d)\n", result.stdout))
     return result.returncode, low, high
 
