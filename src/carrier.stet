@@ -32,6 +32,17 @@ Page is Json
 
 // Puts a sample in its interval. One that's outside the period is no part of this bill.
 fn place(edit samples: [Sample?], billed: Billed, period: Period) {
+  // A sample only ever goes where it starts, and keeps its two directions apart.
+  claim samples.size == old samples.size
+  claim every i in 0..samples.size {
+    samples[i] == (old samples)[i]
+      or ((old samples)[i] is none
+        and period.start_of(i) == billed.start
+        and samples[i] is some(placed)
+        and placed.download == billed.download_bps
+        and placed.upload == billed.upload_bps)
+  }
+
   if not (period.start <= billed.start < period.end()) { return }
 
   interval = (billed.start - period.start).ms() / period.interval().ms()

@@ -18,6 +18,15 @@ test "a sample goes in its own interval, once" {
     == [none, Sample { download: 7, upload: 1 }]
 }
 
+test "a sample from before the month is ignored, and one at its very start isn't" {
+  before = Billed { start: Moment.epoch() - 5m, download_bps: 9, upload_bps: 9 }
+  period = Period { start: Moment.epoch(), interval_seconds: 300, intervals: 2, discarded: 0 }
+  var samples = List<Sample?>.filled(2, none)
+  place(edit samples, before, period)
+  place(edit samples, Billed { start: period.start, download_bps: 7, upload_bps: 1 }, period)
+  expect samples == [Sample { download: 7, upload: 1 }, none]
+}
+
 test "a sample that's off the intervals, or contradicts another, is refused" {
   expect fetched([("00:02:00", 7)]) fails error.Error { .. }
   expect fetched([("00:05:00", 7), ("00:05:00", 8)]) fails error.Error { .. }

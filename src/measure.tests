@@ -124,3 +124,55 @@ test "the true traffic is always within the estimate" (
     expect found.low == truth and found.high == truth
   }
 }
+
+// What a poll finds on a 64-bit link that's otherwise idle.
+type Poll = steady | lost | restart | leap
+
+// The polls are 150 s apart, from two before the period to two after it.
+test "the blind spots are just the time that isn't measured" (pattern: List<Poll>) {
+  if pattern.is_empty() { return }
+  polls = List.filled_by(13, at => pattern[at % pattern.size])
+  var readings = List<Reading>(), uptime = 9000, in_octets: u64 = 0
+  var doubts = List<Doubt?>.filled(12, :no_readings), previous: Int? = none
+  for at, poll in polls {
+    uptime = if poll is :restart { 1 } else { uptime + 150 }
+    if poll is :lost { continue }
+    if poll is :leap { in_octets += 1 << 40 }
+    readings.push(Reading {
+      at_ms: (at - 2) * 150_000,
+      uptime_seconds: uptime,
+      in_octets,
+      out_octets: 0,
+    })
+
+    for step in (previous else at)..at {
+      doubts[step] = match poll {
+        :restart => :restart
+        _ if at - (previous else at) > 3 => :no_readings
+        :leap => :too_fast
+        else => none
+      }
+    }
+
+    previous = at
+  }
+
+  period = four_intervals()
+  var expected = List<BlindSpot>(), from = period.start
+  for run in doubts[2..10].chunks_by(doubt => doubt) {
+    to = from + 150s * run.size
+    if run[0] is some(doubt) { expected.push(BlindSpot { from, to, doubt }) }
+    from = to
+  }
+
+  expect from_readings(readings, Meter { ..meter, counter_bits: 64 }, period).blind_spots
+    == expected
+}
+
+test "an excess is lasting once it's longer than three intervals" {
+  period = four_intervals()
+  (length, doubt) = (each(900s, 900_001ms), each(Doubt.all))
+  spot = BlindSpot { from: period.start, to: period.start + length, doubt }
+  found = Measurement { estimate: Estimate { low: [], high: [] }, blind_spots: [spot] }
+  expect (found.lasting_excess(period) == spot) == (length > 900s and doubt is :too_fast)
+}
