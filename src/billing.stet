@@ -100,6 +100,7 @@ proof fn more_traffic_never_costs_less(
     lower.charge <= higher.charge
   }
 
+  // Busier links have a higher total, and so a higher peak, which in turn costs no less.
   peak.busier_links_add_up_to_more(quiet, busy, period.intervals)
   peak.more_traffic_never_lowers_the_peak(
     peak.add_links(quiet, period.intervals),
@@ -108,7 +109,6 @@ proof fn more_traffic_never_costs_less(
     period.discarded,
   )
 
-  // Busier links have a higher total, and so a higher peak, which in turn costs no less.
   tariff.higher_peak_never_costs_less(
     terms.price,
     bill(terms, period, quiet).peak,

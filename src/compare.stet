@@ -86,6 +86,8 @@ pub fn disagreements(
   var found = List<Disagreement>()
   for interval, sent in theirs {
     invariant every entry in found { is_faithful(entry, estimate, theirs) }
+
+    // What's disputed before this interval is listed, and nothing after it is yet.
     invariant every i in 0..theirs.size, way: Direction {
       times_listed(found, i, way)
         == Int(i < interval and is_disputed(estimate, theirs, tolerance, i, way))
@@ -93,7 +95,6 @@ pub fn disagreements(
 
     sample = sent else continue
     for done, direction in Direction.all {
-      invariant every entry in found { is_faithful(entry, estimate, theirs) }
       invariant every i in 0..theirs.size, way: Direction {
         times_listed(found, i, way) == Int(
           (i < interval or (i == interval and Int(way) < done))

@@ -136,12 +136,6 @@ fn estimate(downloads: [Span], uploads: [Span], meter: Meter, period: Period) ->
 
   var low = List<Sample>(), high = List<Sample>()
   for interval in 0..period.intervals {
-    invariant low.size == interval and high.size == interval
-    invariant every i in 0..interval {
-      has_bounds(low[i], high[i], :download, downloads, meter, period, i)
-        and has_bounds(low[i], high[i], :upload, uploads, meter, period, i)
-    }
-
     from_ms = period.start_of(interval).ms()
     download = align.rate_bounds(downloads, meter.capacity, from_ms, period.interval_seconds)
     upload = align.rate_bounds(uploads, meter.capacity, from_ms, period.interval_seconds)

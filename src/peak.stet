@@ -110,7 +110,6 @@ pub fn billable(totals: [Sample], directions: Directions, discarded: Size) -> Ra
     counts_agree(totals, result + 1)
     fewer_reach_more(downloads(totals), busiest_left(downloads(totals), discarded) + 1, result + 1)
     fewer_reach_more(uploads(totals), busiest_left(uploads(totals), discarded) + 1, result + 1)
-    cases directions
   }
 
   match directions {

@@ -32,12 +32,7 @@ proof fn runs_part_the_times(sorted: [Reading]) {
     rest = sorted[end..]
     later = rest.chunks_by(reading => reading.at_ms)
     prove identical(runs, [sorted[..end]] + later)
-    prove every i in 0..end { sorted[i].at_ms == sorted[0].at_ms }
-    prove end == sorted.size or sorted[end].at_ms > sorted[0].at_ms
-    prove every reading in rest { reading.at_ms > sorted[0].at_ms }
     runs_part_the_times(rest)
-    prove every run in later { rest.has(run[0]) }
-    prove every run in later { run[0].at_ms > sorted[0].at_ms }
   }
 }
 
@@ -50,9 +45,6 @@ proof fn agreed_readings_rise(runs: [List<Reading>]) {
   if runs.last() is some(last) {
     rest = runs[..runs.size - 1]
     agreed_readings_rise(rest)
-    prove every reading in rest.filter_map(same_time => agreed(same_time)) {
-      reading.at_ms < last[0].at_ms
-    }
   }
 }
 
@@ -167,10 +159,6 @@ proof fn neighbors_are_consecutive(
   claim are_all_spans(spans, direction, readings, meter, period)
 
   prove every at in 1..ordered.size { are_neighbors(readings, ordered[at - 1], ordered[at]) }
-  prove every at in 1..ordered.size {
-    is_measured(ordered, at, meter, period)
-      == measures(readings, ordered[at - 1], ordered[at], meter, period)
-  }
 
   prove every earlier in readings {
     every later in readings {
@@ -180,10 +168,7 @@ proof fn neighbors_are_consecutive(
     }
   } by {
     if ordered.find(earlier) is some(i) and ordered.find(later) is some(j) {
-      prove i < j
       prove is_trusted(readings, ordered[i + 1])
-      prove j == i + 1
-      prove is_measured(ordered, j, meter, period)
     }
   }
 }
@@ -245,15 +230,7 @@ proof fn spans_fit(
     }
   } by {
     bits = total(later.at_ms) - total(earlier.at_ms)
-    prove 0 < later.at_ms - earlier.at_ms <= period.interval_seconds * 1500
     prove 0 <= bits <= meter.capacity * 1000 * (later.at_ms - earlier.at_ms)
-    prove bits < 1 << 100
-    prove counters.counts_to(
-      meter.counter_bits,
-      octets(earlier, direction),
-      bits / 8,
-      octets(later, direction),
-    )
   }
 }
 
@@ -271,13 +248,4 @@ proof fn spans_fill(
   spec from_ms = period.start_of(interval).ms()
   spec to_ms = from_ms + period.interval_seconds * 1000
   claim every ms in from_ms..to_ms { align.is_known_at(spans, ms, from_ms, to_ms) }
-
-  prove every earlier in readings, later in readings, span in spans {
-    if is_span_of(span, earlier, later, meter, direction)
-        and meter.capacity * 125 * (later.at_ms - earlier.at_ms) < 1 << meter.counter_bits {
-      span.bits.low == span.bits.high
-    }
-  } by {
-    cases meter.counter_bits == 32
-  }
 }
