@@ -150,10 +150,14 @@ fn run(options: Options) -> u8 {
   // The exit code is 1 just when the invoice is above the highest bill, and all that's printed is
   // the report of those same findings.
   claim if succeeds {
-    any audit.examine(_, _, _, charge, _) returned found {
+    any audit.examine(judged, judged_period, _, charge, _) returned found {
       result == (if charge > found.judgment.highest.charge { 1 } else { 0 })
-        and any report.text(_, _, _, _, shown) returned text {
-          identical(shown, found) and io.printed() == text.bytes
+        and any report.text(shown_terms, month, shown_period, _, shown) returned text {
+          identical(shown_terms, judged)
+            and month == options.month
+            and shown_period == judged_period
+            and identical(shown, found)
+            and io.printed() == text.bytes
         }
     }
   }

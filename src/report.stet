@@ -143,6 +143,10 @@ fn section(
 }
 
 fn blind_spots(links: [LinkFindings], clocks: zone.Zone) -> Text {
+  claim before section(_, _, _, listed) {
+    listed.size == links.sum(found => found.blind_spots.size)
+  }
+
   var rows = List<List<Text>>()
   for found in links {
     for spot in found.blind_spots {
@@ -159,6 +163,10 @@ fn blind_spots(links: [LinkFindings], clocks: zone.Zone) -> Text {
 }
 
 fn disagreements(links: [LinkFindings], period: Period, clocks: zone.Zone) -> Text {
+  claim before section(_, _, _, listed) {
+    listed.size == links.sum(found => found.disagreements.size)
+  }
+
   var rows = List<List<Text>>()
   for found in links {
     for each_one in found.disagreements {

@@ -1,5 +1,5 @@
 import json
-import ./counters { Bounds }
+import ./counters { Bounds, Doubt }
 
 const contract_json = `
   {"account": "vila", "directions": "sum", "discard": {"samples": 400}, "price": {"per_mbps": 2},
@@ -58,6 +58,40 @@ test "a report has the bills, the verdict, and everything that's in doubt" {
     C-1      2026-11-01 23:55:00  upload        70.000000       0.000005      1.500000
 
     """
+}
+
+test "every link's doubts are reported, however many there are" {
+  terms = json.decode<Contract>(contract_json)
+  month = time.YearMonth { year: 2026, month: 11 }
+  period = terms.period(month)
+  links = Doubt.all.map(doubt => LinkFindings {
+    link: Link { ..terms.links[0], port: "port-{doubt.name}", circuit: "circuit-{doubt.name}" },
+    blind_spots: [BlindSpot { from: period.start, to: period.start + 5m, doubt }],
+    unsampled: Int(doubt),
+    disagreements: List.filled_by(200, interval => Disagreement {
+      interval,
+      direction: :download,
+      carrier: 9,
+      ours: Bounds { low: 1, high: 2 },
+    }),
+  })
+
+  bill = Bill { peak: 0, charge: 0 }
+  judgment = Judgment { lowest: bill, highest: bill, verdict: :defensible }
+  printed = text(terms, month, period, terms.zone(), Findings {
+    invoiced: 0,
+    judgment,
+    by_carrier: bill,
+    links,
+  })
+
+  expect printed.contains("our counters: 3\n") and printed.contains("Disagreements: 600\n")
+  for doubt in Doubt.all {
+    expect printed.count("\nport-{doubt.name} ") == 1
+      and printed.count("\ncircuit-{doubt.name} ") == 200
+    expect printed.contains("Warning: the counters of port-{doubt.name} ") == (doubt is :too_fast)
+    expect printed.contains(" for circuit-{doubt.name}. ") == (Int(doubt) > 0)
+  }
 }
 
 test "an invoice that isn't too high is never called an overcharge" {
