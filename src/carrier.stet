@@ -30,6 +30,16 @@ data Billed { start: Moment, download_bps: u64, upload_bps: u64 }
 data Page { samples: List<Billed> }
 Page is Json
 
+spec fn is_placed(billed: Billed, samples: [Sample?], period: Period) -> Bool {
+  opaque
+  not (period.start <= billed.start < period.end()) or any i in 0..samples.size {
+    period.start_of(i) == billed.start
+      and samples[i] is some(sample)
+      and sample.download == billed.download_bps
+      and sample.upload == billed.upload_bps
+  }
+}
+
 // Puts a sample in its interval. One that's outside the period is no part of this bill.
 fn place(edit samples: [Sample?], billed: Billed, period: Period) {
   // A sample only ever goes where it starts, and keeps its two directions apart.
@@ -41,6 +51,11 @@ fn place(edit samples: [Sample?], billed: Billed, period: Period) {
         and samples[i] is some(placed)
         and placed.download == billed.download_bps
         and placed.upload == billed.upload_bps)
+  }
+
+  claim if succeeds { is_placed(billed, samples, period) }
+  claim every other: Billed {
+    if is_placed(other, old samples, period) { is_placed(other, samples, period) }
   }
 
   if not (period.start <= billed.start < period.end()) { return }
@@ -62,6 +77,13 @@ fn place(edit samples: [Sample?], billed: Billed, period: Period) {
 pub fn Carrier.samples(self, circuit: Str, period: Period) -> List<Sample?> {
   claim if succeeds {
     result.size == period.intervals and web.Client.get_json never failed
+  }
+
+  // No sample that was sent for the month is lost.
+  claim if succeeds {
+    every web.Client.get_json<Page>(_, _) returned sent {
+      every billed in sent.samples { is_placed(billed, result, period) }
+    }
   }
 
   var samples = List<Sample?>.filled(period.intervals, none)

@@ -24,6 +24,11 @@ test "a month runs between midnights in São Paulo" {
   expect period_of(standard(), "2028-02").intervals == 29 * 288
 }
 
+test "a month runs between midnights in the contract's own time zone" {
+  period = period_of(Contract { ..standard(), time_zone: "America/Manaus" }, "2026-12")
+  expect "{period.start} {period.end()}" == "2026-12-01T04:00:00.000Z 2027-01-01T04:00:00.000Z"
+}
+
 test "a month in which the clocks went forward is an hour short" {
   expect period_of(standard(), "2018-11").intervals == 30 * 288 - 12
 }

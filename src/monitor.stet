@@ -34,6 +34,23 @@ fn Poll.reading(self) -> Reading? {
 pub fn Monitor.readings(self, port: Str, from: Moment, to: Moment) -> List<Reading> {
   claim if succeeds { web.Client.get_json never failed }
 
+  // No complete poll that was sent is lost, and no reading is made up.
+  claim if succeeds {
+    every web.Client.get_json<Page>(_, _) returned sent {
+      every poll in sent.readings {
+        if poll.reading() is some(reading) { result.has(reading) }
+      }
+    }
+  }
+
+  claim if succeeds {
+    every reading in result {
+      any web.Client.get_json<Page>(_, _) returned sent {
+        any poll in sent.readings { poll.reading() == reading }
+      }
+    }
+  }
+
   var readings = List<Reading>()
   for (start, end) in days.split(from, to) {
     page = @api.get_json<Page>("/readings?port={port}&from={start}&to={end}")
