@@ -9,6 +9,9 @@
   bills, and never shift it.
 - **What if only part of an interval is missing?** The missing seconds of that link count at its full
   capacity, and the measured ones count as measured.
+- **Should a figure between two wraps be disputed?** A gigabit link can wrap a 32-bit counter several
+  times between readings, so the counters allow only a few separate rates. For rule 6 we take them to rule
+  out what's below the lowest or above the highest, and don't list a figure that falls between two.
 
 ## Rules that must always hold
 1. Our parallel links are added interval by interval, before anything is discarded.

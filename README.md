@@ -77,26 +77,51 @@ Times are RFC 3339. Each call covers at most a day, from `from` up to but not in
 
 ## What's proved, and what's only tested
 
-Proved, for any input on which the code returns:
-- Links are added interval by interval.
-- The number to discard is exactly the contract's, and a peak is the busiest sample left after that many.
-- Nothing is measured between two readings if the uptime shows a restart, or if they're too far apart.
-  Any other two are measured unless no traffic within capacity explains them, and the bounds include
-  the true traffic, however often the counter wrapped.
-- If those measurements are true and in order, an interval's bounds include its true rate, however the
-  traffic was spread. An interval that none of them touches goes from idle to full capacity.
-- For any traffic within the intervals' bounds, the bill is between the lowest and the highest. An
-  overcharge is claimed exactly when the invoice is above the highest, so it holds for all such traffic.
-- The test for a disagreement never disputes a figure within your bounds, and with no tolerance it
-  disputes every other.
+Proved, for any input on which the code returns. `stet prove --list-claims` has the exact wording.
+
+**From the readings to the verdict** (src/audit.stet)
+- Take any traffic within capacity that would have produced the readings, and put each missing interval
+  anywhere from idle to full. Its bill is between the lowest and the highest, and an overcharge that's
+  claimed holds for it. That covers readings in any order, with any wraps, restarts and outages. Each
+  link's rate in an interval is taken in whole bits a second, rounded either way.
+- A bill adds the links interval by interval, discards exactly the contract's number of samples in the
+  contract's directions, and prices the busiest one left, to the nearest centavo. The lowest and highest
+  bills are those of the intervals' lower and upper bounds, and the carrier's row is that of its samples.
+
+**Each interval's bounds** (src/counters.stet, src/align.stet and src/measure.stet)
+- Nothing is measured between two readings if the uptime falls or is shorter than the time between them,
+  or if they're too far apart. Any other two neighbors are measured unless no traffic within capacity
+  explains them. A reading is only left out if it's incomplete, or another for the same time differs.
+- An interval in which nothing was measured goes from idle to full capacity.
+- If an interval is measured from one boundary to the other, by readings too close together for a counter
+  to go all the way round, its bounds are at most one bit a second apart.
+
+**Disagreements** (src/compare.stet)
+- Each of the carrier's figures that's outside those bounds by more than the tolerance is listed once,
+  and nothing else is. A figure that such traffic could have had is never listed.
+
+**The command** (src/main.stet and src/report.stet)
+- Every link in the contract is examined, with its own port's readings and its own circuit's samples.
+  Readings are asked for from one and a half intervals before the month to as long after it. No complete
+  reading or sample for the month that a server sent is lost.
+- Once the report is printed, the exit code is 1 if the invoice is above the highest bill, and otherwise
+  0. A failure after the command line is read exits with 2 or 3, and nothing else exits with 1.
+- The report has that verdict and its amount, and each bill and peak is put in its own row, with digits
+  that read back as its value.
 - No report is printed after a download has failed.
 
-Only tested: that each of those steps is given the right output of the one before, reading the contract
-and the servers' answers, the month's boundaries, sorting the readings, which figures each choice of
-`directions` takes, the price's arithmetic (apart from its step, and that more traffic never costs less),
-collecting the disagreements, and the report's text. One test plays a router forward with wraps, restarts
-and lost polls. Another runs the built program on whole months, and compares its bills with those of the
-true traffic.
+Only tested:
+- Reading the contract and the servers' JSON, the address of each request and that every day is asked
+  for, and where the month begins and ends.
+- That in an interval that's partly measured, or whose readings miss its boundaries, the bounds are as
+  narrow as the measurements allow. Their formula is proved, and a test tries all the traffic of a tiny link.
+- The list of missing stretches, the warnings, and exiting with 2 when counters keep outrunning a link.
+- The rest of the report: its heading, the tables' layout, and what the rows of its two lists say.
+- That a good run gives a report at all. The proofs don't rule out a panic, since an overflow or an index
+  that isn't proved safe is checked at run time. A panic exits with 101.
 
-Taken on trust: that the monitor's times, uptimes and counters are true, and that no link carries more
-than its `capacity_mbps`.
+One test plays a router forward with wraps, restarts and lost polls. Another runs the built program on
+whole months, and compares its bills with those of the true traffic.
+
+Taken on trust: that the monitor's uptimes and counters are true, as are its times to the millisecond,
+and that no link carries more than its `capacity_mbps`.

@@ -230,9 +230,6 @@ proof fn known_time_is_all_shared_out(
     if from_ms <= last.from_ms < until_ms
         and last.to_ms <= to_ms
         and last.bits.low == last.bits.high {
-      prove carried_share(last, capacity, from_ms, to_ms)
-          + idle_share(last, capacity, from_ms, to_ms)
-        == capacity * 1000 * (last.to_ms - last.from_ms)
       known_time_is_all_shared_out(rest, capacity, from_ms, to_ms, last.from_ms)
     } else {
       known_time_is_all_shared_out(rest, capacity, from_ms, to_ms, until_ms)

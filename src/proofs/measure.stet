@@ -228,9 +228,6 @@ proof fn spans_fit(
         and is_span_of(span, earlier, later, meter, direction) {
       span.bits.low <= total(span.to_ms) - total(span.from_ms) <= span.bits.high
     }
-  } by {
-    bits = total(later.at_ms) - total(earlier.at_ms)
-    prove 0 <= bits <= meter.capacity * 1000 * (later.at_ms - earlier.at_ms)
   }
 }
 
