@@ -93,8 +93,8 @@ Proved, for any input on which the code returns. `stet prove --list-claims` has 
   or if they're too far apart. Any other two neighbors are measured unless no traffic within capacity
   explains them. A reading is only left out if it's incomplete, or another for the same time differs.
 - An interval in which nothing was measured goes from idle to full capacity.
-- If an interval is measured from one boundary to the other, by readings too close together for a counter
-  to go all the way round, its bounds are at most one bit a second apart.
+- If an interval has a reading on each boundary and is measured throughout, by readings too close together
+  for a counter to go all the way round, its bounds are at most one bit a second apart.
 
 **Disagreements** (src/compare.stet)
 - Each of the carrier's figures that's outside those bounds by more than the tolerance is listed once,
@@ -111,12 +111,12 @@ Proved, for any input on which the code returns. `stet prove --list-claims` has 
 - No report is printed after a download has failed.
 
 Only tested:
-- Reading the contract and the servers' JSON, the address of each request and that every day is asked
-  for, and where the month begins and ends.
+- Reading the contract and the servers' JSON, the address of each request, and where
+  the month begins and ends.
 - That in an interval that's partly measured, or whose readings miss its boundaries, the bounds are as
   narrow as the measurements allow. Their formula is proved, and a test tries all the traffic of a tiny link.
 - The list of missing stretches, the warnings, and exiting with 2 when counters keep outrunning a link.
-- The rest of the report: its heading, the tables' layout, and what the rows of its two lists say.
+- The rest of the report: its heading, the tables' layout, and the printing of its two lists.
 - That a good run gives a report at all. The proofs don't rule out a panic, since an overflow or an index
   that isn't proved safe is checked at run time. A panic exits with 101.
 

@@ -79,6 +79,10 @@ pub fn Carrier.samples(self, circuit: Str, period: Period) -> List<Sample?> {
     result.size == period.intervals and web.Client.get_json never failed
   }
 
+  claim if succeeds {
+    web.Client.get_json.calls.size == days.split(period.start, period.end()).size
+  }
+
   // No sample that was sent for the month is lost.
   claim if succeeds {
     every web.Client.get_json<Page>(_, _) returned sent {

@@ -120,6 +120,14 @@ fn gather_all(
 ) -> List<audit.Evidence> {
   claim if succeeds { audit.covers(result, terms, period) }
   claim if succeeds {
+    every evidence in result {
+      any gather(_, _, _, gathered) returned found {
+        gathered == period and identical(found, evidence)
+      }
+    }
+  }
+
+  claim if succeeds {
     Carrier.samples never failed and Monitor.readings never failed
   }
 
@@ -135,9 +143,10 @@ fn run(options: Options) -> u8 {
 
   claim never uses Stdout except [io.write_stdout]
 
-  // What's examined is the contract and the invoice for the month that was asked for.
-  claim before audit.examine(judged, judged_period, _, charge, tolerance) {
+  // What's examined is what was downloaded, for the month that was asked for.
+  claim before audit.examine(judged, judged_period, links, charge, tolerance) {
     not audit.examine called
+      and (any gather_all(_, _, _, _) returned gathered { identical(gathered, links) })
       and tolerance == options.tolerance
       and (any Contract.period(divided, month) returned days {
         identical(divided, judged) and month == options.month and days == judged_period
@@ -189,6 +198,7 @@ fn run(options: Options) -> u8 {
 }
 
 fn main() -> u8 {
+  claim run called or cli.read<Options> failed _
   claim every run(_) returned code { result == code }
   claim if run failed _ { result is 2 | 3 }
   claim if result == 1 { run returned 1 }

@@ -34,6 +34,8 @@ fn Poll.reading(self) -> Reading? {
 pub fn Monitor.readings(self, port: Str, from: Moment, to: Moment) -> List<Reading> {
   claim if succeeds { web.Client.get_json never failed }
 
+  claim if succeeds { web.Client.get_json.calls.size == days.split(from, to).size }
+
   // No complete poll that was sent is lost, and no reading is made up.
   claim if succeeds {
     every web.Client.get_json<Page>(_, _) returned sent {
