@@ -111,8 +111,8 @@ Proved, for any input on which the code returns. `stet prove --list-claims` has 
 - No report is printed after a download has failed.
 
 Only tested:
-- Reading the contract and the servers' JSON, the address of each request, and where
-  the month begins and ends.
+- Reading the contract and the servers' JSON, the address that each request goes to and which day it asks
+  for, and where the month begins and ends.
 - That in an interval that's partly measured, or whose readings miss its boundaries, the bounds are as
   narrow as the measurements allow. Their formula is proved, and a test tries all the traffic of a tiny link.
 - The list of missing stretches, the warnings, and exiting with 2 when counters keep outrunning a link.
