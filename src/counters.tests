@@ -46,6 +46,13 @@ test "an uptime that falls is a restart, even if it's longer than the gap" {
   expect step(fast64, 1000, 5000, uptime: 86_400) is :measured(_, _)
 }
 
+test "a second restart is noticed, even if it comes straight after a reading" {
+  uptime_seconds: Size = each(0, 40, 300)
+  earlier = Reading { at_ms: 0, uptime_seconds, in_octets: 900_000_000, out_octets: 0 }
+  later = Reading { at_ms: 300_000, uptime_seconds: 300, in_octets: 5000, out_octets: 0 }
+  expect between(slow32, earlier, later, 450_000) == :unknown(:restart)
+}
+
 test "a restart is noticed in a long gap" {
   expect step(fast64, 1000, 5000, seconds: 200_000, uptime: 100_000) == :unknown(:restart)
 }
