@@ -78,6 +78,22 @@ pub fn between(meter: Meter, earlier: Reading, later: Reading, max_gap_ms: Int) 
   // Nothing is measured across a restart, whatever the counters show.
   claim (result is :unknown(:restart)) == shows_restart(earlier, later)
 
+  // No real restart is missed, however soon after the earlier reading it came.
+  claim every restarted_ms: Int {
+    if restarted_ms >= earlier.at_ms and has_run_since(later, restarted_ms) {
+      result is :unknown(:restart)
+    }
+  }
+
+  // Nor is one imagined, once the counters have run for a second.
+  claim every started_ms: Int {
+    if started_ms + 1000 <= earlier.at_ms <= later.at_ms
+        and has_run_since(earlier, started_ms)
+        and has_run_since(later, started_ms) {
+      result is not :unknown(:restart)
+    }
+  }
+
   claim if later.at_ms - earlier.at_ms > max_gap_ms { result is :unknown(_) }
 
   claim (result is :measured(_, _)) == is_measurable(meter, earlier, later, max_gap_ms)
@@ -112,6 +128,11 @@ pub fn between(meter: Meter, earlier: Reading, later: Reading, max_gap_ms: Int) 
   upload = counted(meter.counter_bits, earlier.out_octets, later.out_octets, limit)
     else return :unknown(:too_fast)
   :measured(download, upload)
+}
+
+// Whether counters that last restarted at this time would show the reading's uptime.
+spec fn has_run_since(reading: Reading, started_ms: Int) -> Bool {
+  0 <= reading.at_ms - started_ms - reading.uptime_seconds * 1000 < 1000
 }
 
 // Whether the uptime fell, or says that the counters started after the earlier reading.
