@@ -26,7 +26,8 @@
 - Two readings that are more than one and a half intervals apart have missing ones between them. That
   time counts as anything from idle to full, even though the counters give its total.
 - If the monitor has two different readings for one time, neither is used. Exact repeats are ignored.
-- An uptime that falls counts as a restart, so SNMP's rollover after 497 days costs one gap.
+- An uptime that falls counts as a restart, so SNMP's rollover after 497 days costs one gap. So does
+  one that just equals the time since the last reading, since a restart may have come straight after that.
 - If either of a link's counters moves faster than its capacity, that gap is missing in both directions,
   and the report warns of it. If that lasts more than three intervals on end, the contract is taken to
   be wrong, and the command exits with 2.

@@ -89,7 +89,9 @@ Proved, for any input on which the code returns. `stet prove --list-claims` has 
   bills are those of the intervals' lower and upper bounds, and the carrier's row is that of its samples.
 
 **Each interval's bounds** (src/counters.stet, src/align.stet and src/measure.stet)
-- Nothing is measured between two readings if the uptime falls or is shorter than the time between them,
+- Nothing is measured across a restart, however soon after a reading it came. With true uptimes, no
+  restart is imagined once the counters have run for a second.
+- Nothing is measured between two readings if the uptime falls or is no longer than the time between them,
   or if they're too far apart. Any other two neighbors are measured unless no traffic within capacity
   explains them. A reading is only left out if it's incomplete, or another for the same time differs.
 - An interval in which nothing was measured goes from idle to full capacity.

@@ -70,7 +70,7 @@ fn counted(counter_bits: CounterBits, earlier: u64, later: u64, limit: Bits) -> 
 // back above its old value by the next reading.
 fn has_restarted(earlier: Reading, later: Reading) -> Bool {
   later.uptime_seconds < earlier.uptime_seconds
-    or i128(later.uptime_seconds) * 1000 < later.at_ms - earlier.at_ms
+    or i128(later.uptime_seconds) * 1000 <= later.at_ms - earlier.at_ms
 }
 
 // Readings that are more than `max_gap_ms` apart have missing ones between them.
@@ -135,10 +135,10 @@ spec fn has_run_since(reading: Reading, started_ms: Int) -> Bool {
   0 <= reading.at_ms - started_ms - reading.uptime_seconds * 1000 < 1000
 }
 
-// Whether the uptime fell, or says that the counters started after the earlier reading.
+// Whether the uptime fell, or says that the counters may have started since the earlier reading.
 pub spec fn shows_restart(earlier: Reading, later: Reading) -> Bool {
   later.uptime_seconds < earlier.uptime_seconds
-    or later.at_ms - later.uptime_seconds * 1000 > earlier.at_ms
+    or later.at_ms - later.uptime_seconds * 1000 >= earlier.at_ms
 }
 
 // Whether two readings are close enough, show no restart, and fit some traffic within capacity.
