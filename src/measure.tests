@@ -43,6 +43,11 @@ test "two different readings for one time count as a missing one" {
   expect summary(readings) == "40-40 0-100 0-100 40-40 no_readings:300-900"
 }
 
+test "an old reading that's repeated at a new time counts as a missing one" {
+  readings = polled_at([0, 300, 900, 1200]) + [Reading { ..steady(300), at_ms: 600_000 }]
+  expect summary(readings) == "40-40 0-100 0-100 40-40 out_of_step:300-900"
+}
+
 test "the time before the first reading and after the last is missing" {
   expect summary([]) == "0-100 0-100 0-100 0-100 no_readings:0-1200"
   expect summary(polled_at([600])) == "0-100 0-100 0-100 0-100 no_readings:0-1200"
