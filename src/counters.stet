@@ -80,7 +80,7 @@ pub fn between(meter: Meter, earlier: Reading, later: Reading, max_gap_ms: Int) 
 
   // No real restart is missed, however soon after the earlier reading it came.
   claim every restarted_ms: Int {
-    if restarted_ms >= earlier.at_ms and has_run_since(later, restarted_ms) {
+    if restarted_ms >= earlier.at_ms and has_run_for(later, later.at_ms - restarted_ms) {
       result is :unknown(:restart)
     }
   }
@@ -88,9 +88,20 @@ pub fn between(meter: Meter, earlier: Reading, later: Reading, max_gap_ms: Int) 
   // Nor is one imagined, once the counters have run for a second.
   claim every started_ms: Int {
     if started_ms + 1000 <= earlier.at_ms <= later.at_ms
-        and has_run_since(earlier, started_ms)
-        and has_run_since(later, started_ms) {
+        and has_run_for(earlier, earlier.at_ms - started_ms)
+        and has_run_for(later, later.at_ms - started_ms) {
       result is not :unknown(:restart)
+    }
+  }
+
+  // A stale reading never passes for idle time, or for a spike: what's measured really was counted
+  // over the time between the readings, to within a few seconds.
+  claim every first_ms: Int, last_ms: Int {
+    if result is :measured(_, _)
+        and has_run_for(earlier, first_ms)
+        and has_run_for(later, last_ms) {
+      -6000 < (last_ms - first_ms) - (later.at_ms - earlier.at_ms) < 6000
+        and (first_ms < last_ms or later.at_ms - earlier.at_ms < 1000)
     }
   }
 
@@ -130,9 +141,9 @@ pub fn between(meter: Meter, earlier: Reading, later: Reading, max_gap_ms: Int) 
   :measured(download, upload)
 }
 
-// Whether counters that last restarted at this time would show the reading's uptime.
-spec fn has_run_since(reading: Reading, started_ms: Int) -> Bool {
-  0 <= reading.at_ms - started_ms - reading.uptime_seconds * 1000 < 1000
+// Whether counters that had run for this long would show the reading's uptime.
+spec fn has_run_for(reading: Reading, ms: Int) -> Bool {
+  0 <= ms - reading.uptime_seconds * 1000 < 1000
 }
 
 // Whether the uptime fell, or says that the counters may have started since the earlier reading.
