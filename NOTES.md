@@ -12,6 +12,10 @@
 - **Should a figure between two wraps be disputed?** A gigabit link can wrap a 32-bit counter several
   times between readings, so the counters allow only a few separate rates. For rule 6 we take them to rule
   out what's below the lowest or above the highest, and don't list a figure that falls between two.
+- **How far may an uptime drift from the monitor's clock?** We allow 5 seconds between two readings, and
+  take the monitor's times as exact. Beyond that, or if the uptime stands still, a reading is stale or
+  mistimed, and the gap is missing. A monitor that stamps slow polls with the time that they were due will
+  lose many intervals. More slack would keep those, but each second of it can shift a second's traffic.
 
 ## Rules that must always hold
 1. Our parallel links are added interval by interval, before anything is discarded.

@@ -73,6 +73,7 @@ Times are RFC 3339. Each call covers at most a day, from `from` up to but not in
 - Download is toward you, and is what `in_octets` counts. A failed poll may be left out or have nulls.
 - `uptime_seconds` is the whole seconds since the counters last restarted. If a line card can reset them
   by itself, count from that, since a 32-bit counter that's reset in silence can look just like a wrap.
+  Read it in the same poll as the counters, since it's also used to check each reading's `time`.
 - `traffic_charge` is the part of the invoice that `price` covers, with the same taxes in or out.
 
 ## What's proved, and what's only tested
@@ -89,11 +90,12 @@ Proved, for any input on which the code returns. `stet prove --list-claims` has 
   bills are those of the intervals' lower and upper bounds, and the carrier's row is that of its samples.
 
 **Each interval's bounds** (src/counters.stet, src/align.stet and src/measure.stet)
-- Nothing is measured across a restart, however soon after a reading it came. With true uptimes, no
-  restart is imagined once the counters have run for a second.
-- Nothing is measured between two readings if the uptime falls or is no longer than the time between them,
-  or if they're too far apart. Any other two neighbors are measured unless no traffic within capacity
-  explains them. A reading is only left out if it's incomplete, or another for the same time differs.
+- Nothing is measured across a restart, however soon after a reading it came.
+- Nor is anything measured between two readings that are too far apart, or while the uptime stands still
+  for a second, or gains or loses six seconds on the monitor's clock, as it does around a stale reading.
+- Two neighbors that are close enough, with true uptimes of a second or more and no restart between them,
+  are measured unless no traffic within capacity explains them. A reading is only left out if it's
+  incomplete, or another for the same time differs.
 - An interval in which nothing was measured goes from idle to full capacity.
 - If an interval has a reading on each boundary and is measured throughout, by readings too close together
   for a counter to go all the way round, its bounds are at most one bit a second apart.

@@ -20,6 +20,7 @@ pub data Reading { at_ms: Int, uptime_seconds: Size, in_octets: u64, out_octets:
 pub table Doubt | text: Str {
   no_readings   | "no readings"
   restart       | "the router restarted"
+  out_of_step   | "the uptime didn't keep step with the monitor's clock"
   too_fast      | "a counter moved faster than the link can carry"
 }
 
@@ -73,6 +74,17 @@ fn has_restarted(earlier: Reading, later: Reading) -> Bool {
     or i128(later.uptime_seconds) * 1000 <= later.at_ms - earlier.at_ms
 }
 
+// This allows for uptimes in whole seconds, and for a poll that's slow to be answered.
+const max_drift_ms = 5000
+
+// The uptime is the router's own word for when it was read. If it doesn't keep step with the
+// monitor's clock, one of the readings is stale or has the wrong time.
+fn are_in_step(earlier: Reading, later: Reading) -> Bool {
+  elapsed_ms = i128(later.at_ms) - earlier.at_ms
+  run_ms = i128(later.uptime_seconds - earlier.uptime_seconds) * 1000
+  if run_ms == 0 { elapsed_ms < 1000 } else { -max_drift_ms <= run_ms - elapsed_ms <= max_drift_ms }
+}
+
 // Readings that are more than `max_gap_ms` apart have missing ones between them.
 pub fn between(meter: Meter, earlier: Reading, later: Reading, max_gap_ms: Int) -> Traffic {
   // Nothing is measured across a restart, whatever the counters show.
@@ -85,12 +97,12 @@ pub fn between(meter: Meter, earlier: Reading, later: Reading, max_gap_ms: Int) 
     }
   }
 
-  // Nor is one imagined, once the counters have run for a second.
+  // True uptimes never raise a doubt, once the counters have run for a second.
   claim every started_ms: Int {
     if started_ms + 1000 <= earlier.at_ms <= later.at_ms
         and has_run_for(earlier, earlier.at_ms - started_ms)
         and has_run_for(later, later.at_ms - started_ms) {
-      result is not :unknown(:restart)
+      result is not :unknown(:restart | :out_of_step)
     }
   }
 
@@ -120,6 +132,7 @@ pub fn between(meter: Meter, earlier: Reading, later: Reading, max_gap_ms: Int) 
     match doubt {
       :restart => shows_restart(earlier, later)
       :no_readings => later.at_ms - earlier.at_ms > max_gap_ms
+      :out_of_step => not are_in_step(earlier, later)
       :too_fast => is_out_of_reach(
         meter,
         later.at_ms - earlier.at_ms,
@@ -132,6 +145,7 @@ pub fn between(meter: Meter, earlier: Reading, later: Reading, max_gap_ms: Int) 
   elapsed_ms = later.at_ms - earlier.at_ms
   if has_restarted(earlier, later) { return :unknown(:restart) }
   if elapsed_ms > max_gap_ms { return :unknown(:no_readings) }
+  if not are_in_step(earlier, later) { return :unknown(:out_of_step) }
 
   limit = most_bits(meter.capacity, elapsed_ms)
   download = counted(meter.counter_bits, earlier.in_octets, later.in_octets, limit)
@@ -152,11 +166,13 @@ pub spec fn shows_restart(earlier: Reading, later: Reading) -> Bool {
     or later.at_ms - later.uptime_seconds * 1000 >= earlier.at_ms
 }
 
-// Whether two readings are close enough, show no restart, and fit some traffic within capacity.
+// Whether two readings are close enough, show no restart, are in step, and fit some traffic within
+// capacity.
 pub spec fn is_measurable(meter: Meter, earlier: Reading, later: Reading, max_gap_ms: Int) -> Bool {
   ms = later.at_ms - earlier.at_ms
   ms <= max_gap_ms
     and not shows_restart(earlier, later)
+    and are_in_step(earlier, later)
     and not is_out_of_reach(meter, ms, earlier.in_octets, later.in_octets)
     and not is_out_of_reach(meter, ms, earlier.out_octets, later.out_octets)
 }

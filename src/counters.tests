@@ -8,12 +8,13 @@ fn step(
   earlier: u64,
   later: u64,
   seconds: Int = 300,
-  uptime: Size = 86_700,
+  uptime: Size? = none,
 ) -> Traffic {
+  uptime_seconds = uptime else (86_400 + seconds)
   between(
     meter,
     Reading { at_ms: 0, uptime_seconds: 86_400, in_octets: earlier, out_octets: 0 },
-    Reading { at_ms: seconds * 1000, uptime_seconds: uptime, in_octets: later, out_octets: 0 },
+    Reading { at_ms: seconds * 1000, uptime_seconds, in_octets: later, out_octets: 0 },
     450_000,
   )
 }
@@ -43,7 +44,16 @@ test "a restart is noticed when the counter has passed its old value" {
 
 test "an uptime that falls is a restart, even if it's longer than the gap" {
   expect step(slow32, 2_000_000_000, 5000, uptime: each(300, 86_399)) == :unknown(:restart)
-  expect step(fast64, 1000, 5000, uptime: 86_400) is :measured(_, _)
+}
+
+test "an uptime that stands still measures nothing, however often it's polled" {
+  expect step(fast64, 1000, each(1000, 5000), seconds: each(1, 5, 300), uptime: 86_400)
+    == :unknown(:out_of_step)
+}
+
+test "an uptime may drift by five seconds between readings, and no more" {
+  expect download_bytes(step(fast64, 1000, 5000, uptime: each(86_695, 86_705))) == (4000, 4000)
+  expect step(fast64, 1000, 5000, uptime: each(86_694, 86_706)) == :unknown(:out_of_step)
 }
 
 test "a second restart is noticed, even if it comes straight after a reading" {
