@@ -266,3 +266,11 @@ test "a capacity that's too low doesn't get an honest carrier accused" {
     expect run.exit_code == 2 and run.stdout == "" and run.stderr.contains("outran 5 Mbps")
   })
 }
+
+test "nor does one that's only too low for an interval at a time" {
+  with_servers(() => {
+    write_file("terms.json", terms.replace(`"capacity_mbps": 100`, `"capacity_mbps": 55`))
+    run = check()
+    expect run.exit_code == 2 and run.stdout == "" and run.stderr.contains("of a outran 55 Mbps")
+  })
+}
