@@ -274,3 +274,34 @@ test "nor does one that's only too low for an interval at a time" {
     expect run.exit_code == 2 and run.stdout == "" and run.stderr.contains("of a outran 55 Mbps")
   })
 }
+
+type Speed = Int where 1 <= it <= 70
+type Interval = Int where 0 <= it < 112
+type Few = List<Interval> where it.size <= 8
+
+// Checks an honest invoice against a contract that gives both links this capacity. A quarter of the
+// intervals have 70 Mbps in all, a quarter have 60, and the rest have 20.
+fn check_honest(capacity: Speed, discarded: Interval) -> CommandResult {
+  Peers.charge = ["700", "600", "200", "200"][discarded / 28]
+  slowed = terms.replace(`"capacity_mbps": 100`, "\"capacity_mbps\": {capacity}")
+  write_file("terms.json", slowed.replace(`"percent_rounded_down": 5`, "\"samples\": {discarded}"))
+  check()
+}
+
+test "an honest carrier is never accused, whatever capacity the contract gives" (
+  capacity: Speed,
+  discarded: Interval,
+  lost: Few,
+  restarted: Few,
+) {
+  with_servers(() => {
+    Peers.lost = lost.map(at => Int(at))
+    Peers.restarted = restarted.map(at => Int(at))
+    run = check_honest(capacity, discarded)
+    if capacity < 60 and run.exit_code == 2 {
+      expect run.stdout == "" and run.stderr.contains("outran {capacity} Mbps")
+    } else {
+      expect run.exit_code == 0 and run.stdout.contains("Warning:") == (capacity < 60)
+    }
+  })
+}
