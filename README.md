@@ -119,7 +119,8 @@ Only tested:
   for, and where the month begins and ends.
 - That in an interval that's partly measured, or whose readings miss its boundaries, the bounds are as
   narrow as the measurements allow. Their formula is proved, and a test tries all the traffic of a tiny link.
-- The list of missing stretches, the warnings, and exiting with 2 when counters keep outrunning a link.
+- The list of missing stretches, the warnings, and exiting with 2 when counters keep outrunning a link,
+  or when an overcharge rests on a capacity that they've outrun.
 - The rest of the report: its heading, the tables' layout, and the printing of its two lists.
 - That a good run gives a report at all. The proofs don't rule out a panic, since an overflow or an index
   that isn't proved safe is checked at run time. A panic exits with 101.

@@ -85,6 +85,19 @@ pub fn examine(
   }
 }
 
+// Returns a link whose counters outran its capacity, if the invoice could be right were such links
+// faster than the contract says. An overcharge would then rest on a figure that we know to doubt.
+pub fn doubtful_capacity(
+  terms: Contract,
+  period: Period,
+  links: [Evidence],
+  invoiced: Centavos,
+) -> Link? {
+  outrun = try links.first_where(evidence => evidence.ours.outran_capacity())
+  highest = billing.bill(terms, period, links.map(evidence => evidence.ours.uncapped(period)))
+  if invoiced > highest.charge { none } else { outrun.link }
+}
+
 // ## From the readings to the verdict
 
 // Whether a link may have carried this rate in an interval. Either it's the true rate of a history

@@ -190,11 +190,19 @@ fn run(options: Options) -> u8 {
 
   evidence = gather_all(ours, theirs, terms, period)
   findings = audit.examine(terms, period, evidence, invoiced, options.tolerance)
+  is_overcharged = findings.judgment.verdict is :overcharged(_)
+  if is_overcharged and audit.doubtful_capacity(terms, period, evidence, invoiced) is some(link) {
+    fail Failure {
+      exit_code: bad_input,
+      message: "the counters of {link.port} outran {link.capacity_mbps} Mbps, and faster links could explain the invoice, so check its capacity_mbps and counter_bits",
+    }
+  }
+
   io.write_stdout(report.text(terms, options.month, period, clocks, findings)) catch e {
     fail Failure { exit_code: unfinished, message: "the report is incomplete: {e}" }
   }
 
-  if findings.judgment.verdict is :overcharged(_) { overcharged } else { 0 }
+  if is_overcharged { overcharged } else { 0 }
 }
 
 fn main() -> u8 {

@@ -279,10 +279,8 @@ type Speed = Int where 1 <= it <= 70
 type Interval = Int where 0 <= it < 112
 type Few = List<Interval> where it.size <= 8
 
-// Checks an honest invoice against a contract that gives both links this capacity. A quarter of the
-// intervals have 70 Mbps in all, a quarter have 60, and the rest have 20.
-fn check_honest(capacity: Speed, discarded: Interval) -> CommandResult {
-  Peers.charge = ["700", "600", "200", "200"][discarded / 28]
+// The contract gives both links this capacity.
+fn check_with(capacity: Speed, discarded: Interval) -> CommandResult {
   slowed = terms.replace(`"capacity_mbps": 100`, "\"capacity_mbps\": {capacity}")
   write_file("terms.json", slowed.replace(`"percent_rounded_down": 5`, "\"samples\": {discarded}"))
   check()
@@ -297,11 +295,33 @@ test "an honest carrier is never accused, whatever capacity the contract gives" 
   with_servers(() => {
     Peers.lost = lost.map(at => Int(at))
     Peers.restarted = restarted.map(at => Int(at))
-    run = check_honest(capacity, discarded)
+
+    // A quarter of the intervals have 70 Mbps in all, a quarter have 60, and the rest have 20.
+    Peers.charge = ["700", "600", "200", "200"][discarded / 28]
+    run = check_with(capacity, discarded)
     if capacity < 60 and run.exit_code == 2 {
       expect run.stdout == "" and run.stderr.contains("outran {capacity} Mbps")
     } else {
       expect run.exit_code == 0 and run.stdout.contains("Warning:") == (capacity < 60)
     }
+  })
+}
+
+test "an overcharge stands if all that outran the capacity is discarded anyway"
+    with Peers = Servers { charge: "600.01" } {
+  with_servers(() => {
+    run = check_with(capacity: 55, discarded: 28)
+    expect run.exit_code == 1 and run.stdout.contains("Overcharged by at least R$ 0.01,")
+    expect run.stdout.contains("Warning: the counters of a moved faster than 55 Mbps.")
+
+    Peers.charge = "650.01"
+    expect check_with(capacity: 55, discarded: 27).exit_code == 2
+  })
+}
+
+test "a capacity that's been outrun doesn't bound a lost poll either"
+    with Peers = Servers { lost: [3] } {
+  with_servers(() => {
+    expect check_with(capacity: 55, discarded: 27).exit_code == 2
   })
 }

@@ -30,6 +30,28 @@ pub fn Measurement.lasting_excess(self, period: Period) -> BlindSpot? {
   )
 }
 
+pub fn Measurement.outran_capacity(self) -> Bool {
+  @blind_spots.any(spot => spot.doubt is :too_fast)
+}
+
+// The most that a carrier's sample can say.
+const limitless = Sample { download: u64.max_value(), upload: u64.max_value() }
+
+// Returns each interval's upper bound, without trusting a capacity that the counters have outrun.
+// Such a link may have carried anything in its blind spots.
+pub fn Measurement.uncapped(self, period: Period) -> List<Sample> {
+  if not @outran_capacity() { return @estimate.high }
+
+  var high = @estimate.high
+  for spot in @blind_spots {
+    first = (spot.from - period.start).ms() / period.interval().ms()
+    end = (spot.to - period.start).ms().ceil_div(period.interval().ms())
+    for interval in first..end { high[interval] = limitless }
+  }
+
+  high
+}
+
 // If two readings for the same time differ, neither is trusted.
 spec fn is_trusted(readings: [Reading], reading: Reading) -> Bool {
   readings.has(reading)

@@ -170,8 +170,15 @@ test "the blind spots are just the time that isn't measured" (pattern: List<Poll
     from = to
   }
 
-  expect from_readings(readings, Meter { ..meter, counter_bits: 64 }, period).blind_spots
-    == expected
+  found = from_readings(readings, Meter { ..meter, counter_bits: 64 }, period)
+  expect found.blind_spots == expected
+
+  // After a leap, each interval with any such time in it has no upper bound.
+  has_leapt = doubts[2..10].any(doubt => doubt is some(:too_fast))
+  expect found.uncapped(period) == List.filled_by(4, i => {
+    is_blind = doubts[2 + 2 * i] is not none or doubts[3 + 2 * i] is not none
+    if has_leapt and is_blind { limitless } else { found.estimate.high[i] }
+  })
 }
 
 test "an excess is lasting once it's longer than three intervals" {
