@@ -34,3 +34,36 @@ test "the carrier's row bills its samples in the contract's directions" {
 fn sent(download_mbps: Int, upload_mbps: Int) -> Sample? {
   Sample { download: download_mbps * 1_000_000, upload: upload_mbps * 1_000_000 }
 }
+
+// A link that's idle for two intervals, unless its counters leap in the first.
+fn idle_link(port: Str, leaps: Bool, period: Period) -> Evidence {
+  link = Link { port, circuit: port, capacity_mbps: 100, counter_bits: 64 }
+  readings = List.filled_by(3, at => {
+    octets: u64 = if leaps and at > 0 { 1 << 40 } else { 0 }
+    Reading {
+      at_ms: at * 300_000,
+      uptime_seconds: 9000 + at * 300,
+      in_octets: octets,
+      out_octets: octets,
+    }
+  })
+
+  ours = measure.from_readings(readings, link.meter(), period)
+  Evidence { link, readings: proof_only(readings), ours, theirs: [none, none] }
+}
+
+test "any link's capacity is doubted, in either direction, while it could explain the invoice" {
+  (outrun, directions, discarded) = (each(0..2), each(Directions.all), each(0..2))
+  period = Period { start: Moment.epoch(), interval_seconds: 300, intervals: 2, discarded }
+  links = [idle_link("a", outrun == 0, period), idle_link("b", outrun == 1, period)]
+  terms = Contract {
+    account: "vila",
+    directions,
+    discard: :samples(discarded),
+    price: Tariff { per_mbps: 1, commit_mbps: 500, burst_per_mbps: none, round_up_to_mbps: none },
+    links: links.map(evidence => evidence.link),
+  }
+
+  expect doubtful_capacity(terms, period, links, 50_000) == terms.links[outrun]
+  expect (doubtful_capacity(terms, period, links, 50_001) is none) == (discarded == 1)
+}

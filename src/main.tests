@@ -325,3 +325,19 @@ test "a capacity that's been outrun doesn't bound a lost poll either"
     expect check_with(capacity: 55, discarded: 27).exit_code == 2
   })
 }
+
+test "with no overcharge to claim, short bursts above the capacity only get a warning"
+    with Peers = Servers { charge: "650", lost: [3] } {
+  with_servers(() => {
+    run = check_with(capacity: 55, discarded: 5)
+    expect run.exit_code == 0 and run.stdout.contains("Warning: the counters of a moved faster")
+  })
+}
+
+test "a lasting excess gives no verdict, whatever the invoice"
+    with Peers = Servers { charge: "0" } {
+  with_servers(() => {
+    run = check_with(capacity: 5, discarded: 5)
+    expect run.exit_code == 2 and run.stderr.contains("outran 5 Mbps from 2027-02-01T03:00:00")
+  })
+}
