@@ -40,3 +40,29 @@ test "an invoice is read to the centavo" {
 
   expect http.sent[0].url == "https://carrier.example/invoices?account=vila&month=2026-12"
 }
+
+test "a circuit's samples are asked for by the day, up to the period's very end" {
+  period = Period { start: Moment.epoch(), interval_seconds: 300, intervals: 289, discarded: 0 }
+  var http = web.FakeHttp { replies: List.filled(2, web.reply(200, `{"samples": []}`)) }
+  with Http = edit http { _ = portal().samples("A/1", period) }
+
+  expect http.sent.map(request => request.url) == [
+    "https://carrier.example/samples?circuit=A%2F1&from=1970-01-01T00%3A00%3A00.000Z&to=1970-01-02T00%3A00%3A00.000Z",
+    "https://carrier.example/samples?circuit=A%2F1&from=1970-01-02T00%3A00%3A00.000Z&to=1970-01-02T00%3A05%3A00.000Z",
+  ]
+}
+
+test "a figure that the carrier leaves out isn't taken for zero" {
+  body = each(
+    `{"error": "try later"}`,
+    `{"samples": [{"start": "1970-01-01T00:00:00Z", "download_bps": 7}]}`,
+    `{"samples": [{"start": "1970-01-01T00:00:00Z", "upload_bps": 7}]}`,
+  )
+  period = Period { start: Moment.epoch(), interval_seconds: 300, intervals: 2, discarded: 0 }
+  with Http = web.FakeHttp { replies: List.filled(2, web.reply(200, body)) } {
+    expect portal().samples("A", period) fails error.Error { .. }
+    expect portal().invoiced("vila", time.YearMonth { year: 2026, month: 12 }) fails error.Error {
+      ..,
+    }
+  }
+}

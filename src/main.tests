@@ -28,13 +28,15 @@ fn mbps(link: Str, interval: Int) -> Int {
 }
 
 // `lost` and `restarted` have link a's polls, by interval. `inflated` has the carrier's samples
-// of it that show 95 Mbps, and `unsampled` those that it lacks. Every poll is late by `lateness`.
+// of it that show `inflated_bps`, and `unsampled` those that it lacks. Every poll is late by
+// `lateness`.
 shared type Servers {
   lateness: Duration = 0s,
   charge: Text = "700.00",
   lost: List<Int> = [],
   restarted: List<Int> = [],
   inflated: List<Int> = [],
+  inflated_bps: Int = 95_000_000,
   unsampled: List<Int> = [],
 }
 
@@ -68,15 +70,13 @@ fn readings(request: PeerRequest, lost: [Int], restarted: [Int], lateness: Durat
   "\{\"readings\": [{polls.join(",")}]\}"
 }
 
-fn samples(request: PeerRequest, inflated: [Int], unsampled: [Int]) -> Text {
+fn samples(request: PeerRequest, inflated: [Int], inflated_bps: Int, unsampled: [Int]) -> Text {
   link = (request.query.get("circuit") else panic("there's a circuit")).lower_ascii()
   var sent = List<Text>()
   for i in 0..112 {
     if not asked_for(request, start_of(i)) or (link == "a" and unsampled.has(i)) { continue }
-    rate = if link == "a" and inflated.has(i) { 95 } else { mbps(link, i) }
-    sent.push(
-      "\{\"start\": \"{start_of(i)}\", \"download_bps\": {rate * 1_000_000}, \"upload_bps\": 0\}"
-    )
+    bps = if link == "a" and inflated.has(i) { inflated_bps } else { mbps(link, i) * 1_000_000 }
+    sent.push("\{\"start\": \"{start_of(i)}\", \"download_bps\": {bps}, \"upload_bps\": 0\}")
   }
 
   "\{\"samples\": [{sent.join(",")}]\}"
@@ -90,7 +90,7 @@ Servers is Peers {
     FakeResponse {
       body: match request.route {
         ["GET", "readings"] => readings(request, @lost, @restarted, @lateness)
-        ["GET", "samples"] => samples(request, @inflated, @unsampled)
+        ["GET", "samples"] => samples(request, @inflated, @inflated_bps, @unsampled)
         ["GET", "invoices"] => "\{\"traffic_charge\": {@charge}\}"
         else => return FakeResponse { status: 404 }
       },
@@ -159,6 +159,18 @@ test "inflated samples are listed, unless they're within the tolerance"
   })
 }
 
+test "there's no tolerance unless it's asked for"
+    with Peers = Servers { inflated: [3], inflated_bps: 60_000_001 } {
+  with_servers(() => { expect check().stdout.contains("Disagreements: 1\n") })
+}
+
+test "times are printed in the contract's own zone" with Peers = Servers { lost: [3] } {
+  with_servers(() => {
+    write_file("terms.json", terms.replace(`"vila",`, `"vila", "time_zone": "Africa/Nairobi",`))
+    expect check().stdout.contains("a     2027-02-01 18:00:00  2027-02-02 06:00:00  no readings")
+  })
+}
+
 test "five missing intervals are discarded, so the overcharge holds"
     with Peers = Servers { charge: "1100", lost: [3, 7], restarted: [12] } {
   with_servers(() => {
@@ -221,6 +233,14 @@ test "a download that fails gives no verdict" {
     run = check()
     expect run.exit_code == 3 and run.stdout == "" and run.stderr.contains(message)
     expect not run.stderr.contains("placeholder")
+  })
+}
+
+test "a call to a busy server is tried three times" {
+  with_servers(() => {
+    set_peer_behavior("carrier", Behavior { path: "/invoices", response: :status(503) })
+    since = checkpoint()
+    expect check().exit_code == 3 and since.outgoing_calls("GET").size == 3
   })
 }
 

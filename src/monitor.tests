@@ -30,3 +30,10 @@ test "a day that can't be fetched isn't taken for a day without readings" {
   var http = web.FakeHttp { replies: [web.reply(200, no_readings), bad] }
   expect two_days(edit http) fails error.Error { .. }
 }
+
+test "a figure that a poll leaves out isn't taken for zero" {
+  page = `{"readings": [{"time": "1970-01-02T00:00:00Z", "uptime_seconds": 9, "in_octets": 1, "out_octets": 2}]}`
+  partial = page.replace(each("uptime_seconds", "in_octets", "out_octets"), "other")
+  var http = web.FakeHttp { replies: [web.reply(200, no_readings), web.reply(200, partial)] }
+  expect two_days(edit http).is_empty()
+}
