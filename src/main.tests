@@ -361,3 +361,11 @@ test "a lasting excess gives no verdict, whatever the invoice"
     expect run.exit_code == 2 and run.stderr.contains("outran 5 Mbps from 2027-02-01T03:00:00")
   })
 }
+
+test "a link that was upgraded to wider counters doesn't get an honest carrier accused" {
+  with_servers(() => {
+    write_file("terms.json", terms.replace(`100, "counter_bits": 64`, `10, "counter_bits": 32`))
+    run = check()
+    expect run.exit_code == 2 and run.stdout == "" and run.stderr.contains("more than 32 bits")
+  })
+}
