@@ -85,6 +85,13 @@ fn gather(ours: Monitor, theirs: Carrier, link: Link, period: Period) -> audit.E
     }
   }
 
+  // Nothing is judged by readings that the contract's counters couldn't have shown.
+  claim if succeeds {
+    every reading in result.readings {
+      max(reading.in_octets, reading.out_octets) < 1 << link.counter_bits
+    }
+  }
+
   // The first and last intervals need the readings just outside the month.
   margin = measure.max_gap(period)
   readings = ours.readings(link.port, period.start - margin, period.end() + margin) catch e {
