@@ -37,6 +37,7 @@
   be wrong, and the command exits with 2.
 - Once a link's counters have outrun its capacity, an overcharge also has to hold with no limit on that
   link's missing intervals. If it only holds at the contract's capacity, the command exits with 2.
+- A reading that's too large for the link's `counter_bits` exits with 2.
 - Disagreements are found for each link and each direction, even a direction that isn't billed.
 - A sample that the carrier lacks isn't a disagreement. It's counted, and is idle in the carrier's row.
 - A carrier's sample that doesn't start on an interval, or that contradicts another, exits with 3. One

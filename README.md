@@ -107,7 +107,8 @@ Proved, for any input on which the code returns. `stet prove --list-claims` has 
 **The command** (src/main.stet and src/report.stet)
 - Every link in the contract is examined, with its own port's readings and its own circuit's samples.
   Readings are asked for from one and a half intervals before the month to as long after it. No complete
-  reading or sample for the month that a server sent is lost.
+  reading or sample for the month that a server sent is lost. Every reading that's examined fits in its
+  link's `counter_bits`.
 - Once the report is printed, the exit code is 1 if the invoice is above the highest bill, and otherwise
   0. A failure after the command line is read exits with 2 or 3, and nothing else exits with 1.
 - The report has that verdict and its amount, and each bill and peak is put in its own row, with digits

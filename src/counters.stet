@@ -32,6 +32,10 @@ fn modulus(bits: CounterBits) -> i128 {
   if bits == 32 { 0x1_0000_0000 } else { 0x1_0000_0000_0000_0000 }
 }
 
+pub fn Meter.can_show(self, reading: Reading) -> Bool {
+  max(reading.in_octets, reading.out_octets) < modulus(@counter_bits)
+}
+
 // Whether a counter that showed `earlier` shows `later` after counting this many bytes.
 pub spec fn counts_to(bits: Int, earlier: Int, bytes: Int, later: Int) -> Bool {
   bytes >= 0

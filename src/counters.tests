@@ -80,3 +80,15 @@ test "readings that are too far apart measure nothing" {
   expect download_bytes(step(fast64, 0, 5, seconds: 450)) == (5, 5)
   expect step(fast64, 0, 5, seconds: 451) == :unknown(:no_readings)
 }
+
+test "a counter can show its very highest value, and no more" {
+  full = Reading {
+    at_ms: 0,
+    uptime_seconds: 9,
+    in_octets: 4_294_967_295,
+    out_octets: 4_294_967_295,
+  }
+
+  expect fast32.can_show(full) and fast64.can_show(Reading { ..full, in_octets: u64.max_value() })
+  expect not fast32.can_show(Reading { ..full, out_octets: 4_294_967_296 })
+}

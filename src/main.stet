@@ -108,6 +108,14 @@ fn gather(ours: Monitor, theirs: Carrier, link: Link, period: Period) -> audit.E
     }
   }
 
+  // Cutting a reading down to the counter's width could hide any amount of traffic.
+  if not readings.all(reading => link.meter().can_show(reading)) {
+    fail Failure {
+      exit_code: bad_input,
+      message: "the counters of {link.port} have more than {link.counter_bits} bits, so check its capacity_mbps and counter_bits",
+    }
+  }
+
   measurement = measure.from_readings(readings, link.meter(), period)
   if measurement.lasting_excess(period) is some(spot) {
     fail Failure {
