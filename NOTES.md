@@ -12,6 +12,16 @@
 - **Should a figure between two wraps be disputed?** A gigabit link can wrap a 32-bit counter several
   times between readings, so the counters allow only a few separate rates. For rule 6 we take them to rule
   out what's below the lowest or above the highest, and don't list a figure that falls between two.
+  So with 300 s polls, such a link's samples can all be 20 Mbps too high, and none is listed.
+- **Should a 64-bit counter's total bound a lost poll?** We say no, since SPEC.md wants missing intervals at
+  full capacity. A lost poll can cost two intervals, so losing 3% of them can use up a 5% discard, and put
+  the highest bill at full capacity.
+- **Is a link with no usable readings at all an error?** Today it's a missing month, which the report
+  lists, and the exit code is usually 0. A mistyped port, a renamed field or polling too seldom all end that
+  way. Exiting with 3 would alert a script, but give no verdict for a spare link that's never polled.
+- **Should any excess over a link's capacity stop the check?** A 64-bit counter that's cleared by hand
+  looks the same, so we only stop in the cases below. Otherwise the report has a warning, and if the
+  capacity really is too low, its bills, its amount and its disagreements can be wrong.
 - **How far may an uptime drift from the monitor's clock?** We allow 5 seconds between two readings, and
   take the monitor's times as exact. Beyond that, or if the uptime stands still, a reading is stale or
   mistimed, and the gap is missing. A monitor that stamps slow polls with the time that they were due will
@@ -23,7 +33,8 @@
 3. A restart never becomes a traffic spike, and a counter that wraps loses no traffic.
 4. We claim an overcharge only if it holds with every missing interval at full capacity.
 5. The bill for what we really carried is never below the lowest bill or above the highest.
-6. An interval is listed as a disagreement exactly when our counters rule out the carrier's figure.
+6. An interval is listed as a disagreement exactly when the carrier's figure is outside our bounds for it
+   by more than the tolerance.
 7. A download that fails gives no verdict. It never passes for missing readings.
 
 ## Other rules

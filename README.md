@@ -42,6 +42,8 @@ default, and never changes the bills or the verdict.
 
 Traffic between two readings may have flowed on either side of an interval's boundary, so **poll on the
 boundaries** for a narrow range. Each second that a reading is off can add a second of full capacity.
+**Use 64-bit counters** on a fast link, or poll before a 32-bit one can go all the way round, which takes
+34 s at a gigabit. Otherwise the range runs from nearly idle to nearly full.
 
 ## The contract
 
@@ -130,4 +132,5 @@ One test plays a router forward with wraps, restarts and lost polls. Another run
 whole months, and compares its bills with those of the true traffic.
 
 Taken on trust: that the monitor's uptimes and counters are true, as are its times to the millisecond,
-and that no link carries more than its `capacity_mbps`.
+and that no link carries more than its `capacity_mbps`. A mistake in those is only noticed where the
+readings contradict it, so a monitor whose clock is always off by the same amount isn't.
