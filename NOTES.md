@@ -1,31 +1,7 @@
 # Notes
 
 ## Open questions
-- **What do the two servers look like?** SPEC.md names no API, so the program has a small JSON one for
-  each. A real monitor or carrier portal will need an adapter, or a change to src/monitor.stet or
-  src/carrier.stet.
-- **May traffic be taken as even between two readings?** We say no. That would smooth away real peaks, and
-  could accuse an honest carrier. So readings that aren't on the intervals' boundaries widen the range of
-  bills, and never shift it.
-- **What if only part of an interval is missing?** The missing seconds of that link count at its full
-  capacity, and the measured ones count as measured.
-- **Should a figure between two wraps be disputed?** A gigabit link can wrap a 32-bit counter several
-  times between readings, so the counters allow only a few separate rates. For rule 6 we take them to rule
-  out what's below the lowest or above the highest, and don't list a figure that falls between two.
-  So with 300 s polls, such a link's samples can all be 20 Mbps too high, and none is listed.
-- **Should a 64-bit counter's total bound a lost poll?** We say no, since SPEC.md wants missing intervals at
-  full capacity. A lost poll can cost two intervals, so losing 3% of them can use up a 5% discard, and put
-  the highest bill at full capacity.
-- **Is a link with no usable readings at all an error?** Today it's a missing month, which the report
-  lists, and the exit code is usually 0. A mistyped port, a renamed field or polling too seldom all end that
-  way. Exiting with 3 would alert a script, but give no verdict for a spare link that's never polled.
-- **Should any excess over a link's capacity stop the check?** A 64-bit counter that's cleared by hand
-  looks the same, so we only stop in the cases below. Otherwise the report has a warning, and if the
-  capacity really is too low, its bills, its amount and its disagreements can be wrong.
-- **How far may an uptime drift from the monitor's clock?** We allow 5 seconds between two readings, and
-  take the monitor's times as exact. Beyond that, or if the uptime stands still, a reading is stale or
-  mistimed, and the gap is missing. A monitor that stamps slow polls with the time that they were due will
-  lose many intervals. More slack would keep those, but each second of it can shift a second's traffic.
+None.
 
 ## Rules that must always hold
 1. Our parallel links are added interval by interval, before anything is discarded.
@@ -38,8 +14,16 @@
 7. A download that fails gives no verdict. It never passes for missing readings.
 
 ## Other rules
+- The monitor and the carrier have the two JSON APIs in README.md. Any other server needs an adapter.
+- The bounds and the verdict never take traffic as even between two readings. So readings that aren't on
+  the intervals' boundaries widen the range of bills, and never shift it.
+- If only part of an interval is missing, just those seconds of that link count at its full capacity.
 - Two readings that are more than one and a half intervals apart have missing ones between them. That
-  time counts as anything from idle to full, even though the counters give its total.
+  time counts as anything from idle to full, since a counter's total doesn't bound a lost poll.
+- Where a counter may have wrapped several times between two readings, our bounds are the lowest and the
+  highest rate that it allows. A figure between two wraps isn't disputed.
+- The monitor's times are taken as exact, and an uptime may drift from them by 5 seconds between two
+  readings. Beyond that, or if the uptime stands still, the gap is missing.
 - If the monitor has two different readings for one time, neither is used. Exact repeats are ignored.
 - An uptime that falls counts as a restart, so SNMP's rollover after 497 days costs one gap. So does
   one that just equals the time since the last reading, since a restart may have come straight after that.
