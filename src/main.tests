@@ -4,6 +4,7 @@ import server/scenarios {
   Behavior, CommandResult, FakeResponse, PeerRequest, Peers, checkpoint, peer_address, run_command,
   set_peer, set_peer_behavior, write_file,
 }
+import ./december { December, FakeLink, carrying, is_asked_for, midnight, noon }
 
 with scenarios
 
@@ -40,12 +41,6 @@ shared type Servers {
   unsampled: List<Int> = [],
 }
 
-fn asked_for(request: PeerRequest, moment: Moment) -> Bool {
-  from = time.parse(request.query.get("from") else "") else panic("from is a time")
-  to = time.parse(request.query.get("to") else "") else panic("to is a time")
-  from <= moment < to
-}
-
 fn readings(request: PeerRequest, lost: [Int], restarted: [Int], lateness: Duration) -> Text {
   port = request.query.get("port") else panic("there's a port")
   var polls = List<Text>(), octets = 5000, uptime = 1_000_000
@@ -57,7 +52,7 @@ fn readings(request: PeerRequest, lost: [Int], restarted: [Int], lateness: Durat
 
     at = start_of(i) + lateness
     counted = octets + mbps(port, i) * 125_000 * lateness.seconds()
-    if asked_for(request, at) and not (port == "a" and lost.has(i)) {
+    if is_asked_for(request, at) and not (port == "a" and lost.has(i)) {
       polls.push(
         "\{\"time\": \"{at}\", \"uptime_seconds\": {uptime}, \"in_octets\": {counted}, \"out_octets\": 0\}"
       )
@@ -74,7 +69,7 @@ fn samples(request: PeerRequest, inflated: [Int], inflated_bps: Int, unsampled: 
   link = (request.query.get("circuit") else panic("there's a circuit")).lower_ascii()
   var sent = List<Text>()
   for i in 0..112 {
-    if not asked_for(request, start_of(i)) or (link == "a" and unsampled.has(i)) { continue }
+    if not is_asked_for(request, start_of(i)) or (link == "a" and unsampled.has(i)) { continue }
     bps = if link == "a" and inflated.has(i) { inflated_bps } else { mbps(link, i) * 1_000_000 }
     sent.push("\{\"start\": \"{start_of(i)}\", \"download_bps\": {bps}, \"upload_bps\": 0\}")
   }
@@ -368,4 +363,90 @@ test "a link that was upgraded to wider counters doesn't get an honest carrier a
     run = check()
     expect run.exit_code == 2 and run.stdout == "" and run.stderr.contains("more than 32 bits")
   })
+}
+
+// ## December, in intervals of a day
+
+fn check_december(
+  links: List<FakeLink>,
+  charge: Str,
+  discarded: Size = 1,
+  directions: Str = "download",
+) -> CommandResult {
+  var run = CommandResult {}
+  with Peers = December { links, charge } {
+    with_servers(() => {
+      write_file("terms.json", december.contract(links.size, discarded, directions))
+      run = run_command("terms.json 2026-12")
+    })
+  }
+
+  run
+}
+
+// Whether the report has these words in a row, however its tables are padded.
+fn says(run: CommandResult, words: Str) -> Bool {
+  run.stdout.words().list().join(" ").contains(words)
+}
+
+fn has_bills(run: CommandResult, lowest: Int, highest: Int) -> Bool {
+  says(run, "Lowest defensible {lowest}.000000 R$ {lowest}.00 ")
+    and says(run, "Highest defensible {highest}.000000 R$ {highest}.00 ")
+}
+
+fn is_refused_for_capacity(run: CommandResult, port: Str) -> Bool {
+  run.exit_code == 2
+    and run.stdout == ""
+    and run.stderr.contains(" of {port} outran 500 Mbps")
+    and run.stderr.contains("check its capacity_mbps and counter_bits")
+}
+
+test "an overcharge isn't overstated after a capacity is outrun" {
+  links = [carrying(100, [(5, 900), (15, 450)]), carrying(100, [(5, 0), (15, 450)])]
+  (charge, exit_code, verdict) = each(
+    ("900.01", 1, "Overcharged by at least R$ 0.01,"),
+    ("900.00", 0, "the invoice is within the defensible range"),
+  )
+  run = check_december(links, charge)
+  expect run.exit_code == exit_code and says(run, verdict) and has_bills(run, 200, 900)
+  expect says(run, "Warning: the counters of p0 moved faster than 500 Mbps.")
+  expect says(run, "Disagreements: none")
+}
+
+test "there's no report if more intervals are unbounded than are discarded" {
+  link = carrying(200, [(5, 900), (15, 900), (25, 900)])
+  for charge in ["100.00", "450.00", "1000.00"] {
+    expect is_refused_for_capacity(check_december([link], charge, discarded: 2), "p0")
+  }
+
+  run = check_december([link], "200.00", discarded: 3)
+  expect run.exit_code == 0 and has_bills(run, 200, 200)
+}
+
+test "a lost poll is unbounded only on a link that was outrun" {
+  var link = carrying(200, [(5, 900)])
+  link.polls[midnight(20)] = :absent
+  link.billed = Map.of_pairs([(10, 700), (19, 700)])
+  expect is_refused_for_capacity(check_december([link], "200.00", discarded: 2), "p0")
+
+  outrun = check_december([link], "200.00", discarded: 3)
+  expect outrun.exit_code == 0 and has_bills(outrun, 200, 200)
+  expect says(outrun, "Disagreements: 1 ") and says(outrun, "c0 2026-12-10 00:00:00 download 700.")
+
+  calm = check_december([FakeLink { ..link, rates: carrying(200).rates }], "200.00")
+  expect calm.exit_code == 0 and has_bills(calm, 200, 500) and says(calm, "Disagreements: 2 ")
+  expect says(calm, "c0 2026-12-10 00:00:00 download 700.000000 200.000000 200.000000")
+  expect says(calm, "c0 2026-12-19 00:00:00 download 700.000000 0.000000 500.000000")
+}
+
+test "an unbounded sample is only listed for being too low" {
+  var link = carrying(200)
+  for day in 1..=31 { link.polls[noon(day)] = :answered }
+  link.rates[midnight(5)] = 900
+  honest = check_december([link], "200.00")
+  expect honest.exit_code == 0 and says(honest, "Disagreements: none")
+
+  low = check_december([FakeLink { ..link, billed: Map.of_pairs([(5, 50)]) }], "200.00")
+  expect low.exit_code == 0 and says(low, "Disagreements: 1 ")
+  expect says(low, "c0 2026-12-05 00:00:00 download 50.000000 100.000000 no limit")
 }
