@@ -101,7 +101,8 @@ pub fn doubtful_capacity(
 // ## From the readings to the verdict
 
 // Whether a link may have carried this rate in an interval. Either it's the true rate of a history
-// that explains the readings, or the interval is missing and it's anything from idle to full.
+// that explains the readings, or the interval is missing and it's anything from idle to full. If
+// the link has outrun its capacity, then any missing time allows anything from our lower bound up.
 spec fn may_have_carried(
   rate: Int,
   total: fn(Int) -> Int,
@@ -115,6 +116,9 @@ spec fn may_have_carried(
       and measure.is_true_rate(rate, total, period, interval))
     or (measure.is_missing(evidence.readings, meter, period, interval)
       and 0 <= rate <= evidence.link.capacity_mbps * 1_000_000)
+    or (measure.is_unbounded(evidence.ours.blind_spots, period, interval)
+      and evidence.ours.estimate.low.get(interval) is some(low)
+      and 0 <= flow(low, direction) <= rate)
 }
 
 // Take any traffic that the links may have carried, such as what they really did, or that with
@@ -225,7 +229,7 @@ proof fn within_estimate(
     measure.estimate_holds_the_true_rate(
       total, rate, direction, evidence.readings, meter, period, interval,
     )
-  } else {
+  } else if measure.is_missing(evidence.readings, meter, period, interval) {
     measure.missing_interval_is_idle_to_full(direction, evidence.readings, meter, period, interval)
   }
 }

@@ -450,3 +450,131 @@ test "an unbounded sample is only listed for being too low" {
   expect low.exit_code == 0 and says(low, "Disagreements: 1 ")
   expect says(low, "c0 2026-12-05 00:00:00 download 50.000000 100.000000 no limit")
 }
+
+// ## Any December, against a model
+
+type Day = Int where 1 <= it <= 31
+
+table Level | mbps: Int {
+  idle      | 0
+  busy      | 450
+  full      | 500
+  burst     | 900
+  flood     | 5000
+}
+
+// A poll that's lost, or that finds a restart, is the one that ends the day.
+type Incident = carried(Day, Level) | lost(Day) | restarted(Day) | billed(Day, Level)
+type Incidents = List<Incident> where it.size <= 6
+type Story = List<Incidents> where 1 <= it.size <= 3
+type Discarded = Int where 0 <= it <= 12
+
+fn link_with(incidents: [Incident]) -> FakeLink {
+  var link = carrying(200)
+  for incident in incidents {
+    match incident {
+      :carried(day, level) => link.rates[midnight(day)..=noon(day)].fill(level.mbps)
+      :lost(day) => link.polls[midnight(day + 1)] = :absent
+      :restarted(day) => link.polls[midnight(day + 1)] = :restarted
+      :billed(day, level) => link.billed[day] = level.mbps
+    }
+  }
+
+  link
+}
+
+fn days() -> List<Int> { List.filled_by(31, i => i + 1) }
+
+// The model is for links that are only polled at midnight, so a day is either measured or missing.
+fn FakeLink.mbps(self, day: Int) -> Int { @rates[midnight(day)] }
+
+fn FakeLink.is_counted(self, day: Int) -> Bool {
+  @polls[midnight(day)] is not :absent and @polls[midnight(day + 1)] is :answered
+}
+
+fn FakeLink.is_outrun_on(self, day: Int) -> Bool { @is_counted(day) and @mbps(day) > 500 }
+fn FakeLink.is_outrun(self) -> Bool { days().any(day => @is_outrun_on(day)) }
+fn FakeLink.is_measured(self, day: Int) -> Bool { @is_counted(day) and @mbps(day) <= 500 }
+
+fn FakeLink.has_lasting_excess(self) -> Bool {
+  days().chunks_by(day => @is_outrun_on(day)).any(run => run.size > 3 and @is_outrun_on(run[0]))
+}
+
+// This is busier than any day that has a bound.
+const unbounded = 1_000_000
+
+fn FakeLink.least(self, day: Int) -> Int {
+  if @is_measured(day) { @mbps(day) } else { 0 }
+}
+
+fn FakeLink.most(self, day: Int) -> Int {
+  if @is_measured(day) { @mbps(day) } else if @is_outrun() { unbounded } else { 500 }
+}
+
+fn reais_for(links: [FakeLink], discarded: Size, mbps: fn(FakeLink, Int) -> Int) -> Int {
+  days().map(day => links.sum(link => mbps(link, day))).sorted()[30 - discarded]
+}
+
+// Returns the report's last section.
+fn disagreements_of(links: [FakeLink]) -> Text {
+  var rows = List<Text>()
+  for i, link in links {
+    for day in 1..=31 {
+      (billed, least, most) =
+        (link.billed.get(day) else link.mbps(day), link.least(day), link.most(day))
+      if least <= billed <= most { continue }
+      limit: Text = if most == unbounded { "no limit" } else { "{most}.000000" }
+      rows.push(
+        "c{i} 2026-12-{day.zero_pad(2)} 00:00:00 download {billed}.000000 {least}.000000 {limit}"
+      )
+    }
+  }
+
+  if rows.is_empty() { return "Disagreements: none" }
+  "Disagreements: {rows.size} Circuit Interval Direction Carrier Mbps Ours at least Ours at most "
+    + rows.join(" ")
+}
+
+type Invoice = too_low | lowest | owed | highest | too_high
+
+test "the bills, the verdict and the disagreements are the model's" (
+  story: Story,
+  discarded: Discarded,
+  invoice: Invoice,
+) {
+  links = story.map(incidents => link_with(incidents))
+  lowest = reais_for(links, discarded, (link, day) => link.least(day))
+  owed = reais_for(links, discarded, (link, day) => link.mbps(day))
+  highest = reais_for(links, discarded, (link, day) => link.most(day))
+  charge = match invoice {
+    :too_low => max(lowest - 1, 0)
+    :lowest => lowest
+    :owed => owed
+    :highest => highest
+    :too_high => highest + 1
+  }
+
+  run = check_december(links, "{charge}", discarded)
+  if links.any(link => link.has_lasting_excess()) {
+    expect run.exit_code == 2 and run.stdout == "" and run.stderr.contains("outran 500 Mbps from")
+    return
+  }
+
+  if highest >= unbounded {
+    first = links.find_where(link => link.is_outrun()) else panic("only those are unbounded")
+    expect is_refused_for_capacity(run, "p{first}")
+    return
+  }
+
+  expect run.exit_code == Int(charge > highest) and has_bills(run, lowest, highest)
+  expect says(run, "Overcharged by at least R$ {charge - highest}.00,") == (charge > highest)
+  expect says(run, disagreements_of(links))
+  for i, link in links {
+    expect says(run, "Warning: the counters of p{i} ") == link.is_outrun()
+  }
+
+  // We never demand more than we're owed, unless a link broke its capacity and nothing showed it.
+  if links.all(link => link.is_outrun() or link.rates.all(mbps => mbps <= 500)) {
+    expect lowest <= owed <= highest
+  }
+}

@@ -248,6 +248,14 @@ pub spec fn is_missing(readings: [Reading], meter: Meter, period: Period, interv
   }
 }
 
+// Whether the counters outran the link at some time, and some of this interval is missing.
+pub spec fn is_unbounded(spots: [BlindSpot], period: Period, interval: Int) -> Bool {
+  from_ms = period.start.ms() + interval * period.interval_seconds * 1000
+  (any spot in spots { spot.doubt is :too_fast }) and any spot in spots {
+    spot.from.ms() < from_ms + period.interval_seconds * 1000 and spot.to.ms() > from_ms
+  }
+}
+
 // Whether the interval is measured from end to end by readings within it, which are too close
 // together for a counter to go all the way round.
 pub spec fn is_measured_exactly(
