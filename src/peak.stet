@@ -168,3 +168,129 @@ pub proof fn busier_links_add_up_to_more(
 
   claim is_no_busier(add_links(quiet, intervals), add_links(busy, intervals))
 }
+
+// ## Upper bounds
+// An interval's limit is the most that it can have carried, or none if it has no upper bound.
+
+// Whether each total is the sum of the links' limits for that interval, or none if any has none.
+pub spec fn limits_add_up(links: [List<Sample?>], totals: [Sample?]) -> Bool {
+  (every link in links { link.size == totals.size }) and every i in 0..totals.size {
+    if totals[i] is some(total) {
+      (every link in links { link[i] is not none })
+        and total.download == links.sum(link => link[i]?.download else 0)
+        and total.upload == links.sum(link => link[i]?.upload else 0)
+    } else {
+      any link in links { link[i] is none }
+    }
+  }
+}
+
+pub fn add_limits(links: [List<Sample?>], intervals: Size) -> List<Sample?> {
+  require every link in links { link.size == intervals }
+
+  claim result.size == intervals and limits_add_up(links, result)
+
+  List.filled_by(intervals, i => total_limit(links, i))
+}
+
+fn total_limit(links: [List<Sample?>], interval: Size) -> Sample? {
+  var total = Sample { download: 0, upload: 0 }
+  for link in links {
+    limit = try link[interval]
+    total.download += limit.download
+    total.upload += limit.upload
+  }
+
+  total
+}
+
+// Whether `peak` is billable when each interval that has no limit counts as busier than any other,
+// and so uses up a discard. It's none if there are too many of those to discard.
+pub spec fn is_highest_billable(
+  limits: [Sample?],
+  directions: Directions,
+  discarded: Int,
+  peak: Rate?,
+) -> Bool {
+  spare = discarded - limits.count(limit => limit is none)
+  if peak is some(rate) {
+    is_billable(limits.filter_map(limit => limit), directions, spare, rate)
+  } else {
+    spare < 0
+  }
+}
+
+pub fn highest_billable(limits: [Sample?], directions: Directions, discarded: Size) -> Rate? {
+  require discarded < limits.size
+
+  claim is_highest_billable(limits, directions, discarded, result)
+
+  spare = try Size.of(discarded - limits.count(limit => limit is none))
+  billable(limits.filter_map(limit => limit), directions, spare)
+}
+
+pub spec fn is_within_limits(traffic: [Sample], limits: [Sample?]) -> Bool {
+  traffic.size == limits.size and every i in 0..traffic.size {
+    if limits[i] is some(limit) {
+      traffic[i].download <= limit.download and traffic[i].upload <= limit.upload
+    }
+  }
+}
+
+// However busy the intervals that have no limit were, they can't raise the peak above this.
+pub proof fn no_peak_is_above_the_highest(
+  traffic: [Sample],
+  limits: [Sample?],
+  directions: Directions,
+  discarded: Size,
+) {
+  require is_within_limits(traffic, limits), discarded < traffic.size
+
+  claim if highest_billable(limits, directions, discarded) is some(highest) {
+    billable(traffic, directions, discarded) <= highest
+  }
+
+  if highest_billable(limits, directions, discarded) is some(highest) {
+    peak = billable(traffic, directions, discarded)
+    if peak > highest {
+      limits_reach_no_less(traffic, limits, directions, peak, highest + 1)
+    }
+  }
+}
+
+proof fn limits_reach_no_less(
+  traffic: [Sample],
+  limits: [Sample?],
+  directions: Directions,
+  rate: Int,
+  lower_rate: Int,
+) {
+  require is_within_limits(traffic, limits), lower_rate <= rate
+
+  decreases traffic.size + Int(directions is :busier_peak)
+
+  claim times_reached(traffic, directions, rate)
+    <= times_reached(limits.filter_map(limit => limit), directions, lower_rate)
+      + limits.count(limit => limit is none)
+
+  if directions is :busier_peak {
+    limits_reach_no_less(traffic, limits, :download, rate, lower_rate)
+    limits_reach_no_less(traffic, limits, :upload, rate, lower_rate)
+  } else if traffic.size > 0 {
+    last = traffic.size - 1
+    limits_reach_no_less(traffic[..last], limits[..last], directions, rate, lower_rate)
+  }
+}
+
+pub proof fn links_within_limits_add_up_to_no_more(
+  traffic: [List<Sample>],
+  limits: [List<Sample?>],
+  intervals: Size,
+) {
+  require traffic.size == limits.size
+  require every i in 0..traffic.size {
+    traffic[i].size == intervals and is_within_limits(traffic[i], limits[i])
+  }
+
+  claim is_within_limits(add_links(traffic, intervals), add_limits(limits, intervals))
+}

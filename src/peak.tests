@@ -28,3 +28,19 @@ test "the upload's peak is billed when it's the busier one" {
   totals = [Sample { download: 90, upload: 30 }, Sample { download: 10, upload: 40 }]
   expect billable(totals, :busier_peak, 1) == 30
 }
+
+test "an interval is unbounded once, however many links it's unbounded for" {
+  some_limit: Sample? = Sample { download: 10, upload: 1 }
+  totals = add_limits([[none, none, some_limit], [none, some_limit, some_limit]], 3)
+  expect totals == [none, none, Sample { download: 20, upload: 2 }]
+}
+
+test "an unbounded interval is busier than any other, in both directions" {
+  huge = Sample { download: 1 << 100, upload: 1 << 100 }
+  limits: List<Sample?> = [Sample { download: 7, upload: 7 }, none, huge, none]
+  directions = each(Directions.all)
+  ways = if directions is :sum { 2 } else { 1 }
+  expect highest_billable(limits, directions, each(0, 1)) is none
+  expect highest_billable(limits, directions, 2) == huge.download * ways
+  expect highest_billable(limits, directions, 3) == 7 * ways
+}
