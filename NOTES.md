@@ -12,6 +12,8 @@ None.
 6. An interval is listed as a disagreement exactly when the carrier's figure is outside our bounds for it
    by more than the tolerance.
 7. A download that fails gives no verdict. It never passes for missing readings.
+8. The highest bill, the amount claimed and the list of disagreements never count a link's missing time at
+   a capacity that its counters have outrun.
 
 ## Other rules
 - The monitor and the carrier have the two JSON APIs in README.md. Any other server needs an adapter.
@@ -30,8 +32,14 @@ None.
 - If either of a link's counters moves faster than its capacity, that gap is missing in both directions,
   and the report warns of it. If that lasts more than three intervals on end, the contract is taken to
   be wrong, and the command exits with 2.
-- Once a link's counters have outrun its capacity, an overcharge also has to hold with no limit on that
-  link's missing intervals. If it only holds at the contract's capacity, the command exits with 2.
+- Once a link's counters have outrun its capacity in the month, each interval that overlaps any of its
+  missing stretches, whatever their reason, has no upper bound for that link, in either direction. Its
+  other bounds, and those of other links, are worked out as usual, from the contract's capacity.
+- An interval with no upper bound counts as busier than any other. The carrier's figure for that link is
+  only listed for being too low, and "Ours at most" then reads `no limit`.
+- If more intervals have no upper bound than are discarded, the command exits with 2 and prints no report,
+  whatever the invoice. An interval counts once, however many links it's unbounded for. The message names
+  the contract's first link that was outrun.
 - A reading that's too large for the link's `counter_bits` exits with 2.
 - Disagreements are found for each link and each direction, even a direction that isn't billed.
 - A sample that the carrier lacks isn't a disagreement. It's counted, and is idle in the carrier's row.

@@ -42,6 +42,9 @@ fn billed_traffic(evidence: Evidence) -> List<Sample> {
   evidence.theirs.map(sample => sample else Sample { download: 0, upload: 0 })
 }
 
+// This link outran its capacity, and too many intervals have no upper bound to discard them all.
+pub data Unbounded { link: Link }
+
 pub fn examine(
   terms: Contract,
   period: Period,
@@ -51,30 +54,49 @@ pub fn examine(
 ) -> Findings {
   proved require covers(links, terms, period)
 
-  claim result.invoiced == invoiced and billing.is_right_verdict(result.judgment, invoiced)
-  claim result.judgment
-    == billing.judge(terms, period, links.map(evidence => evidence.ours.estimate), invoiced)
+  spec estimates = links.map(evidence => evidence.ours.estimate)
+  claim if succeeds {
+    result.invoiced == invoiced
+      and billing.is_right_verdict(result.judgment, invoiced)
+      and billing.judge(terms, period, estimates, invoiced) == result.judgment
+  }
+
+  claim if fails Unbounded(_) { billing.judge(terms, period, estimates, invoiced) is none }
 
   // The carrier's row is the contract's bill for the carrier's own samples, in both directions.
-  claim result.by_carrier
-    == billing.bill(terms, period, links.map(evidence => billed_traffic(evidence)))
+  claim if succeeds {
+    result.by_carrier
+      == billing.bill(terms, period, links.map(evidence => billed_traffic(evidence)))
+  }
 
-  claim result.links.size == links.size
-  claim every i, found in result.links {
-    found.link == links[i].link
-      and found.blind_spots == links[i].ours.blind_spots
-      and found.unsampled == links[i].theirs.count(sample => sample is none)
-      and compare.lists_exactly(
-        found.disagreements,
-        links[i].ours.estimate,
-        links[i].theirs,
-        tolerance,
-      )
+  claim if succeeds {
+    result.links.size == links.size and every i, found in result.links {
+      found.link == links[i].link
+        and found.blind_spots == links[i].ours.blind_spots
+        and found.unsampled == links[i].theirs.count(sample => sample is none)
+        and compare.lists_exactly(
+          found.disagreements,
+          links[i].ours.estimate,
+          links[i].theirs,
+          tolerance,
+        )
+    }
+  }
+
+  judgment = billing.judge(
+    terms,
+    period,
+    links.map(evidence => evidence.ours.estimate),
+    invoiced,
+  ) else {
+    outrun = links.first_where(evidence => measure.outran_capacity(evidence.ours.blind_spots))
+      else panic("only a link that was outrun has unbounded intervals")
+    fail Unbounded { link: outrun.link }
   }
 
   Findings {
     invoiced,
-    judgment: billing.judge(terms, period, links.map(evidence => evidence.ours.estimate), invoiced),
+    judgment,
     by_carrier: billing.bill(terms, period, links.map(evidence => billed_traffic(evidence))),
     links: links.map(evidence => LinkFindings {
       link: evidence.link,
@@ -83,19 +105,6 @@ pub fn examine(
       disagreements: compare.disagreements(evidence.ours.estimate, evidence.theirs, tolerance),
     }),
   }
-}
-
-// Returns a link whose counters outran its capacity, if the invoice could be right were such links
-// faster than the contract says. An overcharge would then rest on a figure that we know to doubt.
-pub fn doubtful_capacity(
-  terms: Contract,
-  period: Period,
-  links: [Evidence],
-  invoiced: Centavos,
-) -> Link? {
-  outrun = try links.first_where(evidence => evidence.ours.outran_capacity())
-  highest = billing.bill(terms, period, links.map(evidence => evidence.ours.uncapped(period)))
-  if invoiced > highest.charge { none } else { outrun.link }
 }
 
 // ## From the readings to the verdict
@@ -159,8 +168,11 @@ pub proof fn verdict_holds_whatever_was_carried(
 
   estimates = links.map(evidence => evidence.ours.estimate)
   prove every link in 0..links.size, i in 0..period.intervals {
-    estimates[link].low[i].download <= traffic[link][i].download <= estimates[link].high[i].download
-      and estimates[link].low[i].upload <= traffic[link][i].upload <= estimates[link].high[i].upload
+    estimates[link].low[i].download <= traffic[link][i].download
+      and estimates[link].low[i].upload <= traffic[link][i].upload
+      and if estimates[link].high[i] is some(high) {
+        traffic[link][i].download <= high.download and traffic[link][i].upload <= high.upload
+      }
   } by {
     within_estimate(
       flow(traffic[link][i], :download),
@@ -218,10 +230,8 @@ proof fn within_estimate(
 
   claim evidence.ours.estimate.low.size == period.intervals
     and evidence.ours.estimate.high.size == period.intervals
-  claim 0
-    <= flow(evidence.ours.estimate.low[interval], direction)
-    <= rate
-    <= flow(evidence.ours.estimate.high[interval], direction)
+  claim 0 <= flow(evidence.ours.estimate.low[interval], direction) <= rate
+  claim if evidence.ours.estimate.high[interval] is some(high) { rate <= flow(high, direction) }
 
   meter = evidence.link.meter()
   if measure.explains(total, direction, evidence.readings, meter, period)

@@ -52,7 +52,7 @@ fn idle_link(port: Str, leaps: Bool, period: Period) -> Evidence {
   Evidence { link, readings: proof_only(readings), ours, theirs: [none, none] }
 }
 
-test "any link's capacity is doubted, in either direction, while it could explain the invoice" {
+test "any link that's outrun has no upper bound, in either direction" {
   (outrun, directions, discarded) = (each(0..2), each(Directions.all), each(0..2))
   period = Period { start: Moment.epoch(), interval_seconds: 300, intervals: 2, discarded }
   links = [idle_link("a", outrun == 0, period), idle_link("b", outrun == 1, period)]
@@ -64,6 +64,11 @@ test "any link's capacity is doubted, in either direction, while it could explai
     links: links.map(evidence => evidence.link),
   }
 
-  expect doubtful_capacity(terms, period, links, 50_000) == terms.links[outrun]
-  expect (doubtful_capacity(terms, period, links, 50_001) is none) == (discarded == 1)
+  invoiced = each(50_000, 50_001)
+  if discarded == 0 {
+    expect examine(terms, period, links, invoiced, 0) fails Unbounded { link }
+      and link == terms.links[outrun]
+  } else {
+    expect examine(terms, period, links, invoiced, 0).judgment.highest.charge == 50_000
+  }
 }

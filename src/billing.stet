@@ -27,8 +27,32 @@ pub fn bill(terms: Contract, period: Period, links: [List<Sample>]) -> Bill {
   Bill { peak: billable, charge: terms.price.charge(billable) }
 }
 
+// Whether this is the most that the contract can charge for links that kept within these limits.
+// It's none if more intervals have no limit than are discarded.
+pub spec fn is_highest_bill(
+  highest: Bill?,
+  terms: Contract,
+  period: Period,
+  links: [List<Sample?>],
+) -> Bool {
+  (if highest is some(found) { found.charge == terms.price.charge(found.peak) })
+    and any added: List<Sample?> {
+      added.size == period.intervals
+        and peak.limits_add_up(links, added)
+        and peak.is_highest_billable(added, terms.directions, period.discarded, highest?.peak)
+    }
+}
+
+fn highest_bill(terms: Contract, period: Period, links: [List<Sample?>]) -> Bill? {
+  claim is_highest_bill(result, terms, period, links)
+
+  limits = peak.add_limits(links, period.intervals)
+  billable = try peak.highest_billable(limits, terms.directions, period.discarded)
+  Bill { peak: billable, charge: terms.price.charge(billable) }
+}
+
 fn least(links: [Estimate]) -> List<List<Sample>> { links.map(link => link.low) }
-fn most(links: [Estimate]) -> List<List<Sample>> { links.map(link => link.high) }
+fn most(links: [Estimate]) -> List<List<Sample?>> { links.map(link => link.high) }
 
 // Whether the verdict says where the invoice is in the range, and how far outside it.
 pub spec fn is_right_verdict(judgment: Judgment, invoiced: Int) -> Bool {
@@ -40,14 +64,17 @@ pub spec fn is_right_verdict(judgment: Judgment, invoiced: Int) -> Bool {
     }
 }
 
-pub fn judge(terms: Contract, period: Period, links: [Estimate], invoiced: Centavos) -> Judgment {
+// Returns none if there's no highest bill.
+pub fn judge(terms: Contract, period: Period, links: [Estimate], invoiced: Centavos) -> Judgment? {
   // The two ends of the range are the bills for the least and the most traffic, and no wider.
-  claim result.lowest == bill(terms, period, links.map(link => link.low))
-  claim result.highest == bill(terms, period, links.map(link => link.high))
-  claim is_right_verdict(result, invoiced)
+  claim is_highest_bill(result?.highest, terms, period, links.map(link => link.high))
+  claim if result is some(judgment) {
+    judgment.lowest == bill(terms, period, links.map(link => link.low))
+      and is_right_verdict(judgment, invoiced)
+  }
 
   lowest = bill(terms, period, least(links))
-  highest = bill(terms, period, most(links))
+  highest = try highest_bill(terms, period, most(links))
   verdict: Verdict = if invoiced > highest.charge {
     :overcharged(invoiced - highest.charge)
   } else if invoiced < lowest.charge {
@@ -72,17 +99,50 @@ pub proof fn carrier_is_never_wrongly_accused(
   require every i in 0..links.size {
     truth[i].size == period.intervals
       and peak.is_no_busier(links[i].low, truth[i])
-      and peak.is_no_busier(truth[i], links[i].high)
+      and peak.is_within_limits(truth[i], links[i].high)
   }
 
-  claim if judge(terms, period, links, invoiced) returns found
+  claim if judge(terms, period, links, invoiced) returns some(found)
       and bill(terms, period, truth) returns owed {
     found.lowest.charge <= owed.charge <= found.highest.charge
       and if found.verdict is :overcharged(amount) { invoiced - owed.charge >= amount > 0 }
   }
 
   more_traffic_never_costs_less(terms, period, least(links), truth)
-  more_traffic_never_costs_less(terms, period, truth, most(links))
+  no_bill_is_above_the_highest(terms, period, truth, most(links))
+}
+
+proof fn no_bill_is_above_the_highest(
+  terms: Contract,
+  period: Period,
+  traffic: [List<Sample>],
+  limits: [List<Sample?>],
+) {
+  require traffic.size == limits.size
+  require every i in 0..traffic.size {
+    traffic[i].size == period.intervals and peak.is_within_limits(traffic[i], limits[i])
+  }
+
+  claim if bill(terms, period, traffic) returns owed
+      and highest_bill(terms, period, limits) returns some(highest) {
+    owed.charge <= highest.charge
+  }
+
+  peak.links_within_limits_add_up_to_no_more(traffic, limits, period.intervals)
+  peak.no_peak_is_above_the_highest(
+    peak.add_links(traffic, period.intervals),
+    peak.add_limits(limits, period.intervals),
+    terms.directions,
+    period.discarded,
+  )
+
+  if highest_bill(terms, period, limits) is some(highest) {
+    tariff.higher_peak_never_costs_less(
+      terms.price,
+      bill(terms, period, traffic).peak,
+      highest.peak,
+    )
+  }
 }
 
 proof fn more_traffic_never_costs_less(

@@ -16,7 +16,7 @@ fn judged(links: [[(Int, Int)]], invoiced: Centavos) -> Judgment {
     high: mbps.map(((_, high)) => Sample { download: high * 1_000_000, upload: 0 }),
   })
 
-  judge(terms, period, estimates, invoiced)
+  judge(terms, period, estimates, invoiced) else panic("every interval has a limit")
 }
 
 test "one centavo outside the range changes the verdict" {

@@ -1,23 +1,28 @@
 // Finds the intervals in which our counters rule out the carrier's sample for a link.
-import ./counters { Bounds }
 import ./measure { Estimate }
 import ./peak { Direction, Rate, Sample, flow }
 import ./contract { Percent }
 
-pub data Disagreement { interval: Size, direction: Direction, carrier: Rate, ours: Bounds }
+// Our bounds on a rate. `high` is none if there's no upper bound.
+pub data Range { low: Rate, high: Rate? }
+
+pub data Disagreement { interval: Size, direction: Direction, carrier: Rate, ours: Range }
 
 // `tolerance` is a percentage of the nearer of our bounds.
-pub spec fn is_within(rate: Int, low: Int, high: Int, tolerance: Percent) -> Bool {
-  low * (10_000 - tolerance.units) <= rate * 10_000 <= high * (10_000 + tolerance.units)
+pub spec fn is_within(rate: Int, low: Int, high: Rate?, tolerance: Percent) -> Bool {
+  low * (10_000 - tolerance.units) <= rate * 10_000
+    and if high is some(limit) { rate * 10_000 <= limit * (10_000 + tolerance.units) }
 }
 
-fn is_ruled_out(carrier: Rate, ours: Bounds, tolerance: Percent) -> Bool {
+fn is_ruled_out(carrier: Rate, ours: Range, tolerance: Percent) -> Bool {
+  spec may_be_true = ours.low <= carrier and if ours.high is some(limit) { carrier <= limit }
+
   // A figure that may be true is never disputed.
-  claim if 0 <= ours.low <= carrier <= ours.high { not result }
-  claim if tolerance == 0 { result == not (ours.low <= carrier <= ours.high) }
+  claim if ours.low >= 0 and may_be_true { not result }
+  claim if tolerance == 0 { result == not may_be_true }
   claim result == not is_within(carrier, ours.low, ours.high, tolerance)
 
-  (carrier - ours.high) * 10_000 > ours.high * tolerance.units
+  (ours.high is some(high) and (carrier - high) * 10_000 > high * tolerance.units)
     or (ours.low - carrier) * 10_000 > ours.low * tolerance.units
 }
 
@@ -25,6 +30,13 @@ fn rate(sample: Sample, direction: Direction) -> Rate {
   match direction {
     :download => sample.download
     :upload => sample.upload
+  }
+}
+
+spec fn limit_on(high: Sample?, direction: Direction) -> Rate? {
+  match direction {
+    :download => high?.download
+    :upload => high?.upload
   }
 }
 
@@ -42,7 +54,7 @@ pub spec fn is_disputed(
     and not is_within(
       flow(sample, direction),
       flow(low, direction),
-      flow(high, direction),
+      limit_on(high, direction),
       tolerance,
     )
 }
@@ -54,7 +66,7 @@ spec fn is_faithful(entry: Disagreement, estimate: Estimate, theirs: [Sample?]) 
     and estimate.high.get(entry.interval) is some(high)
     and entry.carrier == flow(sample, entry.direction)
     and entry.ours.low == flow(low, entry.direction)
-    and entry.ours.high == flow(high, entry.direction)
+    and entry.ours.high == limit_on(high, entry.direction)
 }
 
 // Whether each disputed figure is listed just once, and nothing else is.
@@ -103,9 +115,9 @@ pub fn disagreements(
       }
 
       carrier = rate(sample, direction)
-      ours = Bounds {
+      ours = Range {
         low: rate(estimate.low[interval], direction),
-        high: rate(estimate.high[interval], direction),
+        high: estimate.high[interval].map(limit => rate(limit, direction)),
       }
 
       if is_ruled_out(carrier, ours, tolerance) {

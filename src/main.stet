@@ -204,12 +204,10 @@ fn run(options: Options) -> u8 {
   }
 
   evidence = gather_all(ours, theirs, terms, period)
-  findings = audit.examine(terms, period, evidence, invoiced, options.tolerance)
-  is_overcharged = findings.judgment.verdict is :overcharged(_)
-  if is_overcharged and audit.doubtful_capacity(terms, period, evidence, invoiced) is some(link) {
+  findings = audit.examine(terms, period, evidence, invoiced, options.tolerance) catch e {
     fail Failure {
       exit_code: bad_input,
-      message: "the counters of {link.port} outran {link.capacity_mbps} Mbps, and faster links could explain the invoice, so check its capacity_mbps and counter_bits",
+      message: "the counters of {e.link.port} outran {e.link.capacity_mbps} Mbps, and more intervals have no upper bound than are discarded, so check its capacity_mbps and counter_bits",
     }
   }
 
@@ -217,7 +215,7 @@ fn run(options: Options) -> u8 {
     fail Failure { exit_code: unfinished, message: "the report is incomplete: {e}" }
   }
 
-  if is_overcharged { overcharged } else { 0 }
+  if findings.judgment.verdict is :overcharged(_) { overcharged } else { 0 }
 }
 
 fn main() -> u8 {

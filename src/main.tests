@@ -341,11 +341,12 @@ test "a capacity that's been outrun doesn't bound a lost poll either"
   })
 }
 
-test "with no overcharge to claim, short bursts above the capacity only get a warning"
-    with Peers = Servers { charge: "650", lost: [3] } {
+test "short bursts above the capacity only get a warning if they're all discarded"
+    with Peers = Servers { charge: "600", lost: [3] } {
   with_servers(() => {
-    run = check_with(capacity: 55, discarded: 5)
+    run = check_with(capacity: 55, discarded: 29)
     expect run.exit_code == 0 and run.stdout.contains("Warning: the counters of a moved faster")
+    expect check_with(capacity: 55, discarded: each(5, 28)).exit_code == 2
   })
 }
 
@@ -454,6 +455,7 @@ test "an unbounded sample is only listed for being too low" {
 // ## Any December, against a model
 
 type Day = Int where 1 <= it <= 31
+type Days = Int where 1 <= it <= 4
 
 table Level | mbps: Int {
   idle      | 0
@@ -464,7 +466,7 @@ table Level | mbps: Int {
 }
 
 // A poll that's lost, or that finds a restart, is the one that ends the day.
-type Incident = carried(Day, Level) | lost(Day) | restarted(Day) | billed(Day, Level)
+type Incident = carried(Day, Days, Level) | lost(Day) | restarted(Day) | billed(Day, Level)
 type Incidents = List<Incident> where it.size <= 6
 type Story = List<Incidents> where 1 <= it.size <= 3
 type Discarded = Int where 0 <= it <= 12
@@ -473,7 +475,8 @@ fn link_with(incidents: [Incident]) -> FakeLink {
   var link = carrying(200)
   for incident in incidents {
     match incident {
-      :carried(day, level) => link.rates[midnight(day)..=noon(day)].fill(level.mbps)
+      :carried(day, length, level) =>
+        link.rates[midnight(day)..midnight(min(day + length, 32))].fill(level.mbps)
       :lost(day) => link.polls[midnight(day + 1)] = :absent
       :restarted(day) => link.polls[midnight(day + 1)] = :restarted
       :billed(day, level) => link.billed[day] = level.mbps

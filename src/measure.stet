@@ -6,8 +6,9 @@ import ./contract { Period }
 import ./counters { Doubt, Meter, Reading }
 import ./peak { Direction, Sample, flow }
 
-// The least and the most that can have been carried in each interval.
-pub data Estimate { low: List<Sample>, high: List<Sample> }
+// The least and the most that can have been carried in each interval. The most is none if the
+// interval has no upper bound.
+pub data Estimate { low: List<Sample>, high: List<Sample?> }
 
 // A part of the month that the readings say nothing about.
 pub data BlindSpot { from: Moment, to: Moment, doubt: Doubt }
@@ -30,26 +31,12 @@ pub fn Measurement.lasting_excess(self, period: Period) -> BlindSpot? {
   )
 }
 
-pub fn Measurement.outran_capacity(self) -> Bool {
-  @blind_spots.any(spot => spot.doubt is :too_fast)
-}
+pub fn outran_capacity(spots: [BlindSpot]) -> Bool { spots.any(spot => spot.doubt is :too_fast) }
 
-// The most that a carrier's sample can say.
-const limitless = Sample { download: u64.max_value(), upload: u64.max_value() }
-
-// Returns each interval's upper bound, without trusting a capacity that the counters have outrun.
-// Such a link may have carried anything in its blind spots.
-pub fn Measurement.uncapped(self, period: Period) -> List<Sample> {
-  if not @outran_capacity() { return @estimate.high }
-
-  var high = @estimate.high
-  for spot in @blind_spots {
-    first = (spot.from - period.start).ms() / period.interval().ms()
-    end = (spot.to - period.start).ms().ceil_div(period.interval().ms())
-    for interval in first..end { high[interval] = limitless }
-  }
-
-  high
+// The spots are in order of time.
+fn is_any_missing(spots: [BlindSpot], from_ms: Int, to_ms: Int) -> Bool {
+  next = spots.partition_point(spot => spot.to.ms() <= from_ms)
+  next < spots.size and spots[next].from.ms() < to_ms
 }
 
 // If two readings for the same time differ, neither is trusted.
@@ -149,20 +136,29 @@ fn cover(ordered: [Reading], meter: Meter, period: Period) -> Coverage {
   Coverage { downloads, uploads, blind_spots }
 }
 
-fn estimate(downloads: [Span], uploads: [Span], meter: Meter, period: Period) -> Estimate {
+fn estimate(coverage: Coverage, meter: Meter, period: Period) -> Estimate {
   claim result.low.size == period.intervals and result.high.size == period.intervals
   claim every i in 0..period.intervals {
-    has_bounds(result.low[i], result.high[i], :download, downloads, meter, period, i)
-      and has_bounds(result.low[i], result.high[i], :upload, uploads, meter, period, i)
+    has_bounds(result.low[i], result.high[i], :download, coverage.downloads, meter, period, i)
+      and has_bounds(result.low[i], result.high[i], :upload, coverage.uploads, meter, period, i)
   }
 
-  var low = List<Sample>(), high = List<Sample>()
+  is_outrun = outran_capacity(coverage.blind_spots)
+  var low = List<Sample>(), high = List<Sample?>()
   for interval in 0..period.intervals {
     from_ms = period.start_of(interval).ms()
-    download = align.rate_bounds(downloads, meter.capacity, from_ms, period.interval_seconds)
-    upload = align.rate_bounds(uploads, meter.capacity, from_ms, period.interval_seconds)
+    to_ms = from_ms + period.interval_seconds * 1000
+    download =
+      align.rate_bounds(coverage.downloads, meter.capacity, from_ms, period.interval_seconds)
+    upload = align.rate_bounds(coverage.uploads, meter.capacity, from_ms, period.interval_seconds)
     low.push(Sample { download: download.low, upload: upload.low })
-    high.push(Sample { download: download.high, upload: upload.high })
+
+    // A capacity that the counters have outrun is no bound on any time that they missed.
+    if is_outrun and is_any_missing(coverage.blind_spots, from_ms, to_ms) {
+      high.push(none)
+    } else {
+      high.push(Sample { download: download.high, upload: upload.high })
+    }
   }
 
   Estimate { low, high }
@@ -173,8 +169,8 @@ pub fn from_readings(readings: [Reading], meter: Meter, period: Period) -> Measu
   claim result.estimate.low.size == period.intervals
     and result.estimate.high.size == period.intervals
 
-  Coverage { downloads, uploads, blind_spots } = cover(in_order(readings), meter, period)
-  Measurement { estimate: estimate(downloads, uploads, meter, period), blind_spots }
+  coverage = cover(in_order(readings), meter, period)
+  Measurement { estimate: estimate(coverage, meter, period), blind_spots: coverage.blind_spots }
 }
 
 // ## What the estimate guarantees
@@ -250,7 +246,7 @@ pub spec fn is_missing(readings: [Reading], meter: Meter, period: Period, interv
 
 // Whether the counters outran the link at some time, and some of this interval is missing.
 pub spec fn is_unbounded(spots: [BlindSpot], period: Period, interval: Int) -> Bool {
-  from_ms = period.start.ms() + interval * period.interval_seconds * 1000
+  from_ms = period.start_of(interval).ms()
   (any spot in spots { spot.doubt is :too_fast }) and any spot in spots {
     spot.from.ms() < from_ms + period.interval_seconds * 1000 and spot.to.ms() > from_ms
   }
@@ -289,10 +285,8 @@ pub proof fn estimate_holds_the_true_rate(
     is_true_rate(rate, total, period, interval)
 
   claim if from_readings(readings, meter, period) returns found {
-    0
-      <= flow(found.estimate.low[interval], direction)
-      <= rate
-      <= flow(found.estimate.high[interval], direction)
+    0 <= flow(found.estimate.low[interval], direction) <= rate
+      and if found.estimate.high[interval] is some(high) { rate <= flow(high, direction) }
   }
 
   if from_readings(readings, meter, period) returns _ {
@@ -310,6 +304,7 @@ pub proof fn estimate_holds_the_true_rate(
 }
 
 // An interval that's lost to a restart or an outage goes from idle to full, in both directions.
+// Only a link that has outrun its capacity can do without that limit.
 pub proof fn missing_interval_is_idle_to_full(
   direction: Direction,
   readings: [Reading],
@@ -321,7 +316,11 @@ pub proof fn missing_interval_is_idle_to_full(
 
   claim if from_readings(readings, meter, period) returns found {
     flow(found.estimate.low[interval], direction) == 0
-      and flow(found.estimate.high[interval], direction) == meter.capacity * 1_000_000
+      and if found.estimate.high[interval] is some(high) {
+        flow(high, direction) == meter.capacity * 1_000_000
+      } else {
+        outran_capacity(found.blind_spots)
+      }
   }
 
   if from_readings(readings, meter, period) returns _ {
@@ -340,8 +339,8 @@ pub proof fn exact_interval_has_one_rate(
   require interval < period.intervals, is_measured_exactly(readings, meter, period, interval)
 
   claim if from_readings(readings, meter, period) returns found {
-    flow(found.estimate.high[interval], direction) - flow(found.estimate.low[interval], direction)
-      <= 1
+    found.estimate.high[interval] is some(high)
+      and flow(high, direction) - flow(found.estimate.low[interval], direction) <= 1
   }
 
   if from_readings(readings, meter, period) returns _ {

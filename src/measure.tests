@@ -17,10 +17,11 @@ fn steady(second: Size) -> Reading {
 // Shows each interval's download in Mbps, and then the blind spots in seconds.
 fn summary(readings: [Reading]) -> Text {
   found = from_readings(readings, meter, four_intervals())
-  var parts = List.filled_by(
-    4,
-    i => "{found.estimate.low[i].download / 1_000_000}-{found.estimate.high[i].download / 1_000_000}",
-  )
+  var parts = List.filled_by(4, i => {
+    high = found.estimate.high[i] else panic("the link is never outrun")
+    "{found.estimate.low[i].download / 1_000_000}-{high.download / 1_000_000}"
+  })
+
   for spot in found.blind_spots {
     parts.push("{spot.doubt.name}:{spot.from.seconds()}-{spot.to.seconds()}")
   }
@@ -117,16 +118,13 @@ test "the true traffic is always within the estimate" (
   link = Meter { capacity, counter_bits: if is_wide { 64 } else { 32 } }
   found = from_readings(readings, link, four_intervals()).estimate
   for i, sample in truth {
-    expect 0
-      <= found.low[i].download
-      <= sample.download
-      <= found.high[i].download
-      <= capacity * 1_000_000
-    expect 0 <= found.low[i].upload <= sample.upload <= found.high[i].upload <= capacity * 1_000_000
+    high = found.high[i] else panic("the link is never outrun")
+    expect 0 <= found.low[i].download <= sample.download <= high.download <= capacity * 1_000_000
+    expect 0 <= found.low[i].upload <= sample.upload <= high.upload <= capacity * 1_000_000
   }
 
   if pattern.all(minute => minute.event is :polled) and (is_wide or not is_gigabit) {
-    expect found.low == truth and found.high == truth
+    expect found.low == truth and found.high == truth.map(sample => some(sample))
   }
 }
 
@@ -175,10 +173,10 @@ test "the blind spots are just the time that isn't measured" (pattern: List<Poll
 
   // After a leap, each interval with any such time in it has no upper bound.
   has_leapt = doubts[2..10].any(doubt => doubt is some(:too_fast))
-  expect found.uncapped(period) == List.filled_by(4, i => {
+  for i, high in found.estimate.high {
     is_blind = doubts[2 + 2 * i] is not none or doubts[3 + 2 * i] is not none
-    if has_leapt and is_blind { limitless } else { found.estimate.high[i] }
-  })
+    expect (high is none) == (has_leapt and is_blind)
+  }
 }
 
 test "an excess is lasting once it's longer than three intervals" {

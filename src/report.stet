@@ -115,7 +115,7 @@ fn warnings(found: LinkFindings) -> Text {
   var lines = ""
 
   // The highest bill rests on the capacity, so anything that contradicts it goes by the verdict.
-  if found.blind_spots.any(spot => spot.doubt is :too_fast) {
+  if measure.outran_capacity(found.blind_spots) {
     port = printf.replace_control_chars(found.link.port)
     lines.add(
       "Warning: the counters of {port} moved faster than {found.link.capacity_mbps} Mbps. If that isn't its capacity, these bills are wrong.\n"
@@ -176,7 +176,7 @@ fn disagreements(links: [LinkFindings], period: Period, clocks: zone.Zone) -> Te
         each_one.direction.name,
         mbps(each_one.carrier),
         mbps(each_one.ours.low),
-        mbps(each_one.ours.high),
+        each_one.ours.high.map(limit => mbps(limit)) else "no limit",
       ])
     }
   }

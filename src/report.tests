@@ -1,5 +1,6 @@
 import json
-import ./counters { Bounds, Doubt }
+import ./compare { Range }
+import ./counters { Doubt }
 
 const contract_json = `
   {"account": "vila", "directions": "sum", "discard": {"samples": 400}, "price": {"per_mbps": 2},
@@ -19,7 +20,7 @@ test "a report has the bills, the verdict, and everything that's in doubt" {
         interval: 287,
         direction: :upload,
         carrier: 70_000_000,
-        ours: Bounds { low: 5, high: 1_500_000 },
+        ours: Range { low: 5, high: 1_500_000 },
       },
     ],
   }
@@ -72,7 +73,7 @@ test "every link's doubts are reported, however many there are" {
       interval,
       direction: :download,
       carrier: 9,
-      ours: Bounds { low: 1, high: 2 },
+      ours: Range { low: 1, high: 2 },
     }),
   })
 

@@ -99,7 +99,7 @@ spec fn are_spans(
 
 spec fn has_bounds(
   low: Sample,
-  high: Sample,
+  high: Sample?,
   direction: Direction,
   spans: [Span],
   meter: Meter,
@@ -110,8 +110,10 @@ spec fn has_bounds(
   align.rate_bounds(spans, meter.capacity, from_ms, period.interval_seconds) returns _
     and flow(low, direction)
       == align.rate_bounds(spans, meter.capacity, from_ms, period.interval_seconds).low
-    and flow(high, direction)
-      == align.rate_bounds(spans, meter.capacity, from_ms, period.interval_seconds).high
+    and if high is some(limit) {
+      flow(limit, direction)
+        == align.rate_bounds(spans, meter.capacity, from_ms, period.interval_seconds).high
+    }
 }
 
 // Whether there's a span for each two readings that measure something, and no other.
