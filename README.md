@@ -45,6 +45,10 @@ boundaries** for a narrow range. Each second that a reading is off can add a sec
 **Use 64-bit counters** on a fast link, or poll before a 32-bit one can go all the way round, which takes
 34 s at a gigabit. Otherwise the range runs from nearly idle to nearly full.
 
+Missing time counts as anything from idle to the link's capacity. But once a link's counters have outrun that
+capacity, each interval that it misses any of has no upper bound, and uses up one of the month's discards. If
+there aren't enough of those, the command exits with 2 and prints no report.
+
 ## The contract
 
 See [demo/contract.json](demo/contract.json).
@@ -87,9 +91,12 @@ Proved, for any input on which the code returns. `stet prove --list-claims` has 
   anywhere from idle to full. Its bill is between the lowest and the highest, and an overcharge that's
   claimed holds for it. That covers readings in any order, with any wraps, restarts and outages. Each
   link's rate in an interval is taken in whole bits a second, rounded either way.
+- That still holds if a link that was found to be outrun carried any amount above our lower bound, in each
+  interval that it misses any of.
 - A bill adds the links interval by interval, discards exactly the contract's number of samples in the
   contract's directions, and prices the busiest one left, to the nearest centavo. The lowest and highest
   bills are those of the intervals' lower and upper bounds, and the carrier's row is that of its samples.
+  An interval with no upper bound counts as the busiest, and there's no verdict if it can't be discarded.
 
 **Each interval's bounds** (src/counters.stet, src/align.stet and src/measure.stet)
 - Nothing is measured across a restart, however soon after a reading it came.
@@ -98,7 +105,9 @@ Proved, for any input on which the code returns. `stet prove --list-claims` has 
 - Two neighbors that are close enough, with true uptimes of a second or more and no restart between them,
   are measured unless no traffic within capacity explains them. A reading is only left out if it's
   incomplete, or another for the same time differs.
-- An interval in which nothing was measured goes from idle to full capacity.
+- The missing stretches are just the time in the month that isn't measured. An interval has no upper bound
+  exactly when it overlaps one, and one of that link's stretches has outrunning it as its reason.
+- An interval in which nothing was measured goes from idle to full capacity, if it has an upper bound.
 - If an interval has a reading on each boundary and is measured throughout, by readings too close together
   for a counter to go all the way round, its bounds are at most one bit a second apart.
 
@@ -122,15 +131,18 @@ Only tested:
   for, and where the month begins and ends.
 - That in an interval that's partly measured, or whose readings miss its boundaries, the bounds are as
   narrow as the measurements allow. Their formula is proved, and a test tries all the traffic of a tiny link.
-- The list of missing stretches, the warnings, and exiting with 2 when counters keep outrunning a link,
-  or when an overcharge rests on a capacity that they've outrun.
+- The reason that each missing stretch is given, and so finding that a link was outrun.
+- The warnings, exiting with 2 when counters keep outrunning a link, and which link a refusal names.
 - The rest of the report: its heading, the tables' layout, and the printing of its two lists.
 - That a good run gives a report at all. The proofs don't rule out a panic, since an overflow or an index
   that isn't proved safe is checked at run time. A panic exits with 101.
 
-One test plays a router forward with wraps, restarts and lost polls. Another runs the built program on
-whole months, and compares its bills with those of the true traffic.
+One test plays a router forward with wraps, restarts and lost polls. Another compares whole runs with a
+model of the rules, on months with bursts, gaps and false samples. A third runs the built program on whole
+months, and compares its bills with those of the true traffic.
 
 Taken on trust: that the monitor's uptimes and counters are true, as are its times to the millisecond,
-and that no link carries more than its `capacity_mbps`. A mistake in those is only noticed where the
-readings contradict it, so a monitor whose clock is always off by the same amount isn't.
+and that no link carries more than its `capacity_mbps`, except in an interval with no upper bound. A mistake
+in those is only noticed where the readings contradict it, so a monitor whose clock is always off by the same
+amount isn't. Even on a link that was outrun, the capacity still decides how often a counter may have wrapped,
+and how much of a measured stretch fits on each side of an interval's boundary.

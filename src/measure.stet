@@ -33,8 +33,12 @@ pub fn Measurement.lasting_excess(self, period: Period) -> BlindSpot? {
 
 pub fn outran_capacity(spots: [BlindSpot]) -> Bool { spots.any(spot => spot.doubt is :too_fast) }
 
-// The spots are in order of time.
 fn is_any_missing(spots: [BlindSpot], from_ms: Int, to_ms: Int) -> Bool {
+  proved require are_in_order(spots)
+
+  claim result == any spot in spots { spot.from.ms() < to_ms and spot.to.ms() > from_ms }
+
+  prove spots.is_partitioned(spot => spot.to.ms() <= from_ms)
   next = spots.partition_point(spot => spot.to.ms() <= from_ms)
   next < spots.size and spots[next].from.ms() < to_ms
 }
@@ -90,9 +94,18 @@ fn add_blind_spot(
   to_ms: Int,
   doubt: Doubt,
 ) {
+  proved require are_in_order(spots), every spot in spots { spot.to.ms() <= from_ms }
+
+  claim are_in_order(spots)
+  claim every spot in spots { spot.to.ms() <= max(from_ms, to_ms) }
+  claim every ms: Int {
+    is_blind_at(spots, ms)
+      == (is_blind_at(old spots, ms) or (from_ms <= ms < to_ms and is_in_period(period, ms)))
+  }
+
   from = max(Moment.from_ms(from_ms), period.start)
   to = min(Moment.from_ms(to_ms), period.end())
-  if from >= to { return }
+  if from.ms() >= to.ms() { return }
 
   if edit spots.last() is some(last) and last.to == from and last.doubt == doubt {
     last.to = to
@@ -109,20 +122,28 @@ fn cover(ordered: [Reading], meter: Meter, period: Period) -> Coverage {
 
   claim are_spans(result.downloads, :download, ordered, meter, period, ordered.size)
   claim are_spans(result.uploads, :upload, ordered, meter, period, ordered.size)
+  claim are_in_order(result.blind_spots)
+  claim are_the_gaps(result.blind_spots, result.downloads, period, period.end().ms())
 
   var downloads = List<Span>(), uploads = List<Span>(), blind_spots = List<BlindSpot>()
   first_ms = ordered.first()?.at_ms else period.end().ms()
   last_ms = ordered.last()?.at_ms else period.end().ms()
 
   add_blind_spot(edit blind_spots, period, period.start.ms(), first_ms, :no_readings)
+  spec var reached_ms = first_ms
   for at in 1..ordered.size {
     invariant are_spans(downloads, :download, ordered, meter, period, at)
     invariant are_spans(uploads, :upload, ordered, meter, period, at)
     invariant every span in downloads { span.to_ms <= ordered[at - 1].at_ms }
     invariant every span in uploads { span.to_ms <= ordered[at - 1].at_ms }
+    invariant are_in_order(blind_spots)
+    invariant reached_ms == (ordered.get(at - 1)?.at_ms else last_ms)
+    invariant every spot in blind_spots { spot.to.ms() <= reached_ms }
+    invariant are_the_gaps(blind_spots, downloads, period, reached_ms)
 
     from_ms = ordered[at - 1].at_ms
     to_ms = ordered[at].at_ms
+    spec reached_ms = to_ms
     match counters.between(meter, ordered[at - 1], ordered[at], max_gap(period).ms()) {
       :measured(download, upload) => {
         downloads.push(Span { from_ms, to_ms, bits: download })
@@ -137,10 +158,16 @@ fn cover(ordered: [Reading], meter: Meter, period: Period) -> Coverage {
 }
 
 fn estimate(coverage: Coverage, meter: Meter, period: Period) -> Estimate {
+  proved require are_in_order(coverage.blind_spots)
+
   claim result.low.size == period.intervals and result.high.size == period.intervals
   claim every i in 0..period.intervals {
     has_bounds(result.low[i], result.high[i], :download, coverage.downloads, meter, period, i)
       and has_bounds(result.low[i], result.high[i], :upload, coverage.uploads, meter, period, i)
+  }
+
+  claim every i in 0..period.intervals {
+    (result.high[i] is none) == is_unbounded(coverage.blind_spots, period, i)
   }
 
   is_outrun = outran_capacity(coverage.blind_spots)
@@ -168,6 +195,9 @@ fn estimate(coverage: Coverage, meter: Meter, period: Period) -> Estimate {
 pub fn from_readings(readings: [Reading], meter: Meter, period: Period) -> Measurement {
   claim result.estimate.low.size == period.intervals
     and result.estimate.high.size == period.intervals
+  claim every i in 0..period.intervals {
+    (result.estimate.high[i] is none) == is_unbounded(result.blind_spots, period, i)
+  }
 
   coverage = cover(in_order(readings), meter, period)
   Measurement { estimate: estimate(coverage, meter, period), blind_spots: coverage.blind_spots }
@@ -234,6 +264,20 @@ pub spec fn is_true_rate(rate: Int, total: fn(Int) -> Int, period: Period, inter
   (rate - 1) * seconds < total(from_ms + seconds * 1000) - total(from_ms) < (rate + 1) * seconds
 }
 
+pub spec fn is_in_period(period: Period, ms: Int) -> Bool {
+  period.start.ms() <= ms < period.end().ms()
+}
+
+pub spec fn is_blind_at(spots: [BlindSpot], ms: Int) -> Bool {
+  any spot in spots { spot.from.ms() <= ms < spot.to.ms() }
+}
+
+pub spec fn is_measured_at(readings: [Reading], meter: Meter, period: Period, ms: Int) -> Bool {
+  any earlier in readings, later in readings {
+    earlier.at_ms <= ms < later.at_ms and measures(readings, earlier, later, meter, period)
+  }
+}
+
 // Whether nothing was measured at any time in the interval.
 pub spec fn is_missing(readings: [Reading], meter: Meter, period: Period, interval: Size) -> Bool {
   from_ms = period.start_of(interval).ms()
@@ -268,6 +312,22 @@ pub spec fn is_measured_exactly(
         and measures(readings, earlier, later, meter, period)
         and meter.capacity * 125 * (later.at_ms - earlier.at_ms) < 1 << meter.counter_bits
     }
+  }
+}
+
+pub proof fn blind_spots_are_the_unmeasured_time(
+  readings: [Reading],
+  meter: Meter,
+  period: Period,
+  ms: Int,
+) {
+  claim if from_readings(readings, meter, period) returns found {
+    is_blind_at(found.blind_spots, ms)
+      == (is_in_period(period, ms) and not is_measured_at(readings, meter, period, ms))
+  }
+
+  if from_readings(readings, meter, period) returns _ {
+    estimate_is_of_all_spans(:download, readings, meter, period, 0)
   }
 }
 
@@ -347,6 +407,7 @@ pub proof fn exact_interval_has_one_rate(
     spans = spans_of(direction, readings, meter, period)
     estimate_is_of_all_spans(direction, readings, meter, period, interval)
     spans_fill(spans, direction, readings, meter, period, interval)
+    exact_interval_is_not_blind(readings, meter, period, interval)
     align.exact_spans_give_the_exact_rate(
       spans,
       meter.capacity,

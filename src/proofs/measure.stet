@@ -97,6 +97,22 @@ spec fn are_spans(
     }
 }
 
+spec fn are_in_order(spots: [BlindSpot]) -> Bool {
+  (every spot in spots { spot.from.ms() < spot.to.ms() }) and every j in 0..spots.size {
+    every i in 0..j { spots[i].to.ms() <= spots[j].from.ms() }
+  }
+}
+
+// Whether the spots have just the time in the period before `until_ms` that no span has.
+spec fn are_the_gaps(spots: [BlindSpot], spans: [Span], period: Period, until_ms: Int) -> Bool {
+  every ms: Int {
+    is_blind_at(spots, ms)
+      == (is_in_period(period, ms)
+        and ms < until_ms
+        and not any span in spans { span.from_ms <= ms < span.to_ms })
+  }
+}
+
 spec fn has_bounds(
   low: Sample,
   high: Sample?,
@@ -247,4 +263,23 @@ proof fn spans_fill(
   spec from_ms = period.start_of(interval).ms()
   spec to_ms = from_ms + period.interval_seconds * 1000
   claim every ms in from_ms..to_ms { align.is_known_at(spans, ms, from_ms, to_ms) }
+}
+
+proof fn exact_interval_is_not_blind(
+  readings: [Reading],
+  meter: Meter,
+  period: Period,
+  interval: Size,
+) {
+  require from_readings(readings, meter, period) returns _
+  require is_measured_exactly(readings, meter, period, interval)
+
+  spec spots = from_readings(readings, meter, period).blind_spots
+  spec from_ms = period.start_of(interval).ms()
+  spec to_ms = from_ms + period.interval_seconds * 1000
+  claim every spot in spots { spot.from.ms() >= to_ms or spot.to.ms() <= from_ms } by {
+    ms = max(spot.from.ms(), from_ms)
+    blind_spots_are_the_unmeasured_time(readings, meter, period, ms)
+    prove if ms < to_ms { is_measured_at(readings, meter, period, ms) }
+  }
 }
