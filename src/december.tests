@@ -31,6 +31,13 @@ pub fn carrying(mbps: Int, except: [(Int, Int)] = []) -> FakeLink {
   link
 }
 
+// Loses every reading but those at the midnights that begin these days.
+pub fn FakeLink.polled_only(self, days: [Int]) -> FakeLink {
+  var polls = List<Poll>.filled(@polls.size, :absent)
+  for day in days { polls[midnight(day)] = :answered }
+  FakeLink { ..self, polls }
+}
+
 pub fn contract(links: Size, discarded: Size, directions: Str = "download") -> Text {
   listed = List.filled_by(
     links,

@@ -452,6 +452,53 @@ test "an unbounded sample is only listed for being too low" {
   expect says(low, "c0 2026-12-05 00:00:00 download 50.000000 100.000000 no limit")
 }
 
+fn is_refused_as_unmeasured(run: CommandResult, port: Str, reason: Str = "no readings") -> Bool {
+  run.exit_code == 3
+    and run.stdout == ""
+    and run.stderr.contains("nothing was measured on {port} ")
+    and run.stderr.contains(reason)
+}
+
+fn warns_of_unmeasured(run: CommandResult, port: Str) -> Bool {
+  run.stdout.contains("\nWarning: nothing was measured on {port} in this month.\n")
+}
+
+test "an invoice isn't passed if its link was never measured" {
+  link = carrying(200).polled_only(each(List<Int>(), List.filled_by(16, i => 2 * i + 1)))
+  for charge in ["0.00", "450.00", "500.00"] {
+    expect is_refused_as_unmeasured(check_december([link], charge), "p0")
+  }
+
+  run = check_december([link], "500.01")
+  expect run.exit_code == 1 and says(run, "Overcharged by at least R$ 0.01,")
+  expect warns_of_unmeasured(run, "p0")
+}
+
+test "nor is it if one of two links was never measured" {
+  links = [carrying(200), carrying(200).polled_only([])]
+  for charge in ["200.00", "700.00"] {
+    expect is_refused_as_unmeasured(check_december(links, charge), "p1")
+  }
+
+  for (charge, exit_code, verdict) in [
+    ("700.01", 1, "Overcharged by at least R$ 0.01,"),
+    ("199.99", 0, "the invoice is R$ 0.01 below the lowest"),
+  ] {
+    run = check_december(links, charge)
+    expect run.exit_code == exit_code and says(run, verdict)
+    expect warns_of_unmeasured(run, "p1") and not warns_of_unmeasured(run, "p0")
+  }
+}
+
+test "one measured day is enough, if it's in the month" {
+  run = check_december([carrying(200).polled_only([10, 11])], "450.00")
+  expect run.exit_code == 0 and has_bills(run, 0, 500) and not says(run, "Warning")
+  expect is_refused_as_unmeasured(
+    check_december([carrying(200).polled_only([0, 1])], "450.00"),
+    "p0",
+  )
+}
+
 // ## Any December, against a model
 
 type Day = Int where 1 <= it <= 31
