@@ -32,6 +32,13 @@ pub spec fn covers(links: [Evidence], terms: Contract, period: Period) -> Bool {
   }
 }
 
+spec fn was_ever_measured(evidence: Evidence, period: Period) -> Bool {
+  any ms: Int {
+    measure.is_in_period(period, ms)
+      and measure.is_measured_at(evidence.readings, evidence.link.meter(), period, ms)
+  }
+}
+
 // The carrier can't bill for an interval that it has no sample for.
 fn billed_traffic(evidence: Evidence) -> List<Sample> {
   claim result.size == evidence.theirs.size
@@ -62,6 +69,11 @@ pub fn examine(
   }
 
   claim if fails Unbounded(_) { billing.judge(terms, period, estimates, invoiced) is none }
+
+  // An invoice is only called defensible if each link was measured at some time in the month.
+  claim if succeeds and result.judgment.verdict is :defensible {
+    every evidence in links { was_ever_measured(evidence, period) }
+  }
 
   // The carrier's row is the contract's bill for the carrier's own samples, in both directions.
   claim if succeeds {

@@ -512,8 +512,16 @@ table Level | mbps: Int {
   flood     | 5000
 }
 
-// A poll that's lost, or that finds a restart, is the one that ends the day.
-type Incident = carried(Day, Days, Level) | lost(Day) | restarted(Day) | billed(Day, Level)
+// A poll that's lost, or that finds a restart, is the one that ends the day. The last two kinds go
+// on until the month ends.
+type Incident =
+  | carried(Day, Days, Level)
+  | lost(Day)
+  | restarted(Day)
+  | billed(Day, Level)
+  | fell_silent(Day)
+  | kept_restarting(Day)
+
 type Incidents = List<Incident> where it.size <= 6
 type Story = List<Incidents> where 1 <= it.size <= 3
 type Discarded = Int where 0 <= it <= 12
@@ -527,6 +535,10 @@ fn link_with(incidents: [Incident]) -> FakeLink {
       :lost(day) => link.polls[midnight(day + 1)] = :absent
       :restarted(day) => link.polls[midnight(day + 1)] = :restarted
       :billed(day, level) => link.billed[day] = level.mbps
+      :fell_silent(first) => for day in first..=31 { link.polls[midnight(day + 1)] = :absent }
+      :kept_restarting(first) => for day in first..=31 {
+        link.polls[midnight(day + 1)] = :restarted
+      }
     }
   }
 
@@ -545,6 +557,13 @@ fn FakeLink.is_counted(self, day: Int) -> Bool {
 fn FakeLink.is_outrun_on(self, day: Int) -> Bool { @is_counted(day) and @mbps(day) > 500 }
 fn FakeLink.is_outrun(self) -> Bool { days().any(day => @is_outrun_on(day)) }
 fn FakeLink.is_measured(self, day: Int) -> Bool { @is_counted(day) and @mbps(day) <= 500 }
+fn FakeLink.is_unmeasured(self) -> Bool { not days().any(day => @is_measured(day)) }
+
+// The reason for the first missing stretch of a link that's unmeasured and wasn't outrun.
+fn FakeLink.first_doubt(self) -> Str {
+  next_poll = @polls[midnight(2)..].first_where(poll => poll is not :absent)
+  if next_poll == :restarted { "the router restarted" } else { "no readings" }
+}
 
 fn FakeLink.has_lasting_excess(self) -> Bool {
   days().chunks_by(day => @is_outrun_on(day)).any(run => run.size > 3 and @is_outrun_on(run[0]))
@@ -616,11 +635,17 @@ test "the bills, the verdict and the disagreements are the model's" (
     return
   }
 
+  if lowest <= charge <= highest and links.find_where(link => link.is_unmeasured()) is some(first) {
+    expect is_refused_as_unmeasured(run, "p{first}", links[first].first_doubt())
+    return
+  }
+
   expect run.exit_code == Int(charge > highest) and has_bills(run, lowest, highest)
   expect says(run, "Overcharged by at least R$ {charge - highest}.00,") == (charge > highest)
   expect says(run, disagreements_of(links))
   for i, link in links {
     expect says(run, "Warning: the counters of p{i} ") == link.is_outrun()
+    expect warns_of_unmeasured(run, "p{i}") == link.is_unmeasured()
   }
 
   // We never demand more than we're owed, unless a link broke its capacity and nothing showed it.
