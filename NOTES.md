@@ -14,6 +14,7 @@ None.
 7. A download that fails gives no verdict. It never passes for missing readings.
 8. The highest bill, the amount claimed and the list of disagreements never count a link's missing time at
    a capacity that its counters have outrun.
+9. An invoice is never called within the defensible range while a link is unmeasured.
 
 ## Other rules
 - The monitor and the carrier have the two JSON APIs in README.md. Any other server needs an adapter.
@@ -40,6 +41,10 @@ None.
 - If more intervals have no upper bound than are discarded, the command exits with 2 and prints no report,
   whatever the invoice. An interval counts once, however many links it's unbounded for. The message names
   the contract's first link that was outrun.
+- A link is unmeasured if its missing stretches, whatever their reasons, cover the whole month. An invoice
+  from the lowest bill to the highest then exits with 3 and prints no report, unless something exits with 2.
+  The message names the contract's first such link, and the reason for its first stretch. Any other invoice
+  gets its report and exit code, and each unmeasured link gets a warning before its others.
 - A reading that's too large for the link's `counter_bits` exits with 2.
 - Disagreements are found for each link and each direction, even a direction that isn't billed.
 - A sample that the carrier lacks isn't a disagreement. It's counted, and is idle in the carrier's row.

@@ -38,7 +38,7 @@ default, and never changes the bills or the verdict.
 | 0 | No overcharge can be claimed |
 | 1 | You were overcharged |
 | 2 | The command line, a setting or the contract is wrong |
-| 3 | A server failed or sent something unusable, or the report couldn't be written |
+| 3 | A server failed or sent something unusable, an unmeasured link left the invoice unchecked, or the report couldn't be written |
 
 Traffic between two readings may have flowed on either side of an interval's boundary, so **poll on the
 boundaries** for a narrow range. Each second that a reading is off can add a second of full capacity.
@@ -48,6 +48,9 @@ boundaries** for a narrow range. Each second that a reading is off can add a sec
 Missing time counts as anything from idle to the link's capacity. But once a link's counters have outrun that
 capacity, each interval that it misses any of has no upper bound, and uses up one of the month's discards. If
 there aren't enough of those, the command exits with 2 and prints no report.
+
+If nothing was measured on a link all month, an invoice that's within the range hasn't been checked, so the
+command exits with 3 and prints no report. One that's outside the range still gets its verdict, with a warning.
 
 ## The contract
 
@@ -97,6 +100,8 @@ Proved, for any input on which the code returns. `stet prove --list-claims` has 
   contract's directions, and prices the busiest one left, to the nearest centavo. The lowest and highest
   bills are those of the intervals' lower and upper bounds, and the carrier's row is that of its samples.
   An interval with no upper bound counts as the busiest, and there's no verdict if it can't be discarded.
+- An invoice is only called within the range if every link was measured at some time in the month. If they
+  all were, and there's a highest bill, the verdict isn't refused.
 
 **Each interval's bounds** (src/counters.stet, src/align.stet and src/measure.stet)
 - Nothing is measured across a restart, however soon after a reading it came.
@@ -124,7 +129,7 @@ Proved, for any input on which the code returns. `stet prove --list-claims` has 
   0. A failure after the command line is read exits with 2 or 3, and nothing else exits with 1.
 - The report has that verdict and its amount, and each bill and peak is put in its own row, with digits
   that read back as its value.
-- No report is printed after a download has failed.
+- No report is printed after a download has failed, or a verdict has been refused.
 
 Only tested:
 - Reading the contract and the servers' JSON, the address that each request goes to and which day it asks
@@ -132,7 +137,7 @@ Only tested:
 - That in an interval that's partly measured, or whose readings miss its boundaries, the bounds are as
   narrow as the measurements allow. Their formula is proved, and a test tries all the traffic of a tiny link.
 - The reason that each missing stretch is given, and so finding that a link was outrun.
-- The warnings, exiting with 2 when counters keep outrunning a link, and which link a refusal names.
+- The warnings, exiting with 2 when counters keep outrunning a link, and each refusal's exit code and message.
 - The rest of the report: its heading, the tables' layout, and the printing of its two lists.
 - That a good run gives a report at all. The proofs don't rule out a panic, since an overflow or an index
   that isn't proved safe is checked at run time. A panic exits with 101.

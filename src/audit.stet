@@ -2,7 +2,7 @@
 import ./billing
 import ./compare
 import ./contract { Contract, Link, Percent, Period }
-import ./counters { Reading }
+import ./counters { Doubt, Reading }
 import ./measure { Measurement }
 import ./peak { Direction, Sample, flow }
 import ./report { Findings, LinkFindings }
@@ -33,10 +33,7 @@ pub spec fn covers(links: [Evidence], terms: Contract, period: Period) -> Bool {
 }
 
 spec fn was_ever_measured(evidence: Evidence, period: Period) -> Bool {
-  any ms: Int {
-    measure.is_in_period(period, ms)
-      and measure.is_measured_at(evidence.readings, evidence.link.meter(), period, ms)
-  }
+  measure.was_ever_measured(evidence.readings, evidence.link.meter(), period)
 }
 
 // The carrier can't bill for an interval that it has no sample for.
@@ -49,8 +46,10 @@ fn billed_traffic(evidence: Evidence) -> List<Sample> {
   evidence.theirs.map(sample => sample else Sample { download: 0, upload: 0 })
 }
 
-// This link outran its capacity, and too many intervals have no upper bound to discard them all.
-pub data Unbounded { link: Link }
+// Why there's no verdict. Each case has the contract's first link that's at fault.
+pub type Refusal =
+  | unbounded(Link)          // it was outrun, and too many intervals have no upper bound
+  | unmeasured(Link, Doubt)  // the invoice is in range, but that was never checked on this link
 
 pub fn examine(
   terms: Contract,
@@ -68,7 +67,13 @@ pub fn examine(
       and billing.judge(terms, period, estimates, invoiced) == result.judgment
   }
 
-  claim if fails Unbounded(_) { billing.judge(terms, period, estimates, invoiced) is none }
+  claim (fails :unbounded(_)) == (billing.judge(terms, period, estimates, invoiced) is none)
+  claim if fails :unmeasured(link, _) {
+    billing.judge(terms, period, estimates, invoiced)?.verdict == :defensible
+      and any evidence in links {
+        evidence.link == link and not was_ever_measured(evidence, period)
+      }
+  }
 
   // An invoice is only called defensible if each link was measured at some time in the month.
   claim if succeeds and result.judgment.verdict is :defensible {
@@ -103,7 +108,21 @@ pub fn examine(
   ) else {
     outrun = links.first_where(evidence => measure.outran_capacity(evidence.ours.blind_spots))
       else panic("only a link that was outrun has unbounded intervals")
-    fail Unbounded { link: outrun.link }
+    fail Refusal.unbounded(outrun.link)
+  }
+
+  prove every evidence in links {
+    measure.is_unmeasured(evidence.ours.blind_spots, period)
+      == not was_ever_measured(evidence, period)
+  } by {
+    measure.unmeasured_link_was_never_measured(evidence.readings, evidence.link.meter(), period)
+  }
+
+  // An invoice that's outside the range is wrong whatever an unmeasured link carried.
+  unmeasured =
+    links.first_where(evidence => measure.is_unmeasured(evidence.ours.blind_spots, period))
+  if judgment.verdict is :defensible and unmeasured is some(evidence) {
+    fail Refusal.unmeasured(evidence.link, evidence.ours.blind_spots[0].doubt)
   }
 
   Findings {

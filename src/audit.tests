@@ -26,7 +26,7 @@ test "the carrier's row bills its samples in the contract's directions" {
     theirs: [sent(60, 5), none, sent(20, 50), sent(10, 80)],
   }
 
-  found = examine(terms, period, [evidence], 0, 0)
+  found = examine(terms, period, [evidence], 100_000, 0)
   expect found.by_carrier == billing.Bill { peak: mbps * 1_000_000, charge: mbps * 100 }
   expect found.links[0].unsampled == 1
 }
@@ -66,7 +66,7 @@ test "any link that's outrun has no upper bound, in either direction" {
 
   invoiced = each(50_000, 50_001)
   if discarded == 0 {
-    expect examine(terms, period, links, invoiced, 0) fails Unbounded { link }
+    expect examine(terms, period, links, invoiced, 0) fails :unbounded(link)
       and link == terms.links[outrun]
   } else {
     expect examine(terms, period, links, invoiced, 0).judgment.highest.charge == 50_000

@@ -149,6 +149,19 @@ fn gather_all(
   tasks.map(terms.links, max_tasks: max_links_at_once, link => gather(ours, theirs, link, period))
 }
 
+fn explained(refusal: audit.Refusal) -> Failure {
+  match refusal {
+    :unbounded(link) => Failure {
+      exit_code: bad_input,
+      message: "the counters of {link.port} outran {link.capacity_mbps} Mbps, and more intervals have no upper bound than are discarded, so check its capacity_mbps and counter_bits",
+    }
+    :unmeasured(link, doubt) => Failure {
+      exit_code: unfinished,
+      message: "nothing was measured on {link.port} in this month ({system.unquoted_line(doubt.text)}), so the invoice can't be checked",
+    }
+  }
+}
+
 // Returns the exit code.
 fn run(options: Options) -> u8 {
   // There's no verdict after any download has failed.
@@ -156,6 +169,7 @@ fn run(options: Options) -> u8 {
     Carrier.invoiced never failed and Carrier.samples never failed and Monitor.readings never failed
   }
 
+  claim before io.write_stdout(_) { audit.examine returned _ }
   claim never uses Stdout except [io.write_stdout]
 
   // What's examined is what was downloaded, for the month that was asked for.
@@ -204,11 +218,8 @@ fn run(options: Options) -> u8 {
   }
 
   evidence = gather_all(ours, theirs, terms, period)
-  findings = audit.examine(terms, period, evidence, invoiced, options.tolerance) catch e {
-    fail Failure {
-      exit_code: bad_input,
-      message: "the counters of {e.link.port} outran {e.link.capacity_mbps} Mbps, and more intervals have no upper bound than are discarded, so check its capacity_mbps and counter_bits",
-    }
+  findings = audit.examine(terms, period, evidence, invoiced, options.tolerance) catch refusal {
+    fail explained(refusal)
   }
 
   io.write_stdout(report.text(terms, options.month, period, clocks, findings)) catch e {

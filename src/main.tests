@@ -231,6 +231,16 @@ test "a download that fails gives no verdict" {
   })
 }
 
+test "a monitor that has renamed a field doesn't get an invoice passed"
+    with Peers = Servers { charge: "1400" } {
+  body =
+    `{"readings": [{"time": "2027-02-01T03:00:00Z", "uptime": 9, "in_octets": 1, "out_octets": 1}]}`
+  with_servers(() => {
+    set_peer_behavior("monitor", Behavior { path: "/readings", body })
+    expect is_refused_as_unmeasured(check(), "a")
+  })
+}
+
 test "a call to a busy server is tried three times" {
   with_servers(() => {
     set_peer_behavior("carrier", Behavior { path: "/invoices", response: :status(503) })
@@ -497,6 +507,26 @@ test "one measured day is enough, if it's in the month" {
     check_december([carrying(200).polled_only([0, 1])], "450.00"),
     "p0",
   )
+}
+
+test "the first unmeasured link is named, with the reason for its first stretch" {
+  var link = carrying(200).polled_only([1, 20])
+  link.polls[midnight(2)] = :restarted
+  run = check_december([carrying(200), link, carrying(200).polled_only([])], "600.00")
+  expect run == CommandResult {
+    exit_code: 3,
+    stderr: "billcheck: nothing was measured on p1 in this month (the router restarted), so the invoice can't be checked\n",
+  }
+}
+
+test "an outrun capacity is refused before an unmeasured link" {
+  silent = carrying(200).polled_only([])
+  links = [silent, carrying(200, [(9, 900)]), carrying(200, [(5, 900), (9, 900)])]
+  expect is_refused_for_capacity(check_december(links, "600.00", discarded: 1), "p1")
+  expect is_refused_as_unmeasured(check_december(links, "600.00", discarded: 2), "p0")
+
+  both = carrying(900).polled_only([10, 11])
+  expect is_refused_for_capacity(check_december([both], "450.00", discarded: 30), "p0")
 }
 
 // ## Any December, against a model

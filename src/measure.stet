@@ -33,6 +33,31 @@ pub fn Measurement.lasting_excess(self, period: Period) -> BlindSpot? {
 
 pub fn outran_capacity(spots: [BlindSpot]) -> Bool { spots.any(spot => spot.doubt is :too_fast) }
 
+// Whether the blind spots cover the whole month, whatever their reasons.
+pub fn is_unmeasured(spots: [BlindSpot], period: Period) -> Bool {
+  claim if are_in_order(spots) {
+    result == every ms: Int {
+      if is_in_period(period, ms) { is_blind_at(spots, ms) }
+    }
+  }
+
+  var reached_ms = period.start.ms()
+  for at, spot in spots {
+    invariant reached_ms >= period.start.ms()
+    invariant every ms: Int {
+      if period.start.ms() <= ms < reached_ms { is_blind_at(spots, ms) }
+    }
+
+    invariant every earlier in spots[..at] { earlier.to.ms() <= reached_ms }
+
+    if spot.from.ms() > reached_ms { break }
+    reached_ms = max(reached_ms, spot.to.ms())
+  }
+
+  prove if are_in_order(spots) { not is_blind_at(spots, reached_ms) }
+  reached_ms >= period.end().ms()
+}
+
 fn is_any_missing(spots: [BlindSpot], from_ms: Int, to_ms: Int) -> Bool {
   proved require are_in_order(spots)
 
@@ -278,6 +303,12 @@ pub spec fn is_measured_at(readings: [Reading], meter: Meter, period: Period, ms
   }
 }
 
+pub spec fn was_ever_measured(readings: [Reading], meter: Meter, period: Period) -> Bool {
+  any ms: Int {
+    is_in_period(period, ms) and is_measured_at(readings, meter, period, ms)
+  }
+}
+
 // Whether nothing was measured at any time in the interval.
 pub spec fn is_missing(readings: [Reading], meter: Meter, period: Period, interval: Size) -> Bool {
   from_ms = period.start_of(interval).ms()
@@ -328,6 +359,22 @@ pub proof fn blind_spots_are_the_unmeasured_time(
 
   if from_readings(readings, meter, period) returns _ {
     estimate_is_of_all_spans(:download, readings, meter, period, 0)
+  }
+}
+
+// Any measured time in the month is enough, and none outside it counts.
+pub proof fn unmeasured_link_was_never_measured(readings: [Reading], meter: Meter, period: Period) {
+  claim if from_readings(readings, meter, period) returns found {
+    is_unmeasured(found.blind_spots, period) == not was_ever_measured(readings, meter, period)
+  }
+
+  if from_readings(readings, meter, period) returns found {
+    prove every ms: Int {
+      is_blind_at(found.blind_spots, ms)
+        == (is_in_period(period, ms) and not is_measured_at(readings, meter, period, ms))
+    } by {
+      blind_spots_are_the_unmeasured_time(readings, meter, period, ms)
+    }
   }
 }
 

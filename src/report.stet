@@ -111,12 +111,15 @@ fn verdict_line(verdict: Verdict) -> Text {
   }
 }
 
-fn warnings(found: LinkFindings) -> Text {
+fn warnings(found: LinkFindings, period: Period) -> Text {
   var lines = ""
+  port = printf.replace_control_chars(found.link.port)
+  if measure.is_unmeasured(found.blind_spots, period) {
+    lines.add("Warning: nothing was measured on {port} in this month.\n")
+  }
 
   // The highest bill rests on the capacity, so anything that contradicts it goes by the verdict.
   if measure.outran_capacity(found.blind_spots) {
-    port = printf.replace_control_chars(found.link.port)
     lines.add(
       "Warning: the counters of {port} moved faster than {found.link.capacity_mbps} Mbps. If that isn't its capacity, these bills are wrong.\n"
     )
@@ -208,7 +211,8 @@ pub fn text(
   [
     heading(terms, month, period),
     bills(findings),
-    verdict_line(findings.judgment.verdict) + findings.links.map(found => warnings(found)).join(""),
+    verdict_line(findings.judgment.verdict)
+      + findings.links.map(found => warnings(found, period)).join(""),
     blind_spots(findings.links, clocks),
     disagreements(findings.links, period, clocks),
   ].join("\n")

@@ -95,6 +95,23 @@ test "every link's doubts are reported, however many there are" {
   }
 }
 
+test "a link is only called unmeasured if its stretches leave no gap, and that's said first" {
+  link = Link { port: "te0", circuit: "C-1", capacity_mbps: 100, counter_bits: 64 }
+  period = Period { start: Moment.epoch(), interval_seconds: 300, intervals: 4, discarded: 0 }
+  (head, gap, tail) = (each(0ms, 1ms), each(0ms, 1ms), each(0ms, 1ms))
+  spots: List<BlindSpot> = [
+    BlindSpot { from: period.start + head, to: period.start + 7m, doubt: :restart },
+    BlindSpot { from: period.start + 7m + gap, to: period.end() - tail, doubt: :out_of_step },
+  ]
+  found = LinkFindings { link, blind_spots: spots, unsampled: 1, disagreements: [] }
+  lacks = "The carrier lacks 1 sample for C-1. Its row counts that time as idle.\n"
+  if head + gap + tail == 0ms {
+    expect warnings(found, period) == "Warning: nothing was measured on te0 in this month.\n{lacks}"
+  } else {
+    expect warnings(found, period) == lacks
+  }
+}
+
 test "an invoice that isn't too high is never called an overcharge" {
   expect verdict_line(:defensible).starts_with("No overcharge can be claimed")
   expect verdict_line(:undercharged(7))
