@@ -1,6 +1,7 @@
 #!/usr/bin/env python3
 # Runs the built program on whole months over a real socket. Its bills are compared with ones that
 # are worked out here from the true traffic, without reading any counter.
+import itertools
 import json
 import math
 import os
@@ -81,3 +82,18 @@ for count, interval in (2, 300), (8, 60):
     owed = true_bill(links, "busier_peak", interval)
     code, low, high = check(links, owed, interval_seconds=interval)
     assert code == 0 and owed * 0.95 < low <= owed <= high < owed * 1.05, (code, low, owed, high)
+
+# Bursts that outrun the capacity use up discards, and leave the highest bill exact. Here they fill
+# every other interval for a day.
+links = make_links(2, 300, every=300)
+burst = links[0]
+for minute in range(10, 1450):
+    if minute % 10 < 5:
+        burst.rates[0][minute] = 5000 * 125_000
+burst.totals[0] = [0, *itertools.accumulate(rate * 60 for rate in burst.rates[0])]
+burst.readings, burst.samples = [], []
+burst.poll(every=300)
+burst.sample(300)
+owed = true_bill(links, "download", 300)
+code, low, high = check(links, owed + 1, directions="download")
+assert code == 1 and low < owed == high, (code, low, owed, high)
