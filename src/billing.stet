@@ -128,6 +128,7 @@ proof fn no_bill_is_above_the_highest(
     owed.charge <= highest.charge
   }
 
+  // The links' total is within the limits' total, so its peak is no higher, and costs no more.
   peak.links_within_limits_add_up_to_no_more(traffic, limits, period.intervals)
   peak.no_peak_is_above_the_highest(
     peak.add_links(traffic, period.intervals),

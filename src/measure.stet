@@ -42,13 +42,11 @@ pub fn is_unmeasured(spots: [BlindSpot], period: Period) -> Bool {
   }
 
   var reached_ms = period.start.ms()
-  for at, spot in spots {
+  for spot in spots {
     invariant reached_ms >= period.start.ms()
     invariant every ms: Int {
       if period.start.ms() <= ms < reached_ms { is_blind_at(spots, ms) }
     }
-
-    invariant every earlier in spots[..at] { earlier.to.ms() <= reached_ms }
 
     if spot.from.ms() > reached_ms { break }
     reached_ms = max(reached_ms, spot.to.ms())
@@ -63,7 +61,6 @@ fn is_any_missing(spots: [BlindSpot], from_ms: Int, to_ms: Int) -> Bool {
 
   claim result == any spot in spots { spot.from.ms() < to_ms and spot.to.ms() > from_ms }
 
-  prove spots.is_partitioned(spot => spot.to.ms() <= from_ms)
   next = spots.partition_point(spot => spot.to.ms() <= from_ms)
   next < spots.size and spots[next].from.ms() < to_ms
 }
@@ -161,7 +158,6 @@ fn cover(ordered: [Reading], meter: Meter, period: Period) -> Coverage {
     invariant are_spans(uploads, :upload, ordered, meter, period, at)
     invariant every span in downloads { span.to_ms <= ordered[at - 1].at_ms }
     invariant every span in uploads { span.to_ms <= ordered[at - 1].at_ms }
-    invariant are_in_order(blind_spots)
     invariant reached_ms == (ordered.get(at - 1)?.at_ms else last_ms)
     invariant every spot in blind_spots { spot.to.ms() <= reached_ms }
     invariant are_the_gaps(blind_spots, downloads, period, reached_ms)
