@@ -15,6 +15,10 @@ None.
 8. The highest bill, the amount claimed and the list of disagreements never count a link's missing time at
    a capacity that its counters have outrun.
 9. An invoice is never called within the defensible range while a link is unmeasured.
+10. The likely bill is never below the lowest defensible bill or above the highest.
+11. Spreading neither makes nor loses traffic, and nothing is spread across a restart.
+12. An estimate never changes the range, the verdict, its amount or the two lists. A run without
+    `--estimate` does none of its work.
 
 ## Other rules
 - The monitor and the carrier have the two JSON APIs in README.md. Any other server needs an adapter.
@@ -56,3 +60,19 @@ None.
 - Our rates are rounded outward to whole bits a second. A bill is rounded once, to the nearest centavo,
   and a half goes up.
 - A call is tried up to three times, for up to a minute each.
+- `--estimate` takes the same values as `--tolerance`, which plays no part in it. It downloads nothing more,
+  so a gap that reaches over one and a half intervals beyond the month isn't seen, and can't be spread.
+- A gap between two neighboring usable readings is spread if it's at most four intervals long, it's measured
+  or would be but for its length, and it's too short for a counter to go all the way round at capacity.
+- A spread gap's traffic is taken as even. What flowed from its first reading up to each boundary is rounded
+  down to a whole bit, and the last part gets the rest. If such gaps cover all of an interval, the link's
+  likely rate there is the sum of their parts over its length, rounded down to whole bits a second.
+- Any other interval is borrowed for that link. Each direction takes the carrier's figure, or idle if there's
+  no sample, or the nearer of our bounds if that's outside them. A link with more borrowed intervals than are
+  discarded gets a warning, after its other warnings and notes.
+- An invoice that's more than the `--estimate` percentage above the likely bill, compared exactly, is worth
+  querying for the whole difference. That turns exit code 0 into 4, and changes no other code or refusal.
+- `Averages` has each link's download and upload, billed or not, over the intervals that aren't borrowed and
+  have a carrier's sample. Both means are rounded down to whole bits a second, and are `n/a` with no intervals.
+- `Difference` is the carrier's mean less ours, as a percentage of ours, with a sign and two decimals. A half
+  goes away from zero, and what rounds to nothing is `+0.00%`. It's `n/a` if our mean is zero or `n/a`.
