@@ -33,7 +33,7 @@ fn bits_in(spans: [Span], capacity: Capacity, from_ms: Int, to_ms: Int) -> Bound
   }
 }
 
-fn overlapping(spans: [Span], from_ms: Int, to_ms: Int) -> [Span] {
+pub fn overlapping(spans: [Span], from_ms: Int, to_ms: Int) -> [Span] {
   rest = spans[spans.partition_point(span => span.to_ms <= from_ms)..]
   rest[..rest.find_where(span => span.from_ms >= to_ms) else rest.size]
 }
