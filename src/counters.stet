@@ -36,6 +36,11 @@ pub fn Meter.can_show(self, reading: Reading) -> Bool {
   max(reading.in_octets, reading.out_octets) < modulus(@counter_bits)
 }
 
+// Whether a counter can go all the way round in this time, at the link's capacity.
+pub fn Meter.can_lap(self, ms: Int) -> Bool {
+  most_bits(@capacity, ms) >= modulus(@counter_bits) * 8
+}
+
 // Whether a counter that showed `earlier` shows `later` after counting this many bytes.
 pub spec fn counts_to(bits: Int, earlier: Int, bytes: Int, later: Int) -> Bool {
   bytes >= 0

@@ -1,9 +1,10 @@
 // Rebuilds a month of one link's traffic from the monitor's readings.
-part proofs/measure
+part spread, proofs/measure
 
 import ./align { Span }
 import ./contract { Period }
 import ./counters { Doubt, Meter, Reading }
+import ./even
 import ./peak { Direction, Sample, flow }
 
 // The least and the most that can have been carried in each interval. The most is none if the

@@ -186,3 +186,52 @@ test "an excess is lasting once it's longer than three intervals" {
   found = Measurement { estimate: Estimate { low: [], high: [] }, blind_spots: [spot] }
   expect (found.lasting_excess(period) == spot) == (length > 900s and doubt is :too_fast)
 }
+
+// ## Spreading
+
+// A reading from a link that has always downloaded at 40 Mbps and uploaded at 8, with 64 bits.
+fn wide(second: Int) -> Reading {
+  Reading {
+    at_ms: second * 1000,
+    uptime_seconds: 5000 + second,
+    in_octets: u64((5000 + second) * 5_000_000),
+    out_octets: u64((5000 + second) * 1_000_000),
+  }
+}
+
+// Shows each interval's download and upload in Mbps, or a dash if it isn't covered.
+fn spread_out(readings: [Reading], link: Meter = Meter { ..meter, counter_bits: 64 }) -> Text {
+  spread(readings, link, four_intervals())
+    .map(rates => rates.map(it => "{it.download / 1_000_000}/{it.upload / 1_000_000}") else "-")
+    .join(" ")
+}
+
+test "late, unsorted and repeated readings are spread" {
+  readings = [620, -280, 1220, 20, 320, 620, 920].map(second => wide(second))
+  expect spread_out(readings) == "40/8 40/8 40/8 40/8"
+  expect spread_out(readings + [Reading { ..wide(320), in_octets: 7 }]) == "40/8 40/8 40/8 40/8"
+  expect spread_out(readings[2..]) == "- 40/8 40/8 40/8"
+  expect spread_out([]) == "- - - -"
+}
+
+test "a gap of four intervals is spread, and a longer one isn't" {
+  expect spread_out([wide(0), wide(1200)]) == "40/8 40/8 40/8 40/8"
+  expect spread_out([wide(0), Reading { ..wide(1200), at_ms: 1_200_001 }]) == "- - - -"
+}
+
+test "nothing is spread across a restart, a drifting uptime or a counter that outran the link" {
+  doubtful = each(
+    Reading { ..wide(1200), uptime_seconds: 850 },
+    Reading { ..wide(1200), uptime_seconds: 6206 },
+    Reading { ..wide(1200), in_octets: 1 << 40 },
+    Reading { ..wide(1200), out_octets: 1 << 40 },
+  )
+  expect spread_out([wide(0), wide(300), doubtful]) == "40/8 - - -"
+}
+
+// At 100 Mbps, 32 bits go round in 343,597.4 ms.
+test "a wrap is spread, but not a gap in which a counter could go all the way round" {
+  expect spread_out(polled_at([0, 300, 600, 900, 1200]), meter) == "40/0 40/0 40/0 40/0"
+  expect spread_out([Reading { ..steady(0), at_ms: -597 }, steady(343)], meter) == "39/0 - - -"
+  expect spread_out([Reading { ..steady(0), at_ms: -598 }, steady(343)], meter) == "- - - -"
+}
