@@ -3,17 +3,20 @@ import ./billing
 import ./compare
 import ./contract { Contract, Link, Percent, Period }
 import ./counters { Doubt, Reading }
+import ./likely
 import ./measure { Measurement }
 import ./peak { Direction, Sample, flow }
-import ./report { Findings, LinkFindings }
+import ./report { Findings, LikelyFindings, LinkFindings }
 import ./tariff { Centavos }
 
-// What each side has for one link. The carrier's sample is none where it sent none.
+// What each side has for one link. The carrier's sample is none where it sent none. `spread` is
+// only worked out if there's to be a likely bill.
 pub data Evidence {
   link: Link,
   readings: ProofOnly<List<Reading>>,
   ours: Measurement,
   theirs: List<Sample?>,
+  spread: List<Sample?>? = none,
 }
 
 pub spec fn is_from_its_readings(evidence: Evidence, period: Period) -> Bool {
@@ -135,6 +138,21 @@ pub fn examine(
       unsampled: evidence.theirs.count(sample => sample is none),
       disagreements: compare.disagreements(evidence.ours.estimate, evidence.theirs, tolerance),
     }),
+  }
+}
+
+fn Evidence.spread_rates(self) -> [Sample?] {
+  @spread else panic("the readings are spread whenever there's to be a likely bill")
+}
+
+fn likely_traffic(evidence: Evidence) -> List<Sample> {
+  likely.traffic(evidence.spread_rates(), evidence.ours.estimate, evidence.theirs)
+}
+
+// Works out the likely bill. It's kept apart from `examine`, so that it can't sway the verdict.
+pub fn estimate(terms: Contract, period: Period, links: [Evidence]) -> LikelyFindings {
+  LikelyFindings {
+    bill: billing.bill(terms, period, links.map(evidence => likely_traffic(evidence))),
   }
 }
 

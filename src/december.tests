@@ -88,7 +88,7 @@ fn FakeLink.samples(self, request: PeerRequest) -> Text {
   "\{\"samples\": [{sent.join(",")}]\}"
 }
 
-fn link_number(request: PeerRequest, field: Str) -> Int {
+pub fn link_number(request: PeerRequest, field: Str) -> Int {
   name = request.query.get(field) else panic("a link is named")
   name[1..].to_int() else panic("its name ends with its number")
 }

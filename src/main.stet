@@ -1,4 +1,4 @@
-// billcheck CONTRACT MONTH [--tolerance PERCENT]
+// billcheck CONTRACT MONTH [--tolerance PERCENT] [--estimate PERCENT]
 //
 // MONITOR_URL and CARRIER_URL say where the two servers are. CARRIER_TOKEN is the carrier's token,
 // and MONITOR_TOKEN is the monitor's, if it needs one.
@@ -15,17 +15,22 @@ import ./carrier { Carrier }
 import ./contract { Contract, Link, Percent, Period }
 import ./measure
 import ./monitor { Monitor }
+import ./peak { Sample }
 import ./report
 
 // Checks a month's bandwidth bill against your own routers' counters.
 data Options {
-  contract: cli.File,      // the contract's terms, in JSON
-  month: time.YearMonth,   // the month to check, such as 2026-12
+  contract: cli.File,  // the contract's terms, in JSON
+  month: time.YearMonth,  // the month to check, such as 2026-12
   tolerance: Percent = 0,  // don't list a sample that's off by this much or less
+  estimate: Percent?,  // give a likely bill, and query an invoice that's more than this above it
 }
 
 Options is cli.Cli {
-  contract as "CONTRACT", month as "MONTH", tolerance as "--tolerance PERCENT"
+  contract as "CONTRACT",
+  month as "MONTH",
+  tolerance as "--tolerance PERCENT",
+  estimate as "--estimate PERCENT"
 }
 
 const overcharged: u8 = 1
@@ -64,7 +69,13 @@ fn connect() -> (Monitor, Carrier) {
   )
 }
 
-fn gather(ours: Monitor, theirs: Carrier, link: Link, period: Period) -> audit.Evidence {
+fn gather(
+  ours: Monitor,
+  theirs: Carrier,
+  link: Link,
+  period: Period,
+  should_spread: Bool,
+) -> audit.Evidence {
   claim if succeeds {
     result.link == link and audit.is_from_its_readings(result, period)
   }
@@ -124,7 +135,19 @@ fn gather(ours: Monitor, theirs: Carrier, link: Link, period: Period) -> audit.E
     }
   }
 
-  audit.Evidence { link, readings: proof_only(readings), ours: measurement, theirs: samples }
+  spread: List<Sample?>? = if should_spread {
+    measure.spread(readings, link.meter(), period)
+  } else {
+    none
+  }
+
+  audit.Evidence {
+    link,
+    readings: proof_only(readings),
+    ours: measurement,
+    theirs: samples,
+    spread,
+  }
 }
 
 fn gather_all(
@@ -132,11 +155,12 @@ fn gather_all(
   theirs: Carrier,
   terms: Contract,
   period: Period,
+  should_spread: Bool,
 ) -> List<audit.Evidence> {
   claim if succeeds { audit.covers(result, terms, period) }
   claim if succeeds {
     every evidence in result {
-      any gather(_, _, _, gathered) returned found {
+      any gather(_, _, _, gathered, _) returned found {
         gathered == period and identical(found, evidence)
       }
     }
@@ -146,7 +170,11 @@ fn gather_all(
     Carrier.samples never failed and Monitor.readings never failed
   }
 
-  tasks.map(terms.links, max_tasks: max_links_at_once, link => gather(ours, theirs, link, period))
+  tasks.map(
+    terms.links,
+    max_tasks: max_links_at_once,
+    link => gather(ours, theirs, link, period, should_spread),
+  )
 }
 
 fn explained(refusal: audit.Refusal) -> Failure {
@@ -175,7 +203,7 @@ fn run(options: Options) -> u8 {
   // What's examined is what was downloaded, for the month that was asked for.
   claim before audit.examine(judged, judged_period, links, charge, tolerance) {
     not audit.examine called
-      and (any gather_all(_, _, _, _) returned gathered { identical(gathered, links) })
+      and (any gather_all(_, _, _, _, _) returned gathered { identical(gathered, links) })
       and tolerance == options.tolerance
       and (any Contract.period(divided, month) returned days {
         identical(divided, judged) and month == options.month and days == judged_period
@@ -190,7 +218,7 @@ fn run(options: Options) -> u8 {
   claim if succeeds {
     any audit.examine(judged, judged_period, _, charge, _) returned found {
       result == (if charge > found.judgment.highest.charge { 1 } else { 0 })
-        and any report.text(shown_terms, month, shown_period, _, shown) returned text {
+        and any report.text(shown_terms, month, shown_period, _, shown, _) returned text {
           identical(shown_terms, judged)
             and month == options.month
             and shown_period == judged_period
@@ -217,12 +245,13 @@ fn run(options: Options) -> u8 {
     }
   }
 
-  evidence = gather_all(ours, theirs, terms, period)
+  evidence = gather_all(ours, theirs, terms, period, should_spread: options.estimate is not none)
   findings = audit.examine(terms, period, evidence, invoiced, options.tolerance) catch refusal {
     fail explained(refusal)
   }
 
-  io.write_stdout(report.text(terms, options.month, period, clocks, findings)) catch e {
+  likely = options.estimate.map(_ => audit.estimate(terms, period, evidence))
+  io.write_stdout(report.text(terms, options.month, period, clocks, findings, likely)) catch e {
     fail Failure { exit_code: unfinished, message: "the report is incomplete: {e}" }
   }
 

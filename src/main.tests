@@ -5,6 +5,8 @@ import server/scenarios {
   set_peer, set_peer_behavior, write_file,
 }
 import ./december { December, FakeLink, carrying, is_asked_for, midnight, noon }
+import ./hourly { Hourly, HourlyLink, hour, steady }
+import ./peak { Sample }
 
 with scenarios
 
@@ -682,4 +684,135 @@ test "the bills, the verdict and the disagreements are the model's" (
   if links.all(link => link.is_outrun() or link.rates.all(mbps => mbps <= 500)) {
     expect lowest <= owed <= highest
   }
+}
+
+// ## The likely bill
+
+fn estimate(
+  links: List<HourlyLink>,
+  charge: Str = "200.00",
+  discarded: Size = 1,
+  directions: Str = "download",
+  options: Str = "--estimate 2",
+) -> CommandResult {
+  var run = CommandResult {}
+  with Peers = Hourly { links, charge } {
+    with_servers(() => {
+      write_file("terms.json", hourly.contract(links, discarded, directions))
+      run = run_command("terms.json 2026-12 {options}".trim())
+    })
+  }
+
+  run
+}
+
+fn is_likely(run: CommandResult, reais: Int) -> Bool {
+  says(run, "Likely {reais}.000000 R$ {reais}.00 By the carrier's samples")
+}
+
+test "--estimate takes a percentage" {
+  for options in ["--estimate 100.01", "--estimate", "--estimate -1", "--estimate 2.001"] {
+    run = estimate([steady()], options: options)
+    expect run.exit_code == 2 and run.stdout == ""
+  }
+
+  for options in ["--estimate 0", "--estimate 100"] {
+    run = estimate([steady()], options: options)
+    expect run.exit_code == 0 and is_likely(run, 200)
+  }
+}
+
+test "an estimate downloads nothing more" {
+  with_servers(() => {
+    since = checkpoint()
+    expect check().exit_code == 0
+    plain = since.outgoing_calls("GET")
+    later = checkpoint()
+    expect says(run_command("terms.json 2027-02 --estimate 2"), "Likely 70.000000 R$ 700.00 ")
+    expect later.outgoing_calls("GET").map(call => call.text).sorted()
+      == plain.map(call => call.text).sorted()
+  })
+}
+
+test "the links' likely rates are added before any is discarded" {
+  links = [steady(100, [(5, 400)], polled_at: 12), steady(100, [(6, 400)], polled_at: 12)]
+  expect is_likely(estimate(links), 425)
+  expect is_likely(estimate(links, discarded: 2), 275)
+}
+
+test "four days without a poll are spread, and five are borrowed" {
+  var link = steady(except: [(10, 400)])
+  link.polls.retain(at => not (hour(10) <= at <= hour(12)))
+  four = estimate([link])
+  expect has_bills(four, 200, 500) and is_likely(four, 250)
+  expect says(four, "p0 2026-12-09 00:00:00 2026-12-13 00:00:00 no readings")
+
+  link.polls.retain(at => at != hour(13))
+  five = estimate([link])
+  expect is_likely(five, 200)
+  expect says(five, "p0 2026-12-09 00:00:00 2026-12-14 00:00:00 no readings")
+}
+
+fn restarted_twice() -> HourlyLink {
+  var link = HourlyLink { ..steady(), restarts: [hour(5, 12), hour(15, 12)] }
+  link.billed[5] = Sample { download: 700_000_000, upload: 0 }
+  link.billed[15] = Sample { download: 300_000_000, upload: 0 }
+  link
+}
+
+test "a day with a restart borrows the carrier's figure, up to the capacity" {
+  for discarded, reais in [500, 300, 200] {
+    run = estimate([restarted_twice()], discarded: discarded)
+    expect is_likely(run, reais)
+  }
+}
+
+test "a borrowed day with no sample is idle" {
+  var link = restarted_twice()
+  link.billed[15] = none
+  run = estimate([link])
+  expect is_likely(run, 200)
+}
+
+test "a day with no upper bound borrows the carrier's whole figure" {
+  links = [steady(100, [(5, 900), (15, 450)]), steady(100, [(5, 0), (15, 450)])]
+  run = estimate(links, "900.00")
+  expect run.exit_code == 0 and is_likely(run, 900)
+  expect is_refused_for_capacity(estimate(links, "900.00", discarded: 0), "p0")
+}
+
+test "an unmeasured link is still refused, even if it could be spread" {
+  polls = each(List<Int>(), List.filled_by(17, i => hour(2 * i)))
+  expect is_refused_as_unmeasured(estimate([HourlyLink { ..steady(), polls }], "450.00"), "p0")
+}
+
+test "counters that could have gone all the way round aren't spread" {
+  run = estimate([HourlyLink { ..steady().billed_at(220_000_000), counter_bits: 32 }], "220.00")
+  expect run.exit_code == 0 and is_likely(run, 220)
+}
+
+test "32-bit counters that are polled often enough are spread" {
+  link = HourlyLink {
+    ..steady(),
+    capacity_mbps: 1,
+    counter_bits: 32,
+    downloads: hourly.each_hour_at(600_000),
+    polls: List.filled_by(hourly.hours / 6, i => 6 * i),
+  }
+
+  run = estimate([link], "0.60")
+  expect run.exit_code == 0 and says(run, "Likely 0.600000 R$ 0.60 ")
+}
+
+test "a burst is shared between the days that its gap overlaps" {
+  var link = steady(0, polled_at: 8).billed_at(0)
+  link.downloads[hour(5, 9)] = 1_000_000_000
+  run = estimate([link], "0.00", discarded: 0)
+  expect says(run, "Likely 0.061728 R$ 0.06 ")
+}
+
+test "the likely bill is for the contract's directions" {
+  link = HourlyLink { ..steady(), uploads: hourly.each_hour_at(20_000_000) }
+  run = estimate([link.billed_at(20_000_000, 200_000_000)], "220.00", directions: "sum")
+  expect run.exit_code == 0 and is_likely(run, 220)
 }

@@ -26,6 +26,8 @@ pub data Findings {
   links: List<LinkFindings>,
 }
 
+pub data LikelyFindings { bill: Bill }
+
 // Whether the text reads as this many units, with exactly so many digits after its point.
 spec fn is_written(text: [u8], units: Int, places: Size) -> Bool {
   point = text.size - places - 1
@@ -60,38 +62,47 @@ fn heading(terms: Contract, month: time.YearMonth, period: Period) -> Text {
 
 fn bill_row(title: Str, bill: Bill) -> List<Text> { [title, mbps(bill.peak), reais(bill.charge)] }
 
-fn bills(findings: Findings) -> Text {
+fn bills(findings: Findings, likely: LikelyFindings?) -> Text {
   // Each figure is in its own row and column.
-  claim result == unicode.format_table(
-    [
-      ["", "Peak Mbps", "Bill"],
+  claim result
+    == unicode.format_table(
       [
-        "Lowest defensible",
-        mbps(findings.judgment.lowest.peak),
-        reais(findings.judgment.lowest.charge),
-      ],
-      [
-        "Highest defensible",
-        mbps(findings.judgment.highest.peak),
-        reais(findings.judgment.highest.charge),
-      ],
-      [
-        "By the carrier's samples",
-        mbps(findings.by_carrier.peak),
-        reais(findings.by_carrier.charge),
-      ],
-      ["Invoiced", "", reais(findings.invoiced)],
-    ],
-    [:left, :right, :right],
-  )
+        ["", "Peak Mbps", "Bill"],
+        [
+          "Lowest defensible",
+          mbps(findings.judgment.lowest.peak),
+          reais(findings.judgment.lowest.charge),
+        ],
+        [
+          "Highest defensible",
+          mbps(findings.judgment.highest.peak),
+          reais(findings.judgment.highest.charge),
+        ],
+      ]
+        + (if likely is some(found) {
+          [["Likely", mbps(found.bill.peak), reais(found.bill.charge)]]
+        } else {
+          []
+        })
+        + [
+          [
+            "By the carrier's samples",
+            mbps(findings.by_carrier.peak),
+            reais(findings.by_carrier.charge),
+          ],
+          ["Invoiced", "", reais(findings.invoiced)],
+        ],
+      [:left, :right, :right],
+    )
 
-  rows: List<List<Text>> = [
+  var rows: List<List<Text>> = [
     ["", "Peak Mbps", "Bill"],
     bill_row("Lowest defensible", findings.judgment.lowest),
     bill_row("Highest defensible", findings.judgment.highest),
-    bill_row("By the carrier's samples", findings.by_carrier),
-    ["Invoiced", "", reais(findings.invoiced)],
   ]
+  if likely is some(found) { rows.push(bill_row("Likely", found.bill)) }
+  rows.push(bill_row("By the carrier's samples", findings.by_carrier))
+  rows.push(["Invoiced", "", reais(findings.invoiced)])
   unicode.format_table(rows, [:left, :right, :right])
 }
 
@@ -198,19 +209,20 @@ pub fn text(
   period: Period,
   clocks: zone.Zone,
   findings: Findings,
+  likely: LikelyFindings? = none,
 ) -> Text {
   // The bills and the verdict come straight after the heading.
   claim result.starts_with(
     heading(terms, month, period)
       + "\n"
-      + bills(findings)
+      + bills(findings, likely)
       + "\n"
       + verdict_line(findings.judgment.verdict)
   )
 
   [
     heading(terms, month, period),
-    bills(findings),
+    bills(findings, likely),
     verdict_line(findings.judgment.verdict)
       + findings.links.map(found => warnings(found, period)).join(""),
     blind_spots(findings.links, clocks),

@@ -1,0 +1,109 @@
+// A fake monitor and carrier for December 2026, like those in december.tests. Here the traffic,
+// polls and restarts go by the hour, and a link has both directions and any kind of counters.
+import time
+import server/scenarios { FakeResponse, PeerRequest, Peers }
+import ./december { is_asked_for }
+import ./peak { Sample }
+
+// Hours count from the midnight that begins November 30th, which is day 0, to the end of January
+// 1st. `downloads` and `uploads` have each hour's octets. `billed` has the days for which the
+// carrier's sample is false or missing.
+pub data HourlyLink {
+  capacity_mbps: Int = 500,
+  counter_bits: Int = 64,
+  downloads: List<Int>,
+  uploads: List<Int>,
+  polls: List<Int>,
+  restarts: List<Int> = [],
+  billed: Map<Int, Sample?> = Map(),
+}
+
+pub const hours = 33 * 24
+
+pub fn hour(day: Int, of_day: Int = 0) -> Int { day * 24 + of_day }
+
+fn moment(at: Int) -> Moment {
+  (time.parse("2026-11-30T03:00:00Z") else panic("that's a time")) + 1h * at
+}
+
+pub fn each_hour_at(bps: Int) -> List<Int> { List.filled(hours, bps * 450) }
+
+pub fn each_day_at(of_day: Int) -> List<Int> { List.filled_by(33, day => hour(day, of_day)) }
+
+// A link that downloads `mbps`, except on the days that are listed with a rate of their own.
+pub fn steady(mbps: Int = 200, except: [(Int, Int)] = [], polled_at: Int = 0) -> HourlyLink {
+  var downloads = each_hour_at(mbps * 1_000_000)
+  for (day, rate) in except { downloads[hour(day)..hour(day + 1)].fill(rate * 450_000_000) }
+  HourlyLink { downloads, uploads: each_hour_at(0), polls: each_day_at(polled_at) }
+}
+
+// Has the carrier give these figures every day.
+pub fn HourlyLink.billed_at(self, download_bps: Int, upload_bps: Int = 0) -> HourlyLink {
+  var link = copy self
+  for day in 1..=31 {
+    link.billed[day] = Sample { download: download_bps, upload: upload_bps }
+  }
+
+  link
+}
+
+pub fn HourlyLink.sample(self, day: Int) -> Sample? {
+  if @billed.get(day) is some(untrue) { return untrue }
+  Sample {
+    download: @downloads[hour(day)..hour(day + 1)].sum() * 8 / 86_400,
+    upload: @uploads[hour(day)..hour(day + 1)].sum() * 8 / 86_400,
+  }
+}
+
+fn HourlyLink.readings(self, request: PeerRequest) -> Text {
+  sent = @polls.filter(at => is_asked_for(request, moment(at))).map(at => {
+    restart = @restarts.filter(restarted => restarted <= at).max()
+    since = restart else 0
+    uptime = (at - since) * 3600 + if restart is none { 1_000_000 } else { 0 }
+    lap = i128(1) << @counter_bits
+    (down, up) = (@downloads[since..at].sum() % lap, @uploads[since..at].sum() % lap)
+    "\{\"time\": \"{moment(at)}\", \"uptime_seconds\": {uptime}, \"in_octets\": {down}, \"out_octets\": {up}\}"
+  })
+
+  "\{\"readings\": [{sent.join(",")}]\}"
+}
+
+fn HourlyLink.samples(self, request: PeerRequest) -> Text {
+  var sent = List<Text>()
+  for day in 1..=31 {
+    start = moment(hour(day))
+    if is_asked_for(request, start) and @sample(day) is some(sample) {
+      sent.push(
+        "\{\"start\": \"{start}\", \"download_bps\": {sample.download}, \"upload_bps\": {sample.upload}\}"
+      )
+    }
+  }
+
+  "\{\"samples\": [{sent.join(",")}]\}"
+}
+
+pub fn contract(links: [HourlyLink], discarded: Size, directions: Str) -> Text {
+  listed = List.filled_by(
+    links.size,
+    i => "\{\"port\": \"p{i}\", \"circuit\": \"C{i}\", \"capacity_mbps\": {links[i].capacity_mbps}, \"counter_bits\": {links[i].counter_bits}\}",
+  )
+  """
+    \{"account": "vila", "interval_seconds": 86400, "directions": "{directions}",
+     "discard": \{"samples": {discarded}\}, "price": \{"per_mbps": 1\}, "links": [{listed.join(",")}]\}
+    """
+}
+
+pub shared type Hourly { pub links: List<HourlyLink>, pub charge: Text }
+
+pub Hourly is Peers {
+  fn respond(edit self, request: PeerRequest) -> FakeResponse {
+    FakeResponse {
+      body: match request.route {
+        ["GET", "readings"] => @links[december.link_number(request, "port")].readings(request)
+        ["GET", "samples"] => @links[december.link_number(request, "circuit")].samples(request)
+        ["GET", "invoices"] => "\{\"traffic_charge\": {@charge}\}"
+        else => return FakeResponse { status: 404 }
+      },
+    }
+  }
+}
