@@ -150,10 +150,15 @@ fn likely_traffic(evidence: Evidence) -> List<Sample> {
 }
 
 // Works out the likely bill. It's kept apart from `examine`, so that it can't sway the verdict.
-pub fn estimate(terms: Contract, period: Period, links: [Evidence]) -> LikelyFindings {
-  LikelyFindings {
-    bill: billing.bill(terms, period, links.map(evidence => likely_traffic(evidence))),
-  }
+pub fn estimate(
+  terms: Contract,
+  period: Period,
+  links: [Evidence],
+  invoiced: Centavos,
+  margin: Percent,
+) -> LikelyFindings {
+  bill = billing.bill(terms, period, links.map(evidence => likely_traffic(evidence)))
+  LikelyFindings { bill, excess: likely.excess(invoiced, bill.charge, margin) }
 }
 
 // ## From the readings to the verdict

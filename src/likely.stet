@@ -1,6 +1,8 @@
-// Fills in a link's likely traffic where its own readings couldn't be spread.
+// Fills in a link's likely traffic, and says whether the invoice is worth querying.
+import ./contract { Percent }
 import ./measure { Estimate }
 import ./peak { Rate, Sample }
+import ./tariff { Centavos }
 
 fn nearest_within(rate: Rate, low: Rate, high: Rate?) -> Rate {
   if rate < low { return low }
@@ -20,4 +22,9 @@ pub fn traffic(spread: [Sample?], bounds: Estimate, theirs: [Sample?]) -> List<S
     spread.size,
     i => spread[i] else borrowed(theirs[i], bounds.low[i], bounds.high[i]),
   )
+}
+
+// Returns all that the invoice is above the likely bill, if that's more than `margin` percent.
+pub fn excess(invoiced: Centavos, likely: Centavos, margin: Percent) -> Centavos? {
+  if (invoiced - likely) * 10_000 > likely * margin.units { invoiced - likely } else { none }
 }

@@ -7,3 +7,14 @@ test borrowed {
   sample(900, 29), sample(10, 30), none          => sample(900, 30)
   none, sample(0, 30), sample(20, 40)            => sample(0, 30)
 }
+
+test excess {
+  20_400, 20_000, 2 => none
+  20_401, 20_000, 2 => 401
+  103, 101, 1.98    => 2
+  103, 101, 1.99    => none
+  20_000, 20_000, 0 => none
+  19_000, 20_000, 0 => none
+  0, 0, 0           => none
+  1, 0, 100         => 1
+}

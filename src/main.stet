@@ -36,6 +36,7 @@ Options is cli.Cli {
 const overcharged: u8 = 1
 const bad_input: FailureCode = 2
 const unfinished: FailureCode = 3
+const worth_querying: u8 = 4
 
 // A failure's exit code never passes for a verdict.
 type FailureCode = u8 where it == 2 or it == 3
@@ -213,18 +214,25 @@ fn run(options: Options) -> u8 {
       }
   }
 
-  // The exit code is 1 just when the invoice is above the highest bill, and all that's printed is
-  // the report of those same findings.
+  // The exit code is 1 just when the invoice is above the highest bill, and otherwise 4 just when
+  // it's worth querying. All that's printed is the report of those same findings.
   claim if succeeds {
     any audit.examine(judged, judged_period, _, charge, _) returned found {
-      result == (if charge > found.judgment.highest.charge { 1 } else { 0 })
-        and any report.text(shown_terms, month, shown_period, _, shown, _) returned text {
-          identical(shown_terms, judged)
-            and month == options.month
-            and shown_period == judged_period
-            and identical(shown, found)
-            and io.printed() == text.bytes
-        }
+      any report.text(shown_terms, month, shown_period, _, shown, shown_likely) returned text {
+        result
+            == (if charge > found.judgment.highest.charge {
+              1
+            } else if shown_likely?.excess is not none {
+              4
+            } else {
+              0
+            })
+          and identical(shown_terms, judged)
+          and month == options.month
+          and shown_period == judged_period
+          and identical(shown, found)
+          and io.printed() == text.bytes
+      }
     }
   }
 
@@ -250,12 +258,13 @@ fn run(options: Options) -> u8 {
     fail explained(refusal)
   }
 
-  likely = options.estimate.map(_ => audit.estimate(terms, period, evidence))
+  likely = options.estimate.map(margin => audit.estimate(terms, period, evidence, invoiced, margin))
   io.write_stdout(report.text(terms, options.month, period, clocks, findings, likely)) catch e {
     fail Failure { exit_code: unfinished, message: "the report is incomplete: {e}" }
   }
 
-  if findings.judgment.verdict is :overcharged(_) { overcharged } else { 0 }
+  if findings.judgment.verdict is :overcharged(_) { return overcharged }
+  if likely?.excess is not none { worth_querying } else { 0 }
 }
 
 fn main() -> u8 {

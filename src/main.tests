@@ -734,6 +734,34 @@ test "an estimate downloads nothing more" {
   })
 }
 
+// The range is R$ 0.00 to R$ 400.00, and the carrier counts 10% too much.
+fn overcounted() -> HourlyLink { steady(polled_at: 12).billed_at(220_000_000) }
+
+test "an invoice is worth querying once it's more than the percentage above the likely bill" {
+  within = "No overcharge can be claimed: the invoice is within the defensible range.\n"
+  above = "above the likely bill, which is only an estimate.\n"
+  (charge, exit_code, verdict) = each(
+    ("204.00", u8(0), "{within}"),
+    ("204.01", 4, "{within}Worth querying: the invoice is R$ 4.01 {above}"),
+    ("220.00", 4, "{within}Worth querying: the invoice is R$ 20.00 {above}"),
+    (
+      "400.01",
+      1,
+      "Overcharged by at least R$ 0.01, even with every missing interval at full capacity.\nWorth querying: the invoice is R$ 200.01 {above}",
+    ),
+  )
+  run = estimate([overcounted()], charge)
+  expect run.exit_code == exit_code and run.stdout.contains("\n\n{verdict}\n")
+}
+
+test "nothing is queried without --estimate, and the tolerance plays no part in it" {
+  plain = estimate([overcounted()], "220.00", options: "")
+  expect plain.exit_code == 0 and not says(plain, "Likely") and not says(plain, "Worth querying")
+
+  tolerant = estimate([overcounted()], "220.00", options: "--estimate 2 --tolerance 100")
+  expect tolerant == estimate([overcounted()], "220.00")
+}
+
 test "the links' likely rates are added before any is discarded" {
   links = [steady(100, [(5, 400)], polled_at: 12), steady(100, [(6, 400)], polled_at: 12)]
   expect is_likely(estimate(links), 425)

@@ -26,7 +26,8 @@ pub data Findings {
   links: List<LinkFindings>,
 }
 
-pub data LikelyFindings { bill: Bill }
+// `excess` is how far the invoice is above the likely bill, if that's enough to be worth querying.
+pub data LikelyFindings { bill: Bill, excess: Centavos? }
 
 // Whether the text reads as this many units, with exactly so many digits after its point.
 spec fn is_written(text: [u8], units: Int, places: Size) -> Bool {
@@ -120,6 +121,11 @@ fn verdict_line(verdict: Verdict) -> Text {
     :undercharged(amount) =>
       "No overcharge: the invoice is {reais(amount)} below the lowest defensible bill.\n"
   }
+}
+
+fn query_line(excess: Centavos?) -> Text {
+  amount = excess else return ""
+  "Worth querying: the invoice is {reais(amount)} above the likely bill, which is only an estimate.\n"
 }
 
 fn warnings(found: LinkFindings, period: Period) -> Text {
@@ -218,12 +224,14 @@ pub fn text(
       + bills(findings, likely)
       + "\n"
       + verdict_line(findings.judgment.verdict)
+      + query_line(likely?.excess)
   )
 
   [
     heading(terms, month, period),
     bills(findings, likely),
     verdict_line(findings.judgment.verdict)
+      + query_line(likely?.excess)
       + findings.links.map(found => warnings(found, period)).join(""),
     blind_spots(findings.links, clocks),
     disagreements(findings.links, period, clocks),
