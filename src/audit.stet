@@ -6,7 +6,7 @@ import ./counters { Doubt, Reading }
 import ./likely
 import ./measure { Measurement }
 import ./peak { Direction, Sample, flow }
-import ./report { Findings, LikelyFindings, LinkFindings }
+import ./report { Findings, LikelyFindings, LikelyLink, LinkFindings }
 import ./tariff { Centavos }
 
 // What each side has for one link. The carrier's sample is none where it sent none. `spread` is
@@ -158,7 +158,14 @@ pub fn estimate(
   margin: Percent,
 ) -> LikelyFindings {
   bill = billing.bill(terms, period, links.map(evidence => likely_traffic(evidence)))
-  LikelyFindings { bill, excess: likely.excess(invoiced, bill.charge, margin) }
+  LikelyFindings {
+    bill,
+    excess: likely.excess(invoiced, bill.charge, margin),
+    links: links.map(evidence => LikelyLink {
+      link: evidence.link,
+      borrowed: evidence.spread_rates().count(rates => rates is none),
+    }),
+  }
 }
 
 // ## From the readings to the verdict

@@ -710,6 +710,14 @@ fn is_likely(run: CommandResult, reais: Int) -> Bool {
   says(run, "Likely {reais}.000000 R$ {reais}.00 By the carrier's samples")
 }
 
+fn borrowing_warning(port: Str) -> Text {
+  "Warning: the likely bill relies on the carrier's samples for {port}.\n"
+}
+
+fn warns_of_borrowing(run: CommandResult, port: Str = "p0") -> Bool {
+  run.stdout.contains(borrowing_warning(port))
+}
+
 test "--estimate takes a percentage" {
   for options in ["--estimate 100.01", "--estimate", "--estimate -1", "--estimate 2.001"] {
     run = estimate([steady()], options: options)
@@ -772,12 +780,12 @@ test "four days without a poll are spread, and five are borrowed" {
   var link = steady(except: [(10, 400)])
   link.polls.retain(at => not (hour(10) <= at <= hour(12)))
   four = estimate([link])
-  expect has_bills(four, 200, 500) and is_likely(four, 250)
+  expect has_bills(four, 200, 500) and is_likely(four, 250) and not warns_of_borrowing(four)
   expect says(four, "p0 2026-12-09 00:00:00 2026-12-13 00:00:00 no readings")
 
   link.polls.retain(at => at != hour(13))
   five = estimate([link])
-  expect is_likely(five, 200)
+  expect is_likely(five, 200) and warns_of_borrowing(five)
   expect says(five, "p0 2026-12-09 00:00:00 2026-12-14 00:00:00 no readings")
 }
 
@@ -791,15 +799,22 @@ fn restarted_twice() -> HourlyLink {
 test "a day with a restart borrows the carrier's figure, up to the capacity" {
   for discarded, reais in [500, 300, 200] {
     run = estimate([restarted_twice()], discarded: discarded)
-    expect is_likely(run, reais)
+    expect is_likely(run, reais) and warns_of_borrowing(run) == (discarded < 2)
   }
 }
 
-test "a borrowed day with no sample is idle" {
+test "a borrowed day with no sample is idle, and each link's warnings stay together" {
   var link = restarted_twice()
   link.billed[15] = none
+  lacks = "Its row counts that time as idle.\n"
   run = estimate([link])
   expect is_likely(run, 200)
+  expect run.stdout.contains(
+    "The carrier lacks 1 sample for C0. {lacks}{borrowing_warning("p0")}\n"
+  )
+  expect estimate([link, link]).stdout.contains(
+    "C0. {lacks}{borrowing_warning("p0")}The carrier lacks 1 sample for C1. {lacks}{borrowing_warning("p1")}\n"
+  )
 }
 
 test "a day with no upper bound borrows the carrier's whole figure" {
@@ -816,7 +831,7 @@ test "an unmeasured link is still refused, even if it could be spread" {
 
 test "counters that could have gone all the way round aren't spread" {
   run = estimate([HourlyLink { ..steady().billed_at(220_000_000), counter_bits: 32 }], "220.00")
-  expect run.exit_code == 0 and is_likely(run, 220)
+  expect run.exit_code == 0 and is_likely(run, 220) and warns_of_borrowing(run)
 }
 
 test "32-bit counters that are polled often enough are spread" {
@@ -829,7 +844,9 @@ test "32-bit counters that are polled often enough are spread" {
   }
 
   run = estimate([link], "0.60")
-  expect run.exit_code == 0 and says(run, "Likely 0.600000 R$ 0.60 ")
+  expect run.exit_code == 0
+    and says(run, "Likely 0.600000 R$ 0.60 ")
+    and not warns_of_borrowing(run)
 }
 
 test "a burst is shared between the days that its gap overlaps" {

@@ -26,8 +26,11 @@ pub data Findings {
   links: List<LinkFindings>,
 }
 
+// `borrowed` counts the intervals in which the link's own readings couldn't be spread.
+pub data LikelyLink { link: Link, borrowed: Size }
+
 // `excess` is how far the invoice is above the likely bill, if that's enough to be worth querying.
-pub data LikelyFindings { bill: Bill, excess: Centavos? }
+pub data LikelyFindings { bill: Bill, excess: Centavos?, links: List<LikelyLink> }
 
 // Whether the text reads as this many units, with exactly so many digits after its point.
 spec fn is_written(text: [u8], units: Int, places: Size) -> Bool {
@@ -152,6 +155,23 @@ fn warnings(found: LinkFindings, period: Period) -> Text {
   lines
 }
 
+// A link that borrows more intervals than are discarded may well have borrowed the peak.
+fn borrowing_warning(found: LikelyLink, period: Period) -> Text {
+  if found.borrowed <= period.discarded { return "" }
+  port = printf.replace_control_chars(found.link.port)
+  "Warning: the likely bill relies on the carrier's samples for {port}.\n"
+}
+
+fn all_warnings(findings: Findings, likely: LikelyFindings?, period: Period) -> Text {
+  var lines = ""
+  for i, found in findings.links {
+    lines.add(warnings(found, period))
+    if likely is some(estimated) { lines.add(borrowing_warning(estimated.links[i], period)) }
+  }
+
+  lines
+}
+
 fn section(
   title: Str,
   columns: List<Text>,
@@ -232,7 +252,7 @@ pub fn text(
     bills(findings, likely),
     verdict_line(findings.judgment.verdict)
       + query_line(likely?.excess)
-      + findings.links.map(found => warnings(found, period)).join(""),
+      + all_warnings(findings, likely, period),
     blind_spots(findings.links, clocks),
     disagreements(findings.links, period, clocks),
   ].join("\n")
