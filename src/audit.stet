@@ -1,4 +1,5 @@
 // Sets the two sides' evidence against each other.
+import ./averages
 import ./billing
 import ./compare
 import ./contract { Contract, Link, Percent, Period }
@@ -164,6 +165,7 @@ pub fn estimate(
     links: links.map(evidence => LikelyLink {
       link: evidence.link,
       borrowed: evidence.spread_rates().count(rates => rates is none),
+      averages: averages.of(evidence.theirs, evidence.spread_rates()),
     }),
   }
 }

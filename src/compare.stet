@@ -26,7 +26,7 @@ fn is_ruled_out(carrier: Rate, ours: Range, tolerance: Percent) -> Bool {
     or (ours.low - carrier) * 10_000 > ours.low * tolerance.units
 }
 
-fn rate(sample: Sample, direction: Direction) -> Rate {
+pub fn rate(sample: Sample, direction: Direction) -> Rate {
   match direction {
     :download => sample.download
     :upload => sample.upload

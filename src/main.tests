@@ -745,6 +745,34 @@ test "an estimate downloads nothing more" {
 // The range is R$ 0.00 to R$ 400.00, and the carrier counts 10% too much.
 fn overcounted() -> HourlyLink { steady(polled_at: 12).billed_at(220_000_000) }
 
+test "a carrier that counts 10% too much is worth querying" {
+  stdout = """
+    Account vila, 2026-12, with times in America/Sao_Paulo
+    31 intervals of 86400 s, less the busiest 1
+
+                               Peak Mbps       Bill
+    Lowest defensible           0.000000    R$ 0.00
+    Highest defensible        400.000000  R$ 400.00
+    Likely                    200.000000  R$ 200.00
+    By the carrier's samples  220.000000  R$ 220.00
+    Invoiced                              R$ 220.00
+
+    No overcharge can be claimed: the invoice is within the defensible range.
+    Worth querying: the invoice is R$ 20.00 above the likely bill, which is only an estimate.
+
+    Averages
+    Circuit  Direction  Intervals  Carrier Mbps    Our Mbps  Difference
+    C0       download          31    220.000000  200.000000     +10.00%
+    C0       upload            31      0.000000    0.000000         n/a
+
+    Stretches missing from our counters: none
+
+    Disagreements: none
+
+    """
+  expect estimate([overcounted()], "220.00") == CommandResult { exit_code: 4, stdout }
+}
+
 test "an invoice is worth querying once it's more than the percentage above the likely bill" {
   within = "No overcharge can be claimed: the invoice is within the defensible range.\n"
   above = "above the likely bill, which is only an estimate.\n"
@@ -772,7 +800,12 @@ test "nothing is queried without --estimate, and the tolerance plays no part in 
 
 test "the links' likely rates are added before any is discarded" {
   links = [steady(100, [(5, 400)], polled_at: 12), steady(100, [(6, 400)], polled_at: 12)]
-  expect is_likely(estimate(links), 425)
+  run = estimate(links)
+  expect is_likely(run, 425)
+  for circuit in ["C0", "C1"] {
+    expect says(run, "{circuit} download 31 109.677419 109.677419 +0.00%")
+  }
+
   expect is_likely(estimate(links, discarded: 2), 275)
 }
 
@@ -782,11 +815,13 @@ test "four days without a poll are spread, and five are borrowed" {
   four = estimate([link])
   expect has_bills(four, 200, 500) and is_likely(four, 250) and not warns_of_borrowing(four)
   expect says(four, "p0 2026-12-09 00:00:00 2026-12-13 00:00:00 no readings")
+  expect says(four, "C0 download 31 ")
 
   link.polls.retain(at => at != hour(13))
   five = estimate([link])
   expect is_likely(five, 200) and warns_of_borrowing(five)
   expect says(five, "p0 2026-12-09 00:00:00 2026-12-14 00:00:00 no readings")
+  expect says(five, "C0 download 26 ")
 }
 
 fn restarted_twice() -> HourlyLink {
@@ -800,6 +835,7 @@ test "a day with a restart borrows the carrier's figure, up to the capacity" {
   for discarded, reais in [500, 300, 200] {
     run = estimate([restarted_twice()], discarded: discarded)
     expect is_likely(run, reais) and warns_of_borrowing(run) == (discarded < 2)
+    expect says(run, "C0 download 29 200.000000 200.000000 +0.00%")
   }
 }
 
@@ -821,6 +857,7 @@ test "a day with no upper bound borrows the carrier's whole figure" {
   links = [steady(100, [(5, 900), (15, 450)]), steady(100, [(5, 0), (15, 450)])]
   run = estimate(links, "900.00")
   expect run.exit_code == 0 and is_likely(run, 900)
+  expect says(run, "C0 download 30 ") and says(run, "C1 download 31 ")
   expect is_refused_for_capacity(estimate(links, "900.00", discarded: 0), "p0")
 }
 
@@ -832,6 +869,7 @@ test "an unmeasured link is still refused, even if it could be spread" {
 test "counters that could have gone all the way round aren't spread" {
   run = estimate([HourlyLink { ..steady().billed_at(220_000_000), counter_bits: 32 }], "220.00")
   expect run.exit_code == 0 and is_likely(run, 220) and warns_of_borrowing(run)
+  expect says(run, "C0 download 0 n/a n/a n/a C0 upload 0 n/a n/a n/a")
 }
 
 test "32-bit counters that are polled often enough are spread" {
@@ -847,6 +885,7 @@ test "32-bit counters that are polled often enough are spread" {
   expect run.exit_code == 0
     and says(run, "Likely 0.600000 R$ 0.60 ")
     and not warns_of_borrowing(run)
+  expect says(run, "C0 download 31 ")
 }
 
 test "a burst is shared between the days that its gap overlaps" {
@@ -854,10 +893,21 @@ test "a burst is shared between the days that its gap overlaps" {
   link.downloads[hour(5, 9)] = 1_000_000_000
   run = estimate([link], "0.00", discarded: 0)
   expect says(run, "Likely 0.061728 R$ 0.06 ")
+  expect says(run, "C0 download 31 0.000000 0.002986 -100.00%")
 }
 
-test "the likely bill is for the contract's directions" {
+test "swapped directions leave their sum alone, but show in the averages" {
   link = HourlyLink { ..steady(), uploads: hourly.each_hour_at(20_000_000) }
   run = estimate([link.billed_at(20_000_000, 200_000_000)], "220.00", directions: "sum")
   expect run.exit_code == 0 and is_likely(run, 220)
+  expect says(run, "C0 download 31 20.000000 200.000000 -90.00%")
+  expect says(run, "C0 upload 31 200.000000 20.000000 +900.00%")
+}
+
+test "a difference is rounded away from zero, and is never minus nothing" {
+  (bps, row) = each(
+    (199_990_000, "199.990000 200.000000 -0.01%"),
+    (199_999_000, "199.999000 200.000000 +0.00%"),
+  )
+  expect says(estimate([steady().billed_at(bps)]), "C0 download 31 {row}")
 }

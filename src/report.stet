@@ -3,11 +3,12 @@ import printf
 import time
 import unicode
 import zone
+import ./averages { Averages }
 import ./billing { Bill, Judgment, Verdict }
 import ./compare { Disagreement }
 import ./contract { Contract, Link, Period }
 import ./measure { BlindSpot }
-import ./peak { Rate }
+import ./peak { Direction, Rate }
 import ./tariff { Centavos }
 
 // `unsampled` counts the intervals that the carrier has no sample for.
@@ -27,7 +28,7 @@ pub data Findings {
 }
 
 // `borrowed` counts the intervals in which the link's own readings couldn't be spread.
-pub data LikelyLink { link: Link, borrowed: Size }
+pub data LikelyLink { link: Link, borrowed: Size, averages: Averages }
 
 // `excess` is how far the invoice is above the likely bill, if that's enough to be worth querying.
 pub data LikelyFindings { bill: Bill, excess: Centavos?, links: List<LikelyLink> }
@@ -55,6 +56,11 @@ fn reais(amount: Centavos) -> Text {
   }
 
   "R$ {amount / 100}.{Int(amount % 100).zero_pad(2)}"
+}
+
+fn signed_percent(hundredths: i128) -> Text {
+  (sign, size) = if hundredths < 0 { ("-", -hundredths) } else { ("+", hundredths) }
+  "{sign}{size / 100}.{Int(size % 100).zero_pad(2)}%"
 }
 
 fn local(clocks: zone.Zone, moment: Moment) -> Text { clocks.format("%F %T", moment) }
@@ -182,6 +188,27 @@ fn section(
   "{title}: {rows.size}\n" + unicode.format_table([columns] + rows, alignments)
 }
 
+fn average_row(found: LikelyLink, direction: Direction) -> List<Text> {
+  start: List<Text> = [found.link.circuit, direction.name, "{found.averages.intervals}"]
+  means = found.averages.means else return start + ["n/a", "n/a", "n/a"]
+  (carrier, ours) = (compare.rate(means.carrier, direction), compare.rate(means.ours, direction))
+  difference = averages.difference(carrier, ours).map(it => signed_percent(it)) else "n/a"
+  start + [mbps(carrier), mbps(ours), difference]
+}
+
+// This ends with its own blank line, since it's only there if there's a likely bill.
+fn averages_table(likely: LikelyFindings?) -> Text {
+  estimated = likely else return ""
+  var rows: List<List<Text>> = [
+    ["Circuit", "Direction", "Intervals", "Carrier Mbps", "Our Mbps", "Difference"],
+  ]
+  for found in estimated.links {
+    for direction in Direction.all { rows.push(average_row(found, direction)) }
+  }
+
+  "Averages\n" + unicode.format_table(rows, [:left, :left, :right, :right, :right, :right]) + "\n"
+}
+
 fn blind_spots(links: [LinkFindings], clocks: zone.Zone) -> Text {
   claim before section(_, _, _, listed) {
     listed.size == links.sum(found => found.blind_spots.size)
@@ -253,7 +280,7 @@ pub fn text(
     verdict_line(findings.judgment.verdict)
       + query_line(likely?.excess)
       + all_warnings(findings, likely, period),
-    blind_spots(findings.links, clocks),
+    averages_table(likely) + blind_spots(findings.links, clocks),
     disagreements(findings.links, period, clocks),
   ].join("\n")
 }

@@ -117,3 +117,8 @@ test "an invoice that isn't too high is never called an overcharge" {
   expect verdict_line(:undercharged(7))
     == "No overcharge: the invoice is R$ 0.07 below the lowest defensible bill.\n"
 }
+
+test "the carrier's most absurd figure still has a difference" {
+  expect averages.difference(u64.max_value(), 1).map(it => signed_percent(it))
+    == "+1844674407370955161400.00%"
+}
