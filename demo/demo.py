@@ -46,9 +46,9 @@ class Link:
         minute, rest = divmod(second + MARGIN, 60)
         return self.totals[direction][minute] + self.rates[direction][minute] * rest
 
-    def poll(self, every, lateness=0, restarts=(), outage=range(0)):
+    def poll(self, every, lateness=0, restarts=(), outage=range(0), delay=0):
         for due in range(-300, MONTH + 301, every):
-            second = due + self.random.randint(0, lateness)
+            second = due + delay + self.random.randint(0, lateness)
             if second in outage:
                 continue
             boot = max([-MARGIN, *(restart for restart in restarts if restart <= second)])
@@ -61,7 +61,7 @@ class Link:
             self.samples.append((second, {"download_bps": bps[0], "upload_bps": bps[1]}))
 
 
-def run(program, contract, links, charge, port=0):
+def run(program, contract, links, charge, port=0, options=()):
     """Runs the program against a server that has these links and this invoice."""
 
     class Handler(http.server.BaseHTTPRequestHandler):
@@ -93,7 +93,7 @@ def run(program, contract, links, charge, port=0):
         url = f"http://127.0.0.1:{server.server_port}"
         settings = {"MONITOR_URL": url, "CARRIER_URL": url, "CARRIER_TOKEN": "placeholder-token"}
         try:
-            return subprocess.run([program, contract, "2026-12"], env={**os.environ, **settings}, capture_output=True, text=True)
+            return subprocess.run([program, contract, "2026-12", *options], env={**os.environ, **settings}, capture_output=True, text=True)
         finally:
             server.shutdown()
 

@@ -97,3 +97,20 @@ burst.sample(300)
 owed = true_bill(links, "download", 300)
 code, low, high = check(links, owed + 1, directions="download")
 assert code == 1 and low < owed == high, (code, low, owed, high)
+
+# With polls that are 20 s late and sometimes lost, a carrier that counts 10% too much is within the
+# range. The likely bill is within 1% of the true one, so that invoice is queried, and a true one isn't.
+links = make_links(2, 300, every=300)
+for link in links:
+    link.terms.update(capacity_mbps=10_000, counter_bits=64)
+    link.readings = []
+    link.poll(every=300, delay=20)
+    link.readings = [reading for reading in link.readings if link.random.random() >= 0.02]
+owed = true_bill(links, "busier_peak", 300)
+pathlib.Path("contract.json").write_text(json.dumps({**TERMS, "links": [link.terms for link in links]}))
+for invoiced, options, code in (owed * 1.1, [], 0), (owed * 1.1, ["--estimate", "2"], 4), (owed, ["--estimate", "2"], 0):
+    result = demo.run(os.environ["PROGRAM"], "contract.json", links, round(invoiced) / 100, int(os.environ["PORT"]), options)
+    assert result.returncode == code and "No overcharge can be claimed" in result.stdout, result
+reais, cents = re.search(r"Likely .* R\$ (\d+)\.(\d\d)\n", result.stdout).groups()
+assert owed * 0.99 < int(reais + cents) < owed * 1.01, (reais, cents, owed)
+assert re.findall(r"load .* ([+-]\d+\.\d\d)%\n", result.stdout) == ["+0.00"] * 4, result
