@@ -6,6 +6,8 @@ import ./peak { Rate }
 
 // The span's bits that had flowed by this time, rounded down.
 fn flowed_by(span: Span, ms: Int) -> Bits {
+  claim if span.bits.low >= 0 { result == even_total(span, ms) }
+
   if ms <= span.from_ms { return 0 }
   if ms >= span.to_ms { return span.bits.low }
   span.bits.low * (ms - span.from_ms) / (span.to_ms - span.from_ms)
@@ -17,12 +19,18 @@ fn part_in(span: Span, from_ms: Int, to_ms: Int) -> Bits {
 }
 
 fn is_covered(spans: [Span], from_ms: Int, to_ms: Int) -> Bool {
+  claim if are_in_order(spans) { result == covers(spans, from_ms, to_ms) }
+
   var reached_ms = from_ms
-  for span in spans {
+  for at, span in spans {
+    invariant reached_ms >= from_ms and covers(spans, from_ms, reached_ms)
+    invariant every passed in spans[..at] { passed.to_ms <= reached_ms }
+
     if span.from_ms > reached_ms { break }
     reached_ms = max(reached_ms, span.to_ms)
   }
 
+  prove if are_in_order(spans) { not is_spanned(spans, reached_ms) }
   reached_ms >= to_ms
 }
 
@@ -31,8 +39,102 @@ fn is_covered(spans: [Span], from_ms: Int, to_ms: Int) -> Bool {
 pub fn rate(spans: [Span], from_ms: Int, seconds: Int) -> Rate? {
   require seconds > 0
 
+  claim if are_in_order(spans) {
+    (result is not none) == covers(spans, from_ms, from_ms + seconds * 1000)
+  }
+
+  // Every span's part counts, and the rate is rounded down.
+  claim if are_in_order(spans) and result is some(found) {
+    0 <= bits_in(spans, from_ms, from_ms + seconds * 1000) - found * seconds < seconds
+  }
+
   to_ms = from_ms + seconds * 1000
   near = align.overlapping(spans, from_ms, to_ms)
+  proof if are_in_order(spans) { far_spans_have_no_part(spans, from_ms, to_ms) }
   if not is_covered(near, from_ms, to_ms) { return none }
   near.sum(span => part_in(span, from_ms, to_ms)) / seconds
+}
+
+// ## What spreading guarantees
+
+pub spec fn are_in_order(spans: [Span]) -> Bool {
+  (every span in spans { span.from_ms < span.to_ms and span.bits.low >= 0 })
+    and every j in 0..spans.size {
+      every i in 0..j { spans[i].to_ms <= spans[j].from_ms }
+    }
+}
+
+pub spec fn is_spanned(spans: [Span], ms: Int) -> Bool {
+  any span in spans { span.from_ms <= ms < span.to_ms }
+}
+
+pub spec fn covers(spans: [Span], from_ms: Int, to_ms: Int) -> Bool {
+  every ms in from_ms..to_ms { is_spanned(spans, ms) }
+}
+
+// The whole bits that a span had carried by this time, if they flowed evenly.
+spec fn even_total(span: Span, ms: Int) -> Int {
+  if ms <= span.from_ms { return 0 }
+  if ms >= span.to_ms { return span.bits.low }
+  span.bits.low * (ms - span.from_ms) / (span.to_ms - span.from_ms)
+}
+
+spec fn even_part(span: Span, from_ms: Int, to_ms: Int) -> Int {
+  even_total(span, to_ms) - even_total(span, from_ms)
+}
+
+pub spec fn bits_in(spans: [Span], from_ms: Int, to_ms: Int) -> Int {
+  spans.sum(span => even_part(span, from_ms, to_ms))
+}
+
+// The bits of all the intervals that a span overlaps add up to just what it carried.
+pub proof fn no_bit_is_made_or_lost(span: Span, start_ms: Int, length_ms: Int, intervals: Size) {
+  require span.bits.low >= 0, length_ms > 0
+  require start_ms <= span.from_ms < span.to_ms <= start_ms + intervals * length_ms
+
+  claim range_list(0, intervals)
+      .sum(i => even_part(span, start_ms + i * length_ms, start_ms + (i + 1) * length_ms))
+    == span.bits.low
+
+  parts_add_up(span, start_ms, length_ms, intervals)
+}
+
+proof fn parts_add_up(span: Span, start_ms: Int, length_ms: Int, intervals: Size) {
+  claim range_list(0, intervals)
+      .sum(i => even_part(span, start_ms + i * length_ms, start_ms + (i + 1) * length_ms))
+    == even_part(span, start_ms, start_ms + intervals * length_ms)
+
+  if intervals > 0 { parts_add_up(span, start_ms, length_ms, intervals - 1) }
+}
+
+proof fn part_is_never_negative(span: Span, from_ms: Int, to_ms: Int) {
+  require span.bits.low >= 0, from_ms <= to_ms
+
+  claim 0 <= even_part(span, from_ms, to_ms) <= span.bits.low
+}
+
+proof fn far_spans_have_no_part(spans: [Span], from_ms: Int, to_ms: Int) {
+  require are_in_order(spans), from_ms <= to_ms
+
+  spec near = align.overlapping(spans, from_ms, to_ms)
+  claim are_in_order(near)
+  claim covers(near, from_ms, to_ms) == covers(spans, from_ms, to_ms)
+  claim 0 <= bits_in(near, from_ms, to_ms) == bits_in(spans, from_ms, to_ms)
+
+  first = spans.partition_point(span => span.to_ms <= from_ms)
+  end = first + near.size
+  prove spans.is_partitioned(span => span.to_ms <= from_ms)
+  prove identical(near, spans[first..end])
+  prove every span in spans[..first] {
+    span.to_ms <= from_ms and even_part(span, from_ms, to_ms) == 0
+  }
+
+  prove every span in spans[end..] { span.from_ms >= to_ms }
+  prove every span in spans[end..] { even_part(span, from_ms, to_ms) == 0 }
+  prove identical(spans, spans[..first] + near + spans[end..])
+  prove every span in near { even_part(span, from_ms, to_ms) >= 0 } by {
+    part_is_never_negative(span, from_ms, to_ms)
+  }
+
+  prove every ms in from_ms..to_ms { is_spanned(near, ms) == is_spanned(spans, ms) }
 }
