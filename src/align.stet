@@ -141,7 +141,47 @@ pub proof fn exact_spans_give_the_exact_rate(
   known_time_is_all_shared_out(spans, capacity, from_ms, to_ms, to_ms)
 }
 
-spec fn least_bits(spans: [Span], capacity: Int, from_ms: Int, to_ms: Int) -> Int {
+pub proof fn bounds_never_cross(spans: [Span], capacity: Capacity, from_ms: Int, seconds: Int) {
+  require seconds > 0, are_sound(spans, capacity)
+
+  claim if rate_bounds(spans, capacity, from_ms, seconds) returns rate { rate.low <= rate.high }
+
+  to_ms = from_ms + seconds * 1000
+  rooms_fit(spans, capacity, from_ms, to_ms, max(to_ms, spans.last()?.to_ms else to_ms))
+  shares_fit_their_rooms(spans, capacity, from_ms, to_ms)
+}
+
+// The bits that the link can carry in the time that the span and the interval have in common.
+pub spec fn room(span: Span, capacity: Int, from_ms: Int, to_ms: Int) -> Int {
+  capacity * 1000 * max(min(span.to_ms, to_ms) - max(span.from_ms, from_ms), 0)
+}
+
+// Spans that are over by `until_ms` have no more room than the interval had by then.
+pub proof fn rooms_fit(spans: [Span], capacity: Capacity, from_ms: Int, to_ms: Int, until_ms: Int) {
+  require are_sound(spans, capacity), from_ms <= to_ms
+  require if spans.last() is some(last) { last.to_ms <= until_ms }
+
+  claim spans.sum(span => room(span, capacity, from_ms, to_ms))
+    <= capacity * 1000 * (inside(until_ms, from_ms, to_ms) - from_ms)
+
+  if spans.last() is some(last) {
+    rooms_fit(spans[..spans.size - 1], capacity, from_ms, to_ms, last.from_ms)
+  }
+}
+
+proof fn shares_fit_their_rooms(spans: [Span], capacity: Capacity, from_ms: Int, to_ms: Int) {
+  require are_sound(spans, capacity), from_ms <= to_ms
+
+  claim least_bits(spans, capacity, from_ms, to_ms)
+      + spans.sum(span => idle_share(span, capacity, from_ms, to_ms))
+    <= spans.sum(span => room(span, capacity, from_ms, to_ms))
+
+  if spans.size > 0 {
+    shares_fit_their_rooms(spans[..spans.size - 1], capacity, from_ms, to_ms)
+  }
+}
+
+pub spec fn least_bits(spans: [Span], capacity: Int, from_ms: Int, to_ms: Int) -> Int {
   spans.sum(span => carried_share(span, capacity, from_ms, to_ms))
 }
 
@@ -152,7 +192,7 @@ spec fn most_possible_bits(spans: [Span], capacity: Int, from_ms: Int, to_ms: In
 
 spec fn inside(ms: Int, from_ms: Int, to_ms: Int) -> Int { min(max(ms, from_ms), to_ms) }
 
-spec fn carried_share(span: Span, capacity: Int, from_ms: Int, to_ms: Int) -> Int {
+pub spec fn carried_share(span: Span, capacity: Int, from_ms: Int, to_ms: Int) -> Int {
   max(
     span.bits.low - capacity * 1000 * (
       span.to_ms - span.from_ms - max(min(span.to_ms, to_ms) - max(span.from_ms, from_ms), 0)
@@ -161,7 +201,7 @@ spec fn carried_share(span: Span, capacity: Int, from_ms: Int, to_ms: Int) -> In
   )
 }
 
-spec fn idle_share(span: Span, capacity: Int, from_ms: Int, to_ms: Int) -> Int {
+pub spec fn idle_share(span: Span, capacity: Int, from_ms: Int, to_ms: Int) -> Int {
   max(
     capacity * 1000 * max(min(span.to_ms, to_ms) - max(span.from_ms, from_ms), 0) - span.bits.high,
     0,

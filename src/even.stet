@@ -1,7 +1,7 @@
 // Shares out traffic among the carrier's intervals as if it had flowed evenly between readings.
 // That's only a guess, so the bounds and the verdict never use it.
 import ./align { Span }
-import ./counters { Bits }
+import ./counters { Bits, Capacity }
 import ./peak { Rate }
 
 // The span's bits that had flowed by this time, rounded down.
@@ -97,6 +97,97 @@ pub proof fn no_bit_is_made_or_lost(span: Span, start_ms: Int, length_ms: Int, i
     == span.bits.low
 
   parts_add_up(span, start_ms, length_ms, intervals)
+}
+
+// An even flow is one of the ways that the traffic may have gone, so its rate is within the bounds.
+// `measured` has the spans that the bounds come from.
+pub proof fn rate_is_within_bounds(
+  spans: [Span],
+  measured: [Span],
+  capacity: Capacity,
+  from_ms: Int,
+  seconds: Int,
+) {
+  require seconds > 0, are_in_order(spans), align.are_sound(spans, capacity)
+  require align.are_sound(measured, capacity),
+    includes(spans, measured, from_ms, from_ms + seconds * 1000)
+
+  claim if rate(spans, from_ms, seconds) returns some(found)
+      and align.rate_bounds(measured, capacity, from_ms, seconds) returns bounds {
+    bounds.low <= found <= bounds.high
+  }
+
+  to_ms = from_ms + seconds * 1000
+  parts_are_within_shares(spans, measured, capacity, from_ms, to_ms)
+  align.rooms_fit(spans, capacity, from_ms, to_ms, max(to_ms, spans.last()?.to_ms else to_ms))
+}
+
+// Whether the spans include each measured one that overlaps the interval.
+pub spec fn includes(spans: [Span], measured: [Span], from_ms: Int, to_ms: Int) -> Bool {
+  every span in measured {
+    if max(span.from_ms, from_ms) < min(span.to_ms, to_ms) { spans.has(span) }
+  }
+}
+
+proof fn parts_are_within_shares(
+  spans: [Span],
+  measured: [Span],
+  capacity: Capacity,
+  from_ms: Int,
+  to_ms: Int,
+) {
+  require from_ms <= to_ms, are_in_order(spans), align.are_sound(spans, capacity)
+  require align.are_sound(measured, capacity), includes(spans, measured, from_ms, to_ms)
+
+  decreases spans.size + measured.size
+
+  claim align.least_bits(measured, capacity, from_ms, to_ms) <= bits_in(spans, from_ms, to_ms)
+  claim bits_in(spans, from_ms, to_ms)
+      + measured.sum(span => align.idle_share(span, capacity, from_ms, to_ms))
+    <= spans.sum(span => align.room(span, capacity, from_ms, to_ms))
+
+  if measured.last() is some(far) and max(far.from_ms, from_ms) >= min(far.to_ms, to_ms) {
+    parts_are_within_shares(spans, measured[..measured.size - 1], capacity, from_ms, to_ms)
+  } else if spans.last() is some(last) {
+    part_is_within_shares(last, capacity, from_ms, to_ms)
+    rest = spans[..spans.size - 1]
+    if measured.last() == last {
+      parts_are_within_shares(rest, measured[..measured.size - 1], capacity, from_ms, to_ms)
+    } else {
+      prove not measured.has(last)
+      parts_are_within_shares(rest, measured, capacity, from_ms, to_ms)
+    }
+  }
+}
+
+proof fn part_is_within_shares(span: Span, capacity: Capacity, from_ms: Int, to_ms: Int) {
+  require from_ms <= to_ms, span.from_ms < span.to_ms
+  require 0 <= span.bits.low <= span.bits.high <= capacity * 1000 * (span.to_ms - span.from_ms)
+
+  claim 0 <= align.carried_share(span, capacity, from_ms, to_ms) <= even_part(span, from_ms, to_ms)
+  claim even_part(span, from_ms, to_ms) + align.idle_share(span, capacity, from_ms, to_ms)
+    <= align.room(span, capacity, from_ms, to_ms)
+
+  start = min(max(from_ms, span.from_ms), span.to_ms)
+  end = min(max(to_ms, span.from_ms), span.to_ms)
+  part_is_never_negative(span, from_ms, to_ms)
+  part_is_within_capacity(span, capacity, span.from_ms, start)
+  part_is_within_capacity(span, capacity, start, end)
+  part_is_within_capacity(span, capacity, end, span.to_ms)
+}
+
+proof fn part_is_within_capacity(span: Span, capacity: Capacity, from_ms: Int, to_ms: Int) {
+  require span.from_ms <= from_ms <= to_ms <= span.to_ms, span.from_ms < span.to_ms
+  require 0 <= span.bits.low <= capacity * 1000 * (span.to_ms - span.from_ms)
+
+  claim even_part(span, from_ms, to_ms) <= capacity * 1000 * (to_ms - from_ms)
+
+  // Each total is rounded down by less than a bit, and the room between them is a whole number.
+  spec length = span.to_ms - span.from_ms
+  prove even_total(span, to_ms) * length <= span.bits.low * (to_ms - span.from_ms)
+  prove span.bits.low * (from_ms - span.from_ms) < (even_total(span, from_ms) + 1) * length
+  prove span.bits.low * (to_ms - from_ms) <= capacity * 1000 * length * (to_ms - from_ms)
+  prove (even_part(span, from_ms, to_ms) - 1) * length < capacity * 1000 * (to_ms - from_ms) * length
 }
 
 proof fn parts_add_up(span: Span, start_ms: Int, length_ms: Int, intervals: Size) {
