@@ -187,7 +187,8 @@ proof fn part_is_within_capacity(span: Span, capacity: Capacity, from_ms: Int, t
   prove even_total(span, to_ms) * length <= span.bits.low * (to_ms - span.from_ms)
   prove span.bits.low * (from_ms - span.from_ms) < (even_total(span, from_ms) + 1) * length
   prove span.bits.low * (to_ms - from_ms) <= capacity * 1000 * length * (to_ms - from_ms)
-  prove (even_part(span, from_ms, to_ms) - 1) * length < capacity * 1000 * (to_ms - from_ms) * length
+  prove (even_part(span, from_ms, to_ms) - 1) * length
+    < capacity * 1000 * (to_ms - from_ms) * length
 }
 
 proof fn parts_add_up(span: Span, start_ms: Int, length_ms: Int, intervals: Size) {

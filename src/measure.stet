@@ -1,5 +1,5 @@
 // Rebuilds a month of one link's traffic from the monitor's readings.
-part spread, proofs/measure
+part spread, proofs/measure, proofs/spread
 
 import ./align { Span }
 import ./contract { Period }

@@ -7,9 +7,19 @@ const max_spread_intervals = 4
 data Gaps { downloads: List<Span>, uploads: List<Span> }
 
 fn gaps_to_spread(ordered: [Reading], meter: Meter, period: Period) -> Gaps {
+  proved require is_rising(ordered)
+
+  claim are_spread_spans(result.downloads, :download, ordered, meter, period, ordered.size)
+  claim are_spread_spans(result.uploads, :upload, ordered, meter, period, ordered.size)
+
   longest_ms = max_spread_intervals * period.interval_seconds * 1000
   var downloads = List<Span>(), uploads = List<Span>()
   for at in 1..ordered.size {
+    invariant are_spread_spans(downloads, :download, ordered, meter, period, at)
+    invariant are_spread_spans(uploads, :upload, ordered, meter, period, at)
+    invariant every span in downloads { span.to_ms <= ordered[at - 1].at_ms }
+    invariant every span in uploads { span.to_ms <= ordered[at - 1].at_ms }
+
     from_ms = ordered[at - 1].at_ms
     to_ms = ordered[at].at_ms
     traffic = counters.between(meter, ordered[at - 1], ordered[at], longest_ms)
@@ -33,6 +43,205 @@ fn Gaps.sample(self, period: Period, interval: Size) -> Sample? {
 // Returns each interval's likely rates, or none where the spread gaps don't cover all of it. The
 // readings may be in any order, and may repeat.
 pub fn spread(readings: [Reading], meter: Meter, period: Period) -> List<Sample?> {
+  claim result.size == period.intervals
+
   gaps = gaps_to_spread(in_order(readings), meter, period)
   List.filled_by(period.intervals, interval => gaps.sample(period, interval))
+}
+
+// ## What the likely rates guarantee
+
+// Whether two readings would measure something if they were allowed to be four intervals apart, and
+// a counter couldn't go all the way round between them.
+spec fn is_spreadable(earlier: Reading, later: Reading, meter: Meter, period: Period) -> Bool {
+  counters.is_measurable(meter, earlier, later, period.interval_seconds * 4000)
+    and meter.capacity * 125 * (later.at_ms - earlier.at_ms) < 1 << meter.counter_bits
+}
+
+// Whether the gap between these two of the readings is spread.
+spec fn spreads(
+  readings: [Reading],
+  earlier: Reading,
+  later: Reading,
+  meter: Meter,
+  period: Period,
+) -> Bool {
+  opaque
+  are_neighbors(readings, earlier, later) and is_spreadable(earlier, later, meter, period)
+}
+
+// Whether there's a span for each gap that's spread, with just what its counter moved, and no
+// other.
+spec fn are_all_spread_spans(
+  spans: [Span],
+  direction: Direction,
+  readings: [Reading],
+  meter: Meter,
+  period: Period,
+) -> Bool {
+  align.are_sound(spans, meter.capacity)
+    and even.are_in_order(spans)
+    and (every span in spans {
+      span.bits.low == span.bits.high and any earlier in readings {
+        any later in readings {
+          spreads(readings, earlier, later, meter, period)
+            and is_span_of(span, earlier, later, meter, direction)
+        }
+      }
+    })
+    and every earlier in readings {
+      every later in readings {
+        if spreads(readings, earlier, later, meter, period) {
+          any span in spans { is_span_of(span, earlier, later, meter, direction) }
+        }
+      }
+    }
+}
+
+// An interval has likely rates just when spread gaps cover all of it.
+pub proof fn interval_is_spread_if_covered(
+  readings: [Reading],
+  meter: Meter,
+  period: Period,
+  interval: Size,
+) {
+  require interval < period.intervals
+
+  spec from_ms = period.start_of(interval).ms()
+  claim if spread(readings, meter, period) returns found {
+    (found[interval] is not none) == every ms in from_ms..from_ms + period.interval_seconds * 1000 {
+      is_spread_at(readings, meter, period, ms)
+    }
+  }
+
+  if spread(readings, meter, period) returns _ {
+    spread_is_of_all_gaps(:download, readings, meter, period, interval)
+    spread_is_of_all_gaps(:upload, readings, meter, period, interval)
+    spans_have_the_spread_time(
+      spread_spans_of(:download, readings, meter, period),
+      :download,
+      readings,
+      meter,
+      period,
+    )
+    spans_have_the_spread_time(
+      spread_spans_of(:upload, readings, meter, period),
+      :upload,
+      readings,
+      meter,
+      period,
+    )
+  }
+}
+
+spec fn is_spread_at(readings: [Reading], meter: Meter, period: Period, ms: Int) -> Bool {
+  any earlier in readings, later in readings {
+    earlier.at_ms <= ms < later.at_ms and spreads(readings, earlier, later, meter, period)
+  }
+}
+
+// A likely rate is the sum of the spread gaps' parts over the interval's length, rounded down.
+pub proof fn likely_rate_has_every_part(
+  direction: Direction,
+  readings: [Reading],
+  meter: Meter,
+  period: Period,
+  interval: Size,
+) {
+  require interval < period.intervals, spread(readings, meter, period) returns _
+
+  spec spans = spread_spans_of(direction, readings, meter, period)
+  spec from_ms = period.start_of(interval).ms()
+  spec seconds = period.interval_seconds
+  claim are_all_spread_spans(spans, direction, readings, meter, period)
+  claim if spread(readings, meter, period)[interval] is some(rates) {
+    0
+      <= even.bits_in(spans, from_ms, from_ms + seconds * 1000) - flow(rates, direction) * seconds
+      < seconds
+  }
+
+  spread_is_of_all_gaps(direction, readings, meter, period, interval)
+}
+
+// An interval that overlaps the gap in which a router restarted takes nothing from its counters.
+pub proof fn nothing_is_spread_across_a_restart(
+  readings: [Reading],
+  earlier: Reading,
+  later: Reading,
+  meter: Meter,
+  period: Period,
+  interval: Size,
+) {
+  require interval < period.intervals
+  require are_neighbors(readings, earlier, later), counters.shows_restart(earlier, later)
+
+  spec from_ms = period.start_of(interval).ms()
+  claim if spread(readings, meter, period) returns found
+      and earlier.at_ms < from_ms + period.interval_seconds * 1000
+      and later.at_ms > from_ms {
+    found[interval] is none
+  }
+
+  interval_is_spread_if_covered(readings, meter, period, interval)
+  spec ms = max(earlier.at_ms, from_ms)
+  prove if ms < later.at_ms { not is_spread_at(readings, meter, period, ms) }
+}
+
+// A likely rate needs no clamping, since it's within the interval's bounds anyway.
+pub proof fn likely_rate_is_within_bounds(
+  direction: Direction,
+  readings: [Reading],
+  meter: Meter,
+  period: Period,
+  interval: Size,
+) {
+  require interval < period.intervals
+
+  claim if from_readings(readings, meter, period) returns found
+      and spread(readings, meter, period) returns likely
+      and likely[interval] is some(rates) {
+    flow(found.estimate.low[interval], direction) <= flow(rates, direction)
+      and if found.estimate.high[interval] is some(high) {
+        flow(rates, direction) <= flow(high, direction)
+      }
+  }
+
+  if from_readings(readings, meter, period) returns _
+      and spread(readings, meter, period) returns likely
+      and likely[interval] is not none {
+    spans = spread_spans_of(direction, readings, meter, period)
+    measured = spans_of(direction, readings, meter, period)
+    from_ms = period.start_of(interval).ms()
+    estimate_is_of_all_spans(direction, readings, meter, period, interval)
+    spread_is_of_all_gaps(direction, readings, meter, period, interval)
+    covering_spans_include_the_measured(
+      spans, measured, direction, readings, meter, period, interval,
+    )
+    even.rate_is_within_bounds(spans, measured, meter.capacity, from_ms, period.interval_seconds)
+  }
+}
+
+pub proof fn bounds_never_cross(
+  direction: Direction,
+  readings: [Reading],
+  meter: Meter,
+  period: Period,
+  interval: Size,
+) {
+  require interval < period.intervals
+
+  claim if from_readings(readings, meter, period) returns found
+      and found.estimate.high[interval] is some(high) {
+    flow(found.estimate.low[interval], direction) <= flow(high, direction)
+  }
+
+  if from_readings(readings, meter, period) returns _ {
+    estimate_is_of_all_spans(direction, readings, meter, period, interval)
+    align.bounds_never_cross(
+      spans_of(direction, readings, meter, period),
+      meter.capacity,
+      period.start_of(interval).ms(),
+      period.interval_seconds,
+    )
+  }
 }

@@ -1,0 +1,175 @@
+part of measure
+
+spec fn is_spread(ordered: [Reading], at: Int, meter: Meter, period: Period) -> Bool {
+  opaque
+  0 < at < ordered.size and is_spreadable(ordered[at - 1], ordered[at], meter, period)
+}
+
+// Whether there's a span for each spread gap between the first `done` readings, and no other.
+spec fn are_spread_spans(
+  spans: [Span],
+  direction: Direction,
+  ordered: [Reading],
+  meter: Meter,
+  period: Period,
+  done: Int,
+) -> Bool {
+  align.are_sound(spans, meter.capacity)
+    and (every span in spans {
+      span.from_ms < span.to_ms and span.bits.low == span.bits.high
+    })
+    and (every span in spans {
+      any at in 1..ordered.size {
+        is_spread(ordered, at, meter, period)
+          and is_span_of(span, ordered[at - 1], ordered[at], meter, direction)
+      }
+    })
+    and every at in 1..min(done, ordered.size) {
+      if is_spread(ordered, at, meter, period) {
+        any span in spans {
+          is_span_of(span, ordered[at - 1], ordered[at], meter, direction)
+        }
+      }
+    }
+}
+
+proof fn spread_neighbors_are_consecutive(
+  spans: [Span],
+  direction: Direction,
+  readings: [Reading],
+  ordered: [Reading],
+  meter: Meter,
+  period: Period,
+) {
+  require is_rising(ordered)
+  require every reading in ordered { is_trusted(readings, reading) }
+  require every reading in readings {
+    if is_trusted(readings, reading) { ordered.has(reading) }
+  }
+
+  require are_spread_spans(spans, direction, ordered, meter, period, ordered.size)
+
+  claim are_all_spread_spans(spans, direction, readings, meter, period)
+
+  prove every at in 1..ordered.size { are_neighbors(readings, ordered[at - 1], ordered[at]) }
+
+  prove every earlier in readings {
+    every later in readings {
+      if spreads(readings, earlier, later, meter, period) {
+        any span in spans { is_span_of(span, earlier, later, meter, direction) }
+      }
+    }
+  } by {
+    if ordered.find(earlier) is some(i) and ordered.find(later) is some(j) {
+      prove is_trusted(readings, ordered[i + 1])
+    }
+  }
+}
+
+spec fn spread_spans_of(
+  direction: Direction,
+  readings: [Reading],
+  meter: Meter,
+  period: Period,
+) -> [Span] {
+  match direction {
+    :download => gaps_to_spread(in_order(readings), meter, period).downloads
+    :upload => gaps_to_spread(in_order(readings), meter, period).uploads
+  }
+}
+
+proof fn spread_is_of_all_gaps(
+  direction: Direction,
+  readings: [Reading],
+  meter: Meter,
+  period: Period,
+  interval: Size,
+) {
+  require interval < period.intervals, spread(readings, meter, period) returns _
+
+  spec spans = spread_spans_of(direction, readings, meter, period)
+  spec from_ms = period.start_of(interval).ms()
+  claim are_all_spread_spans(spans, direction, readings, meter, period)
+  claim if spread(readings, meter, period)[interval] is some(rates) {
+    even.rate(spans, from_ms, period.interval_seconds) returns _
+      and even.rate(spans, from_ms, period.interval_seconds) is some(rate)
+      and rate == flow(rates, direction)
+  } else {
+    any way: Direction {
+      not even.covers(
+        spread_spans_of(way, readings, meter, period),
+        from_ms,
+        from_ms + period.interval_seconds * 1000,
+      )
+    }
+  }
+
+  spread_neighbors_are_consecutive(spans, direction, readings, in_order(readings), meter, period)
+}
+
+proof fn spans_have_the_spread_time(
+  spans: [Span],
+  direction: Direction,
+  readings: [Reading],
+  meter: Meter,
+  period: Period,
+) {
+  require are_all_spread_spans(spans, direction, readings, meter, period)
+
+  claim every ms: Int {
+    even.is_spanned(spans, ms) == is_spread_at(readings, meter, period, ms)
+  }
+}
+
+proof fn covering_spans_include_the_measured(
+  spans: [Span],
+  measured: [Span],
+  direction: Direction,
+  readings: [Reading],
+  meter: Meter,
+  period: Period,
+  interval: Size,
+) {
+  require are_all_spread_spans(spans, direction, readings, meter, period)
+  require are_all_spans(measured, direction, readings, meter, period)
+
+  spec from_ms = period.start_of(interval).ms()
+  spec to_ms = from_ms + period.interval_seconds * 1000
+  claim if even.covers(spans, from_ms, to_ms) { even.includes(spans, measured, from_ms, to_ms) }
+
+  prove every one in measured, other in spans {
+    if max(one.from_ms, other.from_ms) < min(one.to_ms, other.to_ms) { one == other }
+  } by {
+    overlapping_spans_are_the_same(one, other, direction, readings, meter)
+  }
+
+  prove every span in measured {
+    if even.covers(spans, from_ms, to_ms) and max(span.from_ms, from_ms) < min(span.to_ms, to_ms) {
+      even.is_spanned(spans, max(span.from_ms, from_ms))
+    }
+  }
+}
+
+spec fn is_between_neighbors(
+  span: Span,
+  direction: Direction,
+  readings: [Reading],
+  meter: Meter,
+) -> Bool {
+  any earlier in readings, later in readings {
+    are_neighbors(readings, earlier, later) and is_span_of(span, earlier, later, meter, direction)
+  }
+}
+
+proof fn overlapping_spans_are_the_same(
+  one: Span,
+  other: Span,
+  direction: Direction,
+  readings: [Reading],
+  meter: Meter,
+) {
+  require is_between_neighbors(one, direction, readings, meter),
+    is_between_neighbors(other, direction, readings, meter)
+
+  claim if max(one.from_ms, other.from_ms) < min(one.to_ms, other.to_ms) { one == other }
+}
