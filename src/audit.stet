@@ -29,6 +29,13 @@ pub spec fn is_from_its_readings(evidence: Evidence, period: Period) -> Bool {
     )
 }
 
+pub spec fn is_spread_from_its_readings(evidence: Evidence, period: Period) -> Bool {
+  evidence.readings.size <= Size.max_items()
+    and measure.spread(evidence.readings, evidence.link.meter(), period) returns _
+    and evidence.spread is some(rates)
+    and identical(rates, measure.spread(evidence.readings, evidence.link.meter(), period))
+}
+
 // Whether there's evidence for each of the contract's links, and no other.
 pub spec fn covers(links: [Evidence], terms: Contract, period: Period) -> Bool {
   links.size == terms.links.size and every i in 0..links.size {
@@ -147,6 +154,9 @@ fn Evidence.spread_rates(self) -> [Sample?] {
 }
 
 fn likely_traffic(evidence: Evidence) -> List<Sample> {
+  claim evidence.spread is some(rates)
+    and likely.is_traffic(result, rates, evidence.ours.estimate, evidence.theirs)
+
   likely.traffic(evidence.spread_rates(), evidence.ours.estimate, evidence.theirs)
 }
 
@@ -158,6 +168,12 @@ pub fn estimate(
   invoiced: Centavos,
   margin: Percent,
 ) -> LikelyFindings {
+  proved require covers(links, terms, period)
+  proved require every evidence in links { is_spread_from_its_readings(evidence, period) }
+
+  claim result.bill == billing.bill(terms, period, links.map(evidence => likely_traffic(evidence)))
+  claim result.excess == likely.excess(invoiced, result.bill.charge, margin)
+
   bill = billing.bill(terms, period, links.map(evidence => likely_traffic(evidence)))
   LikelyFindings {
     bill,
@@ -256,6 +272,62 @@ pub proof fn verdict_holds_whatever_was_carried(
   }
 
   billing.carrier_is_never_wrongly_accused(terms, period, estimates, traffic, invoiced)
+}
+
+// Whatever the carrier's samples say, they can't take the likely bill out of the range.
+pub proof fn likely_bill_is_within_the_range(
+  terms: Contract,
+  period: Period,
+  links: [Evidence],
+  invoiced: Centavos,
+  tolerance: Percent,
+  margin: Percent,
+) {
+  require covers(links, terms, period)
+  require every evidence in links { is_spread_from_its_readings(evidence, period) }
+
+  claim if examine(terms, period, links, invoiced, tolerance) returns findings
+      and estimate(terms, period, links, invoiced, margin) returns estimated {
+    findings.judgment.lowest.charge <= estimated.bill.charge <= findings.judgment.highest.charge
+  }
+
+  if estimate(terms, period, links, invoiced, margin) returns _ {
+    traffic = links.map(evidence => likely_traffic(evidence))
+    estimates = links.map(evidence => evidence.ours.estimate)
+    prove every link in 0..links.size {
+      traffic[link].size == period.intervals
+        and peak.is_no_busier(estimates[link].low, traffic[link])
+        and peak.is_within_limits(traffic[link], estimates[link].high)
+    } by {
+      likely_traffic_is_within_estimate(traffic[link], links[link], period)
+    }
+
+    billing.carrier_is_never_wrongly_accused(terms, period, estimates, traffic, invoiced)
+  }
+}
+
+proof fn likely_traffic_is_within_estimate(traffic: [Sample], evidence: Evidence, period: Period) {
+  require is_from_its_readings(evidence, period), is_spread_from_its_readings(evidence, period)
+  require evidence.spread is some(rates)
+    and likely.is_traffic(traffic, rates, evidence.ours.estimate, evidence.theirs)
+
+  spec bounds = evidence.ours.estimate
+  claim traffic.size == period.intervals
+  claim peak.is_no_busier(bounds.low, traffic) and peak.is_within_limits(traffic, bounds.high)
+
+  meter = evidence.link.meter()
+  prove every i in 0..period.intervals {
+    bounds.low[i].download <= traffic[i].download
+      and bounds.low[i].upload <= traffic[i].upload
+      and if bounds.high[i] is some(high) {
+        traffic[i].download <= high.download and traffic[i].upload <= high.upload
+      }
+  } by {
+    measure.likely_rate_is_within_bounds(:download, evidence.readings, meter, period, i)
+    measure.likely_rate_is_within_bounds(:upload, evidence.readings, meter, period, i)
+    measure.bounds_never_cross(:download, evidence.readings, meter, period, i)
+    measure.bounds_never_cross(:upload, evidence.readings, meter, period, i)
+  }
 }
 
 // With or without a tolerance, a carrier's figure that may be true is never listed.

@@ -81,6 +81,9 @@ fn gather(
     result.link == link and audit.is_from_its_readings(result, period)
   }
 
+  claim if succeeds and should_spread { audit.is_spread_from_its_readings(result, period) }
+  claim if not should_spread { measure.spread never called }
+
   // The readings are this port's, and reach a whole gap beyond each end of the month.
   claim if succeeds {
     any Monitor.readings(_, port, from, to) returned fetched {
@@ -159,6 +162,10 @@ fn gather_all(
   should_spread: Bool,
 ) -> List<audit.Evidence> {
   claim if succeeds { audit.covers(result, terms, period) }
+  claim if succeeds and should_spread {
+    every evidence in result { audit.is_spread_from_its_readings(evidence, period) }
+  }
+
   claim if succeeds {
     every evidence in result {
       any gather(_, _, _, gathered, _) returned found {
@@ -212,6 +219,26 @@ fn run(options: Options) -> u8 {
       and any Carrier.invoiced(_, account, month) returned amount {
         account == judged.account and month == options.month and amount == charge
       }
+  }
+
+  // There's a likely bill just when it's asked for, and it's for what was examined.
+  claim before report.text(_, _, _, _, _, shown_likely) {
+    if options.estimate is some(asked) {
+      any audit.examine(judged, judged_period, links, charge, _) returned _ {
+        any audit.estimate(
+          same_terms, same_period, same_links, same_charge, margin,
+        ) returned found {
+          identical(same_terms, judged)
+            and same_period == judged_period
+            and identical(same_links, links)
+            and same_charge == charge
+            and margin == asked
+            and identical(shown_likely, some(found))
+        }
+      }
+    } else {
+      shown_likely is none and audit.estimate never called
+    }
   }
 
   // The exit code is 1 just when the invoice is above the highest bill, and otherwise 4 just when

@@ -133,6 +133,12 @@ fn verdict_line(verdict: Verdict) -> Text {
 }
 
 fn query_line(excess: Centavos?) -> Text {
+  claim if excess is some(amount) {
+    result.starts_with("Worth querying: the invoice is {reais(amount)} above the likely bill,")
+  } else {
+    result.is_empty()
+  }
+
   amount = excess else return ""
   "Worth querying: the invoice is {reais(amount)} above the likely bill, which is only an estimate.\n"
 }
