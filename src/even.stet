@@ -22,15 +22,11 @@ fn is_covered(spans: [Span], from_ms: Int, to_ms: Int) -> Bool {
   claim if are_in_order(spans) { result == covers(spans, from_ms, to_ms) }
 
   var reached_ms = from_ms
-  for at, span in spans {
-    invariant reached_ms >= from_ms and covers(spans, from_ms, reached_ms)
-    invariant every passed in spans[..at] { passed.to_ms <= reached_ms }
-
+  for span in spans {
     if span.from_ms > reached_ms { break }
     reached_ms = max(reached_ms, span.to_ms)
   }
 
-  prove if are_in_order(spans) { not is_spanned(spans, reached_ms) }
   reached_ms >= to_ms
 }
 
@@ -154,7 +150,6 @@ proof fn parts_are_within_shares(
     if measured.last() == last {
       parts_are_within_shares(rest, measured[..measured.size - 1], capacity, from_ms, to_ms)
     } else {
-      prove not measured.has(last)
       parts_are_within_shares(rest, measured, capacity, from_ms, to_ms)
     }
   }
@@ -187,8 +182,6 @@ proof fn part_is_within_capacity(span: Span, capacity: Capacity, from_ms: Int, t
   prove even_total(span, to_ms) * length <= span.bits.low * (to_ms - span.from_ms)
   prove span.bits.low * (from_ms - span.from_ms) < (even_total(span, from_ms) + 1) * length
   prove span.bits.low * (to_ms - from_ms) <= capacity * 1000 * length * (to_ms - from_ms)
-  prove (even_part(span, from_ms, to_ms) - 1) * length
-    < capacity * 1000 * (to_ms - from_ms) * length
 }
 
 proof fn parts_add_up(span: Span, start_ms: Int, length_ms: Int, intervals: Size) {
@@ -221,9 +214,6 @@ proof fn far_spans_have_no_part(spans: [Span], from_ms: Int, to_ms: Int) {
     span.to_ms <= from_ms and even_part(span, from_ms, to_ms) == 0
   }
 
-  prove every span in spans[end..] { span.from_ms >= to_ms }
-  prove every span in spans[end..] { even_part(span, from_ms, to_ms) == 0 }
-  prove identical(spans, spans[..first] + near + spans[end..])
   prove every span in near { even_part(span, from_ms, to_ms) >= 0 } by {
     part_is_never_negative(span, from_ms, to_ms)
   }

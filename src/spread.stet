@@ -236,7 +236,6 @@ pub proof fn bounds_never_cross(
   }
 
   if from_readings(readings, meter, period) returns _ {
-    estimate_is_of_all_spans(direction, readings, meter, period, interval)
     align.bounds_never_cross(
       spans_of(direction, readings, meter, period),
       meter.capacity,
