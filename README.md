@@ -39,6 +39,7 @@ default, and never changes the bills or the verdict.
 | 1 | You were overcharged |
 | 2 | The command line, a setting or the contract is wrong |
 | 3 | A server failed or sent something unusable, an unmeasured link left the invoice unchecked, or the report couldn't be written |
+| 4 | No overcharge can be claimed, but `--estimate` finds the invoice worth querying |
 
 Traffic between two readings may have flowed on either side of an interval's boundary, so **poll on the
 boundaries** for a narrow range. Each second that a reading is off can add a second of full capacity.
@@ -51,6 +52,26 @@ there aren't enough of those, the command exits with 2 and prints no report.
 
 If nothing was measured on a link all month, an invoice that's within the range hasn't been checked, so the
 command exits with 3 and prints no report. One that's outside the range still gets its verdict, with a warning.
+
+## The likely bill
+
+Late or lost polls can leave the range too wide to tell a wrong invoice from a right one. For a best guess, add
+`--estimate PERCENT`, from 0 to 100:
+
+    tmp/main demo/contract.json 2026-12 --estimate 2
+
+The report then has a `Likely` row. If the invoice is more than that percentage above it, the report says
+`Worth querying`, and exits with 4 in place of 0. A table of `Averages` sets the carrier's mean rate against
+yours, for each link and direction, to show whose meter differs and by how much.
+
+**An estimate is no ground for a claim.** It takes the traffic between two readings as even, which it may not
+have been: a short peak is flattened, so an honest invoice can be above the likely bill. Use it to decide when
+to ask the carrier. It never changes the range, the verdict, its amount or the two lists.
+
+Traffic is spread over gaps of up to four intervals, but not across a restart or a doubtful reading, or where
+a counter could have gone all the way round. An interval that isn't wholly covered borrows the carrier's figure,
+kept within your bounds, and is left out of the averages. If a link borrows more intervals than are discarded,
+the report warns that the likely bill relies on the carrier's samples. NOTES.md has the exact rules.
 
 ## The contract
 
@@ -120,15 +141,27 @@ Proved, for any input on which the code returns. `stet prove --list-claims` has 
 - Each of the carrier's figures that's outside those bounds by more than the tolerance is listed once,
   and nothing else is. A figure that such traffic could have had is never listed.
 
+**The likely bill** (src/even.stet, src/spread.stet, src/likely.stet and src/audit.stet)
+- It's never below the lowest defensible bill or above the highest, whatever the carrier's samples say.
+- Just the gaps that meet the three conditions in NOTES.md are spread, each with exactly what its counters
+  moved. A gap's parts add up to that, to the bit. Nothing is spread across a restart.
+- An interval that those gaps cover has the sum of their parts over its length, rounded down. Any other has the
+  carrier's figure, or idle if there's none, or the bound that this is beyond. The likely bill is the
+  contract's bill for those rates.
+- An invoice is worth querying exactly when it's more than the percentage above that, for the whole difference.
+- The range, the verdict and the two lists follow the rules above with or without `--estimate`.
+
 **The command** (src/main.stet and src/report.stet)
 - Every link in the contract is examined, with its own port's readings and its own circuit's samples.
   Readings are asked for from one and a half intervals before the month to as long after it. No complete
   reading or sample for the month that a server sent is lost. Every reading that's examined fits in its
   link's `counter_bits`.
 - Once the report is printed, the exit code is 1 if the invoice is above the highest bill, and otherwise
-  0. A failure after the command line is read exits with 2 or 3, and nothing else exits with 1.
+  4 if it's worth querying and 0 if not. A failure after the command line is read exits with 2 or 3, and
+  nothing else exits with 1.
 - The report has that verdict and its amount, and each bill and peak is put in its own row, with digits
-  that read back as its value.
+  that read back as its value. It has the likely bill just when `--estimate` is given, and the line
+  `Worth querying` follows the verdict whenever the invoice is worth querying.
 - No report is printed after a download has failed, or a verdict has been refused.
 
 Only tested:
@@ -139,12 +172,13 @@ Only tested:
 - The reason that each missing stretch is given, and so finding that a link was outrun.
 - The warnings, exiting with 2 when counters keep outrunning a link, and each refusal's exit code and message.
 - The rest of the report: its heading, the tables' layout, and the printing of its two lists.
+- The averages, the count of borrowed intervals, and that `--estimate` leaves the rest of the report's text alone.
 - That a good run gives a report at all. The proofs don't rule out a panic, since an overflow or an index
   that isn't proved safe is checked at run time. A panic exits with 101.
 
-One test plays a router forward with wraps, restarts and lost polls. Another compares whole runs with a
-model of the rules, on months with bursts, gaps and false samples. A third runs the built program on whole
-months, and compares its bills with those of the true traffic.
+One test plays a router forward with wraps, restarts and lost polls. Two compare whole runs with
+models of the rules and of the estimate, on months with bursts, gaps and false samples. Another runs the built
+program on whole months, and compares its bills with those of the true traffic.
 
 Taken on trust: that the monitor's uptimes and counters are true, as are its times to the millisecond,
 and that no link carries more than its `capacity_mbps`, except in an interval with no upper bound. A mistake

@@ -20,10 +20,10 @@ import ./report
 
 // Checks a month's bandwidth bill against your own routers' counters.
 data Options {
-  contract: cli.File,  // the contract's terms, in JSON
-  month: time.YearMonth,  // the month to check, such as 2026-12
+  contract: cli.File,      // the contract's terms, in JSON
+  month: time.YearMonth,   // the month to check, such as 2026-12
   tolerance: Percent = 0,  // don't list a sample that's off by this much or less
-  estimate: Percent?,  // give a likely bill, and query an invoice that's more than this above it
+  estimate: Percent?,      // give a likely bill, and query an invoice more than this above it
 }
 
 Options is cli.Cli {
