@@ -915,14 +915,15 @@ test "a difference is rounded away from zero, and is never minus nothing" {
 // ## Any likely bill, against a model
 
 type Hour = Int where 0 <= it < 24
-type LostDays = Int where 1 <= it <= 5
+type Stretch = Int where 1 <= it <= 5
 
 // A few odd octets keep the rates from being round.
 type Event =
   | downloaded(Day, Hour, Level, u16)
   | uploaded(Day, Hour, Level, u16)
   | polled(Day, Hour)
-  | lost(Day, LostDays)
+  | outran(Day, Stretch)
+  | lost(Day, Stretch)
   | restarted(Day, Hour)
   | billed(Day, Level, Level)
   | unsampled(Day)
@@ -938,6 +939,8 @@ fn Diary.link(self) -> HourlyLink {
       :downloaded(day, at, level, odd) =>
         link.downloads[hour(day, at)] = level.mbps * 900_000_000 + odd
       :uploaded(day, at, level, odd) => link.uploads[hour(day, at)] = level.mbps * 900_000_000 + odd
+      :outran(day, length) =>
+        link.downloads[hour(day)..hour(min(day + length, 33))].fill(900 * 450_000_000)
       :polled(day, at) => link.polls.push_unique(hour(day, at))
       :lost(day, length) => link.polls.retain(at => not (hour(day) <= at < hour(day + length)))
       :restarted(day, at) => link.restarts.push(hour(day, at))
