@@ -36,7 +36,7 @@ None.
   one that just equals the time since the last reading, since a restart may have come straight after that.
 - If either of a link's counters moves faster than its capacity, that gap is missing in both directions,
   and the report warns of it. If that lasts more than three intervals on end, the contract is taken to
-  be wrong, and the command exits with 2.
+  be wrong, and the command exits with 2. If several links do that, the message names any one of them.
 - Once a link's counters have outrun its capacity in the month, each interval that overlaps any of its
   missing stretches, whatever their reason, has no upper bound for that link, in either direction. Its
   other bounds, and those of other links, are worked out as usual, from the contract's capacity.

@@ -1031,6 +1031,21 @@ fn without_estimate(report: Str) -> Text {
     .join("\n")
 }
 
+// Returns the refusal for each link that has a lasting excess. If there are several, a run gives
+// the one whose download ends first.
+fn lasting_excesses(links: [HourlyLink]) -> List<CommandResult> {
+  List
+    .filled_by(links.size, i => estimate(List.filled(i, steady()) + [links[i]], options: ""))
+    .filter(run => run.stderr.contains("Mbps from"))
+}
+
+test "a lasting excess on two links is refused for one of them" {
+  links = List.filled(2, Diary { polled_at: 0, events: [:outran(1, 4)] }.link())
+  refusals = lasting_excesses(links)
+  expect is_refused_for_capacity(refusals[0], "p0") and is_refused_for_capacity(refusals[1], "p1")
+  expect refusals.has(estimate(links))
+}
+
 type Margin = Int where 0 <= it <= 100
 
 test "the estimate is the model's, and changes nothing else" (
@@ -1057,7 +1072,12 @@ test "the estimate is the model's, and changes nothing else" (
   plain = estimate(links, charge, discarded, directions, options: "")
   run = estimate(links, charge, discarded, directions, options: "--estimate {margin}")
   if plain.exit_code >= 2 {
-    expect run == plain
+    expect if plain.stderr.contains("Mbps from") {
+      lasting_excesses(links).has(run)
+    } else {
+      run == plain
+    }
+
     return
   }
 
