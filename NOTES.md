@@ -1,7 +1,10 @@
 # Notes
 
 ## Open questions
-None.
+- What should the gap across a move be called when no router restarted? The ticket only has a new router.
+  Two ports' counters can't be compared, so it's missing either way, as `the link moved to another port`.
+- Is a port's name blank if it's only spaces? It's taken to be in a contract that has a move. One with no
+  move has to get the same report as it always did, so there only an empty name is refused.
 
 ## Rules that must always hold
 1. Our parallel links are added interval by interval, before anything is discarded.
@@ -19,6 +22,8 @@ None.
 11. Spreading neither makes nor loses traffic, and nothing is spread across a restart.
 12. An estimate never changes the range, the verdict, its amount or the two lists. A run without
     `--estimate` does none of its work.
+13. A link that moved is still one link, and none of its traffic is counted twice.
+14. One port's counters are never compared with another's, so nothing is measured or spread across a move.
 
 ## Other rules
 - The monitor and the carrier have the two JSON APIs in README.md. Any other server needs an adapter.
@@ -49,6 +54,13 @@ None.
   from the lowest bill to the highest then exits with 3 and prints no report, unless something exits with 2.
   The message names the contract's first such link, and the reason for its first stretch. Any other invoice
   gets its report and exit code, and each unmeasured link gets a warning before its others.
+- A link that moved has the readings of `from_port` before `at`, and those of `port` from `at` on, with times
+  compared in whole milliseconds. Their other readings are ignored, even if the monitor sends them unasked.
+- Each of the two ports is only asked for its own part of the time that we need readings for, which reaches
+  one and a half intervals beyond each end of the month. A port that has no part of it isn't asked for.
+- The gap from the old port's last usable reading to the new port's first is always missing. Its reason is a
+  restart or no readings, if the rules above say so, and otherwise the move. It never counts as outrunning.
+- A download that fails names the port that was asked for. All else names a link by its `port`.
 - A reading that's too large for the link's `counter_bits` exits with 2.
 - Disagreements are found for each link and each direction, even a direction that isn't billed.
 - A sample that the carrier lacks isn't a disagreement. It's counted, and is idle in the carrier's row.
