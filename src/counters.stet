@@ -10,8 +10,9 @@ pub type Capacity = Int where 1 <= it <= 1_000_000_000
 
 pub type CounterBits = Int where it == 32 or it == 64, "must be 32 or 64"
 
-// What's needed to make sense of one link's counters.
-pub data Meter { capacity: Capacity, counter_bits: CounterBits }
+// What's needed to make sense of one link's counters. If the link moved, its readings from
+// `moved_ms` on are of another port.
+pub data Meter { capacity: Capacity, counter_bits: CounterBits, moved_ms: Int? = none }
 
 // `uptime` is how long the counters have run since they last restarted.
 pub data Reading { at_ms: Int, uptime_seconds: Size, in_octets: u64, out_octets: u64 }
@@ -20,6 +21,7 @@ pub data Reading { at_ms: Int, uptime_seconds: Size, in_octets: u64, out_octets:
 pub table Doubt | text: Str {
   no_readings   | "no readings"
   restart       | "the router restarted"
+  moved         | "the link moved to another port"
   out_of_step   | "the uptime didn't keep step with the monitor's clock"
   too_fast      | "a counter moved faster than the link can carry"
 }
@@ -83,6 +85,11 @@ fn has_restarted(earlier: Reading, later: Reading) -> Bool {
     or i128(later.uptime_seconds) * 1000 <= later.at_ms - earlier.at_ms
 }
 
+// The uptime can't show a move, since two ports of one router share it.
+fn has_moved(meter: Meter, earlier: Reading, later: Reading) -> Bool {
+  meter.moved_ms is some(moved_ms) and earlier.at_ms < moved_ms <= later.at_ms
+}
+
 // This allows for uptimes in whole seconds, and for a poll that's slow to be answered.
 const max_drift_ms = 5000
 
@@ -128,6 +135,12 @@ pub fn between(meter: Meter, earlier: Reading, later: Reading, max_gap_ms: Int) 
 
   claim if later.at_ms - earlier.at_ms > max_gap_ms { result is :unknown(_) }
 
+  // The difference between two ports' counters never passes for traffic, or for outrunning the
+  // link.
+  claim if spans_move(meter, earlier, later) {
+    result is :unknown(:restart | :no_readings | :moved)
+  }
+
   claim (result is :measured(_, _)) == is_measurable(meter, earlier, later, max_gap_ms)
 
   // What's measured encloses what was carried, and is no wider than the counters leave it.
@@ -141,6 +154,7 @@ pub fn between(meter: Meter, earlier: Reading, later: Reading, max_gap_ms: Int) 
     match doubt {
       :restart => shows_restart(earlier, later)
       :no_readings => later.at_ms - earlier.at_ms > max_gap_ms
+      :moved => spans_move(meter, earlier, later)
       :out_of_step => not are_in_step(earlier, later)
       :too_fast => is_out_of_reach(
         meter,
@@ -154,6 +168,7 @@ pub fn between(meter: Meter, earlier: Reading, later: Reading, max_gap_ms: Int) 
   elapsed_ms = later.at_ms - earlier.at_ms
   if has_restarted(earlier, later) { return :unknown(:restart) }
   if elapsed_ms > max_gap_ms { return :unknown(:no_readings) }
+  if has_moved(meter, earlier, later) { return :unknown(:moved) }
   if not are_in_step(earlier, later) { return :unknown(:out_of_step) }
 
   limit = most_bits(meter.capacity, elapsed_ms)
@@ -175,11 +190,17 @@ pub spec fn shows_restart(earlier: Reading, later: Reading) -> Bool {
     or later.at_ms - later.uptime_seconds * 1000 >= earlier.at_ms
 }
 
-// Whether two readings are close enough, show no restart, are in step, and fit some traffic within
-// capacity.
+// Whether the earlier reading is of the link's old port, and the later one is of its new port.
+pub spec fn spans_move(meter: Meter, earlier: Reading, later: Reading) -> Bool {
+  meter.moved_ms is some(moved_ms) and earlier.at_ms < moved_ms and later.at_ms >= moved_ms
+}
+
+// Whether two readings are close enough, are of one port, show no restart, are in step, and fit
+// some traffic within capacity.
 pub spec fn is_measurable(meter: Meter, earlier: Reading, later: Reading, max_gap_ms: Int) -> Bool {
   ms = later.at_ms - earlier.at_ms
   ms <= max_gap_ms
+    and not spans_move(meter, earlier, later)
     and not shows_restart(earlier, later)
     and are_in_step(earlier, later)
     and not is_out_of_reach(meter, ms, earlier.in_octets, later.in_octets)

@@ -92,3 +92,19 @@ test "a counter can show its very highest value, and no more" {
   expect fast32.can_show(full) and fast64.can_show(Reading { ..full, in_octets: u64.max_value() })
   expect not fast32.can_show(Reading { ..full, out_octets: 4_294_967_296 })
 }
+
+test "two ports' counters aren't compared, whatever they show" {
+  meter = Meter { ..each(slow32, fast64), moved_ms: each(1, 150_000, 300_000) }
+  expect step(meter, 1000, each(5, 1000, 4000), uptime: each(86_700, 999_999)) == :unknown(:moved)
+}
+
+test "readings on the same side of a move are measured" {
+  meter = Meter { ..fast64, moved_ms: each(-1, 0, 300_001) }
+  expect download_bytes(step(meter, 1000, 4000)) == (3000, 3000)
+}
+
+test "a restart or an outage keeps its reason at a move" {
+  meter = Meter { ..fast64, moved_ms: 150_000 }
+  expect step(meter, 1000, 4000, uptime: 150) == :unknown(:restart)
+  expect step(meter, 1000, 4000, seconds: 451) == :unknown(:no_readings)
+}

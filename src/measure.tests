@@ -229,6 +229,12 @@ test "nothing is spread across a restart, a drifting uptime or a counter that ou
   expect spread_out([wide(0), wide(300), doubtful]) == "40/8 - - -"
 }
 
+test "nothing is spread across a move, even if the two ports' counters line up" {
+  moved = Meter { capacity: 100, counter_bits: 64, moved_ms: 450_000 }
+  expect spread_out([0, 300, 600, 900, 1200].map(at => wide(at)), moved) == "40/8 - 40/8 40/8"
+  expect spread_out([0, 300, 900, 1200].map(at => wide(at)), moved) == "40/8 - - 40/8"
+}
+
 // At 100 Mbps, 32 bits go round in 343,597.4 ms.
 test "a wrap is spread, but not a gap in which a counter could go all the way round" {
   expect spread_out(polled_at([0, 300, 600, 900, 1200]), meter) == "40/0 40/0 40/0 40/0"

@@ -86,7 +86,7 @@ test "every link's doubts are reported, however many there are" {
     links,
   })
 
-  expect printed.contains("our counters: 4\n") and printed.contains("Disagreements: 800\n")
+  expect printed.contains("our counters: 5\n") and printed.contains("Disagreements: 1000\n")
   for doubt in Doubt.all {
     expect printed.count("\nport-{doubt.name} ") == 1
       and printed.count("\ncircuit-{doubt.name} ") == 200
