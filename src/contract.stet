@@ -9,23 +9,48 @@ import ./tariff { Tariff }
 
 pub type Name = Text where not it.is_empty(), "can't be blank"
 
+// The monitor has a link's readings under `from_port` before `at`, and under its `port` from then
+// on.
+pub data Move { from_port: Name, at: Moment }
+
 // One of the parallel links. The monitor knows it by its port, and the carrier by its circuit.
-pub data Link { port: Name, circuit: Name, capacity_mbps: Capacity, counter_bits: CounterBits }
+pub data Link {
+  port: Name,
+  circuit: Name,
+  capacity_mbps: Capacity,
+  counter_bits: CounterBits,
+  moved: Move? = none,
+}
 
 pub fn Link.meter(self) -> Meter {
   claim result.capacity == @capacity_mbps and result.counter_bits == @counter_bits
+  claim if @moved is some(move) { result.moved_ms == move.at.ms() } else { result.moved_ms is none }
 
-  Meter { capacity: @capacity_mbps, counter_bits: @counter_bits }
+  Meter {
+    capacity: @capacity_mbps,
+    counter_bits: @counter_bits,
+    moved_ms: @moved.map(move => Int(move.at.ms())),
+  }
+}
+
+fn ports(links: [Link]) -> List<Name> {
+  links.map(link => link.port) + links.filter_map(link => link.moved?.from_port)
 }
 
 fn has_repeats(links: [Link]) -> Bool {
-  Set.of(links.map(link => link.port)).size < links.size
-    or Set.of(links.map(link => link.circuit)).size < links.size
+  names = ports(links)
+  Set.of(names).size < names.size or Set.of(links.map(link => link.circuit)).size < links.size
+}
+
+// A contract with no move has always been allowed a port whose name is only spaces.
+fn has_blank_port(links: [Link]) -> Bool {
+  links.any(link => link.moved is not none) and ports(links).any(name => name.is_blank())
 }
 
 pub type Links = List<Link>
   where not it.is_empty() and not has_repeats(it),
-    "must have at least one link, and no port or circuit twice"
+    "must have at least one link, and no port or circuit twice",
+    not has_blank_port(it), "can't have a blank port"
 
 pub type Percent = Decimal(2) where 0 <= it <= 100
 

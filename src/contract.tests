@@ -54,3 +54,54 @@ test "a link can't be counted twice" {
   repeated = each(sample.replace(`"b"`, `"a"`), sample.replace(`"B"`, `"A"`))
   expect json.decode<Contract>(repeated) fails json.Error { path: "links", .. }
 }
+
+// Gives each link the move with these fields, or none if there aren't any.
+fn with_moves(first: Str, second: Str = "") -> Text {
+  var terms: Text = sample
+  for (circuit, fields) in [(`"A",`, first), (`"B",`, second)] {
+    if not fields.is_empty() {
+      terms = terms.replace(circuit, "{circuit} \"moved\": \{{fields}\},")
+    }
+  }
+
+  terms
+}
+
+fn move_from(port: Str, at: Str = "2026-12-15T12:00:00-03:00") -> Text {
+  "\"from_port\": \"{port}\", \"at\": \"{at}\""
+}
+
+test "a link may have a move" {
+  links = json.decode<Contract>(with_moves(move_from("old"))).links
+  move = links[0].moved else panic("the first link moved")
+  expect move.from_port == "old" and "{move.at}" == "2026-12-15T15:00:00.000Z"
+  expect links[0].meter() == Meter { capacity: 1000, counter_bits: 64, moved_ms: move.at.ms() }
+  expect links[1].moved is none
+}
+
+test "a move needs a port and an RFC 3339 time" {
+  (fields, path) = each(
+    (move_from(""), "links[0].moved.from_port"),
+    (`"at": "2026-12-15T15:00:00Z"`, "links[0].moved.from_port"),
+    (move_from("old", "2026-12-15"), "links[0].moved.at"),
+    (move_from("old", "2026-12-15T12:00:00"), "links[0].moved.at"),
+    (`"from_port": "old"`, "links[0].moved.at"),
+  )
+  expect json.decode<Contract>(with_moves(fields)) fails json.Error(e) and e.path == path
+}
+
+test "a port can't appear twice, whether it's old or new" {
+  repeated = each(
+    with_moves(move_from("a")),
+    with_moves(move_from("b")),
+    with_moves("", move_from("a")),
+    with_moves(move_from("old"), move_from("old", "2020-01-01T00:00:00Z")),
+  )
+  expect json.decode<Contract>(repeated) fails json.Error { path: "links", .. }
+}
+
+test "a name of only spaces is blank, in a contract that has a move" {
+  blank = each(with_moves(move_from(" ")), with_moves(move_from("old")).replace(`"b"`, `" "`))
+  expect json.decode<Contract>(blank) fails json.Error { path: "links", .. }
+  expect json.decode<Contract>(sample.replace(`"b"`, `" "`)).links[1].port == " "
+}
