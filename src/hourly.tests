@@ -7,7 +7,8 @@ import ./peak { Sample }
 
 // Hours count from the midnight that begins November 30th, which is day 0, to the end of January
 // 1st. `downloads` and `uploads` have each hour's octets. `billed` has the days for which the
-// carrier's sample is false or missing.
+// carrier's sample is false or missing. With `moved_at`, the contract says that link 0 moved from
+// old0, and so on.
 pub data HourlyLink {
   capacity_mbps: Int = 500,
   counter_bits: Int = 64,
@@ -16,6 +17,7 @@ pub data HourlyLink {
   polls: List<Int>,
   restarts: List<Int> = [],
   billed: Map<Int, Sample?> = Map(),
+  moved_at: Text? = none,
 }
 
 pub const hours = 33 * 24
@@ -55,8 +57,8 @@ pub fn HourlyLink.sample(self, day: Int) -> Sample? {
   }
 }
 
-fn HourlyLink.readings(self, request: PeerRequest) -> Text {
-  sent = @polls.filter(at => is_asked_for(request, moment(at))).map(at => {
+fn HourlyLink.readings(self, request: PeerRequest, sends_all: Bool) -> Text {
+  sent = @polls.filter(at => sends_all or is_asked_for(request, moment(at))).map(at => {
     restart = @restarts.filter(restarted => restarted <= at).max()
     since = restart else 0
     uptime = (at - since) * 3600 + if restart is none { 1_000_000 } else { 0 }
@@ -82,10 +84,15 @@ fn HourlyLink.samples(self, request: PeerRequest) -> Text {
   "\{\"samples\": [{sent.join(",")}]\}"
 }
 
+fn HourlyLink.move_field(self, number: Int) -> Text {
+  at = @moved_at else return ""
+  ", \"moved\": \{\"from_port\": \"old{number}\", \"at\": \"{at}\"\}"
+}
+
 pub fn contract(links: [HourlyLink], discarded: Size, directions: Str) -> Text {
   listed = List.filled_by(
     links.size,
-    i => "\{\"port\": \"p{i}\", \"circuit\": \"C{i}\", \"capacity_mbps\": {links[i].capacity_mbps}, \"counter_bits\": {links[i].counter_bits}\}",
+    i => "\{\"port\": \"p{i}\", \"circuit\": \"C{i}\", \"capacity_mbps\": {links[i].capacity_mbps}, \"counter_bits\": {links[i].counter_bits}{links[i].move_field(i)}\}",
   )
   """
     \{"account": "vila", "interval_seconds": 86400, "directions": "{directions}",
@@ -93,13 +100,30 @@ pub fn contract(links: [HourlyLink], discarded: Size, directions: Str) -> Text {
     """
 }
 
-pub shared type Hourly { pub links: List<HourlyLink>, pub charge: Text }
+// The ports whose readings aren't simply their link's. The monitor doesn't know one that's none.
+pub type Ports = Map<Text, HourlyLink?>
+
+// With `sends_all`, the monitor ignores the times that it's asked for.
+pub shared type Hourly {
+  pub links: List<HourlyLink>,
+  pub charge: Text,
+  pub ports: Ports = Map(),
+  pub sends_all: Bool = false,
+}
 
 pub Hourly is Peers {
   fn respond(edit self, request: PeerRequest) -> FakeResponse {
     FakeResponse {
       body: match request.route {
-        ["GET", "readings"] => @links[december.link_number(request, "port")].readings(request)
+        ["GET", "readings"] => {
+          name = request.query.get("port") else panic("there's a port")
+          port = match @ports.get(name) {
+            some(known) => known else return FakeResponse { status: 404 }
+            none => @links[december.link_number(request, "port")]
+          }
+
+          port.readings(request, @sends_all)
+        }
         ["GET", "samples"] => @links[december.link_number(request, "circuit")].samples(request)
         ["GET", "invoices"] => "\{\"traffic_charge\": {@charge}\}"
         else => return FakeResponse { status: 404 }

@@ -13,6 +13,7 @@ import web
 import ./audit
 import ./carrier { Carrier }
 import ./contract { Contract, Link, Percent, Period }
+import ./counters { Reading }
 import ./measure
 import ./monitor { Monitor }
 import ./peak { Sample }
@@ -70,6 +71,26 @@ fn connect() -> (Monitor, Carrier) {
   )
 }
 
+fn port_readings(ours: Monitor, port: Str, from: Moment, to: Moment) -> List<Reading> {
+  ours.readings(port, from, to) catch e {
+    fail Failure {
+      exit_code: unfinished,
+      message: "can't get the monitor's readings for {port}: {e}",
+    }
+  }
+}
+
+// If all of the time is on one side of a move, the other port has no day to be asked for.
+fn link_readings(ours: Monitor, link: Link, from: Moment, to: Moment) -> List<Reading> {
+  move = link.moved else return port_readings(ours, link.port, from, to)
+  earlier = port_readings(ours, move.from_port, from, min(move.at, to))
+  later = port_readings(ours, link.port, max(from, move.at), to)
+
+  // The monitor may send more than it was asked for.
+  earlier.filter(reading => reading.at_ms < move.at.ms())
+    + later.filter(reading => reading.at_ms >= move.at.ms())
+}
+
 fn gather(
   ours: Monitor,
   theirs: Carrier,
@@ -109,13 +130,7 @@ fn gather(
 
   // The first and last intervals need the readings just outside the month.
   margin = measure.max_gap(period)
-  readings = ours.readings(link.port, period.start - margin, period.end() + margin) catch e {
-    fail Failure {
-      exit_code: unfinished,
-      message: "can't get the monitor's readings for {link.port}: {e}",
-    }
-  }
-
+  readings = link_readings(ours, link, period.start - margin, period.end() + margin)
   samples = theirs.samples(link.circuit, period) catch e {
     fail Failure {
       exit_code: unfinished,

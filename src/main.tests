@@ -5,7 +5,7 @@ import server/scenarios {
   set_peer, set_peer_behavior, write_file,
 }
 import ./december { December, FakeLink, carrying, is_asked_for, midnight, noon }
-import ./hourly { Hourly, HourlyLink, hour, steady }
+import ./hourly { Hourly, HourlyLink, Ports, hour, steady }
 import ./peak { Sample }
 
 with scenarios
@@ -266,6 +266,16 @@ test "a mistake in the contract is reported before any call is made" {
   (from, to, message) = each(
     (`"per_mbps"`, `"per_mbs"`, "per_mbs"),
     (`"port": "b"`, `"port": "a"`, "no port or circuit twice"),
+    (`"A",`, `"A", "moved": {"from_port": "a", "at": "2026-12-15T15:00:00Z"},`, "twice"),
+    (`"A",`, `"A", "moved": {"from_port": "", "at": "2026-12-15T15:00:00Z"},`, "blank"),
+    (`"A",`, `"A", "moved": {"from_port": "b", "at": "2026-12-15T15:00:00Z"},`, "twice"),
+    (`64}`, `64, "moved": {"from_port": "old", "at": "2026-12-15T15:00:00Z"}}`, "twice"),
+    (
+      `"A",`,
+      `"A", "moved": {"from_port": "old", "at": "2026-12-15"},`,
+      "at must be a date and time",
+    ),
+    (`"A",`, `"A", "moved": {"from_port": "old"},`, "at is needed"),
     (`"counter_bits": 64`, `"counter_bits": 48`, "must be 32 or 64"),
     (`"percent_rounded_down": 5`, `"samples": 112`, "leaves no sample to bill"),
   )
@@ -694,9 +704,11 @@ fn estimate(
   discarded: Size = 1,
   directions: Str = "download",
   options: Str = "--estimate 2",
+  ports: Ports = Map(),
+  sends_all: Bool = false,
 ) -> CommandResult {
   var run = CommandResult {}
-  with Peers = Hourly { links, charge } {
+  with Peers = Hourly { links, charge, ports, sends_all } {
     with_servers(() => {
       write_file("terms.json", hourly.contract(links, discarded, directions))
       run = run_command("terms.json 2026-12 {options}".trim())
@@ -910,6 +922,164 @@ test "a difference is rounded away from zero, and is never minus nothing" {
     (199_999_000, "199.999000 200.000000 +0.00%"),
   )
   expect says(estimate([steady().billed_at(bps)]), "C0 download 31 {row}")
+}
+
+// ## A link that moved
+
+const noon_on_the_15th = "2026-12-15T12:00:00-03:00"
+
+// `link` is what the circuit carried, and the next two are what the monitor has for old0 and p0.
+data Moved { link: HourlyLink, old_port: HourlyLink, new_port: HourlyLink }
+
+// The fiber goes to another port of the same router at this hour. Both ports are polled all month,
+// and download these Mbps while they don't have the link.
+fn replugged(link: HourlyLink, at: Size, old_mbps: Int, new_mbps: Int) -> Moved {
+  var moved = Moved { link, old_port: link, new_port: link }
+  moved.old_port.downloads[at..].fill(old_mbps * 450_000_000)
+  moved.old_port.uploads[at..].fill(0)
+  moved.new_port.downloads[..at].fill(new_mbps * 450_000_000)
+  moved.new_port.uploads[..at].fill(0)
+  moved
+}
+
+// p0 is idle until its router starts at noon on the 15th. From the 16th, old0 has other traffic.
+fn both_polled(link: HourlyLink = steady()) -> Moved {
+  var moved = replugged(link, hour(15, 12), old_mbps: 0, new_mbps: 0)
+  moved.old_port.downloads[hour(16)..].fill(450 * 450_000_000)
+  moved.new_port.restarts.push(hour(15, 12))
+  moved
+}
+
+// The same, but each port is only polled while it has the link.
+fn replaced(link: HourlyLink = steady()) -> Moved {
+  var moved = both_polled(link)
+  moved.old_port.polls.retain(at => at < hour(15, 12))
+  moved.new_port.polls.retain(at => at > hour(15, 12))
+  moved
+}
+
+// The monitor answers 404 for the `unknown` port.
+fn Moved.check(
+  self,
+  at: Str = noon_on_the_15th,
+  charge: Str = "220.00",
+  discarded: Size = 1,
+  options: Str = "",
+  unknown: Str? = none,
+  sends_all: Bool = false,
+) -> CommandResult {
+  var ports: Ports = Map()
+  ports["old0"] = @old_port
+  ports["p0"] = @new_port
+  if unknown is some(name) { ports[name] = none }
+  estimate(
+    [HourlyLink { ..@link, moved_at: at }],
+    charge,
+    discarded,
+    "download",
+    options,
+    ports,
+    sends_all,
+  )
+}
+
+const moved_report = """
+  Account vila, 2026-12, with times in America/Sao_Paulo
+  31 intervals of 86400 s, less the busiest 1
+
+                             Peak Mbps       Bill
+  Lowest defensible         200.000000  R$ 200.00
+  Highest defensible        200.000000  R$ 200.00
+  By the carrier's samples  200.000000  R$ 200.00
+  Invoiced                              R$ 220.00
+
+  Overcharged by at least R$ 20.00, even with every missing interval at full capacity.
+
+  Stretches missing from our counters: 1
+  Port  From                 To                   Why
+  p0    2026-12-15 00:00:00  2026-12-16 00:00:00  the router restarted
+
+  Disagreements: none
+
+  """
+
+test "a link is followed to its new router" {
+  expect replaced().check() == CommandResult { exit_code: 1, stdout: moved_report }
+
+  run = replaced().check(discarded: 0)
+  expect run.exit_code == 0 and has_bills(run, 200, 500)
+}
+
+test "without its move, the first part of the month is missing" {
+  ports: Ports = Map.of_pairs([("p0", some(replaced().new_port))])
+  run = estimate([steady()], "220.00", options: "", ports: ports)
+  expect run.exit_code == 0 and has_bills(run, 200, 500)
+}
+
+test "both ports' peaks count, and are discarded as one link's" {
+  var link = steady(except: [(5, 400), (20, 300)])
+  link.billed[5] = Sample { download: 450_000_000, upload: 0 }
+  run = replaced(link).check()
+  expect has_bills(run, 300, 400) and says(run, "Disagreements: 1 ")
+  expect says(run, "C0 2026-12-05 00:00:00 download 450.000000 400.000000 400.000000")
+  expect has_bills(replaced(link).check(discarded: 2), 200, 300)
+}
+
+test "the ports' other readings are ignored, and one at the move is the new port's" {
+  at = each(noon_on_the_15th, "2026-12-16T03:00:00Z", "2026-12-15T03:00:00.001Z")
+  run = both_polled().check(at, sends_all: each(false, true))
+  expect run == CommandResult { exit_code: 1, stdout: moved_report }
+}
+
+// Readings are needed from noon on November 29th up to noon on January 2nd.
+test "a port is only asked for if some of the time that's needed is its own" {
+  whole = Moved { link: steady(), old_port: steady(), new_port: steady() }
+  (at, unknown, is_needed) = each(
+    ("2026-10-01T00:00:00Z", "old0", false),
+    ("2026-11-29T12:00:00-03:00", "old0", false),
+    ("2026-11-29T12:00:00.001-03:00", "old0", true),
+    ("2027-01-02T11:59:59.999-03:00", "p0", true),
+    ("2027-01-02T12:00:00-03:00", "p0", false),
+    ("2027-02-01T00:00:00Z", "p0", false),
+    ("9999-12-31T23:59:59-03:00", "p0", false),
+  )
+  run = whole.check(at, "200.00", unknown: unknown)
+  if is_needed {
+    expect run.exit_code == 3
+  } else {
+    expect run.exit_code == 0 and has_bills(run, 200, 200) and says(run, "our counters: none")
+  }
+}
+
+test "a download that fails names the port that was asked for" {
+  unknown = each("old0", "p0")
+  run = replaced().check(unknown: unknown)
+  expect run.exit_code == 3 and run.stdout == ""
+  expect run.stderr.starts_with("billcheck: can't get the monitor's readings for {unknown}: ")
+}
+
+test "any other message names the link by its new port" {
+  expect is_refused_for_capacity(replaced(steady(except: [(5, 900), (9, 900)])).check(), "p0")
+  expect is_refused_as_unmeasured(replaced(HourlyLink { ..steady(), polls: [] }).check(), "p0")
+}
+
+test "a link that moved has one likely bill, and one set of averages" {
+  moved = replaced(steady(polled_at: 6).billed_at(220_000_000))
+  run = moved.check(discarded: 2, options: "--estimate 2")
+  expect run.exit_code == 4 and has_bills(run, 75, 325) and is_likely(run, 200)
+  expect says(run, "C0 download 29 220.000000 200.000000 +10.00%")
+  expect run.stdout.count("download") == 1 and not says(run, "Warning")
+}
+
+// If the counters were compared, the 15th would outrun the link, or have 45, 200 or 355 Mbps.
+test "a move within one router is neither traffic nor an outrun capacity" {
+  moved = replugged(steady(), hour(15, 12), old_mbps: 0, new_mbps: each(0, 190, 200, 210))
+  stdout = moved_report.replace("the router restarted", "the link moved to another port")
+  expect moved.check() == CommandResult { exit_code: 1, stdout }
+
+  run = moved.check(charge: "200.00", discarded: 0, options: "--estimate 2")
+  expect run.exit_code == 0 and has_bills(run, 200, 500) and is_likely(run, 200)
+  expect says(run, "C0 download 30 ")
 }
 
 // ## Any likely bill, against a model
