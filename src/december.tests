@@ -5,8 +5,16 @@ import server/scenarios { FakeResponse, PeerRequest, Peers }
 
 // Both lists go by half days, from the midnight that begins November 30th. `rates` has the
 // download in Mbps, and upload is idle. `billed` has the days for which the carrier's sample isn't
-// the truth.
-pub data FakeLink { rates: List<Int>, polls: List<Poll>, billed: Map<Int, Int> = Map() }
+// the truth. If the link has `moved`, it went from port o0 to p0 of the same router, and so on.
+pub data FakeLink {
+  rates: List<Int>,
+  polls: List<Poll>,
+  billed: Map<Int, Int> = Map(),
+  moved: FakeMove? = none,
+}
+
+// `at` counts half days. A port downloads `other_mbps` while it doesn't have the link.
+pub data FakeMove { at: Size, other_mbps: Int }
 
 pub type Poll = answered | absent | restarted
 
@@ -38,10 +46,15 @@ pub fn FakeLink.polled_only(self, days: [Int]) -> FakeLink {
   FakeLink { ..self, polls }
 }
 
-pub fn contract(links: Size, discarded: Size, directions: Str = "download") -> Text {
+fn FakeLink.move_field(self, number: Int) -> Text {
+  move = @moved else return ""
+  ", \"moved\": \{\"from_port\": \"o{number}\", \"at\": \"{moment(move.at)}\"\}"
+}
+
+pub fn contract(links: [FakeLink], discarded: Size, directions: Str = "download") -> Text {
   listed = List.filled_by(
-    links,
-    i => "\{\"port\": \"p{i}\", \"circuit\": \"c{i}\", \"capacity_mbps\": 500, \"counter_bits\": 64\}",
+    links.size,
+    i => "\{\"port\": \"p{i}\", \"circuit\": \"c{i}\", \"capacity_mbps\": 500, \"counter_bits\": 64{links[i].move_field(i)}\}",
   )
   """
     \{"account": "vila", "interval_seconds": 86400, "directions": "{directions}",
@@ -55,7 +68,16 @@ pub fn is_asked_for(request: PeerRequest, at: Moment) -> Bool {
   from <= at < to
 }
 
+fn FakeLink.port_mbps(self, port: Str, half_day: Size) -> Int {
+  if @moved is some(move) and port.starts_with("o") == (half_day >= move.at) {
+    move.other_mbps
+  } else {
+    @rates[half_day]
+  }
+}
+
 fn FakeLink.readings(self, request: PeerRequest) -> Text {
+  port = request.query.get("port") else panic("there's a port")
   var sent = List<Text>(), octets = 5000, uptime = 1_000_000
   for at, poll in @polls {
     if poll is :restarted {
@@ -69,7 +91,7 @@ fn FakeLink.readings(self, request: PeerRequest) -> Text {
       )
     }
 
-    octets += @rates[at] * 125_000 * 43_200
+    octets += @port_mbps(port, at) * 125_000 * 43_200
     uptime += 43_200
   }
 

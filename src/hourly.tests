@@ -24,7 +24,7 @@ pub const hours = 33 * 24
 
 pub fn hour(day: Int, of_day: Int = 0) -> Int { day * 24 + of_day }
 
-fn moment(at: Int) -> Moment {
+pub fn moment(at: Int) -> Moment {
   (time.parse("2026-11-30T03:00:00Z") else panic("that's a time")) + 1h * at
 }
 

@@ -4,7 +4,7 @@ import server/scenarios {
   Behavior, CommandResult, FakeResponse, PeerRequest, Peers, checkpoint, peer_address, run_command,
   set_peer, set_peer_behavior, write_file,
 }
-import ./december { December, FakeLink, carrying, is_asked_for, midnight, noon }
+import ./december { December, FakeLink, FakeMove, carrying, is_asked_for, midnight, noon }
 import ./hourly { Hourly, HourlyLink, Ports, hour, steady }
 import ./peak { Sample }
 
@@ -399,7 +399,7 @@ fn check_december(
   var run = CommandResult {}
   with Peers = December { links, charge } {
     with_servers(() => {
-      write_file("terms.json", december.contract(links.size, discarded, directions))
+      write_file("terms.json", december.contract(links, discarded, directions))
       run = run_command("terms.json 2026-12")
     })
   }
@@ -554,13 +554,15 @@ table Level | mbps: Int {
   flood     | 5000
 }
 
-// A poll that's lost, or that finds a restart, is the one that ends the day. The last two kinds go
-// on until the month ends.
+// A poll that's lost, or that finds a restart, is the one that ends the day. A move is at noon or
+// at the day's end, and has the ports' other traffic. The last two kinds go on until the month
+// ends.
 type Incident =
   | carried(Day, Days, Level)
   | lost(Day)
   | restarted(Day)
   | billed(Day, Level)
+  | moved(Day, is_at_noon: Bool, Level)
   | fell_silent(Day)
   | kept_restarting(Day)
 
@@ -577,6 +579,10 @@ fn link_with(incidents: [Incident]) -> FakeLink {
       :lost(day) => link.polls[midnight(day + 1)] = :absent
       :restarted(day) => link.polls[midnight(day + 1)] = :restarted
       :billed(day, level) => link.billed[day] = level.mbps
+      :moved(day, is_at_noon, other) => link.moved = FakeMove {
+        at: if is_at_noon { noon(day) } else { midnight(day + 1) },
+        other_mbps: other.mbps,
+      }
       :fell_silent(first) => for day in first..=31 { link.polls[midnight(day + 1)] = :absent }
       :kept_restarting(first) => for day in first..=31 {
         link.polls[midnight(day + 1)] = :restarted
@@ -592,8 +598,14 @@ fn days() -> List<Int> { List.filled_by(31, i => i + 1) }
 // The model is for links that are only polled at midnight, so a day is either measured or missing.
 fn FakeLink.mbps(self, day: Int) -> Int { @rates[midnight(day)] }
 
+fn FakeLink.moves_on(self, day: Int) -> Bool {
+  @moved is some(move) and midnight(day) < move.at <= midnight(day + 1)
+}
+
 fn FakeLink.is_counted(self, day: Int) -> Bool {
-  @polls[midnight(day)] is not :absent and @polls[midnight(day + 1)] is :answered
+  @polls[midnight(day)] is not :absent
+    and @polls[midnight(day + 1)] is :answered
+    and not @moves_on(day)
 }
 
 fn FakeLink.is_outrun_on(self, day: Int) -> Bool { @is_counted(day) and @mbps(day) > 500 }
@@ -603,6 +615,7 @@ fn FakeLink.is_unmeasured(self) -> Bool { not days().any(day => @is_measured(day
 
 // The reason for the first missing stretch of a link that's unmeasured and wasn't outrun.
 fn FakeLink.first_doubt(self) -> Str {
+  if @moves_on(1) and @polls[midnight(2)] is :answered { return "the link moved to another port" }
   next_poll = @polls[midnight(2)..].first_where(poll => poll is not :absent)
   if next_poll == :restarted { "the router restarted" } else { "no readings" }
 }
@@ -1099,7 +1112,10 @@ type Event =
   | unsampled(Day)
 
 type Events = List<Event> where it.size <= 8
-data Diary { polled_at: Hour, events: Events }
+
+// The two levels are the ports' other traffic.
+data Replug { day: Day, at: Hour, old_level: Level, new_level: Level }
+data Diary { polled_at: Hour, events: Events, replug: Replug? = none }
 type Diaries = List<Diary> where 1 <= it.size <= 2
 
 fn Diary.link(self) -> HourlyLink {
@@ -1123,11 +1139,30 @@ fn Diary.link(self) -> HourlyLink {
   }
 
   link.polls.sort()
+  link.moved_at = @replug.map(move => "{hourly.moment(hour(move.day, move.at))}")
   link
 }
 
+fn ports_of(diaries: [Diary]) -> Ports {
+  var ports: Ports = Map()
+  for i, diary in diaries {
+    move = diary.replug else continue
+    moved =
+      replugged(diary.link(), hour(move.day, move.at), move.old_level.mbps, move.new_level.mbps)
+    ports["old{i}"] = moved.old_port
+    ports["p{i}"] = moved.new_port
+  }
+
+  ports
+}
+
 // The model looks at the true traffic, and reads no counter. `bits` has download and then upload.
-data Gap { from: Int, to: Int, bits: [Int; 2], has_restart: Bool }
+// A gap is broken by a restart or a move.
+data Gap { from: Int, to: Int, bits: [Int; 2], is_broken: Bool }
+
+fn HourlyLink.is_on_old_port(self, at: Int) -> Bool {
+  @moved_at is some(text) and time.parse(text) is some(moved) and hourly.moment(at) < moved
+}
 
 const bits_an_hour = 500_000_000 * 3600
 
@@ -1135,18 +1170,19 @@ fn HourlyLink.gaps(self) -> List<Gap> {
   List.filled_by(max(@polls.size - 1, 0), i => {
     (from, to) = (@polls[i], @polls[i + 1])
     bits = [@downloads[from..to].sum() * 8, @uploads[from..to].sum() * 8]
-    Gap { from, to, bits, has_restart: @restarts.any(at => from <= at <= to) }
+    has_move = @is_on_old_port(from) != @is_on_old_port(to)
+    Gap { from, to, bits, is_broken: has_move or @restarts.any(at => from <= at <= to) }
   })
 }
 
 fn Gap.hours(self) -> Int { @to - @from }
 fn Gap.hours_on(self, day: Int) -> Int { max(min(@to, hour(day + 1)) - max(@from, hour(day)), 0) }
 fn Gap.is_too_fast(self) -> Bool { @bits.any(bits => bits > bits_an_hour * @hours()) }
-fn Gap.is_spread(self) -> Bool { @hours() <= 96 and not @has_restart and not @is_too_fast() }
+fn Gap.is_spread(self) -> Bool { @hours() <= 96 and not @is_broken and not @is_too_fast() }
 fn Gap.is_measured(self) -> Bool { @hours() <= 36 and @is_spread() }
 
 fn Gap.outruns(self) -> Bool {
-  @hours() <= 36 and not @has_restart and @is_too_fast() and days().any(day => @hours_on(day) > 0)
+  @hours() <= 36 and not @is_broken and @is_too_fast() and days().any(day => @hours_on(day) > 0)
 }
 
 fn Gap.part_on(self, day: Int, way: Int) -> Int {
@@ -1203,17 +1239,20 @@ fn without_estimate(report: Str) -> Text {
 
 // Returns the refusal for each link that has a lasting excess. If there are several, a run gives
 // the one whose download ends first.
-fn lasting_excesses(links: [HourlyLink]) -> List<CommandResult> {
+fn lasting_excesses(diaries: [Diary]) -> List<CommandResult> {
   List
-    .filled_by(links.size, i => estimate(List.filled(i, steady()) + [links[i]], options: ""))
+    .filled_by(diaries.size, i => {
+      alone = List.filled(i, Diary { polled_at: 0, events: [] }) + [diaries[i]]
+      estimate(alone.map(diary => diary.link()), options: "", ports: ports_of(alone))
+    })
     .filter(run => run.stderr.contains("Mbps from"))
 }
 
 test "a lasting excess on two links is refused for one of them" {
-  links = List.filled(2, Diary { polled_at: 0, events: [:outran(1, 4)] }.link())
-  refusals = lasting_excesses(links)
+  diaries = List.filled(2, Diary { polled_at: 0, events: [:outran(1, 4)] })
+  refusals = lasting_excesses(diaries)
   expect is_refused_for_capacity(refusals[0], "p0") and is_refused_for_capacity(refusals[1], "p1")
-  expect refusals.has(estimate(links))
+  expect refusals.has(estimate(diaries.map(diary => diary.link())))
 }
 
 type Margin = Int where 0 <= it <= 100
@@ -1239,11 +1278,12 @@ test "the estimate is the model's, and changes nothing else" (
   excess = centavos * margin / 100 + Int(is_above)
   charge = with_point(centavos + excess, 2)
   directions = if is_summed { "sum" } else { "download" }
-  plain = estimate(links, charge, discarded, directions, options: "")
-  run = estimate(links, charge, discarded, directions, options: "--estimate {margin}")
+  ports = ports_of(diaries)
+  plain = estimate(links, charge, discarded, directions, options: "", ports: ports)
+  run = estimate(links, charge, discarded, directions, options: "--estimate {margin}", ports: ports)
   if plain.exit_code >= 2 {
     expect if plain.stderr.contains("Mbps from") {
-      lasting_excesses(links).has(run)
+      lasting_excesses(diaries).has(run)
     } else {
       run == plain
     }
