@@ -48,10 +48,10 @@ def true_bill(links, directions, interval):
     return math.floor(500 * 250 + max(mbps - 500, 0) * 400 + Fraction(1, 2))
 
 
-def check(links, centavos, **terms):
+def check(links, centavos, old_ports=(), **terms):
     """Returns the exit code, and the lowest and highest bill. The carrier's samples are all true."""
     pathlib.Path("contract.json").write_text(json.dumps({**TERMS, "links": [link.terms for link in links], **terms}))
-    result = demo.run(os.environ["PROGRAM"], "contract.json", links, centavos / 100, int(os.environ["PORT"]))
+    result = demo.run(os.environ["PROGRAM"], "contract.json", [*links, *old_ports], centavos / 100, int(os.environ["PORT"]))
     assert "Disagreements: none" in result.stdout, result
     whole, millionths = re.search(r"By the carrier's samples +(\d+)\.(\d{6}) ", result.stdout).groups()
     assert int(whole + millionths) == carriers_peak(links, {**TERMS, **terms}["directions"]), result
@@ -114,3 +114,20 @@ for invoiced, options, code in (owed * 1.1, [], 0), (owed * 1.1, ["--estimate", 
 reais, cents = re.search(r"Likely .* R\$ (\d+)\.(\d\d)\n", result.stdout).groups()
 assert owed * 0.99 < int(reais + cents) < owed * 1.01, (reais, cents, owed)
 assert re.findall(r"load .* ([+-]\d+\.\d\d)%\n", result.stdout) == ["+0.00"] * 4, result
+
+# One link's fiber goes to another port of the same router, and both ports are polled all month. Only the
+# interval of the move is missing, so an invoice that's 10% too high is caught.
+links = make_links(2, 300, every=300)
+moved, at = links[0], 14 * 86_400 + 43_300
+old = demo.Link({**moved.terms, "port": "old", "circuit": "other"}, busiest_hour=3, seed=9)
+old.poll(every=300)
+own, other = moved.readings, old.readings
+old.readings = [reading for reading in own if reading[0] < at] + [reading for reading in other if reading[0] >= at]
+moved.readings = [reading for reading in other if reading[0] < at] + [
+    (second, {**fields, "in_octets": fields["in_octets"] + 10**9}) for second, fields in own if second >= at
+]
+moved.terms["moved"] = {"from_port": "old", "at": demo.stamp(at)}
+owed = true_bill(links, "busier_peak", 300)
+for invoiced, expected in (owed, 0), (round(owed * 1.1), 1):
+    code, low, high = check(links, invoiced, old_ports=[old])
+    assert code == expected and owed * 0.999 < low <= owed <= high < owed * 1.001, (code, low, owed, high)
