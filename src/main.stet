@@ -82,6 +82,49 @@ fn port_readings(ours: Monitor, port: Str, from: Moment, to: Moment) -> List<Rea
 
 // If all of the time is on one side of a move, the other port has no day to be asked for.
 fn link_readings(ours: Monitor, link: Link, from: Moment, to: Moment) -> List<Reading> {
+  claim if succeeds and link.moved is none {
+    any Monitor.readings(_, port, start, end) returned fetched {
+      port == link.port and start == from and end == to and identical(fetched, result)
+    }
+  }
+
+  // These are the old port's readings from before the move, and the new port's from then on.
+  claim if succeeds and link.moved is some(moved) {
+    any Monitor.readings(_, old_port, old_start, old_end) returned old_readings {
+      any Monitor.readings(_, new_port, new_start, new_end) returned new_readings {
+        old_port == moved.from_port
+          and old_start == from
+          and old_end == min(to, moved.at)
+          and new_port == link.port
+          and new_start == max(moved.at, from)
+          and new_end == to
+          and every reading: Reading {
+            result.has(reading)
+              == if reading.at_ms < moved.at.ms() {
+                old_readings.has(reading)
+              } else {
+                new_readings.has(reading)
+              }
+          }
+      }
+    }
+  }
+
+  // No port is asked about a time that isn't needed, or when it didn't have the link.
+  claim before Monitor.readings(_, port, start, end) {
+    every moment: Moment {
+      if start <= moment < end {
+        from <= moment < to
+          and port
+            == if link.moved is some(moved) and moment < moved.at {
+              moved.from_port
+            } else {
+              link.port
+            }
+      }
+    }
+  }
+
   move = link.moved else return port_readings(ours, link.port, from, to)
   earlier = port_readings(ours, move.from_port, from, min(move.at, to))
   later = port_readings(ours, link.port, max(from, move.at), to)
@@ -105,10 +148,10 @@ fn gather(
   claim if succeeds and should_spread { audit.is_spread_from_its_readings(result, period) }
   claim if not should_spread { measure.spread never called }
 
-  // The readings are this port's, and reach a whole gap beyond each end of the month.
+  // The readings are this link's, and reach a whole gap beyond each end of the month.
   claim if succeeds {
-    any Monitor.readings(_, port, from, to) returned fetched {
-      port == link.port
+    any link_readings(_, followed, from, to) returned fetched {
+      followed == link
         and identical(fetched, result.readings)
         and from <= period.start - 1500ms * period.interval_seconds
         and to >= period.end() + 1500ms * period.interval_seconds

@@ -359,6 +359,25 @@ pub proof fn blind_spots_are_the_unmeasured_time(
   }
 }
 
+// Whatever the two ports' counters show, all the time between their readings is missing.
+pub proof fn nothing_is_measured_across_a_move(
+  readings: [Reading],
+  earlier: Reading,
+  later: Reading,
+  meter: Meter,
+  period: Period,
+  ms: Int,
+) {
+  require are_neighbors(readings, earlier, later), counters.spans_move(meter, earlier, later)
+  require earlier.at_ms <= ms < later.at_ms, is_in_period(period, ms)
+
+  claim if from_readings(readings, meter, period) returns found {
+    is_blind_at(found.blind_spots, ms)
+  }
+
+  blind_spots_are_the_unmeasured_time(readings, meter, period, ms)
+}
+
 // Any measured time in the month is enough, and none outside it counts.
 pub proof fn unmeasured_link_was_never_measured(readings: [Reading], meter: Meter, period: Period) {
   claim if from_readings(readings, meter, period) returns found {

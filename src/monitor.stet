@@ -35,6 +35,7 @@ pub fn Monitor.readings(self, port: Str, from: Moment, to: Moment) -> List<Readi
   claim if succeeds { web.Client.get_json never failed }
 
   claim if succeeds { web.Client.get_json.calls.size == days.split(from, to).size }
+  claim if from >= to { succeeds and web.Client.get_json never called }
 
   // No complete poll that was sent is lost, and no reading is made up.
   claim if succeeds {

@@ -163,8 +163,9 @@ pub proof fn likely_rate_has_every_part(
   spread_is_of_all_gaps(direction, readings, meter, period, interval)
 }
 
-// An interval that overlaps the gap in which a router restarted takes nothing from its counters.
-pub proof fn nothing_is_spread_across_a_restart(
+// An interval that overlaps the gap in which a router restarted, or the link moved, takes nothing
+// from its counters.
+pub proof fn nothing_is_spread_across_a_restart_or_move(
   readings: [Reading],
   earlier: Reading,
   later: Reading,
@@ -173,7 +174,8 @@ pub proof fn nothing_is_spread_across_a_restart(
   interval: Size,
 ) {
   require interval < period.intervals
-  require are_neighbors(readings, earlier, later), counters.shows_restart(earlier, later)
+  require are_neighbors(readings, earlier, later)
+  require counters.shows_restart(earlier, later) or counters.spans_move(meter, earlier, later)
 
   spec from_ms = period.start_of(interval).ms()
   claim if spread(readings, meter, period) returns found
