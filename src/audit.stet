@@ -326,6 +326,8 @@ proof fn likely_traffic_is_within_estimate(traffic: [Sample], evidence: Evidence
     measure.likely_rate_is_within_bounds(:download, evidence.readings, meter, period, i)
     measure.likely_rate_is_within_bounds(:upload, evidence.readings, meter, period, i)
     measure.bounds_never_cross(:download, evidence.readings, meter, period, i)
+
+    // A borrowed upload is kept between its own bounds, just as a download is.
     measure.bounds_never_cross(:upload, evidence.readings, meter, period, i)
   }
 }

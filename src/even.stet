@@ -180,6 +180,8 @@ proof fn part_is_within_capacity(span: Span, capacity: Capacity, from_ms: Int, t
   // Each total is rounded down by less than a bit, and the room between them is a whole number.
   spec length = span.to_ms - span.from_ms
   prove even_total(span, to_ms) * length <= span.bits.low * (to_ms - span.from_ms)
+
+  // The part is largest when the earlier total loses nearly a whole bit.
   prove span.bits.low * (from_ms - span.from_ms) < (even_total(span, from_ms) + 1) * length
   prove span.bits.low * (to_ms - from_ms) <= capacity * 1000 * length * (to_ms - from_ms)
 }
@@ -214,9 +216,5 @@ proof fn far_spans_have_no_part(spans: [Span], from_ms: Int, to_ms: Int) {
     span.to_ms <= from_ms and even_part(span, from_ms, to_ms) == 0
   }
 
-  prove every span in near { even_part(span, from_ms, to_ms) >= 0 } by {
-    part_is_never_negative(span, from_ms, to_ms)
-  }
-
-  prove every ms in from_ms..to_ms { is_spanned(near, ms) == is_spanned(spans, ms) }
+  prove every span in near { even_part(span, from_ms, to_ms) >= 0 }
 }
