@@ -68,7 +68,7 @@ yours, for each link and direction, to show whose meter differs and by how much.
 have been: a short peak is flattened, so an honest invoice can be above the likely bill. Use it to decide when
 to ask the carrier. It never changes the range, the verdict, its amount or the two lists.
 
-Traffic is spread over gaps of up to four intervals, but not across a restart or a doubtful reading, or where
+Traffic is spread over gaps of up to four intervals, but not across a restart, a move or a doubtful reading, or where
 a counter could have gone all the way round. An interval that isn't wholly covered borrows the carrier's figure,
 kept within your bounds, and is left out of the averages. If a link borrows more intervals than are discarded,
 the report warns that the likely bill relies on the carrier's samples. NOTES.md has the exact rules.
@@ -85,7 +85,23 @@ See [demo/contract.json](demo/contract.json).
 | `directions` | `download`, `upload`, `sum` (both, added in each interval), `busier_interval` (the busier one in each interval) or `busier_peak` (the higher of their two peaks) |
 | `discard` | `{"percent_rounded_down": 5}`, `{"percent_rounded_up": 5}` or `{"samples": 446}` |
 | `price` | `per_mbps`, in reais. Optionally `commit_mbps`, which is paid for even if unused, `burst_per_mbps` for what's above that, and `round_up_to_mbps` |
-| `links` | For each parallel link, the monitor's `port`, the carrier's `circuit`, the port's line speed as `capacity_mbps`, and `counter_bits` (32 or 64) |
+| `links` | For each parallel link, the monitor's `port`, the carrier's `circuit`, the port's line speed as `capacity_mbps`, and `counter_bits` (32 or 64). Optionally `moved`, as below |
+
+### A link that moved
+
+If you replace a router, or plug the fiber into another port, the monitor files the link's readings under a new
+name. Make that its `port`, and add the old name and the time of the move to the link:
+
+    "moved": {"from_port": "old0", "at": "2026-12-15T12:00:00-03:00"}
+
+The link's readings are then those of `from_port` before `at`, and those of `port` from `at` on. It keeps its
+circuit, capacity and counter width, and goes by `port` everywhere, except that a failed download names the port
+that was asked for. Both fields are needed, and `at` is an RFC 3339 time. No port's name may be blank or appear
+twice in the contract, whether as `port` or as `from_port`.
+
+Two ports' counters can't be compared, even on one router, so the time from the old port's last reading to the new
+port's first is always missing. You can leave a move in the contract. Readings are needed for the month and one and
+a half intervals on each side of it, and if all of that is on one side of `at`, the other port isn't asked for.
 
 ## The servers
 
@@ -113,8 +129,8 @@ Proved, for any input on which the code returns. `stet prove --list-claims` has 
 **From the readings to the verdict** (src/audit.stet)
 - Take any traffic within capacity that would have produced the readings, and put each missing interval
   anywhere from idle to full. Its bill is between the lowest and the highest, and an overcharge that's
-  claimed holds for it. That covers readings in any order, with any wraps, restarts and outages. Each
-  link's rate in an interval is taken in whole bits a second, rounded either way.
+  claimed holds for it. That covers readings in any order, with any wraps, restarts, outages and moves.
+  Each link's rate in an interval is taken in whole bits a second, rounded either way.
 - That still holds if a link that was found to be outrun carried any amount above our lower bound, in each
   interval that it misses any of.
 - A bill adds the links interval by interval, discards exactly the contract's number of samples in the
@@ -126,9 +142,10 @@ Proved, for any input on which the code returns. `stet prove --list-claims` has 
 
 **Each interval's bounds** (src/counters.stet, src/align.stet and src/measure.stet)
 - Nothing is measured across a restart, however soon after a reading it came.
+- Nothing is measured across a move, and that gap never counts as outrunning the link. No time is measured twice.
 - Nor is anything measured between two readings that are too far apart, or while the uptime stands still
   for a second, or gains or loses six seconds on the monitor's clock, as it does around a stale reading.
-- Two neighbors that are close enough, with true uptimes of a second or more and no restart between them,
+- Two neighbors that are close enough, with true uptimes of a second or more and no restart or move between them,
   are measured unless no traffic within capacity explains them. A reading is only left out if it's
   incomplete, or another for the same time differs.
 - The missing stretches are just the time in the month that isn't measured. An interval has no upper bound
@@ -144,7 +161,7 @@ Proved, for any input on which the code returns. `stet prove --list-claims` has 
 **The likely bill** (src/even.stet, src/spread.stet, src/likely.stet and src/audit.stet)
 - It's never below the lowest defensible bill or above the highest, whatever the carrier's samples say.
 - Just the gaps that meet the three conditions in NOTES.md are spread, each with exactly what its counters
-  moved. A gap's parts add up to that, to the bit. Nothing is spread across a restart.
+  moved. A gap's parts add up to that, to the bit. Nothing is spread across a restart or a move.
 - An interval that those gaps cover has the sum of their parts over its length, rounded down. Any other has the
   carrier's figure, or idle if there's none, or the bound that this is beyond. The likely bill is the
   contract's bill for those rates.
@@ -154,8 +171,10 @@ Proved, for any input on which the code returns. `stet prove --list-claims` has 
 **The command** (src/main.stet and src/report.stet)
 - Every link in the contract is examined, with its own port's readings and its own circuit's samples.
   Readings are asked for from one and a half intervals before the month to as long after it. No complete
-  reading or sample for the month that a server sent is lost. Every reading that's examined fits in its
-  link's `counter_bits`.
+  reading or sample that a server sent for the link and the month is lost. Every reading that's examined fits
+  in its link's `counter_bits`.
+- A link that moved has just the old port's readings from before the move, and the new port's from then on, in
+  whole milliseconds. A port that has none of the time that's needed gets no request.
 - Once the report is printed, the exit code is 1 if the invoice is above the highest bill, and otherwise
   4 if it's worth querying and 0 if not. A failure after the command line is read exits with 2 or 3, and
   nothing else exits with 1.
@@ -165,8 +184,8 @@ Proved, for any input on which the code returns. `stet prove --list-claims` has 
 - No report is printed after a download has failed, or a verdict has been refused.
 
 Only tested:
-- Reading the contract and the servers' JSON, the address that each request goes to and which day it asks
-  for, and where the month begins and ends.
+- Reading the contract and the servers' JSON, refusing a blank or repeated port, the address that each request
+  goes to and which day it asks for, and where the month begins and ends.
 - That in an interval that's partly measured, or whose readings miss its boundaries, the bounds are as
   narrow as the measurements allow. Their formula is proved, and a test tries all the traffic of a tiny link.
 - The reason that each missing stretch is given, and so finding that a link was outrun.
@@ -177,11 +196,12 @@ Only tested:
   that isn't proved safe is checked at run time. A panic exits with 101.
 
 One test plays a router forward with wraps, restarts and lost polls. Two compare whole runs with
-models of the rules and of the estimate, on months with bursts, gaps and false samples. Another runs the built
+models of the rules and of the estimate, on months with bursts, gaps, moves and false samples. Another runs the built
 program on whole months, and compares its bills with those of the true traffic.
 
-Taken on trust: that the monitor's uptimes and counters are true, as are its times to the millisecond,
-and that no link carries more than its `capacity_mbps`, except in an interval with no upper bound. A mistake
-in those is only noticed where the readings contradict it, so a monitor whose clock is always off by the same
-amount isn't. Even on a link that was outrun, the capacity still decides how often a counter may have wrapped,
-and how much of a measured stretch fits on each side of an interval's boundary.
+Taken on trust: that the monitor's uptimes and counters are true, as are its times to the millisecond, that
+the contract has each move at its true time, and that no link carries more than its `capacity_mbps`, except in
+an interval with no upper bound. A mistake in those is only noticed where the readings contradict it, so a
+monitor whose clock is always off by the same amount isn't. Even on a link that was outrun, the capacity still
+decides how often a counter may have wrapped, and how much of a measured stretch fits on each side of an
+interval's boundary.
