@@ -124,7 +124,9 @@ Times are RFC 3339. Each call covers at most a day, from `from` up to but not in
 
 ## What's proved, and what's only tested
 
-Proved, for any input on which the code returns. `stet prove --list-claims` has the exact wording.
+These rules are proved for any input on which the code returns. What's only tested, and what's taken on trust,
+come after them. `stet prove --list-claims` has the exact wording. A link is *outrun* if its counters moved faster
+than its `capacity_mbps` allows.
 
 **From the readings to the verdict** (src/audit.stet)
 - Take any traffic within capacity that would have produced the readings, and put each missing interval
@@ -137,34 +139,35 @@ Proved, for any input on which the code returns. `stet prove --list-claims` has 
   contract's directions, and prices the busiest one left, to the nearest centavo. The lowest and highest
   bills are those of the intervals' lower and upper bounds, and the carrier's row is that of its samples.
   An interval with no upper bound counts as the busiest, and there's no verdict if it can't be discarded.
-- An invoice is only called within the range if every link was measured at some time in the month. If they
-  all were, and there's a highest bill, the verdict isn't refused.
+- An invoice is only called within the range if every link was measured at some time in the month. A link that
+  was measured is never refused as unmeasured.
 
 **Each interval's bounds** (src/counters.stet, src/align.stet and src/measure.stet)
 - Nothing is measured across a restart, however soon after a reading it came.
-- Nothing is measured across a move, and that gap never counts as outrunning the link. No time is measured twice.
-- Nor is anything measured between two readings that are too far apart, or while the uptime stands still
-  for a second, or gains or loses six seconds on the monitor's clock, as it does around a stale reading.
-- Two neighbors that are close enough, with true uptimes of a second or more and no restart or move between them,
-  are measured unless no traffic within capacity explains them. A reading is only left out if it's
-  incomplete, or another for the same time differs.
+- Nothing is measured across a move, and no time is measured twice.
+- Nothing is measured between readings that are more than one and a half intervals apart. Nor is it while the
+  uptime stands still for a second, or gains or loses six seconds on the monitor's clock, as around a stale reading.
+- Any other two neighboring readings are measured, if their uptimes are true and at least a second, and some
+  traffic within capacity explains them. A link's reading is only left out if it's incomplete, or another for the
+  same time differs.
 - The missing stretches are just the time in the month that isn't measured. An interval has no upper bound
-  exactly when it overlaps one, and one of that link's stretches has outrunning it as its reason.
+  exactly when it overlaps one, on a link that was found to be outrun.
 - An interval in which nothing was measured goes from idle to full capacity, if it has an upper bound.
 - If an interval has a reading on each boundary and is measured throughout, by readings too close together
   for a counter to go all the way round, its bounds are at most one bit a second apart.
 
 **Disagreements** (src/compare.stet)
 - Each of the carrier's figures that's outside those bounds by more than the tolerance is listed once,
-  and nothing else is. A figure that such traffic could have had is never listed.
+  and nothing else is. A figure is never listed if traffic within capacity could have produced both it and the readings.
 
 **The likely bill** (src/even.stet, src/spread.stet, src/likely.stet and src/audit.stet)
 - It's never below the lowest defensible bill or above the highest, whatever the carrier's samples say.
-- Just the gaps that meet the three conditions in NOTES.md are spread, each with exactly what its counters
-  moved. A gap's parts add up to that, to the bit. Nothing is spread across a restart or a move.
+- A gap between readings is spread exactly when it's at most four intervals long, it's measured or would be but
+  for its length, and a counter can't go all the way round in it. Its parts add up to what its counters moved,
+  to the bit. Nothing is spread across a restart or a move.
 - An interval that those gaps cover has the sum of their parts over its length, rounded down. Any other has the
-  carrier's figure, or idle if there's none, or the bound that this is beyond. The likely bill is the
-  contract's bill for those rates.
+  carrier's figure, or idle if there's none, kept within our bounds. The likely bill is the contract's bill for
+  those rates.
 - An invoice is worth querying exactly when it's more than the percentage above that, for the whole difference.
 - The range, the verdict and the two lists follow the rules above with or without `--estimate`.
 
@@ -188,7 +191,11 @@ Only tested:
   goes to and which day it asks for, and where the month begins and ends.
 - That in an interval that's partly measured, or whose readings miss its boundaries, the bounds are as
   narrow as the measurements allow. Their formula is proved, and a test tries all the traffic of a tiny link.
-- The reason that each missing stretch is given, and so finding that a link was outrun.
+- That no sample is made up for an interval that the carrier sent none for.
+- The reason that each missing stretch is given. That includes finding that a link was outrun, and that a move's
+  gap never counts as outrunning it. **An outrun link isn't always found:** not if the excess is in a gap with a
+  lost poll or a restart, or a 32-bit counter's wrap hides it. An honest invoice can then be called an overcharge,
+  with no warning. REVIEWS.md has the cases.
 - The warnings, exiting with 2 when counters keep outrunning a link, and each refusal's exit code and message.
 - The rest of the report: its heading, the tables' layout, and the printing of its two lists.
 - The averages, the count of borrowed intervals, and that `--estimate` leaves the rest of the report's text alone.
@@ -199,9 +206,13 @@ One test plays a router forward with wraps, restarts and lost polls. Two compare
 models of the rules and of the estimate, on months with bursts, gaps, moves and false samples. Another runs the built
 program on whole months, and compares its bills with those of the true traffic.
 
-Taken on trust: that the monitor's uptimes and counters are true, as are its times to the millisecond, that
-the contract has each move at its true time, and that no link carries more than its `capacity_mbps`, except in
-an interval with no upper bound. A mistake in those is only noticed where the readings contradict it, so a
-monitor whose clock is always off by the same amount isn't. Even on a link that was outrun, the capacity still
-decides how often a counter may have wrapped, and how much of a measured stretch fits on each side of an
-interval's boundary.
+Taken on trust:
+- The monitor's uptimes and counters are true, as are its times to the millisecond. Times that are cut to whole
+  seconds can shift the bills a little, and get true samples listed.
+- The contract has each move at its true time.
+- No link carries more than its `capacity_mbps`, except in an interval with no upper bound. Even on a link that was
+  outrun, the capacity still decides how often a counter may have wrapped, and how much of a measured stretch fits
+  on each side of an interval's boundary.
+
+A mistake in those can give a wrong verdict with no warning, as when the monitor's clock is always off by the
+same amount.
