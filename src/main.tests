@@ -1095,6 +1095,87 @@ test "a move within one router is neither traffic nor an outrun capacity" {
   expect says(run, "C0 download 30 ")
 }
 
+// ## An excess around a lost or slow poll
+
+// A stale poll repeats the uptime and counters of the day before.
+type Fate = answered | lost | slow | stale
+
+// This is what becomes of the polls that begin these days.
+fn HourlyLink.with_polls(self, fate: Fate, begun: [Int]) -> HourlyLink {
+  var link = copy self
+  for day in begun {
+    match fate {
+      :answered => {}
+      :lost => link.polls.retain(at => at != hour(day))
+      :slow => link.slow[hour(day)] = 6s
+      :stale => link.slow[hour(day)] = -24h
+    }
+  }
+
+  link
+}
+
+fn busy_from_the_5th(rate: Int, length: Size) -> HourlyLink {
+  steady(except: List.filled_by(length, i => (5 + i, rate)))
+}
+
+fn HourlyLink.check(self, charge: Str = "200.00", discarded: Size = 1) -> CommandResult {
+  estimate([self], charge, discarded, options: "")
+}
+
+const outrun_warning = "Warning: the counters of p0 moved faster than 500 Mbps. If that isn't its capacity, these bills are wrong."
+
+fn warnings(run: CommandResult) -> Text {
+  run.stdout.lines().filter(line => line.starts_with("Warning")).join("\n")
+}
+
+fn misses_the_5th_and_6th(run: CommandResult, reason: Str) -> Bool {
+  says(run, "counters: 1 Port From To Why p0 2026-12-05 00:00:00 2026-12-07 00:00:00 {reason} ")
+}
+
+test "a lost or slow poll doesn't hide an outrun capacity" {
+  link = busy_from_the_5th(900, 2).with_polls(each(Fate.answered, :lost, :slow), [6])
+  expect is_refused_for_capacity(link.check("900.00"), "p0")
+
+  run = link.check("900.00", discarded: 2)
+  expect run.exit_code == 1 and has_bills(run, 200, 200) and says(run, "Disagreements: none")
+  expect warnings(run) == outrun_warning
+  expect misses_the_5th_and_6th(run, "a counter moved faster than the link can carry")
+}
+
+test "nor does it make a full link look outrun" {
+  fate = each(Fate.lost, :slow, :stale)
+  run = busy_from_the_5th(500, 2).with_polls(fate, [6]).check("500.00")
+  expect run.exit_code == 0 and has_bills(run, 200, 500) and warnings(run) == ""
+  expect misses_the_5th_and_6th(
+    run,
+    if fate is :lost {
+      "no readings"
+    } else {
+      "the uptime didn't keep step with the monitor's clock"
+    },
+  )
+}
+
+test "an excess across lost polls is lasting once it's longer than three intervals" {
+  three = busy_from_the_5th(900, 3).with_polls(:lost, [6, 7]).check(discarded: 10)
+  expect three.exit_code == 0 and has_bills(three, 200, 200) and warnings(three) == outrun_warning
+
+  four = busy_from_the_5th(900, 4).with_polls(:lost, [6, 7, 8]).check(discarded: 10)
+  expect is_refused_for_capacity(four, "p0")
+}
+
+test "a cleared counter or a move at a lost poll is no excess" {
+  link = steady().with_polls(:lost, [6])
+  run = HourlyLink { ..link, clears: [hour(6)] }.check()
+  expect run.exit_code == 0 and has_bills(run, 200, 500) and warnings(run) == ""
+  expect misses_the_5th_and_6th(run, "no readings")
+
+  var moved = Moved { link, old_port: link, new_port: link }
+  moved.new_port.downloads[0] += 1_000_000_000_000_000
+  expect moved.check("2026-12-06T00:00:00-03:00", "200.00") == run
+}
+
 // ## Any likely bill, against a model
 
 type Hour = Int where 0 <= it < 24
