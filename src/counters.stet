@@ -149,6 +149,28 @@ pub fn between(meter: Meter, earlier: Reading, later: Reading, max_gap_ms: Int) 
       and encloses(upload, meter, later.at_ms - earlier.at_ms, earlier.out_octets, later.out_octets)
   }
 
+  // However the polls went, a counter that rose by more than either clock allows outran the link.
+  spec longest_ms =
+    max(later.at_ms - earlier.at_ms, (later.uptime_seconds - earlier.uptime_seconds + 1) * 1000)
+  claim if not shows_restart(earlier, later)
+      and not spans_move(meter, earlier, later)
+      and (shows_excess(meter, longest_ms, earlier.in_octets, later.in_octets)
+        or shows_excess(meter, longest_ms, earlier.out_octets, later.out_octets)) {
+    result is :unknown(:too_fast)
+  }
+
+  // A lost or slow poll never gets counters blamed that ran on within capacity, whenever they were
+  // really read.
+  claim every first_ms: Int, last_ms: Int {
+    if (later.at_ms - earlier.at_ms > max_gap_ms or not are_in_step(earlier, later))
+        and has_run_for(earlier, first_ms)
+        and has_run_for(later, last_ms)
+        and not is_out_of_reach(meter, last_ms - first_ms, earlier.in_octets, later.in_octets)
+        and not is_out_of_reach(meter, last_ms - first_ms, earlier.out_octets, later.out_octets) {
+      result is not :unknown(:too_fast)
+    }
+  }
+
   // Nothing is given up on without cause, so a wrap is always measured.
   claim if result is :unknown(doubt) {
     match doubt {
@@ -228,4 +250,9 @@ spec fn is_out_of_reach(meter: Meter, ms: Int, earlier: Int, later: Int) -> Bool
       bytes * 8 > meter.capacity * 1000 * ms
     }
   }
+}
+
+// Whether no traffic within capacity explains a counter, unless it has 64 bits and fell.
+spec fn shows_excess(meter: Meter, ms: Int, earlier: Int, later: Int) -> Bool {
+  is_out_of_reach(meter, ms, earlier, later) and not (meter.counter_bits == 64 and later < earlier)
 }

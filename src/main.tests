@@ -608,7 +608,16 @@ fn FakeLink.is_counted(self, day: Int) -> Bool {
     and not @moves_on(day)
 }
 
-fn FakeLink.is_outrun_on(self, day: Int) -> Bool { @is_counted(day) and @mbps(day) > 500 }
+// Whether the readings on each side of the day show an excess, however far apart they are.
+fn FakeLink.is_outrun_on(self, day: Int) -> Bool {
+  from = @polls[..=midnight(day)].find_last_where(poll => poll is not :absent) else return false
+  skipped = @polls[midnight(day + 1)..].find_where(poll => poll is not :absent) else return false
+  to = midnight(day + 1) + skipped
+  @polls[to] is :answered
+    and not (@moved is some(move) and from < move.at <= to)
+    and @rates[from..to].sum() > 500 * (to - from)
+}
+
 fn FakeLink.is_outrun(self) -> Bool { days().any(day => @is_outrun_on(day)) }
 fn FakeLink.is_measured(self, day: Int) -> Bool { @is_counted(day) and @mbps(day) <= 500 }
 fn FakeLink.is_unmeasured(self) -> Bool { not days().any(day => @is_measured(day)) }
@@ -1176,6 +1185,28 @@ test "a cleared counter or a move at a lost poll is no excess" {
   expect moved.check("2026-12-06T00:00:00-03:00", "200.00") == run
 }
 
+type Fates = List<Fate> where it.size <= 5
+
+// The polls that begin and end the busy days are answered, and the fates are those in between.
+test "a link is found to be outrun just when it was, whatever becomes of its polls" (
+  fates: Fates,
+  level: Level,
+  discarded: Discarded,
+) {
+  var link = busy_from_the_5th(level.mbps, fates.size + 1)
+  for i, fate in fates { link = link.with_polls(fate, [6 + i]) }
+
+  rates = List.filled(fates.size + 1, level.mbps) + List.filled(30 - fates.size, 200)
+  run = link.check("{rates.sorted()[30 - discarded]}", discarded)
+  if level.mbps > 500 and run.exit_code == 2 {
+    expect is_refused_for_capacity(run, "p0")
+  } else {
+    expect run.exit_code == 0 and says(run, "within the defensible range")
+    expect warnings(run) == if level.mbps > 500 { outrun_warning } else { "" }
+    expect says(run, "Disagreements: none")
+  }
+}
+
 // ## Any likely bill, against a model
 
 type Hour = Int where 0 <= it < 24
@@ -1263,7 +1294,7 @@ fn Gap.is_spread(self) -> Bool { @hours() <= 96 and not @is_broken and not @is_t
 fn Gap.is_measured(self) -> Bool { @hours() <= 36 and @is_spread() }
 
 fn Gap.outruns(self) -> Bool {
-  @hours() <= 36 and not @is_broken and @is_too_fast() and days().any(day => @hours_on(day) > 0)
+  not @is_broken and @is_too_fast() and days().any(day => @hours_on(day) > 0)
 }
 
 fn Gap.part_on(self, day: Int, way: Int) -> Int {
