@@ -24,6 +24,8 @@
     `--estimate` does none of its work.
 13. A link that moved is still one link, and none of its traffic is counted twice.
 14. One port's counters are never compared with another's, so nothing is measured or spread across a move.
+15. A lost or slow poll never hides an excess that both clocks show, and never gets one found in true counters
+    that ran on within capacity, if it leaves the readings too far apart or out of step.
 
 ## Other rules
 - The monitor and the carrier have the two JSON APIs in README.md. Any other server needs an adapter.
@@ -42,6 +44,10 @@
 - If either of a link's counters moves faster than its capacity, that gap is missing in both directions,
   and the report warns of it. If that lasts more than three intervals on end, the contract is taken to
   be wrong, and the command exits with 2. If several links do that, the message names any one of them.
+- Two neighboring usable readings of one port, with no restart, that are too far apart or out of step, have
+  outrun the link too if either counter moved more than its capacity allows in the longer of two times: the
+  monitor's, and the uptime's gain plus a second. A 64-bit counter that fell there may have been cleared, and
+  doesn't count. A 32-bit one that fell has wrapped once.
 - Once a link's counters have outrun its capacity in the month, each interval that overlaps any of its
   missing stretches, whatever their reason, has no upper bound for that link, in either direction. Its
   other bounds, and those of other links, are worked out as usual, from the contract's capacity.

@@ -194,7 +194,7 @@ Only tested:
 - That no sample is made up for an interval that the carrier sent none for.
 - The reason that each missing stretch is given. That includes finding that a link was outrun, and that a move's
   gap never counts as outrunning it. **An outrun link isn't always found:** not if the excess is in a gap with a
-  lost poll or a restart, or a 32-bit counter's wrap hides it. An honest invoice can then be called an overcharge,
+  restart, or a 32-bit counter's wrap hides it. An honest invoice can then be called an overcharge,
   with no warning. REVIEWS.md has the cases.
 - The warnings, exiting with 2 when counters keep outrunning a link, and each refusal's exit code and message.
 - The rest of the report: its heading, the tables' layout, and the printing of its two lists.

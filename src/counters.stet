@@ -28,7 +28,7 @@ pub table Doubt | text: Str {
 
 pub type Traffic = measured(download: Bounds, upload: Bounds) | unknown(Doubt)
 
-pub fn most_bits(capacity: Capacity, ms: Int) -> Bits { i128(capacity) * 1000 * ms }
+pub fn most_bits(capacity: Capacity, ms: i128) -> Bits { i128(capacity) * 1000 * ms }
 
 fn modulus(bits: CounterBits) -> i128 {
   if bits == 32 { 0x1_0000_0000 } else { 0x1_0000_0000_0000_0000 }
@@ -101,6 +101,20 @@ fn are_in_step(earlier: Reading, later: Reading) -> Bool {
   if run_ms == 0 { elapsed_ms < 1000 } else { -max_drift_ms <= run_ms - elapsed_ms <= max_drift_ms }
 }
 
+// Whether a counter moved too far for the link, even by the clock that gives it longer. Uptimes are
+// whole seconds, so the counters may have run for up to a second more than the uptime gained.
+fn has_outrun(meter: Meter, earlier: Reading, later: Reading) -> Bool {
+  run_ms = i128(later.uptime_seconds - earlier.uptime_seconds + 1) * 1000
+  limit = most_bits(meter.capacity, max(run_ms, later.at_ms - earlier.at_ms))
+  exceeds(meter.counter_bits, earlier.in_octets, later.in_octets, limit)
+    or exceeds(meter.counter_bits, earlier.out_octets, later.out_octets, limit)
+}
+
+fn exceeds(counter_bits: CounterBits, earlier: u64, later: u64, limit: Bits) -> Bool {
+  may_be_cleared = counter_bits == 64 and later < earlier
+  not may_be_cleared and counted(counter_bits, earlier, later, limit) is none
+}
+
 // Readings that are more than `max_gap_ms` apart have missing ones between them.
 pub fn between(meter: Meter, earlier: Reading, later: Reading, max_gap_ms: Int) -> Traffic {
   // Nothing is measured across a restart, whatever the counters show.
@@ -149,15 +163,8 @@ pub fn between(meter: Meter, earlier: Reading, later: Reading, max_gap_ms: Int) 
       and encloses(upload, meter, later.at_ms - earlier.at_ms, earlier.out_octets, later.out_octets)
   }
 
-  // However the polls went, a counter that rose by more than either clock allows outran the link.
-  spec longest_ms =
-    max(later.at_ms - earlier.at_ms, (later.uptime_seconds - earlier.uptime_seconds + 1) * 1000)
-  claim if not shows_restart(earlier, later)
-      and not spans_move(meter, earlier, later)
-      and (shows_excess(meter, longest_ms, earlier.in_octets, later.in_octets)
-        or shows_excess(meter, longest_ms, earlier.out_octets, later.out_octets)) {
-    result is :unknown(:too_fast)
-  }
+  // No excess is hidden, however the polls went.
+  claim if is_outrun(meter, earlier, later, max_gap_ms) { result is :unknown(:too_fast) }
 
   // A lost or slow poll never gets counters blamed that ran on within capacity, whenever they were
   // really read.
@@ -178,20 +185,22 @@ pub fn between(meter: Meter, earlier: Reading, later: Reading, max_gap_ms: Int) 
       :no_readings => later.at_ms - earlier.at_ms > max_gap_ms
       :moved => spans_move(meter, earlier, later)
       :out_of_step => not are_in_step(earlier, later)
-      :too_fast => is_out_of_reach(
-        meter,
-        later.at_ms - earlier.at_ms,
-        earlier.in_octets,
-        later.in_octets,
-      ) or is_out_of_reach(meter, later.at_ms - earlier.at_ms, earlier.out_octets, later.out_octets)
+      :too_fast => is_outrun(meter, earlier, later, max_gap_ms)
     }
   }
 
   elapsed_ms = later.at_ms - earlier.at_ms
+  is_too_long = elapsed_ms > max_gap_ms
   if has_restarted(earlier, later) { return :unknown(:restart) }
-  if elapsed_ms > max_gap_ms { return :unknown(:no_readings) }
-  if has_moved(meter, earlier, later) { return :unknown(:moved) }
-  if not are_in_step(earlier, later) { return :unknown(:out_of_step) }
+  if has_moved(meter, earlier, later) {
+    return :unknown(if is_too_long { :no_readings } else { :moved })
+  }
+
+  // Readings that can't measure the traffic may still show that there was too much of it.
+  if is_too_long or not are_in_step(earlier, later) {
+    if has_outrun(meter, earlier, later) { return :unknown(:too_fast) }
+    return :unknown(if is_too_long { :no_readings } else { :out_of_step })
+  }
 
   limit = most_bits(meter.capacity, elapsed_ms)
   download = counted(meter.counter_bits, earlier.in_octets, later.in_octets, limit)
@@ -227,6 +236,21 @@ pub spec fn is_measurable(meter: Meter, earlier: Reading, later: Reading, max_ga
     and are_in_step(earlier, later)
     and not is_out_of_reach(meter, ms, earlier.in_octets, later.in_octets)
     and not is_out_of_reach(meter, ms, earlier.out_octets, later.out_octets)
+}
+
+// Whether two readings of one port, with no restart, show that a counter outran the link. If
+// they're too far apart or out of step, it has to have done so by both clocks.
+pub spec fn is_outrun(meter: Meter, earlier: Reading, later: Reading, max_gap_ms: Int) -> Bool {
+  ms = later.at_ms - earlier.at_ms
+  longest_ms = max(ms, (later.uptime_seconds - earlier.uptime_seconds + 1) * 1000)
+  not shows_restart(earlier, later)
+    and not spans_move(meter, earlier, later)
+    and (shows_excess(meter, longest_ms, earlier.in_octets, later.in_octets)
+      or shows_excess(meter, longest_ms, earlier.out_octets, later.out_octets)
+      or (ms <= max_gap_ms
+        and are_in_step(earlier, later)
+        and (is_out_of_reach(meter, ms, earlier.in_octets, later.in_octets)
+          or is_out_of_reach(meter, ms, earlier.out_octets, later.out_octets))))
 }
 
 // Whether these are the least and the most bits that can have moved the counter in this time.

@@ -81,6 +81,35 @@ test "readings that are too far apart measure nothing" {
   expect step(fast64, 0, 5, seconds: 451) == :unknown(:no_readings)
 }
 
+test "readings that measure nothing outrun the link if both clocks say so" {
+  // The monitor's seconds, the uptime's gain, and the seconds at capacity that they allow.
+  (seconds, gain, allowed) =
+    each((600, 600, 601), (600, 590, 600), (300, 306, 307), (300, 294, 300), (300, 0, 300))
+  full = u64(allowed * 125_000_000)
+  doubt: Doubt = if seconds > 450 { :no_readings } else { :out_of_step }
+  expect step(fast64, 0, full, seconds, 86_400 + gain) == :unknown(doubt)
+  expect step(fast64, 0, full + 1, seconds, 86_400 + gain) == :unknown(:too_fast)
+}
+
+test "across a lost poll, a counter that fell has wrapped if it has 32 bits" {
+  meter = Meter { capacity: 10, counter_bits: 32 }
+  expect step(meter, 4_294_967_295, 751_249_999, seconds: 600) == :unknown(:no_readings)
+  expect step(meter, 4_294_967_295, 751_250_000, seconds: 600) == :unknown(:too_fast)
+}
+
+test "one with 64 bits may have been cleared, but the other counter still counts" {
+  (in_octets, out_octets) = (each(u64(0), 1 << 40), each(u64(0), 1 << 40))
+  earlier = Reading { at_ms: 0, uptime_seconds: 9000, in_octets: 7, out_octets: 7 }
+  later = Reading { at_ms: 600_000, uptime_seconds: 9600, in_octets, out_octets }
+  expect between(fast64, earlier, later, 450_000)
+    == :unknown(if in_octets + out_octets > 0 { :too_fast } else { :no_readings })
+}
+
+test "the largest uptime leaves room for any count" {
+  meter = Meter { capacity: 1_000_000_000, counter_bits: 64 }
+  expect step(meter, 0, u64.max_value(), uptime: 1 << 56) == :unknown(:out_of_step)
+}
+
 test "a counter can show its very highest value, and no more" {
   full = Reading {
     at_ms: 0,

@@ -151,8 +151,8 @@ test "the blind spots are just the time that isn't measured" (pattern: List<Poll
     for step in (previous else at)..at {
       doubts[step] = match poll {
         :restart => :restart
-        _ if at - (previous else at) > 3 => :no_readings
         :leap => :too_fast
+        _ if at - (previous else at) > 3 => :no_readings
         else => none
       }
     }
