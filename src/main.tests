@@ -1207,6 +1207,31 @@ test "a link is found to be outrun just when it was, whatever becomes of its pol
   }
 }
 
+// ## An excess that only the carrier shows
+
+fn samples_warning(circuit: Str) -> Text {
+  "Warning: the carrier's samples for {circuit} go above 500 Mbps. If that isn't its capacity, these bills are wrong."
+}
+
+test "a sample above the capacity gets a warning, whatever the tolerance" {
+  var link = steady()
+  upload = each(500_000_000, 500_000_001)
+  link.billed[5] = Sample { download: 200_000_000, upload }
+  run = estimate([link], options: "--tolerance 2")
+  expect run.exit_code == 0 and has_bills(run, 200, 200)
+  expect warnings(run) == if upload > 500_000_000 { samples_warning("C0") } else { "" }
+}
+
+test "that warning goes where the one of outrun counters would, and gives way to it" {
+  var link = HourlyLink { ..steady(900), polls: [] }
+  link.billed[15] = none
+  expect estimate([link], "900.00").stdout
+    .contains("p0 in this month.\n{samples_warning("C0")}\nThe carrier lacks 1 sample")
+
+  run = estimate([busy_from_the_5th(900, 1), steady().billed_at(900_000_000)], options: "")
+  expect warnings(run) == "{outrun_warning}\n{samples_warning("C1")}"
+}
+
 // ## Any likely bill, against a model
 
 type Hour = Int where 0 <= it < 24

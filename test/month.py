@@ -8,6 +8,7 @@ import os
 import pathlib
 import re
 import sys
+import types
 from fractions import Fraction
 
 sys.dont_write_bytecode = True
@@ -131,3 +132,25 @@ owed = true_bill(links, "busier_peak", 300)
 for invoiced, expected in (owed, 0), (round(owed * 1.1), 1):
     code, low, high = check(links, invoiced, old_ports=[old])
     assert code == expected and owed * 0.999 < low <= owed <= high < owed * 1.001, (code, low, owed, high)
+
+
+def check_download(capacity, counter_bits, mbps, discarded, reais, options=()):
+    """Returns the exit code and the report's words, at R$ 1 a Mbps. `mbps` has each interval's download."""
+    terms = {"port": "p0", "circuit": "C0", "capacity_mbps": capacity, "counter_bits": counter_bits}
+    link = types.SimpleNamespace(terms=terms, readings=[])
+    link.samples = [(i * 300, {"download_bps": rate * 10**6, "upload_bps": 0}) for i, rate in enumerate(mbps)]
+    bits = 0
+    for i, rate in enumerate([*mbps, 0]):
+        octets = bits // 8 % 2**counter_bits
+        link.readings.append((i * 300, {"uptime_seconds": 10**6 + i * 300, "in_octets": octets, "out_octets": 0}))
+        bits += rate * 300 * 10**6
+    contract = {"account": "vila", "directions": "download", "discard": {"samples": discarded}, "price": {"per_mbps": 1}}
+    pathlib.Path("contract.json").write_text(json.dumps({**contract, "links": [terms]}))
+    result = demo.run(os.environ["PROGRAM"], "contract.json", [link], reais, int(os.environ["PORT"]), options)
+    return result.returncode, " ".join(result.stdout.split())
+
+
+# A 32-bit counter's wrap hides each evening's excess, so only the carrier's samples can warn of it.
+code, report = check_download(100, 32, [130 if 240 <= i % 288 < 264 else 40 for i in range(8928)], discarded=446, reais=130)
+assert code == 1 and report.count("est defensible 40.000000 R$ 40.00 ") == 2 and "Disagreements: 744 " in report, report[:999]
+assert report.count("Warning") == report.count("Warning: the carrier's samples for C0 go above 100 Mbps.") == 1, report[:999]
