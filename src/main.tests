@@ -597,6 +597,7 @@ fn days() -> List<Int> { List.filled_by(31, i => i + 1) }
 
 // The model is for links that are only polled at midnight, so a day is either measured or missing.
 fn FakeLink.mbps(self, day: Int) -> Int { @rates[midnight(day)] }
+fn FakeLink.billed_mbps(self, day: Int) -> Int { @billed.get(day) else @mbps(day) }
 
 fn FakeLink.moves_on(self, day: Int) -> Bool {
   @moved is some(move) and midnight(day) < move.at <= midnight(day + 1)
@@ -653,8 +654,7 @@ fn disagreements_of(links: [FakeLink]) -> Text {
   var rows = List<Text>()
   for i, link in links {
     for day in 1..=31 {
-      (billed, least, most) =
-        (link.billed.get(day) else link.mbps(day), link.least(day), link.most(day))
+      (billed, least, most) = (link.billed_mbps(day), link.least(day), link.most(day))
       if least <= billed <= most { continue }
       limit: Text = if most == unbounded { "no limit" } else { "{most}.000000" }
       rows.push(
@@ -709,6 +709,8 @@ test "the bills, the verdict and the disagreements are the model's" (
   expect says(run, disagreements_of(links))
   for i, link in links {
     expect says(run, "Warning: the counters of p{i} ") == link.is_outrun()
+    expect says(run, samples_warning("c{i}"))
+      == (not link.is_outrun() and days().any(day => link.billed_mbps(day) > 500))
     expect warns_of_unmeasured(run, "p{i}") == link.is_unmeasured()
   }
 
@@ -1230,6 +1232,30 @@ test "that warning goes where the one of outrun counters would, and gives way to
 
   run = estimate([busy_from_the_5th(900, 1), steady().billed_at(900_000_000)], options: "")
   expect warnings(run) == "{outrun_warning}\n{samples_warning("C1")}"
+}
+
+type FewDays = List<Day> where it.size <= 3
+
+// A wrap, a restart, polls off the boundaries or a silent monitor can each hide the busy days.
+test "a month that was above the capacity never gets a verdict without a warning" (
+  busy: FewDays,
+  is_wide: Bool,
+  has_restarts: Bool,
+  polled_at: Hour,
+  last_polled: Day,
+  discarded: Discarded,
+) {
+  var link = steady(50, busy.map(day => (Int(day), 900)), polled_at)
+  link.counter_bits = if is_wide { 64 } else { 32 }
+  if has_restarts { link.restarts = busy.map(day => hour(day, 1)) }
+  link.polls.retain(at => at < hour(last_polled + 2))
+
+  run = link.check(if Set.of(busy).size > discarded { "900" } else { "50" }, discarded)
+  if busy.is_empty() {
+    expect run.exit_code == 0 and warnings(run) == ""
+  } else {
+    expect is_refused_for_capacity(run, "p0") or run.stdout.count("If that isn't its capacity") == 1
+  }
 }
 
 // ## Any likely bill, against a model
