@@ -56,6 +56,9 @@
 - If more intervals have no upper bound than are discarded, the command exits with 2 and prints no report,
   whatever the invoice. An interval counts once, however many links it's unbounded for. The message names
   the contract's first link that was outrun.
+- If any of the carrier's samples for a link in the month is above its capacity, in either direction and whatever
+  the tolerance, the link gets one warning, where that of outrun counters would go. A link that has that one doesn't
+  get both. It changes no bill, verdict, list or exit code.
 - A link is unmeasured if its missing stretches, whatever their reasons, cover the whole month. An invoice
   from the lowest bill to the highest then exits with 3 and prints no report, unless something exits with 2.
   The message names the contract's first such link, and the reason for its first stretch. Any other invoice

@@ -50,6 +50,17 @@ Missing time counts as anything from idle to the link's capacity. But once a lin
 capacity, each interval that it misses any of has no upper bound, and uses up one of the month's discards. If
 there aren't enough of those, the command exits with 2 and prints no report.
 
+**Our counters can't show every excess over a link's capacity.** A lost or slow poll doesn't hide one that the readings
+on each side show by both the monitor's clock and the uptime. But they still miss one that's:
+- hidden by an extra wrap of a 32-bit counter
+- averaged away by quieter time between the same two readings, as when polls are lost or off the boundaries
+- in a gap with a restart or a move, or on a 64-bit counter that was cleared around a lost or slow poll
+- before the first reading that's downloaded, or after the last
+
+The bills then rest on a wrong capacity, and an honest invoice can be called an overcharge. So the report also warns
+if any of the carrier's samples is above a link's capacity. Check `capacity_mbps` before you make a claim with either
+warning.
+
 If nothing was measured on a link all month, an invoice that's within the range hasn't been checked, so the
 command exits with 3 and prints no report. One that's outside the range still gets its verdict, with a warning.
 
@@ -193,9 +204,7 @@ Only tested:
   narrow as the measurements allow. Their formula is proved, and a test tries all the traffic of a tiny link.
 - That no sample is made up for an interval that the carrier sent none for.
 - The reason that each missing stretch is given. That includes finding that a link was outrun, and that a move's
-  gap never counts as outrunning it. **An outrun link isn't always found:** not if the excess is in a gap with a
-  restart, or a 32-bit counter's wrap hides it. An honest invoice can then be called an overcharge,
-  with no warning. REVIEWS.md has the cases.
+  gap never counts as outrunning it.
 - The warnings, exiting with 2 when counters keep outrunning a link, and each refusal's exit code and message.
 - The rest of the report: its heading, the tables' layout, and the printing of its two lists.
 - The averages, the count of borrowed intervals, and that `--estimate` leaves the rest of the report's text alone.

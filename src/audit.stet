@@ -57,6 +57,11 @@ fn billed_traffic(evidence: Evidence) -> List<Sample> {
   evidence.theirs.map(sample => sample else Sample { download: 0, upload: 0 })
 }
 
+fn has_sample_above_capacity(evidence: Evidence) -> Bool {
+  limit = evidence.link.capacity_mbps * 1_000_000
+  evidence.theirs.any(sent => sent is some(sample) and max(sample.download, sample.upload) > limit)
+}
+
 // Why there's no verdict. Each case has the contract's first link that's at fault.
 pub type Refusal =
   | unbounded(Link)          // it was outrun, and too many intervals have no upper bound
@@ -144,6 +149,7 @@ pub fn examine(
       link: evidence.link,
       blind_spots: evidence.ours.blind_spots,
       unsampled: evidence.theirs.count(sample => sample is none),
+      has_sample_above_capacity: has_sample_above_capacity(evidence),
       disagreements: compare.disagreements(evidence.ours.estimate, evidence.theirs, tolerance),
     }),
   }

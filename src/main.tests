@@ -885,7 +885,7 @@ test "a borrowed day with no sample is idle, and each link's warnings stay toget
     "The carrier lacks 1 sample for C0. {lacks}{borrowing_warning("p0")}\n"
   )
   expect estimate([link, link]).stdout.contains(
-    "C0. {lacks}{borrowing_warning("p0")}The carrier lacks 1 sample for C1. {lacks}{borrowing_warning("p1")}\n"
+    "C0. {lacks}{borrowing_warning("p0")}{samples_warning("C1")}\nThe carrier lacks 1 sample for C1. {lacks}{borrowing_warning("p1")}\n"
   )
 }
 

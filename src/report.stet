@@ -16,6 +16,7 @@ pub data LinkFindings {
   link: Link,
   blind_spots: List<BlindSpot>,
   unsampled: Size,
+  has_sample_above_capacity: Bool,
   disagreements: List<Disagreement>,
 }
 
@@ -146,6 +147,7 @@ fn query_line(excess: Centavos?) -> Text {
 fn warnings(found: LinkFindings, period: Period) -> Text {
   var lines = ""
   port = printf.replace_control_chars(found.link.port)
+  circuit = printf.replace_control_chars(found.link.circuit)
   if measure.is_unmeasured(found.blind_spots, period) {
     lines.add("Warning: nothing was measured on {port} in this month.\n")
   }
@@ -155,10 +157,13 @@ fn warnings(found: LinkFindings, period: Period) -> Text {
     lines.add(
       "Warning: the counters of {port} moved faster than {found.link.capacity_mbps} Mbps. If that isn't its capacity, these bills are wrong.\n"
     )
+  } else if found.has_sample_above_capacity {
+    lines.add(
+      "Warning: the carrier's samples for {circuit} go above {found.link.capacity_mbps} Mbps. If that isn't its capacity, these bills are wrong.\n"
+    )
   }
 
   if found.unsampled > 0 {
-    circuit = printf.replace_control_chars(found.link.circuit)
     lines.add(
       "The carrier lacks {found.unsampled.with_noun("sample", "samples")} for {circuit}. Its row counts that time as idle.\n"
     )

@@ -15,6 +15,7 @@ test "a report has the bills, the verdict, and everything that's in doubt" {
     link: terms.links[0],
     blind_spots: [BlindSpot { from: period.start + 2s, to: period.start + 5m, doubt: :too_fast }],
     unsampled: 1,
+    has_sample_above_capacity: false,
     disagreements: [
       Disagreement {
         interval: 287,
@@ -69,6 +70,7 @@ test "every link's doubts are reported, however many there are" {
     link: Link { ..terms.links[0], port: "port-{doubt.name}", circuit: "circuit-{doubt.name}" },
     blind_spots: [BlindSpot { from: period.start, to: period.start + 5m, doubt }],
     unsampled: Int(doubt),
+    has_sample_above_capacity: true,
     disagreements: List.filled_by(200, interval => Disagreement {
       interval,
       direction: :download,
@@ -91,6 +93,7 @@ test "every link's doubts are reported, however many there are" {
     expect printed.count("\nport-{doubt.name} ") == 1
       and printed.count("\ncircuit-{doubt.name} ") == 200
     expect printed.contains("Warning: the counters of port-{doubt.name} ") == (doubt is :too_fast)
+    expect printed.contains("circuit-{doubt.name} go above 100 Mbps.") == (doubt is not :too_fast)
     expect printed.contains(" for circuit-{doubt.name}. ") == (Int(doubt) > 0)
   }
 }
@@ -103,7 +106,14 @@ test "a link is only called unmeasured if its stretches leave no gap, and that's
     BlindSpot { from: period.start + head, to: period.start + 7m, doubt: :restart },
     BlindSpot { from: period.start + 7m + gap, to: period.end() - tail, doubt: :out_of_step },
   ]
-  found = LinkFindings { link, blind_spots: spots, unsampled: 1, disagreements: [] }
+  found = LinkFindings {
+    link,
+    blind_spots: spots,
+    unsampled: 1,
+    has_sample_above_capacity: false,
+    disagreements: [],
+  }
+
   lacks = "The carrier lacks 1 sample for C-1. Its row counts that time as idle.\n"
   if head + gap + tail == 0ms {
     expect warnings(found, period) == "Warning: nothing was measured on te0 in this month.\n{lacks}"
