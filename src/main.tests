@@ -32,7 +32,7 @@ fn mbps(link: Str, interval: Int) -> Int {
 
 // `lost` and `restarted` have link a's polls, by interval. `inflated` has the carrier's samples
 // of it that show `inflated_bps`, and `unsampled` those that it lacks. Every poll is late by
-// `lateness`.
+// `lateness`. The call that `odd` picks is answered in its way, with all of its data.
 shared type Servers {
   lateness: Duration = 0s,
   charge: Text = "700.00",
@@ -41,7 +41,17 @@ shared type Servers {
   inflated: List<Int> = [],
   inflated_bps: Int = 95_000_000,
   unsampled: List<Int> = [],
+  odd: OddResponse? = none,
 }
+
+table Download | route: Str | failure: Str {
+  readings     | "readings" | "can't get the monitor's readings for "
+  samples      | "samples"  | "can't get the carrier's samples for "
+  invoice      | "invoices" | "can't get the invoice for "
+}
+
+// It comes after `calls_before` calls of its kind, and its body begins with `fields`.
+data OddResponse { download: Download, calls_before: Int = 0, status: Int = 200, fields: Text = "" }
 
 fn readings(request: PeerRequest, lost: [Int], restarted: [Int], lateness: Duration) -> Text {
   port = request.query.get("port") else panic("there's a port")
@@ -84,14 +94,21 @@ Servers is Peers {
     // Each token goes to its own server, and no other.
     expect request.header("authorization") == "Bearer placeholder-{request.peer}"
 
-    FakeResponse {
-      body: match request.route {
-        ["GET", "readings"] => readings(request, @lost, @restarted, @lateness)
-        ["GET", "samples"] => samples(request, @inflated, @inflated_bps, @unsampled)
-        ["GET", "invoices"] => "\{\"traffic_charge\": {@charge}\}"
-        else => return FakeResponse { status: 404 }
-      },
+    body = match request.route {
+      ["GET", "readings"] => readings(request, @lost, @restarted, @lateness)
+      ["GET", "samples"] => samples(request, @inflated, @inflated_bps, @unsampled)
+      ["GET", "invoices"] => "\{\"traffic_charge\": {@charge}\}"
+      else => return FakeResponse { status: 404 }
     }
+
+    if edit @odd is some(odd) and request.route[1] == odd.download.route {
+      odd.calls_before -= 1
+      if odd.calls_before == -1 {
+        return FakeResponse { status: odd.status, body: "\{{odd.fields}{body[1..]}" }
+      }
+    }
+
+    FakeResponse { body }
   }
 }
 
@@ -230,6 +247,35 @@ test "a download that fails gives no verdict" {
     run = check()
     expect run.exit_code == 3 and run.stdout == "" and run.stderr.contains(message)
     expect not run.stderr.contains("placeholder")
+  })
+}
+
+fn has_failed(run: CommandResult, download: Download, why: Str) -> Bool {
+  run.exit_code == 3
+    and run.stdout == ""
+    and run.stderr.starts_with("billcheck: {download.failure}")
+    and run.stderr.contains(why)
+}
+
+test "a response that says it's incomplete gives no verdict" {
+  download = each(Download.all)
+  (status, fields, why) = each(
+    (202, "", "202"),
+    (206, "", "206"),
+    (200, `"next": "abc",`, `"next"`),
+    (200, `"error": {"code": 7},`, `"error"`),
+  )
+  with_servers(() => {
+    Peers.odd = OddResponse { download, status, fields }
+    expect has_failed(check(), download, why)
+  })
+}
+
+test "a next or an error that says nothing is ignored, like any other field" {
+  fields = each(`"next": null, "error": "", "count": 1,`, `"next": false, "error": 0,`)
+  with_servers(() => {
+    Peers.odd = OddResponse { download: each(Download.all), fields }
+    expect check() == CommandResult { stdout: honest_report }
   })
 }
 
