@@ -279,6 +279,46 @@ test "a next or an error that says nothing is ignored, like any other field" {
   })
 }
 
+table Flag     | json: Str | is_set: Bool {
+  null         | `null`    | false
+  no           | `false`   | false
+  zero         | `0`       | false
+  long_zero    | `-0.0e3`  | false
+  empty_text   | `""`      | false
+  yes          | `true`    | true
+  two          | `2`       | true
+  tiny         | `1e-999`  | true
+  space        | `" "`     | true
+  quoted_zero  | `"0"`     | true
+  empty_list   | `[]`      | true
+  empty_object | `{}`      | true
+}
+
+type OtherSuccess = Int where 201 <= it <= 299
+type EarlierCalls = Int where 0 <= it < 56
+
+test "there's a verdict just when every response is a 200 with no next page or error" (
+  download: Download,
+  earlier_calls: EarlierCalls,
+  status: OtherSuccess?,
+  next: Flag?,
+  problem: Flag?,
+  other: Flag,
+) {
+  var fields = "\"more\": {other.json}, \"page\": \{\"next\": {other.json}\},"
+  if next is some(flag) { fields.add("\"next\": {flag.json},") }
+  if problem is some(flag) { fields.add("\"error\": {flag.json},") }
+  calls_before = if download is :invoice { 0 } else { earlier_calls }
+  with_servers(() => {
+    Peers.odd = OddResponse { download, calls_before, status: status else 200, fields }
+    if status is not none or next?.is_set == true or problem?.is_set == true {
+      expect has_failed(check(), download, "the response")
+    } else {
+      expect check() == CommandResult { stdout: honest_report }
+    }
+  })
+}
+
 test "a monitor that has renamed a field doesn't get an invoice passed"
     with Peers = Servers { charge: "1400" } {
   body =
