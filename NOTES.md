@@ -14,7 +14,8 @@
 5. The bill for what we really carried is never below the lowest bill or above the highest.
 6. An interval is listed as a disagreement exactly when the carrier's figure is outside our bounds for it
    by more than the tolerance.
-7. A download that fails gives no verdict. It never passes for missing readings.
+7. A download that fails gives no verdict. It never passes for missing readings. Nor does a response that
+   says it's incomplete, in one of the ways that README.md lists.
 8. The highest bill, the amount claimed and the list of disagreements never count a link's missing time at
    a capacity that its counters have outrun.
 9. An invoice is never called within the defensible range while a link is unmeasured.
@@ -81,6 +82,8 @@
 - Our rates are rounded outward to whole bits a second. A bill is rounded once, to the nearest centavo,
   and a half goes up.
 - A call is tried up to three times, for up to a minute each.
+- A response's `next` or `error` is 0 however that's written, as in `0.0`, but `[]`, `{}` and `"0"` fail the call.
+  So does either field if it's given twice. A 2xx response that's refused isn't asked for again.
 - `--estimate` takes the same values as `--tolerance`, which plays no part in it. It downloads nothing more,
   so a gap that reaches over one and a half intervals beyond the month isn't seen, and can't be spread.
 - A gap between two neighboring usable readings is spread if it's at most four intervals long, it's measured

@@ -132,6 +132,9 @@ Times are RFC 3339. Each call covers at most a day, from `from` up to but not in
   by itself, count from that, since a 32-bit counter that's reset in silence can look just like a wrap.
   Read it in the same poll as the counters, since it's also used to check each reading's `time`.
 - `traffic_charge` is the part of the invoice that `price` covers, with the same taxes in or out.
+- Each response has to be whole. A call has failed if its final status isn't 200, or if its body has a top-level
+  `next` or `error` that's anything but `null`, `false`, `0` or `""`. The command then says which download failed
+  and why, and exits with 3 and no report. It never fetches a further page, and it ignores other extra fields.
 
 ## What's proved, and what's only tested
 

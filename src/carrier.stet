@@ -5,6 +5,7 @@ import time
 import web
 import ./contract { Period }
 import ./days
+import ./download
 import ./peak { Sample }
 import ./tariff { Centavos }
 
@@ -16,12 +17,10 @@ Invoice is Json
 
 pub fn Carrier.invoiced(self, account: Str, month: time.YearMonth) -> Centavos {
   claim if succeeds {
-    any web.Client.get_json<Invoice>(_, _) returned invoice {
-      result == invoice.traffic_charge.units
-    }
+    any download.whole<Invoice>(_, _) returned invoice { result == invoice.traffic_charge.units }
   }
 
-  @api.get_json<Invoice>("/invoices?account={account}&month={month}").traffic_charge.units
+  download.whole<Invoice>(@api, "/invoices?account={account}&month={month}").traffic_charge.units
 }
 
 // A rate above the link's capacity is accepted, since it's just what we want to dispute.
@@ -76,23 +75,23 @@ fn place(edit samples: [Sample?], billed: Billed, period: Period) {
 // Returns the sample for each of the period's intervals, or none where the carrier has none.
 pub fn Carrier.samples(self, circuit: Str, period: Period) -> List<Sample?> {
   claim if succeeds {
-    result.size == period.intervals and web.Client.get_json never failed
+    result.size == period.intervals and download.whole never failed
   }
 
   claim if succeeds {
-    web.Client.get_json.calls.size == days.split(period.start, period.end()).size
+    download.whole.calls.size == days.split(period.start, period.end()).size
   }
 
   // No sample that was sent for the month is lost.
   claim if succeeds {
-    every web.Client.get_json<Page>(_, _) returned sent {
+    every download.whole<Page>(_, _) returned sent {
       every billed in sent.samples { is_placed(billed, result, period) }
     }
   }
 
   var samples = List<Sample?>.filled(period.intervals, none)
   for (from, to) in days.split(period.start, period.end()) {
-    page = @api.get_json<Page>("/samples?circuit={circuit}&from={from}&to={to}")
+    page = download.whole<Page>(@api, "/samples?circuit={circuit}&from={from}&to={to}")
     for billed in page.samples { place(edit samples, billed, period) }
   }
 

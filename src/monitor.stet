@@ -3,6 +3,7 @@ import json { Json }
 import web
 import ./counters { Reading }
 import ./days
+import ./download
 
 pub data Monitor { api: web.Client }
 
@@ -32,14 +33,14 @@ fn Poll.reading(self) -> Reading? {
 // Returns the readings from `from` up to `to`. Any failure is passed on, even a 404, since a day
 // that wasn't downloaded mustn't pass for a day without readings.
 pub fn Monitor.readings(self, port: Str, from: Moment, to: Moment) -> List<Reading> {
-  claim if succeeds { web.Client.get_json never failed }
+  claim if succeeds { download.whole never failed }
 
-  claim if succeeds { web.Client.get_json.calls.size == days.split(from, to).size }
-  claim if from >= to { succeeds and web.Client.get_json never called }
+  claim if succeeds { download.whole.calls.size == days.split(from, to).size }
+  claim if from >= to { succeeds and download.whole never called }
 
   // No complete poll that was sent is lost, and no reading is made up.
   claim if succeeds {
-    every web.Client.get_json<Page>(_, _) returned sent {
+    every download.whole<Page>(_, _) returned sent {
       every poll in sent.readings {
         if poll.reading() is some(reading) { result.has(reading) }
       }
@@ -48,7 +49,7 @@ pub fn Monitor.readings(self, port: Str, from: Moment, to: Moment) -> List<Readi
 
   claim if succeeds {
     every reading in result {
-      any web.Client.get_json<Page>(_, _) returned sent {
+      any download.whole<Page>(_, _) returned sent {
         any poll in sent.readings { poll.reading() == reading }
       }
     }
@@ -56,7 +57,7 @@ pub fn Monitor.readings(self, port: Str, from: Moment, to: Moment) -> List<Readi
 
   var readings = List<Reading>()
   for (start, end) in days.split(from, to) {
-    page = @api.get_json<Page>("/readings?port={port}&from={start}&to={end}")
+    page = download.whole<Page>(@api, "/readings?port={port}&from={start}&to={end}")
     readings.append(page.readings.filter_map(poll => poll.reading()))
   }
 
