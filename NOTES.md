@@ -1,10 +1,7 @@
 # Notes
 
 ## Open questions
-- What should the gap across a move be called when no router restarted? The ticket only has a new router.
-  Two ports' counters can't be compared, so it's missing either way, as `the link moved to another port`.
-- Is a port's name blank if it's only spaces? It's taken to be in a contract that has a move. One with no
-  move has to get the same report as it always did, so there only an empty name is refused.
+None.
 
 ## Rules that must always hold
 1. Our parallel links are added interval by interval, before anything is discarded.

@@ -107,8 +107,8 @@ name. Make that its `port`, and add the old name and the time of the move to the
 
 The link's readings are then those of `from_port` before `at`, and those of `port` from `at` on. It keeps its
 circuit, capacity and counter width, and goes by `port` everywhere, except that a failed download names the port
-that was asked for. Both fields are needed, and `at` is an RFC 3339 time. No port's name may be blank or appear
-twice in the contract, whether as `port` or as `from_port`.
+that was asked for. Both fields are needed, and `at` is an RFC 3339 time. In any contract, no port's name may be
+empty or only spaces, or appear twice, whether as `port` or as `from_port`.
 
 Two ports' counters can't be compared, even on one router, so the time from the old port's last reading to the new
 port's first is always missing. You can leave a move in the contract. Readings are needed for the month and one and

@@ -42,10 +42,7 @@ fn has_repeats(links: [Link]) -> Bool {
   Set.of(names).size < names.size or Set.of(links.map(link => link.circuit)).size < links.size
 }
 
-// A contract with no move has always been allowed a port whose name is only spaces.
-fn has_blank_port(links: [Link]) -> Bool {
-  links.any(link => link.moved is not none) and ports(links).any(name => name.is_blank())
-}
+fn has_blank_port(links: [Link]) -> Bool { ports(links).any(name => name.is_blank()) }
 
 pub type Links = List<Link>
   where not it.is_empty() and not has_repeats(it),

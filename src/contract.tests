@@ -100,8 +100,11 @@ test "a port can't appear twice, whether it's old or new" {
   expect json.decode<Contract>(repeated) fails json.Error { path: "links", .. }
 }
 
-test "a name of only spaces is blank, in a contract that has a move" {
-  blank = each(with_moves(move_from(" ")), with_moves(move_from("old")).replace(`"b"`, `" "`))
+test "a name of only spaces is blank, with or without a move" {
+  blank = each(
+    with_moves(move_from(" ")),
+    with_moves(move_from("old")).replace(`"b"`, `" "`),
+    sample.replace(`"b"`, `" "`),
+  )
   expect json.decode<Contract>(blank) fails json.Error { path: "links", .. }
-  expect json.decode<Contract>(sample.replace(`"b"`, `" "`)).links[1].port == " "
 }

@@ -352,6 +352,7 @@ test "a mistake in the contract is reported before any call is made" {
   (from, to, message) = each(
     (`"per_mbps"`, `"per_mbs"`, "per_mbs"),
     (`"port": "b"`, `"port": "a"`, "no port or circuit twice"),
+    (`"port": "b"`, `"port": "  "`, "blank port"),
     (`"A",`, `"A", "moved": {"from_port": "a", "at": "2026-12-15T15:00:00Z"},`, "twice"),
     (`"A",`, `"A", "moved": {"from_port": "", "at": "2026-12-15T15:00:00Z"},`, "blank"),
     (`"A",`, `"A", "moved": {"from_port": "b", "at": "2026-12-15T15:00:00Z"},`, "twice"),
