@@ -1137,7 +1137,13 @@ test "both ports' peaks count, and are discarded as one link's" {
 }
 
 test "the ports' other readings are ignored, and one at the move is the new port's" {
-  at = each(noon_on_the_15th, "2026-12-16T03:00:00Z", "2026-12-15T03:00:00.001Z")
+  at = each(
+    noon_on_the_15th,
+    "2026-12-16T03:00:00Z",
+    "2026-12-15T03:00:00.001Z",
+    "2026-12-15T03:00:00.000001Z",
+    "2026-12-16T03:00:00.000000999Z",
+  )
   run = both_polled().check(at, sends_all: each(false, true))
   expect run == CommandResult { exit_code: 1, stdout: moved_report }
 }

@@ -134,15 +134,19 @@ for invoiced, expected in (owed, 0), (round(owed * 1.1), 1):
     assert code == expected and owed * 0.999 < low <= owed <= high < owed * 1.001, (code, low, owed, high)
 
 
-def check_download(capacity, counter_bits, mbps, discarded, reais, options=()):
-    """Returns the exit code and the report's words, at R$ 1 a Mbps. `mbps` has each interval's download."""
+def check_download(capacity, counter_bits, mbps, discarded, reais, options=(), late=None):
+    """Returns the exit code and the report's words, at R$ 1 a Mbps. `mbps` has each interval's download.
+
+    The poll that begins the interval `late` is taken 900 microseconds into it.
+    """
     terms = {"port": "p0", "circuit": "C0", "capacity_mbps": capacity, "counter_bits": counter_bits}
     link = types.SimpleNamespace(terms=terms, readings=[])
     link.samples = [(i * 300, {"download_bps": rate * 10**6, "upload_bps": 0}) for i, rate in enumerate(mbps)]
     bits = 0
     for i, rate in enumerate([*mbps, 0]):
-        octets = bits // 8 % 2**counter_bits
-        link.readings.append((i * 300, {"uptime_seconds": 10**6 + i * 300, "in_octets": octets, "out_octets": 0}))
+        micros = 900 if i == late else 0
+        octets = (bits + rate * micros) // 8 % 2**counter_bits
+        link.readings.append((i * 300 + micros / 10**6, {"uptime_seconds": 10**6 + i * 300, "in_octets": octets, "out_octets": 0}))
         bits += rate * 300 * 10**6
     contract = {"account": "vila", "directions": "download", "discard": {"samples": discarded}, "price": {"per_mbps": 1}}
     pathlib.Path("contract.json").write_text(json.dumps({**contract, "links": [terms]}))
@@ -154,3 +158,10 @@ def check_download(capacity, counter_bits, mbps, discarded, reais, options=()):
 code, report = check_download(100, 32, [130 if 240 <= i % 288 < 264 else 40 for i in range(8928)], discarded=446, reais=130)
 assert code == 1 and report.count("est defensible 40.000000 R$ 40.00 ") == 2 and "Disagreements: 744 " in report, report[:999]
 assert report.count("Warning") == report.count("Warning: the carrier's samples for C0 go above 100 Mbps.") == 1, report[:999]
+
+# A poll that's 0.9 ms late, and says so, leaves the true peak in the range.
+peak = 4 * 288 + 240
+mbps = [8000 if i == peak else 2000 for i in range(8928)]
+code, report = check_download(10_000, 64, mbps, discarded=0, reais=8000, options=["--estimate", "2"], late=peak)
+assert code == 0 and "Disagreements: none" in report, report
+assert re.findall(r"(?:est defensible|Likely) (\S+)", report) == ["7999.976000", "8000.006000", "7999.982000"], report
