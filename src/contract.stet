@@ -24,7 +24,11 @@ pub data Link {
 
 pub fn Link.meter(self) -> Meter {
   claim result.capacity == @capacity_mbps and result.counter_bits == @counter_bits
-  claim if @moved is some(move) { result.moved_ms == move.at.ms() } else { result.moved_ms is none }
+  claim if @moved is some(move) {
+    result.moved_ms is some(ms) and ms * 1000 == move.at.micros()
+  } else {
+    result.moved_ms is none
+  }
 
   Meter {
     capacity: @capacity_mbps,

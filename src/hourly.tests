@@ -9,7 +9,8 @@ import ./peak { Sample }
 // 1st. `downloads` and `uploads` have each hour's octets. `billed` has the days for which the
 // carrier's sample is false or missing. With `moved_at`, the contract says that link 0 moved from
 // old0, and so on. A poll in `slow` keeps its time, but has the uptime and counters of that much
-// later, or earlier if it's negative. At the hours in `clears`, in_octets alone goes back to zero.
+// later, or earlier if it's negative. One in `late` is taken that much later, and its time says so.
+// At the hours in `clears`, in_octets alone goes back to zero.
 pub data HourlyLink {
   capacity_mbps: Int = 500,
   counter_bits: Int = 64,
@@ -17,6 +18,7 @@ pub data HourlyLink {
   uploads: List<Int>,
   polls: List<Int>,
   slow: Map<Int, Duration> = Map(),
+  late: Map<Int, Duration> = Map(),
   restarts: List<Int> = [],
   clears: List<Int> = [],
   billed: Map<Int, Sample?> = Map(),
@@ -66,16 +68,18 @@ fn counted(octets: [Int], since: Int, until: Duration) -> i128 {
   octets[since..last].sum() + i128(octets[last]) * (until - 1h * last).micros() / 3_600_000_000
 }
 
+fn HourlyLink.time_of(self, poll: Int) -> Moment { moment(poll) + (@late.get(poll) else 0s) }
+
 fn HourlyLink.readings(self, request: PeerRequest, sends_all: Bool) -> Text {
-  sent = @polls.filter(at => sends_all or is_asked_for(request, moment(at))).map(at => {
+  sent = @polls.filter(at => sends_all or is_asked_for(request, @time_of(at))).map(at => {
     restart = @restarts.filter(restarted => restarted <= at).max()
     since = restart else 0
     cleared = max(since, @clears.filter(clear => clear <= at).max() else 0)
-    until = 1h * at + (@slow.get(at) else 0s)
+    until = @time_of(at) - moment(0) + (@slow.get(at) else 0s)
     uptime = until.seconds() - since * 3600 + if restart is none { 1_000_000 } else { 0 }
     lap = i128(1) << @counter_bits
     (down, up) = (counted(@downloads, cleared, until) % lap, counted(@uploads, since, until) % lap)
-    "\{\"time\": \"{moment(at)}\", \"uptime_seconds\": {uptime}, \"in_octets\": {down}, \"out_octets\": {up}\}"
+    "\{\"time\": \"{@time_of(at)}\", \"uptime_seconds\": {uptime}, \"in_octets\": {down}, \"out_octets\": {up}\}"
   })
 
   "\{\"readings\": [{sent.join(",")}]\}"

@@ -1351,6 +1351,26 @@ test "a month that was above the capacity never gets a verdict without a warning
   }
 }
 
+// ## Times with microseconds
+
+// The rates are whole octets a microsecond, so that each counter is exact. 50 fill the link.
+type OctetRate = Int where 0 <= it <= 50
+type Lateness = Int where -2000 <= it <= 2000
+type Pattern = List<(OctetRate, Lateness)> where 1 <= it.size <= 8
+
+test "true readings never dispute a true bill or sample, whenever they're taken" (
+  pattern: Pattern,
+  discarded: Discarded,
+) {
+  rates = days().map(day => (day, pattern[day % pattern.size].0 * 8))
+  var link = HourlyLink { ..steady(except: rates), capacity_mbps: 400 }
+  for day in 1..=32 { link.late[hour(day)] = 1us * pattern[day % pattern.size].1 }
+
+  run = link.check("{rates.map(rate => rate.1).sorted()[30 - discarded]}", discarded)
+  expect run.exit_code == 0 and says(run, "within the defensible range")
+  expect warnings(run) == "" and says(run, "Disagreements: none")
+}
+
 // ## Any likely bill, against a model
 
 type Hour = Int where 0 <= it < 24

@@ -16,7 +16,7 @@ Page is Json
 fn Poll.reading(self) -> Reading? {
   claim (result is none) == (@uptime_seconds is none or @in_octets is none or @out_octets is none)
   claim if result is some(reading) {
-    reading.at_ms == @time.ms()
+    reading.at_ms * 1000 == @time.micros()
       and reading.uptime_seconds == @uptime_seconds
       and reading.in_octets == @in_octets
       and reading.out_octets == @out_octets
