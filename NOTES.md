@@ -1,7 +1,9 @@
 # Notes
 
 ## Open questions
-None.
+- Should a counter be allowed part of an octet above the capacity? A microsecond at 500 Mbps is 62.5 octets, so
+  a link that's completely full for a whole gap can show up to 7 bits too many, if its readings aren't whole
+  milliseconds apart. The ticket gives no such allowance, so that gap counts as outrunning the link.
 
 ## Rules that must always hold
 1. Our parallel links are added interval by interval, before anything is discarded.
@@ -24,6 +26,8 @@ None.
 14. One port's counters are never compared with another's, so nothing is measured or spread across a move.
 15. A lost or slow poll never hides an excess that both clocks show, and never gets one found in true counters
     that ran on within capacity, if it leaves the readings too far apart or out of step.
+16. If our readings are true to the microsecond and the traffic is within capacity, the true bill is in the
+    range and no true sample is disputed.
 
 ## Other rules
 - The monitor and the carrier have the two JSON APIs in README.md. Any other server needs an adapter.
@@ -36,6 +40,7 @@ None.
   highest rate that it allows. A figure between two wraps isn't disputed.
 - The monitor's times are taken as exact, and an uptime may drift from them by 5 seconds between two
   readings. Beyond that, or if the uptime stands still, the gap is missing.
+- A reading's time and a move's `at` count to the microsecond, in every rule. Finer digits are dropped.
 - If the monitor has two different readings for one time, neither is used. Exact repeats are ignored.
 - An uptime that falls counts as a restart, so SNMP's rollover after 497 days costs one gap. So does
   one that just equals the time since the last reading, since a restart may have come straight after that.
@@ -61,8 +66,8 @@ None.
   from the lowest bill to the highest then exits with 3 and prints no report, unless something exits with 2.
   The message names the contract's first such link, and the reason for its first stretch. Any other invoice
   gets its report and exit code, and each unmeasured link gets a warning before its others.
-- A link that moved has the readings of `from_port` before `at`, and those of `port` from `at` on, with times
-  compared in whole milliseconds. Their other readings are ignored, even if the monitor sends them unasked.
+- A link that moved has the readings of `from_port` before `at`, and those of `port` from `at` on.
+  Their other readings are ignored, even if the monitor sends them unasked.
 - Each of the two ports is only asked for its own part of the time that we need readings for, which reaches
   one and a half intervals beyond each end of the month. A port that has no part of it isn't asked for.
 - The gap from the old port's last usable reading to the new port's first is always missing. Its reason is a

@@ -116,7 +116,8 @@ a half intervals on each side of it, and if all of that is on one side of `at`, 
 
 ## The servers
 
-Times are RFC 3339. Each call covers at most a day, from `from` up to but not including `to`.
+Times are RFC 3339. A reading's `time` and a move's `at` count to the microsecond, and finer digits don't count.
+Each call covers at most a day, from `from` up to but not including `to`.
 
     GET $MONITOR_URL/readings?port=…&from=…&to=…
     {"readings": [{"time": "2026-12-01T03:00:01Z", "uptime_seconds": 86400, "in_octets": 1234, "out_octets": 567}]}
@@ -190,8 +191,8 @@ than its `capacity_mbps` allows.
   Readings are asked for from one and a half intervals before the month to as long after it. No complete
   reading or sample that a server sent for the link and the month is lost. Every reading that's examined fits
   in its link's `counter_bits`.
-- A link that moved has just the old port's readings from before the move, and the new port's from then on, in
-  whole milliseconds. A port that has none of the time that's needed gets no request.
+- A link that moved has just the old port's readings from before the move, and the new port's from then on, to
+  the microsecond. A port that has none of the time that's needed gets no request.
 - Once the report is printed, the exit code is 1 if the invoice is above the highest bill, and otherwise
   4 if it's worth querying and 0 if not. A failure after the command line is read exits with 2 or 3, and
   nothing else exits with 1.
@@ -219,8 +220,8 @@ models of the rules and of the estimate, on months with bursts, gaps, moves and 
 program on whole months, and compares its bills with those of the true traffic.
 
 Taken on trust:
-- The monitor's uptimes and counters are true, as are its times to the millisecond. Times that are cut to whole
-  seconds can shift the bills a little, and get true samples listed.
+- The monitor's uptimes and counters are true, as are its times to the microsecond. Times that are cut to whole
+  seconds or milliseconds, or that need finer digits, can shift the bills a little, and get true samples listed.
 - The contract has each move at its true time.
 - No link carries more than its `capacity_mbps`, except in an interval with no upper bound. Even on a link that was
   outrun, the capacity still decides how often a counter may have wrapped, and how much of a measured stretch fits

@@ -1,11 +1,11 @@
 // A span of a 100 Mbps link, with its times in seconds and its average rate in Mbps.
 fn span(from: Int, to: Int, mbps: Int) -> Span {
   bits: i128 = (to - from) * mbps * 1_000_000
-  Span { from_ms: from * 1000, to_ms: to * 1000, bits: Bounds { low: bits, high: bits } }
+  Span { from_us: from * 1_000_000, to_us: to * 1_000_000, bits: Bounds { low: bits, high: bits } }
 }
 
 // The bounds on the interval from 300 s to 600 s.
-fn middle(spans: [Span]) -> Bounds { rate_bounds(spans, 100, 300_000, 300) }
+fn middle(spans: [Span]) -> Bounds { rate_bounds(spans, 100, 300_000_000, 300) }
 
 fn mbps(low: Int, high: Int) -> Bounds { Bounds { low: low * 1_000_000, high: high * 1_000_000 } }
 
@@ -30,7 +30,8 @@ test "time that isn't measured may have been idle or full" {
 
 test "a rate that isn't whole is rounded outward" {
   bits = Bounds { low: 1000, high: 1000 }
-  expect middle([Span { from_ms: 300_000, to_ms: 600_000, bits }]) == Bounds { low: 3, high: 4 }
+  expect middle([Span { from_us: 300_000_000, to_us: 600_000_000, bits }])
+    == Bounds { low: 3, high: 4 }
 }
 
 // Five seconds on a link of 3 Mbps, each of which is idle or full, and an interval of the middle
@@ -54,8 +55,8 @@ test "each bound is the rate of some traffic that the spans allow" {
       bits = bits_between(truth, from, to)
       if boundaries[from] is :measured {
         spans.push(Span {
-          from_ms: from * 1000,
-          to_ms: to * 1000,
+          from_us: from * 1_000_000,
+          to_us: to * 1_000_000,
           bits: Bounds { low: bits, high: bits },
         })
       }
@@ -65,12 +66,14 @@ test "each bound is the rate of some traffic that the spans allow" {
 
     var allowed = List<i128>()
     for traffic in 0..32 {
-      if spans.all(it => bits_between(traffic, it.from_ms / 1000, it.to_ms / 1000) == it.bits.low) {
+      if spans.all(
+        it => bits_between(traffic, it.from_us / 1_000_000, it.to_us / 1_000_000) == it.bits.low
+      ) {
         allowed.push(bits_between(traffic, 1, 4) / 3)
       }
     }
 
-    found = rate_bounds(spans, 3, 1000, 3)
+    found = rate_bounds(spans, 3, 1_000_000, 3)
     expect found.low == allowed.min() and found.high == allowed.max()
   }
 }

@@ -41,7 +41,7 @@ fn idle_link(port: Str, leaps: Bool, period: Period) -> Evidence {
   readings = List.filled_by(3, at => {
     octets: u64 = if leaps and at > 0 { 1 << 40 } else { 0 }
     Reading {
-      at_ms: at * 300_000,
+      at_us: at * 300_000_000,
       uptime_seconds: 9000 + at * 300,
       in_octets: octets,
       out_octets: octets,

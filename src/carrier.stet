@@ -59,7 +59,7 @@ fn place(edit samples: [Sample?], billed: Billed, period: Period) {
 
   if not (period.start <= billed.start < period.end()) { return }
 
-  interval = (billed.start - period.start).ms() / period.interval().ms()
+  interval = (billed.start - period.start).micros() / period.interval().micros()
   if period.start_of(interval) != billed.start {
     fail error.other("the sample at {billed.start} doesn't start one of the contract's intervals")
   }

@@ -25,15 +25,15 @@ pub data Link {
 pub fn Link.meter(self) -> Meter {
   claim result.capacity == @capacity_mbps and result.counter_bits == @counter_bits
   claim if @moved is some(move) {
-    result.moved_ms is some(ms) and ms * 1000 == move.at.micros()
+    result.moved_us == move.at.micros()
   } else {
-    result.moved_ms is none
+    result.moved_us is none
   }
 
   Meter {
     capacity: @capacity_mbps,
     counter_bits: @counter_bits,
-    moved_ms: @moved.map(move => Int(move.at.ms())),
+    moved_us: @moved.map(move => move.at.micros()),
   }
 }
 
@@ -102,7 +102,7 @@ pub fn Period.interval(self) -> Duration { 1s * @interval_seconds }
 pub fn Period.start_of(self, interval: Int) -> Moment {
   // The condition only leaves out times that are thousands of years away.
   claim if 0 <= interval * @interval_seconds < 1 << 38 and @start.seconds().abs() < 1 << 38 {
-    result.ms() == @start.ms() + interval * @interval_seconds * 1000
+    result.micros() == @start.micros() + interval * @interval_seconds * 1_000_000
   }
 
   @start + @interval() * interval

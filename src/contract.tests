@@ -75,7 +75,7 @@ test "a link may have a move" {
   links = json.decode<Contract>(with_moves(move_from("old"))).links
   move = links[0].moved else panic("the first link moved")
   expect move.from_port == "old" and "{move.at}" == "2026-12-15T15:00:00.000Z"
-  expect links[0].meter() == Meter { capacity: 1000, counter_bits: 64, moved_ms: move.at.ms() }
+  expect links[0].meter() == Meter { capacity: 1000, counter_bits: 64, moved_us: move.at.micros() }
   expect links[1].moved is none
 }
 

@@ -13,9 +13,9 @@ fn step(
   uptime_seconds = uptime else (86_400 + seconds)
   between(
     meter,
-    Reading { at_ms: 0, uptime_seconds: 86_400, in_octets: earlier, out_octets: 0 },
-    Reading { at_ms: seconds * 1000, uptime_seconds, in_octets: later, out_octets: 0 },
-    450_000,
+    Reading { at_us: 0, uptime_seconds: 86_400, in_octets: earlier, out_octets: 0 },
+    Reading { at_us: seconds * 1_000_000, uptime_seconds, in_octets: later, out_octets: 0 },
+    450_000_000,
   )
 }
 
@@ -58,9 +58,9 @@ test "an uptime may drift by five seconds between readings, and no more" {
 
 test "a second restart is noticed, even if it comes straight after a reading" {
   uptime_seconds: Size = each(0, 40, 300)
-  earlier = Reading { at_ms: 0, uptime_seconds, in_octets: 900_000_000, out_octets: 0 }
-  later = Reading { at_ms: 300_000, uptime_seconds: 300, in_octets: 5000, out_octets: 0 }
-  expect between(slow32, earlier, later, 450_000) == :unknown(:restart)
+  earlier = Reading { at_us: 0, uptime_seconds, in_octets: 900_000_000, out_octets: 0 }
+  later = Reading { at_us: 300_000_000, uptime_seconds: 300, in_octets: 5000, out_octets: 0 }
+  expect between(slow32, earlier, later, 450_000_000) == :unknown(:restart)
 }
 
 test "a restart is noticed in a long gap" {
@@ -99,9 +99,9 @@ test "across a lost poll, a counter that fell has wrapped if it has 32 bits" {
 
 test "one with 64 bits may have been cleared, but the other counter still counts" {
   (in_octets, out_octets) = (each(u64(0), 1 << 40), each(u64(0), 1 << 40))
-  earlier = Reading { at_ms: 0, uptime_seconds: 9000, in_octets: 7, out_octets: 7 }
-  later = Reading { at_ms: 600_000, uptime_seconds: 9600, in_octets, out_octets }
-  expect between(fast64, earlier, later, 450_000)
+  earlier = Reading { at_us: 0, uptime_seconds: 9000, in_octets: 7, out_octets: 7 }
+  later = Reading { at_us: 600_000_000, uptime_seconds: 9600, in_octets, out_octets }
+  expect between(fast64, earlier, later, 450_000_000)
     == :unknown(if in_octets + out_octets > 0 { :too_fast } else { :no_readings })
 }
 
@@ -110,9 +110,25 @@ test "the largest uptime leaves room for any count" {
   expect step(meter, 0, u64.max_value(), uptime: 1 << 56) == :unknown(:out_of_step)
 }
 
+test "each limit on two readings is exact to the microsecond" {
+  // The times are those of the later reading: one that's measured, and one that isn't.
+  (good_us, bad_us, uptime_seconds, in_octets, doubt) = each(
+    (450_000_000, 450_000_001, 452, 0, Doubt.no_readings),
+    (295_000_000, 294_999_999, 302, 0, :out_of_step),
+    (999_999, 1_000_000, 2, 0, :out_of_step),
+    (301_999_999, 302_000_000, 302, 0, :restart),
+    (300_000_001, 300_000_000, 302, 37_500_000_125, :too_fast),
+  )
+  earlier = Reading { at_us: 0, uptime_seconds: 2, in_octets: 0, out_octets: 0 }
+  later = Reading { at_us: good_us, uptime_seconds, in_octets: u64(in_octets), out_octets: 0 }
+  expect between(fast64, earlier, later, 450_000_000) is :measured(_, _)
+  expect between(fast64, earlier, Reading { ..later, at_us: bad_us }, 450_000_000)
+    == :unknown(doubt)
+}
+
 test "a counter can show its very highest value, and no more" {
   full = Reading {
-    at_ms: 0,
+    at_us: 0,
     uptime_seconds: 9,
     in_octets: 4_294_967_295,
     out_octets: 4_294_967_295,
@@ -123,17 +139,17 @@ test "a counter can show its very highest value, and no more" {
 }
 
 test "two ports' counters aren't compared, whatever they show" {
-  meter = Meter { ..each(slow32, fast64), moved_ms: each(1, 150_000, 300_000) }
+  meter = Meter { ..each(slow32, fast64), moved_us: each(1, 150_000_000, 300_000_000) }
   expect step(meter, 1000, each(5, 1000, 4000), uptime: each(86_700, 999_999)) == :unknown(:moved)
 }
 
 test "readings on the same side of a move are measured" {
-  meter = Meter { ..fast64, moved_ms: each(-1, 0, 300_001) }
+  meter = Meter { ..fast64, moved_us: each(-1, 0, 300_000_001) }
   expect download_bytes(step(meter, 1000, 4000)) == (3000, 3000)
 }
 
 test "a restart or an outage keeps its reason at a move" {
-  meter = Meter { ..fast64, moved_ms: 150_000 }
+  meter = Meter { ..fast64, moved_us: 150_000_000 }
   expect step(meter, 1000, 4000, uptime: 150) == :unknown(:restart)
   expect step(meter, 1000, 4000, seconds: 451) == :unknown(:no_readings)
 }

@@ -100,7 +100,7 @@ fn link_readings(ours: Monitor, link: Link, from: Moment, to: Moment) -> List<Re
           and new_end == to
           and every reading: Reading {
             result.has(reading)
-              == if reading.at_ms < moved.at.ms() {
+              == if reading.at_us < moved.at.micros() {
                 old_readings.has(reading)
               } else {
                 new_readings.has(reading)
@@ -130,8 +130,8 @@ fn link_readings(ours: Monitor, link: Link, from: Moment, to: Moment) -> List<Re
   later = port_readings(ours, link.port, max(from, move.at), to)
 
   // The monitor may send more than it was asked for.
-  earlier.filter(reading => reading.at_ms < move.at.ms())
-    + later.filter(reading => reading.at_ms >= move.at.ms())
+  earlier.filter(reading => reading.at_us < move.at.micros())
+    + later.filter(reading => reading.at_us >= move.at.micros())
 }
 
 fn gather(

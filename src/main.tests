@@ -1156,6 +1156,7 @@ test "a port is only asked for if some of the time that's needed is its own" {
     ("2026-11-29T12:00:00-03:00", "old0", false),
     ("2026-11-29T12:00:00.001-03:00", "old0", true),
     ("2027-01-02T11:59:59.999-03:00", "p0", true),
+    ("2027-01-02T11:59:59.999999-03:00", "p0", true),
     ("2027-01-02T12:00:00-03:00", "p0", false),
     ("2027-02-01T00:00:00Z", "p0", false),
     ("9999-12-31T23:59:59-03:00", "p0", false),

@@ -37,44 +37,44 @@ pub fn outran_capacity(spots: [BlindSpot]) -> Bool { spots.any(spot => spot.doub
 // Whether the blind spots cover the whole month, whatever their reasons.
 pub fn is_unmeasured(spots: [BlindSpot], period: Period) -> Bool {
   claim if are_in_order(spots) {
-    result == every ms: Int {
-      if is_in_period(period, ms) { is_blind_at(spots, ms) }
+    result == every us: Int {
+      if is_in_period(period, us) { is_blind_at(spots, us) }
     }
   }
 
-  var reached_ms = period.start.ms()
+  var reached_us = period.start.micros()
   for spot in spots {
-    invariant reached_ms >= period.start.ms()
-    invariant every ms: Int {
-      if period.start.ms() <= ms < reached_ms { is_blind_at(spots, ms) }
+    invariant reached_us >= period.start.micros()
+    invariant every us: Int {
+      if period.start.micros() <= us < reached_us { is_blind_at(spots, us) }
     }
 
-    if spot.from.ms() > reached_ms { break }
-    reached_ms = max(reached_ms, spot.to.ms())
+    if spot.from.micros() > reached_us { break }
+    reached_us = max(reached_us, spot.to.micros())
   }
 
-  prove if are_in_order(spots) { not is_blind_at(spots, reached_ms) }
-  reached_ms >= period.end().ms()
+  prove if are_in_order(spots) { not is_blind_at(spots, reached_us) }
+  reached_us >= period.end().micros()
 }
 
-fn is_any_missing(spots: [BlindSpot], from_ms: Int, to_ms: Int) -> Bool {
+fn is_any_missing(spots: [BlindSpot], from_us: Int, to_us: Int) -> Bool {
   proved require are_in_order(spots)
 
-  claim result == any spot in spots { spot.from.ms() < to_ms and spot.to.ms() > from_ms }
+  claim result == any spot in spots { spot.from.micros() < to_us and spot.to.micros() > from_us }
 
-  next = spots.partition_point(spot => spot.to.ms() <= from_ms)
-  next < spots.size and spots[next].from.ms() < to_ms
+  next = spots.partition_point(spot => spot.to.micros() <= from_us)
+  next < spots.size and spots[next].from.micros() < to_us
 }
 
 // If two readings for the same time differ, neither is trusted.
 spec fn is_trusted(readings: [Reading], reading: Reading) -> Bool {
   readings.has(reading)
-    and every other in readings { other.at_ms != reading.at_ms or other == reading }
+    and every other in readings { other.at_us != reading.at_us or other == reading }
 }
 
 spec fn is_rising(readings: [Reading]) -> Bool {
   every j in 0..readings.size {
-    every i in 0..j { readings[i].at_ms < readings[j].at_ms }
+    every i in 0..j { readings[i].at_us < readings[j].at_us }
   }
 }
 
@@ -86,8 +86,8 @@ fn in_order(readings: [Reading]) -> List<Reading> {
     if is_trusted(readings, reading) { result.has(reading) }
   }
 
-  sorted = readings.sorted_by(reading => reading.at_ms)
-  runs = sorted.chunks_by(reading => reading.at_ms)
+  sorted = readings.sorted_by(reading => reading.at_us)
+  runs = sorted.chunks_by(reading => reading.at_us)
   proof runs_part_the_times(sorted)
   proof agreed_readings_rise(runs)
   prove every run in runs {
@@ -97,7 +97,7 @@ fn in_order(readings: [Reading]) -> List<Reading> {
   prove every reading in readings { sorted.has(reading) }
   prove every run in runs {
     every other in readings {
-      if other.at_ms == run[0].at_ms { run.has(other) }
+      if other.at_us == run[0].at_us { run.has(other) }
     }
   }
 
@@ -109,26 +109,30 @@ fn agreed(same_time: [Reading]) -> Reading? {
   if same_time.all(reading => reading == first) { first } else { none }
 }
 
+fn moment_at(us: Int) -> Moment {
+  Moment.checked_from_micros(us) else panic("each time comes from a Moment")
+}
+
 // Adds the part of a blind spot that's within the period, and joins it to one that it continues.
 fn add_blind_spot(
   edit spots: List<BlindSpot>,
   period: Period,
-  from_ms: Int,
-  to_ms: Int,
+  from_us: Int,
+  to_us: Int,
   doubt: Doubt,
 ) {
-  proved require are_in_order(spots), every spot in spots { spot.to.ms() <= from_ms }
+  proved require are_in_order(spots), every spot in spots { spot.to.micros() <= from_us }
 
   claim are_in_order(spots)
-  claim every spot in spots { spot.to.ms() <= max(from_ms, to_ms) }
-  claim every ms: Int {
-    is_blind_at(spots, ms)
-      == (is_blind_at(old spots, ms) or (from_ms <= ms < to_ms and is_in_period(period, ms)))
+  claim every spot in spots { spot.to.micros() <= max(from_us, to_us) }
+  claim every us: Int {
+    is_blind_at(spots, us)
+      == (is_blind_at(old spots, us) or (from_us <= us < to_us and is_in_period(period, us)))
   }
 
-  from = max(Moment.from_ms(from_ms), period.start)
-  to = min(Moment.from_ms(to_ms), period.end())
-  if from.ms() >= to.ms() { return }
+  from = max(moment_at(from_us), period.start)
+  to = min(moment_at(to_us), period.end())
+  if from.micros() >= to.micros() { return }
 
   if edit spots.last() is some(last) and last.to == from and last.doubt == doubt {
     last.to = to
@@ -146,36 +150,36 @@ fn cover(ordered: [Reading], meter: Meter, period: Period) -> Coverage {
   claim are_spans(result.downloads, :download, ordered, meter, period, ordered.size)
   claim are_spans(result.uploads, :upload, ordered, meter, period, ordered.size)
   claim are_in_order(result.blind_spots)
-  claim are_the_gaps(result.blind_spots, result.downloads, period, period.end().ms())
+  claim are_the_gaps(result.blind_spots, result.downloads, period, period.end().micros())
 
   var downloads = List<Span>(), uploads = List<Span>(), blind_spots = List<BlindSpot>()
-  first_ms = ordered.first()?.at_ms else period.end().ms()
-  last_ms = ordered.last()?.at_ms else period.end().ms()
+  first_us = ordered.first()?.at_us else period.end().micros()
+  last_us = ordered.last()?.at_us else period.end().micros()
 
-  add_blind_spot(edit blind_spots, period, period.start.ms(), first_ms, :no_readings)
-  spec var reached_ms = first_ms
+  add_blind_spot(edit blind_spots, period, period.start.micros(), first_us, :no_readings)
+  spec var reached_us = first_us
   for at in 1..ordered.size {
     invariant are_spans(downloads, :download, ordered, meter, period, at)
     invariant are_spans(uploads, :upload, ordered, meter, period, at)
-    invariant every span in downloads { span.to_ms <= ordered[at - 1].at_ms }
-    invariant every span in uploads { span.to_ms <= ordered[at - 1].at_ms }
-    invariant reached_ms == (ordered.get(at - 1)?.at_ms else last_ms)
-    invariant every spot in blind_spots { spot.to.ms() <= reached_ms }
-    invariant are_the_gaps(blind_spots, downloads, period, reached_ms)
+    invariant every span in downloads { span.to_us <= ordered[at - 1].at_us }
+    invariant every span in uploads { span.to_us <= ordered[at - 1].at_us }
+    invariant reached_us == (ordered.get(at - 1)?.at_us else last_us)
+    invariant every spot in blind_spots { spot.to.micros() <= reached_us }
+    invariant are_the_gaps(blind_spots, downloads, period, reached_us)
 
-    from_ms = ordered[at - 1].at_ms
-    to_ms = ordered[at].at_ms
-    spec reached_ms = to_ms
-    match counters.between(meter, ordered[at - 1], ordered[at], max_gap(period).ms()) {
+    from_us = ordered[at - 1].at_us
+    to_us = ordered[at].at_us
+    spec reached_us = to_us
+    match counters.between(meter, ordered[at - 1], ordered[at], max_gap(period).micros()) {
       :measured(download, upload) => {
-        downloads.push(Span { from_ms, to_ms, bits: download })
-        uploads.push(Span { from_ms, to_ms, bits: upload })
+        downloads.push(Span { from_us, to_us, bits: download })
+        uploads.push(Span { from_us, to_us, bits: upload })
       }
-      :unknown(doubt) => add_blind_spot(edit blind_spots, period, from_ms, to_ms, doubt)
+      :unknown(doubt) => add_blind_spot(edit blind_spots, period, from_us, to_us, doubt)
     }
   }
 
-  add_blind_spot(edit blind_spots, period, last_ms, period.end().ms(), :no_readings)
+  add_blind_spot(edit blind_spots, period, last_us, period.end().micros(), :no_readings)
   Coverage { downloads, uploads, blind_spots }
 }
 
@@ -195,15 +199,15 @@ fn estimate(coverage: Coverage, meter: Meter, period: Period) -> Estimate {
   is_outrun = outran_capacity(coverage.blind_spots)
   var low = List<Sample>(), high = List<Sample?>()
   for interval in 0..period.intervals {
-    from_ms = period.start_of(interval).ms()
-    to_ms = from_ms + period.interval_seconds * 1000
+    from_us = period.start_of(interval).micros()
+    to_us = from_us + period.interval_seconds * 1_000_000
     download =
-      align.rate_bounds(coverage.downloads, meter.capacity, from_ms, period.interval_seconds)
-    upload = align.rate_bounds(coverage.uploads, meter.capacity, from_ms, period.interval_seconds)
+      align.rate_bounds(coverage.downloads, meter.capacity, from_us, period.interval_seconds)
+    upload = align.rate_bounds(coverage.uploads, meter.capacity, from_us, period.interval_seconds)
     low.push(Sample { download: download.low, upload: upload.low })
 
     // A capacity that the counters have outrun is no bound on any time that they missed.
-    if is_outrun and is_any_missing(coverage.blind_spots, from_ms, to_ms) {
+    if is_outrun and is_any_missing(coverage.blind_spots, from_us, to_us) {
       high.push(none)
     } else {
       high.push(Sample { download: download.high, upload: upload.high })
@@ -237,9 +241,9 @@ spec fn octets(reading: Reading, direction: Direction) -> Int {
 spec fn are_neighbors(readings: [Reading], earlier: Reading, later: Reading) -> Bool {
   is_trusted(readings, earlier)
     and is_trusted(readings, later)
-    and earlier.at_ms < later.at_ms
+    and earlier.at_us < later.at_us
     and every other in readings {
-      if is_trusted(readings, other) { not (earlier.at_ms < other.at_ms < later.at_ms) }
+      if is_trusted(readings, other) { not (earlier.at_us < other.at_us < later.at_us) }
     }
 }
 
@@ -253,7 +257,7 @@ spec fn measures(
 ) -> Bool {
   opaque
   are_neighbors(readings, earlier, later)
-    and counters.is_measurable(meter, earlier, later, period.interval_seconds * 1500)
+    and counters.is_measurable(meter, earlier, later, period.interval_seconds * 1_500_000)
 }
 
 // Whether the link could have had this history in one direction, and its counters would then have
@@ -268,11 +272,11 @@ pub spec fn explains(
 ) -> Bool {
   align.is_possible(total, meter.capacity) and every earlier in readings, later in readings {
     if measures(readings, earlier, later, meter, period) {
-      (total(later.at_ms) - total(earlier.at_ms)) % 8 == 0
+      (total(later.at_us) - total(earlier.at_us)) % 8 == 0
         and counters.counts_to(
           meter.counter_bits,
           octets(earlier, direction),
-          (total(later.at_ms) - total(earlier.at_ms)) / 8,
+          (total(later.at_us) - total(earlier.at_us)) / 8,
           octets(later, direction),
         )
     }
@@ -281,46 +285,49 @@ pub spec fn explains(
 
 // Whether this is the history's average rate in the interval, rounded either way.
 pub spec fn is_true_rate(rate: Int, total: fn(Int) -> Int, period: Period, interval: Size) -> Bool {
-  from_ms = period.start_of(interval).ms()
+  from_us = period.start_of(interval).micros()
   seconds = period.interval_seconds
-  (rate - 1) * seconds < total(from_ms + seconds * 1000) - total(from_ms) < (rate + 1) * seconds
+  (rate - 1) * seconds
+    < total(from_us + seconds * 1_000_000) - total(from_us)
+    < (rate + 1) * seconds
 }
 
-pub spec fn is_in_period(period: Period, ms: Int) -> Bool {
-  period.start.ms() <= ms < period.end().ms()
+pub spec fn is_in_period(period: Period, us: Int) -> Bool {
+  period.start.micros() <= us < period.end().micros()
 }
 
-pub spec fn is_blind_at(spots: [BlindSpot], ms: Int) -> Bool {
-  any spot in spots { spot.from.ms() <= ms < spot.to.ms() }
+pub spec fn is_blind_at(spots: [BlindSpot], us: Int) -> Bool {
+  any spot in spots { spot.from.micros() <= us < spot.to.micros() }
 }
 
-pub spec fn is_measured_at(readings: [Reading], meter: Meter, period: Period, ms: Int) -> Bool {
+pub spec fn is_measured_at(readings: [Reading], meter: Meter, period: Period, us: Int) -> Bool {
   any earlier in readings, later in readings {
-    earlier.at_ms <= ms < later.at_ms and measures(readings, earlier, later, meter, period)
+    earlier.at_us <= us < later.at_us and measures(readings, earlier, later, meter, period)
   }
 }
 
 pub spec fn was_ever_measured(readings: [Reading], meter: Meter, period: Period) -> Bool {
-  any ms: Int {
-    is_in_period(period, ms) and is_measured_at(readings, meter, period, ms)
+  any us: Int {
+    is_in_period(period, us) and is_measured_at(readings, meter, period, us)
   }
 }
 
 // Whether nothing was measured at any time in the interval.
 pub spec fn is_missing(readings: [Reading], meter: Meter, period: Period, interval: Size) -> Bool {
-  from_ms = period.start_of(interval).ms()
+  from_us = period.start_of(interval).micros()
   every earlier in readings, later in readings {
     if measures(readings, earlier, later, meter, period) {
-      later.at_ms <= from_ms or earlier.at_ms >= from_ms + period.interval_seconds * 1000
+      later.at_us <= from_us or earlier.at_us >= from_us + period.interval_seconds * 1_000_000
     }
   }
 }
 
 // Whether the counters outran the link at some time, and some of this interval is missing.
 pub spec fn is_unbounded(spots: [BlindSpot], period: Period, interval: Int) -> Bool {
-  from_ms = period.start_of(interval).ms()
+  from_us = period.start_of(interval).micros()
   (any spot in spots { spot.doubt is :too_fast }) and any spot in spots {
-    spot.from.ms() < from_ms + period.interval_seconds * 1000 and spot.to.ms() > from_ms
+    spot.from.micros() < from_us + period.interval_seconds * 1_000_000
+      and spot.to.micros() > from_us
   }
 }
 
@@ -332,13 +339,13 @@ pub spec fn is_measured_exactly(
   period: Period,
   interval: Size,
 ) -> Bool {
-  from_ms = period.start_of(interval).ms()
-  to_ms = from_ms + period.interval_seconds * 1000
-  every ms in from_ms..to_ms {
+  from_us = period.start_of(interval).micros()
+  to_us = from_us + period.interval_seconds * 1_000_000
+  every us in from_us..to_us {
     any earlier in readings, later in readings {
-      from_ms <= earlier.at_ms <= ms < later.at_ms <= to_ms
+      from_us <= earlier.at_us <= us < later.at_us <= to_us
         and measures(readings, earlier, later, meter, period)
-        and meter.capacity * 125 * (later.at_ms - earlier.at_ms) < 1 << meter.counter_bits
+        and meter.capacity * (later.at_us - earlier.at_us) < 8 << meter.counter_bits
     }
   }
 }
@@ -347,11 +354,11 @@ pub proof fn blind_spots_are_the_unmeasured_time(
   readings: [Reading],
   meter: Meter,
   period: Period,
-  ms: Int,
+  us: Int,
 ) {
   claim if from_readings(readings, meter, period) returns found {
-    is_blind_at(found.blind_spots, ms)
-      == (is_in_period(period, ms) and not is_measured_at(readings, meter, period, ms))
+    is_blind_at(found.blind_spots, us)
+      == (is_in_period(period, us) and not is_measured_at(readings, meter, period, us))
   }
 
   if from_readings(readings, meter, period) returns _ {
@@ -366,16 +373,16 @@ pub proof fn nothing_is_measured_across_a_move(
   later: Reading,
   meter: Meter,
   period: Period,
-  ms: Int,
+  us: Int,
 ) {
   require are_neighbors(readings, earlier, later), counters.spans_move(meter, earlier, later)
-  require earlier.at_ms <= ms < later.at_ms, is_in_period(period, ms)
+  require earlier.at_us <= us < later.at_us, is_in_period(period, us)
 
   claim if from_readings(readings, meter, period) returns found {
-    is_blind_at(found.blind_spots, ms)
+    is_blind_at(found.blind_spots, us)
   }
 
-  blind_spots_are_the_unmeasured_time(readings, meter, period, ms)
+  blind_spots_are_the_unmeasured_time(readings, meter, period, us)
 }
 
 // Any measured time in the month is enough, and none outside it counts.
@@ -385,11 +392,11 @@ pub proof fn unmeasured_link_was_never_measured(readings: [Reading], meter: Mete
   }
 
   if from_readings(readings, meter, period) returns found {
-    prove every ms: Int {
-      is_blind_at(found.blind_spots, ms)
-        == (is_in_period(period, ms) and not is_measured_at(readings, meter, period, ms))
+    prove every us: Int {
+      is_blind_at(found.blind_spots, us)
+        == (is_in_period(period, us) and not is_measured_at(readings, meter, period, us))
     } by {
-      blind_spots_are_the_unmeasured_time(readings, meter, period, ms)
+      blind_spots_are_the_unmeasured_time(readings, meter, period, us)
     }
   }
 }
@@ -420,7 +427,7 @@ pub proof fn estimate_holds_the_true_rate(
       total,
       spans,
       meter.capacity,
-      period.start_of(interval).ms(),
+      period.start_of(interval).micros(),
       period.interval_seconds,
     )
   }
@@ -474,7 +481,7 @@ pub proof fn exact_interval_has_one_rate(
     align.exact_spans_give_the_exact_rate(
       spans,
       meter.capacity,
-      period.start_of(interval).ms(),
+      period.start_of(interval).micros(),
       period.interval_seconds,
     )
   }

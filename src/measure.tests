@@ -7,7 +7,7 @@ fn four_intervals() -> Period {
 // A reading from a link that has always downloaded at 40 Mbps. Its counter wraps at 859 s.
 fn steady(second: Size) -> Reading {
   Reading {
-    at_ms: second * 1000,
+    at_us: second * 1_000_000,
     uptime_seconds: 5000 + second,
     in_octets: u32.wrap(second * 5_000_000),
     out_octets: 0,
@@ -45,7 +45,7 @@ test "two different readings for one time count as a missing one" {
 }
 
 test "an old reading that's repeated at a new time counts as a missing one" {
-  readings = polled_at([0, 300, 900, 1200]) + [Reading { ..steady(300), at_ms: 600_000 }]
+  readings = polled_at([0, 300, 900, 1200]) + [Reading { ..steady(300), at_us: 600_000_000 }]
   expect summary(readings) == "40-40 0-100 0-100 40-40 out_of_step:300-900"
 }
 
@@ -58,8 +58,8 @@ test "the time before the first reading and after the last is missing" {
 
 test "measuring goes on after a restart" {
   readings = polled_at([0, 300]) + [
-    Reading { at_ms: 600_000, uptime_seconds: 20, in_octets: 500, out_octets: 0 },
-    Reading { at_ms: 900_000, uptime_seconds: 320, in_octets: 375_000_500, out_octets: 0 },
+    Reading { at_us: 600_000_000, uptime_seconds: 20, in_octets: 500, out_octets: 0 },
+    Reading { at_us: 900_000_000, uptime_seconds: 320, in_octets: 375_000_500, out_octets: 0 },
   ]
   expect summary(readings) == "40-40 0-100 10-10 0-100 restart:300-600 no_readings:900-1200"
 }
@@ -92,7 +92,7 @@ test "the true traffic is always within the estimate" (
   if pattern.is_empty() { return }
   capacity: counters.Capacity = if is_gigabit { 1000 } else { 100 }
   mask = if is_wide { u64.max_value() } else { u64(u32.max_value()) }
-  var now = Reading { at_ms: -120_000, uptime_seconds: 0, in_octets: mask - 9, out_octets: 0 }
+  var now = Reading { at_us: -120_000_000, uptime_seconds: 0, in_octets: mask - 9, out_octets: 0 }
   var readings: List<Reading> = [now]
   var truth = List.filled(4, Sample { download: 0, upload: 0 })
   for at in -2..22 {
@@ -104,7 +104,7 @@ test "the true traffic is always within the estimate" (
       truth[at / 5].upload += upload / 5
     }
 
-    now.at_ms += 60_000
+    now.at_us += 60_000_000
     now.uptime_seconds += 60
     now.in_octets = (now.in_octets +% u64(download * 60 / 8)) & mask
     now.out_octets = (now.out_octets +% u64(upload * 60 / 8)) & mask
@@ -142,7 +142,7 @@ test "the blind spots are just the time that isn't measured" (pattern: List<Poll
     if poll is :lost { continue }
     if poll is :leap { in_octets += 1 << 40 }
     readings.push(Reading {
-      at_ms: (at - 2) * 150_000,
+      at_us: (at - 2) * 150_000_000,
       uptime_seconds: uptime,
       in_octets,
       out_octets: 0,
@@ -181,7 +181,7 @@ test "the blind spots are just the time that isn't measured" (pattern: List<Poll
 
 test "an excess is lasting once it's longer than three intervals" {
   period = four_intervals()
-  (length, doubt) = (each(900s, 900_001ms), each(Doubt.all))
+  (length, doubt) = (each(900s, 900s + 1us), each(Doubt.all))
   spot = BlindSpot { from: period.start, to: period.start + length, doubt }
   found = Measurement { estimate: Estimate { low: [], high: [] }, blind_spots: [spot] }
   expect (found.lasting_excess(period) == spot) == (length > 900s and doubt is :too_fast)
@@ -192,7 +192,7 @@ test "an excess is lasting once it's longer than three intervals" {
 // A reading from a link that has always downloaded at 40 Mbps and uploaded at 8, with 64 bits.
 fn wide(second: Int) -> Reading {
   Reading {
-    at_ms: second * 1000,
+    at_us: second * 1_000_000,
     uptime_seconds: 5000 + second,
     in_octets: u64((5000 + second) * 5_000_000),
     out_octets: u64((5000 + second) * 1_000_000),
@@ -216,7 +216,7 @@ test "late, unsorted and repeated readings are spread" {
 
 test "a gap of four intervals is spread, and a longer one isn't" {
   expect spread_out([wide(0), wide(1200)]) == "40/8 40/8 40/8 40/8"
-  expect spread_out([wide(0), Reading { ..wide(1200), at_ms: 1_200_001 }]) == "- - - -"
+  expect spread_out([wide(0), Reading { ..wide(1200), at_us: 1_200_000_001 }]) == "- - - -"
 }
 
 test "nothing is spread across a restart, a drifting uptime or a counter that outran the link" {
@@ -230,14 +230,14 @@ test "nothing is spread across a restart, a drifting uptime or a counter that ou
 }
 
 test "nothing is spread across a move, even if the two ports' counters line up" {
-  moved = Meter { capacity: 100, counter_bits: 64, moved_ms: 450_000 }
+  moved = Meter { capacity: 100, counter_bits: 64, moved_us: 450_000_000 }
   expect spread_out([0, 300, 600, 900, 1200].map(at => wide(at)), moved) == "40/8 - 40/8 40/8"
   expect spread_out([0, 300, 900, 1200].map(at => wide(at)), moved) == "40/8 - - 40/8"
 }
 
-// At 100 Mbps, 32 bits go round in 343,597.4 ms.
+// At 100 Mbps, 32 bits go round in 343.5973837 s.
 test "a wrap is spread, but not a gap in which a counter could go all the way round" {
   expect spread_out(polled_at([0, 300, 600, 900, 1200]), meter) == "40/0 40/0 40/0 40/0"
-  expect spread_out([Reading { ..steady(0), at_ms: -597 }, steady(343)], meter) == "39/0 - - -"
-  expect spread_out([Reading { ..steady(0), at_ms: -598 }, steady(343)], meter) == "- - - -"
+  expect spread_out([Reading { ..steady(0), at_us: -597_383 }, steady(343)], meter) == "39/0 - - -"
+  expect spread_out([Reading { ..steady(0), at_us: -597_384 }, steady(343)], meter) == "- - - -"
 }

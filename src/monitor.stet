@@ -16,14 +16,14 @@ Page is Json
 fn Poll.reading(self) -> Reading? {
   claim (result is none) == (@uptime_seconds is none or @in_octets is none or @out_octets is none)
   claim if result is some(reading) {
-    reading.at_ms * 1000 == @time.micros()
+    reading.at_us == @time.micros()
       and reading.uptime_seconds == @uptime_seconds
       and reading.in_octets == @in_octets
       and reading.out_octets == @out_octets
   }
 
   Reading {
-    at_ms: @time.ms(),
+    at_us: @time.micros(),
     uptime_seconds: try @uptime_seconds,
     in_octets: try @in_octets,
     out_octets: try @out_octets,

@@ -13,13 +13,18 @@ test "a port's readings are fetched by the day, and a failed poll is left out" {
   page = `
     {"readings": [
       {"time": "1970-01-02T00:00:00Z", "uptime_seconds": 9, "in_octets": null, "out_octets": 2},
-      {"time": "1970-01-01T21:00:01.5-03:00", "uptime_seconds": 10,
+      {"time": "1970-01-01T21:00:01.500001999-03:00", "uptime_seconds": 10,
        "in_octets": 18446744073709551615, "out_octets": 3}
     ]}
     `
   var http = web.FakeHttp { replies: [web.reply(200, no_readings), web.reply(200, page)] }
   expect two_days(edit http) == [
-    Reading { at_ms: 86_401_500, uptime_seconds: 10, in_octets: u64.max_value(), out_octets: 3 },
+    Reading {
+      at_us: 86_401_500_001,
+      uptime_seconds: 10,
+      in_octets: u64.max_value(),
+      out_octets: 3,
+    },
   ]
   expect http.sent[1].url
     == "https://monitor.example/readings?port=edge1%20te0%2F1%262&from=1970-01-02T00%3A00%3A00.000Z&to=1970-01-03T00%3A00%3A00.000Z"

@@ -101,7 +101,7 @@ test "every link's doubts are reported, however many there are" {
 test "a link is only called unmeasured if its stretches leave no gap, and that's said first" {
   link = Link { port: "te0", circuit: "C-1", capacity_mbps: 100, counter_bits: 64 }
   period = Period { start: Moment.epoch(), interval_seconds: 300, intervals: 4, discarded: 0 }
-  (head, gap, tail) = (each(0ms, 1ms), each(0ms, 1ms), each(0ms, 1ms))
+  (head, gap, tail) = (each(0ms, 1us), each(0ms, 1us), each(0ms, 1us))
   spots: List<BlindSpot> = [
     BlindSpot { from: period.start + head, to: period.start + 7m, doubt: :restart },
     BlindSpot { from: period.start + 7m + gap, to: period.end() - tail, doubt: :out_of_step },

@@ -12,20 +12,20 @@ fn gaps_to_spread(ordered: [Reading], meter: Meter, period: Period) -> Gaps {
   claim are_spread_spans(result.downloads, :download, ordered, meter, period, ordered.size)
   claim are_spread_spans(result.uploads, :upload, ordered, meter, period, ordered.size)
 
-  longest_ms = max_spread_intervals * period.interval_seconds * 1000
+  longest_us = max_spread_intervals * period.interval_seconds * 1_000_000
   var downloads = List<Span>(), uploads = List<Span>()
   for at in 1..ordered.size {
     invariant are_spread_spans(downloads, :download, ordered, meter, period, at)
     invariant are_spread_spans(uploads, :upload, ordered, meter, period, at)
-    invariant every span in downloads { span.to_ms <= ordered[at - 1].at_ms }
-    invariant every span in uploads { span.to_ms <= ordered[at - 1].at_ms }
+    invariant every span in downloads { span.to_us <= ordered[at - 1].at_us }
+    invariant every span in uploads { span.to_us <= ordered[at - 1].at_us }
 
-    from_ms = ordered[at - 1].at_ms
-    to_ms = ordered[at].at_ms
-    traffic = counters.between(meter, ordered[at - 1], ordered[at], longest_ms)
-    if traffic is :measured(download, upload) and not meter.can_lap(to_ms - from_ms) {
-      downloads.push(Span { from_ms, to_ms, bits: download })
-      uploads.push(Span { from_ms, to_ms, bits: upload })
+    from_us = ordered[at - 1].at_us
+    to_us = ordered[at].at_us
+    traffic = counters.between(meter, ordered[at - 1], ordered[at], longest_us)
+    if traffic is :measured(download, upload) and not meter.can_lap(to_us - from_us) {
+      downloads.push(Span { from_us, to_us, bits: download })
+      uploads.push(Span { from_us, to_us, bits: upload })
     }
   }
 
@@ -33,10 +33,10 @@ fn gaps_to_spread(ordered: [Reading], meter: Meter, period: Period) -> Gaps {
 }
 
 fn Gaps.sample(self, period: Period, interval: Size) -> Sample? {
-  from_ms = period.start_of(interval).ms()
+  from_us = period.start_of(interval).micros()
   Sample {
-    download: try even.rate(@downloads, from_ms, period.interval_seconds),
-    upload: try even.rate(@uploads, from_ms, period.interval_seconds),
+    download: try even.rate(@downloads, from_us, period.interval_seconds),
+    upload: try even.rate(@uploads, from_us, period.interval_seconds),
   }
 }
 
@@ -54,8 +54,8 @@ pub fn spread(readings: [Reading], meter: Meter, period: Period) -> List<Sample?
 // Whether two readings would measure something if they were allowed to be four intervals apart, and
 // a counter couldn't go all the way round between them.
 spec fn is_spreadable(earlier: Reading, later: Reading, meter: Meter, period: Period) -> Bool {
-  counters.is_measurable(meter, earlier, later, period.interval_seconds * 4000)
-    and meter.capacity * 125 * (later.at_ms - earlier.at_ms) < 1 << meter.counter_bits
+  counters.is_measurable(meter, earlier, later, period.interval_seconds * 4_000_000)
+    and meter.capacity * (later.at_us - earlier.at_us) < 8 << meter.counter_bits
 }
 
 // Whether the gap between these two of the readings is spread.
@@ -107,11 +107,12 @@ pub proof fn interval_is_spread_if_covered(
 ) {
   require interval < period.intervals
 
-  spec from_ms = period.start_of(interval).ms()
+  spec from_us = period.start_of(interval).micros()
   claim if spread(readings, meter, period) returns found {
-    (found[interval] is not none) == every ms in from_ms..from_ms + period.interval_seconds * 1000 {
-      is_spread_at(readings, meter, period, ms)
-    }
+    (found[interval] is not none)
+      == every us in from_us..from_us + period.interval_seconds * 1_000_000 {
+        is_spread_at(readings, meter, period, us)
+      }
   }
 
   if spread(readings, meter, period) returns _ {
@@ -134,9 +135,9 @@ pub proof fn interval_is_spread_if_covered(
   }
 }
 
-spec fn is_spread_at(readings: [Reading], meter: Meter, period: Period, ms: Int) -> Bool {
+spec fn is_spread_at(readings: [Reading], meter: Meter, period: Period, us: Int) -> Bool {
   any earlier in readings, later in readings {
-    earlier.at_ms <= ms < later.at_ms and spreads(readings, earlier, later, meter, period)
+    earlier.at_us <= us < later.at_us and spreads(readings, earlier, later, meter, period)
   }
 }
 
@@ -151,12 +152,13 @@ pub proof fn likely_rate_has_every_part(
   require interval < period.intervals, spread(readings, meter, period) returns _
 
   spec spans = spread_spans_of(direction, readings, meter, period)
-  spec from_ms = period.start_of(interval).ms()
+  spec from_us = period.start_of(interval).micros()
   spec seconds = period.interval_seconds
   claim are_all_spread_spans(spans, direction, readings, meter, period)
   claim if spread(readings, meter, period)[interval] is some(rates) {
     0
-      <= even.bits_in(spans, from_ms, from_ms + seconds * 1000) - flow(rates, direction) * seconds
+      <= even.bits_in(spans, from_us, from_us + seconds * 1_000_000)
+        - flow(rates, direction) * seconds
       < seconds
   }
 
@@ -177,16 +179,16 @@ pub proof fn nothing_is_spread_across_a_restart_or_move(
   require are_neighbors(readings, earlier, later)
   require counters.shows_restart(earlier, later) or counters.spans_move(meter, earlier, later)
 
-  spec from_ms = period.start_of(interval).ms()
+  spec from_us = period.start_of(interval).micros()
   claim if spread(readings, meter, period) returns found
-      and earlier.at_ms < from_ms + period.interval_seconds * 1000
-      and later.at_ms > from_ms {
+      and earlier.at_us < from_us + period.interval_seconds * 1_000_000
+      and later.at_us > from_us {
     found[interval] is none
   }
 
   interval_is_spread_if_covered(readings, meter, period, interval)
-  spec ms = max(earlier.at_ms, from_ms)
-  prove if ms < later.at_ms { not is_spread_at(readings, meter, period, ms) }
+  spec us = max(earlier.at_us, from_us)
+  prove if us < later.at_us { not is_spread_at(readings, meter, period, us) }
 }
 
 // A likely rate needs no clamping, since it's within the interval's bounds anyway.
@@ -213,13 +215,13 @@ pub proof fn likely_rate_is_within_bounds(
       and likely[interval] is not none {
     spans = spread_spans_of(direction, readings, meter, period)
     measured = spans_of(direction, readings, meter, period)
-    from_ms = period.start_of(interval).ms()
+    from_us = period.start_of(interval).micros()
     estimate_is_of_all_spans(direction, readings, meter, period, interval)
     spread_is_of_all_gaps(direction, readings, meter, period, interval)
     covering_spans_include_the_measured(
       spans, measured, direction, readings, meter, period, interval,
     )
-    even.rate_is_within_bounds(spans, measured, meter.capacity, from_ms, period.interval_seconds)
+    even.rate_is_within_bounds(spans, measured, meter.capacity, from_us, period.interval_seconds)
   }
 }
 
@@ -241,7 +243,7 @@ pub proof fn bounds_never_cross(
     align.bounds_never_cross(
       spans_of(direction, readings, meter, period),
       meter.capacity,
-      period.start_of(interval).ms(),
+      period.start_of(interval).micros(),
       period.interval_seconds,
     )
   }

@@ -3,21 +3,21 @@ part of measure
 // Whether each run is of one time, which is later than those of the runs before it.
 spec fn are_runs(runs: [List<Reading>]) -> Bool {
   (every run in runs {
-    run.size > 0 and every reading in run { reading.at_ms == run[0].at_ms }
+    run.size > 0 and every reading in run { reading.at_us == run[0].at_us }
   })
     and every j in 0..runs.size {
-      every i in 0..j { runs[i][0].at_ms < runs[j][0].at_ms }
+      every i in 0..j { runs[i][0].at_us < runs[j][0].at_us }
     }
 }
 
 proof fn runs_part_the_times(sorted: [Reading]) {
   require every j in 0..sorted.size {
-    every i in 0..j { sorted[i].at_ms <= sorted[j].at_ms }
+    every i in 0..j { sorted[i].at_us <= sorted[j].at_us }
   }
 
   decreases sorted.size
 
-  spec runs = sorted.chunks_by(reading => reading.at_ms)
+  spec runs = sorted.chunks_by(reading => reading.at_us)
   claim are_runs(runs)
   claim every run in runs {
     every reading in run { sorted.has(reading) }
@@ -30,7 +30,7 @@ proof fn runs_part_the_times(sorted: [Reading]) {
   if sorted.size > 0 {
     end = runs[0].size
     rest = sorted[end..]
-    later = rest.chunks_by(reading => reading.at_ms)
+    later = rest.chunks_by(reading => reading.at_us)
     prove identical(runs, [sorted[..end]] + later)
     runs_part_the_times(rest)
   }
@@ -55,12 +55,12 @@ spec fn is_span_of(
   meter: Meter,
   direction: Direction,
 ) -> Bool {
-  span.from_ms == earlier.at_ms
-    and span.to_ms == later.at_ms
+  span.from_us == earlier.at_us
+    and span.to_us == later.at_us
     and counters.encloses(
       span.bits,
       meter,
-      later.at_ms - earlier.at_ms,
+      later.at_us - earlier.at_us,
       octets(earlier, direction),
       octets(later, direction),
     )
@@ -69,7 +69,12 @@ spec fn is_span_of(
 spec fn is_measured(ordered: [Reading], at: Int, meter: Meter, period: Period) -> Bool {
   opaque
   0 < at < ordered.size
-    and counters.is_measurable(meter, ordered[at - 1], ordered[at], period.interval_seconds * 1500)
+    and counters.is_measurable(
+      meter,
+      ordered[at - 1],
+      ordered[at],
+      period.interval_seconds * 1_500_000,
+    )
 }
 
 // Whether there's a span for each measurable gap between the first `done` readings, and no other.
@@ -98,18 +103,18 @@ spec fn are_spans(
 }
 
 spec fn are_in_order(spots: [BlindSpot]) -> Bool {
-  (every spot in spots { spot.from.ms() < spot.to.ms() }) and every j in 0..spots.size {
-    every i in 0..j { spots[i].to.ms() <= spots[j].from.ms() }
+  (every spot in spots { spot.from.micros() < spot.to.micros() }) and every j in 0..spots.size {
+    every i in 0..j { spots[i].to.micros() <= spots[j].from.micros() }
   }
 }
 
-// Whether the spots have just the time in the period before `until_ms` that no span has.
-spec fn are_the_gaps(spots: [BlindSpot], spans: [Span], period: Period, until_ms: Int) -> Bool {
-  every ms: Int {
-    is_blind_at(spots, ms)
-      == (is_in_period(period, ms)
-        and ms < until_ms
-        and not any span in spans { span.from_ms <= ms < span.to_ms })
+// Whether the spots have just the time in the period before `until_us` that no span has.
+spec fn are_the_gaps(spots: [BlindSpot], spans: [Span], period: Period, until_us: Int) -> Bool {
+  every us: Int {
+    is_blind_at(spots, us)
+      == (is_in_period(period, us)
+        and us < until_us
+        and not any span in spans { span.from_us <= us < span.to_us })
   }
 }
 
@@ -122,13 +127,13 @@ spec fn has_bounds(
   period: Period,
   interval: Size,
 ) -> Bool {
-  from_ms = period.start_of(interval).ms()
-  align.rate_bounds(spans, meter.capacity, from_ms, period.interval_seconds) returns _
+  from_us = period.start_of(interval).micros()
+  align.rate_bounds(spans, meter.capacity, from_us, period.interval_seconds) returns _
     and flow(low, direction)
-      == align.rate_bounds(spans, meter.capacity, from_ms, period.interval_seconds).low
+      == align.rate_bounds(spans, meter.capacity, from_us, period.interval_seconds).low
     and if high is some(limit) {
       flow(limit, direction)
-        == align.rate_bounds(spans, meter.capacity, from_ms, period.interval_seconds).high
+        == align.rate_bounds(spans, meter.capacity, from_us, period.interval_seconds).high
     }
 }
 
@@ -244,7 +249,7 @@ proof fn spans_fit(
   prove every earlier in readings, later in readings, span in spans {
     if measures(readings, earlier, later, meter, period)
         and is_span_of(span, earlier, later, meter, direction) {
-      span.bits.low <= total(span.to_ms) - total(span.from_ms) <= span.bits.high
+      span.bits.low <= total(span.to_us) - total(span.from_us) <= span.bits.high
     }
   }
 }
@@ -260,9 +265,9 @@ proof fn spans_fill(
   require are_all_spans(spans, direction, readings, meter, period),
     is_measured_exactly(readings, meter, period, interval)
 
-  spec from_ms = period.start_of(interval).ms()
-  spec to_ms = from_ms + period.interval_seconds * 1000
-  claim every ms in from_ms..to_ms { align.is_known_at(spans, ms, from_ms, to_ms) }
+  spec from_us = period.start_of(interval).micros()
+  spec to_us = from_us + period.interval_seconds * 1_000_000
+  claim every us in from_us..to_us { align.is_known_at(spans, us, from_us, to_us) }
 }
 
 proof fn exact_interval_is_not_blind(
@@ -275,11 +280,11 @@ proof fn exact_interval_is_not_blind(
   require is_measured_exactly(readings, meter, period, interval)
 
   spec spots = from_readings(readings, meter, period).blind_spots
-  spec from_ms = period.start_of(interval).ms()
-  spec to_ms = from_ms + period.interval_seconds * 1000
-  claim every spot in spots { spot.from.ms() >= to_ms or spot.to.ms() <= from_ms } by {
-    ms = max(spot.from.ms(), from_ms)
-    blind_spots_are_the_unmeasured_time(readings, meter, period, ms)
-    prove if ms < to_ms { is_measured_at(readings, meter, period, ms) }
+  spec from_us = period.start_of(interval).micros()
+  spec to_us = from_us + period.interval_seconds * 1_000_000
+  claim every spot in spots { spot.from.micros() >= to_us or spot.to.micros() <= from_us } by {
+    us = max(spot.from.micros(), from_us)
+    blind_spots_are_the_unmeasured_time(readings, meter, period, us)
+    prove if us < to_us { is_measured_at(readings, meter, period, us) }
   }
 }

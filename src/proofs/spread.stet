@@ -16,7 +16,7 @@ spec fn are_spread_spans(
 ) -> Bool {
   align.are_sound(spans, meter.capacity)
     and (every span in spans {
-      span.from_ms < span.to_ms and span.bits.low == span.bits.high
+      span.from_us < span.to_us and span.bits.low == span.bits.high
     })
     and (every span in spans {
       any at in 1..ordered.size {
@@ -88,18 +88,18 @@ proof fn spread_is_of_all_gaps(
   require interval < period.intervals, spread(readings, meter, period) returns _
 
   spec spans = spread_spans_of(direction, readings, meter, period)
-  spec from_ms = period.start_of(interval).ms()
+  spec from_us = period.start_of(interval).micros()
   claim are_all_spread_spans(spans, direction, readings, meter, period)
   claim if spread(readings, meter, period)[interval] is some(rates) {
-    even.rate(spans, from_ms, period.interval_seconds) returns _
-      and even.rate(spans, from_ms, period.interval_seconds) is some(rate)
+    even.rate(spans, from_us, period.interval_seconds) returns _
+      and even.rate(spans, from_us, period.interval_seconds) is some(rate)
       and rate == flow(rates, direction)
   } else {
     any way: Direction {
       not even.covers(
         spread_spans_of(way, readings, meter, period),
-        from_ms,
-        from_ms + period.interval_seconds * 1000,
+        from_us,
+        from_us + period.interval_seconds * 1_000_000,
       )
     }
   }
@@ -116,8 +116,8 @@ proof fn spans_have_the_spread_time(
 ) {
   require are_all_spread_spans(spans, direction, readings, meter, period)
 
-  claim every ms: Int {
-    even.is_spanned(spans, ms) == is_spread_at(readings, meter, period, ms)
+  claim every us: Int {
+    even.is_spanned(spans, us) == is_spread_at(readings, meter, period, us)
   }
 }
 
@@ -133,19 +133,19 @@ proof fn covering_spans_include_the_measured(
   require are_all_spread_spans(spans, direction, readings, meter, period)
   require are_all_spans(measured, direction, readings, meter, period)
 
-  spec from_ms = period.start_of(interval).ms()
-  spec to_ms = from_ms + period.interval_seconds * 1000
-  claim if even.covers(spans, from_ms, to_ms) { even.includes(spans, measured, from_ms, to_ms) }
+  spec from_us = period.start_of(interval).micros()
+  spec to_us = from_us + period.interval_seconds * 1_000_000
+  claim if even.covers(spans, from_us, to_us) { even.includes(spans, measured, from_us, to_us) }
 
   prove every one in measured, other in spans {
-    if max(one.from_ms, other.from_ms) < min(one.to_ms, other.to_ms) { one == other }
+    if max(one.from_us, other.from_us) < min(one.to_us, other.to_us) { one == other }
   } by {
     overlapping_spans_are_the_same(one, other, direction, readings, meter)
   }
 
   prove every span in measured {
-    if even.covers(spans, from_ms, to_ms) and max(span.from_ms, from_ms) < min(span.to_ms, to_ms) {
-      even.is_spanned(spans, max(span.from_ms, from_ms))
+    if even.covers(spans, from_us, to_us) and max(span.from_us, from_us) < min(span.to_us, to_us) {
+      even.is_spanned(spans, max(span.from_us, from_us))
     }
   }
 }
@@ -171,5 +171,5 @@ proof fn overlapping_spans_are_the_same(
   require is_between_neighbors(one, direction, readings, meter),
     is_between_neighbors(other, direction, readings, meter)
 
-  claim if max(one.from_ms, other.from_ms) < min(one.to_ms, other.to_ms) { one == other }
+  claim if max(one.from_us, other.from_us) < min(one.to_us, other.to_us) { one == other }
 }
