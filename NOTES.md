@@ -24,8 +24,8 @@
     `--estimate` does none of its work.
 13. A link that moved is still one link, and none of its traffic is counted twice.
 14. One port's counters are never compared with another's, so nothing is measured or spread across a move.
-15. A lost or slow poll never hides an excess that both clocks show, and never gets one found in true counters
-    that ran on within capacity, if it leaves the readings too far apart or out of step.
+15. A lost or slow poll never hides an excess that both clocks show, by the rule below for readings that are too
+    far apart or out of step. That rule never finds one in true counters that ran on within capacity.
 16. If our readings are true to the microsecond and the traffic is within capacity, the true bill is in the
     range and no true sample is disputed.
 

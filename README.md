@@ -167,6 +167,10 @@ than its `capacity_mbps` allows.
   same time differs.
 - The missing stretches are just the time in the month that isn't measured. An interval has no upper bound
   exactly when it overlaps one, on a link that was found to be outrun.
+- A link is found to be outrun exactly when two neighboring readings of one port, with no restart, show that in
+  a gap that has some of the month. If they're too far apart or out of step, the counter has to have moved too far
+  for both the monitor's time and the uptime's gain plus a second, and a 64-bit one that fell doesn't count. Such
+  readings never show an excess if their uptimes are true and their counters ran on within capacity.
 - An interval in which nothing was measured goes from idle to full capacity, if it has an upper bound.
 - If an interval has a reading on each boundary and is measured throughout, by readings too close together
   for a counter to go all the way round, its bounds are at most one bit a second apart.
@@ -186,7 +190,7 @@ than its `capacity_mbps` allows.
 - An invoice is worth querying exactly when it's more than the percentage above that, for the whole difference.
 - The range, the verdict and the two lists follow the rules above with or without `--estimate`.
 
-**The command** (src/main.stet and src/report.stet)
+**The command** (src/main.stet, src/download.stet and src/report.stet)
 - Every link in the contract is examined, with its own port's readings and its own circuit's samples.
   Readings are asked for from one and a half intervals before the month to as long after it. No complete
   reading or sample that a server sent for the link and the month is lost. Every reading that's examined fits
@@ -199,7 +203,8 @@ than its `capacity_mbps` allows.
 - The report has that verdict and its amount, and each bill and peak is put in its own row, with digits
   that read back as its value. It has the likely bill just when `--estimate` is given, and the line
   `Worth querying` follows the verdict whenever the invoice is worth querying.
-- No report is printed after a download has failed, or a verdict has been refused.
+- No report is printed after a download has failed, or a verdict has been refused. A download only succeeds if
+  every call ended with a 200, and its `next` and `error` were checked.
 
 Only tested:
 - Reading the contract and the servers' JSON, refusing a blank or repeated port, the address that each request
@@ -207,8 +212,8 @@ Only tested:
 - That in an interval that's partly measured, or whose readings miss its boundaries, the bounds are as
   narrow as the measurements allow. Their formula is proved, and a test tries all the traffic of a tiny link.
 - That no sample is made up for an interval that the carrier sent none for.
-- The reason that each missing stretch is given. That includes finding that a link was outrun, and that a move's
-  gap never counts as outrunning it.
+- Which values of `next` and `error` fail a call.
+- The reason that each missing stretch is given.
 - The warnings, exiting with 2 when counters keep outrunning a link, and each refusal's exit code and message.
 - The rest of the report: its heading, the tables' layout, and the printing of its two lists.
 - The averages, the count of borrowed intervals, and that `--estimate` leaves the rest of the report's text alone.
@@ -216,7 +221,8 @@ Only tested:
   that isn't proved safe is checked at run time. A panic exits with 101.
 
 One test plays a router forward with wraps, restarts and lost polls. Two compare whole runs with
-models of the rules and of the estimate, on months with bursts, gaps, moves and false samples. Another runs the built
+models of the rules and of the estimate, on months with bursts, gaps, moves and false samples. Others draw lost, slow
+and stale polls, hidden excesses, times with microseconds, and incomplete responses. Another runs the built
 program on whole months, and compares its bills with those of the true traffic.
 
 Taken on trust:

@@ -107,6 +107,9 @@ pub fn examine(
       found.link == links[i].link
         and found.blind_spots == links[i].ours.blind_spots
         and found.unsampled == links[i].theirs.count(sample => sample is none)
+        and found.has_sample_above_capacity == (any sent in links[i].theirs, direction: Direction {
+          sent is some(sample) and flow(sample, direction) > found.link.capacity_mbps * 1_000_000
+        })
         and compare.lists_exactly(
           found.disagreements,
           links[i].ours.estimate,

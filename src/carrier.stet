@@ -16,6 +16,7 @@ data Invoice { traffic_charge: Reais }
 Invoice is Json
 
 pub fn Carrier.invoiced(self, account: Str, month: time.YearMonth) -> Centavos {
+  claim if succeeds { download.whole never failed }
   claim if succeeds {
     any download.whole<Invoice>(_, _) returned invoice { result == invoice.traffic_charge.units }
   }

@@ -12,6 +12,17 @@ fn is_set(flag: RawJson?) -> Bool {
 }
 
 pub fn whole<T: Json + Owned>(api: web.Client, path: Url) -> T {
+  claim if succeeds {
+    any web.Client.request(_, _, _) returned sent {
+      sent.status == 200
+        and sent.parse_json<Flags>() returns said
+        and not is_set(said.next)
+        and not is_set(said.error)
+        and sent.parse_json<T>() returns body
+        and identical(body, result)
+    }
+  }
+
   response = api.request(path, web.Request {
     headers: [("accept", "application/json")],
     decompress: true,

@@ -14,6 +14,7 @@ import ./audit
 import ./carrier { Carrier }
 import ./contract { Contract, Link, Percent, Period }
 import ./counters { Reading }
+import ./download
 import ./measure
 import ./monitor { Monitor }
 import ./peak { Sample }
@@ -262,6 +263,9 @@ fn run(options: Options) -> u8 {
   claim before io.write_stdout(_) {
     Carrier.invoiced never failed and Carrier.samples never failed and Monitor.readings never failed
   }
+
+  // Nothing is downloaded in any way that would let an incomplete response through.
+  claim never uses Http except [download.whole]
 
   claim before io.write_stdout(_) { audit.examine returned _ }
   claim never uses Stdout except [io.write_stdout]

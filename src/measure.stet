@@ -130,6 +130,9 @@ fn add_blind_spot(
       == (is_blind_at(old spots, us) or (from_us <= us < to_us and is_in_period(period, us)))
   }
 
+  claim has_excess(spots)
+    == (has_excess(old spots) or (doubt is :too_fast and overlaps(period, from_us, to_us)))
+
   from = max(moment_at(from_us), period.start)
   to = min(moment_at(to_us), period.end())
   if from.micros() >= to.micros() { return }
@@ -151,6 +154,8 @@ fn cover(ordered: [Reading], meter: Meter, period: Period) -> Coverage {
   claim are_spans(result.uploads, :upload, ordered, meter, period, ordered.size)
   claim are_in_order(result.blind_spots)
   claim are_the_gaps(result.blind_spots, result.downloads, period, period.end().micros())
+  claim has_excess(result.blind_spots)
+    == any at in 1..ordered.size { is_excess(ordered, at, meter, period) }
 
   var downloads = List<Span>(), uploads = List<Span>(), blind_spots = List<BlindSpot>()
   first_us = ordered.first()?.at_us else period.end().micros()
@@ -166,6 +171,8 @@ fn cover(ordered: [Reading], meter: Meter, period: Period) -> Coverage {
     invariant reached_us == (ordered.get(at - 1)?.at_us else last_us)
     invariant every spot in blind_spots { spot.to.micros() <= reached_us }
     invariant are_the_gaps(blind_spots, downloads, period, reached_us)
+    invariant has_excess(blind_spots)
+      == any done in 1..at { is_excess(ordered, done, meter, period) }
 
     from_us = ordered[at - 1].at_us
     to_us = ordered[at].at_us
@@ -260,6 +267,13 @@ spec fn measures(
     and counters.is_measurable(meter, earlier, later, period.interval_seconds * 1_500_000)
 }
 
+// Whether two readings show that the link was outrun, in a gap that has some of the month.
+spec fn outruns(earlier: Reading, later: Reading, meter: Meter, period: Period) -> Bool {
+  opaque
+  counters.is_outrun(meter, earlier, later, period.interval_seconds * 1_500_000)
+    and overlaps(period, earlier.at_us, later.at_us)
+}
+
 // Whether the link could have had this history in one direction, and its counters would then have
 // shown these readings. `total(t)` is all the bits that it had carried by the time t. Within the
 // link's capacity, it's free to do anything during a restart or an outage.
@@ -296,6 +310,14 @@ pub spec fn is_in_period(period: Period, us: Int) -> Bool {
   period.start.micros() <= us < period.end().micros()
 }
 
+spec fn overlaps(period: Period, from_us: Int, to_us: Int) -> Bool {
+  max(from_us, period.start.micros()) < min(to_us, period.end().micros())
+}
+
+spec fn has_excess(spots: [BlindSpot]) -> Bool {
+  any spot in spots { spot.doubt is :too_fast }
+}
+
 pub spec fn is_blind_at(spots: [BlindSpot], us: Int) -> Bool {
   any spot in spots { spot.from.micros() <= us < spot.to.micros() }
 }
@@ -325,7 +347,7 @@ pub spec fn is_missing(readings: [Reading], meter: Meter, period: Period, interv
 // Whether the counters outran the link at some time, and some of this interval is missing.
 pub spec fn is_unbounded(spots: [BlindSpot], period: Period, interval: Int) -> Bool {
   from_us = period.start_of(interval).micros()
-  (any spot in spots { spot.doubt is :too_fast }) and any spot in spots {
+  has_excess(spots) and any spot in spots {
     spot.from.micros() < from_us + period.interval_seconds * 1_000_000
       and spot.to.micros() > from_us
   }
@@ -383,6 +405,23 @@ pub proof fn nothing_is_measured_across_a_move(
   }
 
   blind_spots_are_the_unmeasured_time(readings, meter, period, us)
+}
+
+// However far apart two neighboring readings are, an excess that they show is found, and no other.
+pub proof fn link_is_outrun_just_when_its_readings_show_it(
+  readings: [Reading],
+  meter: Meter,
+  period: Period,
+) {
+  claim if from_readings(readings, meter, period) returns found {
+    outran_capacity(found.blind_spots) == any earlier in readings, later in readings {
+      are_neighbors(readings, earlier, later) and outruns(earlier, later, meter, period)
+    }
+  }
+
+  if from_readings(readings, meter, period) returns _ {
+    outrun_neighbors_are_consecutive(readings, in_order(readings), meter, period)
+  }
 }
 
 // Any measured time in the month is enough, and none outside it counts.

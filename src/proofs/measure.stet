@@ -288,3 +288,37 @@ proof fn exact_interval_is_not_blind(
     prove if us < to_us { is_measured_at(readings, meter, period, us) }
   }
 }
+
+spec fn is_excess(ordered: [Reading], at: Int, meter: Meter, period: Period) -> Bool {
+  0 < at < ordered.size and outruns(ordered[at - 1], ordered[at], meter, period)
+}
+
+proof fn outrun_neighbors_are_consecutive(
+  readings: [Reading],
+  ordered: [Reading],
+  meter: Meter,
+  period: Period,
+) {
+  require is_rising(ordered)
+  require every reading in ordered { is_trusted(readings, reading) }
+  require every reading in readings {
+    if is_trusted(readings, reading) { ordered.has(reading) }
+  }
+
+  claim (any at in 1..ordered.size { is_excess(ordered, at, meter, period) })
+    == any earlier in readings, later in readings {
+      are_neighbors(readings, earlier, later) and outruns(earlier, later, meter, period)
+    }
+
+  prove every at in 1..ordered.size { are_neighbors(readings, ordered[at - 1], ordered[at]) }
+  prove every earlier in readings, later in readings {
+    if are_neighbors(readings, earlier, later) and outruns(earlier, later, meter, period) {
+      any at in 1..ordered.size { is_excess(ordered, at, meter, period) }
+    }
+  } by {
+    if ordered.find(earlier) is some(i) and ordered.find(later) is some(j) {
+      prove is_trusted(readings, ordered[i + 1])
+      prove is_excess(ordered, j, meter, period)
+    }
+  }
+}
