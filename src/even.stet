@@ -177,8 +177,9 @@ proof fn part_is_within_capacity(span: Span, capacity: Capacity, from_us: Int, t
 
   claim even_part(span, from_us, to_us) <= capacity * (to_us - from_us)
 
-  // Each total is rounded down by less than a bit, and the room between them is a whole number.
   spec length = span.to_us - span.from_us
+
+  // Each total is rounded down by less than a bit, and the room between them is a whole number.
   prove even_total(span, to_us) * length <= span.bits.low * (to_us - span.from_us)
 
   // The part is largest when the earlier total loses nearly a whole bit.

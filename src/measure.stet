@@ -169,7 +169,6 @@ fn cover(ordered: [Reading], meter: Meter, period: Period) -> Coverage {
     invariant every span in downloads { span.to_us <= ordered[at - 1].at_us }
     invariant every span in uploads { span.to_us <= ordered[at - 1].at_us }
     invariant reached_us == (ordered.get(at - 1)?.at_us else last_us)
-    invariant every spot in blind_spots { spot.to.micros() <= reached_us }
     invariant are_the_gaps(blind_spots, downloads, period, reached_us)
     invariant has_excess(blind_spots)
       == any done in 1..at { is_excess(ordered, done, meter, period) }

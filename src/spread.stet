@@ -125,6 +125,8 @@ pub proof fn interval_is_spread_if_covered(
       meter,
       period,
     )
+
+    // An interval needs both directions, and their spans cover the same time.
     spans_have_the_spread_time(
       spread_spans_of(:upload, readings, meter, period),
       :upload,

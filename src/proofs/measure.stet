@@ -310,7 +310,6 @@ proof fn outrun_neighbors_are_consecutive(
       are_neighbors(readings, earlier, later) and outruns(earlier, later, meter, period)
     }
 
-  prove every at in 1..ordered.size { are_neighbors(readings, ordered[at - 1], ordered[at]) }
   prove every earlier in readings, later in readings {
     if are_neighbors(readings, earlier, later) and outruns(earlier, later, meter, period) {
       any at in 1..ordered.size { is_excess(ordered, at, meter, period) }
@@ -318,7 +317,6 @@ proof fn outrun_neighbors_are_consecutive(
   } by {
     if ordered.find(earlier) is some(i) and ordered.find(later) is some(j) {
       prove is_trusted(readings, ordered[i + 1])
-      prove is_excess(ordered, j, meter, period)
     }
   }
 }
