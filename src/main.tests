@@ -1328,6 +1328,11 @@ test "that warning goes where the one of outrun counters would, and gives way to
   expect warnings(run) == "{outrun_warning}\n{samples_warning("C1")}"
 }
 
+test "that warning doesn't get an unmeasured link's invoice passed" {
+  link = HourlyLink { ..steady(50, [(1, 900)]), polls: [hour(1), hour(2)], restarts: [hour(1, 1)] }
+  expect is_refused_as_unmeasured(link.check("50"), "p0", "the router restarted")
+}
+
 type FewDays = List<Day> where it.size <= 3
 
 // A wrap, a restart, polls off the boundaries or a silent monitor can each hide the busy days.
@@ -1344,9 +1349,12 @@ test "a month that was above the capacity never gets a verdict without a warning
   if has_restarts { link.restarts = busy.map(day => hour(day, 1)) }
   link.polls.retain(at => at < hour(last_polled + 2))
 
-  run = link.check(if Set.of(busy).size > discarded { "900" } else { "50" }, discarded)
+  owed = if Set.of(busy).size > discarded { 900 } else { 50 }
+  run = link.check("{owed}", discarded)
   if busy.is_empty() {
     expect run.exit_code == 0 and warnings(run) == ""
+  } else if owed <= 500 and link.gaps().all(gap => gap.is_broken or gap.to <= hour(1)) {
+    expect is_refused_as_unmeasured(run, "p0", "the router restarted")
   } else {
     expect is_refused_for_capacity(run, "p0") or run.stdout.count("If that isn't its capacity") == 1
   }
