@@ -24,6 +24,7 @@ The report begins:
     Invoiced                              R$ 2420.52
 
     Overcharged by at least R$ 190.06, even with every missing interval at full capacity.
+    Warning: the carrier's samples for SPO-101 go above 1000 Mbps. If that isn't its capacity, these bills are wrong.
 
 For a real month, set `MONITOR_URL`, `CARRIER_URL` and `CARRIER_TOKEN`, and `MONITOR_TOKEN` if the monitor
 needs one. A token is sent as a bearer token, and only over https or to this machine. Then run:
