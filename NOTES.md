@@ -1,33 +1,27 @@
 # Notes
 
-## Open questions
-- Should a counter be allowed part of an octet above the capacity? A microsecond at 500 Mbps is 62.5 octets, so
-  a link that's completely full for a whole gap can show up to 7 bits too many, if its readings aren't whole
-  milliseconds apart. The ticket gives no such allowance, so that gap counts as outrunning the link.
-
 ## Rules that must always hold
-1. Our parallel links are added interval by interval, before anything is discarded.
-2. Exactly the contracted number of samples is discarded, and the busiest one left is billed.
-3. A restart never becomes a traffic spike, and a counter that wraps loses no traffic.
-4. We claim an overcharge only if it holds with every missing interval at full capacity.
-5. The bill for what we really carried is never below the lowest bill or above the highest.
-6. An interval is listed as a disagreement exactly when the carrier's figure is outside our bounds for it
+1. Our parallel links are added interval by interval. Then exactly the contracted number of samples is discarded,
+   and the busiest one left is billed.
+2. A restart never becomes a traffic spike, and a counter that wraps loses no traffic.
+3. We claim an overcharge only if it holds with every missing interval at full capacity.
+4. If our readings are true to the microsecond and the traffic is within capacity, the bill for what we really carried
+   is never below the lowest bill or above the highest, and no true sample is disputed. There's no allowance for part
+   of an octet, so a link that's completely full for a whole gap can count as outrun. That gives a warning or a
+   refusal, never a false claim.
+5. An interval is listed as a disagreement exactly when the carrier's figure is outside our bounds for it
    by more than the tolerance.
-7. A download that fails gives no verdict. It never passes for missing readings. Nor does a response that
+6. A download that fails gives no verdict. It never passes for missing readings. Nor does a response that
    says it's incomplete, in one of the ways that README.md lists.
-8. The highest bill, the amount claimed and the list of disagreements never count a link's missing time at
+7. The highest bill, the amount claimed and the list of disagreements never count a link's missing time at
    a capacity that its counters have outrun.
+8. A lost or slow poll never hides an outrun that both clocks show, by the rule below for readings that are too
+   far apart or out of step. That rule never finds one in true counters that ran on within capacity.
 9. An invoice is never called within the defensible range while a link is unmeasured.
-10. The likely bill is never below the lowest defensible bill or above the highest.
-11. Spreading neither makes nor loses traffic, and nothing is spread across a restart.
-12. An estimate never changes the range, the verdict, its amount or the two lists. A run without
-    `--estimate` does none of its work.
-13. A link that moved is still one link, and none of its traffic is counted twice.
-14. One port's counters are never compared with another's, so nothing is measured or spread across a move.
-15. A lost or slow poll never hides an excess that both clocks show, by the rule below for readings that are too
-    far apart or out of step. That rule never finds one in true counters that ran on within capacity.
-16. If our readings are true to the microsecond and the traffic is within capacity, the true bill is in the
-    range and no true sample is disputed.
+10. The likely bill is never below the lowest defensible bill or above the highest. It never changes the range, the
+    verdict, its amount or the two lists, and a run without `--estimate` does none of its work.
+11. Spreading neither makes nor loses traffic, and nothing is measured or spread across a restart or a move. A link
+    that moved is still one link, but its two ports' counters are never compared, and no traffic is counted twice.
 
 ## Other rules
 - The monitor and the carrier have the two JSON APIs in README.md. Any other server needs an adapter.
