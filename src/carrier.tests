@@ -54,6 +54,7 @@ test "a circuit's samples are asked for by the day, up to the period's very end"
 
 test "a figure that the carrier leaves out isn't taken for zero" {
   body = each(
+    `{}`,
     `{"error": "try later"}`,
     `{"samples": [{"start": "1970-01-01T00:00:00Z", "download_bps": 7}]}`,
     `{"samples": [{"start": "1970-01-01T00:00:00Z", "upload_bps": 7}]}`,

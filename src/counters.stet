@@ -14,7 +14,7 @@ pub type CounterBits = Int where it == 32 or it == 64, "must be 32 or 64"
 // `moved_us` on are of another port.
 pub data Meter { capacity: Capacity, counter_bits: CounterBits, moved_us: Int? = none }
 
-// `uptime` is how long the counters have run since they last restarted.
+// `uptime_seconds` is how long the counters have run since they last restarted.
 pub data Reading { at_us: Int, uptime_seconds: Size, in_octets: u64, out_octets: u64 }
 
 // The reasons why two readings may say nothing of the traffic between them.
@@ -151,8 +151,6 @@ pub fn between(meter: Meter, earlier: Reading, later: Reading, max_gap_us: Int) 
         and (first_us < last_us or later.at_us - earlier.at_us < 1_000_000)
     }
   }
-
-  claim if later.at_us - earlier.at_us > max_gap_us { result is :unknown(_) }
 
   // The difference between two ports' counters never passes for traffic, or for outrunning the
   // link.

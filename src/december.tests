@@ -51,13 +51,13 @@ fn FakeLink.move_field(self, number: Int) -> Text {
   ", \"moved\": \{\"from_port\": \"o{number}\", \"at\": \"{moment(move.at)}\"\}"
 }
 
-pub fn contract(links: [FakeLink], discarded: Size, directions: Str = "download") -> Text {
+pub fn contract(links: [FakeLink], discarded: Size) -> Text {
   listed = List.filled_by(
     links.size,
     i => "\{\"port\": \"p{i}\", \"circuit\": \"c{i}\", \"capacity_mbps\": 500, \"counter_bits\": 64{links[i].move_field(i)}\}",
   )
   """
-    \{"account": "vila", "interval_seconds": 86400, "directions": "{directions}",
+    \{"account": "vila", "interval_seconds": 86400, "directions": "download",
      "discard": \{"samples": {discarded}\}, "price": \{"per_mbps": 1\}, "links": [{listed.join(",")}]\}
     """
 }

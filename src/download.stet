@@ -33,6 +33,8 @@ pub fn whole<T: Json + Owned>(api: web.Client, path: Url) -> T {
     fail error.other("the response has status {response.status}, and only a 200 is complete")
   }
 
+  // The flags get a parse of their own. A body that reports an error seldom has the rest of a T,
+  // and it should be refused for that error, and not for a missing field.
   flags = response.parse_json<Flags>()
   if is_set(flags.error) { fail error.other("the response reports an \"error\"") }
   if is_set(flags.next) {

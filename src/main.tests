@@ -477,16 +477,11 @@ test "a link that was upgraded to wider counters doesn't get an honest carrier a
 
 // ## December, in intervals of a day
 
-fn check_december(
-  links: List<FakeLink>,
-  charge: Str,
-  discarded: Size = 1,
-  directions: Str = "download",
-) -> CommandResult {
+fn check_december(links: List<FakeLink>, charge: Str, discarded: Size = 1) -> CommandResult {
   var run = CommandResult {}
   with Peers = December { links, charge } {
     with_servers(() => {
-      write_file("terms.json", december.contract(links, discarded, directions))
+      write_file("terms.json", december.contract(links, discarded))
       run = run_command("terms.json 2026-12")
     })
   }
