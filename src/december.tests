@@ -6,7 +6,7 @@ import server/scenarios { FakeResponse, PeerRequest, Peers }
 // Both lists go by half days, from the midnight that begins November 30th. `rates` has the
 // download in Mbps, and upload is idle. `billed` has the days for which the carrier's sample isn't
 // the truth. If the link has `moved`, it went from port o0 to p0 of the same router, and so on.
-pub data FakeLink {
+pub data DailyLink {
   rates: List<Int>,
   polls: List<Poll>,
   billed: Map<Int, Int> = Map(),
@@ -28,8 +28,8 @@ fn moment(half_day: Int) -> Moment {
 
 // A link that's polled each midnight, including those at the month's two ends. It carries `mbps`,
 // except on the days that are listed with a rate of their own.
-pub fn carrying(mbps: Int, except: [(Int, Int)] = []) -> FakeLink {
-  var link = FakeLink { rates: List.filled(65, mbps), polls: List.filled(65, :absent) }
+pub fn carrying(mbps: Int, except: [(Int, Int)] = []) -> DailyLink {
+  var link = DailyLink { rates: List.filled(65, mbps), polls: List.filled(65, :absent) }
   for day in 1..=32 { link.polls[midnight(day)] = :answered }
   for (day, rate) in except {
     link.rates[midnight(day)] = rate
@@ -40,18 +40,18 @@ pub fn carrying(mbps: Int, except: [(Int, Int)] = []) -> FakeLink {
 }
 
 // Loses every reading but those at the midnights that begin these days.
-pub fn FakeLink.polled_only(self, days: [Int]) -> FakeLink {
+pub fn DailyLink.polled_only(self, days: [Int]) -> DailyLink {
   var polls = List<Poll>.filled(@polls.size, :absent)
   for day in days { polls[midnight(day)] = :answered }
-  FakeLink { ..self, polls }
+  DailyLink { ..self, polls }
 }
 
-fn FakeLink.move_field(self, number: Int) -> Text {
+fn DailyLink.move_field(self, number: Int) -> Text {
   move = @moved else return ""
   ", \"moved\": \{\"from_port\": \"o{number}\", \"at\": \"{moment(move.at)}\"\}"
 }
 
-pub fn contract(links: [FakeLink], discarded: Size) -> Text {
+pub fn contract(links: [DailyLink], discarded: Size) -> Text {
   listed = List.filled_by(
     links.size,
     i => "\{\"port\": \"p{i}\", \"circuit\": \"c{i}\", \"capacity_mbps\": 500, \"counter_bits\": 64{links[i].move_field(i)}\}",
@@ -68,7 +68,7 @@ pub fn is_asked_for(request: PeerRequest, at: Moment) -> Bool {
   from <= at < to
 }
 
-fn FakeLink.port_mbps(self, port: Str, half_day: Size) -> Int {
+fn DailyLink.port_mbps(self, port: Str, half_day: Size) -> Int {
   if @moved is some(move) and port.starts_with("o") == (half_day >= move.at) {
     move.other_mbps
   } else {
@@ -76,7 +76,7 @@ fn FakeLink.port_mbps(self, port: Str, half_day: Size) -> Int {
   }
 }
 
-fn FakeLink.readings(self, request: PeerRequest) -> Text {
+fn DailyLink.readings(self, request: PeerRequest) -> Text {
   port = request.query.get("port") else panic("there's a port")
   var sent = List<Text>(), octets = 5000, uptime = 1_000_000
   for at, poll in @polls {
@@ -98,7 +98,7 @@ fn FakeLink.readings(self, request: PeerRequest) -> Text {
   "\{\"readings\": [{sent.join(",")}]\}"
 }
 
-fn FakeLink.samples(self, request: PeerRequest) -> Text {
+fn DailyLink.samples(self, request: PeerRequest) -> Text {
   var sent = List<Text>()
   for day in 1..=31 {
     start = moment(midnight(day))
@@ -115,7 +115,7 @@ pub fn link_number(request: PeerRequest, field: Str) -> Int {
   name[1..].to_int() else panic("its name ends with its number")
 }
 
-pub shared type December { pub links: List<FakeLink>, pub charge: Text }
+pub shared type December { pub links: List<DailyLink>, pub charge: Text }
 
 pub December is Peers {
   fn respond(edit self, request: PeerRequest) -> FakeResponse {

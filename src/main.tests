@@ -4,9 +4,9 @@ import server/scenarios {
   Behavior, CommandResult, FakeResponse, PeerRequest, Peers, checkpoint, peer_address, run_command,
   set_peer, set_peer_behavior, write_file,
 }
-import ./december { December, FakeLink, FakeMove, carrying, is_asked_for, midnight, noon }
-import ./hourly { Hourly, HourlyLink, Ports, hour, steady }
+import ./december { December, DailyLink, FakeMove, carrying, is_asked_for, midnight, noon }
 import ./peak { Sample }
+import ./runs/fakes { FakeLink, Month, hour, steady }
 
 with scenarios
 
@@ -477,7 +477,7 @@ test "a link that was upgraded to wider counters doesn't get an honest carrier a
 
 // ## December, in intervals of a day
 
-fn check_december(links: List<FakeLink>, charge: Str, discarded: Size = 1) -> CommandResult {
+fn check_december(links: List<DailyLink>, charge: Str, discarded: Size = 1) -> CommandResult {
   var run = CommandResult {}
   with Peers = December { links, charge } {
     with_servers(() => {
@@ -538,7 +538,7 @@ test "a lost poll is unbounded only on a link that was outrun" {
   expect outrun.exit_code == 0 and has_bills(outrun, 200, 200)
   expect says(outrun, "Disagreements: 1 ") and says(outrun, "c0 2026-12-10 00:00:00 download 700.")
 
-  calm = check_december([FakeLink { ..link, rates: carrying(200).rates }], "200.00")
+  calm = check_december([DailyLink { ..link, rates: carrying(200).rates }], "200.00")
   expect calm.exit_code == 0 and has_bills(calm, 200, 500) and says(calm, "Disagreements: 2 ")
   expect says(calm, "c0 2026-12-10 00:00:00 download 700.000000 200.000000 200.000000")
   expect says(calm, "c0 2026-12-19 00:00:00 download 700.000000 0.000000 500.000000")
@@ -551,7 +551,7 @@ test "an unbounded sample is only listed for being too low" {
   honest = check_december([link], "200.00")
   expect honest.exit_code == 0 and says(honest, "Disagreements: none")
 
-  low = check_december([FakeLink { ..link, billed: Map.of_pairs([(5, 50)]) }], "200.00")
+  low = check_december([DailyLink { ..link, billed: Map.of_pairs([(5, 50)]) }], "200.00")
   expect low.exit_code == 0 and says(low, "Disagreements: 1 ")
   expect says(low, "c0 2026-12-05 00:00:00 download 50.000000 100.000000 no limit")
 }
@@ -652,7 +652,7 @@ type Incidents = List<Incident> where it.size <= 6
 type Story = List<Incidents> where 1 <= it.size <= 3
 type Discarded = Int where 0 <= it <= 12
 
-fn link_with(incidents: [Incident]) -> FakeLink {
+fn link_with(incidents: [Incident]) -> DailyLink {
   var link = carrying(200)
   for incident in incidents {
     match incident {
@@ -678,21 +678,21 @@ fn link_with(incidents: [Incident]) -> FakeLink {
 fn days() -> List<Int> { List.filled_by(31, i => i + 1) }
 
 // The model is for links that are only polled at midnight, so a day is either measured or missing.
-fn FakeLink.mbps(self, day: Int) -> Int { @rates[midnight(day)] }
-fn FakeLink.billed_mbps(self, day: Int) -> Int { @billed.get(day) else @mbps(day) }
+fn DailyLink.mbps(self, day: Int) -> Int { @rates[midnight(day)] }
+fn DailyLink.billed_mbps(self, day: Int) -> Int { @billed.get(day) else @mbps(day) }
 
-fn FakeLink.moves_on(self, day: Int) -> Bool {
+fn DailyLink.moves_on(self, day: Int) -> Bool {
   @moved is some(move) and midnight(day) < move.at <= midnight(day + 1)
 }
 
-fn FakeLink.is_counted(self, day: Int) -> Bool {
+fn DailyLink.is_counted(self, day: Int) -> Bool {
   @polls[midnight(day)] is not :absent
     and @polls[midnight(day + 1)] is :answered
     and not @moves_on(day)
 }
 
 // Whether the readings on each side of the day show an excess, however far apart they are.
-fn FakeLink.is_outrun_on(self, day: Int) -> Bool {
+fn DailyLink.is_outrun_on(self, day: Int) -> Bool {
   from = @polls[..=midnight(day)].find_last_where(poll => poll is not :absent) else return false
   skipped = @polls[midnight(day + 1)..].find_where(poll => poll is not :absent) else return false
   to = midnight(day + 1) + skipped
@@ -701,38 +701,38 @@ fn FakeLink.is_outrun_on(self, day: Int) -> Bool {
     and @rates[from..to].sum() > 500 * (to - from)
 }
 
-fn FakeLink.is_outrun(self) -> Bool { days().any(day => @is_outrun_on(day)) }
-fn FakeLink.is_measured(self, day: Int) -> Bool { @is_counted(day) and @mbps(day) <= 500 }
-fn FakeLink.is_unmeasured(self) -> Bool { not days().any(day => @is_measured(day)) }
+fn DailyLink.is_outrun(self) -> Bool { days().any(day => @is_outrun_on(day)) }
+fn DailyLink.is_measured(self, day: Int) -> Bool { @is_counted(day) and @mbps(day) <= 500 }
+fn DailyLink.is_unmeasured(self) -> Bool { not days().any(day => @is_measured(day)) }
 
 // The reason for the first missing stretch of a link that's unmeasured and wasn't outrun.
-fn FakeLink.first_doubt(self) -> Str {
+fn DailyLink.first_doubt(self) -> Str {
   if @moves_on(1) and @polls[midnight(2)] is :answered { return "the link moved to another port" }
   next_poll = @polls[midnight(2)..].first_where(poll => poll is not :absent)
   if next_poll == :restarted { "the router restarted" } else { "no readings" }
 }
 
-fn FakeLink.has_lasting_excess(self) -> Bool {
+fn DailyLink.has_lasting_excess(self) -> Bool {
   days().chunks_by(day => @is_outrun_on(day)).any(run => run.size > 3 and @is_outrun_on(run[0]))
 }
 
 // This is busier than any day that has a bound.
 const unbounded = 1_000_000
 
-fn FakeLink.least(self, day: Int) -> Int {
+fn DailyLink.least(self, day: Int) -> Int {
   if @is_measured(day) { @mbps(day) } else { 0 }
 }
 
-fn FakeLink.most(self, day: Int) -> Int {
+fn DailyLink.most(self, day: Int) -> Int {
   if @is_measured(day) { @mbps(day) } else if @is_outrun() { unbounded } else { 500 }
 }
 
-fn reais_for(links: [FakeLink], discarded: Size, mbps: fn(FakeLink, Int) -> Int) -> Int {
+fn reais_for(links: [DailyLink], discarded: Size, mbps: fn(DailyLink, Int) -> Int) -> Int {
   days().map(day => links.sum(link => mbps(link, day))).sorted()[30 - discarded]
 }
 
 // Returns the report's last section.
-fn disagreements_of(links: [FakeLink]) -> Text {
+fn disagreements_of(links: [DailyLink]) -> Text {
   var rows = List<Text>()
   for i, link in links {
     for day in 1..=31 {
@@ -804,19 +804,30 @@ test "the bills, the verdict and the disagreements are the model's" (
 
 // ## The likely bill
 
+type Ports = Map<Text, FakeLink>
+
 fn estimate(
-  links: List<HourlyLink>,
+  links: List<FakeLink>,
   charge: Str = "200.00",
   discarded: Size = 1,
   directions: Str = "download",
   options: Str = "--estimate 2",
   ports: Ports = Map(),
   sends_all: Bool = false,
+  unknown: Str? = none,
 ) -> CommandResult {
+  month = Month {
+    ..fakes.december(links, charge, discarded),
+    directions,
+    ports,
+    sends_all,
+    unknown_port: unknown.map(name => "{name}"),
+  }
+
   var run = CommandResult {}
-  with Peers = Hourly { links, charge, ports, sends_all } {
+  with Peers = fakes.Servers { month } {
     with_servers(() => {
-      write_file("terms.json", hourly.contract(links, discarded, directions))
+      write_file("terms.json", month.contract())
       run = run_command("terms.json 2026-12 {options}".trim())
     })
   }
@@ -861,7 +872,7 @@ test "an estimate downloads nothing more" {
 }
 
 // The range is R$ 0.00 to R$ 400.00, and the carrier counts 10% too much.
-fn overcounted() -> HourlyLink { steady(polled_at: 12).billed_at(220_000_000) }
+fn overcounted() -> FakeLink { steady(polled_at: 12).billed_at(220_000_000) }
 
 test "a carrier that counts 10% too much is worth querying" {
   stdout = """
@@ -942,10 +953,10 @@ test "four days without a poll are spread, and five are borrowed" {
   expect says(five, "C0 download 26 ")
 }
 
-fn restarted_twice() -> HourlyLink {
-  var link = HourlyLink { ..steady(), restarts: [hour(5, 12), hour(15, 12)] }
-  link.billed[5] = Sample { download: 700_000_000, upload: 0 }
-  link.billed[15] = Sample { download: 300_000_000, upload: 0 }
+fn restarted_twice() -> FakeLink {
+  var link = FakeLink { ..steady(), restarts: [hour(5, 12), hour(15, 12)] }
+  link.billed[hour(5)] = Sample { download: 700_000_000, upload: 0 }
+  link.billed[hour(15)] = Sample { download: 300_000_000, upload: 0 }
   link
 }
 
@@ -959,7 +970,7 @@ test "a day with a restart borrows the carrier's figure, up to the capacity" {
 
 test "a borrowed day with no sample is idle, and each link's warnings stay together" {
   var link = restarted_twice()
-  link.billed[15] = none
+  link.billed[hour(15)] = none
   lacks = "Its row counts that time as idle.\n"
   run = estimate([link])
   expect is_likely(run, 200)
@@ -981,22 +992,22 @@ test "a day with no upper bound borrows the carrier's whole figure" {
 
 test "an unmeasured link is still refused, even if it could be spread" {
   polls = each(List<Int>(), List.filled_by(17, i => hour(2 * i)))
-  expect is_refused_as_unmeasured(estimate([HourlyLink { ..steady(), polls }], "450.00"), "p0")
+  expect is_refused_as_unmeasured(estimate([FakeLink { ..steady(), polls }], "450.00"), "p0")
 }
 
 test "counters that could have gone all the way round aren't spread" {
-  run = estimate([HourlyLink { ..steady().billed_at(220_000_000), counter_bits: 32 }], "220.00")
+  run = estimate([FakeLink { ..steady().billed_at(220_000_000), counter_bits: 32 }], "220.00")
   expect run.exit_code == 0 and is_likely(run, 220) and warns_of_borrowing(run)
   expect says(run, "C0 download 0 n/a n/a n/a C0 upload 0 n/a n/a n/a")
 }
 
 test "32-bit counters that are polled often enough are spread" {
-  link = HourlyLink {
+  link = FakeLink {
     ..steady(),
     capacity_mbps: 1,
     counter_bits: 32,
-    downloads: hourly.each_hour_at(600_000),
-    polls: List.filled_by(hourly.hours / 6, i => 6 * i),
+    downloads: fakes.each_hour_at(600_000),
+    polls: fakes.polls_every(6),
   }
 
   run = estimate([link], "0.60")
@@ -1015,7 +1026,7 @@ test "a burst is shared between the days that its gap overlaps" {
 }
 
 test "swapped directions leave their sum alone, but show in the averages" {
-  link = HourlyLink { ..steady(), uploads: hourly.each_hour_at(20_000_000) }
+  link = FakeLink { ..steady(), uploads: fakes.each_hour_at(20_000_000) }
   run = estimate([link.billed_at(20_000_000, 200_000_000)], "220.00", directions: "sum")
   expect run.exit_code == 0 and is_likely(run, 220)
   expect says(run, "C0 download 31 20.000000 200.000000 -90.00%")
@@ -1035,11 +1046,11 @@ test "a difference is rounded away from zero, and is never minus nothing" {
 const noon_on_the_15th = "2026-12-15T12:00:00-03:00"
 
 // `link` is what the circuit carried, and the next two are what the monitor has for old0 and p0.
-data Moved { link: HourlyLink, old_port: HourlyLink, new_port: HourlyLink }
+data Moved { link: FakeLink, old_port: FakeLink, new_port: FakeLink }
 
 // The fiber goes to another port of the same router at this hour. Both ports are polled all month,
 // and download these Mbps while they don't have the link.
-fn replugged(link: HourlyLink, at: Size, old_mbps: Int, new_mbps: Int) -> Moved {
+fn replugged(link: FakeLink, at: Size, old_mbps: Int, new_mbps: Int) -> Moved {
   var moved = Moved { link, old_port: link, new_port: link }
   moved.old_port.downloads[at..].fill(old_mbps * 450_000_000)
   moved.old_port.uploads[at..].fill(0)
@@ -1049,7 +1060,7 @@ fn replugged(link: HourlyLink, at: Size, old_mbps: Int, new_mbps: Int) -> Moved 
 }
 
 // p0 is idle until its router starts at noon on the 15th. From the 16th, old0 has other traffic.
-fn both_polled(link: HourlyLink = steady()) -> Moved {
+fn both_polled(link: FakeLink = steady()) -> Moved {
   var moved = replugged(link, hour(15, 12), old_mbps: 0, new_mbps: 0)
   moved.old_port.downloads[hour(16)..].fill(450 * 450_000_000)
   moved.new_port.restarts.push(hour(15, 12))
@@ -1057,7 +1068,7 @@ fn both_polled(link: HourlyLink = steady()) -> Moved {
 }
 
 // The same, but each port is only polled while it has the link.
-fn replaced(link: HourlyLink = steady()) -> Moved {
+fn replaced(link: FakeLink = steady()) -> Moved {
   var moved = both_polled(link)
   moved.old_port.polls.retain(at => at < hour(15, 12))
   moved.new_port.polls.retain(at => at > hour(15, 12))
@@ -1077,15 +1088,15 @@ fn Moved.check(
   var ports: Ports = Map()
   ports["old0"] = @old_port
   ports["p0"] = @new_port
-  if unknown is some(name) { ports[name] = none }
   estimate(
-    [HourlyLink { ..@link, moved_at: at }],
+    [FakeLink { ..@link, moved_at: at }],
     charge,
     discarded,
     "download",
     options,
     ports,
     sends_all,
+    unknown,
   )
 }
 
@@ -1117,14 +1128,14 @@ test "a link is followed to its new router" {
 }
 
 test "without its move, the first part of the month is missing" {
-  ports: Ports = Map.of_pairs([("p0", some(replaced().new_port))])
+  ports: Ports = Map.of_pairs([("p0", replaced().new_port)])
   run = estimate([steady()], "220.00", options: "", ports: ports)
   expect run.exit_code == 0 and has_bills(run, 200, 500)
 }
 
 test "both ports' peaks count, and are discarded as one link's" {
   var link = steady(except: [(5, 400), (20, 300)])
-  link.billed[5] = Sample { download: 450_000_000, upload: 0 }
+  link.billed[hour(5)] = Sample { download: 450_000_000, upload: 0 }
   run = replaced(link).check()
   expect has_bills(run, 300, 400) and says(run, "Disagreements: 1 ")
   expect says(run, "C0 2026-12-05 00:00:00 download 450.000000 400.000000 400.000000")
@@ -1173,7 +1184,7 @@ test "a download that fails names the port that was asked for" {
 
 test "any other message names the link by its new port" {
   expect is_refused_for_capacity(replaced(steady(except: [(5, 900), (9, 900)])).check(), "p0")
-  expect is_refused_as_unmeasured(replaced(HourlyLink { ..steady(), polls: [] }).check(), "p0")
+  expect is_refused_as_unmeasured(replaced(FakeLink { ..steady(), polls: [] }).check(), "p0")
 }
 
 test "a link that moved has one likely bill, and one set of averages" {
@@ -1201,7 +1212,7 @@ test "a move within one router is neither traffic nor an outrun capacity" {
 type Fate = answered | lost | slow | stale
 
 // This is what becomes of the polls that begin these days.
-fn HourlyLink.with_polls(self, fate: Fate, begun: [Int]) -> HourlyLink {
+fn FakeLink.with_polls(self, fate: Fate, begun: [Int]) -> FakeLink {
   var link = copy self
   for day in begun {
     match fate {
@@ -1215,11 +1226,11 @@ fn HourlyLink.with_polls(self, fate: Fate, begun: [Int]) -> HourlyLink {
   link
 }
 
-fn busy_from_the_5th(rate: Int, length: Size) -> HourlyLink {
+fn busy_from_the_5th(rate: Int, length: Size) -> FakeLink {
   steady(except: List.filled_by(length, i => (5 + i, rate)))
 }
 
-fn HourlyLink.check(self, charge: Str = "200.00", discarded: Size = 1) -> CommandResult {
+fn FakeLink.check(self, charge: Str = "200.00", discarded: Size = 1) -> CommandResult {
   estimate([self], charge, discarded, options: "")
 }
 
@@ -1267,7 +1278,7 @@ test "an excess across lost polls is lasting once it's longer than three interva
 
 test "a cleared counter or a move at a lost poll is no excess" {
   link = steady().with_polls(:lost, [6])
-  run = HourlyLink { ..link, clears: [hour(6)] }.check()
+  run = FakeLink { ..link, clears: [hour(6)] }.check()
   expect run.exit_code == 0 and has_bills(run, 200, 500) and warnings(run) == ""
   expect misses_the_5th_and_6th(run, "no readings")
 
@@ -1307,15 +1318,15 @@ fn samples_warning(circuit: Str) -> Text {
 test "a sample above the capacity gets a warning, whatever the tolerance" {
   var link = steady()
   upload = each(500_000_000, 500_000_001)
-  link.billed[5] = Sample { download: 200_000_000, upload }
+  link.billed[hour(5)] = Sample { download: 200_000_000, upload }
   run = estimate([link], options: "--tolerance 2")
   expect run.exit_code == 0 and has_bills(run, 200, 200)
   expect warnings(run) == if upload > 500_000_000 { samples_warning("C0") } else { "" }
 }
 
 test "that warning goes where the one of outrun counters would, and gives way to it" {
-  var link = HourlyLink { ..steady(900), polls: [] }
-  link.billed[15] = none
+  var link = FakeLink { ..steady(900), polls: [] }
+  link.billed[hour(15)] = none
   expect estimate([link], "900.00").stdout
     .contains("p0 in this month.\n{samples_warning("C0")}\nThe carrier lacks 1 sample")
 
@@ -1324,7 +1335,7 @@ test "that warning goes where the one of outrun counters would, and gives way to
 }
 
 test "that warning doesn't get an unmeasured link's invoice passed" {
-  link = HourlyLink { ..steady(50, [(1, 900)]), polls: [hour(1), hour(2)], restarts: [hour(1, 1)] }
+  link = FakeLink { ..steady(50, [(1, 900)]), polls: [hour(1), hour(2)], restarts: [hour(1, 1)] }
   expect is_refused_as_unmeasured(link.check("50"), "p0", "the router restarted")
 }
 
@@ -1367,7 +1378,7 @@ test "true readings never dispute a true bill or sample, whenever they're taken"
   discarded: Discarded,
 ) {
   rates = days().map(day => (day, pattern[day % pattern.size].0 * 8))
-  var link = HourlyLink { ..steady(except: rates), capacity_mbps: 400 }
+  var link = FakeLink { ..steady(except: rates), capacity_mbps: 400 }
   for day in 1..=32 { link.late[hour(day)] = 1us * pattern[day % pattern.size].1 }
 
   run = link.check("{rates.map(rate => rate.1).sorted()[30 - discarded]}", discarded)
@@ -1398,7 +1409,7 @@ data Replug { day: Day, at: Hour, old_level: Level, new_level: Level }
 data Diary { polled_at: Hour, events: Events, replug: Replug? = none }
 type Diaries = List<Diary> where 1 <= it.size <= 2
 
-fn Diary.link(self) -> HourlyLink {
+fn Diary.link(self) -> FakeLink {
   var link = steady(polled_at: @polled_at)
   for event in @events {
     match event {
@@ -1410,16 +1421,16 @@ fn Diary.link(self) -> HourlyLink {
       :polled(day, at) => link.polls.push_unique(hour(day, at))
       :lost(day, length) => link.polls.retain(at => not (hour(day) <= at < hour(day + length)))
       :restarted(day, at) => link.restarts.push(hour(day, at))
-      :billed(day, down, up) => link.billed[day] = Sample {
+      :billed(day, down, up) => link.billed[hour(day)] = Sample {
         download: down.mbps * 1_000_000,
         upload: up.mbps * 1_000_000,
       }
-      :unsampled(day) => link.billed[day] = none
+      :unsampled(day) => link.billed[hour(day)] = none
     }
   }
 
   link.polls.sort()
-  link.moved_at = @replug.map(move => "{hourly.moment(hour(move.day, move.at))}")
+  link.moved_at = @replug.map(move => "{fakes.Calendar.december.moment(hour(move.day, move.at))}")
   link
 }
 
@@ -1440,13 +1451,15 @@ fn ports_of(diaries: [Diary]) -> Ports {
 // A gap is broken by a restart or a move.
 data Gap { from: Int, to: Int, bits: [Int; 2], is_broken: Bool }
 
-fn HourlyLink.is_on_old_port(self, at: Int) -> Bool {
-  @moved_at is some(text) and time.parse(text) is some(moved) and hourly.moment(at) < moved
+fn FakeLink.is_on_old_port(self, at: Int) -> Bool {
+  @moved_at is some(text)
+    and time.parse(text) is some(moved)
+    and fakes.Calendar.december.moment(at) < moved
 }
 
 const bits_an_hour = 500_000_000 * 3600
 
-fn HourlyLink.gaps(self) -> List<Gap> {
+fn FakeLink.gaps(self) -> List<Gap> {
   List.filled_by(max(@polls.size - 1, 0), i => {
     (from, to) = (@polls[i], @polls[i + 1])
     bits = [@downloads[from..to].sum() * 8, @uploads[from..to].sum() * 8]
@@ -1476,11 +1489,12 @@ fn spread_rate(gaps: [Gap], day: Int, way: Int) -> Int? {
   spread.sum(gap => gap.part_on(day, way)) / 86_400
 }
 
-fn HourlyLink.figure(self, day: Int, way: Int) -> Int? {
-  @sample(day).map(sample => Int([sample.download, sample.upload][way]))
+fn FakeLink.figure(self, day: Int, way: Int) -> Int? {
+  @carriers_sample(hour(day), hour(day + 1))
+    .map(sample => Int([sample.download, sample.upload][way]))
 }
 
-fn likely_rate(link: HourlyLink, gaps: [Gap], day: Int, way: Int) -> Int {
+fn likely_rate(link: FakeLink, gaps: [Gap], day: Int, way: Int) -> Int {
   if spread_rate(gaps, day, way) is some(rate) { return rate }
 
   var least = 0, most = bits_an_hour * 24
@@ -1498,7 +1512,7 @@ fn with_point(units: Int, places: Size) -> Text {
 }
 
 // Returns a row of the averages, from its third column on.
-fn averages_of(link: HourlyLink, way: Int) -> Text {
+fn averages_of(link: FakeLink, way: Int) -> Text {
   gaps = link.gaps()
   both = days().filter_map(day => (try link.figure(day, way), try spread_rate(gaps, day, way)))
   if both.is_empty() { return "0 n/a n/a n/a" }
