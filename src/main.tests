@@ -7,6 +7,7 @@ import server/scenarios {
 import ./december { December, DailyLink, FakeMove, carrying, is_asked_for, midnight, noon }
 import ./peak { Sample }
 import ./runs/fakes { FakeLink, Month, hour, steady }
+import ./runs/output { february_report, has_bills, says }
 
 with scenarios
 
@@ -114,6 +115,33 @@ Servers is Peers {
 
 with Peers = Servers {}
 
+// Plays a scene on a machine that has the month's contract in terms.json, and both of its servers.
+pub fn serve(month: Month, scene: fn()) {
+  with Peers = fakes.Servers { month } {
+    variables: [Str] = [
+      "MONITOR_URL={peer_address("monitor")}",
+      "MONITOR_TOKEN=placeholder-monitor",
+      "CARRIER_URL={peer_address("carrier")}",
+      "CARRIER_TOKEN=placeholder-carrier",
+    ]
+    contract = month.contract()
+    scenarios.run(
+      main,
+      autostart: false,
+      settings: variables,
+      files: [("terms.json", contract)],
+      scene,
+    )
+  }
+}
+
+// Runs the command on the month. A test that needs more than that plays a scene with `serve`.
+pub fn check(month: Month, options: Str = "") -> CommandResult {
+  var run = CommandResult {}
+  serve(month, () => { run = run_command(month.command_line(options)) })
+  run
+}
+
 fn with_servers(scene: fn()) {
   variables: [Str] = [
     "MONITOR_URL={peer_address("monitor")}",
@@ -124,109 +152,7 @@ fn with_servers(scene: fn()) {
   scenarios.run(main, autostart: false, settings: variables, files: [("terms.json", terms)], scene)
 }
 
-fn check() -> CommandResult { run_command("terms.json 2027-02") }
-
-const honest_report = """
-  Account vila, 2027-02, with times in America/Sao_Paulo
-  112 intervals of 21600 s, less the busiest 5
-
-                            Peak Mbps       Bill
-  Lowest defensible         70.000000  R$ 700.00
-  Highest defensible        70.000000  R$ 700.00
-  By the carrier's samples  70.000000  R$ 700.00
-  Invoiced                             R$ 700.00
-
-  No overcharge can be claimed: the invoice is within the defensible range.
-
-  Stretches missing from our counters: none
-
-  Disagreements: none
-
-  """
-
-test "an honest bill is confirmed to the centavo" {
-  with_servers(() => { expect check() == CommandResult { stdout: honest_report } })
-}
-
-test "a carrier that adds up each link's own peak has overcharged"
-    with Peers = Servers { charge: "1100" } {
-  with_servers(() => {
-    run = check()
-    expect run.exit_code == 1 and run.stdout.contains("Overcharged by at least R$ 400.00,")
-    expect run.stdout.contains("Disagreements: none")
-  })
-}
-
-test "inflated samples are listed, unless they're within the tolerance"
-    with Peers = Servers { charge: "1050", inflated: [3, 7, 11, 15, 19, 111], unsampled: [0, 1] } {
-  with_servers(() => {
-    run = check()
-    expect run.exit_code == 1 and run.stdout.contains("Disagreements: 6\n")
-    expect run.stdout.contains("By the carrier's samples  105.000000  R$ 1050.00")
-    expect run.stdout.contains("The carrier lacks 2 samples for A.")
-    expect run.stdout.ends_with(
-      "A        2027-02-28 18:00:00  download      95.000000      60.000000     60.000000\n"
-    )
-
-    tolerant = run_command("terms.json 2027-02 --tolerance 60")
-    expect tolerant.exit_code == 1 and tolerant.stdout.contains("Disagreements: none")
-  })
-}
-
-test "there's no tolerance unless it's asked for"
-    with Peers = Servers { inflated: [3], inflated_bps: 60_000_001 } {
-  with_servers(() => { expect check().stdout.contains("Disagreements: 1\n") })
-}
-
-test "times are printed in the contract's own zone" with Peers = Servers { lost: [3] } {
-  with_servers(() => {
-    write_file("terms.json", terms.replace(`"vila",`, `"vila", "time_zone": "Africa/Nairobi",`))
-    expect check().stdout.contains("a     2027-02-01 18:00:00  2027-02-02 06:00:00  no readings")
-  })
-}
-
-test "five missing intervals are discarded, so the overcharge holds"
-    with Peers = Servers { charge: "1100", lost: [3, 7], restarted: [12] } {
-  with_servers(() => {
-    run = check()
-    expect run.exit_code == 1 and run.stdout.contains("Overcharged by at least R$ 400.00,")
-    expect run.stdout.contains(
-      "a     2027-02-03 18:00:00  2027-02-04 00:00:00  the router restarted"
-    )
-  })
-}
-
-test "a sixth missing interval may have been the peak, so nothing is claimed"
-    with Peers = Servers { charge: "1100", lost: [3, 7], restarted: [12, 16] } {
-  with_servers(() => {
-    run = check()
-    expect run.exit_code == 0 and run.stdout.contains("No overcharge can be claimed")
-    expect run.stdout.contains("Lowest defensible          70.000000   R$ 700.00")
-    expect run.stdout.contains("Highest defensible        110.000000  R$ 1100.00")
-  })
-}
-
-test "polls that miss the boundaries need the readings just outside the month" {
-  with_servers(() => {
-    Peers.lateness = each(1s, 3h, 6h - 1s)
-    run = check()
-    expect run.exit_code == 0 and run.stdout.contains("Stretches missing from our counters: none")
-    expect run.stdout.contains("Disagreements: none")
-  })
-}
-
-test "the exit code changes at one centavo above the highest bill" {
-  (charge, exit_code, verdict) = each(
-    ("699.99", u8(0), "No overcharge: the invoice is R$ 0.01 below"),
-    ("700.00", 0, "No overcharge can be claimed"),
-    ("700.01", 1, "Overcharged by at least R$ 0.01,"),
-  )
-  with_servers(() => {
-    Peers.charge = charge
-    run = check()
-    expect run.exit_code == exit_code and run.stdout.contains(verdict)
-  })
-}
+fn check_february() -> CommandResult { run_command("terms.json 2027-02") }
 
 // ## Failures
 
@@ -244,7 +170,7 @@ test "a download that fails gives no verdict" {
   )
   with_servers(() => {
     set_peer_behavior(peer, failure)
-    run = check()
+    run = check_february()
     expect run.exit_code == 3 and run.stdout == "" and run.stderr.contains(message)
     expect not run.stderr.contains("placeholder")
   })
@@ -267,7 +193,7 @@ test "a response that says it's incomplete gives no verdict" {
   )
   with_servers(() => {
     Peers.odd = OddResponse { download, status, fields }
-    expect has_failed(check(), download, why)
+    expect has_failed(check_february(), download, why)
   })
 }
 
@@ -275,7 +201,7 @@ test "a next or an error that says nothing is ignored, like any other field" {
   fields = each(`"next": null, "error": "", "count": 1,`, `"next": false, "error": 0,`)
   with_servers(() => {
     Peers.odd = OddResponse { download: each(Download.all), fields }
-    expect check() == CommandResult { stdout: honest_report }
+    expect check_february() == CommandResult { stdout: february_report }
   })
 }
 
@@ -312,9 +238,9 @@ test "there's a verdict just when every response is a 200 with no next page or e
   with_servers(() => {
     Peers.odd = OddResponse { download, calls_before, status: status else 200, fields }
     if status is not none or next?.is_set == true or problem?.is_set == true {
-      expect has_failed(check(), download, "the response")
+      expect has_failed(check_february(), download, "the response")
     } else {
-      expect check() == CommandResult { stdout: honest_report }
+      expect check_february() == CommandResult { stdout: february_report }
     }
   })
 }
@@ -325,7 +251,7 @@ test "a monitor that has renamed a field doesn't get an invoice passed"
     `{"readings": [{"time": "2027-02-01T03:00:00Z", "uptime": 9, "in_octets": 1, "out_octets": 1}]}`
   with_servers(() => {
     set_peer_behavior("monitor", Behavior { path: "/readings", body })
-    expect is_refused_as_unmeasured(check(), "a")
+    expect is_refused_as_unmeasured(check_february(), "a")
   })
 }
 
@@ -333,15 +259,15 @@ test "a call to a busy server is tried three times" {
   with_servers(() => {
     set_peer_behavior("carrier", Behavior { path: "/invoices", response: :status(503) })
     since = checkpoint()
-    expect check().exit_code == 3 and since.outgoing_calls("GET").size == 3
+    expect check_february().exit_code == 3 and since.outgoing_calls("GET").size == 3
   })
 }
 
 test "whatever fails, the report is right or there's none" {
   with_servers(() => {
-    run = simulate(() => check())
+    run = simulate(() => check_february())
     if run.exit_code == 0 {
-      expect run.stdout == honest_report
+      expect run.stdout == february_report
     } else {
       expect run.exit_code >= 2 and run.stdout == ""
     }
@@ -369,7 +295,7 @@ test "a mistake in the contract is reported before any call is made" {
   with_servers(() => {
     write_file("terms.json", terms.replace(from, to))
     since = checkpoint()
-    run = check()
+    run = check_february()
     expect run.exit_code == 2 and run.stderr.contains(message)
     expect since.outgoing_calls("GET").is_empty()
   })
@@ -379,14 +305,15 @@ test "a wrong command line or a missing setting exits with 2" {
   scenarios.run(main, autostart: false, files: [("terms.json", terms)], () => {
     expect run_command("terms.json 2027-13").exit_code == 2
     expect run_command("other.json 2027-02").exit_code == 2
-    expect check() == CommandResult { exit_code: 2, stderr: "billcheck: MONITOR_URL isn't set\n" }
+    expect check_february()
+      == CommandResult { exit_code: 2, stderr: "billcheck: MONITOR_URL isn't set\n" }
   })
 }
 
 test "a capacity that's too low doesn't get an honest carrier accused" {
   with_servers(() => {
     write_file("terms.json", terms.replace(`"capacity_mbps": 100`, `"capacity_mbps": 5`))
-    run = check()
+    run = check_february()
     expect run.exit_code == 2 and run.stdout == "" and run.stderr.contains("outran 5 Mbps")
   })
 }
@@ -394,7 +321,7 @@ test "a capacity that's too low doesn't get an honest carrier accused" {
 test "nor does one that's only too low for an interval at a time" {
   with_servers(() => {
     write_file("terms.json", terms.replace(`"capacity_mbps": 100`, `"capacity_mbps": 55`))
-    run = check()
+    run = check_february()
     expect run.exit_code == 2 and run.stdout == "" and run.stderr.contains("of a outran 55 Mbps")
   })
 }
@@ -407,7 +334,7 @@ type Few = List<Interval> where it.size <= 8
 fn check_with(capacity: Speed, discarded: Interval) -> CommandResult {
   slowed = terms.replace(`"capacity_mbps": 100`, "\"capacity_mbps\": {capacity}")
   write_file("terms.json", slowed.replace(`"percent_rounded_down": 5`, "\"samples\": {discarded}"))
-  check()
+  check_february()
 }
 
 test "an honest carrier is never accused, whatever capacity the contract gives" (
@@ -470,7 +397,7 @@ test "a lasting excess gives no verdict, whatever the invoice"
 test "a link that was upgraded to wider counters doesn't get an honest carrier accused" {
   with_servers(() => {
     write_file("terms.json", terms.replace(`100, "counter_bits": 64`, `10, "counter_bits": 32`))
-    run = check()
+    run = check_february()
     expect run.exit_code == 2 and run.stdout == "" and run.stderr.contains("more than 32 bits")
   })
 }
@@ -487,16 +414,6 @@ fn check_december(links: List<DailyLink>, charge: Str, discarded: Size = 1) -> C
   }
 
   run
-}
-
-// Whether the report has these words in a row, however its tables are padded.
-fn says(run: CommandResult, words: Str) -> Bool {
-  run.stdout.words().list().join(" ").contains(words)
-}
-
-fn has_bills(run: CommandResult, lowest: Int, highest: Int) -> Bool {
-  says(run, "Lowest defensible {lowest}.000000 R$ {lowest}.00 ")
-    and says(run, "Highest defensible {highest}.000000 R$ {highest}.00 ")
 }
 
 fn is_refused_for_capacity(run: CommandResult, port: Str) -> Bool {
@@ -862,7 +779,7 @@ test "--estimate takes a percentage" {
 test "an estimate downloads nothing more" {
   with_servers(() => {
     since = checkpoint()
-    expect check().exit_code == 0
+    expect check_february().exit_code == 0
     plain = since.outgoing_calls("GET")
     later = checkpoint()
     expect says(run_command("terms.json 2027-02 --estimate 2"), "Likely 70.000000 R$ 700.00 ")

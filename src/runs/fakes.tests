@@ -9,6 +9,7 @@ import /src/peak { Sample }
 // Times count hours from the midnight that begins day 0, which is the day before the month.
 pub table Calendar | month: Str | day_0: Str             | days: Int | interval_hours: Int {
   december         | "2026-12"  | "2026-11-30T03:00:00Z" | 31        | 24
+  february         | "2027-02"  | "2027-01-31T03:00:00Z" | 28        | 6
 }
 
 const hours = 33 * 24
@@ -80,15 +81,21 @@ pub fn FakeLink.carriers_sample(self, from: Int, to: Int) -> Sample? {
   }
 }
 
+// Loses the polls at these hours.
+pub fn FakeLink.lose_polls(edit self, lost: [Int]) { @polls.retain(at => not lost.has(at)) }
+
 // ## Months
+
+pub type Discard = samples(Size) | five_percent
 
 // All that a run depends on. The first link has the port p0 and the circuit C0, and so on.
 pub data Month {
   calendar: Calendar,
   links: List<FakeLink>,
   invoice: Text,
-  discarded: Size,
+  discard: Discard,
   directions: Text = "download",
+  reais_a_mbps: Int = 1,
   ports: Map<Text, FakeLink> = Map(),  // those whose readings aren't simply their link's
   unknown_port: Text? = none,          // the monitor answers 404 for it
   sends_all: Bool = false,             // the monitor ignores the times that it's asked for
@@ -96,7 +103,25 @@ pub data Month {
 
 // December 2026, whose intervals are whole days, at R$ 1 a Mbps.
 pub fn december(links: List<FakeLink>, invoice: Str = "200.00", discarded: Size = 1) -> Month {
-  Month { calendar: :december, links, invoice, discarded }
+  Month { calendar: :december, links, invoice, discard: :samples(discarded) }
+}
+
+// A link of 100 Mbps that downloads 10, except for six hours of each day.
+fn peaking(mbps: Int, from: Int) -> FakeLink {
+  downloads =
+    List.filled_by(hours, at => octets_an_hour(if from <= at % 24 < from + 6 { mbps } else { 10 }))
+  FakeLink { capacity_mbps: 100, downloads, uploads: each_hour_at(0), polls: polls_every(6) }
+}
+
+// February 2027 has 112 intervals of six hours, of which 5 are discarded, at R$ 10 a Mbps. p0 peaks
+// every evening and p1 every morning, so together they only reach 70 Mbps.
+pub fn february(invoice: Str = "700.00") -> Month {
+  links: List<FakeLink> = [peaking(60, from: 18), peaking(50, from: 6)]
+  Month { calendar: :february, links, invoice, discard: :five_percent, reais_a_mbps: 10 }
+}
+
+pub fn Month.command_line(self, options: Str = "") -> Text {
+  "terms.json {@calendar.month} {options}".trim()
 }
 
 fn link_terms(link: FakeLink, number: Int) -> Text {
@@ -107,10 +132,15 @@ fn link_terms(link: FakeLink, number: Int) -> Text {
 
 pub fn Month.contract(self) -> Text {
   links = List.filled_by(@links.size, i => link_terms(@links[i], i))
+  discard: Text = match @discard {
+    :samples(count) => "\"samples\": {count}"
+    :five_percent => `"percent_rounded_down": 5`
+  }
+
   """
     \{"account": "vila", "interval_seconds": {@calendar.interval_hours * 3600},
-     "directions": "{@directions}", "discard": \{"samples": {@discarded}\},
-     "price": \{"per_mbps": 1\}, "links": [{links.join(",")}]\}
+     "directions": "{@directions}", "discard": \{{discard}\},
+     "price": \{"per_mbps": {@reais_a_mbps}\}, "links": [{links.join(",")}]\}
     """
 }
 

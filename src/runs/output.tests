@@ -1,0 +1,31 @@
+// Reads what a whole run printed.
+import server/scenarios { CommandResult }
+
+// This is the report on `fakes.february()`.
+pub const february_report = """
+  Account vila, 2027-02, with times in America/Sao_Paulo
+  112 intervals of 21600 s, less the busiest 5
+
+                            Peak Mbps       Bill
+  Lowest defensible         70.000000  R$ 700.00
+  Highest defensible        70.000000  R$ 700.00
+  By the carrier's samples  70.000000  R$ 700.00
+  Invoiced                             R$ 700.00
+
+  No overcharge can be claimed: the invoice is within the defensible range.
+
+  Stretches missing from our counters: none
+
+  Disagreements: none
+
+  """
+
+// Whether the report has these words in a row, however its tables are padded.
+pub fn says(run: CommandResult, words: Str) -> Bool {
+  run.stdout.words().list().join(" ").contains(words)
+}
+
+pub fn has_bills(run: CommandResult, lowest: Int, highest: Int) -> Bool {
+  says(run, "Lowest defensible {lowest}.000000 R$ {lowest}.00 ")
+    and says(run, "Highest defensible {highest}.000000 R$ {highest}.00 ")
+}
