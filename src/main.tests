@@ -1,13 +1,13 @@
 // These tests run the real main against a fake monitor and carrier. Intervals are six hours long,
 // so February has 112, of which 5 are discarded.
 import server/scenarios {
-  Behavior, CommandResult, FakeResponse, PeerRequest, Peers, checkpoint, peer_address, run_command,
-  set_peer, set_peer_behavior, write_file,
+  CommandResult, FakeResponse, PeerRequest, Peers, checkpoint, peer_address, run_command,
+  write_file,
 }
 import ./december { December, DailyLink, FakeMove, carrying, is_asked_for, midnight, noon }
 import ./peak { Sample }
 import ./runs/fakes { FakeLink, Month, hour, steady }
-import ./runs/output { february_report, has_bills, says }
+import ./runs/output { has_bills, is_refused_as_unmeasured, says }
 
 with scenarios
 
@@ -33,7 +33,7 @@ fn mbps(link: Str, interval: Int) -> Int {
 
 // `lost` and `restarted` have link a's polls, by interval. `inflated` has the carrier's samples
 // of it that show `inflated_bps`, and `unsampled` those that it lacks. Every poll is late by
-// `lateness`. The call that `odd` picks is answered in its way, with all of its data.
+// `lateness`.
 shared type Servers {
   lateness: Duration = 0s,
   charge: Text = "700.00",
@@ -42,17 +42,7 @@ shared type Servers {
   inflated: List<Int> = [],
   inflated_bps: Int = 95_000_000,
   unsampled: List<Int> = [],
-  odd: OddResponse? = none,
 }
-
-table Download | route: Str | failure: Str {
-  readings     | "readings" | "can't get the monitor's readings for "
-  samples      | "samples"  | "can't get the carrier's samples for "
-  invoice      | "invoices" | "can't get the invoice for "
-}
-
-// It comes after `calls_before` calls of its kind, and its body begins with `fields`.
-data OddResponse { download: Download, calls_before: Int = 0, status: Int = 200, fields: Text = "" }
 
 fn readings(request: PeerRequest, lost: [Int], restarted: [Int], lateness: Duration) -> Text {
   port = request.query.get("port") else panic("there's a port")
@@ -102,13 +92,6 @@ Servers is Peers {
       else => return FakeResponse { status: 404 }
     }
 
-    if edit @odd is some(odd) and request.route[1] == odd.download.route {
-      odd.calls_before -= 1
-      if odd.calls_before == -1 {
-        return FakeResponse { status: odd.status, body: "\{{odd.fields}{body[1..]}" }
-      }
-    }
-
     FakeResponse { body }
   }
 }
@@ -153,126 +136,6 @@ fn with_servers(scene: fn()) {
 }
 
 fn check_february() -> CommandResult { run_command("terms.json 2027-02") }
-
-// ## Failures
-
-test "a download that fails gives no verdict" {
-  (peer, path, message) = each(
-    ("monitor", "/readings", "can't get the monitor's readings"),
-    ("carrier", "/samples", "can't get the carrier's samples"),
-    ("carrier", "/invoices", "can't get the invoice"),
-  )
-  failure = each(
-    Behavior { path, response: :status(404) },
-    Behavior { path, response: :status(503) },
-    Behavior { path, body: "<html>" },
-    Behavior { path, delay: 2m },
-  )
-  with_servers(() => {
-    set_peer_behavior(peer, failure)
-    run = check_february()
-    expect run.exit_code == 3 and run.stdout == "" and run.stderr.contains(message)
-    expect not run.stderr.contains("placeholder")
-  })
-}
-
-fn has_failed(run: CommandResult, download: Download, why: Str) -> Bool {
-  run.exit_code == 3
-    and run.stdout == ""
-    and run.stderr.starts_with("billcheck: {download.failure}")
-    and run.stderr.contains(why)
-}
-
-test "a response that says it's incomplete gives no verdict" {
-  download = each(Download.all)
-  (status, fields, why) = each(
-    (202, "", "202"),
-    (206, "", "206"),
-    (200, `"next": "abc",`, `"next"`),
-    (200, `"error": {"code": 7},`, `"error"`),
-  )
-  with_servers(() => {
-    Peers.odd = OddResponse { download, status, fields }
-    expect has_failed(check_february(), download, why)
-  })
-}
-
-test "a next or an error that says nothing is ignored, like any other field" {
-  fields = each(`"next": null, "error": "", "count": 1,`, `"next": false, "error": 0,`)
-  with_servers(() => {
-    Peers.odd = OddResponse { download: each(Download.all), fields }
-    expect check_february() == CommandResult { stdout: february_report }
-  })
-}
-
-table Flag     | json: Str | is_set: Bool {
-  null         | `null`    | false
-  no           | `false`   | false
-  zero         | `0`       | false
-  long_zero    | `-0.0e3`  | false
-  empty_text   | `""`      | false
-  yes          | `true`    | true
-  two          | `2`       | true
-  tiny         | `1e-999`  | true
-  space        | `" "`     | true
-  quoted_zero  | `"0"`     | true
-  empty_list   | `[]`      | true
-  empty_object | `{}`      | true
-}
-
-type OtherSuccess = Int where 201 <= it <= 299
-type EarlierCalls = Int where 0 <= it < 56
-
-test "there's a verdict just when every response is a 200 with no next page or error" (
-  download: Download,
-  earlier_calls: EarlierCalls,
-  status: OtherSuccess?,
-  next: Flag?,
-  problem: Flag?,
-  other: Flag,
-) {
-  var fields = "\"more\": {other.json}, \"page\": \{\"next\": {other.json}\},"
-  if next is some(flag) { fields.add("\"next\": {flag.json},") }
-  if problem is some(flag) { fields.add("\"error\": {flag.json},") }
-  calls_before = if download is :invoice { 0 } else { earlier_calls }
-  with_servers(() => {
-    Peers.odd = OddResponse { download, calls_before, status: status else 200, fields }
-    if status is not none or next?.is_set == true or problem?.is_set == true {
-      expect has_failed(check_february(), download, "the response")
-    } else {
-      expect check_february() == CommandResult { stdout: february_report }
-    }
-  })
-}
-
-test "a monitor that has renamed a field doesn't get an invoice passed"
-    with Peers = Servers { charge: "1400" } {
-  body =
-    `{"readings": [{"time": "2027-02-01T03:00:00Z", "uptime": 9, "in_octets": 1, "out_octets": 1}]}`
-  with_servers(() => {
-    set_peer_behavior("monitor", Behavior { path: "/readings", body })
-    expect is_refused_as_unmeasured(check_february(), "a")
-  })
-}
-
-test "a call to a busy server is tried three times" {
-  with_servers(() => {
-    set_peer_behavior("carrier", Behavior { path: "/invoices", response: :status(503) })
-    since = checkpoint()
-    expect check_february().exit_code == 3 and since.outgoing_calls("GET").size == 3
-  })
-}
-
-test "whatever fails, the report is right or there's none" {
-  with_servers(() => {
-    run = simulate(() => check_february())
-    if run.exit_code == 0 {
-      expect run.stdout == february_report
-    } else {
-      expect run.exit_code >= 2 and run.stdout == ""
-    }
-  })
-}
 
 test "a mistake in the contract is reported before any call is made" {
   (from, to, message) = each(
@@ -471,13 +334,6 @@ test "an unbounded sample is only listed for being too low" {
   low = check_december([DailyLink { ..link, billed: Map.of_pairs([(5, 50)]) }], "200.00")
   expect low.exit_code == 0 and says(low, "Disagreements: 1 ")
   expect says(low, "c0 2026-12-05 00:00:00 download 50.000000 100.000000 no limit")
-}
-
-fn is_refused_as_unmeasured(run: CommandResult, port: Str, reason: Str = "no readings") -> Bool {
-  run.exit_code == 3
-    and run.stdout == ""
-    and run.stderr.contains("nothing was measured on {port} ")
-    and run.stderr.contains(reason)
 }
 
 fn warns_of_unmeasured(run: CommandResult, port: Str) -> Bool {

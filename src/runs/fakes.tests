@@ -86,6 +86,21 @@ pub fn FakeLink.lose_polls(edit self, lost: [Int]) { @polls.retain(at => not los
 
 // ## Months
 
+pub table Download | route: Str {
+  readings         | "readings"
+  samples          | "samples"
+  invoice          | "invoices"
+}
+
+// The answer to the call that comes after `calls_before` others of its kind. Its body begins with
+// `fields`, and goes on with all of its data.
+pub data OddResponse {
+  download: Download,
+  calls_before: Int = 0,
+  status: Int = 200,
+  fields: Text = "",
+}
+
 pub type Discard = samples(Size) | five_percent
 
 // All that a run depends on. The first link has the port p0 and the circuit C0, and so on.
@@ -99,6 +114,7 @@ pub data Month {
   ports: Map<Text, FakeLink> = Map(),  // those whose readings aren't simply their link's
   unknown_port: Text? = none,          // the monitor answers 404 for it
   sends_all: Bool = false,             // the monitor ignores the times that it's asked for
+  odd: OddResponse? = none,
 }
 
 // December 2026, whose intervals are whole days, at R$ 1 a Mbps.
@@ -212,6 +228,13 @@ pub Servers is Peers {
       ["GET", "samples"] => @month.samples(request)
       ["GET", "invoices"] => "\{\"traffic_charge\": {@month.invoice}\}"
       else => return FakeResponse { status: 404 }
+    }
+
+    if edit @month.odd is some(odd) and request.route[1] == odd.download.route {
+      odd.calls_before -= 1
+      if odd.calls_before == -1 {
+        return FakeResponse { status: odd.status, body: "\{{odd.fields}{body[1..]}" }
+      }
     }
 
     FakeResponse { body }

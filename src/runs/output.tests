@@ -29,3 +29,14 @@ pub fn has_bills(run: CommandResult, lowest: Int, highest: Int) -> Bool {
   says(run, "Lowest defensible {lowest}.000000 R$ {lowest}.00 ")
     and says(run, "Highest defensible {highest}.000000 R$ {highest}.00 ")
 }
+
+pub fn is_refused_as_unmeasured(
+  run: CommandResult,
+  port: Str,
+  reason: Str = "no readings",
+) -> Bool {
+  run.exit_code == 3
+    and run.stdout == ""
+    and run.stderr.contains("nothing was measured on {port} ")
+    and run.stderr.contains(reason)
+}
