@@ -1,102 +1,12 @@
 // These tests run the real main against a fake monitor and carrier. Intervals are six hours long,
 // so February has 112, of which 5 are discarded.
-import server/scenarios {
-  CommandResult, FakeResponse, PeerRequest, Peers, checkpoint, peer_address, run_command,
-  write_file,
-}
-import ./december { December, DailyLink, FakeMove, carrying, is_asked_for, midnight, noon }
+import server/scenarios { CommandResult, Peers, checkpoint, peer_address, run_command, write_file }
+import ./december { December, DailyLink, FakeMove, carrying, midnight, noon }
 import ./peak { Sample }
-import ./runs/fakes { FakeLink, Month, hour, steady }
-import ./runs/output { has_bills, is_refused_as_unmeasured, says }
+import ./runs/fakes { FakeLink, Month, february, hour, steady }
+import ./runs/output { has_bills, is_refused_for_capacity, is_refused_as_unmeasured, says }
 
 with scenarios
-
-const terms = `
-  {"account": "vila", "interval_seconds": 21600, "directions": "download",
-   "discard": {"percent_rounded_down": 5}, "price": {"per_mbps": 10},
-   "links": [{"port": "a", "circuit": "A", "capacity_mbps": 100, "counter_bits": 64},
-             {"port": "b", "circuit": "B", "capacity_mbps": 100, "counter_bits": 64}]}
-  `
-
-fn start_of(interval: Int) -> Moment {
-  (time.parse("2027-02-01T03:00:00Z") else panic("that's a time")) + 6h * interval
-}
-
-// Link a peaks every evening, and link b every morning. Together they peak at 70 Mbps.
-fn mbps(link: Str, interval: Int) -> Int {
-  if link == "a" {
-    [10, 10, 10, 60][interval.floor_mod(4)]
-  } else {
-    [10, 50, 10, 10][interval.floor_mod(4)]
-  }
-}
-
-// `lost` and `restarted` have link a's polls, by interval. `inflated` has the carrier's samples
-// of it that show `inflated_bps`, and `unsampled` those that it lacks. Every poll is late by
-// `lateness`.
-shared type Servers {
-  lateness: Duration = 0s,
-  charge: Text = "700.00",
-  lost: List<Int> = [],
-  restarted: List<Int> = [],
-  inflated: List<Int> = [],
-  inflated_bps: Int = 95_000_000,
-  unsampled: List<Int> = [],
-}
-
-fn readings(request: PeerRequest, lost: [Int], restarted: [Int], lateness: Duration) -> Text {
-  port = request.query.get("port") else panic("there's a port")
-  var polls = List<Text>(), octets = 5000, uptime = 1_000_000
-  for i in -1..=112 {
-    if port == "a" and restarted.has(i) {
-      octets = 0
-      uptime = 60
-    }
-
-    at = start_of(i) + lateness
-    counted = octets + mbps(port, i) * 125_000 * lateness.seconds()
-    if is_asked_for(request, at) and not (port == "a" and lost.has(i)) {
-      polls.push(
-        "\{\"time\": \"{at}\", \"uptime_seconds\": {uptime}, \"in_octets\": {counted}, \"out_octets\": 0\}"
-      )
-    }
-
-    octets += mbps(port, i) * 125_000 * 21_600
-    uptime += 21_600
-  }
-
-  "\{\"readings\": [{polls.join(",")}]\}"
-}
-
-fn samples(request: PeerRequest, inflated: [Int], inflated_bps: Int, unsampled: [Int]) -> Text {
-  link = (request.query.get("circuit") else panic("there's a circuit")).lower_ascii()
-  var sent = List<Text>()
-  for i in 0..112 {
-    if not is_asked_for(request, start_of(i)) or (link == "a" and unsampled.has(i)) { continue }
-    bps = if link == "a" and inflated.has(i) { inflated_bps } else { mbps(link, i) * 1_000_000 }
-    sent.push("\{\"start\": \"{start_of(i)}\", \"download_bps\": {bps}, \"upload_bps\": 0\}")
-  }
-
-  "\{\"samples\": [{sent.join(",")}]\}"
-}
-
-Servers is Peers {
-  fn respond(edit self, request: PeerRequest) -> FakeResponse {
-    // Each token goes to its own server, and no other.
-    expect request.header("authorization") == "Bearer placeholder-{request.peer}"
-
-    body = match request.route {
-      ["GET", "readings"] => readings(request, @lost, @restarted, @lateness)
-      ["GET", "samples"] => samples(request, @inflated, @inflated_bps, @unsampled)
-      ["GET", "invoices"] => "\{\"traffic_charge\": {@charge}\}"
-      else => return FakeResponse { status: 404 }
-    }
-
-    FakeResponse { body }
-  }
-}
-
-with Peers = Servers {}
 
 // Plays a scene on a machine that has the month's contract in terms.json, and both of its servers.
 pub fn serve(month: Month, scene: fn()) {
@@ -132,136 +42,44 @@ fn with_servers(scene: fn()) {
     "CARRIER_URL={peer_address("carrier")}",
     "CARRIER_TOKEN=placeholder-carrier",
   ]
-  scenarios.run(main, autostart: false, settings: variables, files: [("terms.json", terms)], scene)
+  scenarios.run(main, autostart: false, settings: variables, scene)
 }
-
-fn check_february() -> CommandResult { run_command("terms.json 2027-02") }
 
 test "a mistake in the contract is reported before any call is made" {
   (from, to, message) = each(
     (`"per_mbps"`, `"per_mbs"`, "per_mbs"),
-    (`"port": "b"`, `"port": "a"`, "no port or circuit twice"),
-    (`"port": "b"`, `"port": "  "`, "blank port"),
-    (`"A",`, `"A", "moved": {"from_port": "a", "at": "2026-12-15T15:00:00Z"},`, "twice"),
-    (`"A",`, `"A", "moved": {"from_port": "", "at": "2026-12-15T15:00:00Z"},`, "blank"),
-    (`"A",`, `"A", "moved": {"from_port": "b", "at": "2026-12-15T15:00:00Z"},`, "twice"),
+    (`"port": "p1"`, `"port": "p0"`, "no port or circuit twice"),
+    (`"port": "p1"`, `"port": "  "`, "blank port"),
+    (`"C0",`, `"C0", "moved": {"from_port": "p0", "at": "2026-12-15T15:00:00Z"},`, "twice"),
+    (`"C0",`, `"C0", "moved": {"from_port": "", "at": "2026-12-15T15:00:00Z"},`, "blank"),
+    (`"C0",`, `"C0", "moved": {"from_port": "p1", "at": "2026-12-15T15:00:00Z"},`, "twice"),
     (`64}`, `64, "moved": {"from_port": "old", "at": "2026-12-15T15:00:00Z"}}`, "twice"),
     (
-      `"A",`,
-      `"A", "moved": {"from_port": "old", "at": "2026-12-15"},`,
+      `"C0",`,
+      `"C0", "moved": {"from_port": "old", "at": "2026-12-15"},`,
       "at must be a date and time",
     ),
-    (`"A",`, `"A", "moved": {"from_port": "old"},`, "at is needed"),
+    (`"C0",`, `"C0", "moved": {"from_port": "old"},`, "at is needed"),
     (`"counter_bits": 64`, `"counter_bits": 48`, "must be 32 or 64"),
     (`"percent_rounded_down": 5`, `"samples": 112`, "leaves no sample to bill"),
   )
-  with_servers(() => {
-    write_file("terms.json", terms.replace(from, to))
+  month = february()
+  serve(month, () => {
+    write_file("terms.json", month.contract().replace(from, to))
     since = checkpoint()
-    run = check_february()
+    run = run_command(month.command_line())
     expect run.exit_code == 2 and run.stderr.contains(message)
     expect since.outgoing_calls("GET").is_empty()
   })
 }
 
 test "a wrong command line or a missing setting exits with 2" {
-  scenarios.run(main, autostart: false, files: [("terms.json", terms)], () => {
+  contract = february().contract()
+  scenarios.run(main, autostart: false, files: [("terms.json", contract)], () => {
     expect run_command("terms.json 2027-13").exit_code == 2
     expect run_command("other.json 2027-02").exit_code == 2
-    expect check_february()
+    expect run_command("terms.json 2027-02")
       == CommandResult { exit_code: 2, stderr: "billcheck: MONITOR_URL isn't set\n" }
-  })
-}
-
-test "a capacity that's too low doesn't get an honest carrier accused" {
-  with_servers(() => {
-    write_file("terms.json", terms.replace(`"capacity_mbps": 100`, `"capacity_mbps": 5`))
-    run = check_february()
-    expect run.exit_code == 2 and run.stdout == "" and run.stderr.contains("outran 5 Mbps")
-  })
-}
-
-test "nor does one that's only too low for an interval at a time" {
-  with_servers(() => {
-    write_file("terms.json", terms.replace(`"capacity_mbps": 100`, `"capacity_mbps": 55`))
-    run = check_february()
-    expect run.exit_code == 2 and run.stdout == "" and run.stderr.contains("of a outran 55 Mbps")
-  })
-}
-
-type Speed = Int where 1 <= it <= 70
-type Interval = Int where 0 <= it < 112
-type Few = List<Interval> where it.size <= 8
-
-// The contract gives both links this capacity.
-fn check_with(capacity: Speed, discarded: Interval) -> CommandResult {
-  slowed = terms.replace(`"capacity_mbps": 100`, "\"capacity_mbps\": {capacity}")
-  write_file("terms.json", slowed.replace(`"percent_rounded_down": 5`, "\"samples\": {discarded}"))
-  check_february()
-}
-
-test "an honest carrier is never accused, whatever capacity the contract gives" (
-  capacity: Speed,
-  discarded: Interval,
-  lost: Few,
-  restarted: Few,
-) {
-  with_servers(() => {
-    Peers.lost = lost.map(at => Int(at))
-    Peers.restarted = restarted.map(at => Int(at))
-
-    // A quarter of the intervals have 70 Mbps in all, a quarter have 60, and the rest have 20.
-    Peers.charge = ["700", "600", "200", "200"][discarded / 28]
-    run = check_with(capacity, discarded)
-    if capacity < 60 and run.exit_code == 2 {
-      expect run.stdout == "" and run.stderr.contains("outran {capacity} Mbps")
-    } else {
-      expect run.exit_code == 0 and run.stdout.contains("Warning:") == (capacity < 60)
-    }
-  })
-}
-
-test "an overcharge stands if all that outran the capacity is discarded anyway"
-    with Peers = Servers { charge: "600.01" } {
-  with_servers(() => {
-    run = check_with(capacity: 55, discarded: 28)
-    expect run.exit_code == 1 and run.stdout.contains("Overcharged by at least R$ 0.01,")
-    expect run.stdout.contains("Warning: the counters of a moved faster than 55 Mbps.")
-
-    Peers.charge = "650.01"
-    expect check_with(capacity: 55, discarded: 27).exit_code == 2
-  })
-}
-
-test "a capacity that's been outrun doesn't bound a lost poll either"
-    with Peers = Servers { lost: [3] } {
-  with_servers(() => {
-    expect check_with(capacity: 55, discarded: 27).exit_code == 2
-  })
-}
-
-test "short bursts above the capacity only get a warning if they're all discarded"
-    with Peers = Servers { charge: "600", lost: [3] } {
-  with_servers(() => {
-    run = check_with(capacity: 55, discarded: 29)
-    expect run.exit_code == 0 and run.stdout.contains("Warning: the counters of a moved faster")
-    expect check_with(capacity: 55, discarded: each(5, 28)).exit_code == 2
-  })
-}
-
-test "a lasting excess gives no verdict, whatever the invoice"
-    with Peers = Servers { charge: "0" } {
-  with_servers(() => {
-    run = check_with(capacity: 5, discarded: 5)
-    expect run.exit_code == 2 and run.stderr.contains("outran 5 Mbps from 2027-02-01T03:00:00")
-  })
-}
-
-test "a link that was upgraded to wider counters doesn't get an honest carrier accused" {
-  with_servers(() => {
-    write_file("terms.json", terms.replace(`100, "counter_bits": 64`, `10, "counter_bits": 32`))
-    run = check_february()
-    expect run.exit_code == 2 and run.stdout == "" and run.stderr.contains("more than 32 bits")
   })
 }
 
@@ -277,63 +95,6 @@ fn check_december(links: List<DailyLink>, charge: Str, discarded: Size = 1) -> C
   }
 
   run
-}
-
-fn is_refused_for_capacity(run: CommandResult, port: Str) -> Bool {
-  run.exit_code == 2
-    and run.stdout == ""
-    and run.stderr.contains(" of {port} outran 500 Mbps")
-    and run.stderr.contains("check its capacity_mbps and counter_bits")
-}
-
-test "an overcharge isn't overstated after a capacity is outrun" {
-  links = [carrying(100, [(5, 900), (15, 450)]), carrying(100, [(5, 0), (15, 450)])]
-  (charge, exit_code, verdict) = each(
-    ("900.01", 1, "Overcharged by at least R$ 0.01,"),
-    ("900.00", 0, "the invoice is within the defensible range"),
-  )
-  run = check_december(links, charge)
-  expect run.exit_code == exit_code and says(run, verdict) and has_bills(run, 200, 900)
-  expect says(run, "Warning: the counters of p0 moved faster than 500 Mbps.")
-  expect says(run, "Disagreements: none")
-}
-
-test "there's no report if more intervals are unbounded than are discarded" {
-  link = carrying(200, [(5, 900), (15, 900), (25, 900)])
-  for charge in ["100.00", "450.00", "1000.00"] {
-    expect is_refused_for_capacity(check_december([link], charge, discarded: 2), "p0")
-  }
-
-  run = check_december([link], "200.00", discarded: 3)
-  expect run.exit_code == 0 and has_bills(run, 200, 200)
-}
-
-test "a lost poll is unbounded only on a link that was outrun" {
-  var link = carrying(200, [(5, 900)])
-  link.polls[midnight(20)] = :absent
-  link.billed = Map.of_pairs([(10, 700), (19, 700)])
-  expect is_refused_for_capacity(check_december([link], "200.00", discarded: 2), "p0")
-
-  outrun = check_december([link], "200.00", discarded: 3)
-  expect outrun.exit_code == 0 and has_bills(outrun, 200, 200)
-  expect says(outrun, "Disagreements: 1 ") and says(outrun, "c0 2026-12-10 00:00:00 download 700.")
-
-  calm = check_december([DailyLink { ..link, rates: carrying(200).rates }], "200.00")
-  expect calm.exit_code == 0 and has_bills(calm, 200, 500) and says(calm, "Disagreements: 2 ")
-  expect says(calm, "c0 2026-12-10 00:00:00 download 700.000000 200.000000 200.000000")
-  expect says(calm, "c0 2026-12-19 00:00:00 download 700.000000 0.000000 500.000000")
-}
-
-test "an unbounded sample is only listed for being too low" {
-  var link = carrying(200)
-  for day in 1..=31 { link.polls[noon(day)] = :answered }
-  link.rates[midnight(5)] = 900
-  honest = check_december([link], "200.00")
-  expect honest.exit_code == 0 and says(honest, "Disagreements: none")
-
-  low = check_december([DailyLink { ..link, billed: Map.of_pairs([(5, 50)]) }], "200.00")
-  expect low.exit_code == 0 and says(low, "Disagreements: 1 ")
-  expect says(low, "c0 2026-12-05 00:00:00 download 50.000000 100.000000 no limit")
 }
 
 fn warns_of_unmeasured(run: CommandResult, port: Str) -> Bool {
@@ -633,9 +394,9 @@ test "--estimate takes a percentage" {
 }
 
 test "an estimate downloads nothing more" {
-  with_servers(() => {
+  serve(february(), () => {
     since = checkpoint()
-    expect check_february().exit_code == 0
+    expect run_command("terms.json 2027-02").exit_code == 0
     plain = since.outgoing_calls("GET")
     later = checkpoint()
     expect says(run_command("terms.json 2027-02 --estimate 2"), "Likely 70.000000 R$ 700.00 ")

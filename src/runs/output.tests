@@ -40,3 +40,10 @@ pub fn is_refused_as_unmeasured(
     and run.stderr.contains("nothing was measured on {port} ")
     and run.stderr.contains(reason)
 }
+
+pub fn is_refused_for_capacity(run: CommandResult, port: Str, mbps: Int = 500) -> Bool {
+  run.exit_code == 2
+    and run.stdout == ""
+    and run.stderr.contains(" of {port} outran {mbps} Mbps")
+    and run.stderr.contains("check its capacity_mbps and counter_bits")
+}
