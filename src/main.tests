@@ -3,8 +3,11 @@
 import server/scenarios { CommandResult, Peers, checkpoint, peer_address, run_command, write_file }
 import ./december { December, DailyLink, FakeMove, carrying, midnight, noon }
 import ./peak { Sample }
+import ./runs/drawn { Day, Discarded, Hour, Level }
 import ./runs/fakes { FakeLink, Month, february, hour, steady }
-import ./runs/output { has_bills, is_refused_for_capacity, is_refused_as_unmeasured, says }
+import ./runs/output {
+  has_bills, is_refused_for_capacity, is_refused_as_unmeasured, samples_warning, says,
+}
 
 with scenarios
 
@@ -159,16 +162,7 @@ test "an outrun capacity is refused before an unmeasured link" {
 
 // ## Any December, against a model
 
-type Day = Int where 1 <= it <= 31
 type Days = Int where 1 <= it <= 4
-
-table Level | mbps: Int {
-  idle      | 0
-  busy      | 450
-  full      | 500
-  burst     | 900
-  flood     | 5000
-}
 
 // A poll that's lost, or that finds a restart, is the one that ends the day. A move is at noon or
 // at the day's end, and has the ports' other traffic. The last two kinds go on until the month
@@ -184,7 +178,6 @@ type Incident =
 
 type Incidents = List<Incident> where it.size <= 6
 type Story = List<Incidents> where 1 <= it.size <= 3
-type Discarded = Int where 0 <= it <= 12
 
 fn link_with(incidents: [Incident]) -> DailyLink {
   var link = carrying(200)
@@ -740,189 +733,8 @@ test "a move within one router is neither traffic nor an outrun capacity" {
   expect says(run, "C0 download 30 ")
 }
 
-// ## An excess around a lost or slow poll
-
-// A stale poll repeats the uptime and counters of the day before.
-type Fate = answered | lost | slow | stale
-
-// This is what becomes of the polls that begin these days.
-fn FakeLink.with_polls(self, fate: Fate, begun: [Int]) -> FakeLink {
-  var link = copy self
-  for day in begun {
-    match fate {
-      :answered => {}
-      :lost => link.polls.retain(at => at != hour(day))
-      :slow => link.slow[hour(day)] = 6s
-      :stale => link.slow[hour(day)] = -24h
-    }
-  }
-
-  link
-}
-
-fn busy_from_the_5th(rate: Int, length: Size) -> FakeLink {
-  steady(except: List.filled_by(length, i => (5 + i, rate)))
-}
-
-fn FakeLink.check(self, charge: Str = "200.00", discarded: Size = 1) -> CommandResult {
-  estimate([self], charge, discarded, options: "")
-}
-
-const outrun_warning = "Warning: the counters of p0 moved faster than 500 Mbps. If that isn't its capacity, these bills are wrong."
-
-fn warnings(run: CommandResult) -> Text {
-  run.stdout.lines().filter(line => line.starts_with("Warning")).join("\n")
-}
-
-fn misses_the_5th_and_6th(run: CommandResult, reason: Str) -> Bool {
-  says(run, "counters: 1 Port From To Why p0 2026-12-05 00:00:00 2026-12-07 00:00:00 {reason} ")
-}
-
-test "a lost or slow poll doesn't hide an outrun capacity" {
-  link = busy_from_the_5th(900, 2).with_polls(each(Fate.answered, :lost, :slow), [6])
-  expect is_refused_for_capacity(link.check("900.00"), "p0")
-
-  run = link.check("900.00", discarded: 2)
-  expect run.exit_code == 1 and has_bills(run, 200, 200) and says(run, "Disagreements: none")
-  expect warnings(run) == outrun_warning
-  expect misses_the_5th_and_6th(run, "a counter moved faster than the link can carry")
-}
-
-test "nor does it make a full link look outrun" {
-  fate = each(Fate.lost, :slow, :stale)
-  run = busy_from_the_5th(500, 2).with_polls(fate, [6]).check("500.00")
-  expect run.exit_code == 0 and has_bills(run, 200, 500) and warnings(run) == ""
-  expect misses_the_5th_and_6th(
-    run,
-    if fate is :lost {
-      "no readings"
-    } else {
-      "the uptime didn't keep step with the monitor's clock"
-    },
-  )
-}
-
-test "an excess across lost polls is lasting once it's longer than three intervals" {
-  three = busy_from_the_5th(900, 3).with_polls(:lost, [6, 7]).check(discarded: 10)
-  expect three.exit_code == 0 and has_bills(three, 200, 200) and warnings(three) == outrun_warning
-
-  four = busy_from_the_5th(900, 4).with_polls(:lost, [6, 7, 8]).check(discarded: 10)
-  expect is_refused_for_capacity(four, "p0")
-}
-
-test "a cleared counter or a move at a lost poll is no excess" {
-  link = steady().with_polls(:lost, [6])
-  run = FakeLink { ..link, clears: [hour(6)] }.check()
-  expect run.exit_code == 0 and has_bills(run, 200, 500) and warnings(run) == ""
-  expect misses_the_5th_and_6th(run, "no readings")
-
-  var moved = Moved { link, old_port: link, new_port: link }
-  moved.new_port.downloads[0] += 1_000_000_000_000_000
-  expect moved.check("2026-12-06T00:00:00-03:00", "200.00") == run
-}
-
-type Fates = List<Fate> where it.size <= 5
-
-// The polls that begin and end the busy days are answered, and the fates are those in between.
-test "a link is found to be outrun just when it was, whatever becomes of its polls" (
-  fates: Fates,
-  level: Level,
-  discarded: Discarded,
-) {
-  var link = busy_from_the_5th(level.mbps, fates.size + 1)
-  for i, fate in fates { link = link.with_polls(fate, [6 + i]) }
-
-  rates = List.filled(fates.size + 1, level.mbps) + List.filled(30 - fates.size, 200)
-  run = link.check("{rates.sorted()[30 - discarded]}", discarded)
-  if level.mbps > 500 and run.exit_code == 2 {
-    expect is_refused_for_capacity(run, "p0")
-  } else {
-    expect run.exit_code == 0 and says(run, "within the defensible range")
-    expect warnings(run) == if level.mbps > 500 { outrun_warning } else { "" }
-    expect says(run, "Disagreements: none")
-  }
-}
-
-// ## An excess that only the carrier shows
-
-fn samples_warning(circuit: Str) -> Text {
-  "Warning: the carrier's samples for {circuit} go above 500 Mbps. If that isn't its capacity, these bills are wrong."
-}
-
-test "a sample above the capacity gets a warning, whatever the tolerance" {
-  var link = steady()
-  upload = each(500_000_000, 500_000_001)
-  link.billed[hour(5)] = Sample { download: 200_000_000, upload }
-  run = estimate([link], options: "--tolerance 2")
-  expect run.exit_code == 0 and has_bills(run, 200, 200)
-  expect warnings(run) == if upload > 500_000_000 { samples_warning("C0") } else { "" }
-}
-
-test "that warning goes where the one of outrun counters would, and gives way to it" {
-  var link = FakeLink { ..steady(900), polls: [] }
-  link.billed[hour(15)] = none
-  expect estimate([link], "900.00").stdout
-    .contains("p0 in this month.\n{samples_warning("C0")}\nThe carrier lacks 1 sample")
-
-  run = estimate([busy_from_the_5th(900, 1), steady().billed_at(900_000_000)], options: "")
-  expect warnings(run) == "{outrun_warning}\n{samples_warning("C1")}"
-}
-
-test "that warning doesn't get an unmeasured link's invoice passed" {
-  link = FakeLink { ..steady(50, [(1, 900)]), polls: [hour(1), hour(2)], restarts: [hour(1, 1)] }
-  expect is_refused_as_unmeasured(link.check("50"), "p0", "the router restarted")
-}
-
-type FewDays = List<Day> where it.size <= 3
-
-// A wrap, a restart, polls off the boundaries or a silent monitor can each hide the busy days.
-test "a month that was above the capacity never gets a verdict without a warning" (
-  busy: FewDays,
-  is_wide: Bool,
-  has_restarts: Bool,
-  polled_at: Hour,
-  last_polled: Day,
-  discarded: Discarded,
-) {
-  var link = steady(50, busy.map(day => (Int(day), 900)), polled_at)
-  link.counter_bits = if is_wide { 64 } else { 32 }
-  if has_restarts { link.restarts = busy.map(day => hour(day, 1)) }
-  link.polls.retain(at => at < hour(last_polled + 2))
-
-  owed = if Set.of(busy).size > discarded { 900 } else { 50 }
-  run = link.check("{owed}", discarded)
-  if busy.is_empty() {
-    expect run.exit_code == 0 and warnings(run) == ""
-  } else if owed <= 500 and link.gaps().all(gap => gap.is_broken or gap.to <= hour(1)) {
-    expect is_refused_as_unmeasured(run, "p0", "the router restarted")
-  } else {
-    expect is_refused_for_capacity(run, "p0") or run.stdout.count("If that isn't its capacity") == 1
-  }
-}
-
-// ## Times with microseconds
-
-// The rates are whole octets a microsecond, so that each counter is exact. 50 fill the link.
-type OctetRate = Int where 0 <= it <= 50
-type Lateness = Int where -2000 <= it <= 2000
-type Pattern = List<(OctetRate, Lateness)> where 1 <= it.size <= 8
-
-test "true readings never dispute a true bill or sample, whenever they're taken" (
-  pattern: Pattern,
-  discarded: Discarded,
-) {
-  rates = days().map(day => (day, pattern[day % pattern.size].0 * 8))
-  var link = FakeLink { ..steady(except: rates), capacity_mbps: 400 }
-  for day in 1..=32 { link.late[hour(day)] = 1us * pattern[day % pattern.size].1 }
-
-  run = link.check("{rates.map(rate => rate.1).sorted()[30 - discarded]}", discarded)
-  expect run.exit_code == 0 and says(run, "within the defensible range")
-  expect warnings(run) == "" and says(run, "Disagreements: none")
-}
-
 // ## Any likely bill, against a model
 
-type Hour = Int where 0 <= it < 24
 type Stretch = Int where 1 <= it <= 5
 
 // A few odd octets keep the rates from being round.

@@ -47,3 +47,11 @@ pub fn is_refused_for_capacity(run: CommandResult, port: Str, mbps: Int = 500) -
     and run.stderr.contains(" of {port} outran {mbps} Mbps")
     and run.stderr.contains("check its capacity_mbps and counter_bits")
 }
+
+pub fn warnings(run: CommandResult) -> Text {
+  run.stdout.lines().filter(line => line.starts_with("Warning")).join("\n")
+}
+
+pub fn samples_warning(circuit: Str) -> Text {
+  "Warning: the carrier's samples for {circuit} go above 500 Mbps. If that isn't its capacity, these bills are wrong."
+}

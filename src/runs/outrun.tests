@@ -1,8 +1,12 @@
 // Links that carry more than the capacity that the contract gives them.
-import server/scenarios { run_command, write_file }
+import server/scenarios { CommandResult, run_command, write_file }
 import /src/main { check, serve }
+import /src/peak { Sample }
+import ./drawn { Day, Discarded, Hour, Level }
 import ./fakes { FakeLink, Month, december, february, hour, sample, steady }
-import ./output { has_bills, is_refused_for_capacity, says }
+import ./output {
+  has_bills, is_refused_as_unmeasured, is_refused_for_capacity, samples_warning, says, warnings,
+}
 
 with scenarios
 
@@ -138,5 +142,162 @@ test "an honest carrier is never accused, whatever capacity the contract gives" 
     expect run.stdout == "" and run.stderr.contains("outran {capacity} Mbps")
   } else {
     expect run.exit_code == 0 and run.stdout.contains("Warning:") == (capacity < 60)
+  }
+}
+
+// ## Lost and slow polls
+
+// A stale poll repeats the uptime and counters of the day before.
+type Fate = answered | lost | slow | stale
+
+// This is what becomes of the polls that begin these days.
+fn FakeLink.with_polls(self, fate: Fate, begun: [Int]) -> FakeLink {
+  var link = copy self
+  for day in begun {
+    match fate {
+      :answered => {}
+      :lost => link.lose_polls([hour(day)])
+      :slow => link.slow[hour(day)] = 6s
+      :stale => link.slow[hour(day)] = -24h
+    }
+  }
+
+  link
+}
+
+fn busy_from_the_5th(rate: Int, length: Size) -> FakeLink {
+  steady(except: List.filled_by(length, i => (5 + i, rate)))
+}
+
+const outrun_warning = "Warning: the counters of p0 moved faster than 500 Mbps. If that isn't its capacity, these bills are wrong."
+
+fn misses_the_5th_and_6th(run: CommandResult, reason: Str) -> Bool {
+  says(run, "counters: 1 Port From To Why p0 2026-12-05 00:00:00 2026-12-07 00:00:00 {reason} ")
+}
+
+test "a lost or slow poll doesn't hide an outrun capacity" {
+  link = busy_from_the_5th(900, 2).with_polls(each(Fate.answered, :lost, :slow), [6])
+  expect is_refused_for_capacity(check(december([link], "900.00")), "p0")
+
+  run = check(december([link], "900.00", discarded: 2))
+  expect run.exit_code == 1 and has_bills(run, 200, 200) and says(run, "Disagreements: none")
+  expect warnings(run) == outrun_warning
+  expect misses_the_5th_and_6th(run, "a counter moved faster than the link can carry")
+}
+
+test "a lost, slow or stale poll doesn't make a full link look outrun" {
+  fate = each(Fate.lost, :slow, :stale)
+  run = check(december([busy_from_the_5th(500, 2).with_polls(fate, [6])], "500.00"))
+  expect run.exit_code == 0 and has_bills(run, 200, 500) and warnings(run) == ""
+  expect misses_the_5th_and_6th(
+    run,
+    if fate is :lost {
+      "no readings"
+    } else {
+      "the uptime didn't keep step with the monitor's clock"
+    },
+  )
+}
+
+test "an outrun across lost polls is lasting once it's longer than three intervals" {
+  three = check(december([busy_from_the_5th(900, 3).with_polls(:lost, [6, 7])], discarded: 10))
+  expect three.exit_code == 0 and has_bills(three, 200, 200) and warnings(three) == outrun_warning
+
+  four = check(december([busy_from_the_5th(900, 4).with_polls(:lost, [6, 7, 8])], discarded: 10))
+  expect is_refused_for_capacity(four, "p0")
+}
+
+test "a cleared counter or a move at a lost poll is no outrun" {
+  link = steady().with_polls(:lost, [6])
+  run = check(december([FakeLink { ..link, clears: [hour(6)] }]))
+  expect run.exit_code == 0 and has_bills(run, 200, 500) and warnings(run) == ""
+  expect misses_the_5th_and_6th(run, "no readings")
+
+  var moved = december([FakeLink { ..link, moved_at: "2026-12-06T00:00:00-03:00" }])
+  var new_port = copy link
+  new_port.downloads[0] += 1_000_000_000_000_000
+  moved.ports = Map.of_pairs([("old0", link), ("p0", new_port)])
+  expect check(moved) == run
+}
+
+type Fates = List<Fate> where it.size <= 5
+
+// The polls that begin and end the busy days are answered, and the fates are those in between.
+test "a link is found to be outrun just when it was, whatever becomes of its polls" (
+  fates: Fates,
+  level: Level,
+  discarded: Discarded,
+) {
+  var link = busy_from_the_5th(level.mbps, fates.size + 1)
+  for i, fate in fates { link = link.with_polls(fate, [6 + i]) }
+
+  rates = List.filled(fates.size + 1, level.mbps) + List.filled(30 - fates.size, 200)
+  run = check(december([link], "{rates.sorted()[30 - discarded]}", discarded))
+  if level.mbps > 500 and run.exit_code == 2 {
+    expect is_refused_for_capacity(run, "p0")
+  } else {
+    expect run.exit_code == 0 and says(run, "within the defensible range")
+    expect warnings(run) == if level.mbps > 500 { outrun_warning } else { "" }
+    expect says(run, "Disagreements: none")
+  }
+}
+
+// ## Outruns that only the carrier's samples show
+
+test "a sample above the capacity gets a warning, whatever the tolerance" {
+  var link = steady()
+  upload = each(500_000_000, 500_000_001)
+  link.billed[hour(5)] = Sample { download: 200_000_000, upload }
+  run = check(december([link]), "--tolerance 2")
+  expect run.exit_code == 0 and has_bills(run, 200, 200)
+  expect warnings(run) == if upload > 500_000_000 { samples_warning("C0") } else { "" }
+}
+
+test "the samples' warning goes where the one of outrun counters would, and gives way to it" {
+  var link = FakeLink { ..steady(900), polls: [] }
+  link.billed[hour(15)] = none
+  expect check(december([link], "900.00"), "--estimate 2").stdout
+    .contains("p0 in this month.\n{samples_warning("C0")}\nThe carrier lacks 1 sample")
+
+  run = check(december([busy_from_the_5th(900, 1), steady().billed_at(900_000_000)]))
+  expect warnings(run) == "{outrun_warning}\n{samples_warning("C1")}"
+}
+
+test "a sample above the capacity doesn't get an unmeasured link's invoice passed" {
+  link = FakeLink { ..steady(50, [(1, 900)]), polls: [hour(1), hour(2)], restarts: [hour(1, 1)] }
+  expect is_refused_as_unmeasured(check(december([link], "50")), "p0", "the router restarted")
+}
+
+// A gap that's over before the month begins doesn't count.
+fn restarts_in_every_gap(link: FakeLink) -> Bool {
+  List
+    .filled_by(link.polls.size - 1, i => (link.polls[i], link.polls[i + 1]))
+    .all(((from, to)) => to <= hour(1) or link.restarts.any(at => from <= at <= to))
+}
+
+type FewDays = List<Day> where it.size <= 3
+
+// A wrap, a restart, polls off the boundaries or a silent monitor can each hide the busy days.
+test "a month that was above the capacity never gets a verdict without a warning" (
+  busy: FewDays,
+  is_wide: Bool,
+  has_restarts: Bool,
+  polled_at: Hour,
+  last_polled: Day,
+  discarded: Discarded,
+) {
+  var link = steady(50, busy.map(day => (Int(day), 900)), polled_at)
+  link.counter_bits = if is_wide { 64 } else { 32 }
+  if has_restarts { link.restarts = busy.map(day => hour(day, 1)) }
+  link.polls.retain(at => at < hour(last_polled + 2))
+
+  owed = if Set.of(busy).size > discarded { 900 } else { 50 }
+  run = check(december([link], "{owed}", discarded))
+  if busy.is_empty() {
+    expect run.exit_code == 0 and warnings(run) == ""
+  } else if owed <= 500 and restarts_in_every_gap(link) {
+    expect is_refused_as_unmeasured(run, "p0", "the router restarted")
+  } else {
+    expect is_refused_for_capacity(run, "p0") or run.stdout.count("If that isn't its capacity") == 1
   }
 }

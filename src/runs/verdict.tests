@@ -2,8 +2,9 @@
 import server/scenarios { CommandResult, run_command, write_file }
 import /src/main { check, serve }
 import /src/peak { Sample }
-import ./fakes { Month, february, hour, sample }
-import ./output { february_report }
+import ./drawn { Discarded }
+import ./fakes { FakeLink, Month, december, december_days, february, hour, sample, steady }
+import ./output { february_report, says, warnings }
 
 with scenarios
 
@@ -98,4 +99,22 @@ test "polls that miss the boundaries need the readings just outside the month" {
   run = check(month)
   expect run.exit_code == 0 and run.stdout.contains("Stretches missing from our counters: none")
   expect run.stdout.contains("Disagreements: none")
+}
+
+// The rates are whole octets a microsecond, so that each counter is exact. 50 fill the link.
+type OctetRate = Int where 0 <= it <= 50
+type Lateness = Int where -2000 <= it <= 2000
+type Pattern = List<(OctetRate, Lateness)> where 1 <= it.size <= 8
+
+test "true readings never dispute a true bill or sample, whenever they're taken" (
+  pattern: Pattern,
+  discarded: Discarded,
+) {
+  rates = december_days().map(day => (day, pattern[day % pattern.size].0 * 8))
+  var link = FakeLink { ..steady(except: rates), capacity_mbps: 400 }
+  for day in 1..=32 { link.late[hour(day)] = 1us * pattern[day % pattern.size].1 }
+
+  run = check(december([link], "{rates.map(rate => rate.1).sorted()[30 - discarded]}", discarded))
+  expect run.exit_code == 0 and says(run, "within the defensible range")
+  expect warnings(run) == "" and says(run, "Disagreements: none")
 }
