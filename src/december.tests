@@ -39,13 +39,6 @@ pub fn carrying(mbps: Int, except: [(Int, Int)] = []) -> DailyLink {
   link
 }
 
-// Loses every reading but those at the midnights that begin these days.
-pub fn DailyLink.polled_only(self, days: [Int]) -> DailyLink {
-  var polls = List<Poll>.filled(@polls.size, :absent)
-  for day in days { polls[midnight(day)] = :answered }
-  DailyLink { ..self, polls }
-}
-
 fn DailyLink.move_field(self, number: Int) -> Text {
   move = @moved else return ""
   ", \"moved\": \{\"from_port\": \"o{number}\", \"at\": \"{moment(move.at)}\"\}"

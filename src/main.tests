@@ -7,6 +7,7 @@ import ./runs/drawn { Day, Discarded, Hour, Level }
 import ./runs/fakes { FakeLink, Month, february, hour, steady }
 import ./runs/output {
   has_bills, is_refused_for_capacity, is_refused_as_unmeasured, samples_warning, says,
+  warns_of_unmeasured,
 }
 
 with scenarios
@@ -98,66 +99,6 @@ fn check_december(links: List<DailyLink>, charge: Str, discarded: Size = 1) -> C
   }
 
   run
-}
-
-fn warns_of_unmeasured(run: CommandResult, port: Str) -> Bool {
-  run.stdout.contains("\nWarning: nothing was measured on {port} in this month.\n")
-}
-
-test "an invoice isn't passed if its link was never measured" {
-  link = carrying(200).polled_only(each(List<Int>(), List.filled_by(16, i => 2 * i + 1)))
-  for charge in ["0.00", "450.00", "500.00"] {
-    expect is_refused_as_unmeasured(check_december([link], charge), "p0")
-  }
-
-  run = check_december([link], "500.01")
-  expect run.exit_code == 1 and says(run, "Overcharged by at least R$ 0.01,")
-  expect warns_of_unmeasured(run, "p0")
-}
-
-test "nor is it if one of two links was never measured" {
-  links = [carrying(200), carrying(200).polled_only([])]
-  for charge in ["200.00", "700.00"] {
-    expect is_refused_as_unmeasured(check_december(links, charge), "p1")
-  }
-
-  for (charge, exit_code, verdict) in [
-    ("700.01", 1, "Overcharged by at least R$ 0.01,"),
-    ("199.99", 0, "the invoice is R$ 0.01 below the lowest"),
-  ] {
-    run = check_december(links, charge)
-    expect run.exit_code == exit_code and says(run, verdict)
-    expect warns_of_unmeasured(run, "p1") and not warns_of_unmeasured(run, "p0")
-  }
-}
-
-test "one measured day is enough, if it's in the month" {
-  run = check_december([carrying(200).polled_only([10, 11])], "450.00")
-  expect run.exit_code == 0 and has_bills(run, 0, 500) and not says(run, "Warning")
-  expect is_refused_as_unmeasured(
-    check_december([carrying(200).polled_only([0, 1])], "450.00"),
-    "p0",
-  )
-}
-
-test "the first unmeasured link is named, with the reason for its first stretch" {
-  var link = carrying(200).polled_only([1, 20])
-  link.polls[midnight(2)] = :restarted
-  run = check_december([carrying(200), link, carrying(200).polled_only([])], "600.00")
-  expect run == CommandResult {
-    exit_code: 3,
-    stderr: "billcheck: nothing was measured on p1 in this month (the router restarted), so the invoice can't be checked\n",
-  }
-}
-
-test "an outrun capacity is refused before an unmeasured link" {
-  silent = carrying(200).polled_only([])
-  links = [silent, carrying(200, [(9, 900)]), carrying(200, [(5, 900), (9, 900)])]
-  expect is_refused_for_capacity(check_december(links, "600.00", discarded: 1), "p1")
-  expect is_refused_as_unmeasured(check_december(links, "600.00", discarded: 2), "p0")
-
-  both = carrying(900).polled_only([10, 11])
-  expect is_refused_for_capacity(check_december([both], "450.00", discarded: 30), "p0")
 }
 
 // ## Any December, against a model

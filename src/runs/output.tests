@@ -55,3 +55,7 @@ pub fn warnings(run: CommandResult) -> Text {
 pub fn samples_warning(circuit: Str) -> Text {
   "Warning: the carrier's samples for {circuit} go above 500 Mbps. If that isn't its capacity, these bills are wrong."
 }
+
+pub fn warns_of_unmeasured(run: CommandResult, port: Str) -> Bool {
+  run.stdout.contains("\nWarning: nothing was measured on {port} in this month.\n")
+}
