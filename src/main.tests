@@ -1,7 +1,6 @@
 // These tests run the real main against a fake monitor and carrier. Intervals are six hours long,
 // so February has 112, of which 5 are discarded.
 import server/scenarios { CommandResult, Peers, checkpoint, peer_address, run_command, write_file }
-import ./december { December, DailyLink, FakeMove, carrying, midnight, noon }
 import ./peak { Sample }
 import ./runs/drawn { Day, Discarded, Hour, Level }
 import ./runs/fakes { FakeLink, Month, february, hour, steady }
@@ -85,189 +84,6 @@ test "a wrong command line or a missing setting exits with 2" {
     expect run_command("terms.json 2027-02")
       == CommandResult { exit_code: 2, stderr: "billcheck: MONITOR_URL isn't set\n" }
   })
-}
-
-// ## December, in intervals of a day
-
-fn check_december(links: List<DailyLink>, charge: Str, discarded: Size = 1) -> CommandResult {
-  var run = CommandResult {}
-  with Peers = December { links, charge } {
-    with_servers(() => {
-      write_file("terms.json", december.contract(links, discarded))
-      run = run_command("terms.json 2026-12")
-    })
-  }
-
-  run
-}
-
-// ## Any December, against a model
-
-type Days = Int where 1 <= it <= 4
-
-// A poll that's lost, or that finds a restart, is the one that ends the day. A move is at noon or
-// at the day's end, and has the ports' other traffic. The last two kinds go on until the month
-// ends.
-type Incident =
-  | carried(Day, Days, Level)
-  | lost(Day)
-  | restarted(Day)
-  | billed(Day, Level)
-  | moved(Day, is_at_noon: Bool, Level)
-  | fell_silent(Day)
-  | kept_restarting(Day)
-
-type Incidents = List<Incident> where it.size <= 6
-type Story = List<Incidents> where 1 <= it.size <= 3
-
-fn link_with(incidents: [Incident]) -> DailyLink {
-  var link = carrying(200)
-  for incident in incidents {
-    match incident {
-      :carried(day, length, level) =>
-        link.rates[midnight(day)..midnight(min(day + length, 32))].fill(level.mbps)
-      :lost(day) => link.polls[midnight(day + 1)] = :absent
-      :restarted(day) => link.polls[midnight(day + 1)] = :restarted
-      :billed(day, level) => link.billed[day] = level.mbps
-      :moved(day, is_at_noon, other) => link.moved = FakeMove {
-        at: if is_at_noon { noon(day) } else { midnight(day + 1) },
-        other_mbps: other.mbps,
-      }
-      :fell_silent(first) => for day in first..=31 { link.polls[midnight(day + 1)] = :absent }
-      :kept_restarting(first) => for day in first..=31 {
-        link.polls[midnight(day + 1)] = :restarted
-      }
-    }
-  }
-
-  link
-}
-
-fn days() -> List<Int> { List.filled_by(31, i => i + 1) }
-
-// The model is for links that are only polled at midnight, so a day is either measured or missing.
-fn DailyLink.mbps(self, day: Int) -> Int { @rates[midnight(day)] }
-fn DailyLink.billed_mbps(self, day: Int) -> Int { @billed.get(day) else @mbps(day) }
-
-fn DailyLink.moves_on(self, day: Int) -> Bool {
-  @moved is some(move) and midnight(day) < move.at <= midnight(day + 1)
-}
-
-fn DailyLink.is_counted(self, day: Int) -> Bool {
-  @polls[midnight(day)] is not :absent
-    and @polls[midnight(day + 1)] is :answered
-    and not @moves_on(day)
-}
-
-// Whether the readings on each side of the day show an excess, however far apart they are.
-fn DailyLink.is_outrun_on(self, day: Int) -> Bool {
-  from = @polls[..=midnight(day)].find_last_where(poll => poll is not :absent) else return false
-  skipped = @polls[midnight(day + 1)..].find_where(poll => poll is not :absent) else return false
-  to = midnight(day + 1) + skipped
-  @polls[to] is :answered
-    and not (@moved is some(move) and from < move.at <= to)
-    and @rates[from..to].sum() > 500 * (to - from)
-}
-
-fn DailyLink.is_outrun(self) -> Bool { days().any(day => @is_outrun_on(day)) }
-fn DailyLink.is_measured(self, day: Int) -> Bool { @is_counted(day) and @mbps(day) <= 500 }
-fn DailyLink.is_unmeasured(self) -> Bool { not days().any(day => @is_measured(day)) }
-
-// The reason for the first missing stretch of a link that's unmeasured and wasn't outrun.
-fn DailyLink.first_doubt(self) -> Str {
-  if @moves_on(1) and @polls[midnight(2)] is :answered { return "the link moved to another port" }
-  next_poll = @polls[midnight(2)..].first_where(poll => poll is not :absent)
-  if next_poll == :restarted { "the router restarted" } else { "no readings" }
-}
-
-fn DailyLink.has_lasting_excess(self) -> Bool {
-  days().chunks_by(day => @is_outrun_on(day)).any(run => run.size > 3 and @is_outrun_on(run[0]))
-}
-
-// This is busier than any day that has a bound.
-const unbounded = 1_000_000
-
-fn DailyLink.least(self, day: Int) -> Int {
-  if @is_measured(day) { @mbps(day) } else { 0 }
-}
-
-fn DailyLink.most(self, day: Int) -> Int {
-  if @is_measured(day) { @mbps(day) } else if @is_outrun() { unbounded } else { 500 }
-}
-
-fn reais_for(links: [DailyLink], discarded: Size, mbps: fn(DailyLink, Int) -> Int) -> Int {
-  days().map(day => links.sum(link => mbps(link, day))).sorted()[30 - discarded]
-}
-
-// Returns the report's last section.
-fn disagreements_of(links: [DailyLink]) -> Text {
-  var rows = List<Text>()
-  for i, link in links {
-    for day in 1..=31 {
-      (billed, least, most) = (link.billed_mbps(day), link.least(day), link.most(day))
-      if least <= billed <= most { continue }
-      limit: Text = if most == unbounded { "no limit" } else { "{most}.000000" }
-      rows.push(
-        "c{i} 2026-12-{day.zero_pad(2)} 00:00:00 download {billed}.000000 {least}.000000 {limit}"
-      )
-    }
-  }
-
-  if rows.is_empty() { return "Disagreements: none" }
-  "Disagreements: {rows.size} Circuit Interval Direction Carrier Mbps Ours at least Ours at most "
-    + rows.join(" ")
-}
-
-type Invoice = too_low | lowest | owed | highest | too_high
-
-test "the bills, the verdict and the disagreements are the model's" (
-  story: Story,
-  discarded: Discarded,
-  invoice: Invoice,
-) {
-  links = story.map(incidents => link_with(incidents))
-  lowest = reais_for(links, discarded, (link, day) => link.least(day))
-  owed = reais_for(links, discarded, (link, day) => link.mbps(day))
-  highest = reais_for(links, discarded, (link, day) => link.most(day))
-  charge = match invoice {
-    :too_low => max(lowest - 1, 0)
-    :lowest => lowest
-    :owed => owed
-    :highest => highest
-    :too_high => highest + 1
-  }
-
-  run = check_december(links, "{charge}", discarded)
-  if links.any(link => link.has_lasting_excess()) {
-    expect run.exit_code == 2 and run.stdout == "" and run.stderr.contains("outran 500 Mbps from")
-    return
-  }
-
-  if highest >= unbounded {
-    first = links.find_where(link => link.is_outrun()) else panic("only those are unbounded")
-    expect is_refused_for_capacity(run, "p{first}")
-    return
-  }
-
-  if lowest <= charge <= highest and links.find_where(link => link.is_unmeasured()) is some(first) {
-    expect is_refused_as_unmeasured(run, "p{first}", links[first].first_doubt())
-    return
-  }
-
-  expect run.exit_code == Int(charge > highest) and has_bills(run, lowest, highest)
-  expect says(run, "Overcharged by at least R$ {charge - highest}.00,") == (charge > highest)
-  expect says(run, disagreements_of(links))
-  for i, link in links {
-    expect says(run, "Warning: the counters of p{i} ") == link.is_outrun()
-    expect says(run, samples_warning("c{i}"))
-      == (not link.is_outrun() and days().any(day => link.billed_mbps(day) > 500))
-    expect warns_of_unmeasured(run, "p{i}") == link.is_unmeasured()
-  }
-
-  // We never demand more than we're owed, unless a link broke its capacity and nothing showed it.
-  if links.all(link => link.is_outrun() or link.rates.all(mbps => mbps <= 500)) {
-    expect lowest <= owed <= highest
-  }
 }
 
 // ## The likely bill
@@ -762,7 +578,7 @@ fn Gap.is_spread(self) -> Bool { @hours() <= 96 and not @is_broken and not @is_t
 fn Gap.is_measured(self) -> Bool { @hours() <= 36 and @is_spread() }
 
 fn Gap.outruns(self) -> Bool {
-  not @is_broken and @is_too_fast() and days().any(day => @hours_on(day) > 0)
+  not @is_broken and @is_too_fast() and fakes.december_days().any(day => @hours_on(day) > 0)
 }
 
 fn Gap.part_on(self, day: Int, way: Int) -> Int {
@@ -801,7 +617,8 @@ fn with_point(units: Int, places: Size) -> Text {
 // Returns a row of the averages, from its third column on.
 fn averages_of(link: FakeLink, way: Int) -> Text {
   gaps = link.gaps()
-  both = days().filter_map(day => (try link.figure(day, way), try spread_rate(gaps, day, way)))
+  both = fakes.december_days()
+    .filter_map(day => (try link.figure(day, way), try spread_rate(gaps, day, way)))
   if both.is_empty() { return "0 n/a n/a n/a" }
   (carrier, ours) = (both.sum(day => day.0) / both.size, both.sum(day => day.1) / both.size)
   means = "{both.size} {with_point(carrier, 6)} {with_point(ours, 6)}"
@@ -849,7 +666,7 @@ test "the estimate is the model's, and changes nothing else" (
   var totals = List.filled(31, 0)
   for link in links {
     gaps = link.gaps()
-    for day in days() {
+    for day in fakes.december_days() {
       for way in 0..=Int(is_summed) { totals[day - 1] += likely_rate(link, gaps, day, way) }
     }
   }
@@ -878,7 +695,7 @@ test "the estimate is the model's, and changes nothing else" (
   expect says(run, "Worth querying: the invoice is R$ {with_point(excess, 2)} above") == is_above
   for i, link in links {
     gaps = link.gaps()
-    borrowed = days().count(day => spread_rate(gaps, day, 0) is none)
+    borrowed = fakes.december_days().count(day => spread_rate(gaps, day, 0) is none)
     expect warns_of_borrowing(run, "p{i}") == (borrowed > discarded)
     expect says(run, "C{i} download {averages_of(link, 0)} C{i} upload {averages_of(link, 1)} ")
   }

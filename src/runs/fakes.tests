@@ -136,6 +136,19 @@ pub fn february(invoice: Str = "700.00") -> Month {
   Month { calendar: :february, links, invoice, discard: :five_percent, reais_a_mbps: 10 }
 }
 
+// The link's fiber goes to another port of the same router at this hour. Both ports are polled all
+// month, and download these Mbps while they don't have the link.
+pub fn Month.replug(edit self, number: Int, at: Int, old_mbps: Int, new_mbps: Int) {
+  var old_port = copy @links[number], new_port = copy @links[number]
+  old_port.downloads[at..].fill(octets_an_hour(old_mbps))
+  old_port.uploads[at..].fill(0)
+  new_port.downloads[..at].fill(octets_an_hour(new_mbps))
+  new_port.uploads[..at].fill(0)
+  @ports["old{number}"] = old_port
+  @ports["p{number}"] = new_port
+  @links[number].moved_at = "{@calendar.moment(at)}"
+}
+
 pub fn Month.command_line(self, options: Str = "") -> Text {
   "terms.json {@calendar.month} {options}".trim()
 }
