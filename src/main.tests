@@ -5,8 +5,8 @@ import ./peak { Sample }
 import ./runs/drawn { Day, Discarded, Hour, Level }
 import ./runs/fakes { FakeLink, Month, february, hour, steady }
 import ./runs/output {
-  has_bills, is_refused_for_capacity, is_refused_as_unmeasured, samples_warning, says,
-  warns_of_unmeasured,
+  has_bills, is_likely, warns_of_borrowing, is_refused_for_capacity, is_refused_as_unmeasured,
+  samples_warning, says, warns_of_unmeasured,
 }
 
 with scenarios
@@ -117,212 +117,6 @@ fn estimate(
   }
 
   run
-}
-
-fn is_likely(run: CommandResult, reais: Int) -> Bool {
-  says(run, "Likely {reais}.000000 R$ {reais}.00 By the carrier's samples")
-}
-
-fn borrowing_warning(port: Str) -> Text {
-  "Warning: the likely bill relies on the carrier's samples for {port}.\n"
-}
-
-fn warns_of_borrowing(run: CommandResult, port: Str = "p0") -> Bool {
-  run.stdout.contains(borrowing_warning(port))
-}
-
-test "--estimate takes a percentage" {
-  for options in ["--estimate 100.01", "--estimate", "--estimate -1", "--estimate 2.001"] {
-    run = estimate([steady()], options: options)
-    expect run.exit_code == 2 and run.stdout == ""
-  }
-
-  for options in ["--estimate 0", "--estimate 100"] {
-    run = estimate([steady()], options: options)
-    expect run.exit_code == 0 and is_likely(run, 200)
-  }
-}
-
-test "an estimate downloads nothing more" {
-  serve(february(), () => {
-    since = checkpoint()
-    expect run_command("terms.json 2027-02").exit_code == 0
-    plain = since.outgoing_calls("GET")
-    later = checkpoint()
-    expect says(run_command("terms.json 2027-02 --estimate 2"), "Likely 70.000000 R$ 700.00 ")
-    expect later.outgoing_calls("GET").map(call => call.text).sorted()
-      == plain.map(call => call.text).sorted()
-  })
-}
-
-// The range is R$ 0.00 to R$ 400.00, and the carrier counts 10% too much.
-fn overcounted() -> FakeLink { steady(polled_at: 12).billed_at(220_000_000) }
-
-test "a carrier that counts 10% too much is worth querying" {
-  stdout = """
-    Account vila, 2026-12, with times in America/Sao_Paulo
-    31 intervals of 86400 s, less the busiest 1
-
-                               Peak Mbps       Bill
-    Lowest defensible           0.000000    R$ 0.00
-    Highest defensible        400.000000  R$ 400.00
-    Likely                    200.000000  R$ 200.00
-    By the carrier's samples  220.000000  R$ 220.00
-    Invoiced                              R$ 220.00
-
-    No overcharge can be claimed: the invoice is within the defensible range.
-    Worth querying: the invoice is R$ 20.00 above the likely bill, which is only an estimate.
-
-    Averages
-    Circuit  Direction  Intervals  Carrier Mbps    Our Mbps  Difference
-    C0       download          31    220.000000  200.000000     +10.00%
-    C0       upload            31      0.000000    0.000000         n/a
-
-    Stretches missing from our counters: none
-
-    Disagreements: none
-
-    """
-  expect estimate([overcounted()], "220.00") == CommandResult { exit_code: 4, stdout }
-}
-
-test "an invoice is worth querying once it's more than the percentage above the likely bill" {
-  within = "No overcharge can be claimed: the invoice is within the defensible range.\n"
-  above = "above the likely bill, which is only an estimate.\n"
-  (charge, exit_code, verdict) = each(
-    ("204.00", u8(0), "{within}"),
-    ("204.01", 4, "{within}Worth querying: the invoice is R$ 4.01 {above}"),
-    ("220.00", 4, "{within}Worth querying: the invoice is R$ 20.00 {above}"),
-    (
-      "400.01",
-      1,
-      "Overcharged by at least R$ 0.01, even with every missing interval at full capacity.\nWorth querying: the invoice is R$ 200.01 {above}",
-    ),
-  )
-  run = estimate([overcounted()], charge)
-  expect run.exit_code == exit_code and run.stdout.contains("\n\n{verdict}\n")
-}
-
-test "nothing is queried without --estimate, and the tolerance plays no part in it" {
-  plain = estimate([overcounted()], "220.00", options: "")
-  expect plain.exit_code == 0 and not says(plain, "Likely") and not says(plain, "Worth querying")
-
-  tolerant = estimate([overcounted()], "220.00", options: "--estimate 2 --tolerance 100")
-  expect tolerant == estimate([overcounted()], "220.00")
-}
-
-test "the links' likely rates are added before any is discarded" {
-  links = [steady(100, [(5, 400)], polled_at: 12), steady(100, [(6, 400)], polled_at: 12)]
-  run = estimate(links)
-  expect is_likely(run, 425)
-  for circuit in ["C0", "C1"] {
-    expect says(run, "{circuit} download 31 109.677419 109.677419 +0.00%")
-  }
-
-  expect is_likely(estimate(links, discarded: 2), 275)
-}
-
-test "four days without a poll are spread, and five are borrowed" {
-  var link = steady(except: [(10, 400)])
-  link.polls.retain(at => not (hour(10) <= at <= hour(12)))
-  four = estimate([link])
-  expect has_bills(four, 200, 500) and is_likely(four, 250) and not warns_of_borrowing(four)
-  expect says(four, "p0 2026-12-09 00:00:00 2026-12-13 00:00:00 no readings")
-  expect says(four, "C0 download 31 ")
-
-  link.polls.retain(at => at != hour(13))
-  five = estimate([link])
-  expect is_likely(five, 200) and warns_of_borrowing(five)
-  expect says(five, "p0 2026-12-09 00:00:00 2026-12-14 00:00:00 no readings")
-  expect says(five, "C0 download 26 ")
-}
-
-fn restarted_twice() -> FakeLink {
-  var link = FakeLink { ..steady(), restarts: [hour(5, 12), hour(15, 12)] }
-  link.billed[hour(5)] = Sample { download: 700_000_000, upload: 0 }
-  link.billed[hour(15)] = Sample { download: 300_000_000, upload: 0 }
-  link
-}
-
-test "a day with a restart borrows the carrier's figure, up to the capacity" {
-  for discarded, reais in [500, 300, 200] {
-    run = estimate([restarted_twice()], discarded: discarded)
-    expect is_likely(run, reais) and warns_of_borrowing(run) == (discarded < 2)
-    expect says(run, "C0 download 29 200.000000 200.000000 +0.00%")
-  }
-}
-
-test "a borrowed day with no sample is idle, and each link's warnings stay together" {
-  var link = restarted_twice()
-  link.billed[hour(15)] = none
-  lacks = "Its row counts that time as idle.\n"
-  run = estimate([link])
-  expect is_likely(run, 200)
-  expect run.stdout.contains(
-    "The carrier lacks 1 sample for C0. {lacks}{borrowing_warning("p0")}\n"
-  )
-  expect estimate([link, link]).stdout.contains(
-    "C0. {lacks}{borrowing_warning("p0")}{samples_warning("C1")}\nThe carrier lacks 1 sample for C1. {lacks}{borrowing_warning("p1")}\n"
-  )
-}
-
-test "a day with no upper bound borrows the carrier's whole figure" {
-  links = [steady(100, [(5, 900), (15, 450)]), steady(100, [(5, 0), (15, 450)])]
-  run = estimate(links, "900.00")
-  expect run.exit_code == 0 and is_likely(run, 900)
-  expect says(run, "C0 download 30 ") and says(run, "C1 download 31 ")
-  expect is_refused_for_capacity(estimate(links, "900.00", discarded: 0), "p0")
-}
-
-test "an unmeasured link is still refused, even if it could be spread" {
-  polls = each(List<Int>(), List.filled_by(17, i => hour(2 * i)))
-  expect is_refused_as_unmeasured(estimate([FakeLink { ..steady(), polls }], "450.00"), "p0")
-}
-
-test "counters that could have gone all the way round aren't spread" {
-  run = estimate([FakeLink { ..steady().billed_at(220_000_000), counter_bits: 32 }], "220.00")
-  expect run.exit_code == 0 and is_likely(run, 220) and warns_of_borrowing(run)
-  expect says(run, "C0 download 0 n/a n/a n/a C0 upload 0 n/a n/a n/a")
-}
-
-test "32-bit counters that are polled often enough are spread" {
-  link = FakeLink {
-    ..steady(),
-    capacity_mbps: 1,
-    counter_bits: 32,
-    downloads: fakes.each_hour_at(600_000),
-    polls: fakes.polls_every(6),
-  }
-
-  run = estimate([link], "0.60")
-  expect run.exit_code == 0
-    and says(run, "Likely 0.600000 R$ 0.60 ")
-    and not warns_of_borrowing(run)
-  expect says(run, "C0 download 31 ")
-}
-
-test "a burst is shared between the days that its gap overlaps" {
-  var link = steady(0, polled_at: 8).billed_at(0)
-  link.downloads[hour(5, 9)] = 1_000_000_000
-  run = estimate([link], "0.00", discarded: 0)
-  expect says(run, "Likely 0.061728 R$ 0.06 ")
-  expect says(run, "C0 download 31 0.000000 0.002986 -100.00%")
-}
-
-test "swapped directions leave their sum alone, but show in the averages" {
-  link = FakeLink { ..steady(), uploads: fakes.each_hour_at(20_000_000) }
-  run = estimate([link.billed_at(20_000_000, 200_000_000)], "220.00", directions: "sum")
-  expect run.exit_code == 0 and is_likely(run, 220)
-  expect says(run, "C0 download 31 20.000000 200.000000 -90.00%")
-  expect says(run, "C0 upload 31 200.000000 20.000000 +900.00%")
-}
-
-test "a difference is rounded away from zero, and is never minus nothing" {
-  (bps, row) = each(
-    (199_990_000, "199.990000 200.000000 -0.01%"),
-    (199_999_000, "199.999000 200.000000 +0.00%"),
-  )
-  expect says(estimate([steady().billed_at(bps)]), "C0 download 31 {row}")
 }
 
 // ## A link that moved

@@ -59,3 +59,15 @@ pub fn samples_warning(circuit: Str) -> Text {
 pub fn warns_of_unmeasured(run: CommandResult, port: Str) -> Bool {
   run.stdout.contains("\nWarning: nothing was measured on {port} in this month.\n")
 }
+
+pub fn is_likely(run: CommandResult, reais: Int) -> Bool {
+  says(run, "Likely {reais}.000000 R$ {reais}.00 By the carrier's samples")
+}
+
+pub fn borrowing_warning(port: Str) -> Text {
+  "Warning: the likely bill relies on the carrier's samples for {port}.\n"
+}
+
+pub fn warns_of_borrowing(run: CommandResult, port: Str = "p0") -> Bool {
+  run.stdout.contains(borrowing_warning(port))
+}
