@@ -97,7 +97,7 @@ test "across a lost poll, a counter that fell has wrapped if it has 32 bits" {
   expect step(meter, 4_294_967_295, 751_250_000, seconds: 600) == :unknown(:too_fast)
 }
 
-test "one with 64 bits may have been cleared, but the other counter still counts" {
+test "across a lost poll, a 64-bit counter may have been cleared, but the other still counts" {
   (in_octets, out_octets) = (each(u64(0), 1 << 40), each(u64(0), 1 << 40))
   earlier = Reading { at_us: 0, uptime_seconds: 9000, in_octets: 7, out_octets: 7 }
   later = Reading { at_us: 600_000_000, uptime_seconds: 9600, in_octets, out_octets }

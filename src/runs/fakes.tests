@@ -92,13 +92,29 @@ pub table Download | route: Str {
   invoice          | "invoices"
 }
 
-// The answer to the call that comes after `calls_before` others of its kind. Its body begins with
-// `fields`, and goes on with all of its data.
+pub type Body =
+  | usual
+  | with_fields(Text)  // these come before the usual ones
+  | replacing(Text, Text)
+  | padded_to(Size)  // with spaces, to this many bytes
+  | just(Text)
+
+fn Body.text(self, usual: Str) -> Text {
+  match self {
+    :usual => usual
+    :with_fields(fields) => "\{{fields}{usual[1..]}"
+    :replacing(from, to) => usual.replace(from, to)
+    :padded_to(size) => usual + " ".repeat(size - usual.size)
+    :just(text) => text
+  }
+}
+
+// The answer to the call that comes after `calls_before` others of its kind.
 pub data OddResponse {
   download: Download,
   calls_before: Int = 0,
   status: Int = 200,
-  fields: Text = "",
+  body: Body = :usual,
 }
 
 pub type Discard = samples(Size) | five_percent
@@ -246,7 +262,7 @@ pub Servers is Peers {
     if edit @month.odd is some(odd) and request.route[1] == odd.download.route {
       odd.calls_before -= 1
       if odd.calls_before == -1 {
-        return FakeResponse { status: odd.status, body: "\{{odd.fields}{body[1..]}" }
+        return FakeResponse { status: odd.status, body: odd.body.text(body) }
       }
     }
 

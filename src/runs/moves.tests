@@ -97,6 +97,16 @@ test "a move within one router is neither traffic nor an outrun capacity" {
   expect says(run, "C0 download 30 ")
 }
 
+test "a move at the month's very end costs its last interval" {
+  var month = december([steady()], "220.00", discarded: 0)
+  month.replug(0, hour(32), old_mbps: 0, new_mbps: 0)
+  month.links[0].moved_at = "2027-01-01T00:00:00-03:00"
+
+  run = check(month)
+  expect run.exit_code == 0 and has_bills(run, 200, 500) and says(run, "our counters: 1 ")
+  expect says(run, "p0 2026-12-31 00:00:00 2027-01-01 00:00:00 the link moved to another port")
+}
+
 // ## Which port is read
 
 test "the ports' other readings are ignored, and one at the move is the new port's" {

@@ -1,6 +1,25 @@
 // Reads what a whole run printed.
 import server/scenarios { CommandResult }
 
+// This is the report on `fakes.december([fakes.steady()])`.
+pub const december_report = """
+  Account vila, 2026-12, with times in America/Sao_Paulo
+  31 intervals of 86400 s, less the busiest 1
+
+                             Peak Mbps       Bill
+  Lowest defensible         200.000000  R$ 200.00
+  Highest defensible        200.000000  R$ 200.00
+  By the carrier's samples  200.000000  R$ 200.00
+  Invoiced                              R$ 200.00
+
+  No overcharge can be claimed: the invoice is within the defensible range.
+
+  Stretches missing from our counters: none
+
+  Disagreements: none
+
+  """
+
 // This is the report on `fakes.february()`.
 pub const february_report = """
   Account vila, 2027-02, with times in America/Sao_Paulo

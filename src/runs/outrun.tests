@@ -242,6 +242,28 @@ test "a link is found to be outrun just when it was, whatever becomes of its pol
   }
 }
 
+// ## A link that's completely full
+
+// The link is full on the 5th, and the poll that begins that day is late.
+fn full_on_the_5th(lateness: Duration, discarded: Size) -> Month {
+  link = FakeLink { ..busy_from_the_5th(500, 1), late: Map.of_pairs([(hour(5), lateness)]) }
+  december([link], discarded: discarded)
+}
+
+// A microsecond is 62.5 octets, of which the late poll has 62. So the day shows 4 bits too many.
+test "part of an octet above the capacity is an outrun" {
+  run = check(full_on_the_5th(1us, discarded: 1))
+  expect run.exit_code == 0 and says(run, "R$ 200.00 Highest defensible ")
+  expect says(run, "R$ 200.00 By the carrier's") and warnings(run) == outrun_warning
+  expect is_refused_for_capacity(check(full_on_the_5th(1us, discarded: 0)), "p0")
+}
+
+test "a full link isn't outrun if its late poll has whole octets" {
+  run = check(full_on_the_5th(2us, discarded: 0))
+  expect run.exit_code == 0 and says(run, "R$ 500.00 Highest defensible ")
+  expect says(run, "R$ 500.00 By the carrier's") and warnings(run) == ""
+}
+
 // ## Outruns that only the carrier's samples show
 
 test "a sample above the capacity gets a warning, whatever the tolerance" {
