@@ -76,16 +76,16 @@ pub fn examine(
 ) -> Findings {
   proved require covers(links, terms, period)
 
-  spec estimates = links.map(evidence => evidence.ours.estimate)
+  spec bounds = links.map(evidence => evidence.ours.bounds)
   claim if succeeds {
     result.invoiced == invoiced
       and billing.is_right_verdict(result.judgment, invoiced)
-      and billing.judge(terms, period, estimates, invoiced) == result.judgment
+      and billing.judge(terms, period, bounds, invoiced) == result.judgment
   }
 
-  claim (fails :unbounded(_)) == (billing.judge(terms, period, estimates, invoiced) is none)
+  claim (fails :unbounded(_)) == (billing.judge(terms, period, bounds, invoiced) is none)
   claim if fails :unmeasured(link, _) {
-    billing.judge(terms, period, estimates, invoiced)?.verdict == :defensible
+    billing.judge(terms, period, bounds, invoiced)?.verdict == :defensible
       and any evidence in links {
         evidence.link == link and not was_ever_measured(evidence, period)
       }
@@ -112,7 +112,7 @@ pub fn examine(
         })
         and compare.lists_exactly(
           found.disagreements,
-          links[i].ours.estimate,
+          links[i].ours.bounds,
           links[i].theirs,
           tolerance,
         )
@@ -122,7 +122,7 @@ pub fn examine(
   judgment = billing.judge(
     terms,
     period,
-    links.map(evidence => evidence.ours.estimate),
+    links.map(evidence => evidence.ours.bounds),
     invoiced,
   ) else {
     outrun = links.first_where(evidence => measure.outran_capacity(evidence.ours.blind_spots))
@@ -153,7 +153,7 @@ pub fn examine(
       blind_spots: evidence.ours.blind_spots,
       unsampled: evidence.theirs.count(sample => sample is none),
       has_sample_above_capacity: has_sample_above_capacity(evidence),
-      disagreements: compare.disagreements(evidence.ours.estimate, evidence.theirs, tolerance),
+      disagreements: compare.disagreements(evidence.ours.bounds, evidence.theirs, tolerance),
     }),
   }
 }
@@ -164,9 +164,9 @@ fn Evidence.spread_rates(self) -> [Sample?] {
 
 fn likely_traffic(evidence: Evidence) -> List<Sample> {
   claim evidence.spread is some(rates)
-    and likely.is_traffic(result, rates, evidence.ours.estimate, evidence.theirs)
+    and likely.is_traffic(result, rates, evidence.ours.bounds, evidence.theirs)
 
-  likely.traffic(evidence.spread_rates(), evidence.ours.estimate, evidence.theirs)
+  likely.traffic(evidence.spread_rates(), evidence.ours.bounds, evidence.theirs)
 }
 
 // Works out the likely bill. It's kept apart from `examine`, so that it can't sway the verdict.
@@ -214,7 +214,7 @@ spec fn may_have_carried(
     or (measure.is_missing(evidence.readings, meter, period, interval)
       and 0 <= rate <= evidence.link.capacity_mbps * 1_000_000)
     or (measure.is_unbounded(evidence.ours.blind_spots, period, interval)
-      and evidence.ours.estimate.low.get(interval) is some(low)
+      and evidence.ours.bounds.low.get(interval) is some(low)
       and 0 <= flow(low, direction) <= rate)
 }
 
@@ -254,15 +254,15 @@ pub proof fn verdict_holds_whatever_was_carried(
       }
   }
 
-  estimates = links.map(evidence => evidence.ours.estimate)
+  bounds = links.map(evidence => evidence.ours.bounds)
   prove every link in 0..links.size, i in 0..period.intervals {
-    estimates[link].low[i].download <= traffic[link][i].download
-      and estimates[link].low[i].upload <= traffic[link][i].upload
-      and if estimates[link].high[i] is some(high) {
+    bounds[link].low[i].download <= traffic[link][i].download
+      and bounds[link].low[i].upload <= traffic[link][i].upload
+      and if bounds[link].high[i] is some(high) {
         traffic[link][i].download <= high.download and traffic[link][i].upload <= high.upload
       }
   } by {
-    within_estimate(
+    possible_rate_is_within_bounds(
       flow(traffic[link][i], :download),
       t => total(link, :download, t),
       :download,
@@ -270,7 +270,7 @@ pub proof fn verdict_holds_whatever_was_carried(
       period,
       i,
     )
-    within_estimate(
+    possible_rate_is_within_bounds(
       flow(traffic[link][i], :upload),
       t => total(link, :upload, t),
       :upload,
@@ -280,7 +280,7 @@ pub proof fn verdict_holds_whatever_was_carried(
     )
   }
 
-  billing.carrier_is_never_wrongly_accused(terms, period, estimates, traffic, invoiced)
+  billing.carrier_is_never_wrongly_accused(terms, period, bounds, traffic, invoiced)
 }
 
 // Whatever the carrier's samples say, they can't take the likely bill out of the range.
@@ -302,25 +302,25 @@ pub proof fn likely_bill_is_within_the_range(
 
   if estimate(terms, period, links, invoiced, margin) returns _ {
     traffic = links.map(evidence => likely_traffic(evidence))
-    estimates = links.map(evidence => evidence.ours.estimate)
+    bounds = links.map(evidence => evidence.ours.bounds)
     prove every link in 0..links.size {
       traffic[link].size == period.intervals
-        and peak.is_no_busier(estimates[link].low, traffic[link])
-        and peak.is_within_limits(traffic[link], estimates[link].high)
+        and peak.is_no_busier(bounds[link].low, traffic[link])
+        and peak.is_within_limits(traffic[link], bounds[link].high)
     } by {
-      likely_traffic_is_within_estimate(traffic[link], links[link], period)
+      likely_traffic_is_within_bounds(traffic[link], links[link], period)
     }
 
-    billing.carrier_is_never_wrongly_accused(terms, period, estimates, traffic, invoiced)
+    billing.carrier_is_never_wrongly_accused(terms, period, bounds, traffic, invoiced)
   }
 }
 
-proof fn likely_traffic_is_within_estimate(traffic: [Sample], evidence: Evidence, period: Period) {
+proof fn likely_traffic_is_within_bounds(traffic: [Sample], evidence: Evidence, period: Period) {
   require is_from_its_readings(evidence, period), is_spread_from_its_readings(evidence, period)
   require evidence.spread is some(rates)
-    and likely.is_traffic(traffic, rates, evidence.ours.estimate, evidence.theirs)
+    and likely.is_traffic(traffic, rates, evidence.ours.bounds, evidence.theirs)
 
-  spec bounds = evidence.ours.estimate
+  spec bounds = evidence.ours.bounds
   claim traffic.size == period.intervals
   claim peak.is_no_busier(bounds.low, traffic) and peak.is_within_limits(traffic, bounds.high)
 
@@ -355,15 +355,22 @@ pub proof fn possible_sample_is_never_disputed(
     and may_have_carried(flow(sample, direction), total, direction, evidence, period, interval)
 
   claim not compare.is_disputed(
-    evidence.ours.estimate, evidence.theirs, tolerance, interval, direction,
+    evidence.ours.bounds, evidence.theirs, tolerance, interval, direction,
   )
 
   if evidence.theirs.get(interval) is some(some(sample)) {
-    within_estimate(flow(sample, direction), total, direction, evidence, period, interval)
+    possible_rate_is_within_bounds(
+      flow(sample, direction),
+      total,
+      direction,
+      evidence,
+      period,
+      interval,
+    )
   }
 }
 
-proof fn within_estimate(
+proof fn possible_rate_is_within_bounds(
   rate: Int,
   total: fn(Int) -> Int,
   direction: Direction,
@@ -374,15 +381,15 @@ proof fn within_estimate(
   require is_from_its_readings(evidence, period), interval < period.intervals
   require may_have_carried(rate, total, direction, evidence, period, interval)
 
-  claim evidence.ours.estimate.low.size == period.intervals
-    and evidence.ours.estimate.high.size == period.intervals
-  claim 0 <= flow(evidence.ours.estimate.low[interval], direction) <= rate
-  claim if evidence.ours.estimate.high[interval] is some(high) { rate <= flow(high, direction) }
+  claim evidence.ours.bounds.low.size == period.intervals
+    and evidence.ours.bounds.high.size == period.intervals
+  claim 0 <= flow(evidence.ours.bounds.low[interval], direction) <= rate
+  claim if evidence.ours.bounds.high[interval] is some(high) { rate <= flow(high, direction) }
 
   meter = evidence.link.meter()
   if measure.explains(total, direction, evidence.readings, meter, period)
       and measure.is_true_rate(rate, total, period, interval) {
-    measure.estimate_holds_the_true_rate(
+    measure.bounds_hold_the_true_rate(
       total, rate, direction, evidence.readings, meter, period, interval,
     )
   } else if measure.is_missing(evidence.readings, meter, period, interval) {

@@ -1,6 +1,6 @@
 // Works out the lowest and the highest defensible bill, and judges the carrier's invoice by them.
 import ./contract { Contract, Period }
-import ./measure { Estimate }
+import ./measure { TrafficBounds }
 import ./peak { Rate, Sample }
 import ./tariff { Centavos }
 
@@ -51,8 +51,8 @@ fn highest_bill(terms: Contract, period: Period, links: [List<Sample?>]) -> Bill
   Bill { peak: billable, charge: terms.price.charge(billable) }
 }
 
-fn least(links: [Estimate]) -> List<List<Sample>> { links.map(link => link.low) }
-fn most(links: [Estimate]) -> List<List<Sample?>> { links.map(link => link.high) }
+fn least(links: [TrafficBounds]) -> List<List<Sample>> { links.map(link => link.low) }
+fn most(links: [TrafficBounds]) -> List<List<Sample?>> { links.map(link => link.high) }
 
 // Whether the verdict says where the invoice is in the range, and how far outside it.
 pub spec fn is_right_verdict(judgment: Judgment, invoiced: Int) -> Bool {
@@ -65,7 +65,12 @@ pub spec fn is_right_verdict(judgment: Judgment, invoiced: Int) -> Bool {
 }
 
 // Returns none if there's no highest bill.
-pub fn judge(terms: Contract, period: Period, links: [Estimate], invoiced: Centavos) -> Judgment? {
+pub fn judge(
+  terms: Contract,
+  period: Period,
+  links: [TrafficBounds],
+  invoiced: Centavos,
+) -> Judgment? {
   // The two ends of the range are the bills for the least and the most traffic, and no wider.
   claim is_highest_bill(result?.highest, terms, period, links.map(link => link.high))
   claim if result is some(judgment) {
@@ -86,12 +91,12 @@ pub fn judge(terms: Contract, period: Period, links: [Estimate], invoiced: Centa
   Judgment { lowest, highest, verdict }
 }
 
-// Take any traffic at all that's within the estimates, such as the one with every missing interval
+// Take any traffic at all that's within the bounds, such as the one with every missing interval
 // at full capacity. Its bill is within the range, and any overcharge that's claimed holds for it.
 pub proof fn carrier_is_never_wrongly_accused(
   terms: Contract,
   period: Period,
-  links: [Estimate],
+  links: [TrafficBounds],
   truth: [List<Sample>],
   invoiced: Centavos,
 ) {

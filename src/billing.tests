@@ -11,12 +11,12 @@ fn judged(links: [[(Int, Int)]], invoiced: Centavos) -> Judgment {
   }
 
   period = Period { start: Moment.epoch(), interval_seconds: 300, intervals: 4, discarded: 1 }
-  estimates = links.map(mbps => Estimate {
+  bounds = links.map(mbps => TrafficBounds {
     low: mbps.map(((low, _)) => Sample { download: low * 1_000_000, upload: 0 }),
     high: mbps.map(((_, high)) => Sample { download: high * 1_000_000, upload: 0 }),
   })
 
-  judge(terms, period, estimates, invoiced) else panic("every interval has a limit")
+  judge(terms, period, bounds, invoiced) else panic("every interval has a limit")
 }
 
 test "one centavo outside the range changes the verdict" {

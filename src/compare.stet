@@ -1,5 +1,5 @@
 // Finds the intervals in which our counters rule out the carrier's sample for a link.
-import ./measure { Estimate }
+import ./measure { TrafficBounds }
 import ./peak { Direction, Rate, Sample, flow }
 import ./contract { Percent }
 
@@ -42,15 +42,15 @@ spec fn limit_on(high: Sample?, direction: Direction) -> Rate? {
 
 // Whether the carrier has a figure for this interval and direction that's outside our bounds.
 pub spec fn is_disputed(
-  estimate: Estimate,
+  bounds: TrafficBounds,
   theirs: [Sample?],
   tolerance: Percent,
   interval: Int,
   direction: Direction,
 ) -> Bool {
   theirs.get(interval) is some(some(sample))
-    and estimate.low.get(interval) is some(low)
-    and estimate.high.get(interval) is some(high)
+    and bounds.low.get(interval) is some(low)
+    and bounds.high.get(interval) is some(high)
     and not is_within(
       flow(sample, direction),
       flow(low, direction),
@@ -60,10 +60,10 @@ pub spec fn is_disputed(
 }
 
 // Whether an entry has the two sides' own figures.
-spec fn is_faithful(entry: Disagreement, estimate: Estimate, theirs: [Sample?]) -> Bool {
+spec fn is_faithful(entry: Disagreement, bounds: TrafficBounds, theirs: [Sample?]) -> Bool {
   theirs.get(entry.interval) is some(some(sample))
-    and estimate.low.get(entry.interval) is some(low)
-    and estimate.high.get(entry.interval) is some(high)
+    and bounds.low.get(entry.interval) is some(low)
+    and bounds.high.get(entry.interval) is some(high)
     and entry.carrier == flow(sample, entry.direction)
     and entry.ours.low == flow(low, entry.direction)
     and entry.ours.high == limit_on(high, entry.direction)
@@ -72,14 +72,14 @@ spec fn is_faithful(entry: Disagreement, estimate: Estimate, theirs: [Sample?]) 
 // Whether each disputed figure is listed just once, and nothing else is.
 pub spec fn lists_exactly(
   found: [Disagreement],
-  estimate: Estimate,
+  bounds: TrafficBounds,
   theirs: [Sample?],
   tolerance: Percent,
 ) -> Bool {
-  (every entry in found { is_faithful(entry, estimate, theirs) })
+  (every entry in found { is_faithful(entry, bounds, theirs) })
     and every interval in 0..theirs.size, direction: Direction {
       times_listed(found, interval, direction)
-        == Int(is_disputed(estimate, theirs, tolerance, interval, direction))
+        == Int(is_disputed(bounds, theirs, tolerance, interval, direction))
     }
 }
 
@@ -89,20 +89,20 @@ pub spec fn times_listed(found: [Disagreement], interval: Int, direction: Direct
 
 // `theirs` has the carrier's sample for each interval, or none where it sent none.
 pub fn disagreements(
-  estimate: Estimate,
+  bounds: TrafficBounds,
   theirs: [Sample?],
   tolerance: Percent,
 ) -> List<Disagreement> {
-  claim lists_exactly(result, estimate, theirs, tolerance)
+  claim lists_exactly(result, bounds, theirs, tolerance)
 
   var found = List<Disagreement>()
   for interval, sent in theirs {
-    invariant every entry in found { is_faithful(entry, estimate, theirs) }
+    invariant every entry in found { is_faithful(entry, bounds, theirs) }
 
     // What's disputed before this interval is listed, and nothing after it is yet.
     invariant every i in 0..theirs.size, way: Direction {
       times_listed(found, i, way)
-        == Int(i < interval and is_disputed(estimate, theirs, tolerance, i, way))
+        == Int(i < interval and is_disputed(bounds, theirs, tolerance, i, way))
     }
 
     sample = sent else continue
@@ -110,14 +110,14 @@ pub fn disagreements(
       invariant every i in 0..theirs.size, way: Direction {
         times_listed(found, i, way) == Int(
           (i < interval or (i == interval and Int(way) < done))
-            and is_disputed(estimate, theirs, tolerance, i, way)
+            and is_disputed(bounds, theirs, tolerance, i, way)
         )
       }
 
       carrier = rate(sample, direction)
       ours = Range {
-        low: rate(estimate.low[interval], direction),
-        high: estimate.high[interval].map(limit => rate(limit, direction)),
+        low: rate(bounds.low[interval], direction),
+        high: bounds.high[interval].map(limit => rate(limit, direction)),
       }
 
       if is_ruled_out(carrier, ours, tolerance) {

@@ -1,11 +1,11 @@
 // Our counters put the download at 1000 to 2000, and the upload at 50, in each of three intervals.
 fn disputed(theirs: [Sample?], tolerance: Percent = 0) -> List<Text> {
-  estimate = Estimate {
+  bounds = TrafficBounds {
     low: List.filled(3, Sample { download: 1000, upload: 50 }),
     high: List.filled(3, Sample { download: 2000, upload: 50 }),
   }
 
-  disagreements(estimate, theirs, tolerance)
+  disagreements(bounds, theirs, tolerance)
     .map(it => "{it.interval} {it.direction.name} {it.carrier}")
 }
 

@@ -1,6 +1,6 @@
 // Fills in a link's likely traffic, and says whether the invoice is worth querying.
 import ./contract { Percent }
-import ./measure { Estimate }
+import ./measure { TrafficBounds }
 import ./peak { Rate, Sample }
 import ./tariff { Centavos }
 
@@ -26,7 +26,7 @@ spec fn is_borrowed(rate: Int, figure: Int, low: Int, high: Rate?) -> Bool {
 pub spec fn is_traffic(
   rates: [Sample],
   spread: [Sample?],
-  bounds: Estimate,
+  bounds: TrafficBounds,
   theirs: [Sample?],
 ) -> Bool {
   rates.size == spread.size and every i in 0..rates.size {
@@ -43,7 +43,7 @@ pub spec fn is_traffic(
 }
 
 // An interval that wasn't spread borrows the carrier's sample, as far as our bounds allow.
-pub fn traffic(spread: [Sample?], bounds: Estimate, theirs: [Sample?]) -> List<Sample> {
+pub fn traffic(spread: [Sample?], bounds: TrafficBounds, theirs: [Sample?]) -> List<Sample> {
   claim is_traffic(result, spread, bounds, theirs)
 
   List.filled_by(

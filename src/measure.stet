@@ -9,12 +9,12 @@ import ./peak { Direction, Sample, flow }
 
 // The least and the most that can have been carried in each interval. The most is none if the
 // interval has no upper bound.
-pub data Estimate { low: List<Sample>, high: List<Sample?> }
+pub data TrafficBounds { low: List<Sample>, high: List<Sample?> }
 
 // A part of the month that the readings say nothing about.
 pub data BlindSpot { from: Moment, to: Moment, doubt: Doubt }
 
-pub data Measurement { estimate: Estimate, blind_spots: List<BlindSpot> }
+pub data Measurement { bounds: TrafficBounds, blind_spots: List<BlindSpot> }
 
 // Half an interval of slack lets a poll be late, but not skipped.
 pub fn max_gap(period: Period) -> Duration {
@@ -189,7 +189,7 @@ fn cover(ordered: [Reading], meter: Meter, period: Period) -> Coverage {
   Coverage { downloads, uploads, blind_spots }
 }
 
-fn estimate(coverage: Coverage, meter: Meter, period: Period) -> Estimate {
+fn traffic_bounds(coverage: Coverage, meter: Meter, period: Period) -> TrafficBounds {
   proved require are_in_order(coverage.blind_spots)
 
   claim result.low.size == period.intervals and result.high.size == period.intervals
@@ -220,22 +220,21 @@ fn estimate(coverage: Coverage, meter: Meter, period: Period) -> Estimate {
     }
   }
 
-  Estimate { low, high }
+  TrafficBounds { low, high }
 }
 
 // The readings may be in any order, and may repeat.
 pub fn from_readings(readings: [Reading], meter: Meter, period: Period) -> Measurement {
-  claim result.estimate.low.size == period.intervals
-    and result.estimate.high.size == period.intervals
+  claim result.bounds.low.size == period.intervals and result.bounds.high.size == period.intervals
   claim every i in 0..period.intervals {
-    (result.estimate.high[i] is none) == is_unbounded(result.blind_spots, period, i)
+    (result.bounds.high[i] is none) == is_unbounded(result.blind_spots, period, i)
   }
 
   coverage = cover(in_order(readings), meter, period)
-  Measurement { estimate: estimate(coverage, meter, period), blind_spots: coverage.blind_spots }
+  Measurement { bounds: traffic_bounds(coverage, meter, period), blind_spots: coverage.blind_spots }
 }
 
-// ## What the estimate guarantees
+// ## What the bounds guarantee
 
 spec fn octets(reading: Reading, direction: Direction) -> Int {
   match direction {
@@ -383,7 +382,7 @@ pub proof fn blind_spots_are_the_unmeasured_time(
   }
 
   if from_readings(readings, meter, period) returns _ {
-    estimate_is_of_all_spans(:download, readings, meter, period, 0)
+    bounds_are_of_all_spans(:download, readings, meter, period, 0)
   }
 }
 
@@ -439,7 +438,7 @@ pub proof fn unmeasured_link_was_never_measured(readings: [Reading], meter: Mete
   }
 }
 
-pub proof fn estimate_holds_the_true_rate(
+pub proof fn bounds_hold_the_true_rate(
   total: fn(Int) -> Int,
   rate: Int,
   direction: Direction,
@@ -453,13 +452,13 @@ pub proof fn estimate_holds_the_true_rate(
     is_true_rate(rate, total, period, interval)
 
   claim if from_readings(readings, meter, period) returns found {
-    0 <= flow(found.estimate.low[interval], direction) <= rate
-      and if found.estimate.high[interval] is some(high) { rate <= flow(high, direction) }
+    0 <= flow(found.bounds.low[interval], direction) <= rate
+      and if found.bounds.high[interval] is some(high) { rate <= flow(high, direction) }
   }
 
   if from_readings(readings, meter, period) returns _ {
     spans = spans_of(direction, readings, meter, period)
-    estimate_is_of_all_spans(direction, readings, meter, period, interval)
+    bounds_are_of_all_spans(direction, readings, meter, period, interval)
     spans_fit(total, spans, direction, readings, meter, period)
     align.true_rate_is_within_bounds(
       total,
@@ -483,8 +482,8 @@ pub proof fn missing_interval_is_idle_to_full(
   require interval < period.intervals, is_missing(readings, meter, period, interval)
 
   claim if from_readings(readings, meter, period) returns found {
-    flow(found.estimate.low[interval], direction) == 0
-      and if found.estimate.high[interval] is some(high) {
+    flow(found.bounds.low[interval], direction) == 0
+      and if found.bounds.high[interval] is some(high) {
         flow(high, direction) == meter.capacity * 1_000_000
       } else {
         outran_capacity(found.blind_spots)
@@ -492,7 +491,7 @@ pub proof fn missing_interval_is_idle_to_full(
   }
 
   if from_readings(readings, meter, period) returns _ {
-    estimate_is_of_all_spans(direction, readings, meter, period, interval)
+    bounds_are_of_all_spans(direction, readings, meter, period, interval)
   }
 }
 
@@ -507,13 +506,13 @@ pub proof fn exact_interval_has_one_rate(
   require interval < period.intervals, is_measured_exactly(readings, meter, period, interval)
 
   claim if from_readings(readings, meter, period) returns found {
-    found.estimate.high[interval] is some(high)
-      and flow(high, direction) - flow(found.estimate.low[interval], direction) <= 1
+    found.bounds.high[interval] is some(high)
+      and flow(high, direction) - flow(found.bounds.low[interval], direction) <= 1
   }
 
   if from_readings(readings, meter, period) returns _ {
     spans = spans_of(direction, readings, meter, period)
-    estimate_is_of_all_spans(direction, readings, meter, period, interval)
+    bounds_are_of_all_spans(direction, readings, meter, period, interval)
     spans_fill(spans, direction, readings, meter, period, interval)
     exact_interval_is_not_blind(readings, meter, period, interval)
     align.exact_spans_give_the_exact_rate(

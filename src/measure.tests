@@ -18,8 +18,8 @@ fn steady(second: Size) -> Reading {
 fn summary(readings: [Reading]) -> Text {
   found = from_readings(readings, meter, four_intervals())
   var parts = List.filled_by(4, i => {
-    high = found.estimate.high[i] else panic("the link is never outrun")
-    "{found.estimate.low[i].download / 1_000_000}-{high.download / 1_000_000}"
+    high = found.bounds.high[i] else panic("the link is never outrun")
+    "{found.bounds.low[i].download / 1_000_000}-{high.download / 1_000_000}"
   })
 
   for spot in found.blind_spots {
@@ -84,7 +84,7 @@ type Event = polled | not_polled | restarted(u32)
 data Minute { download: Load, upload: Load, event: Event }
 
 // The router is played forward, so the true traffic is known without reading any counter.
-test "the true traffic is always within the estimate" (
+test "the true traffic is always within the bounds" (
   pattern: List<Minute>,
   is_wide: Bool,
   is_gigabit: Bool,
@@ -116,7 +116,7 @@ test "the true traffic is always within the estimate" (
   }
 
   link = Meter { capacity, counter_bits: if is_wide { 64 } else { 32 } }
-  found = from_readings(readings, link, four_intervals()).estimate
+  found = from_readings(readings, link, four_intervals()).bounds
   for i, sample in truth {
     high = found.high[i] else panic("the link is never outrun")
     expect 0 <= found.low[i].download <= sample.download <= high.download <= capacity * 1_000_000
@@ -173,7 +173,7 @@ test "the blind spots are just the time that isn't measured" (pattern: List<Poll
 
   // After a leap, each interval with any such time in it has no upper bound.
   has_leapt = doubts[2..10].any(doubt => doubt is some(:too_fast))
-  for i, high in found.estimate.high {
+  for i, high in found.bounds.high {
     is_blind = doubts[2 + 2 * i] is not none or doubts[3 + 2 * i] is not none
     expect (high is none) == (has_leapt and is_blind)
   }
@@ -183,7 +183,7 @@ test "an excess is lasting once it's longer than three intervals" {
   period = four_intervals()
   (length, doubt) = (each(900s, 900s + 1us), each(Doubt.all))
   spot = BlindSpot { from: period.start, to: period.start + length, doubt }
-  found = Measurement { estimate: Estimate { low: [], high: [] }, blind_spots: [spot] }
+  found = Measurement { bounds: TrafficBounds { low: [], high: [] }, blind_spots: [spot] }
   expect (found.lasting_excess(period) == spot) == (length > 900s and doubt is :too_fast)
 }
 

@@ -206,8 +206,8 @@ pub proof fn likely_rate_is_within_bounds(
   claim if from_readings(readings, meter, period) returns found
       and spread(readings, meter, period) returns likely
       and likely[interval] is some(rates) {
-    flow(found.estimate.low[interval], direction) <= flow(rates, direction)
-      and if found.estimate.high[interval] is some(high) {
+    flow(found.bounds.low[interval], direction) <= flow(rates, direction)
+      and if found.bounds.high[interval] is some(high) {
         flow(rates, direction) <= flow(high, direction)
       }
   }
@@ -218,7 +218,7 @@ pub proof fn likely_rate_is_within_bounds(
     spans = spread_spans_of(direction, readings, meter, period)
     measured = spans_of(direction, readings, meter, period)
     from_us = period.start_of(interval).micros()
-    estimate_is_of_all_spans(direction, readings, meter, period, interval)
+    bounds_are_of_all_spans(direction, readings, meter, period, interval)
     spread_is_of_all_gaps(direction, readings, meter, period, interval)
     covering_spans_include_the_measured(
       spans, measured, direction, readings, meter, period, interval,
@@ -237,8 +237,8 @@ pub proof fn bounds_never_cross(
   require interval < period.intervals
 
   claim if from_readings(readings, meter, period) returns found
-      and found.estimate.high[interval] is some(high) {
-    flow(found.estimate.low[interval], direction) <= flow(high, direction)
+      and found.bounds.high[interval] is some(high) {
+    flow(found.bounds.low[interval], direction) <= flow(high, direction)
   }
 
   if from_readings(readings, meter, period) returns _ {

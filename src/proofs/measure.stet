@@ -208,7 +208,7 @@ spec fn spans_of(
   }
 }
 
-proof fn estimate_is_of_all_spans(
+proof fn bounds_are_of_all_spans(
   direction: Direction,
   readings: [Reading],
   meter: Meter,
@@ -218,7 +218,7 @@ proof fn estimate_is_of_all_spans(
   require interval < period.intervals, from_readings(readings, meter, period) returns _
 
   spec spans = spans_of(direction, readings, meter, period)
-  spec found = from_readings(readings, meter, period).estimate
+  spec found = from_readings(readings, meter, period).bounds
   claim are_all_spans(spans, direction, readings, meter, period)
   claim has_bounds(
     found.low[interval],
