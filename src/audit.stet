@@ -125,7 +125,7 @@ pub fn examine(
     links.map(evidence => evidence.ours.bounds),
     invoiced,
   ) else {
-    outrun = links.first_where(evidence => measure.outran_capacity(evidence.ours.blind_spots))
+    outrun = links.first_where(evidence => measure.was_outrun(evidence.ours.blind_spots))
       else panic("only a link that was outrun has unbounded intervals")
     fail Refusal.unbounded(outrun.link)
   }
@@ -181,12 +181,12 @@ pub fn estimate(
   proved require every evidence in links { is_spread_from_its_readings(evidence, period) }
 
   claim result.bill == billing.bill(terms, period, links.map(evidence => likely_traffic(evidence)))
-  claim result.excess == likely.excess(invoiced, result.bill.charge, margin)
+  claim result.amount_to_query == likely.amount_to_query(invoiced, result.bill.charge, margin)
 
   bill = billing.bill(terms, period, links.map(evidence => likely_traffic(evidence)))
   LikelyFindings {
     bill,
-    excess: likely.excess(invoiced, bill.charge, margin),
+    amount_to_query: likely.amount_to_query(invoiced, bill.charge, margin),
     links: links.map(evidence => LikelyLink {
       link: evidence.link,
       borrowed: evidence.spread_rates().count(rates => rates is none),

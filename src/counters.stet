@@ -1,4 +1,6 @@
-// Works out what a link carried between two readings of its router's byte counters.
+// Works out what a link carried between two readings of its router's byte counters. The time
+// between two neighboring readings is a gap. If a counter moved faster in one than the link's
+// capacity allows, it has outrun the link.
 
 pub type Bits = i128
 
@@ -23,7 +25,7 @@ pub table Doubt | text: Str {
   restart       | "the router restarted"
   moved         | "the link moved to another port"
   out_of_step   | "the uptime didn't keep step with the monitor's clock"
-  too_fast      | "a counter moved faster than the link can carry"
+  outrun        | "a counter moved faster than the link can carry"
 }
 
 pub type Traffic = measured(download: Bounds, upload: Bounds) | unknown(Doubt)
@@ -106,16 +108,18 @@ fn are_in_step(earlier: Reading, later: Reading) -> Bool {
   }
 }
 
-// Whether a counter moved too far for the link, even by the clock that gives it longer. Uptimes are
-// whole seconds, so the counters may have run for up to a second more than the uptime gained.
-fn has_outrun(meter: Meter, earlier: Reading, later: Reading) -> Bool {
+// This is the test for readings that are too far apart or out of step. A counter has to have moved
+// too far even by the clock that gives it longer. Uptimes are whole seconds, so the counters may
+// have run for up to a second more than the uptime gained.
+fn has_outrun_by_both_clocks(meter: Meter, earlier: Reading, later: Reading) -> Bool {
   run_us = i128(later.uptime_seconds - earlier.uptime_seconds + 1) * 1_000_000
   limit = most_bits(meter.capacity, max(run_us, later.at_us - earlier.at_us))
-  exceeds(meter.counter_bits, earlier.in_octets, later.in_octets, limit)
-    or exceeds(meter.counter_bits, earlier.out_octets, later.out_octets, limit)
+  counter_has_outrun(meter.counter_bits, earlier.in_octets, later.in_octets, limit)
+    or counter_has_outrun(meter.counter_bits, earlier.out_octets, later.out_octets, limit)
 }
 
-fn exceeds(counter_bits: CounterBits, earlier: u64, later: u64, limit: Bits) -> Bool {
+// A 64-bit counter that fell may have been cleared, so it shows nothing.
+fn counter_has_outrun(counter_bits: CounterBits, earlier: u64, later: u64, limit: Bits) -> Bool {
   may_be_cleared = counter_bits == 64 and later < earlier
   not may_be_cleared and counted(counter_bits, earlier, later, limit) is none
 }
@@ -166,8 +170,8 @@ pub fn between(meter: Meter, earlier: Reading, later: Reading, max_gap_us: Int) 
       and encloses(upload, meter, later.at_us - earlier.at_us, earlier.out_octets, later.out_octets)
   }
 
-  // No excess is hidden, however the polls went.
-  claim if is_outrun(meter, earlier, later, max_gap_us) { result is :unknown(:too_fast) }
+  // No outrun is hidden, however the polls went.
+  claim if shows_outrun(meter, earlier, later, max_gap_us) { result is :unknown(:outrun) }
 
   // A lost or slow poll never gets counters blamed that ran on within capacity, whenever they were
   // really read.
@@ -177,7 +181,7 @@ pub fn between(meter: Meter, earlier: Reading, later: Reading, max_gap_us: Int) 
         and has_run_for(later, last_us)
         and not is_out_of_reach(meter, last_us - first_us, earlier.in_octets, later.in_octets)
         and not is_out_of_reach(meter, last_us - first_us, earlier.out_octets, later.out_octets) {
-      result is not :unknown(:too_fast)
+      result is not :unknown(:outrun)
     }
   }
 
@@ -188,7 +192,7 @@ pub fn between(meter: Meter, earlier: Reading, later: Reading, max_gap_us: Int) 
       :no_readings => later.at_us - earlier.at_us > max_gap_us
       :moved => spans_move(meter, earlier, later)
       :out_of_step => not are_in_step(earlier, later)
-      :too_fast => is_outrun(meter, earlier, later, max_gap_us)
+      :outrun => shows_outrun(meter, earlier, later, max_gap_us)
     }
   }
 
@@ -201,15 +205,15 @@ pub fn between(meter: Meter, earlier: Reading, later: Reading, max_gap_us: Int) 
 
   // Readings that can't measure the traffic may still show that there was too much of it.
   if is_too_long or not are_in_step(earlier, later) {
-    if has_outrun(meter, earlier, later) { return :unknown(:too_fast) }
+    if has_outrun_by_both_clocks(meter, earlier, later) { return :unknown(:outrun) }
     return :unknown(if is_too_long { :no_readings } else { :out_of_step })
   }
 
   limit = most_bits(meter.capacity, elapsed_us)
   download = counted(meter.counter_bits, earlier.in_octets, later.in_octets, limit)
-    else return :unknown(:too_fast)
+    else return :unknown(:outrun)
   upload = counted(meter.counter_bits, earlier.out_octets, later.out_octets, limit)
-    else return :unknown(:too_fast)
+    else return :unknown(:outrun)
   :measured(download, upload)
 }
 
@@ -243,13 +247,13 @@ pub spec fn is_measurable(meter: Meter, earlier: Reading, later: Reading, max_ga
 
 // Whether two readings of one port, with no restart, show that a counter outran the link. If
 // they're too far apart or out of step, it has to have done so by both clocks.
-pub spec fn is_outrun(meter: Meter, earlier: Reading, later: Reading, max_gap_us: Int) -> Bool {
+pub spec fn shows_outrun(meter: Meter, earlier: Reading, later: Reading, max_gap_us: Int) -> Bool {
   us = later.at_us - earlier.at_us
   longest_us = max(us, (later.uptime_seconds - earlier.uptime_seconds + 1) * 1_000_000)
   not shows_restart(earlier, later)
     and not spans_move(meter, earlier, later)
-    and (shows_excess(meter, longest_us, earlier.in_octets, later.in_octets)
-      or shows_excess(meter, longest_us, earlier.out_octets, later.out_octets)
+    and (counter_shows_outrun(meter, longest_us, earlier.in_octets, later.in_octets)
+      or counter_shows_outrun(meter, longest_us, earlier.out_octets, later.out_octets)
       or (us <= max_gap_us
         and are_in_step(earlier, later)
         and (is_out_of_reach(meter, us, earlier.in_octets, later.in_octets)
@@ -277,6 +281,6 @@ spec fn is_out_of_reach(meter: Meter, us: Int, earlier: Int, later: Int) -> Bool
 }
 
 // Whether no traffic within capacity explains a counter, unless it has 64 bits and fell.
-spec fn shows_excess(meter: Meter, us: Int, earlier: Int, later: Int) -> Bool {
+spec fn counter_shows_outrun(meter: Meter, us: Int, earlier: Int, later: Int) -> Bool {
   is_out_of_reach(meter, us, earlier, later) and not (meter.counter_bits == 64 and later < earlier)
 }

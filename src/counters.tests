@@ -68,12 +68,12 @@ test "a restart is noticed in a long gap" {
 }
 
 test "a 64-bit counter that's cleared with no restart isn't a spike" {
-  expect step(fast64, 9_000_000_000_000, 5000) == :unknown(:too_fast)
+  expect step(fast64, 9_000_000_000_000, 5000) == :unknown(:outrun)
 }
 
 test "a full link is measured, and a byte more is not" {
   expect download_bytes(step(fast64, 0, 37_500_000_000)) == (37_500_000_000, 37_500_000_000)
-  expect step(fast64, 0, 37_500_000_001) == :unknown(:too_fast)
+  expect step(fast64, 0, 37_500_000_001) == :unknown(:outrun)
 }
 
 test "readings that are too far apart measure nothing" {
@@ -88,13 +88,13 @@ test "readings that measure nothing outrun the link if both clocks say so" {
   full = u64(allowed * 125_000_000)
   doubt: Doubt = if seconds > 450 { :no_readings } else { :out_of_step }
   expect step(fast64, 0, full, seconds, 86_400 + gain) == :unknown(doubt)
-  expect step(fast64, 0, full + 1, seconds, 86_400 + gain) == :unknown(:too_fast)
+  expect step(fast64, 0, full + 1, seconds, 86_400 + gain) == :unknown(:outrun)
 }
 
 test "across a lost poll, a counter that fell has wrapped if it has 32 bits" {
   meter = Meter { capacity: 10, counter_bits: 32 }
   expect step(meter, 4_294_967_295, 751_249_999, seconds: 600) == :unknown(:no_readings)
-  expect step(meter, 4_294_967_295, 751_250_000, seconds: 600) == :unknown(:too_fast)
+  expect step(meter, 4_294_967_295, 751_250_000, seconds: 600) == :unknown(:outrun)
 }
 
 test "across a lost poll, a 64-bit counter may have been cleared, but the other still counts" {
@@ -102,7 +102,7 @@ test "across a lost poll, a 64-bit counter may have been cleared, but the other 
   earlier = Reading { at_us: 0, uptime_seconds: 9000, in_octets: 7, out_octets: 7 }
   later = Reading { at_us: 600_000_000, uptime_seconds: 9600, in_octets, out_octets }
   expect between(fast64, earlier, later, 450_000_000)
-    == :unknown(if in_octets + out_octets > 0 { :too_fast } else { :no_readings })
+    == :unknown(if in_octets + out_octets > 0 { :outrun } else { :no_readings })
 }
 
 test "the largest uptime leaves room for any count" {
@@ -117,7 +117,7 @@ test "each limit on two readings is exact to the microsecond" {
     (295_000_000, 294_999_999, 302, 0, :out_of_step),
     (999_999, 1_000_000, 2, 0, :out_of_step),
     (301_999_999, 302_000_000, 302, 0, :restart),
-    (300_000_001, 300_000_000, 302, 37_500_000_125, :too_fast),
+    (300_000_001, 300_000_000, 302, 37_500_000_125, :outrun),
   )
   earlier = Reading { at_us: 0, uptime_seconds: 2, in_octets: 0, out_octets: 0 }
   later = Reading { at_us: good_us, uptime_seconds, in_octets: u64(in_octets), out_octets: 0 }

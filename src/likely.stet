@@ -53,7 +53,7 @@ pub fn traffic(spread: [Sample?], bounds: TrafficBounds, theirs: [Sample?]) -> L
 }
 
 // Returns all that the invoice is above the likely bill, if that's more than `margin` percent.
-pub fn excess(invoiced: Centavos, likely: Centavos, margin: Percent) -> Centavos? {
+pub fn amount_to_query(invoiced: Centavos, likely: Centavos, margin: Percent) -> Centavos? {
   claim (result is not none) == (invoiced * 10_000 > likely * (10_000 + margin.units))
   claim if result is some(amount) { invoiced == likely + amount }
 

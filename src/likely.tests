@@ -8,7 +8,7 @@ test borrowed {
   none, sample(0, 30), sample(20, 40)            => sample(0, 30)
 }
 
-test excess {
+test amount_to_query {
   20_400, 20_000, 2 => none
   20_401, 20_000, 2 => 401
   103, 101, 1.98    => 2

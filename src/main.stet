@@ -191,7 +191,7 @@ fn gather(
   }
 
   measurement = measure.from_readings(readings, link.meter(), period)
-  if measurement.lasting_excess(period) is some(spot) {
+  if measurement.lasting_outrun(period) is some(spot) {
     fail Failure {
       exit_code: bad_input,
       message: "the counters of {link.port} outran {link.capacity_mbps} Mbps from {spot.from} to {spot.to}, so check its capacity_mbps and counter_bits",
@@ -311,7 +311,7 @@ fn run(options: Options) -> u8 {
         result
             == (if charge > found.judgment.highest.charge {
               1
-            } else if shown_likely?.excess is not none {
+            } else if shown_likely?.amount_to_query is not none {
               4
             } else {
               0
@@ -353,7 +353,7 @@ fn run(options: Options) -> u8 {
   }
 
   if findings.judgment.verdict is :overcharged(_) { return overcharged }
-  if likely?.excess is not none { worth_querying } else { 0 }
+  if likely?.amount_to_query is not none { worth_querying } else { 0 }
 }
 
 fn main() -> u8 {

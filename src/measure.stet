@@ -26,13 +26,13 @@ pub fn max_gap(period: Period) -> Duration {
 // Returns a stretch in which the counters outran the link for too long to be a glitch. One bad
 // reading only spoils the gap on each side of it. More than that means that the link isn't as the
 // contract describes it, and then its capacity is no bound on the bill.
-pub fn Measurement.lasting_excess(self, period: Period) -> BlindSpot? {
+pub fn Measurement.lasting_outrun(self, period: Period) -> BlindSpot? {
   @blind_spots.first_where(
-    spot => spot.doubt is :too_fast and spot.to - spot.from > max_gap(period) * 2
+    spot => spot.doubt is :outrun and spot.to - spot.from > max_gap(period) * 2
   )
 }
 
-pub fn outran_capacity(spots: [BlindSpot]) -> Bool { spots.any(spot => spot.doubt is :too_fast) }
+pub fn was_outrun(spots: [BlindSpot]) -> Bool { spots.any(spot => spot.doubt is :outrun) }
 
 // Whether the blind spots cover the whole month, whatever their reasons.
 pub fn is_unmeasured(spots: [BlindSpot], period: Period) -> Bool {
@@ -130,8 +130,8 @@ fn add_blind_spot(
       == (is_blind_at(old spots, us) or (from_us <= us < to_us and is_in_period(period, us)))
   }
 
-  claim has_excess(spots)
-    == (has_excess(old spots) or (doubt is :too_fast and overlaps(period, from_us, to_us)))
+  claim has_outrun_stretch(spots)
+    == (has_outrun_stretch(old spots) or (doubt is :outrun and overlaps(period, from_us, to_us)))
 
   from = max(moment_at(from_us), period.start)
   to = min(moment_at(to_us), period.end())
@@ -154,8 +154,8 @@ fn cover(ordered: [Reading], meter: Meter, period: Period) -> Coverage {
   claim are_spans(result.uploads, :upload, ordered, meter, period, ordered.size)
   claim are_in_order(result.blind_spots)
   claim are_the_gaps(result.blind_spots, result.downloads, period, period.end().micros())
-  claim has_excess(result.blind_spots)
-    == any at in 1..ordered.size { is_excess(ordered, at, meter, period) }
+  claim has_outrun_stretch(result.blind_spots)
+    == any at in 1..ordered.size { shows_outrun_at(ordered, at, meter, period) }
 
   var downloads = List<Span>(), uploads = List<Span>(), blind_spots = List<BlindSpot>()
   first_us = ordered.first()?.at_us else period.end().micros()
@@ -170,8 +170,8 @@ fn cover(ordered: [Reading], meter: Meter, period: Period) -> Coverage {
     invariant every span in uploads { span.to_us <= ordered[at - 1].at_us }
     invariant reached_us == (ordered.get(at - 1)?.at_us else last_us)
     invariant are_the_gaps(blind_spots, downloads, period, reached_us)
-    invariant has_excess(blind_spots)
-      == any done in 1..at { is_excess(ordered, done, meter, period) }
+    invariant has_outrun_stretch(blind_spots)
+      == any done in 1..at { shows_outrun_at(ordered, done, meter, period) }
 
     from_us = ordered[at - 1].at_us
     to_us = ordered[at].at_us
@@ -202,7 +202,7 @@ fn traffic_bounds(coverage: Coverage, meter: Meter, period: Period) -> TrafficBo
     (result.high[i] is none) == is_unbounded(coverage.blind_spots, period, i)
   }
 
-  is_outrun = outran_capacity(coverage.blind_spots)
+  is_outrun = was_outrun(coverage.blind_spots)
   var low = List<Sample>(), high = List<Sample?>()
   for interval in 0..period.intervals {
     from_us = period.start_of(interval).micros()
@@ -266,9 +266,14 @@ spec fn measures(
 }
 
 // Whether two readings show that the link was outrun, in a gap that has some of the month.
-spec fn outruns(earlier: Reading, later: Reading, meter: Meter, period: Period) -> Bool {
+spec fn shows_outrun_in_period(
+  earlier: Reading,
+  later: Reading,
+  meter: Meter,
+  period: Period,
+) -> Bool {
   opaque
-  counters.is_outrun(meter, earlier, later, period.interval_seconds * 1_500_000)
+  counters.shows_outrun(meter, earlier, later, period.interval_seconds * 1_500_000)
     and overlaps(period, earlier.at_us, later.at_us)
 }
 
@@ -312,8 +317,8 @@ spec fn overlaps(period: Period, from_us: Int, to_us: Int) -> Bool {
   max(from_us, period.start.micros()) < min(to_us, period.end().micros())
 }
 
-spec fn has_excess(spots: [BlindSpot]) -> Bool {
-  any spot in spots { spot.doubt is :too_fast }
+spec fn has_outrun_stretch(spots: [BlindSpot]) -> Bool {
+  any spot in spots { spot.doubt is :outrun }
 }
 
 pub spec fn is_blind_at(spots: [BlindSpot], us: Int) -> Bool {
@@ -345,7 +350,7 @@ pub spec fn is_missing(readings: [Reading], meter: Meter, period: Period, interv
 // Whether the counters outran the link at some time, and some of this interval is missing.
 pub spec fn is_unbounded(spots: [BlindSpot], period: Period, interval: Int) -> Bool {
   from_us = period.start_of(interval).micros()
-  has_excess(spots) and any spot in spots {
+  has_outrun_stretch(spots) and any spot in spots {
     spot.from.micros() < from_us + period.interval_seconds * 1_000_000
       and spot.to.micros() > from_us
   }
@@ -405,15 +410,16 @@ pub proof fn nothing_is_measured_across_a_move(
   blind_spots_are_the_unmeasured_time(readings, meter, period, us)
 }
 
-// However far apart two neighboring readings are, an excess that they show is found, and no other.
+// However far apart two neighboring readings are, an outrun that they show is found, and no other.
 pub proof fn link_is_outrun_just_when_its_readings_show_it(
   readings: [Reading],
   meter: Meter,
   period: Period,
 ) {
   claim if from_readings(readings, meter, period) returns found {
-    outran_capacity(found.blind_spots) == any earlier in readings, later in readings {
-      are_neighbors(readings, earlier, later) and outruns(earlier, later, meter, period)
+    was_outrun(found.blind_spots) == any earlier in readings, later in readings {
+      are_neighbors(readings, earlier, later)
+        and shows_outrun_in_period(earlier, later, meter, period)
     }
   }
 
@@ -486,7 +492,7 @@ pub proof fn missing_interval_is_idle_to_full(
       and if found.bounds.high[interval] is some(high) {
         flow(high, direction) == meter.capacity * 1_000_000
       } else {
-        outran_capacity(found.blind_spots)
+        was_outrun(found.blind_spots)
       }
   }
 

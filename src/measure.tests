@@ -69,13 +69,13 @@ test "one bad reading is a glitch, but counters that keep outrunning the link ar
   glitch = polled_at([0, 300, 900, 1200]) + [Reading { ..steady(600), out_octets: 1 << 60 }]
   found = from_readings(glitch, Meter { capacity: 100, counter_bits: 64 }, period)
   expect found.blind_spots
-    == [BlindSpot { from: period.start_of(1), to: period.start_of(3), doubt: :too_fast }]
-  expect found.lasting_excess(period) is none
+    == [BlindSpot { from: period.start_of(1), to: period.start_of(3), doubt: :outrun }]
+  expect found.lasting_outrun(period) is none
 
   too_slow =
     from_readings(polled_at([0, 300, 600, 900, 1200]), Meter { ..meter, capacity: 10 }, period)
-  expect too_slow.lasting_excess(period)
-    == BlindSpot { from: period.start, to: period.end(), doubt: :too_fast }
+  expect too_slow.lasting_outrun(period)
+    == BlindSpot { from: period.start, to: period.end(), doubt: :outrun }
 }
 
 // What a router and its monitor do in one minute.
@@ -151,7 +151,7 @@ test "the blind spots are just the time that isn't measured" (pattern: List<Poll
     for step in (previous else at)..at {
       doubts[step] = match poll {
         :restart => :restart
-        :leap => :too_fast
+        :leap => :outrun
         _ if at - (previous else at) > 3 => :no_readings
         else => none
       }
@@ -172,19 +172,19 @@ test "the blind spots are just the time that isn't measured" (pattern: List<Poll
   expect found.blind_spots == expected
 
   // After a leap, each interval with any such time in it has no upper bound.
-  has_leapt = doubts[2..10].any(doubt => doubt is some(:too_fast))
+  has_leapt = doubts[2..10].any(doubt => doubt is some(:outrun))
   for i, high in found.bounds.high {
     is_blind = doubts[2 + 2 * i] is not none or doubts[3 + 2 * i] is not none
     expect (high is none) == (has_leapt and is_blind)
   }
 }
 
-test "an excess is lasting once it's longer than three intervals" {
+test "an outrun is lasting once it's longer than three intervals" {
   period = four_intervals()
   (length, doubt) = (each(900s, 900s + 1us), each(Doubt.all))
   spot = BlindSpot { from: period.start, to: period.start + length, doubt }
   found = Measurement { bounds: TrafficBounds { low: [], high: [] }, blind_spots: [spot] }
-  expect (found.lasting_excess(period) == spot) == (length > 900s and doubt is :too_fast)
+  expect (found.lasting_outrun(period) == spot) == (length > 900s and doubt is :outrun)
 }
 
 // ## Spreading

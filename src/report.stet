@@ -31,8 +31,9 @@ pub data Findings {
 // `borrowed` counts the intervals in which the link's own readings couldn't be spread.
 pub data LikelyLink { link: Link, borrowed: Size, averages: Averages }
 
-// `excess` is how far the invoice is above the likely bill, if that's enough to be worth querying.
-pub data LikelyFindings { bill: Bill, excess: Centavos?, links: List<LikelyLink> }
+// `amount_to_query` is how far the invoice is above the likely bill, if that's enough to be worth
+// querying.
+pub data LikelyFindings { bill: Bill, amount_to_query: Centavos?, links: List<LikelyLink> }
 
 // Whether the text reads as this many units, with exactly so many digits after its point.
 spec fn is_written(text: [u8], units: Int, places: Size) -> Bool {
@@ -133,14 +134,14 @@ fn verdict_line(verdict: Verdict) -> Text {
   }
 }
 
-fn query_line(excess: Centavos?) -> Text {
-  claim if excess is some(amount) {
+fn query_line(amount_to_query: Centavos?) -> Text {
+  claim if amount_to_query is some(amount) {
     result.starts_with("Worth querying: the invoice is {reais(amount)} above the likely bill,")
   } else {
     result.is_empty()
   }
 
-  amount = excess else return ""
+  amount = amount_to_query else return ""
   "Worth querying: the invoice is {reais(amount)} above the likely bill, which is only an estimate.\n"
 }
 
@@ -153,7 +154,7 @@ fn warnings(found: LinkFindings, period: Period) -> Text {
   }
 
   // The highest bill rests on the capacity, so anything that contradicts it goes by the verdict.
-  if measure.outran_capacity(found.blind_spots) {
+  if measure.was_outrun(found.blind_spots) {
     lines.add(
       "Warning: the counters of {port} moved faster than {found.link.capacity_mbps} Mbps. If that isn't its capacity, these bills are wrong.\n"
     )
@@ -282,14 +283,14 @@ pub fn text(
       + bills(findings, likely)
       + "\n"
       + verdict_line(findings.judgment.verdict)
-      + query_line(likely?.excess)
+      + query_line(likely?.amount_to_query)
   )
 
   [
     heading(terms, month, period),
     bills(findings, likely),
     verdict_line(findings.judgment.verdict)
-      + query_line(likely?.excess)
+      + query_line(likely?.amount_to_query)
       + all_warnings(findings, likely, period),
     averages_table(likely) + blind_spots(findings.links, clocks),
     disagreements(findings.links, period, clocks),

@@ -13,7 +13,7 @@ test "a report has the bills, the verdict, and everything that's in doubt" {
   period = terms.period(month)
   found = LinkFindings {
     link: terms.links[0],
-    blind_spots: [BlindSpot { from: period.start + 2s, to: period.start + 5m, doubt: :too_fast }],
+    blind_spots: [BlindSpot { from: period.start + 2s, to: period.start + 5m, doubt: :outrun }],
     unsampled: 1,
     has_sample_above_capacity: false,
     disagreements: [
@@ -92,8 +92,8 @@ test "every link's doubts are reported, however many there are" {
   for doubt in Doubt.all {
     expect printed.count("\nport-{doubt.name} ") == 1
       and printed.count("\ncircuit-{doubt.name} ") == 200
-    expect printed.contains("Warning: the counters of port-{doubt.name} ") == (doubt is :too_fast)
-    expect printed.contains("circuit-{doubt.name} go above 100 Mbps.") == (doubt is not :too_fast)
+    expect printed.contains("Warning: the counters of port-{doubt.name} ") == (doubt is :outrun)
+    expect printed.contains("circuit-{doubt.name} go above 100 Mbps.") == (doubt is not :outrun)
     expect printed.contains(" for circuit-{doubt.name}. ") == (Int(doubt) > 0)
   }
 }

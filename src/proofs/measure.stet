@@ -289,8 +289,8 @@ proof fn exact_interval_is_not_blind(
   }
 }
 
-spec fn is_excess(ordered: [Reading], at: Int, meter: Meter, period: Period) -> Bool {
-  0 < at < ordered.size and outruns(ordered[at - 1], ordered[at], meter, period)
+spec fn shows_outrun_at(ordered: [Reading], at: Int, meter: Meter, period: Period) -> Bool {
+  0 < at < ordered.size and shows_outrun_in_period(ordered[at - 1], ordered[at], meter, period)
 }
 
 proof fn outrun_neighbors_are_consecutive(
@@ -305,14 +305,16 @@ proof fn outrun_neighbors_are_consecutive(
     if is_trusted(readings, reading) { ordered.has(reading) }
   }
 
-  claim (any at in 1..ordered.size { is_excess(ordered, at, meter, period) })
+  claim (any at in 1..ordered.size { shows_outrun_at(ordered, at, meter, period) })
     == any earlier in readings, later in readings {
-      are_neighbors(readings, earlier, later) and outruns(earlier, later, meter, period)
+      are_neighbors(readings, earlier, later)
+        and shows_outrun_in_period(earlier, later, meter, period)
     }
 
   prove every earlier in readings, later in readings {
-    if are_neighbors(readings, earlier, later) and outruns(earlier, later, meter, period) {
-      any at in 1..ordered.size { is_excess(ordered, at, meter, period) }
+    if are_neighbors(readings, earlier, later)
+        and shows_outrun_in_period(earlier, later, meter, period) {
+      any at in 1..ordered.size { shows_outrun_at(ordered, at, meter, period) }
     }
   } by {
     if ordered.find(earlier) is some(i) and ordered.find(later) is some(j) {
