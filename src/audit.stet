@@ -105,7 +105,7 @@ pub fn examine(
   claim if succeeds {
     result.links.size == links.size and every i, found in result.links {
       found.link == links[i].link
-        and found.blind_spots == links[i].ours.blind_spots
+        and found.missing == links[i].ours.missing
         and found.unsampled == links[i].theirs.count(sample => sample is none)
         and found.has_sample_above_capacity == (any sent in links[i].theirs, direction: Direction {
           sent is some(sample) and flow(sample, direction) > found.link.capacity_mbps * 1_000_000
@@ -125,23 +125,21 @@ pub fn examine(
     links.map(evidence => evidence.ours.bounds),
     invoiced,
   ) else {
-    outrun = links.first_where(evidence => measure.was_outrun(evidence.ours.blind_spots))
+    outrun = links.first_where(evidence => measure.was_outrun(evidence.ours.missing))
       else panic("only a link that was outrun has unbounded intervals")
     fail Refusal.unbounded(outrun.link)
   }
 
   prove every evidence in links {
-    measure.is_unmeasured(evidence.ours.blind_spots, period)
-      == not was_ever_measured(evidence, period)
+    measure.is_unmeasured(evidence.ours.missing, period) == not was_ever_measured(evidence, period)
   } by {
     measure.unmeasured_link_was_never_measured(evidence.readings, evidence.link.meter(), period)
   }
 
   // An invoice that's outside the range is wrong whatever an unmeasured link carried.
-  unmeasured =
-    links.first_where(evidence => measure.is_unmeasured(evidence.ours.blind_spots, period))
+  unmeasured = links.first_where(evidence => measure.is_unmeasured(evidence.ours.missing, period))
   if judgment.verdict is :defensible and unmeasured is some(evidence) {
-    fail Refusal.unmeasured(evidence.link, evidence.ours.blind_spots[0].doubt)
+    fail Refusal.unmeasured(evidence.link, evidence.ours.missing[0].doubt)
   }
 
   Findings {
@@ -150,7 +148,7 @@ pub fn examine(
     by_carrier: billing.bill(terms, period, links.map(evidence => billed_traffic(evidence))),
     links: links.map(evidence => LinkFindings {
       link: evidence.link,
-      blind_spots: evidence.ours.blind_spots,
+      missing: evidence.ours.missing,
       unsampled: evidence.theirs.count(sample => sample is none),
       has_sample_above_capacity: has_sample_above_capacity(evidence),
       disagreements: compare.disagreements(evidence.ours.bounds, evidence.theirs, tolerance),
@@ -211,9 +209,9 @@ spec fn may_have_carried(
   meter = evidence.link.meter()
   (measure.explains(total, direction, evidence.readings, meter, period)
       and measure.is_true_rate(rate, total, period, interval))
-    or (measure.is_missing(evidence.readings, meter, period, interval)
+    or (measure.is_wholly_missing(evidence.readings, meter, period, interval)
       and 0 <= rate <= evidence.link.capacity_mbps * 1_000_000)
-    or (measure.is_unbounded(evidence.ours.blind_spots, period, interval)
+    or (measure.is_unbounded(evidence.ours.missing, period, interval)
       and evidence.ours.bounds.low.get(interval) is some(low)
       and 0 <= flow(low, direction) <= rate)
 }
@@ -392,7 +390,7 @@ proof fn possible_rate_is_within_bounds(
     measure.bounds_hold_the_true_rate(
       total, rate, direction, evidence.readings, meter, period, interval,
     )
-  } else if measure.is_missing(evidence.readings, meter, period, interval) {
+  } else if measure.is_wholly_missing(evidence.readings, meter, period, interval) {
     measure.missing_interval_is_idle_to_full(direction, evidence.readings, meter, period, interval)
   }
 }

@@ -191,10 +191,10 @@ fn gather(
   }
 
   measurement = measure.from_readings(readings, link.meter(), period)
-  if measurement.lasting_outrun(period) is some(spot) {
+  if measurement.lasting_outrun(period) is some(stretch) {
     fail Failure {
       exit_code: bad_input,
-      message: "the counters of {link.port} outran {link.capacity_mbps} Mbps from {spot.from} to {spot.to}, so check its capacity_mbps and counter_bits",
+      message: "the counters of {link.port} outran {link.capacity_mbps} Mbps from {stretch.from} to {stretch.to}, so check its capacity_mbps and counter_bits",
     }
   }
 

@@ -12,9 +12,9 @@ import ./peak { Direction, Sample, flow }
 pub data TrafficBounds { low: List<Sample>, high: List<Sample?> }
 
 // A part of the month that the readings say nothing about.
-pub data BlindSpot { from: Moment, to: Moment, doubt: Doubt }
+pub data MissingStretch { from: Moment, to: Moment, doubt: Doubt }
 
-pub data Measurement { bounds: TrafficBounds, blind_spots: List<BlindSpot> }
+pub data Measurement { bounds: TrafficBounds, missing: List<MissingStretch> }
 
 // Half an interval of slack lets a poll be late, but not skipped.
 pub fn max_gap(period: Period) -> Duration {
@@ -26,44 +26,48 @@ pub fn max_gap(period: Period) -> Duration {
 // Returns a stretch in which the counters outran the link for too long to be a glitch. One bad
 // reading only spoils the gap on each side of it. More than that means that the link isn't as the
 // contract describes it, and then its capacity is no bound on the bill.
-pub fn Measurement.lasting_outrun(self, period: Period) -> BlindSpot? {
-  @blind_spots.first_where(
-    spot => spot.doubt is :outrun and spot.to - spot.from > max_gap(period) * 2
+pub fn Measurement.lasting_outrun(self, period: Period) -> MissingStretch? {
+  @missing.first_where(
+    stretch => stretch.doubt is :outrun and stretch.to - stretch.from > max_gap(period) * 2
   )
 }
 
-pub fn was_outrun(spots: [BlindSpot]) -> Bool { spots.any(spot => spot.doubt is :outrun) }
+pub fn was_outrun(stretches: [MissingStretch]) -> Bool {
+  stretches.any(stretch => stretch.doubt is :outrun)
+}
 
-// Whether the blind spots cover the whole month, whatever their reasons.
-pub fn is_unmeasured(spots: [BlindSpot], period: Period) -> Bool {
-  claim if are_in_order(spots) {
+// Whether the missing stretches cover the whole month, whatever their reasons.
+pub fn is_unmeasured(stretches: [MissingStretch], period: Period) -> Bool {
+  claim if are_in_order(stretches) {
     result == every us: Int {
-      if is_in_period(period, us) { is_blind_at(spots, us) }
+      if is_in_period(period, us) { is_missing_at(stretches, us) }
     }
   }
 
   var reached_us = period.start.micros()
-  for spot in spots {
+  for stretch in stretches {
     invariant reached_us >= period.start.micros()
     invariant every us: Int {
-      if period.start.micros() <= us < reached_us { is_blind_at(spots, us) }
+      if period.start.micros() <= us < reached_us { is_missing_at(stretches, us) }
     }
 
-    if spot.from.micros() > reached_us { break }
-    reached_us = max(reached_us, spot.to.micros())
+    if stretch.from.micros() > reached_us { break }
+    reached_us = max(reached_us, stretch.to.micros())
   }
 
-  prove if are_in_order(spots) { not is_blind_at(spots, reached_us) }
+  prove if are_in_order(stretches) { not is_missing_at(stretches, reached_us) }
   reached_us >= period.end().micros()
 }
 
-fn is_any_missing(spots: [BlindSpot], from_us: Int, to_us: Int) -> Bool {
-  proved require are_in_order(spots)
+fn is_any_missing(stretches: [MissingStretch], from_us: Int, to_us: Int) -> Bool {
+  proved require are_in_order(stretches)
 
-  claim result == any spot in spots { spot.from.micros() < to_us and spot.to.micros() > from_us }
+  claim result == any stretch in stretches {
+    stretch.from.micros() < to_us and stretch.to.micros() > from_us
+  }
 
-  next = spots.partition_point(spot => spot.to.micros() <= from_us)
-  next < spots.size and spots[next].from.micros() < to_us
+  next = stretches.partition_point(stretch => stretch.to.micros() <= from_us)
+  next < stretches.size and stretches[next].from.micros() < to_us
 }
 
 // If two readings for the same time differ, neither is trusted.
@@ -113,55 +117,58 @@ fn moment_at(us: Int) -> Moment {
   Moment.checked_from_micros(us) else panic("each time comes from a Moment")
 }
 
-// Adds the part of a blind spot that's within the period, and joins it to one that it continues.
-fn add_blind_spot(
-  edit spots: List<BlindSpot>,
+// Adds the part of a missing stretch that's within the period, and joins it to one that it
+// continues.
+fn add_missing_stretch(
+  edit stretches: List<MissingStretch>,
   period: Period,
   from_us: Int,
   to_us: Int,
   doubt: Doubt,
 ) {
-  proved require are_in_order(spots), every spot in spots { spot.to.micros() <= from_us }
+  proved require are_in_order(stretches),
+    every stretch in stretches { stretch.to.micros() <= from_us }
 
-  claim are_in_order(spots)
-  claim every spot in spots { spot.to.micros() <= max(from_us, to_us) }
+  claim are_in_order(stretches)
+  claim every stretch in stretches { stretch.to.micros() <= max(from_us, to_us) }
   claim every us: Int {
-    is_blind_at(spots, us)
-      == (is_blind_at(old spots, us) or (from_us <= us < to_us and is_in_period(period, us)))
+    is_missing_at(stretches, us)
+      == (is_missing_at(old stretches, us) or (from_us <= us < to_us and is_in_period(period, us)))
   }
 
-  claim has_outrun_stretch(spots)
-    == (has_outrun_stretch(old spots) or (doubt is :outrun and overlaps(period, from_us, to_us)))
+  claim has_outrun_stretch(stretches)
+    == (has_outrun_stretch(old stretches)
+      or (doubt is :outrun and overlaps(period, from_us, to_us)))
 
   from = max(moment_at(from_us), period.start)
   to = min(moment_at(to_us), period.end())
   if from.micros() >= to.micros() { return }
 
-  if edit spots.last() is some(last) and last.to == from and last.doubt == doubt {
+  if edit stretches.last() is some(last) and last.to == from and last.doubt == doubt {
     last.to = to
   } else {
-    spots.push(BlindSpot { from, to, doubt })
+    stretches.push(MissingStretch { from, to, doubt })
   }
 }
 
 // What was measured in each direction, and the time that wasn't.
-data Coverage { downloads: List<Span>, uploads: List<Span>, blind_spots: List<BlindSpot> }
+data Coverage { downloads: List<Span>, uploads: List<Span>, missing: List<MissingStretch> }
 
 fn cover(ordered: [Reading], meter: Meter, period: Period) -> Coverage {
   proved require is_rising(ordered)
 
   claim are_spans(result.downloads, :download, ordered, meter, period, ordered.size)
   claim are_spans(result.uploads, :upload, ordered, meter, period, ordered.size)
-  claim are_in_order(result.blind_spots)
-  claim are_the_gaps(result.blind_spots, result.downloads, period, period.end().micros())
-  claim has_outrun_stretch(result.blind_spots)
+  claim are_in_order(result.missing)
+  claim are_the_missing_time(result.missing, result.downloads, period, period.end().micros())
+  claim has_outrun_stretch(result.missing)
     == any at in 1..ordered.size { shows_outrun_at(ordered, at, meter, period) }
 
-  var downloads = List<Span>(), uploads = List<Span>(), blind_spots = List<BlindSpot>()
+  var downloads = List<Span>(), uploads = List<Span>(), missing = List<MissingStretch>()
   first_us = ordered.first()?.at_us else period.end().micros()
   last_us = ordered.last()?.at_us else period.end().micros()
 
-  add_blind_spot(edit blind_spots, period, period.start.micros(), first_us, :no_readings)
+  add_missing_stretch(edit missing, period, period.start.micros(), first_us, :no_readings)
   spec var reached_us = first_us
   for at in 1..ordered.size {
     invariant are_spans(downloads, :download, ordered, meter, period, at)
@@ -169,8 +176,8 @@ fn cover(ordered: [Reading], meter: Meter, period: Period) -> Coverage {
     invariant every span in downloads { span.to_us <= ordered[at - 1].at_us }
     invariant every span in uploads { span.to_us <= ordered[at - 1].at_us }
     invariant reached_us == (ordered.get(at - 1)?.at_us else last_us)
-    invariant are_the_gaps(blind_spots, downloads, period, reached_us)
-    invariant has_outrun_stretch(blind_spots)
+    invariant are_the_missing_time(missing, downloads, period, reached_us)
+    invariant has_outrun_stretch(missing)
       == any done in 1..at { shows_outrun_at(ordered, done, meter, period) }
 
     from_us = ordered[at - 1].at_us
@@ -181,16 +188,16 @@ fn cover(ordered: [Reading], meter: Meter, period: Period) -> Coverage {
         downloads.push(Span { from_us, to_us, bits: download })
         uploads.push(Span { from_us, to_us, bits: upload })
       }
-      :unknown(doubt) => add_blind_spot(edit blind_spots, period, from_us, to_us, doubt)
+      :unknown(doubt) => add_missing_stretch(edit missing, period, from_us, to_us, doubt)
     }
   }
 
-  add_blind_spot(edit blind_spots, period, last_us, period.end().micros(), :no_readings)
-  Coverage { downloads, uploads, blind_spots }
+  add_missing_stretch(edit missing, period, last_us, period.end().micros(), :no_readings)
+  Coverage { downloads, uploads, missing }
 }
 
 fn traffic_bounds(coverage: Coverage, meter: Meter, period: Period) -> TrafficBounds {
-  proved require are_in_order(coverage.blind_spots)
+  proved require are_in_order(coverage.missing)
 
   claim result.low.size == period.intervals and result.high.size == period.intervals
   claim every i in 0..period.intervals {
@@ -199,10 +206,10 @@ fn traffic_bounds(coverage: Coverage, meter: Meter, period: Period) -> TrafficBo
   }
 
   claim every i in 0..period.intervals {
-    (result.high[i] is none) == is_unbounded(coverage.blind_spots, period, i)
+    (result.high[i] is none) == is_unbounded(coverage.missing, period, i)
   }
 
-  is_outrun = was_outrun(coverage.blind_spots)
+  is_outrun = was_outrun(coverage.missing)
   var low = List<Sample>(), high = List<Sample?>()
   for interval in 0..period.intervals {
     from_us = period.start_of(interval).micros()
@@ -213,7 +220,7 @@ fn traffic_bounds(coverage: Coverage, meter: Meter, period: Period) -> TrafficBo
     low.push(Sample { download: download.low, upload: upload.low })
 
     // A capacity that the counters have outrun is no bound on any time that they missed.
-    if is_outrun and is_any_missing(coverage.blind_spots, from_us, to_us) {
+    if is_outrun and is_any_missing(coverage.missing, from_us, to_us) {
       high.push(none)
     } else {
       high.push(Sample { download: download.high, upload: upload.high })
@@ -227,11 +234,11 @@ fn traffic_bounds(coverage: Coverage, meter: Meter, period: Period) -> TrafficBo
 pub fn from_readings(readings: [Reading], meter: Meter, period: Period) -> Measurement {
   claim result.bounds.low.size == period.intervals and result.bounds.high.size == period.intervals
   claim every i in 0..period.intervals {
-    (result.bounds.high[i] is none) == is_unbounded(result.blind_spots, period, i)
+    (result.bounds.high[i] is none) == is_unbounded(result.missing, period, i)
   }
 
   coverage = cover(in_order(readings), meter, period)
-  Measurement { bounds: traffic_bounds(coverage, meter, period), blind_spots: coverage.blind_spots }
+  Measurement { bounds: traffic_bounds(coverage, meter, period), missing: coverage.missing }
 }
 
 // ## What the bounds guarantee
@@ -317,12 +324,12 @@ spec fn overlaps(period: Period, from_us: Int, to_us: Int) -> Bool {
   max(from_us, period.start.micros()) < min(to_us, period.end().micros())
 }
 
-spec fn has_outrun_stretch(spots: [BlindSpot]) -> Bool {
-  any spot in spots { spot.doubt is :outrun }
+spec fn has_outrun_stretch(stretches: [MissingStretch]) -> Bool {
+  any stretch in stretches { stretch.doubt is :outrun }
 }
 
-pub spec fn is_blind_at(spots: [BlindSpot], us: Int) -> Bool {
-  any spot in spots { spot.from.micros() <= us < spot.to.micros() }
+pub spec fn is_missing_at(stretches: [MissingStretch], us: Int) -> Bool {
+  any stretch in stretches { stretch.from.micros() <= us < stretch.to.micros() }
 }
 
 pub spec fn is_measured_at(readings: [Reading], meter: Meter, period: Period, us: Int) -> Bool {
@@ -338,7 +345,12 @@ pub spec fn was_ever_measured(readings: [Reading], meter: Meter, period: Period)
 }
 
 // Whether nothing was measured at any time in the interval.
-pub spec fn is_missing(readings: [Reading], meter: Meter, period: Period, interval: Size) -> Bool {
+pub spec fn is_wholly_missing(
+  readings: [Reading],
+  meter: Meter,
+  period: Period,
+  interval: Size,
+) -> Bool {
   from_us = period.start_of(interval).micros()
   every earlier in readings, later in readings {
     if measures(readings, earlier, later, meter, period) {
@@ -348,11 +360,11 @@ pub spec fn is_missing(readings: [Reading], meter: Meter, period: Period, interv
 }
 
 // Whether the counters outran the link at some time, and some of this interval is missing.
-pub spec fn is_unbounded(spots: [BlindSpot], period: Period, interval: Int) -> Bool {
+pub spec fn is_unbounded(stretches: [MissingStretch], period: Period, interval: Int) -> Bool {
   from_us = period.start_of(interval).micros()
-  has_outrun_stretch(spots) and any spot in spots {
-    spot.from.micros() < from_us + period.interval_seconds * 1_000_000
-      and spot.to.micros() > from_us
+  has_outrun_stretch(stretches) and any stretch in stretches {
+    stretch.from.micros() < from_us + period.interval_seconds * 1_000_000
+      and stretch.to.micros() > from_us
   }
 }
 
@@ -375,14 +387,14 @@ pub spec fn is_measured_exactly(
   }
 }
 
-pub proof fn blind_spots_are_the_unmeasured_time(
+pub proof fn missing_stretches_are_the_unmeasured_time(
   readings: [Reading],
   meter: Meter,
   period: Period,
   us: Int,
 ) {
   claim if from_readings(readings, meter, period) returns found {
-    is_blind_at(found.blind_spots, us)
+    is_missing_at(found.missing, us)
       == (is_in_period(period, us) and not is_measured_at(readings, meter, period, us))
   }
 
@@ -403,11 +415,9 @@ pub proof fn nothing_is_measured_across_a_move(
   require are_neighbors(readings, earlier, later), counters.spans_move(meter, earlier, later)
   require earlier.at_us <= us < later.at_us, is_in_period(period, us)
 
-  claim if from_readings(readings, meter, period) returns found {
-    is_blind_at(found.blind_spots, us)
-  }
+  claim if from_readings(readings, meter, period) returns found { is_missing_at(found.missing, us) }
 
-  blind_spots_are_the_unmeasured_time(readings, meter, period, us)
+  missing_stretches_are_the_unmeasured_time(readings, meter, period, us)
 }
 
 // However far apart two neighboring readings are, an outrun that they show is found, and no other.
@@ -417,7 +427,7 @@ pub proof fn link_is_outrun_just_when_its_readings_show_it(
   period: Period,
 ) {
   claim if from_readings(readings, meter, period) returns found {
-    was_outrun(found.blind_spots) == any earlier in readings, later in readings {
+    was_outrun(found.missing) == any earlier in readings, later in readings {
       are_neighbors(readings, earlier, later)
         and shows_outrun_in_period(earlier, later, meter, period)
     }
@@ -431,15 +441,15 @@ pub proof fn link_is_outrun_just_when_its_readings_show_it(
 // Any measured time in the month is enough, and none outside it counts.
 pub proof fn unmeasured_link_was_never_measured(readings: [Reading], meter: Meter, period: Period) {
   claim if from_readings(readings, meter, period) returns found {
-    is_unmeasured(found.blind_spots, period) == not was_ever_measured(readings, meter, period)
+    is_unmeasured(found.missing, period) == not was_ever_measured(readings, meter, period)
   }
 
   if from_readings(readings, meter, period) returns found {
     prove every us: Int {
-      is_blind_at(found.blind_spots, us)
+      is_missing_at(found.missing, us)
         == (is_in_period(period, us) and not is_measured_at(readings, meter, period, us))
     } by {
-      blind_spots_are_the_unmeasured_time(readings, meter, period, us)
+      missing_stretches_are_the_unmeasured_time(readings, meter, period, us)
     }
   }
 }
@@ -485,14 +495,14 @@ pub proof fn missing_interval_is_idle_to_full(
   period: Period,
   interval: Size,
 ) {
-  require interval < period.intervals, is_missing(readings, meter, period, interval)
+  require interval < period.intervals, is_wholly_missing(readings, meter, period, interval)
 
   claim if from_readings(readings, meter, period) returns found {
     flow(found.bounds.low[interval], direction) == 0
       and if found.bounds.high[interval] is some(high) {
         flow(high, direction) == meter.capacity * 1_000_000
       } else {
-        was_outrun(found.blind_spots)
+        was_outrun(found.missing)
       }
   }
 
@@ -520,7 +530,7 @@ pub proof fn exact_interval_has_one_rate(
     spans = spans_of(direction, readings, meter, period)
     bounds_are_of_all_spans(direction, readings, meter, period, interval)
     spans_fill(spans, direction, readings, meter, period, interval)
-    exact_interval_is_not_blind(readings, meter, period, interval)
+    exact_interval_misses_nothing(readings, meter, period, interval)
     align.exact_spans_give_the_exact_rate(
       spans,
       meter.capacity,

@@ -14,7 +14,7 @@ fn steady(second: Size) -> Reading {
   }
 }
 
-// Shows each interval's download in Mbps, and then the blind spots in seconds.
+// Shows each interval's download in Mbps, and then the missing stretches in seconds.
 fn summary(readings: [Reading]) -> Text {
   found = from_readings(readings, meter, four_intervals())
   var parts = List.filled_by(4, i => {
@@ -22,8 +22,8 @@ fn summary(readings: [Reading]) -> Text {
     "{found.bounds.low[i].download / 1_000_000}-{high.download / 1_000_000}"
   })
 
-  for spot in found.blind_spots {
-    parts.push("{spot.doubt.name}:{spot.from.seconds()}-{spot.to.seconds()}")
+  for stretch in found.missing {
+    parts.push("{stretch.doubt.name}:{stretch.from.seconds()}-{stretch.to.seconds()}")
   }
 
   parts.join(" ")
@@ -68,14 +68,14 @@ test "one bad reading is a glitch, but counters that keep outrunning the link ar
   period = four_intervals()
   glitch = polled_at([0, 300, 900, 1200]) + [Reading { ..steady(600), out_octets: 1 << 60 }]
   found = from_readings(glitch, Meter { capacity: 100, counter_bits: 64 }, period)
-  expect found.blind_spots
-    == [BlindSpot { from: period.start_of(1), to: period.start_of(3), doubt: :outrun }]
+  expect found.missing
+    == [MissingStretch { from: period.start_of(1), to: period.start_of(3), doubt: :outrun }]
   expect found.lasting_outrun(period) is none
 
   too_slow =
     from_readings(polled_at([0, 300, 600, 900, 1200]), Meter { ..meter, capacity: 10 }, period)
   expect too_slow.lasting_outrun(period)
-    == BlindSpot { from: period.start, to: period.end(), doubt: :outrun }
+    == MissingStretch { from: period.start, to: period.end(), doubt: :outrun }
 }
 
 // What a router and its monitor do in one minute.
@@ -132,7 +132,7 @@ test "the true traffic is always within the bounds" (
 type Poll = steady | lost | restart | leap
 
 // The polls are 150 s apart, from two before the period to two after it.
-test "the blind spots are just the time that isn't measured" (pattern: List<Poll>) {
+test "the missing stretches are just the time that isn't measured" (pattern: List<Poll>) {
   if pattern.is_empty() { return }
   polls = List.filled_by(13, at => pattern[at % pattern.size])
   var readings = List<Reading>(), uptime = 9000, in_octets: u64 = 0
@@ -161,30 +161,30 @@ test "the blind spots are just the time that isn't measured" (pattern: List<Poll
   }
 
   period = four_intervals()
-  var expected = List<BlindSpot>(), from = period.start
+  var expected = List<MissingStretch>(), from = period.start
   for run in doubts[2..10].chunks_by(doubt => doubt) {
     to = from + 150s * run.size
-    if run[0] is some(doubt) { expected.push(BlindSpot { from, to, doubt }) }
+    if run[0] is some(doubt) { expected.push(MissingStretch { from, to, doubt }) }
     from = to
   }
 
   found = from_readings(readings, Meter { ..meter, counter_bits: 64 }, period)
-  expect found.blind_spots == expected
+  expect found.missing == expected
 
   // After a leap, each interval with any such time in it has no upper bound.
   has_leapt = doubts[2..10].any(doubt => doubt is some(:outrun))
   for i, high in found.bounds.high {
-    is_blind = doubts[2 + 2 * i] is not none or doubts[3 + 2 * i] is not none
-    expect (high is none) == (has_leapt and is_blind)
+    misses_some = doubts[2 + 2 * i] is not none or doubts[3 + 2 * i] is not none
+    expect (high is none) == (has_leapt and misses_some)
   }
 }
 
 test "an outrun is lasting once it's longer than three intervals" {
   period = four_intervals()
   (length, doubt) = (each(900s, 900s + 1us), each(Doubt.all))
-  spot = BlindSpot { from: period.start, to: period.start + length, doubt }
-  found = Measurement { bounds: TrafficBounds { low: [], high: [] }, blind_spots: [spot] }
-  expect (found.lasting_outrun(period) == spot) == (length > 900s and doubt is :outrun)
+  stretch = MissingStretch { from: period.start, to: period.start + length, doubt }
+  found = Measurement { bounds: TrafficBounds { low: [], high: [] }, missing: [stretch] }
+  expect (found.lasting_outrun(period) == stretch) == (length > 900s and doubt is :outrun)
 }
 
 // ## Spreading

@@ -7,14 +7,14 @@ import ./averages { Averages }
 import ./billing { Bill, Judgment, Verdict }
 import ./compare { Disagreement }
 import ./contract { Contract, Link, Period }
-import ./measure { BlindSpot }
+import ./measure { MissingStretch }
 import ./peak { Direction, Rate }
 import ./tariff { Centavos }
 
 // `unsampled` counts the intervals that the carrier has no sample for.
 pub data LinkFindings {
   link: Link,
-  blind_spots: List<BlindSpot>,
+  missing: List<MissingStretch>,
   unsampled: Size,
   has_sample_above_capacity: Bool,
   disagreements: List<Disagreement>,
@@ -149,12 +149,12 @@ fn warnings(found: LinkFindings, period: Period) -> Text {
   var lines = ""
   port = printf.replace_control_chars(found.link.port)
   circuit = printf.replace_control_chars(found.link.circuit)
-  if measure.is_unmeasured(found.blind_spots, period) {
+  if measure.is_unmeasured(found.missing, period) {
     lines.add("Warning: nothing was measured on {port} in this month.\n")
   }
 
   // The highest bill rests on the capacity, so anything that contradicts it goes by the verdict.
-  if measure.was_outrun(found.blind_spots) {
+  if measure.was_outrun(found.missing) {
     lines.add(
       "Warning: the counters of {port} moved faster than {found.link.capacity_mbps} Mbps. If that isn't its capacity, these bills are wrong.\n"
     )
@@ -221,19 +221,17 @@ fn averages_table(likely: LikelyFindings?) -> Text {
   "Averages\n" + unicode.format_table(rows, [:left, :left, :right, :right, :right, :right]) + "\n"
 }
 
-fn blind_spots(links: [LinkFindings], clocks: zone.Zone) -> Text {
-  claim before section(_, _, _, listed) {
-    listed.size == links.sum(found => found.blind_spots.size)
-  }
+fn missing_stretches(links: [LinkFindings], clocks: zone.Zone) -> Text {
+  claim before section(_, _, _, listed) { listed.size == links.sum(found => found.missing.size) }
 
   var rows = List<List<Text>>()
   for found in links {
-    for spot in found.blind_spots {
+    for stretch in found.missing {
       rows.push([
         found.link.port,
-        local(clocks, spot.from),
-        local(clocks, spot.to),
-        spot.doubt.text,
+        local(clocks, stretch.from),
+        local(clocks, stretch.to),
+        stretch.doubt.text,
       ])
     }
   }
@@ -292,7 +290,7 @@ pub fn text(
     verdict_line(findings.judgment.verdict)
       + query_line(likely?.amount_to_query)
       + all_warnings(findings, likely, period),
-    averages_table(likely) + blind_spots(findings.links, clocks),
+    averages_table(likely) + missing_stretches(findings.links, clocks),
     disagreements(findings.links, period, clocks),
   ].join("\n")
 }

@@ -13,7 +13,7 @@ test "a report has the bills, the verdict, and everything that's in doubt" {
   period = terms.period(month)
   found = LinkFindings {
     link: terms.links[0],
-    blind_spots: [BlindSpot { from: period.start + 2s, to: period.start + 5m, doubt: :outrun }],
+    missing: [MissingStretch { from: period.start + 2s, to: period.start + 5m, doubt: :outrun }],
     unsampled: 1,
     has_sample_above_capacity: false,
     disagreements: [
@@ -68,7 +68,7 @@ test "every link's doubts are reported, however many there are" {
   period = terms.period(month)
   links = Doubt.all.map(doubt => LinkFindings {
     link: Link { ..terms.links[0], port: "port-{doubt.name}", circuit: "circuit-{doubt.name}" },
-    blind_spots: [BlindSpot { from: period.start, to: period.start + 5m, doubt }],
+    missing: [MissingStretch { from: period.start, to: period.start + 5m, doubt }],
     unsampled: Int(doubt),
     has_sample_above_capacity: true,
     disagreements: List.filled_by(200, interval => Disagreement {
@@ -98,17 +98,17 @@ test "every link's doubts are reported, however many there are" {
   }
 }
 
-test "a link is only called unmeasured if its stretches leave no gap, and that's said first" {
+test "a link is only called unmeasured if its stretches cover the month, and that's said first" {
   link = Link { port: "te0", circuit: "C-1", capacity_mbps: 100, counter_bits: 64 }
   period = Period { start: Moment.epoch(), interval_seconds: 300, intervals: 4, discarded: 0 }
   (head, gap, tail) = (each(0ms, 1us), each(0ms, 1us), each(0ms, 1us))
-  spots: List<BlindSpot> = [
-    BlindSpot { from: period.start + head, to: period.start + 7m, doubt: :restart },
-    BlindSpot { from: period.start + 7m + gap, to: period.end() - tail, doubt: :out_of_step },
+  stretches: List<MissingStretch> = [
+    MissingStretch { from: period.start + head, to: period.start + 7m, doubt: :restart },
+    MissingStretch { from: period.start + 7m + gap, to: period.end() - tail, doubt: :out_of_step },
   ]
   found = LinkFindings {
     link,
-    blind_spots: spots,
+    missing: stretches,
     unsampled: 1,
     has_sample_above_capacity: false,
     disagreements: [],

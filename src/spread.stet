@@ -3,10 +3,10 @@ part of measure
 
 const max_spread_intervals = 4
 
-// The gaps that are spread, with the exact bits that went each way.
-data Gaps { downloads: List<Span>, uploads: List<Span> }
+// A span for each gap that's spread, with the exact bits that went each way.
+data SpreadSpans { downloads: List<Span>, uploads: List<Span> }
 
-fn gaps_to_spread(ordered: [Reading], meter: Meter, period: Period) -> Gaps {
+fn spans_to_spread(ordered: [Reading], meter: Meter, period: Period) -> SpreadSpans {
   proved require is_rising(ordered)
 
   claim are_spread_spans(result.downloads, :download, ordered, meter, period, ordered.size)
@@ -29,10 +29,10 @@ fn gaps_to_spread(ordered: [Reading], meter: Meter, period: Period) -> Gaps {
     }
   }
 
-  Gaps { downloads, uploads }
+  SpreadSpans { downloads, uploads }
 }
 
-fn Gaps.sample(self, period: Period, interval: Size) -> Sample? {
+fn SpreadSpans.sample(self, period: Period, interval: Size) -> Sample? {
   from_us = period.start_of(interval).micros()
   Sample {
     download: try even.rate(@downloads, from_us, period.interval_seconds),
@@ -45,8 +45,8 @@ fn Gaps.sample(self, period: Period, interval: Size) -> Sample? {
 pub fn spread(readings: [Reading], meter: Meter, period: Period) -> List<Sample?> {
   claim result.size == period.intervals
 
-  gaps = gaps_to_spread(in_order(readings), meter, period)
-  List.filled_by(period.intervals, interval => gaps.sample(period, interval))
+  spans = spans_to_spread(in_order(readings), meter, period)
+  List.filled_by(period.intervals, interval => spans.sample(period, interval))
 }
 
 // ## What the likely rates guarantee
@@ -116,8 +116,8 @@ pub proof fn interval_is_spread_if_covered(
   }
 
   if spread(readings, meter, period) returns _ {
-    spread_is_of_all_gaps(:download, readings, meter, period, interval)
-    spread_is_of_all_gaps(:upload, readings, meter, period, interval)
+    spread_is_of_all_spans(:download, readings, meter, period, interval)
+    spread_is_of_all_spans(:upload, readings, meter, period, interval)
     spans_have_the_spread_time(
       spread_spans_of(:download, readings, meter, period),
       :download,
@@ -164,7 +164,7 @@ pub proof fn likely_rate_has_every_part(
       < seconds
   }
 
-  spread_is_of_all_gaps(direction, readings, meter, period, interval)
+  spread_is_of_all_spans(direction, readings, meter, period, interval)
 }
 
 // An interval that overlaps the gap in which a router restarted, or the link moved, takes nothing
@@ -219,7 +219,7 @@ pub proof fn likely_rate_is_within_bounds(
     measured = spans_of(direction, readings, meter, period)
     from_us = period.start_of(interval).micros()
     bounds_are_of_all_spans(direction, readings, meter, period, interval)
-    spread_is_of_all_gaps(direction, readings, meter, period, interval)
+    spread_is_of_all_spans(direction, readings, meter, period, interval)
     covering_spans_include_the_measured(
       spans, measured, direction, readings, meter, period, interval,
     )

@@ -102,16 +102,22 @@ spec fn are_spans(
     }
 }
 
-spec fn are_in_order(spots: [BlindSpot]) -> Bool {
-  (every spot in spots { spot.from.micros() < spot.to.micros() }) and every j in 0..spots.size {
-    every i in 0..j { spots[i].to.micros() <= spots[j].from.micros() }
-  }
+spec fn are_in_order(stretches: [MissingStretch]) -> Bool {
+  (every stretch in stretches { stretch.from.micros() < stretch.to.micros() })
+    and every j in 0..stretches.size {
+      every i in 0..j { stretches[i].to.micros() <= stretches[j].from.micros() }
+    }
 }
 
-// Whether the spots have just the time in the period before `until_us` that no span has.
-spec fn are_the_gaps(spots: [BlindSpot], spans: [Span], period: Period, until_us: Int) -> Bool {
+// Whether the stretches have just the time in the period before `until_us` that no span has.
+spec fn are_the_missing_time(
+  stretches: [MissingStretch],
+  spans: [Span],
+  period: Period,
+  until_us: Int,
+) -> Bool {
   every us: Int {
-    is_blind_at(spots, us)
+    is_missing_at(stretches, us)
       == (is_in_period(period, us)
         and us < until_us
         and not any span in spans { span.from_us <= us < span.to_us })
@@ -270,7 +276,7 @@ proof fn spans_fill(
   claim every us in from_us..to_us { align.is_known_at(spans, us, from_us, to_us) }
 }
 
-proof fn exact_interval_is_not_blind(
+proof fn exact_interval_misses_nothing(
   readings: [Reading],
   meter: Meter,
   period: Period,
@@ -279,12 +285,14 @@ proof fn exact_interval_is_not_blind(
   require from_readings(readings, meter, period) returns _
   require is_measured_exactly(readings, meter, period, interval)
 
-  spec spots = from_readings(readings, meter, period).blind_spots
+  spec stretches = from_readings(readings, meter, period).missing
   spec from_us = period.start_of(interval).micros()
   spec to_us = from_us + period.interval_seconds * 1_000_000
-  claim every spot in spots { spot.from.micros() >= to_us or spot.to.micros() <= from_us } by {
-    us = max(spot.from.micros(), from_us)
-    blind_spots_are_the_unmeasured_time(readings, meter, period, us)
+  claim every stretch in stretches {
+    stretch.from.micros() >= to_us or stretch.to.micros() <= from_us
+  } by {
+    us = max(stretch.from.micros(), from_us)
+    missing_stretches_are_the_unmeasured_time(readings, meter, period, us)
     prove if us < to_us { is_measured_at(readings, meter, period, us) }
   }
 }

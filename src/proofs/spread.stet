@@ -73,12 +73,12 @@ spec fn spread_spans_of(
   period: Period,
 ) -> [Span] {
   match direction {
-    :download => gaps_to_spread(in_order(readings), meter, period).downloads
-    :upload => gaps_to_spread(in_order(readings), meter, period).uploads
+    :download => spans_to_spread(in_order(readings), meter, period).downloads
+    :upload => spans_to_spread(in_order(readings), meter, period).uploads
   }
 }
 
-proof fn spread_is_of_all_gaps(
+proof fn spread_is_of_all_spans(
   direction: Direction,
   readings: [Reading],
   meter: Meter,
