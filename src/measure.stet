@@ -243,6 +243,16 @@ pub fn from_readings(readings: [Reading], meter: Meter, period: Period) -> Measu
 
 // ## What the bounds guarantee
 
+spec fn start_us(period: Period, interval: Int) -> Int { period.start_of(interval).micros() }
+
+spec fn end_us(period: Period, interval: Int) -> Int {
+  start_us(period, interval) + period.interval_seconds * 1_000_000
+}
+
+// Two readings may be one and a half intervals apart. The claims don't take that from `max_gap`, so
+// that a slip there can't change them too.
+spec fn longest_gap_us(period: Period) -> Int { period.interval_seconds * 1_500_000 }
+
 spec fn octets(reading: Reading, direction: Direction) -> Int {
   match direction {
     :download => reading.in_octets
@@ -269,7 +279,7 @@ spec fn measures(
 ) -> Bool {
   opaque
   are_neighbors(readings, earlier, later)
-    and counters.is_measurable(meter, earlier, later, period.interval_seconds * 1_500_000)
+    and counters.is_measurable(meter, earlier, later, longest_gap_us(period))
 }
 
 // Whether two readings show that the link was outrun, in a gap that has some of the month.
@@ -280,7 +290,7 @@ spec fn shows_outrun_in_period(
   period: Period,
 ) -> Bool {
   opaque
-  counters.shows_outrun(meter, earlier, later, period.interval_seconds * 1_500_000)
+  counters.shows_outrun(meter, earlier, later, longest_gap_us(period))
     and overlaps(period, earlier.at_us, later.at_us)
 }
 
@@ -309,10 +319,9 @@ pub spec fn explains(
 
 // Whether this is the history's average rate in the interval, rounded either way.
 pub spec fn is_true_rate(rate: Int, total: fn(Int) -> Int, period: Period, interval: Size) -> Bool {
-  from_us = period.start_of(interval).micros()
   seconds = period.interval_seconds
   (rate - 1) * seconds
-    < total(from_us + seconds * 1_000_000) - total(from_us)
+    < total(end_us(period, interval)) - total(start_us(period, interval))
     < (rate + 1) * seconds
 }
 
@@ -351,20 +360,18 @@ pub spec fn is_wholly_missing(
   period: Period,
   interval: Size,
 ) -> Bool {
-  from_us = period.start_of(interval).micros()
   every earlier in readings, later in readings {
     if measures(readings, earlier, later, meter, period) {
-      later.at_us <= from_us or earlier.at_us >= from_us + period.interval_seconds * 1_000_000
+      later.at_us <= start_us(period, interval) or earlier.at_us >= end_us(period, interval)
     }
   }
 }
 
 // Whether the counters outran the link at some time, and some of this interval is missing.
 pub spec fn is_unbounded(stretches: [MissingStretch], period: Period, interval: Int) -> Bool {
-  from_us = period.start_of(interval).micros()
   has_outrun_stretch(stretches) and any stretch in stretches {
-    stretch.from.micros() < from_us + period.interval_seconds * 1_000_000
-      and stretch.to.micros() > from_us
+    stretch.from.micros() < end_us(period, interval)
+      and stretch.to.micros() > start_us(period, interval)
   }
 }
 
@@ -376,8 +383,8 @@ pub spec fn is_measured_exactly(
   period: Period,
   interval: Size,
 ) -> Bool {
-  from_us = period.start_of(interval).micros()
-  to_us = from_us + period.interval_seconds * 1_000_000
+  from_us = start_us(period, interval)
+  to_us = end_us(period, interval)
   every us in from_us..to_us {
     any earlier in readings, later in readings {
       from_us <= earlier.at_us <= us < later.at_us <= to_us
@@ -480,7 +487,31 @@ pub proof fn bounds_hold_the_true_rate(
       total,
       spans,
       meter.capacity,
-      period.start_of(interval).micros(),
+      start_us(period, interval),
+      period.interval_seconds,
+    )
+  }
+}
+
+pub proof fn bounds_never_cross(
+  direction: Direction,
+  readings: [Reading],
+  meter: Meter,
+  period: Period,
+  interval: Size,
+) {
+  require interval < period.intervals
+
+  claim if from_readings(readings, meter, period) returns found
+      and found.bounds.high[interval] is some(high) {
+    flow(found.bounds.low[interval], direction) <= flow(high, direction)
+  }
+
+  if from_readings(readings, meter, period) returns _ {
+    align.bounds_never_cross(
+      spans_of(direction, readings, meter, period),
+      meter.capacity,
+      start_us(period, interval),
       period.interval_seconds,
     )
   }
@@ -534,7 +565,7 @@ pub proof fn exact_interval_has_one_rate(
     align.exact_spans_give_the_exact_rate(
       spans,
       meter.capacity,
-      period.start_of(interval).micros(),
+      start_us(period, interval),
       period.interval_seconds,
     )
   }

@@ -107,10 +107,9 @@ pub proof fn interval_is_spread_if_covered(
 ) {
   require interval < period.intervals
 
-  spec from_us = period.start_of(interval).micros()
   claim if spread(readings, meter, period) returns found {
     (found[interval] is not none)
-      == every us in from_us..from_us + period.interval_seconds * 1_000_000 {
+      == every us in start_us(period, interval)..end_us(period, interval) {
         is_spread_at(readings, meter, period, us)
       }
   }
@@ -154,12 +153,11 @@ pub proof fn likely_rate_has_every_part(
   require interval < period.intervals, spread(readings, meter, period) returns _
 
   spec spans = spread_spans_of(direction, readings, meter, period)
-  spec from_us = period.start_of(interval).micros()
   spec seconds = period.interval_seconds
   claim are_all_spread_spans(spans, direction, readings, meter, period)
   claim if spread(readings, meter, period)[interval] is some(rates) {
     0
-      <= even.bits_in(spans, from_us, from_us + seconds * 1_000_000)
+      <= even.bits_in(spans, start_us(period, interval), end_us(period, interval))
         - flow(rates, direction) * seconds
       < seconds
   }
@@ -181,9 +179,9 @@ pub proof fn nothing_is_spread_across_a_restart_or_move(
   require are_neighbors(readings, earlier, later)
   require counters.shows_restart(earlier, later) or counters.spans_move(meter, earlier, later)
 
-  spec from_us = period.start_of(interval).micros()
+  spec from_us = start_us(period, interval)
   claim if spread(readings, meter, period) returns found
-      and earlier.at_us < from_us + period.interval_seconds * 1_000_000
+      and earlier.at_us < end_us(period, interval)
       and later.at_us > from_us {
     found[interval] is none
   }
@@ -217,35 +215,16 @@ pub proof fn likely_rate_is_within_bounds(
       and likely[interval] is not none {
     spans = spread_spans_of(direction, readings, meter, period)
     measured = spans_of(direction, readings, meter, period)
-    from_us = period.start_of(interval).micros()
     bounds_are_of_all_spans(direction, readings, meter, period, interval)
     spread_is_of_all_spans(direction, readings, meter, period, interval)
     covering_spans_include_the_measured(
       spans, measured, direction, readings, meter, period, interval,
     )
-    even.rate_is_within_bounds(spans, measured, meter.capacity, from_us, period.interval_seconds)
-  }
-}
-
-pub proof fn bounds_never_cross(
-  direction: Direction,
-  readings: [Reading],
-  meter: Meter,
-  period: Period,
-  interval: Size,
-) {
-  require interval < period.intervals
-
-  claim if from_readings(readings, meter, period) returns found
-      and found.bounds.high[interval] is some(high) {
-    flow(found.bounds.low[interval], direction) <= flow(high, direction)
-  }
-
-  if from_readings(readings, meter, period) returns _ {
-    align.bounds_never_cross(
-      spans_of(direction, readings, meter, period),
+    even.rate_is_within_bounds(
+      spans,
+      measured,
       meter.capacity,
-      period.start_of(interval).micros(),
+      start_us(period, interval),
       period.interval_seconds,
     )
   }

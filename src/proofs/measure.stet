@@ -69,12 +69,7 @@ spec fn is_span_of(
 spec fn is_measured(ordered: [Reading], at: Int, meter: Meter, period: Period) -> Bool {
   opaque
   0 < at < ordered.size
-    and counters.is_measurable(
-      meter,
-      ordered[at - 1],
-      ordered[at],
-      period.interval_seconds * 1_500_000,
-    )
+    and counters.is_measurable(meter, ordered[at - 1], ordered[at], longest_gap_us(period))
 }
 
 // Whether there's a span for each measurable gap between the first `done` readings, and no other.
@@ -133,7 +128,7 @@ spec fn has_bounds(
   period: Period,
   interval: Size,
 ) -> Bool {
-  from_us = period.start_of(interval).micros()
+  from_us = start_us(period, interval)
   align.rate_bounds(spans, meter.capacity, from_us, period.interval_seconds) returns _
     and flow(low, direction)
       == align.rate_bounds(spans, meter.capacity, from_us, period.interval_seconds).low
@@ -271,8 +266,8 @@ proof fn spans_fill(
   require are_all_spans(spans, direction, readings, meter, period),
     is_measured_exactly(readings, meter, period, interval)
 
-  spec from_us = period.start_of(interval).micros()
-  spec to_us = from_us + period.interval_seconds * 1_000_000
+  spec from_us = start_us(period, interval)
+  spec to_us = end_us(period, interval)
   claim every us in from_us..to_us { align.is_known_at(spans, us, from_us, to_us) }
 }
 
@@ -286,8 +281,8 @@ proof fn exact_interval_misses_nothing(
   require is_measured_exactly(readings, meter, period, interval)
 
   spec stretches = from_readings(readings, meter, period).missing
-  spec from_us = period.start_of(interval).micros()
-  spec to_us = from_us + period.interval_seconds * 1_000_000
+  spec from_us = start_us(period, interval)
+  spec to_us = end_us(period, interval)
   claim every stretch in stretches {
     stretch.from.micros() >= to_us or stretch.to.micros() <= from_us
   } by {

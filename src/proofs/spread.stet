@@ -88,7 +88,7 @@ proof fn spread_is_of_all_spans(
   require interval < period.intervals, spread(readings, meter, period) returns _
 
   spec spans = spread_spans_of(direction, readings, meter, period)
-  spec from_us = period.start_of(interval).micros()
+  spec from_us = start_us(period, interval)
   claim are_all_spread_spans(spans, direction, readings, meter, period)
   claim if spread(readings, meter, period)[interval] is some(rates) {
     even.rate(spans, from_us, period.interval_seconds) returns _
@@ -99,7 +99,7 @@ proof fn spread_is_of_all_spans(
       not even.covers(
         spread_spans_of(way, readings, meter, period),
         from_us,
-        from_us + period.interval_seconds * 1_000_000,
+        end_us(period, interval),
       )
     }
   }
@@ -133,8 +133,8 @@ proof fn covering_spans_include_the_measured(
   require are_all_spread_spans(spans, direction, readings, meter, period)
   require are_all_spans(measured, direction, readings, meter, period)
 
-  spec from_us = period.start_of(interval).micros()
-  spec to_us = from_us + period.interval_seconds * 1_000_000
+  spec from_us = start_us(period, interval)
+  spec to_us = end_us(period, interval)
   claim if even.covers(spans, from_us, to_us) { even.includes(spans, measured, from_us, to_us) }
 
   prove every one in measured, other in spans {
