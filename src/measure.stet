@@ -5,6 +5,7 @@ import ./align { Span }
 import ./contract { Period }
 import ./counters { Doubt, Meter, Reading }
 import ./even
+import ./neighbors { are_neighbors, in_order, is_rising }
 import ./peak { Direction, Sample, flow }
 
 // The least and the most that can have been carried in each interval. The most is none if the
@@ -70,49 +71,6 @@ fn is_any_missing(stretches: [MissingStretch], from_us: Int, to_us: Int) -> Bool
   next < stretches.size and stretches[next].from.micros() < to_us
 }
 
-// If two readings for the same time differ, neither is trusted.
-spec fn is_trusted(readings: [Reading], reading: Reading) -> Bool {
-  readings.has(reading)
-    and every other in readings { other.at_us != reading.at_us or other == reading }
-}
-
-spec fn is_rising(readings: [Reading]) -> Bool {
-  every j in 0..readings.size {
-    every i in 0..j { readings[i].at_us < readings[j].at_us }
-  }
-}
-
-// Keeps each trusted reading once, in order.
-fn in_order(readings: [Reading]) -> List<Reading> {
-  claim is_rising(result)
-  claim every reading in result { is_trusted(readings, reading) }
-  claim every reading in readings {
-    if is_trusted(readings, reading) { result.has(reading) }
-  }
-
-  sorted = readings.sorted_by(reading => reading.at_us)
-  runs = sorted.chunks_by(reading => reading.at_us)
-  proof runs_part_the_times(sorted)
-  proof agreed_readings_rise(runs)
-  prove every run in runs {
-    every reading in run { readings.has(reading) }
-  }
-
-  prove every reading in readings { sorted.has(reading) }
-  prove every run in runs {
-    every other in readings {
-      if other.at_us == run[0].at_us { run.has(other) }
-    }
-  }
-
-  runs.filter_map(same_time => agreed(same_time))
-}
-
-fn agreed(same_time: [Reading]) -> Reading? {
-  first = try same_time.first()
-  if same_time.all(reading => reading == first) { first } else { none }
-}
-
 fn moment_at(us: Int) -> Moment {
   Moment.checked_from_micros(us) else panic("each time comes from a Moment")
 }
@@ -157,8 +115,8 @@ data Coverage { downloads: List<Span>, uploads: List<Span>, missing: List<Missin
 fn cover(ordered: [Reading], meter: Meter, period: Period) -> Coverage {
   proved require is_rising(ordered)
 
-  claim are_spans(result.downloads, :download, ordered, meter, period, ordered.size)
-  claim are_spans(result.uploads, :upload, ordered, meter, period, ordered.size)
+  claim are_spans(result.downloads, :measuring, :download, ordered, meter, period, ordered.size)
+  claim are_spans(result.uploads, :measuring, :upload, ordered, meter, period, ordered.size)
   claim are_in_order(result.missing)
   claim are_the_missing_time(result.missing, result.downloads, period, period.end().micros())
   claim has_outrun_stretch(result.missing)
@@ -171,8 +129,8 @@ fn cover(ordered: [Reading], meter: Meter, period: Period) -> Coverage {
   add_missing_stretch(edit missing, period, period.start.micros(), first_us, :no_readings)
   spec var reached_us = first_us
   for at in 1..ordered.size {
-    invariant are_spans(downloads, :download, ordered, meter, period, at)
-    invariant are_spans(uploads, :upload, ordered, meter, period, at)
+    invariant are_spans(downloads, :measuring, :download, ordered, meter, period, at)
+    invariant are_spans(uploads, :measuring, :upload, ordered, meter, period, at)
     invariant every span in downloads { span.to_us <= ordered[at - 1].at_us }
     invariant every span in uploads { span.to_us <= ordered[at - 1].at_us }
     invariant reached_us == (ordered.get(at - 1)?.at_us else last_us)
@@ -258,15 +216,6 @@ spec fn octets(reading: Reading, direction: Direction) -> Int {
     :download => reading.in_octets
     :upload => reading.out_octets
   }
-}
-
-spec fn are_neighbors(readings: [Reading], earlier: Reading, later: Reading) -> Bool {
-  is_trusted(readings, earlier)
-    and is_trusted(readings, later)
-    and earlier.at_us < later.at_us
-    and every other in readings {
-      if is_trusted(readings, other) { not (earlier.at_us < other.at_us < later.at_us) }
-    }
 }
 
 // Whether these two of the readings measure the traffic between them.
@@ -440,9 +389,7 @@ pub proof fn link_is_outrun_just_when_its_readings_show_it(
     }
   }
 
-  if from_readings(readings, meter, period) returns _ {
-    outrun_neighbors_are_consecutive(readings, in_order(readings), meter, period)
-  }
+  if from_readings(readings, meter, period) returns _ { neighbors.are_consecutive(readings) }
 }
 
 // Any measured time in the month is enough, and none outside it counts.

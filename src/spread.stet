@@ -9,14 +9,16 @@ data SpreadSpans { downloads: List<Span>, uploads: List<Span> }
 fn spans_to_spread(ordered: [Reading], meter: Meter, period: Period) -> SpreadSpans {
   proved require is_rising(ordered)
 
-  claim are_spread_spans(result.downloads, :download, ordered, meter, period, ordered.size)
-  claim are_spread_spans(result.uploads, :upload, ordered, meter, period, ordered.size)
+  claim are_spans(result.downloads, :spreading, :download, ordered, meter, period, ordered.size)
+  claim are_spans(result.uploads, :spreading, :upload, ordered, meter, period, ordered.size)
+  claim are_exact(result.downloads) and are_exact(result.uploads)
 
   longest_us = max_spread_intervals * period.interval_seconds * 1_000_000
   var downloads = List<Span>(), uploads = List<Span>()
   for at in 1..ordered.size {
-    invariant are_spread_spans(downloads, :download, ordered, meter, period, at)
-    invariant are_spread_spans(uploads, :upload, ordered, meter, period, at)
+    invariant are_spans(downloads, :spreading, :download, ordered, meter, period, at)
+    invariant are_spans(uploads, :spreading, :upload, ordered, meter, period, at)
+    invariant are_exact(downloads) and are_exact(uploads)
     invariant every span in downloads { span.to_us <= ordered[at - 1].at_us }
     invariant every span in uploads { span.to_us <= ordered[at - 1].at_us }
 
@@ -70,32 +72,11 @@ spec fn spreads(
   are_neighbors(readings, earlier, later) and is_spreadable(earlier, later, meter, period)
 }
 
-// Whether there's a span for each gap that's spread, with just what its counter moved, and no
-// other.
-spec fn are_all_spread_spans(
-  spans: [Span],
-  direction: Direction,
-  readings: [Reading],
-  meter: Meter,
-  period: Period,
-) -> Bool {
-  align.are_sound(spans, meter.capacity)
-    and even.are_in_order(spans)
-    and (every span in spans {
-      span.bits.low == span.bits.high and any earlier in readings {
-        any later in readings {
-          spreads(readings, earlier, later, meter, period)
-            and is_span_of(span, earlier, later, meter, direction)
-        }
-      }
-    })
-    and every earlier in readings {
-      every later in readings {
-        if spreads(readings, earlier, later, meter, period) {
-          any span in spans { is_span_of(span, earlier, later, meter, direction) }
-        }
-      }
-    }
+// Whether each span has some time, and just what its counter moved in it.
+spec fn are_exact(spans: [Span]) -> Bool {
+  every span in spans {
+    span.from_us < span.to_us and span.bits.low == span.bits.high
+  }
 }
 
 // An interval has likely rates just when spread gaps cover all of it.
@@ -154,7 +135,9 @@ pub proof fn likely_rate_has_every_part(
 
   spec spans = spread_spans_of(direction, readings, meter, period)
   spec seconds = period.interval_seconds
-  claim are_all_spread_spans(spans, direction, readings, meter, period)
+  claim are_all_spans(spans, :spreading, direction, readings, meter, period)
+    and are_exact(spans)
+    and even.are_in_order(spans)
   claim if spread(readings, meter, period)[interval] is some(rates) {
     0
       <= even.bits_in(spans, start_us(period, interval), end_us(period, interval))

@@ -1,53 +1,5 @@
 part of measure
 
-// Whether each run is of one time, which is later than those of the runs before it.
-spec fn are_runs(runs: [List<Reading>]) -> Bool {
-  (every run in runs {
-    run.size > 0 and every reading in run { reading.at_us == run[0].at_us }
-  })
-    and every j in 0..runs.size {
-      every i in 0..j { runs[i][0].at_us < runs[j][0].at_us }
-    }
-}
-
-proof fn runs_part_the_times(sorted: [Reading]) {
-  require every j in 0..sorted.size {
-    every i in 0..j { sorted[i].at_us <= sorted[j].at_us }
-  }
-
-  decreases sorted.size
-
-  spec runs = sorted.chunks_by(reading => reading.at_us)
-  claim are_runs(runs)
-  claim every run in runs {
-    every reading in run { sorted.has(reading) }
-  }
-
-  claim every reading in sorted {
-    any run in runs { run.has(reading) }
-  }
-
-  if sorted.size > 0 {
-    end = runs[0].size
-    rest = sorted[end..]
-    later = rest.chunks_by(reading => reading.at_us)
-    prove identical(runs, [sorted[..end]] + later)
-    runs_part_the_times(rest)
-  }
-}
-
-proof fn agreed_readings_rise(runs: [List<Reading>]) {
-  require are_runs(runs)
-  require every run in runs { agreed(run) returns _ }
-
-  claim is_rising(runs.filter_map(same_time => agreed(same_time)))
-
-  if runs.last() is some(last) {
-    rest = runs[..runs.size - 1]
-    agreed_readings_rise(rest)
-  }
-}
-
 spec fn is_span_of(
   span: Span,
   earlier: Reading,
@@ -66,15 +18,27 @@ spec fn is_span_of(
     )
 }
 
-spec fn is_measured(ordered: [Reading], at: Int, meter: Meter, period: Period) -> Bool {
+// The bounds use the gaps that are measured, and the likely rates those that are spread.
+type Purpose = measuring | spreading
+
+spec fn suits(
+  purpose: Purpose,
+  earlier: Reading,
+  later: Reading,
+  meter: Meter,
+  period: Period,
+) -> Bool {
   opaque
-  0 < at < ordered.size
-    and counters.is_measurable(meter, ordered[at - 1], ordered[at], longest_gap_us(period))
+  match purpose {
+    :measuring => counters.is_measurable(meter, earlier, later, longest_gap_us(period))
+    :spreading => is_spreadable(earlier, later, meter, period)
+  }
 }
 
-// Whether there's a span for each measurable gap between the first `done` readings, and no other.
+// Whether there's a span for each suitable gap between the first `done` readings, and no other.
 spec fn are_spans(
   spans: [Span],
+  purpose: Purpose,
   direction: Direction,
   ordered: [Reading],
   meter: Meter,
@@ -84,17 +48,65 @@ spec fn are_spans(
   align.are_sound(spans, meter.capacity)
     and (every span in spans {
       any at in 1..ordered.size {
-        is_measured(ordered, at, meter, period)
+        suits(purpose, ordered[at - 1], ordered[at], meter, period)
           and is_span_of(span, ordered[at - 1], ordered[at], meter, direction)
       }
     })
     and every at in 1..min(done, ordered.size) {
-      if is_measured(ordered, at, meter, period) {
+      if suits(purpose, ordered[at - 1], ordered[at], meter, period) {
         any span in spans {
           is_span_of(span, ordered[at - 1], ordered[at], meter, direction)
         }
       }
     }
+}
+
+// This says the same of all the gaps, for readings in any order.
+spec fn are_all_spans(
+  spans: [Span],
+  purpose: Purpose,
+  direction: Direction,
+  readings: [Reading],
+  meter: Meter,
+  period: Period,
+) -> Bool {
+  align.are_sound(spans, meter.capacity)
+    and (every span in spans {
+      any earlier in readings, later in readings {
+        are_neighbors(readings, earlier, later)
+          and suits(purpose, earlier, later, meter, period)
+          and is_span_of(span, earlier, later, meter, direction)
+      }
+    })
+    and every earlier in readings, later in readings {
+      if are_neighbors(readings, earlier, later) and suits(purpose, earlier, later, meter, period) {
+        any span in spans { is_span_of(span, earlier, later, meter, direction) }
+      }
+    }
+}
+
+proof fn ordered_spans_are_all_spans(
+  spans: [Span],
+  purpose: Purpose,
+  direction: Direction,
+  readings: [Reading],
+  meter: Meter,
+  period: Period,
+) {
+  require in_order(readings) returns _
+  require are_spans(
+    spans,
+    purpose,
+    direction,
+    in_order(readings),
+    meter,
+    period,
+    in_order(readings).size,
+  )
+
+  claim are_all_spans(spans, purpose, direction, readings, meter, period)
+
+  neighbors.are_consecutive(readings)
 }
 
 spec fn are_in_order(stretches: [MissingStretch]) -> Bool {
@@ -138,65 +150,6 @@ spec fn has_bounds(
     }
 }
 
-// Whether there's a span for each two readings that measure something, and no other.
-spec fn are_all_spans(
-  spans: [Span],
-  direction: Direction,
-  readings: [Reading],
-  meter: Meter,
-  period: Period,
-) -> Bool {
-  align.are_sound(spans, meter.capacity)
-    and (every span in spans {
-      any earlier in readings {
-        any later in readings {
-          measures(readings, earlier, later, meter, period)
-            and is_span_of(span, earlier, later, meter, direction)
-        }
-      }
-    })
-    and every earlier in readings {
-      every later in readings {
-        if measures(readings, earlier, later, meter, period) {
-          any span in spans { is_span_of(span, earlier, later, meter, direction) }
-        }
-      }
-    }
-}
-
-proof fn neighbors_are_consecutive(
-  spans: [Span],
-  direction: Direction,
-  readings: [Reading],
-  ordered: [Reading],
-  meter: Meter,
-  period: Period,
-) {
-  require is_rising(ordered)
-  require every reading in ordered { is_trusted(readings, reading) }
-  require every reading in readings {
-    if is_trusted(readings, reading) { ordered.has(reading) }
-  }
-
-  require are_spans(spans, direction, ordered, meter, period, ordered.size)
-
-  claim are_all_spans(spans, direction, readings, meter, period)
-
-  prove every at in 1..ordered.size { are_neighbors(readings, ordered[at - 1], ordered[at]) }
-
-  prove every earlier in readings {
-    every later in readings {
-      if measures(readings, earlier, later, meter, period) {
-        any span in spans { is_span_of(span, earlier, later, meter, direction) }
-      }
-    }
-  } by {
-    if ordered.find(earlier) is some(i) and ordered.find(later) is some(j) {
-      prove is_trusted(readings, ordered[i + 1])
-    }
-  }
-}
-
 spec fn spans_of(
   direction: Direction,
   readings: [Reading],
@@ -220,7 +173,7 @@ proof fn bounds_are_of_all_spans(
 
   spec spans = spans_of(direction, readings, meter, period)
   spec found = from_readings(readings, meter, period).bounds
-  claim are_all_spans(spans, direction, readings, meter, period)
+  claim are_all_spans(spans, :measuring, direction, readings, meter, period)
   claim has_bounds(
     found.low[interval],
     found.high[interval],
@@ -231,7 +184,7 @@ proof fn bounds_are_of_all_spans(
     interval,
   )
 
-  neighbors_are_consecutive(spans, direction, readings, in_order(readings), meter, period)
+  ordered_spans_are_all_spans(spans, :measuring, direction, readings, meter, period)
 }
 
 proof fn spans_fit(
@@ -242,7 +195,7 @@ proof fn spans_fit(
   meter: Meter,
   period: Period,
 ) {
-  require are_all_spans(spans, direction, readings, meter, period),
+  require are_all_spans(spans, :measuring, direction, readings, meter, period),
     explains(total, direction, readings, meter, period)
 
   claim align.fits(total, spans)
@@ -263,7 +216,7 @@ proof fn spans_fill(
   period: Period,
   interval: Size,
 ) {
-  require are_all_spans(spans, direction, readings, meter, period),
+  require are_all_spans(spans, :measuring, direction, readings, meter, period),
     is_measured_exactly(readings, meter, period, interval)
 
   spec from_us = start_us(period, interval)
@@ -294,34 +247,4 @@ proof fn exact_interval_misses_nothing(
 
 spec fn shows_outrun_at(ordered: [Reading], at: Int, meter: Meter, period: Period) -> Bool {
   0 < at < ordered.size and shows_outrun_in_period(ordered[at - 1], ordered[at], meter, period)
-}
-
-proof fn outrun_neighbors_are_consecutive(
-  readings: [Reading],
-  ordered: [Reading],
-  meter: Meter,
-  period: Period,
-) {
-  require is_rising(ordered)
-  require every reading in ordered { is_trusted(readings, reading) }
-  require every reading in readings {
-    if is_trusted(readings, reading) { ordered.has(reading) }
-  }
-
-  claim (any at in 1..ordered.size { shows_outrun_at(ordered, at, meter, period) })
-    == any earlier in readings, later in readings {
-      are_neighbors(readings, earlier, later)
-        and shows_outrun_in_period(earlier, later, meter, period)
-    }
-
-  prove every earlier in readings, later in readings {
-    if are_neighbors(readings, earlier, later)
-        and shows_outrun_in_period(earlier, later, meter, period) {
-      any at in 1..ordered.size { shows_outrun_at(ordered, at, meter, period) }
-    }
-  } by {
-    if ordered.find(earlier) is some(i) and ordered.find(later) is some(j) {
-      prove is_trusted(readings, ordered[i + 1])
-    }
-  }
 }

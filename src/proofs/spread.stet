@@ -1,71 +1,5 @@
 part of measure
 
-spec fn is_spread(ordered: [Reading], at: Int, meter: Meter, period: Period) -> Bool {
-  opaque
-  0 < at < ordered.size and is_spreadable(ordered[at - 1], ordered[at], meter, period)
-}
-
-// Whether there's a span for each spread gap between the first `done` readings, and no other.
-spec fn are_spread_spans(
-  spans: [Span],
-  direction: Direction,
-  ordered: [Reading],
-  meter: Meter,
-  period: Period,
-  done: Int,
-) -> Bool {
-  align.are_sound(spans, meter.capacity)
-    and (every span in spans {
-      span.from_us < span.to_us and span.bits.low == span.bits.high
-    })
-    and (every span in spans {
-      any at in 1..ordered.size {
-        is_spread(ordered, at, meter, period)
-          and is_span_of(span, ordered[at - 1], ordered[at], meter, direction)
-      }
-    })
-    and every at in 1..min(done, ordered.size) {
-      if is_spread(ordered, at, meter, period) {
-        any span in spans {
-          is_span_of(span, ordered[at - 1], ordered[at], meter, direction)
-        }
-      }
-    }
-}
-
-proof fn spread_neighbors_are_consecutive(
-  spans: [Span],
-  direction: Direction,
-  readings: [Reading],
-  ordered: [Reading],
-  meter: Meter,
-  period: Period,
-) {
-  require is_rising(ordered)
-  require every reading in ordered { is_trusted(readings, reading) }
-  require every reading in readings {
-    if is_trusted(readings, reading) { ordered.has(reading) }
-  }
-
-  require are_spread_spans(spans, direction, ordered, meter, period, ordered.size)
-
-  claim are_all_spread_spans(spans, direction, readings, meter, period)
-
-  prove every at in 1..ordered.size { are_neighbors(readings, ordered[at - 1], ordered[at]) }
-
-  prove every earlier in readings {
-    every later in readings {
-      if spreads(readings, earlier, later, meter, period) {
-        any span in spans { is_span_of(span, earlier, later, meter, direction) }
-      }
-    }
-  } by {
-    if ordered.find(earlier) is some(i) and ordered.find(later) is some(j) {
-      prove is_trusted(readings, ordered[i + 1])
-    }
-  }
-}
-
 spec fn spread_spans_of(
   direction: Direction,
   readings: [Reading],
@@ -89,7 +23,9 @@ proof fn spread_is_of_all_spans(
 
   spec spans = spread_spans_of(direction, readings, meter, period)
   spec from_us = start_us(period, interval)
-  claim are_all_spread_spans(spans, direction, readings, meter, period)
+  claim are_all_spans(spans, :spreading, direction, readings, meter, period)
+    and are_exact(spans)
+    and even.are_in_order(spans)
   claim if spread(readings, meter, period)[interval] is some(rates) {
     even.rate(spans, from_us, period.interval_seconds) returns _
       and even.rate(spans, from_us, period.interval_seconds) is some(rate)
@@ -104,7 +40,7 @@ proof fn spread_is_of_all_spans(
     }
   }
 
-  spread_neighbors_are_consecutive(spans, direction, readings, in_order(readings), meter, period)
+  ordered_spans_are_all_spans(spans, :spreading, direction, readings, meter, period)
 }
 
 proof fn spans_have_the_spread_time(
@@ -114,7 +50,7 @@ proof fn spans_have_the_spread_time(
   meter: Meter,
   period: Period,
 ) {
-  require are_all_spread_spans(spans, direction, readings, meter, period)
+  require are_all_spans(spans, :spreading, direction, readings, meter, period)
 
   claim every us: Int {
     even.is_spanned(spans, us) == is_spread_at(readings, meter, period, us)
@@ -130,8 +66,8 @@ proof fn covering_spans_include_the_measured(
   period: Period,
   interval: Size,
 ) {
-  require are_all_spread_spans(spans, direction, readings, meter, period)
-  require are_all_spans(measured, direction, readings, meter, period)
+  require are_all_spans(spans, :spreading, direction, readings, meter, period)
+  require are_all_spans(measured, :measuring, direction, readings, meter, period)
 
   spec from_us = start_us(period, interval)
   spec to_us = end_us(period, interval)
