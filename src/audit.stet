@@ -3,7 +3,8 @@ import ./averages
 import ./billing
 import ./compare
 import ./contract { Contract, Link, Percent, Period }
-import ./counters { Doubt, Reading }
+import ./counters { Reading }
+import ./failure { Failure }
 import ./likely
 import ./measure { Measurement }
 import ./peak { Direction, Sample, flow }
@@ -18,6 +19,37 @@ pub data Evidence {
   ours: Measurement,
   theirs: List<Sample?>,
   spread: List<Sample?>? = none,
+}
+
+// Measures a link, unless its readings show that it isn't as the contract describes it.
+pub fn Evidence.of(
+  link: Link,
+  readings: [Reading],
+  take theirs: List<Sample?>,
+  period: Period,
+) -> Evidence {
+  claim if succeeds {
+    result.link == link
+      and identical(result.readings, readings)
+      and identical(result.theirs, old theirs)
+      and is_from_its_readings(result, period)
+  }
+
+  // Nothing is judged by readings that the contract's counters couldn't have shown.
+  claim if succeeds {
+    every reading in readings {
+      max(reading.in_octets, reading.out_octets) < 1 << link.counter_bits
+    }
+  }
+
+  // Cutting a reading down to the counter's width could hide any amount of traffic.
+  if not readings.all(reading => link.meter().can_show(reading)) {
+    fail Failure.counters_too_wide(link)
+  }
+
+  ours = measure.from_readings(readings, link.meter(), period)
+  if ours.lasting_outrun(period) is some(stretch) { fail Failure.lasting_outrun(link, stretch) }
+  Evidence { link, readings: proof_only(readings), ours, theirs }
 }
 
 pub spec fn is_from_its_readings(evidence: Evidence, period: Period) -> Bool {
@@ -62,11 +94,7 @@ fn has_sample_above_capacity(evidence: Evidence) -> Bool {
   evidence.theirs.any(sent => sent is some(sample) and max(sample.download, sample.upload) > limit)
 }
 
-// Why there's no verdict. Each case has the contract's first link that's at fault.
-pub type Refusal =
-  | unbounded(Link)          // it was outrun, and too many intervals have no upper bound
-  | unmeasured(Link, Doubt)  // the invoice is in range, but that was never checked on this link
-
+// A refusal names the contract's first link that's at fault.
 pub fn examine(
   terms: Contract,
   period: Period,
@@ -127,7 +155,7 @@ pub fn examine(
   ) else {
     outrun = links.first_where(evidence => measure.was_outrun(evidence.ours.missing))
       else panic("only a link that was outrun has unbounded intervals")
-    fail Refusal.unbounded(outrun.link)
+    fail Failure.unbounded(outrun.link)
   }
 
   prove every evidence in links {
@@ -139,7 +167,7 @@ pub fn examine(
   // An invoice that's outside the range is wrong whatever an unmeasured link carried.
   unmeasured = links.first_where(evidence => measure.is_unmeasured(evidence.ours.missing, period))
   if judgment.verdict is :defensible and unmeasured is some(evidence) {
-    fail Refusal.unmeasured(evidence.link, evidence.ours.missing[0].doubt)
+    fail Failure.unmeasured(evidence.link, evidence.ours.missing[0].doubt)
   }
 
   Findings {

@@ -15,6 +15,7 @@ import ./carrier { Carrier }
 import ./contract { Contract, Link, Percent, Period }
 import ./counters { Reading }
 import ./download
+import ./failure { Failure }
 import ./measure
 import ./monitor { Monitor }
 import ./peak { Sample }
@@ -36,14 +37,7 @@ Options is cli.Cli {
 }
 
 const overcharged: u8 = 1
-const bad_input: FailureCode = 2
-const unfinished: FailureCode = 3
 const worth_querying: u8 = 4
-
-// A failure's exit code never passes for a verdict.
-type FailureCode = u8 where it == 2 or it == 3
-
-data Failure { exit_code: FailureCode, message: LogLine }
 
 const max_links_at_once = 4
 
@@ -73,12 +67,7 @@ fn connect() -> (Monitor, Carrier) {
 }
 
 fn port_readings(ours: Monitor, port: Str, from: Moment, to: Moment) -> List<Reading> {
-  ours.readings(port, from, to) catch e {
-    fail Failure {
-      exit_code: unfinished,
-      message: "can't get the monitor's readings for {port}: {e}",
-    }
-  }
+  ours.readings(port, from, to) catch e { fail Failure.no_readings(port, "{e}") }
 }
 
 // If all of the time is on one side of a move, the other port has no day to be asked for.
@@ -176,41 +165,15 @@ fn gather(
   margin = measure.max_gap(period)
   readings = link_readings(ours, link, period.start - margin, period.end() + margin)
   samples = theirs.samples(link.circuit, period) catch e {
-    fail Failure {
-      exit_code: unfinished,
-      message: "can't get the carrier's samples for {link.circuit}: {e}",
-    }
+    fail Failure.no_samples(link.circuit, "{e}")
   }
 
-  // Cutting a reading down to the counter's width could hide any amount of traffic.
-  if not readings.all(reading => link.meter().can_show(reading)) {
-    fail Failure {
-      exit_code: bad_input,
-      message: "the counters of {link.port} have more than {link.counter_bits} bits, so check its capacity_mbps and counter_bits",
-    }
+  var evidence = audit.Evidence.of(link, readings, samples, period)
+  if should_spread {
+    evidence.spread = measure.spread(readings, link.meter(), period)
   }
 
-  measurement = measure.from_readings(readings, link.meter(), period)
-  if measurement.lasting_outrun(period) is some(stretch) {
-    fail Failure {
-      exit_code: bad_input,
-      message: "the counters of {link.port} outran {link.capacity_mbps} Mbps from {stretch.from} to {stretch.to}, so check its capacity_mbps and counter_bits",
-    }
-  }
-
-  spread: List<Sample?>? = if should_spread {
-    measure.spread(readings, link.meter(), period)
-  } else {
-    none
-  }
-
-  audit.Evidence {
-    link,
-    readings: proof_only(readings),
-    ours: measurement,
-    theirs: samples,
-    spread,
-  }
+  evidence
 }
 
 fn gather_all(
@@ -242,19 +205,6 @@ fn gather_all(
     max_tasks: max_links_at_once,
     link => gather(ours, theirs, link, period, should_spread),
   )
-}
-
-fn explained(refusal: audit.Refusal) -> Failure {
-  match refusal {
-    :unbounded(link) => Failure {
-      exit_code: bad_input,
-      message: "the counters of {link.port} outran {link.capacity_mbps} Mbps, and more intervals have no upper bound than are discarded, so check its capacity_mbps and counter_bits",
-    }
-    :unmeasured(link, doubt) => Failure {
-      exit_code: unfinished,
-      message: "nothing was measured on {link.port} in this month ({system.unquoted_line(doubt.text)}), so the invoice can't be checked",
-    }
-  }
 }
 
 // Returns the exit code.
@@ -326,30 +276,24 @@ fn run(options: Options) -> u8 {
   }
 
   terms = settings.json_file<Contract>(options.contract.path()) catch e {
-    fail Failure { exit_code: bad_input, message: "{e}" }
+    fail Failure.bad_setup("{e}")
   }
 
   (clocks, period) = (terms.zone(), terms.period(options.month)) catch problem {
-    fail Failure { exit_code: bad_input, message: "{system.unquoted_line(problem.message)}" }
+    fail Failure.bad_setup("{system.unquoted_line(problem.message)}")
   }
 
-  (ours, theirs) = connect() catch e { fail Failure { exit_code: bad_input, message: "{e}" } }
+  (ours, theirs) = connect() catch e { fail Failure.bad_setup("{e}") }
 
   invoiced = theirs.invoiced(terms.account, options.month) catch e {
-    fail Failure {
-      exit_code: unfinished,
-      message: "can't get the invoice for {options.month}: {e}",
-    }
+    fail Failure.no_invoice(options.month, "{e}")
   }
 
   evidence = gather_all(ours, theirs, terms, period, should_spread: options.estimate is not none)
-  findings = audit.examine(terms, period, evidence, invoiced, options.tolerance) catch refusal {
-    fail explained(refusal)
-  }
-
+  findings = audit.examine(terms, period, evidence, invoiced, options.tolerance)
   likely = options.estimate.map(margin => audit.estimate(terms, period, evidence, invoiced, margin))
   io.write_stdout(report.text(terms, options.month, period, clocks, findings, likely)) catch e {
-    fail Failure { exit_code: unfinished, message: "the report is incomplete: {e}" }
+    fail Failure.unwritten_report(e)
   }
 
   if findings.judgment.verdict is :overcharged(_) { return overcharged }
@@ -363,5 +307,7 @@ fn main() -> u8 {
   claim if result == 1 { run returned 1 }
 
   options = cli.read<Options>("billcheck") catch e { return cli.report(e) }
-  run(options) catch failure { io.report(failure.exit_code, "billcheck: {failure.message}") }
+  run(options) catch failure {
+    io.report(failure.exit_code(), "billcheck: {failure.message()}")
+  }
 }
