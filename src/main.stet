@@ -7,18 +7,15 @@ import error
 import io
 import settings
 import system
-import tasks
 import time
 import web
 import ./audit
 import ./carrier { Carrier }
-import ./contract { Contract, Link, Percent, Period }
-import ./counters { Reading }
+import ./contract { Contract, Percent }
 import ./download
 import ./failure { Failure }
-import ./measure
+import ./gather { Servers }
 import ./monitor { Monitor }
-import ./peak { Sample }
 import ./report
 
 // Checks a month's bandwidth bill against your own routers' counters.
@@ -39,8 +36,6 @@ Options is cli.Cli {
 const overcharged: u8 = 1
 const worth_querying: u8 = 4
 
-const max_links_at_once = 4
-
 // Every call only reads, so it's safe to try again.
 fn client(url: Url, auth: web.Auth?) -> web.Client {
   web.Client {
@@ -51,7 +46,7 @@ fn client(url: Url, auth: web.Auth?) -> web.Client {
   }
 }
 
-fn connect() -> (Monitor, Carrier) {
+fn connect() -> Servers {
   monitor_url = settings.url("MONITOR_URL") else fail error.other("MONITOR_URL isn't set")
   carrier_url = settings.url("CARRIER_URL") else fail error.other("CARRIER_URL isn't set")
   monitor_auth: web.Auth? = if settings.has("MONITOR_TOKEN") {
@@ -60,151 +55,12 @@ fn connect() -> (Monitor, Carrier) {
     none
   }
 
-  (
-    Monitor { api: client(monitor_url, monitor_auth) },
-    Carrier { api: client(carrier_url, web.bearer_from_env("CARRIER_TOKEN", carrier_url)) },
-  )
-}
-
-fn port_readings(ours: Monitor, port: Str, from: Moment, to: Moment) -> List<Reading> {
-  ours.readings(port, from, to) catch e { fail Failure.no_readings(port, "{e}") }
-}
-
-// If all of the time is on one side of a move, the other port has no day to be asked for.
-fn link_readings(ours: Monitor, link: Link, from: Moment, to: Moment) -> List<Reading> {
-  claim if succeeds and link.moved is none {
-    any Monitor.readings(_, port, start, end) returned fetched {
-      port == link.port and start == from and end == to and identical(fetched, result)
-    }
+  Servers {
+    monitor: Monitor { api: client(monitor_url, monitor_auth) },
+    carrier: Carrier {
+      api: client(carrier_url, web.bearer_from_env("CARRIER_TOKEN", carrier_url)),
+    },
   }
-
-  // These are the old port's readings from before the move, and the new port's from then on.
-  claim if succeeds and link.moved is some(moved) {
-    any Monitor.readings(_, old_port, old_start, old_end) returned old_readings {
-      any Monitor.readings(_, new_port, new_start, new_end) returned new_readings {
-        old_port == moved.from_port
-          and old_start == from
-          and old_end == min(to, moved.at)
-          and new_port == link.port
-          and new_start == max(moved.at, from)
-          and new_end == to
-          and every reading: Reading {
-            result.has(reading)
-              == if reading.at_us < moved.at.micros() {
-                old_readings.has(reading)
-              } else {
-                new_readings.has(reading)
-              }
-          }
-      }
-    }
-  }
-
-  // No port is asked about a time that isn't needed, or when it didn't have the link.
-  claim before Monitor.readings(_, port, start, end) {
-    every moment: Moment {
-      if start <= moment < end {
-        from <= moment < to
-          and port
-            == if link.moved is some(moved) and moment < moved.at {
-              moved.from_port
-            } else {
-              link.port
-            }
-      }
-    }
-  }
-
-  move = link.moved else return port_readings(ours, link.port, from, to)
-  earlier = port_readings(ours, move.from_port, from, min(move.at, to))
-  later = port_readings(ours, link.port, max(from, move.at), to)
-
-  // The monitor may send more than it was asked for.
-  earlier.filter(reading => reading.at_us < move.at.micros())
-    + later.filter(reading => reading.at_us >= move.at.micros())
-}
-
-fn gather(
-  ours: Monitor,
-  theirs: Carrier,
-  link: Link,
-  period: Period,
-  should_spread: Bool,
-) -> audit.Evidence {
-  claim if succeeds {
-    result.link == link and audit.is_from_its_readings(result, period)
-  }
-
-  claim if succeeds and should_spread { audit.is_spread_from_its_readings(result, period) }
-  claim if not should_spread { measure.spread never called }
-
-  // The readings are this link's, and reach a whole gap beyond each end of the month.
-  claim if succeeds {
-    any link_readings(_, followed, from, to) returned fetched {
-      followed == link
-        and identical(fetched, result.readings)
-        and from <= period.start - 1500ms * period.interval_seconds
-        and to >= period.end() + 1500ms * period.interval_seconds
-    }
-  }
-
-  claim if succeeds {
-    any Carrier.samples(_, circuit, sampled) returned fetched {
-      circuit == link.circuit and sampled == period and identical(fetched, result.theirs)
-    }
-  }
-
-  // Nothing is judged by readings that the contract's counters couldn't have shown.
-  claim if succeeds {
-    every reading in result.readings {
-      max(reading.in_octets, reading.out_octets) < 1 << link.counter_bits
-    }
-  }
-
-  // The first and last intervals need the readings just outside the month.
-  margin = measure.max_gap(period)
-  readings = link_readings(ours, link, period.start - margin, period.end() + margin)
-  samples = theirs.samples(link.circuit, period) catch e {
-    fail Failure.no_samples(link.circuit, "{e}")
-  }
-
-  var evidence = audit.Evidence.of(link, readings, samples, period)
-  if should_spread {
-    evidence.spread = measure.spread(readings, link.meter(), period)
-  }
-
-  evidence
-}
-
-fn gather_all(
-  ours: Monitor,
-  theirs: Carrier,
-  terms: Contract,
-  period: Period,
-  should_spread: Bool,
-) -> List<audit.Evidence> {
-  claim if succeeds { audit.covers(result, terms, period) }
-  claim if succeeds and should_spread {
-    every evidence in result { audit.is_spread_from_its_readings(evidence, period) }
-  }
-
-  claim if succeeds {
-    every evidence in result {
-      any gather(_, _, _, gathered, _) returned found {
-        gathered == period and identical(found, evidence)
-      }
-    }
-  }
-
-  claim if succeeds {
-    Carrier.samples never failed and Monitor.readings never failed
-  }
-
-  tasks.map(
-    terms.links,
-    max_tasks: max_links_at_once,
-    link => gather(ours, theirs, link, period, should_spread),
-  )
 }
 
 // Returns the exit code.
@@ -223,7 +79,7 @@ fn run(options: Options) -> u8 {
   // What's examined is what was downloaded, for the month that was asked for.
   claim before audit.examine(judged, judged_period, links, charge, tolerance) {
     not audit.examine called
-      and (any gather_all(_, _, _, _, _) returned gathered { identical(gathered, links) })
+      and (any gather.all_links(_, _, _, _) returned gathered { identical(gathered, links) })
       and tolerance == options.tolerance
       and (any Contract.period(divided, month) returned days {
         identical(divided, judged) and month == options.month and days == judged_period
@@ -283,13 +139,13 @@ fn run(options: Options) -> u8 {
     fail Failure.bad_setup("{system.unquoted_line(problem.message)}")
   }
 
-  (ours, theirs) = connect() catch e { fail Failure.bad_setup("{e}") }
+  servers = connect() catch e { fail Failure.bad_setup("{e}") }
 
-  invoiced = theirs.invoiced(terms.account, options.month) catch e {
+  invoiced = servers.carrier.invoiced(terms.account, options.month) catch e {
     fail Failure.no_invoice(options.month, "{e}")
   }
 
-  evidence = gather_all(ours, theirs, terms, period, should_spread: options.estimate is not none)
+  evidence = gather.all_links(servers, terms, period, should_spread: options.estimate is not none)
   findings = audit.examine(terms, period, evidence, invoiced, options.tolerance)
   likely = options.estimate.map(margin => audit.estimate(terms, period, evidence, invoiced, margin))
   io.write_stdout(report.text(terms, options.month, period, clocks, findings, likely)) catch e {
