@@ -6,19 +6,17 @@ import ./contract { Contract, Link, Percent, Period }
 import ./counters { Reading }
 import ./failure { Failure }
 import ./likely
-import ./measure { Measurement }
+import ./measure { Measurement, Spread }
 import ./peak { Direction, Sample, flow }
 import ./report { Findings, LikelyFindings, LikelyLink, LinkFindings }
 import ./tariff { Centavos }
 
-// What each side has for one link. The carrier's sample is none where it sent none. `spread` is
-// only worked out if there's to be a likely bill.
+// What each side has for one link. The carrier's sample is none where it sent none.
 pub data Evidence {
   link: Link,
   readings: ProofOnly<List<Reading>>,
   ours: Measurement,
   theirs: List<Sample?>,
-  spread: List<Sample?>? = none,
 }
 
 // Measures a link, unless its readings show that it isn't as the contract describes it.
@@ -61,11 +59,15 @@ pub spec fn is_from_its_readings(evidence: Evidence, period: Period) -> Bool {
     )
 }
 
-pub spec fn is_spread_from_its_readings(evidence: Evidence, period: Period) -> Bool {
+spec fn is_its_spread(spread: Spread, evidence: Evidence, period: Period) -> Bool {
   evidence.readings.size <= Size.max_items()
     and measure.spread(evidence.readings, evidence.link.meter(), period) returns _
-    and evidence.spread is some(rates)
-    and identical(rates, measure.spread(evidence.readings, evidence.link.meter(), period))
+    and identical(spread, measure.spread(evidence.readings, evidence.link.meter(), period))
+}
+
+pub spec fn are_their_spreads(spreads: [Spread], links: [Evidence], period: Period) -> Bool {
+  spreads.size == links.size
+    and every i in 0..links.size { is_its_spread(spreads[i], links[i], period) }
 }
 
 // Whether there's evidence for each of the contract's links, and no other.
@@ -184,15 +186,13 @@ pub fn examine(
   }
 }
 
-fn Evidence.spread_rates(self) -> [Sample?] {
-  @spread else panic("the readings are spread whenever there's to be a likely bill")
-}
+fn likely_traffic(links: [Evidence], spreads: [Spread]) -> List<List<Sample>> {
+  claim result.size == links.size and every i in 0..links.size {
+    spreads.get(i) is some(spread)
+      and likely.is_traffic(result[i], spread, links[i].ours.bounds, links[i].theirs)
+  }
 
-fn likely_traffic(evidence: Evidence) -> List<Sample> {
-  claim evidence.spread is some(rates)
-    and likely.is_traffic(result, rates, evidence.ours.bounds, evidence.theirs)
-
-  likely.traffic(evidence.spread_rates(), evidence.ours.bounds, evidence.theirs)
+  List.filled_by(links.size, i => likely.traffic(spreads[i], links[i].ours.bounds, links[i].theirs))
 }
 
 // Works out the likely bill. It's kept apart from `examine`, so that it can't sway the verdict.
@@ -200,23 +200,24 @@ pub fn estimate(
   terms: Contract,
   period: Period,
   links: [Evidence],
+  spreads: [Spread],
   invoiced: Centavos,
   margin: Percent,
 ) -> LikelyFindings {
   proved require covers(links, terms, period)
-  proved require every evidence in links { is_spread_from_its_readings(evidence, period) }
+  proved require are_their_spreads(spreads, links, period)
 
-  claim result.bill == billing.bill(terms, period, links.map(evidence => likely_traffic(evidence)))
+  claim result.bill == billing.bill(terms, period, likely_traffic(links, spreads))
   claim result.amount_to_query == likely.amount_to_query(invoiced, result.bill.charge, margin)
 
-  bill = billing.bill(terms, period, links.map(evidence => likely_traffic(evidence)))
+  bill = billing.bill(terms, period, likely_traffic(links, spreads))
   LikelyFindings {
     bill,
     amount_to_query: likely.amount_to_query(invoiced, bill.charge, margin),
-    links: links.map(evidence => LikelyLink {
-      link: evidence.link,
-      borrowed: evidence.spread_rates().count(rates => rates is none),
-      averages: averages.of(evidence.theirs, evidence.spread_rates()),
+    links: List.filled_by(links.size, i => LikelyLink {
+      link: links[i].link,
+      borrowed: spreads[i].count(rates => rates is none),
+      averages: averages.of(links[i].theirs, spreads[i]),
     }),
   }
 }
@@ -314,37 +315,42 @@ pub proof fn likely_bill_is_within_the_range(
   terms: Contract,
   period: Period,
   links: [Evidence],
+  spreads: [Spread],
   invoiced: Centavos,
   tolerance: Percent,
   margin: Percent,
 ) {
   require covers(links, terms, period)
-  require every evidence in links { is_spread_from_its_readings(evidence, period) }
+  require are_their_spreads(spreads, links, period)
 
   claim if examine(terms, period, links, invoiced, tolerance) returns findings
-      and estimate(terms, period, links, invoiced, margin) returns estimated {
+      and estimate(terms, period, links, spreads, invoiced, margin) returns estimated {
     findings.judgment.lowest.charge <= estimated.bill.charge <= findings.judgment.highest.charge
   }
 
-  if estimate(terms, period, links, invoiced, margin) returns _ {
-    traffic = links.map(evidence => likely_traffic(evidence))
+  if estimate(terms, period, links, spreads, invoiced, margin) returns _ {
+    traffic = likely_traffic(links, spreads)
     bounds = links.map(evidence => evidence.ours.bounds)
     prove every link in 0..links.size {
       traffic[link].size == period.intervals
         and peak.is_no_busier(bounds[link].low, traffic[link])
         and peak.is_within_limits(traffic[link], bounds[link].high)
     } by {
-      likely_traffic_is_within_bounds(traffic[link], links[link], period)
+      likely_traffic_is_within_bounds(traffic[link], links[link], spreads[link], period)
     }
 
     billing.carrier_is_never_wrongly_accused(terms, period, bounds, traffic, invoiced)
   }
 }
 
-proof fn likely_traffic_is_within_bounds(traffic: [Sample], evidence: Evidence, period: Period) {
-  require is_from_its_readings(evidence, period), is_spread_from_its_readings(evidence, period)
-  require evidence.spread is some(rates)
-    and likely.is_traffic(traffic, rates, evidence.ours.bounds, evidence.theirs)
+proof fn likely_traffic_is_within_bounds(
+  traffic: [Sample],
+  evidence: Evidence,
+  spread: Spread,
+  period: Period,
+) {
+  require is_from_its_readings(evidence, period), is_its_spread(spread, evidence, period)
+  require likely.is_traffic(traffic, spread, evidence.ours.bounds, evidence.theirs)
 
   spec bounds = evidence.ours.bounds
   claim traffic.size == period.intervals

@@ -4,8 +4,9 @@ import tasks
 import ./audit { Evidence }
 import ./carrier { Carrier }
 import ./contract { Contract, Link, Period }
+import ./counters { Reading }
 import ./failure { Failure }
-import ./measure
+import ./measure { Spread }
 import ./monitor { Monitor }
 import ./moves
 
@@ -13,13 +14,15 @@ pub data Servers { monitor: Monitor, carrier: Carrier }
 
 const max_links_at_once = 4
 
-fn one_link(servers: Servers, link: Link, period: Period, should_spread: Bool) -> Evidence {
-  claim if succeeds {
-    result.link == link and audit.is_from_its_readings(result, period)
-  }
+// Evidence doesn't keep the readings that it was measured from, so they come beside it.
+data Gathered { evidence: Evidence, readings: List<Reading> }
 
-  claim if succeeds and should_spread { audit.is_spread_from_its_readings(result, period) }
-  claim if not should_spread { measure.spread never called }
+fn one_link(servers: Servers, link: Link, period: Period) -> Gathered {
+  claim if succeeds {
+    result.evidence.link == link
+      and identical(result.evidence.readings, result.readings)
+      and audit.is_from_its_readings(result.evidence, period)
+  }
 
   // The readings are this link's, and reach a whole gap beyond each end of the month.
   claim if succeeds {
@@ -33,8 +36,12 @@ fn one_link(servers: Servers, link: Link, period: Period, should_spread: Bool) -
 
   claim if succeeds {
     any Carrier.samples(_, circuit, sampled) returned fetched {
-      circuit == link.circuit and sampled == period and identical(fetched, result.theirs)
+      circuit == link.circuit and sampled == period and identical(fetched, result.evidence.theirs)
     }
+  }
+
+  claim if succeeds {
+    Carrier.samples never failed and Monitor.readings never failed
   }
 
   // Nothing is judged by readings that the contract's counters couldn't have shown.
@@ -52,29 +59,15 @@ fn one_link(servers: Servers, link: Link, period: Period, should_spread: Bool) -
     fail Failure.no_samples(link.circuit, "{e}")
   }
 
-  var evidence = Evidence.of(link, readings, samples, period)
-  if should_spread {
-    evidence.spread = measure.spread(readings, link.meter(), period)
-  }
-
-  evidence
+  Gathered { evidence: Evidence.of(link, readings, samples, period), readings }
 }
 
-pub fn all_links(
-  servers: Servers,
-  terms: Contract,
-  period: Period,
-  should_spread: Bool,
-) -> List<Evidence> {
+pub fn all_links(servers: Servers, terms: Contract, period: Period) -> List<Evidence> {
   claim if succeeds { audit.covers(result, terms, period) }
-  claim if succeeds and should_spread {
-    every evidence in result { audit.is_spread_from_its_readings(evidence, period) }
-  }
-
   claim if succeeds {
     every evidence in result {
-      any one_link(_, _, gathered, _) returned found {
-        gathered == period and identical(found, evidence)
+      any one_link(_, _, gathered) returned found {
+        gathered == period and identical(found.evidence, evidence)
       }
     }
   }
@@ -86,6 +79,49 @@ pub fn all_links(
   tasks.map(
     terms.links,
     max_tasks: max_links_at_once,
-    link => one_link(servers, link, period, should_spread),
+    link => one_link(servers, link, period).evidence,
   )
+}
+
+// This is `all_links` for a likely bill, which needs each link's readings to be spread as well.
+pub fn all_links_and_spreads(
+  servers: Servers,
+  terms: Contract,
+  period: Period,
+) -> (List<Evidence>, List<Spread>) {
+  claim if succeeds {
+    audit.covers(result.0, terms, period) and audit.are_their_spreads(result.1, result.0, period)
+  }
+
+  claim if succeeds {
+    every evidence in result.0 {
+      any one_link(_, _, gathered) returned found {
+        gathered == period and identical(found.evidence, evidence)
+      }
+    }
+  }
+
+  claim if succeeds {
+    Carrier.samples never failed and Monitor.readings never failed
+  }
+
+  unzipped(tasks.map(terms.links, max_tasks: max_links_at_once, link => {
+    Gathered { evidence, readings } = one_link(servers, link, period)
+    (evidence, measure.spread(readings, link.meter(), period))
+  }))
+}
+
+fn unzipped(take pairs: List<(Evidence, Spread)>) -> (List<Evidence>, List<Spread>) {
+  claim result.0.size == (old pairs).size and result.1.size == (old pairs).size
+  claim every i, pair in old pairs {
+    identical(result.0[i], pair.0) and identical(result.1[i], pair.1)
+  }
+
+  var links = List<Evidence>(), spreads = List<Spread>()
+  for (evidence, spread) in take pairs {
+    links.push(evidence)
+    spreads.push(spread)
+  }
+
+  (links, spreads)
 }

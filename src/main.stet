@@ -15,6 +15,7 @@ import ./contract { Contract, Percent }
 import ./download
 import ./failure { Failure }
 import ./gather { Servers }
+import ./measure
 import ./monitor { Monitor }
 import ./report
 
@@ -79,7 +80,10 @@ fn run(options: Options) -> u8 {
   // What's examined is what was downloaded, for the month that was asked for.
   claim before audit.examine(judged, judged_period, links, charge, tolerance) {
     not audit.examine called
-      and (any gather.all_links(_, _, _, _) returned gathered { identical(gathered, links) })
+      and ((any gather.all_links(_, _, _) returned gathered { identical(gathered, links) })
+        or any gather.all_links_and_spreads(_, _, _) returned gathered {
+          identical(gathered.0, links)
+        })
       and tolerance == options.tolerance
       and (any Contract.period(divided, month) returned days {
         identical(divided, judged) and month == options.month and days == judged_period
@@ -94,7 +98,7 @@ fn run(options: Options) -> u8 {
     if options.estimate is some(asked) {
       any audit.examine(judged, judged_period, links, charge, _) returned _ {
         any audit.estimate(
-          same_terms, same_period, same_links, same_charge, margin,
+          same_terms, same_period, same_links, _, same_charge, margin,
         ) returned found {
           identical(same_terms, judged)
             and same_period == judged_period
@@ -105,7 +109,7 @@ fn run(options: Options) -> u8 {
         }
       }
     } else {
-      shown_likely is none and audit.estimate never called
+      shown_likely is none and audit.estimate never called and measure.spread never called
     }
   }
 
@@ -145,9 +149,18 @@ fn run(options: Options) -> u8 {
     fail Failure.no_invoice(options.month, "{e}")
   }
 
-  evidence = gather.all_links(servers, terms, period, should_spread: options.estimate is not none)
-  findings = audit.examine(terms, period, evidence, invoiced, options.tolerance)
-  likely = options.estimate.map(margin => audit.estimate(terms, period, evidence, invoiced, margin))
+  (findings, likely): (report.Findings, report.LikelyFindings?) = if options.estimate
+      is some(margin) {
+    (links, spreads) = gather.all_links_and_spreads(servers, terms, period)
+    (
+      audit.examine(terms, period, links, invoiced, options.tolerance),
+      audit.estimate(terms, period, links, spreads, invoiced, margin),
+    )
+  } else {
+    links = gather.all_links(servers, terms, period)
+    (audit.examine(terms, period, links, invoiced, options.tolerance), none)
+  }
+
   io.write_stdout(report.text(terms, options.month, period, clocks, findings, likely)) catch e {
     fail Failure.unwritten_report(e)
   }

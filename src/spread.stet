@@ -42,9 +42,11 @@ fn SpreadSpans.sample(self, period: Period, interval: Size) -> Sample? {
   }
 }
 
-// Returns each interval's likely rates, or none where the spread gaps don't cover all of it. The
-// readings may be in any order, and may repeat.
-pub fn spread(readings: [Reading], meter: Meter, period: Period) -> List<Sample?> {
+// Each interval's likely rates, or none where the gaps that are spread don't cover all of it.
+pub type Spread = List<Sample?>
+
+// The readings may be in any order, and may repeat.
+pub fn spread(readings: [Reading], meter: Meter, period: Period) -> Spread {
   claim result.size == period.intervals
 
   spans = spans_to_spread(in_order(readings), meter, period)
