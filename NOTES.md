@@ -24,74 +24,69 @@
     that moved is still one link, but its two ports' counters are never compared, and no traffic is counted twice.
 
 ## Other rules
-- The monitor and the carrier have the two JSON APIs in README.md. Any other server needs an adapter.
+
+### Readings
+- If the monitor has two different readings for one time, neither is used. Exact repeats are ignored, and so is a
+  port's reading from the wrong side of a move, even if the monitor sends it unasked.
+- A reading that's too large for the link's `counter_bits` exits with 2.
 - The bounds and the verdict never take traffic as even between two readings. So readings that aren't on
   the intervals' boundaries widen the range of bills, and never shift it.
-- If only part of an interval is missing, just those seconds of that link count at its full capacity.
-- Two readings that are more than one and a half intervals apart have missing ones between them. That
-  time counts as anything from idle to full, since a counter's total doesn't bound a lost poll.
 - Where a counter may have wrapped several times between two readings, our bounds are the lowest and the
   highest rate that it allows. A figure between two wraps isn't disputed.
-- The monitor's times are taken as exact, and an uptime may drift from them by 5 seconds between two
-  readings. Beyond that, or if the uptime stands still, the gap is missing.
-- A reading's time and a move's `at` count to the microsecond, in every rule. Finer digits are dropped.
-- If the monitor has two different readings for one time, neither is used. Exact repeats are ignored.
-- An uptime that falls counts as a restart, so SNMP's rollover after 497 days costs one gap. So does
-  one that just equals the time since the last reading, since a restart may have come straight after that.
-- If either of a link's counters moves faster than its capacity, that gap is missing in both directions,
-  and the report warns of it. If that lasts more than three intervals on end, the contract is taken to
-  be wrong, and the command exits with 2. If several links do that, the message names any one of them.
+
+### Missing time
+- If only part of an interval is missing, just those seconds of that link count at its full capacity.
+- A gap of more than one and a half intervals is missing, since a counter's total doesn't bound a lost poll.
+- An uptime may drift from the monitor's times by 5 seconds between two readings. Beyond that, or if the uptime stands
+  still for a second, the readings are out of step, and the gap is missing.
+- An uptime that falls counts as a restart, so SNMP's rollover after 497 days costs one gap. So does one that's no more
+  than the time since the last reading, since a restart may have come straight after that.
+- The gap at a move has a restart or no readings as its reason, if the rules above say so, and otherwise the move.
+- A link is unmeasured if its missing stretches, whatever their reasons, cover the whole month. Anything that exits
+  with 2 comes before its refusal, which names the contract's first such link and the reason for its first stretch.
+  In a report, its warning comes before that link's others.
+
+### An outrun link
+- If either of a link's counters outruns it, that gap is missing in both directions. Only a gap that has some of the
+  month counts.
 - Two neighboring usable readings of one port, with no restart, that are too far apart or out of step, have
-  outrun the link too if either counter moved more than its capacity allows in the longer of two times: the
+  outrun the link if either counter moved more than its capacity allows in the longer of two times: the
   monitor's, and the uptime's gain plus a second. A 64-bit counter that fell there may have been cleared, and
   doesn't count. A 32-bit one that fell has wrapped once.
-- Once a link's counters have outrun its capacity in the month, each interval that overlaps any of its
-  missing stretches, whatever their reason, has no upper bound for that link, in either direction. Its
-  other bounds, and those of other links, are worked out as usual, from the contract's capacity.
-- An interval with no upper bound counts as busier than any other. The carrier's figure for that link is
-  only listed for being too low, and "Ours at most" then reads `no limit`.
-- If more intervals have no upper bound than are discarded, the command exits with 2 and prints no report,
-  whatever the invoice. An interval counts once, however many links it's unbounded for. The message names
-  the contract's first link that was outrun.
-- If any of the carrier's samples for a link in the month is above its capacity, in either direction and whatever
-  the tolerance, the link gets one warning, where that of outrun counters would go. A link that has that one doesn't
-  get both. It changes no bill, verdict, list or exit code.
-- A link is unmeasured if its missing stretches, whatever their reasons, cover the whole month. An invoice
-  from the lowest bill to the highest then exits with 3 and prints no report, unless something exits with 2.
-  The message names the contract's first such link, and the reason for its first stretch. Any other invoice
-  gets its report and exit code, and each unmeasured link gets a warning before its others.
-- A link that moved has the readings of `from_port` before `at`, and those of `port` from `at` on.
-  Their other readings are ignored, even if the monitor sends them unasked.
-- Each of the two ports is only asked for its own part of the time that we need readings for, which reaches
-  one and a half intervals beyond each end of the month. A port that has no part of it isn't asked for.
-- The gap from the old port's last usable reading to the new port's first is always missing. Its reason is a
-  restart or no readings, if the rules above say so, and otherwise the move. It never counts as outrunning.
-- A download that fails names the port that was asked for. All else names a link by its `port`.
-- A reading that's too large for the link's `counter_bits` exits with 2.
+- An interval with no upper bound has none in either direction, and counts as busier than any other. The carrier's
+  figure for that link is only listed for being too low, and "Ours at most" then reads `no limit`.
+- Such an interval uses up one discard, however many links it's unbounded for. If there are too many, the refusal names
+  the contract's first link that was outrun, whatever the invoice. If several links are outrun for more than three
+  intervals on end, the refusal names any one of them.
+- The warning of samples above a link's capacity goes by the month's samples in either direction, whatever the
+  tolerance. A link gets it once, where the warning of outrun counters would go, and never gets both. It changes no
+  bill, verdict, list or exit code.
+
+### The carrier and the bills
+- The verdict is about the invoice, and the carrier's samples play no part in it. A month with no invoice yet exits
+  with 3.
 - Disagreements are found for each link and each direction, even a direction that isn't billed.
 - A sample that the carrier lacks isn't a disagreement. It's counted, and is idle in the carrier's row.
 - A carrier's sample that doesn't start on an interval, or that contradicts another, exits with 3. One
   that's outside the month is ignored.
-- The verdict is about the invoice, and the carrier's samples play no part in it. A month with no
-  invoice yet exits with 3.
-- A percentage to discard is of all the month's intervals, whether or not they have samples.
-- Our rates are rounded outward to whole bits a second. A bill is rounded once, to the nearest centavo,
-  and a half goes up.
-- A call is tried up to three times, for up to a minute each.
 - A response's `next` or `error` is 0 however that's written, as in `0.0`, but `[]`, `{}` and `"0"` fail the call.
-  So does either field if it's given twice. A 2xx response that's refused isn't asked for again.
-- `--estimate` takes the same values as `--tolerance`, which plays no part in it. It downloads nothing more,
-  so a gap that reaches over one and a half intervals beyond the month isn't seen, and can't be spread.
+  So does either field if it's given twice.
+- A percentage to discard is of all the month's intervals, whether or not they have samples.
+- Our rates are rounded outward to whole bits a second. A bill is rounded once, and half a centavo goes up.
+
+### The likely bill
+- `--tolerance` plays no part in it. It downloads nothing more, so a gap that reaches over one and a half intervals
+  beyond the month isn't seen, and can't be spread.
 - A gap between two neighboring usable readings is spread if it's at most four intervals long, it's measured
   or would be but for its length, and it's too short for a counter to go all the way round at capacity.
-- A spread gap's traffic is taken as even. What flowed from its first reading up to each boundary is rounded
-  down to a whole bit, and the last part gets the rest. If such gaps cover all of an interval, the link's
-  likely rate there is the sum of their parts over its length, rounded down to whole bits a second.
+- What flowed from a spread gap's first reading up to each boundary is rounded down to a whole bit, and the last part
+  gets the rest. If such gaps cover all of an interval, the link's likely rate there is the sum of their parts over its
+  length, rounded down to whole bits a second.
 - Any other interval is borrowed for that link. Each direction takes the carrier's figure, or idle if there's
-  no sample, or the nearer of our bounds if that's outside them. A link with more borrowed intervals than are
-  discarded gets a warning, after its other warnings and notes.
-- An invoice that's more than the `--estimate` percentage above the likely bill, compared exactly, is worth
-  querying for the whole difference. That turns exit code 0 into 4, and changes no other code or refusal.
+  no sample, or the nearer of our bounds if that's outside them. The warning of too much borrowing comes after the
+  link's other warnings and notes.
+- The invoice is compared exactly with the percentage above the likely bill, and is worth querying for the whole
+  difference. That changes no exit code but 0, and no refusal.
 - `Averages` has each link's download and upload, billed or not, over the intervals that aren't borrowed and
   have a carrier's sample. Both means are rounded down to whole bits a second, and are `n/a` with no intervals.
 - `Difference` is the carrier's mean less ours, as a percentage of ours, with a sign and two decimals. A half
