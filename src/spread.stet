@@ -99,7 +99,6 @@ pub proof fn interval_is_spread_if_covered(
 
   if spread(readings, meter, period) returns _ {
     spread_is_of_all_spans(:download, readings, meter, period, interval)
-    spread_is_of_all_spans(:upload, readings, meter, period, interval)
     spans_have_the_spread_time(
       spread_spans_of(:download, readings, meter, period),
       :download,
@@ -109,6 +108,7 @@ pub proof fn interval_is_spread_if_covered(
     )
 
     // An interval needs both directions, and their spans cover the same time.
+    spread_is_of_all_spans(:upload, readings, meter, period, interval)
     spans_have_the_spread_time(
       spread_spans_of(:upload, readings, meter, period),
       :upload,

@@ -75,8 +75,6 @@ proof fn covering_spans_include_the_measured(
 
   prove every one in measured, other in spans {
     if max(one.from_us, other.from_us) < min(one.to_us, other.to_us) { one == other }
-  } by {
-    overlapping_spans_are_the_same(one, other, direction, readings, meter)
   }
 
   prove every span in measured {
@@ -84,28 +82,4 @@ proof fn covering_spans_include_the_measured(
       even.is_spanned(spans, max(span.from_us, from_us))
     }
   }
-}
-
-spec fn is_between_neighbors(
-  span: Span,
-  direction: Direction,
-  readings: [Reading],
-  meter: Meter,
-) -> Bool {
-  any earlier in readings, later in readings {
-    are_neighbors(readings, earlier, later) and is_span_of(span, earlier, later, meter, direction)
-  }
-}
-
-proof fn overlapping_spans_are_the_same(
-  one: Span,
-  other: Span,
-  direction: Direction,
-  readings: [Reading],
-  meter: Meter,
-) {
-  require is_between_neighbors(one, direction, readings, meter),
-    is_between_neighbors(other, direction, readings, meter)
-
-  claim if max(one.from_us, other.from_us) < min(one.to_us, other.to_us) { one == other }
 }
