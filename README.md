@@ -89,7 +89,8 @@ There are two options, and each takes a percentage from 0 to 100, with up to two
 No port's name may be empty or only spaces, or appear twice, whether as `port` or as `from_port`.
 
 **A contract can't describe a link that's added, removed or upgraded during the month.** Each link is taken to be there
-all month, with one capacity and one counter width. Time before it was added, or after it was removed, counts as missing.
+all month, with one capacity and one counter width. Any time without readings counts as missing, and so as anything up
+to full capacity.
 
 ### A link that moved
 

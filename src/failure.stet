@@ -1,4 +1,4 @@
-// Every way that a run can end without a verdict, with its exit code and its message.
+// Every way that a run can fail once its command line is read, with its exit code and its message.
 import io
 import system
 import time

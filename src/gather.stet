@@ -14,7 +14,7 @@ pub data Servers { monitor: Monitor, carrier: Carrier }
 
 const max_links_at_once = 4
 
-// Evidence doesn't keep the readings that it was measured from, so they come beside it.
+// Evidence only has its readings in proofs, so the real ones come beside it.
 data Gathered { evidence: Evidence, readings: List<Reading> }
 
 fn one_link(servers: Servers, link: Link, period: Period) -> Gathered {

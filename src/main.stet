@@ -17,7 +17,7 @@ import ./failure { Failure }
 import ./gather { Servers }
 import ./measure
 import ./monitor { Monitor }
-import ./report
+import ./report { Findings, LikelyFindings }
 
 // Checks a month's bandwidth bill against your own routers' counters.
 data Options {
@@ -149,8 +149,7 @@ fn run(options: Options) -> u8 {
     fail Failure.no_invoice(options.month, "{e}")
   }
 
-  (findings, likely): (report.Findings, report.LikelyFindings?) = if options.estimate
-      is some(margin) {
+  (findings, likely): (Findings, LikelyFindings?) = if options.estimate is some(margin) {
     (links, spreads) = gather.all_links_and_spreads(servers, terms, period)
     (
       audit.examine(terms, period, links, invoiced, options.tolerance),
